@@ -1,0 +1,39 @@
+// What the other modules talk about: packets, coils and the sizes that they may have. All times are
+// whole ticks.
+
+// These keep the bitmaps small. At a nanosecond a tick, the longest delay is 200 km of fiber.
+pub const max_delay = 1_000_000
+pub const max_length = 1_000_000
+pub const max_ports = 1024
+pub const max_coils = 1024
+pub const max_laps = 100
+
+// This is late enough for nanoseconds since 1970, and leaves room to add a delay.
+pub const max_tick = 4_000_000_000_000_000_000
+
+pub type Tick = Int where 0 <= it <= max_tick
+pub type Length = Int where 1 <= it <= max_length
+pub type CoilDelay = Int where 1 <= it <= max_delay
+pub type LapLimit = Int where 0 <= it <= max_laps
+
+// Outputs and flows are numbered from 0.
+pub data Packet { arrival: Tick, length: Length, output: u32, flow: u32 }
+
+// What a switch has to know of its traffic beforehand, to make room for it.
+pub data TrafficShape { outputs: Size, flows: Size, longest_packet: Length }
+
+// A proposed buffer. Coils are numbered by their place in `coils`, which has the longest first.
+pub type Design { pub readonly coils: List<CoilDelay>, pub readonly lap_limit: LapLimit }
+
+// Returns none if a packet could be held for more than `max_delay`.
+pub fn Design.of(coils: [CoilDelay], lap_limit: LapLimit) -> Design? {
+  design = Design { coils: coils.sorted().reversed(), lap_limit }
+  if design.longest_delay() <= max_delay { design } else { none }
+}
+
+// No route takes longer than this.
+pub fn Design.longest_delay(self) -> Size { (@coils.first() else 0) * @lap_limit }
+
+expect Design.of([1, 4, 2], 3)?.coils == [4, 2, 1]
+expect Design.of([1, 500_000], 2)?.longest_delay() == 1_000_000
+expect Design.of([1, 500_001], 2) is none
