@@ -1,3 +1,4 @@
+import random
 import ./model { CoilDelay, LapLimit }
 
 // What became of a delivered packet: its delay, and the coils that it went through, in order.
@@ -80,4 +81,122 @@ test "the longest delay works at the last tick" {
     (model.max_tick, model.max_length, 0, 0),
   ]
   expect routes([model.max_delay], 1, rows) == ["direct", "1000000"]
+}
+
+// The plain version is written from the rules in NOTES.md. It has no bitmaps and no tables, and
+// tries every sequence of coils against a list of bookings.
+
+type Place = coil(Int) | output(Int)
+data Booking { place: Place, start: Int, stop: Int }
+
+fn overlap(a: Booking, b: Booking) -> Bool {
+  a.place == b.place and a.start < b.stop and b.start < a.stop
+}
+
+// Where and when a packet would be if it went through these coils. The output comes last.
+fn bookings_along(delays: [Int], packet: Packet, coils: [Int]) -> List<Booking> {
+  var bookings = List<Booking>(), at = Int(packet.arrival)
+  for coil in coils {
+    bookings.push(Booking { place: :coil(coil), start: at, stop: at + packet.length })
+    at += delays[coil]
+  }
+
+  bookings.push(Booking { place: :output(packet.output), start: at, stop: at + packet.length })
+  bookings
+}
+
+fn all_fit(wanted: [Booking], made: [Booking]) -> Bool {
+  for index, booking in wanted {
+    if wanted[..index].any(other => overlap(booking, other)) { return false }
+    if made.any(other => overlap(booking, other)) { return false }
+  }
+
+  true
+}
+
+// Every sequence of up to `laps` coils, with the one that's preferred first.
+fn all_routes(delays: [Int], laps: Int) -> List<Fate> {
+  var found = [Fate { delay: 0, coils: [] }].list(), next = 0
+  while next < found.size and found[next].coils.size < laps {
+    shorter = found[next]
+    for coil, delay in delays {
+      found.push(Fate { delay: shorter.delay + delay, coils: shorter.coils + [coil] })
+    }
+
+    next += 1
+  }
+
+  found.sorted_by(route => (route.delay, route.coils.size, route.coils.reversed()))
+}
+
+fn plain_fates(design: Design, packets: [Packet]) -> List<Fate?> {
+  choices = all_routes(design.coils, design.lap_limit)
+  var made = List<Booking>(), flow_ends = Map<u32, Int>(), found = List<Fate?>()
+  for packet in packets {
+    made.retain(booking => booking.stop > packet.arrival)
+    best: Fate? = choices.first_where(route => {
+      packet.arrival + route.delay >= (flow_ends.get(packet.flow) else 0)
+        and all_fit(bookings_along(design.coils, packet, route.coils), made)
+    })
+
+    if best is some(route) {
+      made.append(bookings_along(design.coils, packet, route.coils))
+      flow_ends[packet.flow] = packet.arrival + route.delay + packet.length
+    }
+
+    found.push(best)
+  }
+
+  found
+}
+
+type Small = Int where 1 <= it <= 9
+type FewCoils = List<Small> where it.size <= 4
+type FewLaps = Int where 0 <= it <= 4
+type FewIds = u32 where it < 3
+data Arrival { wait: FewIds, length: Small, output: FewIds, flow: FewIds }
+
+test "the switch agrees with the plain version" (
+  coils: FewCoils,
+  laps: FewLaps,
+  arrivals: List<Arrival>,
+) {
+  var now = 0, packets = List<Packet>()
+  for next in arrivals {
+    now += next.wait
+    packets.push(Packet { arrival: now, length: next.length, output: next.output, flow: next.flow })
+  }
+
+  design = new_design(coils.map(delay => CoilDelay(delay)), laps)
+  expect fates(design, packets) == plain_fates(design, packets)
+}
+
+// Makes enough traffic to turn the rings many times, with coils that are sometimes shorter than the
+// packets or multiples of one length, and with an occasional long silence.
+fn busy_case(seed: u32) -> (Design, List<Packet>) {
+  var rng = random.new(seed)
+  scale = [1, 1, 7, 40][rng.below(4)]
+  step = [1, scale][rng.below(2)]
+  coils = List.filled_by(rng.between(1, 4), _ => CoilDelay(step * rng.between(1, 8 * scale / step)))
+  longest = scale * rng.between(1, 9)
+  outputs = rng.between(1, 4)
+
+  var now = rng.below(1000), packets = List<Packet>()
+  for _ in 0..120 {
+    now += if rng.chance(0.02) { rng.below(5000) } else { rng.below(longest / outputs + 2) }
+    packets.push(Packet {
+      arrival: now,
+      length: rng.between(1, longest),
+      output: u32(rng.below(outputs)),
+      flow: u32(rng.below(8)),
+    })
+  }
+
+  (new_design(coils, rng.between(1, 4)), packets)
+}
+
+test "the switch agrees with the plain version on long, busy runs" (seed: u32) {
+  set_time_limit(120s)
+  (design, packets) = busy_case(seed)
+  expect fates(design, packets) == plain_fates(design, packets)
 }
