@@ -1,0 +1,41 @@
+fn empty_tally() -> Tally {
+  Tally.new(Design.of([4, 2], 2) else panic("it's short enough"), 2)
+}
+
+fn packet(arrival: Int, length: Int) -> Packet { Packet { arrival, length, output: 0, flow: 0 } }
+
+test "loss, delay and use of a run that's worked out by hand" {
+  var tally = empty_tally()
+  tally.add(packet(100, 5), 0, [])
+  tally.add(packet(100, 4), 6, [Lap { coil: 0, offset: 0 }, Lap { coil: 1, offset: 4 }])
+  tally.add(packet(101, 1), none, [])
+  tally.add(packet(101, 3), none, [])
+  expect (tally.offered(), tally.lost, tally.duration()) == (4, 2, 10)
+  expect tally.loss() == 0.5
+  expect tally.mean_delay() == 3.0
+  expect tally.mean_laps() == 1.0
+  expect tally.coil_use(0) == 0.4
+  expect tally.mean_coil_use() == 0.4
+  expect tally.mean_output_use() == 0.45
+
+  tally.add(packet(110, 10), none, [])
+  expect tally.coil_use(1) == 0.2
+}
+
+test "the 99th percentile leaves out one packet in a hundred, and no more" {
+  var tally = empty_tally()
+  for _ in 0..99 { tally.add(packet(0, 1), 2, []) }
+  tally.add(packet(0, 1), 8, [])
+  expect (tally.delay_percentile(99), tally.delay_percentile(100)) == (2, 8)
+
+  tally.add(packet(0, 1), 4, [])
+  expect tally.delay_percentile(99) == 4
+}
+
+test "with no packets there's nothing to measure" {
+  tally = empty_tally()
+  expect tally.duration() == 0
+  expect tally.loss() is none and tally.mean_delay() is none and tally.mean_laps() is none
+  expect tally.delay_percentile(99) is none
+  expect tally.mean_coil_use() is none and tally.mean_output_use() is none
+}
