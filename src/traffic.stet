@@ -1,0 +1,36 @@
+// The packets that the designs are compared on, and a run of one design on them.
+import ./buffer { Lap }
+import ./model { Design, Packet, TrafficShape }
+import ./switch { Switch }
+import ./tally { Tally }
+import ./trace { Trace }
+
+pub type Traffic = recorded(Trace)
+
+pub fn Traffic.shape(self) -> TrafficShape {
+  match self {
+    :recorded(trace) => trace.shape()
+  }
+}
+
+pub fn Traffic.measure(self, design: Design) -> Tally {
+  var tally = Tally.new(design, @shape().outputs)
+  @run(design, (packet, delay, route) => tally.add(packet, delay, route))
+  tally
+}
+
+// Calls `visit` with each packet in order of arrival, its delay or none if it's lost, and its
+// route.
+pub fn Traffic.run<E>(self, design: Design, visit: fn(Packet, Size?, [Lap]) fails E) {
+  var switch = Switch.new(design, @shape())
+  @each_packet(packet => {
+    delay = switch.schedule(packet)
+    visit(packet, delay, switch.route())
+  })
+}
+
+fn Traffic.each_packet<E>(self, visit: fn(Packet) fails E) {
+  match self {
+    :recorded(trace) => for packet in trace.packets { visit(packet) }
+  }
+}
