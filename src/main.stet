@@ -3,7 +3,8 @@ import cli
 import io
 import parallel
 import system
-import ./model { CoilDelay, Design, LapLimit }
+import ./generator { Pattern }
+import ./model { CoilDelay, Design, LapLimit, Length }
 import ./report { Trial }
 import ./tick_list
 import ./trace { Trace }
@@ -22,8 +23,20 @@ data Options {
 Options is cli.Cli { command as "COMMAND" }
 
 type Command =
-  // read a line for each packet: ARRIVAL LENGTH OUTPUT FLOW
-  | replay(file: cli.FileOrDash, set: SetNames)
+  | random(set: SetNames, RandomOptions)         // make up random traffic
+  | replay(file: cli.FileOrDash, set: SetNames)  // read lines of ARRIVAL LENGTH OUTPUT FLOW
+
+data RandomOptions {
+  packets: generator.PacketCount = 1_000_000,  // how many packets to send
+  ports: generator.PortCount = 16,             // how many inputs there are, and outputs
+  load: generator.Load = 0.8,                  // the share of the time that each input is sending
+  lengths: Text = "1",                         // a list of packet lengths, each equally likely
+  burst: generator.BurstSize = 1.0,            // the mean number of packets in a row to one output
+  hotspot: generator.Share = 0.0,              // the share of bursts that are aimed at output 0
+  seed: Int = 1,                               // another seed gives other packets
+}
+
+RandomOptions is cli.Cli { lengths as "--lengths LIST" }
 
 type SetNames = List<Text> where it.size > 0
 
@@ -47,6 +60,27 @@ fn parse_proposal(name: Str, laps: LapLimit) -> Proposal {
   )
 
   Proposal { name, design }
+}
+
+// This is enough to list every length once.
+const max_listed_lengths = model.max_length
+
+fn parse_pattern(options: RandomOptions) -> Pattern {
+  lengths = tick_list.parse(options.lengths, model.max_length, max_listed_lengths)
+    else fail Failure.bad_option(
+      "--lengths: expected a list such as 40x7,1500 or 1..8 of at most {max_listed_lengths} "
+        + "lengths from 1 to {model.max_length}"
+    )
+
+  Pattern {
+    packets: options.packets,
+    ports: options.ports,
+    load: options.load,
+    lengths: lengths.map(length => Length(length)),
+    burst: options.burst,
+    hotspot: options.hotspot,
+    seed: options.seed,
+  }
 }
 
 fn read_trace(path: Path?) -> Trace {
@@ -76,12 +110,18 @@ fn compare(traffic: Traffic, proposals: [Proposal], each_coil: Bool) {
 }
 
 fn run(options: Options) {
-  match options.command {
-    :replay(file, names) => {
-      proposals = names.map(name => parse_proposal(name, options.laps))
-      compare(:recorded(read_trace(file.path())), proposals, options.each_coil)
-    }
+  names = match options.command {
+    :random(sets, _) | :replay(_, sets) => sets
   }
+
+  proposals = names.map(name => parse_proposal(name, options.laps))
+
+  traffic: Traffic = match options.command {
+    :random(_, chosen) => :generated(parse_pattern(chosen))
+    :replay(file, _) => :recorded(read_trace(file.path()))
+  }
+
+  compare(traffic, proposals, options.each_coil)
 }
 
 fn report_error(exit_code: u8, message: Str) -> u8 {

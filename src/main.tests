@@ -72,3 +72,34 @@ test "a mistake is explained, and nothing is reported" with scenarios {
     expect run_command("replay in 1 --laps 101").exit_code == 2
   })
 }
+
+test "every set gets the same random packets" with scenarios {
+  with_tool(() => {
+    options = "--packets 500 --ports 4 --lengths 1..3 --burst 2 --hotspot 0.1 --seed 7"
+    together = run_command("random 1,2 none 1,2 {options}").stdout.lines().map(line => "{line}")
+    alone = run_command("random 1,2 {options}").stdout.lines().map(line => "{line}")
+    expect together[0] == "500 packets, at most 3 laps each"
+    expect together[2] == together[4]
+    expect together[2].words().list() == alone[2].words().list()
+  })
+}
+
+test "a pattern that's out of range is refused" with scenarios {
+  wrong = each(
+    "--packets 1000000001",
+    "--ports 0",
+    "--ports 1025",
+    "--load 0",
+    "--load 1.1",
+    "--load NaN",
+    "--lengths 0",
+    "--lengths 1000001",
+    "--burst 0.5",
+    "--hotspot 2",
+  )
+  with_tool(() => {
+    result = run_command("random 1 {wrong}")
+    expect (result.exit_code, result.stdout) == (2, "")
+    expect result.stderr.contains(wrong.cut(' ').0)
+  })
+}

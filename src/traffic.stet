@@ -1,14 +1,16 @@
 // The packets that the designs are compared on, and a run of one design on them.
 import ./buffer { Lap }
+import ./generator { Pattern }
 import ./model { Design, Packet, TrafficShape }
 import ./switch { Switch }
 import ./tally { Tally }
 import ./trace { Trace }
 
-pub type Traffic = recorded(Trace)
+pub type Traffic = generated(Pattern) | recorded(Trace)
 
 pub fn Traffic.shape(self) -> TrafficShape {
   match self {
+    :generated(pattern) => pattern.shape()
     :recorded(trace) => trace.shape()
   }
 }
@@ -31,6 +33,7 @@ pub fn Traffic.run<E>(self, design: Design, visit: fn(Packet, Size?, [Lap]) fail
 
 fn Traffic.each_packet<E>(self, visit: fn(Packet) fails E) {
   match self {
+    :generated(pattern) => pattern.each_packet(visit)
     :recorded(trace) => for packet in trace.packets { visit(packet) }
   }
 }
