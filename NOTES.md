@@ -3,7 +3,7 @@
 ## Open questions
 SPEC.md is a brief, so these were decided here. The owner may want them otherwise.
 
-- **Which routes are permitted?** Any sequence of coils, up to the limit on laps, in which the packet doesn't run into its own tail. All outputs share all coils, and a coil may be used more than once.
+- **Which routes are permitted?** All outputs share all coils. A packet that fits in the coil it's in (its length is at most the coil's delay) may enter any coil next, even the same one. A packet that doesn't fit must leave or move on to a later coil, with coils ordered shortest first, so that it can't run into its own tail. That rules out a few routes that light could take, such as 3, 2, 3 for a packet of 5 ticks. Allowing them all was tried: the search took exponential time, and in the runs that finished, loss moved by about half a percentage point at most.
 - **What is a lap?** One pass through one coil. So `--laps 1` never sends a packet around again, and `--laps 0` uses no coil.
 - **What does "in order" mean for packets of several ticks?** A packet doesn't start to leave until the last delivered packet of its flow has wholly left, even by another output.
 
@@ -18,3 +18,4 @@ SPEC.md is a brief, so these were decided here. The owner may want them otherwis
 ## Other rules
 - Packets are booked one at a time as they arrive, and a booking is never moved.
 - A lost packet books nothing, and doesn't hold up its flow.
+- Among routes with the same departure, a packet takes the fewest laps, then the shortest first coil, then the shortest second, and so on.

@@ -22,18 +22,18 @@ pub data Packet { arrival: Tick, length: Length, output: u32, flow: u32 }
 // What a switch has to know of its traffic beforehand, to make room for it.
 pub data TrafficShape { outputs: Size, flows: Size, longest_packet: Length }
 
-// A proposed buffer. Coils are numbered by their place in `coils`, which has the longest first.
+// A proposed buffer. Coils are numbered by their place in `coils`, which has the shortest first.
 pub type Design { pub readonly coils: List<CoilDelay>, pub readonly lap_limit: LapLimit }
 
 // Returns none if a packet could be held for more than `max_delay`.
 pub fn Design.of(coils: [CoilDelay], lap_limit: LapLimit) -> Design? {
-  design = Design { coils: coils.sorted().reversed(), lap_limit }
+  design = Design { coils: coils.sorted(), lap_limit }
   if design.longest_delay() <= max_delay { design } else { none }
 }
 
 // No route takes longer than this.
-pub fn Design.longest_delay(self) -> Size { (@coils.first() else 0) * @lap_limit }
+pub fn Design.longest_delay(self) -> Size { (@coils.last() else 0) * @lap_limit }
 
-expect Design.of([1, 4, 2], 3)?.coils == [4, 2, 1]
+expect Design.of([1, 4, 2], 3)?.coils == [1, 2, 4]
 expect Design.of([1, 500_000], 2)?.longest_delay() == 1_000_000
 expect Design.of([1, 500_001], 2) is none

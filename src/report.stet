@@ -41,7 +41,7 @@ pub fn summary(trials: [Trial]) -> Text {
 pub fn each_coil(trials: [Trial]) -> Text {
   var rows = List<List<Text>>()
   for trial in trials {
-    for coil, delay in reverse trial.design.coils {
+    for coil, delay in trial.design.coils {
       laps = trial.tally.coils[coil].laps
       rows.push([trial.name, "{delay}", "{laps}", percent(trial.tally.coil_use(coil), 1)])
     }

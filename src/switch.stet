@@ -24,8 +24,7 @@ pub fn Switch.new(design: Design, shape: TrafficShape) -> Switch {
 // Books the packet's earliest free departure and returns its delay, or none if the packet is lost.
 // Packets must be given in order of arrival.
 pub fn Switch.schedule(edit self, packet: Packet) -> Size? {
-  @buffer.start_packet()
-  delay = try @find_delay(packet)
+  delay = try @buffer.find_route(packet, @outputs[packet.output], @flow_ends[packet.flow])
 
   departure = packet.arrival + delay
   @buffer.book_route(packet)
@@ -36,21 +35,3 @@ pub fn Switch.schedule(edit self, packet: Packet) -> Size? {
 
 // The laps of the packet that was last scheduled.
 pub fn Switch.route(self) -> [Lap] { @buffer.route }
-
-// Skips ahead to the output's next gap and to the coils' next stop in turn, until they agree and a
-// route to that stop is free.
-inline fn Switch.find_delay(edit self, packet: Packet) -> Size? {
-  var earliest = max(packet.arrival, @flow_ends[packet.flow])
-  loop {
-    gap = @outputs[packet.output].first_gap(earliest, packet.length)
-    if gap == packet.arrival { return 0 }
-
-    stop = try @buffer.stops.first_from(gap - packet.arrival)
-    delay = stop * @buffer.stops.step
-    earliest = packet.arrival + delay
-    if earliest == gap {
-      if @buffer.find_route(packet, stop) { return delay }
-      earliest += 1
-    }
-  }
-}

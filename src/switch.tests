@@ -66,7 +66,12 @@ test "a packet doesn't run into its own tail" {
   expect routes([2], 2, [(0, 4, 0, 0), (0, 2, 0, 1)]) == ["direct", "2+2"]
   expect routes([2], 2, [(0, 4, 0, 0), (0, 3, 0, 1)]) == ["direct", "lost"]
   expect routes([2, 2], 2, [(0, 4, 0, 0), (0, 3, 0, 1)]) == ["direct", "2+2"]
-  expect routes([2, 3], 3, [(0, 8, 0, 0), (0, 5, 0, 1)]) == ["direct", "3+2+3"]
+}
+
+test "a packet that doesn't fit in its coil moves on to a longer one" {
+  expect routes([1, 2, 4], 3, [(0, 7, 0, 0), (0, 50, 0, 1)]) == ["direct", "1+2+4"]
+  expect routes([2, 3], 4, [(0, 10, 0, 0), (0, 3, 0, 1)]) == ["direct", "2+3+2+3"]
+  expect routes([2, 3], 3, [(0, 8, 0, 0), (0, 5, 0, 1)]) == ["direct", "lost"]
   expect routes([2, 3], 3, [(0, 8, 0, 0), (0, 6, 0, 1)]) == ["direct", "lost"]
 }
 
@@ -114,6 +119,12 @@ fn all_fit(wanted: [Booking], made: [Booking]) -> Bool {
   true
 }
 
+fn is_permitted(delays: [Int], packet: Packet, coils: [Int]) -> Bool {
+  every lap in 1..coils.size {
+    delays[coils[lap - 1]] >= packet.length or coils[lap] > coils[lap - 1]
+  }
+}
+
 // Every sequence of up to `laps` coils, with the one that's preferred first.
 fn all_routes(delays: [Int], laps: Int) -> List<Fate> {
   var found = [Fate { delay: 0, coils: [] }].list(), next = 0
@@ -126,7 +137,7 @@ fn all_routes(delays: [Int], laps: Int) -> List<Fate> {
     next += 1
   }
 
-  found.sorted_by(route => (route.delay, route.coils.size, route.coils.reversed()))
+  found.sorted_by(route => (route.delay, route.coils.size, route.coils))
 }
 
 fn plain_fates(design: Design, packets: [Packet]) -> List<Fate?> {
@@ -136,6 +147,7 @@ fn plain_fates(design: Design, packets: [Packet]) -> List<Fate?> {
     made.retain(booking => booking.stop > packet.arrival)
     best: Fate? = choices.first_where(route => {
       packet.arrival + route.delay >= (flow_ends.get(packet.flow) else 0)
+        and is_permitted(design.coils, packet, route.coils)
         and all_fit(bookings_along(design.coils, packet, route.coils), made)
     })
 

@@ -7,7 +7,7 @@ fn packet(arrival: Int, length: Int) -> Packet { Packet { arrival, length, outpu
 test "loss, delay and use of a run that's worked out by hand" {
   var tally = empty_tally()
   tally.add(packet(100, 5), 0, [])
-  tally.add(packet(100, 4), 6, [Lap { coil: 0, offset: 0 }, Lap { coil: 1, offset: 4 }])
+  tally.add(packet(100, 4), 6, [Lap { coil: 1, offset: 0 }, Lap { coil: 0, offset: 4 }])
   tally.add(packet(101, 1), none, [])
   tally.add(packet(101, 3), none, [])
   expect (tally.offered(), tally.lost, tally.duration()) == (4, 2, 10)
