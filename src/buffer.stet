@@ -2,6 +2,7 @@
 import ./model { Design, Length, Packet }
 import ./stops { Stops }
 import ./timeline { Timeline }
+import ./visits { Visits }
 
 // One pass through a coil, which the packet enters `offset` ticks after it arrives.
 pub data Lap { coil: Size, offset: Size }
@@ -14,17 +15,8 @@ pub type Buffer {
   coils: List<Coil>,
   // The route that was last found, in the order that it's traveled.
   pub readonly route: List<Lap> = [],
-  // The search's queue, which is kept to save allocating it again.
-  visits: List<Visit> = [],
-  // For each stop, the first coil that some visit there may go on to, or `unvisited`.
-  first_allowed: List<u16>,
+  visits: Visits,  // This is kept from one search to the next, to save allocating it.
 }
-
-const unvisited = u16.max_value()
-
-// One way to get to a stop, by `coil` from the visit at `previous`. It has to try the coils from
-// `first_coil` up to `end_coil`, since earlier visits to this stop try the rest.
-data Visit { stop: u32, previous: u32, coil: u16, first_coil: u16, end_coil: u16 }
 
 pub fn Buffer.new(design: Design, longest_packet: Length) -> Buffer {
   stops = Stops.new(design)
@@ -32,7 +24,7 @@ pub fn Buffer.new(design: Design, longest_packet: Length) -> Buffer {
   Buffer {
     lap_limit: design.lap_limit,
     coils: design.coils.map(delay => Coil { delay, stride: delay / stops.step, entrance }),
-    first_allowed: List.filled(stops.fewest_laps.size, unvisited),
+    visits: Visits.new(stops.count(), design.coils.size),
     stops,
   }
 }
@@ -80,67 +72,78 @@ inline fn Buffer.first_free_stop(self, packet: Packet, output: Timeline, not_bef
   }
 }
 
+// The earliest departure that a search has found, and the visit that leads there.
+data Best { stop: Int, visit: Size? }
+
 // Returns the earliest stop, from `first_stop` on, that has a free route and a free output.
 //
 // The search is breadth first, so it gets to each stop by the fewest laps. It tries each coil at
 // most once from each stop, and never looks past the best departure so far.
 fn Buffer.search(edit self, packet: Packet, output: Timeline, first_stop: Size) -> Size? {
-  coil_count = u16(@coils.size)
   longest_stride = @coils[@coils.size - 1].stride
-  var best_stop = @first_allowed.size, best_visit = 0, next = 0
-  @visits.push(Visit { stop: 0, previous: 0, coil: 0, first_coil: 0, end_coil: coil_count })
+  var best = Best { stop: @stops.count(), visit: none }, layer_start = 0
+  @visits.restart()
 
   for laps_left in reverse 0..@lap_limit {
     // From a stop before this one, the laps that are left can't make up the wait.
     least_useful = first_stop - laps_left * longest_stride
-    layer_end = @visits.size
-    while next < layer_end and best_stop > first_stop {
-      visit = @visits[next]
-      entry = packet.arrival + Int(visit.stop) * @stops.step
-      for coil in Int(visit.first_coil)..Int(visit.end_coil) {
-        stop = Int(visit.stop) + @coils[coil].stride
-        if stop >= best_stop { break }
-
-        (first_coil, tried_from) = (u16(@first_coil_after(coil, packet)), @first_allowed[stop])
-        if stop < least_useful or first_coil >= tried_from { continue }
-        if not @coils[coil].entrance.is_free(entry, packet.length) { continue }
-
-        departure = entry + @coils[coil].delay
-        if tried_from == unvisited
-            and stop >= first_stop
-            and output.is_free(departure, packet.length) {
-          (best_stop, best_visit) = (stop, @visits.size)
-        }
-
-        @first_allowed[stop] = first_coil
-        @visits.push(Visit {
-          stop: u32(stop),
-          previous: u32(next),
-          coil: u16(coil),
-          first_coil,
-          end_coil: min(tried_from, coil_count),
-        })
-      }
-
-      next += 1
+    layer_end = @visits.queue.size
+    for from in layer_start..layer_end {
+      @try_coils(packet, output, from, least_useful, first_stop, edit best)
+      if best.stop == first_stop { break }
     }
 
-    if next == @visits.size or best_stop == first_stop { break }
+    if best.stop == first_stop or @visits.queue.size == layer_end { break }
+    layer_start = layer_end
   }
 
-  @trace_route(best_visit)
-  for visit in @visits { @first_allowed[visit.stop] = unvisited }
-  @visits.clear()
-  if best_visit == 0 { none } else { best_stop }
+  @trace_route(try best.visit)
+  best.stop
+}
+
+// Adds a visit for each lap that's worth taking after the visit at `from`.
+inline fn Buffer.try_coils(
+  edit self,
+  packet: Packet,
+  output: Timeline,
+  from: Size,
+  least_useful: Int,
+  first_stop: Size,
+  edit best: Best,
+) {
+  visit = @visits.queue[from]
+  here = Int(visit.stop)
+  entry = packet.arrival + here * @stops.step
+
+  var coil = max(Int(visit.first_coil), @stops.first_coil_covering(least_useful - here))
+  while coil < visit.end_coil {
+    stop = here + @coils[coil].stride
+    if stop >= best.stop { return }
+    if @visits.is_settled(stop) {
+      coil = @stops.first_coil_covering(@visits.first_unsettled(stop) - here)
+      continue
+    }
+
+    first_coil = @first_coil_after(coil, packet)
+    if @visits.is_new(stop, first_coil) and @coils[coil].entrance.is_free(entry, packet.length) {
+      can_leave = stop >= first_stop
+        and not @visits.is_visited(stop)
+        and output.is_free(entry + @coils[coil].delay, packet.length)
+      if can_leave { best = Best { stop, visit: @visits.queue.size } }
+      @visits.add(stop, previous: from, coil, first_coil)
+    }
+
+    coil += 1
+  }
 }
 
 // Fills in `route` with the laps that led to a visit.
 inline fn Buffer.trace_route(edit self, last_visit: Size) {
   var at = last_visit
   while at > 0 {
-    visit = @visits[at]
+    visit = @visits.queue[at]
     at = visit.previous
-    @route.push(Lap { coil: visit.coil, offset: Int(@visits[at].stop) * @stops.step })
+    @route.push(Lap { coil: visit.coil, offset: Int(@visits.queue[at].stop) * @stops.step })
   }
 
   @route.reverse()

@@ -1,17 +1,14 @@
 // The delays that a set of coils can add up to, worked out once for each design.
 import ./model { Design }
 
-// More laps than any limit allows.
-pub const too_many_laps = 255
-
 // Every delay is a multiple of `step`, so the tables count in steps, and stay small when the coils
 // are multiples of one length. A *stop* is a delay in steps, at which a packet is between coils.
 pub type Stops {
   pub readonly step: Int,
-  // For each stop, the fewest coils that add up to it, or `too_many_laps` if that's over the limit.
-  pub readonly fewest_laps: List<u8>,
-  // For each stop, the first from there on that's within the limit.
+  // For each stop, the first from there on that the coils add up to within the limit on laps.
   next_within_limit: List<u32>,
+  // For each number of steps, up to one more than the longest coil, how many coils are shorter.
+  shorter_coils: List<u16>,
 } where step >= 1
 
 pub fn Stops.new(design: Design) -> Stops {
@@ -21,7 +18,7 @@ pub fn Stops.new(design: Design) -> Stops {
   strides = design.coils.map(delay => delay / step)
   count = design.longest_delay() / step + 1
 
-  var fewest_laps = List.filled(count, u8(too_many_laps))
+  var fewest_laps = List.filled(count, u8(design.lap_limit + 1))
   fewest_laps[0] = 0
   for stop in 0..count {
     laps = fewest_laps[stop]
@@ -33,11 +30,22 @@ pub fn Stops.new(design: Design) -> Stops {
 
   var next_within_limit = List.filled(count, u32(0)), next = count - 1
   for stop in reverse 0..count {
-    if fewest_laps[stop] != too_many_laps { next = stop }
+    if fewest_laps[stop] <= design.lap_limit { next = stop }
     next_within_limit[stop] = u32(next)
   }
 
-  Stops { step, fewest_laps, next_within_limit }
+  shorter_coils = List.filled_by((strides.last() else 0) + 2, steps => {
+    u16(strides.partition_point(stride => stride < steps))
+  })
+
+  Stops { step, next_within_limit, shorter_coils }
+}
+
+pub fn Stops.count(self) -> Size { @next_within_limit.size }
+
+// Returns the first coil that's at least this many steps long, or else the number of coils.
+pub inline fn Stops.first_coil_covering(self, steps: Int) -> Int {
+  @shorter_coils[steps.clamp(0, @shorter_coils.size - 1)]
 }
 
 // Returns the first stop that's within the limit on laps, and has at least this delay in ticks.
@@ -48,7 +56,8 @@ pub inline fn Stops.first_from(self, delay: Size) -> Size? {
 test "two laps of 100 or 400 ticks" {
   stops = Stops.new(Design.of([100, 400], 2) else panic("it's short enough"))
   expect stops.step == 100
-  expect stops.fewest_laps == [0, 1, 2, 255, 1, 2, 255, 255, 2]
+  expect stops.next_within_limit == [0, 1, 2, 4, 4, 5, 8, 8, 8]
+  expect [-3, 1, 2, 4, 5, 9].map(steps => stops.first_coil_covering(steps)) == [0, 0, 1, 1, 2, 2]
   expect [0, 1, 200, 201, 501, 801].map(delay => stops.first_from(delay)) == [0, 1, 2, 4, 8, none]
 }
 

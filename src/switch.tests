@@ -212,3 +212,13 @@ test "the switch agrees with the plain version on long, busy runs" (seed: u32) {
   (design, packets) = busy_case(seed)
   expect fates(design, packets) == plain_fates(design, packets)
 }
+
+test "the switch agrees with the plain version when many delays are next to each other" {
+  var rng = random.new(each(0..3))
+  design = new_design(List.filled_by(12, _ => CoilDelay(rng.between(1, 30))), 3)
+  packets = List.filled_by(80, at => {
+    Packet { arrival: at / 2, length: rng.between(1, 4), output: 0, flow: u32(rng.below(8)) }
+  })
+
+  expect fates(design, packets) == plain_fates(design, packets)
+}
