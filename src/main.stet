@@ -4,6 +4,7 @@ import io
 import parallel
 import system
 import ./generator { Pattern }
+import ./listing
 import ./model { CoilDelay, Design, LapLimit, Length }
 import ./report { Trial }
 import ./tick_list
@@ -17,8 +18,9 @@ import ./traffic { Traffic }
 data Options {
   laps: LapLimit = 3,  // how many times a packet may go through a coil
   each_coil: Bool,     // also print the use of each coil
+  schedule: Bool,      // list what became of each packet instead, for one SET
   command: Command,
-}
+} where not (schedule and each_coil), "--schedule and --each-coil can't be used together"
 
 Options is cli.Cli { command as "COMMAND" }
 
@@ -99,14 +101,14 @@ fn read_trace(path: Path?) -> Trace {
 }
 
 // Each design runs on a core of its own.
-fn compare(traffic: Traffic, proposals: [Proposal], each_coil: Bool) {
+fn compare(traffic: Traffic, proposals: [Proposal], each_coil: Bool) -> Text {
   trials = parallel.map(proposals, proposal => {
     Trial { name: proposal.name, design: proposal.design, tally: traffic.measure(proposal.design) }
   })
 
   var text = report.summary(trials)
   if each_coil { text += "\n" + report.each_coil(trials) }
-  io.with_stdout(add => add(text)) catch e { fail Failure.output_lost("{e}") }
+  text
 }
 
 fn run(options: Options) {
@@ -114,6 +116,7 @@ fn run(options: Options) {
     :random(sets, _) | :replay(_, sets) => sets
   }
 
+  if options.schedule and names.size > 1 { fail Failure.bad_option("--schedule takes one set") }
   proposals = names.map(name => parse_proposal(name, options.laps))
 
   traffic: Traffic = match options.command {
@@ -121,7 +124,15 @@ fn run(options: Options) {
     :replay(file, _) => :recorded(read_trace(file.path()))
   }
 
-  compare(traffic, proposals, options.each_coil)
+  io.with_stdout(add => {
+    if options.schedule {
+      listing.write(traffic, proposals[0].design, add)
+    } else {
+      add(compare(traffic, proposals, options.each_coil))
+    }
+  }) catch e {
+    fail Failure.output_lost("{e}")
+  }
 }
 
 fn report_error(exit_code: u8, message: Str) -> u8 {

@@ -103,3 +103,30 @@ test "a pattern that's out of range is refused" with scenarios {
     expect result.stderr.contains(wrong.cut(' ').0)
   })
 }
+
+test "the schedule says what became of each packet" with scenarios {
+  expected = """
+    # arrival length output flow # departure coils
+    0 2 east a # 0
+    0 2 east b # 2 2/1
+    0 2 east c # 4 2/2 2/1
+    6 2 west a # 6
+
+    """
+  with_tool(() => {
+    expect run_command("replay in 2x2 --schedule") == CommandResult { stdout: expected }
+    expect run_command("replay in none --schedule").stdout.contains("\n0 2 east b # lost\n")
+    expect run_command("replay in 1 2 --schedule") == refusal(2, "--schedule takes one set")
+    expect run_command("replay in 1 --schedule --each-coil").exit_code == 2
+  })
+}
+
+test "a schedule can be replayed as a trace" with scenarios {
+  with_tool(() => {
+    options = "--packets 300 --ports 3 --lengths 1..5"
+    listed = run_command("random 1,3 {options} --schedule").stdout
+    expect listed.lines().size == 301
+    expect run_command("replay - 1,3 --schedule", input: listed) == CommandResult { stdout: listed }
+    expect run_command("replay - 2 1..4", input: listed) == run_command("random 2 1..4 {options}")
+  })
+}

@@ -34,6 +34,16 @@ pub fn Design.of(coils: [CoilDelay], lap_limit: LapLimit) -> Design? {
 // No route takes longer than this.
 pub fn Design.longest_delay(self) -> Size { (@coils.last() else 0) * @lap_limit }
 
+// A coil is called by its delay. If several have one delay, they're 4/1, 4/2 and so on.
+pub fn Design.coil_name(self, coil: Size) -> Text {
+  delay = @coils[coil]
+  if @coils.count(other => other == delay) == 1 { return "{delay}" }
+  "{delay}/{@coils[..coil].count(other => other == delay) + 1}"
+}
+
+expect [0, 1, 2].map(coil => Design.of([4, 2, 4], 1)?.coil_name(coil) else "")
+  == ["2", "4/1", "4/2"]
+
 expect Design.of([1, 4, 2], 3)?.coils == [1, 2, 4]
 expect Design.of([1, 500_000], 2)?.longest_delay() == 1_000_000
 expect Design.of([1, 500_001], 2) is none

@@ -41,9 +41,9 @@ pub fn summary(trials: [Trial]) -> Text {
 pub fn each_coil(trials: [Trial]) -> Text {
   var rows = List<List<Text>>()
   for trial in trials {
-    for coil, delay in trial.design.coils {
-      laps = trial.tally.coils[coil].laps
-      rows.push([trial.name, "{delay}", "{laps}", percent(trial.tally.coil_use(coil), 1)])
+    for coil, counts in trial.tally.coils {
+      use = percent(trial.tally.coil_use(coil), 1)
+      rows.push([trial.name, trial.design.coil_name(coil), "{counts.laps}", use])
     }
   }
 

@@ -45,6 +45,9 @@ pub fn Trace.shape(self) -> TrafficShape {
   TrafficShape { outputs: @outputs.size, flows: @flows.size, longest_packet: @longest_packet }
 }
 
+// The names of the outputs, and of the flows, in the order of their numbers.
+pub fn Trace.names(self) -> (List<List<u8>>, List<List<u8>>) { (@outputs.keys(), @flows.keys()) }
+
 fn parse_tick(word: [u8]) -> Tick? { Tick.of(try word.parse_digits(10)) }
 fn parse_length(word: [u8]) -> Length? { Length.of(try word.parse_digits(10)) }
 

@@ -15,6 +15,16 @@ pub fn Traffic.shape(self) -> TrafficShape {
   }
 }
 
+// The names of the outputs, and of the flows, in the order of their numbers.
+pub fn Traffic.names(self) -> (List<List<u8>>, List<List<u8>>) {
+  match self {
+    :generated(_) => (numerals(@shape().outputs), numerals(@shape().flows))
+    :recorded(trace) => trace.names()
+  }
+}
+
+fn numerals(count: Size) -> List<List<u8>> { List.filled_by(count, n => "{n}".into_bytes()) }
+
 pub fn Traffic.measure(self, design: Design) -> Tally {
   var tally = Tally.new(design, @shape().outputs)
   @run(design, (packet, delay, route) => tally.add(packet, delay, route))
