@@ -1,0 +1,52 @@
+#!/bin/sh
+# Reads long schedules from the built program, and checks that none shows anything that light can't
+# do. It follows each packet tick by tick, and knows nothing of how routes are chosen.
+set -eu
+
+packets=100000
+
+# Takes the limit on laps, and then the set of coils and the traffic options.
+audit() {
+  laps=$1
+  shift
+  "$PROGRAM" random "$@" --laps "$laps" --packets $packets --schedule > schedule
+  awk -v limit="$laps" -v packets=$packets '
+    function refuse(why) { print "line " NR ": " why ": " $0; failed = 1; exit 1 }
+    function occupy(place, start,    tick) {
+      for (tick = start; tick < start + $2; tick++) {
+        if ((place, tick) in taken) refuse("an overlap at " place)
+        taken[place, tick]
+      }
+    }
+    NR == 1 { next }
+    $6 == "lost" { lost++; next }
+    {
+      if (NF - 6 > limit) refuse("too many laps")
+      if (NF - 6 == limit) at_limit++
+      at = $1
+      for (lap = 7; lap <= NF; lap++) {
+        occupy("coil " $lap, at)
+        split($lap, name, "/")
+        at += name[1]
+      }
+      if (at != $6) refuse("the coils do not add up to the delay")
+      occupy("output " $3, at)
+      if (at < flow_end[$4]) refuse("out of order")
+      flow_end[$4] = at + $2
+    }
+    END {
+      if (failed) exit 1
+      if (NR - 1 != packets) refuse("the wrong number of packets")
+      if (!lost || !at_limit) refuse("the traffic is too light to show anything")
+      print lost
+    }
+  ' schedule > lost || { echo "$*: $(cat lost)"; exit 1; }
+
+  reported=$("$PROGRAM" random "$@" --laps "$laps" --packets $packets | awk 'NR == 3 { print $4 }')
+  [ "$reported" = "$(cat lost)" ] || { echo "$*: $reported reported lost, not $(cat lost)"; exit 1; }
+}
+
+audit 3 1..8
+audit 4 1..70 --ports 8 --burst 30 --hotspot 0.1
+audit 5 2x3,3,7,20 --ports 4 --lengths 1..9
+audit 2 6..96:6 --ports 6 --lengths 1x20,70 --load 0.9
