@@ -7,9 +7,26 @@ pub type Timeline {
   pub readonly now: Int = 0,  // when the latest booking was made. Earlier ticks are forgotten.
   end: Int = 0,               // every tick from here on is free
 } where words.size.is_power_of_two(), now >= 0, end >= 0
+  claim @end - @now <= (@words.size - 1) * 64
+  // The last word that was wiped has nothing after the last booking.
+  claim every tick in @end..(@end + 63) / 64 * 64 { not is_marked(@words, tick) }
+
+// What the bitmap means, for a tick from `now` on. The claims below are all in these terms.
+pub spec fn Timeline.is_booked(self, tick: Int) -> Bool { tick < @end and is_marked(@words, tick) }
+
+pub spec fn Timeline.has_room(self, start: Int, stop: Int) -> Bool {
+  every tick in start..stop { not @is_booked(tick) }
+}
+
+spec fn is_marked(words: [u64], tick: Int) -> Bool {
+  tick >= 0 and words.size > 0 and has_bit(words[tick / 64 % words.size], tick % 64)
+}
 
 // Returns an empty timeline on which a booking can end up to `horizon` ticks after it's made.
 pub fn Timeline.new(horizon: Size) -> Timeline {
+  claim result.horizon() >= horizon
+  claim every tick: Int { not result.is_booked(tick) }
+
   var word_count = 1
   while (word_count - 1) * 64 < horizon { word_count *= 2 }
   Timeline { words: List.filled(word_count, u64(0)) }
@@ -20,6 +37,7 @@ pub fn Timeline.horizon(self) -> Int { (@words.size - 1) * 64 }
 
 pub inline fn Timeline.is_free(self, start: Int, length: Int) -> Bool {
   require start >= @now
+  claim result == @has_room(start, start + length)
 
   @first_booked(start, start + length) is none
 }
@@ -27,6 +45,8 @@ pub inline fn Timeline.is_free(self, start: Int, length: Int) -> Bool {
 // Returns the earliest tick, from `start` on, that begins `length` free ticks.
 pub inline fn Timeline.first_gap(self, start: Int, length: Int) -> Int {
   require start >= @now
+  claim result >= start and @has_room(result, result + length)
+  claim every earlier in start..result { not @has_room(earlier, earlier + length) }
 
   var gap = start
   while @first_booked(gap, gap + length) is some(booked) { gap = @first_free(booked) }
@@ -37,39 +57,99 @@ pub inline fn Timeline.first_gap(self, start: Int, length: Int) -> Int {
 // in a search can't put two packets in one place.
 pub fn Timeline.book(edit self, now: Int, start: Int, stop: Int) {
   require @now <= now <= start < stop, stop - now <= @horizon()
-
-  last = (stop - 1) >> 6
-  for word in max((@end + 63) >> 6, now >> 6)..last + 1 { @words[@slot(word)] = 0 }
-  @now = now
-  @end = max(@end, stop)
-
-  var bits = bits_from(start)
-  for word in start >> 6..last {
-    @mark(word, bits)
-    bits = all_bits
+  claim (old self).has_room(start, stop)
+  claim every tick: Int {
+    if tick >= now {
+      @is_booked(tick) == ((old self).is_booked(tick) or start <= tick < stop)
+    }
   }
 
-  @mark(last, bits & bits_through(stop - 1))
+  wipe(edit @words, max((@end + 63) >> 6, now >> 6), ((stop - 1) >> 6) + 1)
+  mark(edit @words, start, stop)
+  @now = now
+  @end = max(@end, stop)
 }
 
-inline fn Timeline.mark(edit self, word: Int, bits: u64) {
-  slot = @slot(word)
-  if @words[slot] & bits != 0 { panic("two bookings overlap") }
-  @words[slot] |= bits
+// Clears the words from `first` up to `end`.
+inline fn wipe(edit words: [u64], first: Int, end: Int) {
+  require words.size.is_power_of_two(), first >= 0, end - first <= words.size
+  claim every tick in first * 64..end * 64 { not is_marked(words, tick) }
+  claim every tick: Int {
+    if tick / 64 >= end - words.size
+        and tick / 64 < first + words.size
+        and not first <= tick / 64 < end {
+      is_marked(words, tick) == is_marked(old words, tick)
+    }
+  }
+
+  for word in first..end {
+    invariant every other in first..word { words[other % words.size] == 0 }
+    invariant every other in max(0, end - words.size)..first + words.size {
+      if not first <= other < word { words[other % words.size] == (old words)[other % words.size] }
+    }
+
+    proof slots_differ(word, words.size)
+    words[slot(words, word)] = 0
+  }
+}
+
+// Sets the bits of the ticks from `start` up to `stop`.
+inline fn mark(edit words: [u64], start: Int, stop: Int) {
+  require words.size.is_power_of_two(), 0 <= start < stop, (stop - 1) / 64 - start / 64 < words.size
+  claim every tick in start..stop { not is_marked(old words, tick) }
+  claim every tick: Int {
+    if (stop - 1) / 64 - words.size < tick / 64 < start / 64 + words.size {
+      is_marked(words, tick) == (is_marked(old words, tick) or start <= tick < stop)
+    }
+  }
+
+  var at = start
+  while at < stop {
+    invariant start <= at <= stop
+    invariant every tick in start..at { not is_marked(old words, tick) }
+    invariant every tick: Int {
+      if (stop - 1) / 64 - words.size < tick / 64 < start / 64 + words.size {
+        is_marked(words, tick) == (is_marked(old words, tick) or start <= tick < at)
+      }
+    }
+
+    next = min(next_word_start(at), stop)
+    mark_in_word(edit words, at, next)
+    at = next
+  }
+}
+
+inline fn mark_in_word(edit words: [u64], start: Int, stop: Int) {
+  proved require words.size.is_power_of_two(), 0 <= start < stop, (stop - 1) / 64 == start / 64
+  claim every tick in start..stop { not is_marked(old words, tick) }
+  claim every tick: Int {
+    if start / 64 - words.size < tick / 64 < start / 64 + words.size {
+      is_marked(words, tick) == (is_marked(old words, tick) or start <= tick < stop)
+    }
+  }
+
+  proof slots_differ(start / 64, words.size)
+  index = slot(words, start >> 6)
+  words[index] = with_bits(words[index], start & 63, (stop - 1) & 63)
 }
 
 // Returns the first booked tick from `start` up to `stop`.
 inline fn Timeline.first_booked(self, start: Int, stop: Int) -> Int? {
+  require start >= 0
+  claim @has_room(start, result else stop)
+  claim if result is some(tick) { start <= tick < stop and @is_booked(tick) }
+
   limit = min(stop, @end)
   var at = start
   while at < limit {
-    booked = @words[@slot(at >> 6)] >> (at & 63)
-    if booked != 0 {
-      found = at + booked.trailing_zeros()
+    invariant at >= start and @has_room(start, at)
+
+    if first_bit_from(@words[slot(@words, at >> 6)], at & 63) is some(bit) {
+      found = (at & ~63) + bit
       return if found < limit { found } else { none }
     }
 
-    at = (at | 63) + 1
+    at = next_word_start(at)
   }
 
   none
@@ -77,23 +157,72 @@ inline fn Timeline.first_booked(self, start: Int, stop: Int) -> Int? {
 
 // Returns the first free tick from `start` on.
 inline fn Timeline.first_free(self, start: Int) -> Int {
+  require start >= 0
+  claim result >= start and not @is_booked(result)
+  claim every tick in start..result { @is_booked(tick) }
+
   var at = start
   while at < @end {
-    free = ~@words[@slot(at >> 6)] >> (at & 63)
-    if free != 0 { return at + free.trailing_zeros() }
-    at = (at | 63) + 1
+    invariant at >= start and every tick in start..at { @is_booked(tick) }
+
+    if first_bit_from(~@words[slot(@words, at >> 6)], at & 63) is some(bit) {
+      return (at & ~63) + bit
+    }
+
+    at = next_word_start(at)
   }
 
   at
 }
 
 // Words are numbered from tick 0 on. This says where in the ring one is kept.
-inline fn Timeline.slot(self, word: Int) -> Int { word & (@words.size - 1) }
+inline fn slot(words: [u64], word: Int) -> Int {
+  proved require words.size.is_power_of_two(), word >= 0
+  claim result == word % words.size
 
-const all_bits = u64.max_value()
+  word & (words.size - 1)
+}
 
-// The bits of a tick's word that stand for it and for later ticks.
-inline fn bits_from(tick: Int) -> u64 { all_bits <<% (tick & 63) }
+// Words that are less than a turn apart are kept in different places.
+proof fn slots_differ(word: Int, size: Int) {
+  require word >= 0, size > 0
+  claim every other in max(0, word - size + 1)..word + size {
+    if other != word { other % size != word % size }
+  }
+}
 
-// The bits of a tick's word that stand for it and for earlier ticks.
-inline fn bits_through(tick: Int) -> u64 { all_bits >> (63 - (tick & 63)) }
+inline fn next_word_start(tick: Int) -> Int {
+  proved require tick >= 0
+  claim result == (tick / 64 + 1) * 64
+
+  (tick | 63) + 1
+}
+
+type Bit = Int where 0 <= it < 64
+
+// Returns the lowest bit that's set, from bit `first` on.
+inline fn first_bit_from(word: u64, first: Bit) -> Int? {
+  claim every bit in 0..64 {
+    if first <= bit < (result else 64) { not has_bit(word, bit) }
+  } by bits
+
+  claim if result is some(bit) { bit >= first and has_bit(word, bit) } by bits
+
+  rest = word >> first
+  if rest == 0 { none } else { first + rest.trailing_zeros() }
+}
+
+// Sets the bits from `first` to `last`, including both, and panics if one is already set.
+inline fn with_bits(word: u64, first: Bit, last: Bit) -> u64 {
+  claim every bit in 0..64 {
+    has_bit(result, bit) == (has_bit(word, bit) or first <= bit <= last)
+  } by bits
+
+  claim every bit in 0..64 {
+    if first <= bit <= last { not has_bit(word, bit) }
+  } by bits
+
+  bits = (u64.max_value() <<% first) & (u64.max_value() >> (63 - last))
+  if word & bits != 0 { panic("two bookings overlap") }
+  word | bits
+}
