@@ -43,6 +43,8 @@ pub inline fn Buffer.find_route(
   output: Timeline,
   not_before: Int,
 ) -> Size? {
+  claim if result is some(delay) { packet.arrival + delay >= not_before }
+
   @route.clear()
   first_stop = try @first_free_stop(packet, output, not_before)
   if first_stop == 0 { return 0 }
@@ -61,6 +63,8 @@ pub inline fn Buffer.book_route(edit self, packet: Packet) {
 // Returns the first stop at which the packet could leave if all coils were free. It skips ahead to
 // the output's next gap and to the next stop in turn, until they agree.
 inline fn Buffer.first_free_stop(self, packet: Packet, output: Timeline, not_before: Int) -> Size? {
+  claim if result is some(stop) { packet.arrival + stop * @stops.step >= not_before }
+
   var earliest = max(packet.arrival, not_before)
   loop {
     gap = output.first_gap(earliest, packet.length)
@@ -80,6 +84,9 @@ data Best { stop: Int, visit: Size? }
 // The search is breadth first, so it gets to each stop by the fewest laps. It tries each coil at
 // most once from each stop, and never looks past the best departure so far.
 fn Buffer.search(edit self, packet: Packet, output: Timeline, first_stop: Size) -> Size? {
+  claim if result is some(stop) { stop >= first_stop }
+  claim @stops.step == old @stops.step
+
   longest_stride = @coils[@coils.size - 1].stride
   var best = Best { stop: @stops.count(), visit: none }, layer_start = 0
   @visits.restart()
@@ -111,6 +118,9 @@ inline fn Buffer.try_coils(
   first_stop: Size,
   edit best: Best,
 ) {
+  claim best == old best or best.stop >= first_stop
+  claim @stops.step == old @stops.step
+
   visit = @visits.queue[from]
   here = Int(visit.stop)
   entry = packet.arrival + here * @stops.step

@@ -10,6 +10,7 @@ pub type Stops {
   // For each number of steps, up to one more than the longest coil, how many coils are shorter.
   shorter_coils: List<u16>,
 } where step >= 1
+  claim every stop, next in @next_within_limit { next >= stop }
 
 pub fn Stops.new(design: Design) -> Stops {
   var common = 0
@@ -30,6 +31,8 @@ pub fn Stops.new(design: Design) -> Stops {
 
   var next_within_limit = List.filled(count, u32(0)), next = count - 1
   for stop in reverse 0..count {
+    invariant next >= stop - 1 and every later in stop..count { next_within_limit[later] >= later }
+
     if fewest_laps[stop] <= design.lap_limit { next = stop }
     next_within_limit[stop] = u32(next)
   }
@@ -50,6 +53,8 @@ pub inline fn Stops.first_coil_covering(self, steps: Int) -> Int {
 
 // Returns the first stop that's within the limit on laps, and has at least this delay in ticks.
 pub inline fn Stops.first_from(self, delay: Size) -> Size? {
+  claim if result is some(stop) { stop * @step >= delay }
+
   Int(try @next_within_limit.get(delay.ceil_div(@step)))
 }
 

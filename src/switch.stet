@@ -24,6 +24,33 @@ pub fn Switch.new(design: Design, shape: TrafficShape) -> Switch {
 // Books the packet's earliest free departure and returns its delay, or none if the packet is lost.
 // Packets must be given in order of arrival.
 pub fn Switch.schedule(edit self, packet: Packet) -> Size? {
+  // The output was free for the whole packet, and is booked for it now.
+  claim if result is some(delay) {
+    every tick in packet.arrival + delay..packet.arrival + delay + packet.length {
+      not (old @outputs)[packet.output].is_booked(tick) and @outputs[packet.output].is_booked(tick)
+    }
+  }
+
+  // No output forgets a booking that's still to come.
+  claim every output in 0..(old @outputs).size {
+    every tick: Int {
+      if tick >= packet.arrival and (old @outputs)[output].is_booked(tick) {
+        @outputs[output].is_booked(tick)
+      }
+    }
+  }
+
+  // It leaves after its flow's last packet, and the flow's next one will have to wait for it.
+  claim if result is some(delay) {
+    packet.arrival + delay >= (old @flow_ends)[packet.flow]
+      and @flow_ends[packet.flow] == packet.arrival + delay + packet.length
+  }
+
+  claim every flow, end in old @flow_ends { @flow_ends[flow] >= end }
+  claim if result is none {
+    identical(@outputs, old @outputs) and @flow_ends == old @flow_ends
+  }
+
   delay = try @buffer.find_route(packet, @outputs[packet.output], @flow_ends[packet.flow])
 
   departure = packet.arrival + delay
