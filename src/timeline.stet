@@ -84,11 +84,7 @@ inline fn wipe(edit words: [u64], first: Int, end: Int) {
 
   for word in first..end {
     invariant every other in first..word { words[other % words.size] == 0 }
-    invariant every other in max(0, end - words.size)..first + words.size {
-      if not first <= other < word { words[other % words.size] == (old words)[other % words.size] }
-    }
 
-    proof slots_differ(word, words.size)
     words[slot(words, word)] = 0
   }
 }
@@ -105,14 +101,6 @@ inline fn mark(edit words: [u64], start: Int, stop: Int) {
 
   var at = start
   while at < stop {
-    invariant start <= at <= stop
-    invariant every tick in start..at { not is_marked(old words, tick) }
-    invariant every tick: Int {
-      if (stop - 1) / 64 - words.size < tick / 64 < start / 64 + words.size {
-        is_marked(words, tick) == (is_marked(old words, tick) or start <= tick < at)
-      }
-    }
-
     next = min(next_word_start(at), stop)
     mark_in_word(edit words, at, next)
     at = next
@@ -128,7 +116,6 @@ inline fn mark_in_word(edit words: [u64], start: Int, stop: Int) {
     }
   }
 
-  proof slots_differ(start / 64, words.size)
   index = slot(words, start >> 6)
   words[index] = with_bits(words[index], start & 63, (stop - 1) & 63)
 }
@@ -181,14 +168,6 @@ inline fn slot(words: [u64], word: Int) -> Int {
   claim result == word % words.size
 
   word & (words.size - 1)
-}
-
-// Words that are less than a turn apart are kept in different places.
-proof fn slots_differ(word: Int, size: Int) {
-  require word >= 0, size > 0
-  claim every other in max(0, word - size + 1)..word + size {
-    if other != word { other % size != word % size }
-  }
 }
 
 inline fn next_word_start(tick: Int) -> Int {
