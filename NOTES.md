@@ -19,3 +19,10 @@ SPEC.md is a brief, so these were decided here. The owner may want them otherwis
 - Packets are booked one at a time as they arrive, and a booking is never moved.
 - A lost packet books nothing, and doesn't hold up its flow.
 - Among routes with the same departure, a packet takes the fewest laps, then the shortest first coil, then the shortest second, and so on.
+- Packets that arrive in one tick are booked in the order of a trace's lines. In random traffic, the order depends on the seed and not on the coils.
+- A flow's name in a trace is global: the same name on two outputs is one flow. In random traffic, a flow is all that one input sends to one output.
+- A trace doesn't say which input a packet came by, so any number of its packets may overlap as they arrive.
+- In random traffic, burst sizes and idle times are geometric. Bursts that aren't aimed at the hotspot go to any output, including output 0.
+- A run starts with an empty switch, and no packets are left out for warming up.
+- For use, a run lasts from the first arrival until the last packet has wholly arrived or left. A trace's outputs are those that it names.
+- A figure with nothing to measure is printed as `-`.
