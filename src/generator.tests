@@ -3,9 +3,78 @@ fn usual() -> Pattern {
 }
 
 fn packets_of(pattern: Pattern) -> List<Packet> {
-  var packets = List<Packet>()
-  pattern.each_packet(packet => packets.push(packet))
+  var generator = Generator.new(pattern), packets = List<Packet>()
+  generator.fill(edit packets, pattern.packets)
   packets
+}
+
+// The plain version makes each choice when it's needed. Of inputs that are ready together, it takes
+// the one that a knockout among them gives, where a tie goes to the side that sent last.
+fn plain_packets(pattern: Pattern) -> List<Packet> {
+  ports = pattern.ports
+  scale = Dice.new(pattern).idle_scale
+  var rng = random.new(pattern.seed), packets = List<Packet>()
+  var outputs = List.filled_by(ports, _ => plain_output(pattern, edit rng))
+  var times = List.filled_by(ports, _ => plain_idle_ticks(scale, edit rng))
+  var favorites = List.filled_by(ports, node => 2 * node)
+  for _ in 0..pattern.packets {
+    input = plain_winner(times, favorites, 1)
+    var node = ports + input
+    while node > 1 {
+      favorites[node / 2] = node
+      node /= 2
+    }
+
+    choices = pattern.lengths.size
+    length = pattern.lengths[if choices == 1 { 0 } else { rng.below(choices) }]
+    output = u32(outputs[input])
+    packets.push(Packet {
+      arrival: times[input],
+      length,
+      output,
+      flow: u32(input * ports + output),
+    })
+
+    times[input] += length
+    if pattern.burst == 1.0 or rng.chance(1.0 / pattern.burst) {
+      times[input] += plain_idle_ticks(scale, edit rng)
+      outputs[input] = plain_output(pattern, edit rng)
+    }
+  }
+
+  packets
+}
+
+fn plain_winner(times: [Int], favorites: [Int], node: Int) -> Int {
+  if node >= times.size { return node - times.size }
+  favorite = plain_winner(times, favorites, favorites[node])
+  other = plain_winner(times, favorites, favorites[node] ^ 1)
+  if times[other] < times[favorite] { other } else { favorite }
+}
+
+fn plain_output(pattern: Pattern, edit rng: random.Rng) -> Int {
+  if pattern.hotspot > 0.0 and rng.chance(pattern.hotspot) { 0 } else { rng.below(pattern.ports) }
+}
+
+fn plain_idle_ticks(scale: F64, edit rng: random.Rng) -> Int {
+  (-(1.0 - rng.float()).ln() * scale).floor().to_int() else panic("an idle time is in range")
+}
+
+test "the generator agrees with the plain version" (drawn: Pattern) {
+  pattern = Pattern { ..drawn, packets: 300, ports: 1 + drawn.ports % 40 }
+  expect packets_of(pattern) == plain_packets(pattern)
+}
+
+test "batches of any size add up to the plain version's packets" {
+  pattern = Pattern { ..usual(), packets: 700, ports: each(1, 5, 16), burst: each(1.0, 4.0) }
+  count = each(1, 256, 300)
+  var generator = Generator.new(pattern), batch = List<Packet>(), packets = List<Packet>()
+  for _ in 0..700 by count {
+    generator.fill(edit batch, count)
+    packets.extend(batch)
+  }
+
+  expect packets == plain_packets(pattern)
 }
 
 fn is_near(measured: F64, expected: F64) -> Bool { (measured / expected - 1.0).abs() < 0.04 }

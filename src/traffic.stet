@@ -1,6 +1,6 @@
 // The packets that the designs are compared on, and a run of one design on them.
 import ./buffer { Lap }
-import ./generator { Pattern }
+import ./generator { Generator, Pattern }
 import ./model { Design, Packet, TrafficShape }
 import ./switch { Switch }
 import ./tally { Tally }
@@ -35,15 +35,25 @@ pub fn Traffic.measure(self, design: Design) -> Tally {
 // route.
 pub fn Traffic.run<E>(self, design: Design, visit: fn(Packet, Size?, [Lap]) fails E) {
   var switch = Switch.new(design, @shape())
-  @each_packet(packet => {
-    delay = switch.schedule(packet)
-    visit(packet, delay, switch.route())
+  @each_batch(batch => {
+    for packet in batch {
+      delay = switch.schedule(packet)
+      visit(packet, delay, switch.route())
+    }
   })
 }
 
-fn Traffic.each_packet<E>(self, visit: fn(Packet) fails E) {
+const batch_size = 4096
+
+fn Traffic.each_batch<E>(self, visit: fn([Packet]) fails E) {
   match self {
-    :generated(pattern) => pattern.each_packet(visit)
-    :recorded(trace) => for packet in trace.packets { visit(packet) }
+    :generated(pattern) => {
+      var generator = Generator.new(pattern), batch = List<Packet>()
+      for _ in 0..pattern.packets by batch_size {
+        generator.fill(edit batch, batch_size)
+        visit(batch)
+      }
+    }
+    :recorded(trace) => visit(trace.packets)
   }
 }
