@@ -1,5 +1,6 @@
 // Lists what became of each packet. That goes in a comment, so the list can be read as a trace.
 import ./model { Design }
+import ./scheduler { Scheduler }
 import ./traffic { Traffic }
 
 pub fn write<E>(traffic: Traffic, design: Design, add: fn([u8]) fails E) {
@@ -7,21 +8,25 @@ pub fn write<E>(traffic: Traffic, design: Design, add: fn([u8]) fails E) {
   coils = List.filled_by(design.coils.size, coil => design.coil_name(coil))
 
   add("# arrival length output flow # departure coils\n")
-  var line = List<u8>()
-  traffic.run(design, (packet, delay, route) => {
-    line.clear()
-    line.extend("{packet.arrival} {packet.length} ")
-    line.extend(outputs[packet.output])
-    line.push(' ')
-    line.extend(flows[packet.flow])
-    if delay is some(ticks) {
-      line.extend(" # {packet.arrival + ticks}")
-      for lap in route { line.extend(" {coils[lap.coil]}") }
-    } else {
-      line.extend(" # lost")
-    }
+  var scheduler = Scheduler.new(design, traffic.shape()), lines = List<u8>()
+  traffic.each_batch(batch => scheduler.run(batch, (packets, found) => {
+    lines.clear()
+    found.each(packets.size, (at, delay, route) => {
+      packet = packets[at]
+      lines.extend("{packet.arrival} {packet.length} ")
+      lines.extend(outputs[packet.output])
+      lines.push(' ')
+      lines.extend(flows[packet.flow])
+      if delay is some(ticks) {
+        lines.extend(" # {packet.arrival + ticks}")
+        for lap in route { lines.extend(" {coils[lap.coil]}") }
+      } else {
+        lines.extend(" # lost")
+      }
 
-    line.push('\n')
-    add(line)
-  })
+      lines.push('\n')
+    })
+
+    add(lines)
+  }))
 }

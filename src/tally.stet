@@ -1,11 +1,12 @@
 // Counts what became of the packets, and works out loss, delay and use from that.
-import ./buffer { Lap }
-import ./model { Design, Packet }
+import ./model { CoilDelay, Design, Packet }
+import ./outcomes { Outcomes }
 
 pub type Tally {
   pub readonly lost: Int = 0,
   pub readonly delivered: Int = 0,
-  by_delay: List<Int>,  // how many packets were delivered with each delay
+  step: CoilDelay,
+  by_stop: List<Int>,  // how many packets were delivered with a delay of each number of steps
   pub readonly coils: List<CoilTally>,
   output_count: Int,
   delivered_ticks: Int = 0,
@@ -16,29 +17,43 @@ pub type Tally {
 
 pub data CoilTally { laps: Int = 0, busy_ticks: Int = 0 }
 
-pub fn Tally.new(design: Design, output_count: Size) -> Tally {
+pub fn Tally.new(design: Design, step: CoilDelay, output_count: Size) -> Tally {
   Tally {
-    by_delay: List.filled(design.longest_delay() + 1, 0),
+    step,
+    by_stop: List.filled(design.longest_delay() / step + 1, 0),
     coils: List.filled(design.coils.size, CoilTally {}),
     output_count,
   }
 }
 
-// `delay` is none if the packet was lost.
-pub inline fn Tally.add(edit self, packet: Packet, delay: Size?, route: [Lap]) {
-  @start = min(@start, packet.arrival)
-  if delay is some(ticks) {
-    @delivered += 1
-    @by_delay[ticks] += 1
-    @delivered_ticks += packet.length
-    @end = max(@end, packet.arrival + ticks + packet.length)
-    for lap in route {
-      @coils[lap.coil].laps += 1
-      @coils[lap.coil].busy_ticks += packet.length
-    }
-  } else {
-    @lost += 1
-    @end = max(@end, packet.arrival + packet.length)
+// Takes the next packets in order of arrival, and what became of them.
+pub fn Tally.add(edit self, packets: [Packet], found: Outcomes) {
+  require found.step == @step, packets.size <= outcomes.max_packets
+
+  @start = min(@start, (packets.first() else return).arrival)
+
+  edit by_stop = @by_stop[..]
+  step = @step
+  var end = @end, delivered = 0, delivered_ticks = 0
+  for at, packet in packets {
+    is_delivered = Int(found.stops[at] != outcomes.lost)
+    stop = max(Int(found.stops[at]), 0)
+    by_stop[stop] += is_delivered
+    delivered += is_delivered
+    delivered_ticks += is_delivered * packet.length
+    end = max(end, packet.arrival + stop * step + packet.length)
+  }
+
+  @end = end
+  @delivered += delivered
+  @lost += packets.size - delivered
+  @delivered_ticks += delivered_ticks
+
+  edit coils = @coils[..]
+  for lap in found.laps[..found.lap_count] {
+    edit coil = coils[lap.coil]
+    coil.laps += 1
+    coil.busy_ticks += packets[lap.packet].length
   }
 }
 
@@ -54,16 +69,16 @@ pub fn Tally.loss(self) -> F64? { ratio(F64(@lost), F64(@offered())) }
 
 pub fn Tally.mean_delay(self) -> F64? {
   var total = 0.0
-  for delay, count in @by_delay { total += F64(delay) * F64(count) }
+  for stop, count in @by_stop { total += F64(stop * @step) * F64(count) }
   ratio(total, F64(@delivered))
 }
 
 // Returns the least delay that at least this percentage of the packets stayed within.
 pub fn Tally.delay_percentile(self, percent: Int) -> Int? {
   var within = 0
-  for delay, count in @by_delay {
+  for stop, count in @by_stop {
     within += count
-    if count > 0 and within * 100 >= @delivered * percent { return delay }
+    if count > 0 and within * 100 >= @delivered * percent { return stop * @step }
   }
 
   none

@@ -1,15 +1,21 @@
-fn empty_tally() -> Tally {
-  Tally.new(Design.of([4, 2], 2) else panic("it's short enough"), 2)
+fn two_coils() -> Design { Design.of([4, 2], 2) else panic("it's short enough") }
+fn empty_tally() -> Tally { Tally.new(two_coils(), step: 2, output_count: 2) }
+
+fn Tally.add_one(edit self, sent: Packet, delay: Int?, coils: [Int]) {
+  var found = Outcomes.new(two_coils(), step: 2)
+  found.stops[0] = i32(delay.map(ticks => ticks / 2) else outcomes.lost)
+  for coil in coils { found.add_lap(0, coil) }
+  @add([sent], found)
 }
 
 fn packet(arrival: Int, length: Int) -> Packet { Packet { arrival, length, output: 0, flow: 0 } }
 
 test "loss, delay and use of a run that's worked out by hand" {
   var tally = empty_tally()
-  tally.add(packet(100, 5), 0, [])
-  tally.add(packet(100, 4), 6, [Lap { coil: 1, offset: 0 }, Lap { coil: 0, offset: 4 }])
-  tally.add(packet(101, 1), none, [])
-  tally.add(packet(101, 3), none, [])
+  tally.add_one(packet(100, 5), 0, [])
+  tally.add_one(packet(100, 4), 6, [1, 0])
+  tally.add_one(packet(101, 1), none, [])
+  tally.add_one(packet(101, 3), none, [])
   expect (tally.offered(), tally.lost, tally.duration()) == (4, 2, 10)
   expect tally.loss() == 0.5
   expect tally.mean_delay() == 3.0
@@ -18,17 +24,17 @@ test "loss, delay and use of a run that's worked out by hand" {
   expect tally.mean_coil_use() == 0.4
   expect tally.mean_output_use() == 0.45
 
-  tally.add(packet(110, 10), none, [])
+  tally.add_one(packet(110, 10), none, [])
   expect tally.coil_use(1) == 0.2
 }
 
 test "the 99th percentile leaves out one packet in a hundred, and no more" {
   var tally = empty_tally()
-  for _ in 0..99 { tally.add(packet(0, 1), 2, []) }
-  tally.add(packet(0, 1), 8, [])
+  for _ in 0..99 { tally.add_one(packet(0, 1), 2, []) }
+  tally.add_one(packet(0, 1), 8, [])
   expect (tally.delay_percentile(99), tally.delay_percentile(100)) == (2, 8)
 
-  tally.add(packet(0, 1), 4, [])
+  tally.add_one(packet(0, 1), 4, [])
   expect tally.delay_percentile(99) == 4
 }
 

@@ -1,8 +1,7 @@
 // The packets that the designs are compared on, and a run of one design on them.
-import ./buffer { Lap }
 import ./generator { Generator, Pattern }
 import ./model { Design, Packet, TrafficShape }
-import ./switch { Switch }
+import ./scheduler { Scheduler }
 import ./tally { Tally }
 import ./trace { Trace }
 
@@ -26,26 +25,16 @@ pub fn Traffic.names(self) -> (List<List<u8>>, List<List<u8>>) {
 fn numerals(count: Size) -> List<List<u8>> { List.filled_by(count, n => "{n}".into_bytes()) }
 
 pub fn Traffic.measure(self, design: Design) -> Tally {
-  var tally = Tally.new(design, @shape().outputs)
-  @run(design, (packet, delay, route) => tally.add(packet, delay, route))
+  var scheduler = Scheduler.new(design, @shape())
+  var tally = Tally.new(design, scheduler.outcomes.step, @shape().outputs)
+  @each_batch(batch => scheduler.run(batch, (packets, found) => tally.add(packets, found)))
   tally
-}
-
-// Calls `visit` with each packet in order of arrival, its delay or none if it's lost, and its
-// route.
-pub fn Traffic.run<E>(self, design: Design, visit: fn(Packet, Size?, [Lap]) fails E) {
-  var switch = Switch.new(design, @shape())
-  @each_batch(batch => {
-    for packet in batch {
-      delay = switch.schedule(packet)
-      visit(packet, delay, switch.route())
-    }
-  })
 }
 
 const batch_size = 4096
 
-fn Traffic.each_batch<E>(self, visit: fn([Packet]) fails E) {
+// Calls `visit` with all the packets in order of arrival, a batch at a time.
+pub fn Traffic.each_batch<E>(self, visit: fn([Packet]) fails E) {
   match self {
     :generated(pattern) => {
       var generator = Generator.new(pattern), batch = List<Packet>()

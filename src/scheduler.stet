@@ -1,0 +1,27 @@
+// Runs batches of packets through a switch.
+import ./model { Design, Packet, TrafficShape }
+import ./outcomes { Outcomes }
+import ./switch { Switch }
+
+pub type Scheduler { switch: Switch, pub readonly outcomes: Outcomes }
+
+pub fn Scheduler.new(design: Design, shape: TrafficShape) -> Scheduler {
+  Scheduler { switch: Switch.new(design, shape), outcomes: Outcomes.new(design, 1) }
+}
+
+// Calls `visit` with a few packets at a time, and what became of them. Packets must be given in
+// order of arrival.
+pub fn Scheduler.run<E>(edit self, batch: [Packet], visit: fn([Packet], Outcomes) fails E) {
+  for packets in batch.chunks(outcomes.max_packets) {
+    @outcomes.lap_count = 0
+    schedule_each(edit @switch, packets, edit @outcomes)
+    visit(packets, @outcomes)
+  }
+}
+
+fn schedule_each(edit switch: Switch, packets: [Packet], edit found: Outcomes) {
+  for at, packet in packets {
+    found.stops[at] = i32(switch.schedule(packet) else outcomes.lost)
+    for lap in switch.route() { found.add_lap(at, lap.coil) }
+  }
+}
