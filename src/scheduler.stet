@@ -1,12 +1,21 @@
-// Runs batches of packets through a switch.
+// Runs batches of packets through the fastest kind of switch that suits a design and its traffic.
+// All kinds give the same answers.
 import ./model { Design, Packet, TrafficShape }
 import ./outcomes { Outcomes }
+import ./slotted { SlottedSwitch }
 import ./switch { Switch }
 
-pub type Scheduler { switch: Switch, pub readonly outcomes: Outcomes }
+type Kind = slotted(SlottedSwitch) | general(Switch)
+
+pub type Scheduler { kind: Kind, pub readonly outcomes: Outcomes }
 
 pub fn Scheduler.new(design: Design, shape: TrafficShape) -> Scheduler {
-  Scheduler { switch: Switch.new(design, shape), outcomes: Outcomes.new(design, 1) }
+  switch = SlottedSwitch.of(design, shape) else return Scheduler.general(design, shape)
+  Scheduler { kind: :slotted(switch), outcomes: Outcomes.new(design, 1) }
+}
+
+fn Scheduler.general(design: Design, shape: TrafficShape) -> Scheduler {
+  Scheduler { kind: :general(Switch.new(design, shape)), outcomes: Outcomes.new(design, 1) }
 }
 
 // Calls `visit` with a few packets at a time, and what became of them. Packets must be given in
@@ -14,7 +23,11 @@ pub fn Scheduler.new(design: Design, shape: TrafficShape) -> Scheduler {
 pub fn Scheduler.run<E>(edit self, batch: [Packet], visit: fn([Packet], Outcomes) fails E) {
   for packets in batch.chunks(outcomes.max_packets) {
     @outcomes.lap_count = 0
-    schedule_each(edit @switch, packets, edit @outcomes)
+    match edit @kind {
+      :slotted(switch) => switch.schedule(packets, edit @outcomes)
+      :general(switch) => schedule_each(edit switch, packets, edit @outcomes)
+    }
+
     visit(packets, @outcomes)
   }
 }

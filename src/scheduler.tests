@@ -8,19 +8,27 @@ fn new_design(coils: [CoilDelay], laps: LapLimit) -> Design {
   Design.of(coils, laps) else panic("a test's coils are short")
 }
 
-fn fates(design: Design, packets: [Packet]) -> List<Fate?> {
+fn shape_of(packets: [Packet]) -> TrafficShape {
   longest_packet = packets.map(packet => packet.length).max() else 1
-  var switch = Switch.new(design, TrafficShape { outputs: 8, flows: 8, longest_packet })
-  var found = List<Fate?>()
-  for packet in packets {
-    delay = switch.schedule(packet)
-    found.push(delay.map(ticks => Fate {
-      delay: ticks,
-      coils: switch.route().map(lap => lap.coil),
-    }))
-  }
+  TrafficShape { outputs: 8, flows: 8, longest_packet }
+}
 
-  found
+fn fates_in(take scheduler: Scheduler, packets: [Packet]) -> List<Fate?> {
+  var listed = List<Fate?>()
+  scheduler.run(packets, (some_packets, found) => {
+    found.each(some_packets.size, (_, delay, laps) => {
+      listed.push(delay.map(ticks => Fate { delay: ticks, coils: laps.map(lap => Int(lap.coil)) }))
+    })
+  })
+
+  listed
+}
+
+// Every case goes through the general switch, as well as the kind that the program would choose.
+fn fates(design: Design, packets: [Packet]) -> List<Fate?> {
+  listed = fates_in(Scheduler.new(design, shape_of(packets)), packets)
+  expect listed == fates_in(Scheduler.general(design, shape_of(packets)), packets)
+  listed
 }
 
 // Takes an arrival, a length, an output and a flow for each packet, and lists each one's coils by
@@ -220,5 +228,54 @@ test "the switch agrees with the plain version when many delays are next to each
     Packet { arrival: at / 2, length: rng.between(1, 4), output: 0, flow: u32(rng.below(8)) }
   })
 
+  expect fates(design, packets) == plain_fates(design, packets)
+}
+
+// The faster kinds of switch are compared with the general one on sets that are too large for the
+// plain version. These are strides: one of each length, several of each, far apart, or at random.
+fn any_strides(edit rng: random.Rng, most_coils: Int) -> List<Int> {
+  count = [rng.between(0, 8), rng.between(1, most_coils), most_coils][rng.below(3)]
+  longest = rng.between(1, 90)
+  match rng.below(4) {
+    0 => List.filled_by(count, coil => 1 + coil)
+    1 => List.filled_by(count, coil => 1 + coil / 4)
+    2 => List.filled_by(min(count, 8), coil => 1 << coil)
+    else => List.filled_by(count, _ => rng.between(1, longest))
+  }
+}
+
+// Keeps a few outputs busy or overloaded, with an occasional long silence.
+fn any_packets(edit rng: random.Rng, lengths: [Int]) -> List<Packet> {
+  outputs = rng.between(1, 8)
+  mean_length = F64(lengths.sum()) / F64(lengths.size)
+  mean_wait = mean_length / F64(outputs) / [0.7, 1.0, 3.0][rng.below(3)]
+  start = [0, rng.below(1_000_000), model.max_tick - 1_000_000_000][rng.below(3)]
+  var now = 0.0
+  List.filled_by(600, _ => {
+    now += rng.float() * (if rng.chance(0.005) { 3000.0 * mean_length } else { 2.0 * mean_wait })
+    Packet {
+      arrival: start + (now.to_int() else panic("it's finite")),
+      length: lengths[rng.below(lengths.size)],
+      output: u32(rng.below(outputs)),
+      flow: u32(rng.below(8)),
+    }
+  })
+}
+
+test "the slotted switch agrees with the general one" (seed: u32) {
+  set_time_limit(120s)
+  var rng = random.new(seed)
+  coils = any_strides(edit rng, 64).map(stride => CoilDelay(stride))
+  design = new_design(coils, rng.between(0, 6))
+  packets = any_packets(edit rng, [1])
+  expect Scheduler.new(design, shape_of(packets)).kind is :slotted(_)
+  _ = fates(design, packets)
+}
+
+test "the slotted switch agrees with the plain version" (seed: u32) {
+  set_time_limit(120s)
+  var rng = random.new(seed)
+  design = new_design(List.filled_by(3, _ => CoilDelay(rng.between(1, 30))), rng.between(1, 4))
+  packets = any_packets(edit rng, [1]).first_items(120).list()
   expect fates(design, packets) == plain_fates(design, packets)
 }
