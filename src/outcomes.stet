@@ -29,6 +29,12 @@ pub inline fn Outcomes.add_lap(edit self, packet: Int, coil: Int) {
   @lap_count += 1
 }
 
+// Adds the lap if `is_made`, without a branch.
+pub inline fn Outcomes.add_lap_if(edit self, is_made: Bool, packet: Int, coil: Int) {
+  @laps[@lap_count] = Lap { packet: u16(packet), coil: u16(coil) }
+  @lap_count += Int(is_made)
+}
+
 // Calls `visit` for each of the first `count` packets with its number, its delay in ticks or none
 // if it was lost, and its laps.
 pub fn Outcomes.each<E>(self, count: Size, visit: fn(Int, Size?, [Lap]) fails E) {

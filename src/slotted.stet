@@ -1,5 +1,6 @@
 // A switch for packets of one tick. The coils share one circular bitmap, with a word for each tick
 // and a bit for each coil, so one load says which of them are free. A stop is one tick.
+import hint
 import ./model { Design, Packet, TrafficShape }
 import ./outcomes { Outcomes }
 import ./ring { Ring }
@@ -25,7 +26,7 @@ pub fn SlottedSwitch.of(design: Design, shape: TrafficShape) -> SlottedSwitch? {
   horizon = design.longest_delay() + 1
   ring = Ring.new(max(horizon, 512), horizon)
   SlottedSwitch {
-    router: Router.new(design, step: 1),
+    router: Router.new(design, step: 1, longest_steps: 1),
     entrances: List.filled(ring.table_size, u64(0)),
     ring,
     outputs: List.filled(shape.outputs, Output.new(horizon)),
@@ -37,41 +38,75 @@ pub fn SlottedSwitch.of(design: Design, shape: TrafficShape) -> SlottedSwitch? {
 pub simd fn SlottedSwitch.schedule(edit self, packets: [Packet], edit found: Outcomes) {
   require packets.size <= outcomes.max_packets
 
+  edit entrances = @entrances[..]
+  edit outputs = @outputs[..]
+  edit flow_ends = @flow_ends[..]
   for at, packet in packets {
     now = packet.arrival
-    if @ring.is_turn_due(now) { @ring.turn(now).apply(edit @entrances, 0) }
-    edit output = @outputs[packet.output]
+    if @ring.is_turn_due(now) { @ring.turn(now).apply(edit entrances, 0) }
+    edit output = outputs[packet.output]
     output.advance(now)
 
-    earliest = max(@flow_ends[packet.flow] - now, 0)
-    var stop = 0
-    if earliest > 0 or output.free_ticks(now) & 1 == 0 {
-      edit entrances = @entrances[@ring.position(now)..]
-      first_lap = found.lap_count
-      stop = @router.search(
-        Request { packet: at, earliest, steps: 1 },
-        edit found,
-        here => ~entrances[here],
-        first => output.free_ticks(now + first),
-      ) else {
+    earliest = max(flow_ends[packet.flow] - now, 0)
+    window = output.free_ticks(now + earliest)
+    var stop = earliest + window.trailing_zeros()
+    present = @ring.position(now)
+    free_now = ~entrances[present]
+    guess = @router.guess(stop, 1, free_now, here => ~entrances[present + here])
+    if guess.is_right & (window != 0) {
+      book(edit entrances[present], coil_bit(guess.first))
+      book(edit entrances[present + @router.stride(guess.first)], coil_bit(guess.second))
+      found.add_lap_if(guess.first != router.no_coil, at, guess.first)
+      found.add_lap_if(guess.second != router.no_coil, at, guess.second)
+    } else {
+      request = Request { packet: at, earliest, window, steps: 1, free_now }
+      stop = if free_now & @router.all_coils == 0 {
+        outcomes.lost
+      } else {
+        book_detour(edit @router, request, edit found, edit entrances[present..], output, now)
+      }
+
+      if stop == outcomes.lost {
         found.stops[at] = outcomes.lost
         continue
       }
-
-      var here = 0
-      for lap in found.laps[first_lap..found.lap_count] {
-        book(edit entrances[here], u64(1) << lap.coil)
-        here += @router.stride(lap.coil)
-      }
-
-      @ring.fill_to(@ring.position(now) + stop)
     }
 
+    @ring.fill_to(present + stop)
     output.book(now + stop)
-    @flow_ends[packet.flow] = now + stop + 1
+    flow_ends[packet.flow] = now + stop + 1
     found.stops[at] = i32(stop)
   }
 }
+
+// Finds and books the coils for a packet whose route wasn't guessed. Returns its stop, or `lost`.
+simd fn book_detour(
+  edit routes: Router,
+  request: Request,
+  edit found: Outcomes,
+  edit entrances: [u64],
+  output: Output,
+  now: Int,
+) -> Int {
+  hint.no_inline()
+  first_lap = found.lap_count
+  stop = routes.find(
+    request,
+    edit found,
+    here => ~entrances[here],
+    first => output.free_ticks(now + first),
+  ) else return outcomes.lost
+
+  var here = 0
+  for lap in found.laps[first_lap..found.lap_count] {
+    book(edit entrances[here], coil_bit(lap.coil))
+    here += routes.stride(lap.coil)
+  }
+
+  stop
+}
+
+inline fn coil_bit(coil: router.Coil) -> u64 { u64(coil != router.no_coil) << (coil & 63) }
 
 // It panics if a bit is taken, so that a mistake in a search can't put two packets in one place.
 inline fn book(edit word: u64, bits: u64) {
@@ -83,7 +118,7 @@ inline fn book(edit word: u64, bits: u64) {
 type Output { ring: Ring, words: List<u64> }
 
 fn Output.new(horizon: Size) -> Output {
-  ring = Ring.new(32, horizon / 64 + 3)
+  ring = Ring.new(32, horizon / 64 + 4)
   Output { words: List.filled(ring.table_size, u64(0)), ring }
 }
 
