@@ -12,6 +12,7 @@ pub const max_laps = 100
 pub const max_tick = 4_000_000_000_000_000_000
 
 pub type Tick = Int where 0 <= it <= max_tick
+pub type End = Int where 0 <= it <= max_tick + max_delay + max_length  // when a packet has left
 pub type Length = Int where 1 <= it <= max_length
 pub type CoilDelay = Int where 1 <= it <= max_delay
 pub type LapLimit = Int where 0 <= it <= max_laps

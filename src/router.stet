@@ -26,7 +26,8 @@ pub type Router {
   // The rest is kept from one search to the next, to save allocating it.
   nodes: [Node; max_nodes] = [Node {}; max_nodes],
   queue: List<Visit> = [Visit {}],
-  wanted: List<u64>,  // a bit for each stop at which the packet may leave
+  wanted: List<u64>,   // a bit for each stop at which the packet may leave
+  settled: List<u64>,  // a bit for each stop from which some visit may go on to any coil
   // For each stop, `mark` less the first coil that a visit there may go on to. Each search has a
   // higher mark, so these needn't be cleared.
   marks: List<Int>,
@@ -68,6 +69,7 @@ pub fn Router.new(design: Design, step: CoilDelay, longest_steps: Size) -> Route
     stride_bits: strides[..design.coils.size].chunks(8).map(find_stride_bits),
     is_ladder: every coil in 0..design.coils.size { strides[coil] == coil + 1 },
     wanted: List.filled(stop_count.ceil_div(64), u64(0)),
+    settled: List.filled(stop_count.ceil_div(64) + 2, u64(0)),
     marks: List.filled(stop_count, 0),
   }
 }
@@ -363,6 +365,7 @@ inline fn Router.search(
       here = Int(visit.stop)
       var coils = @at_least(least_useful - here) & ~@at_least(Int(best.stop) - here)
       if from > 0 { coils &= bits_from(@first_coil_after(visit.coil, request)) }
+      if @is_ladder { coils &= ~window(@settled, here + 1) }
       if coils == 0 { continue }
 
       coils &= free_coils(here)
@@ -381,6 +384,7 @@ inline fn Router.search(
         @queue[size] = next
         size += Int(mark > @marks[stop])
         @marks[stop] = max(@marks[stop], mark)
+        @settled[stop >> 6] |= u64(mark == @mark) << (stop & 63)
       }
 
       if best.stop == target { break }
@@ -395,7 +399,12 @@ inline fn Router.search(
   Int(best.stop)
 }
 
-// Fills in `wanted`, and returns its first stop.
+// Returns 64 bits of a bitmap, from bit `first` on.
+pub inline fn window(words: [u64], first: Int) -> u64 {
+  (words[first >> 6] >> (first & 63)) | (words[(first >> 6) + 1] <<% 1 <<% (~first & 63))
+}
+
+// Clears `settled`, fills in `wanted`, and returns its first stop.
 inline fn Router.find_wanted(edit self, earliest: Size, free_output: fn(Int) -> u64) -> Size? {
   var first = @stop_count
   for word in reverse 0..@wanted.size {
@@ -403,6 +412,7 @@ inline fn Router.find_wanted(edit self, earliest: Size, free_output: fn(Int) -> 
     allowed = bits_from(max(earliest - start, 0))
     stops = if allowed == 0 { 0 } else { allowed & free_output(start) }
     @wanted[word] = stops
+    @settled[word] = 0
     if stops != 0 { first = start + stops.trailing_zeros() }
   }
 

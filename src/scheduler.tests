@@ -265,7 +265,7 @@ fn any_packets(edit rng: random.Rng, lengths: [Int]) -> List<Packet> {
 test "the slotted switch agrees with the general one" (seed: u32) {
   set_time_limit(120s)
   var rng = random.new(seed)
-  coils = any_strides(edit rng, 64).map(stride => CoilDelay(stride))
+  coils = any_strides(edit rng, 64).map(stride => CoilDelay(min(stride, 63)))
   design = new_design(coils, rng.between(0, 6))
   packets = any_packets(edit rng, [1])
   expect Scheduler.new(design, shape_of(packets)).kind is :slotted(_)

@@ -1,139 +1,336 @@
-// A switch for packets of one tick. The coils share one circular bitmap, with a word for each tick
-// and a bit for each coil, so one load says which of them are free. A stop is one tick.
+// A switch for packets of one tick, and coils of less than 64. A stop is one tick.
+//
+// Such a packet fits in any coil, so only the coils' delays matter to its route. They share
+// circular bitmaps that have a word for each tick and a bit for each delay. One is by the tick at
+// which a packet would enter, and one by the tick at which it would come out, so a single AND finds
+// all the routes of two laps. A delay of 0 stands for no lap, and is always free.
 import hint
-import ./model { Design, Packet, TrafficShape }
+import masks
+import ./model { CoilDelay, Design, End, LapLimit, Packet, TrafficShape }
 import ./outcomes { Outcomes }
 import ./ring { Ring }
 import ./router { Request, Router }
 
-// Beyond this, the tables would be much larger than the general switch's, and no faster.
-const longest_delay = 4096
+const ring_size = 1024
+const stop_limit = 1024
+const table_size = ring_size + stop_limit + 128  // A window of 64 ticks may straddle two words.
+
+type Position = Int where 0 <= it < ring_size
+type Stop = Int where 0 <= it < stop_limit
+type Delay = Int where 0 <= it < 64  // of one coil, or of a route that stays within a word
 
 pub type SlottedSwitch {
-  router: Router,
-  ring: Ring,
-  entrances: List<u64>,
+  lap_limit: LapLimit,
+  router: Router,  // This has one coil of each delay, up to the longest.
+  ring: Ring = Ring.new(ring_size),
+  coils: Coils,
   outputs: List<Output>,
   // For each flow, the tick at which its last delivered packet has wholly left.
-  flow_ends: List<Int>,
+  flow_ends: List<End>,
 }
+
+type Coils {
+  delays: u64,  // a bit for each delay that some coil has, and for 0
+  with_delay: [u64; 64],  // the coils of each delay
+  has_copies: Bool,  // whether any two have one delay
+  entries: [u64; table_size],  // Bit d is set if a coil of delay d can be entered at this tick.
+  exits: [u64; table_size],  // Bit 63 - d is set if one could be entered d ticks before.
+  taken: [u64; table_size] = [0; table_size],  // If there are copies, this says which are booked.
+}
+
+// The future of one output, with a bit for each tick.
+type Output { words: [u64; table_size / 64] = [0; table_size / 64], is_used: Bool = false }
 
 // Returns none unless the design and the traffic suit this kind of switch.
 pub fn SlottedSwitch.of(design: Design, shape: TrafficShape) -> SlottedSwitch? {
-  if shape.longest_packet > 1 { return none }
-  if design.coils.size > router.max_coils or design.longest_delay() > longest_delay { return none }
+  longest = design.coils.last() else 0
+  if shape.longest_packet > 1 or longest >= 64 { return none }
+  if design.coils.size > 64 or design.longest_delay() >= stop_limit - 64 { return none }
 
-  horizon = design.longest_delay() + 1
-  ring = Ring.new(max(horizon, 512), horizon)
+  ladder = try Design.of(List.filled_by(longest, below => CoilDelay(below + 1)), design.lap_limit)
   SlottedSwitch {
-    router: Router.new(design, step: 1, longest_steps: 1),
-    entrances: List.filled(ring.table_size, u64(0)),
-    ring,
-    outputs: List.filled(shape.outputs, Output.new(horizon)),
-    flow_ends: List.filled(shape.flows, 0),
+    lap_limit: design.lap_limit,
+    router: Router.new(ladder, step: 1, longest_steps: 1),
+    coils: Coils.new(if design.lap_limit > 0 { design.coils[..] } else { design.coils[..0] }),
+    outputs: List.filled(shape.outputs, Output {}),
+    flow_ends: List.filled(shape.flows, End(0)),
+  }
+}
+
+fn Coils.new(coils: [CoilDelay]) -> Coils {
+  var delays: u64 = 1, with_delay = [u64(0); 64]
+  for coil, delay in coils {
+    delays |= u64(1) << delay
+    with_delay[delay] |= u64(1) << coil
+  }
+
+  Coils {
+    delays,
+    with_delay,
+    has_copies: delays.count_ones() <= coils.size,
+    entries: [delays; table_size],
+    exits: [delays.reverse_bits(); table_size],
   }
 }
 
 // Books each packet's earliest free departure, or loses it.
-pub simd fn SlottedSwitch.schedule(edit self, packets: [Packet], edit found: Outcomes) {
-  require packets.size <= outcomes.max_packets
-
-  edit entrances = @entrances[..]
-  edit outputs = @outputs[..]
-  edit flow_ends = @flow_ends[..]
-  for at, packet in packets {
-    now = packet.arrival
-    if @ring.is_turn_due(now) { @ring.turn(now).apply(edit entrances, 0) }
-    edit output = outputs[packet.output]
-    output.advance(now)
-
-    earliest = max(flow_ends[packet.flow] - now, 0)
-    window = output.free_ticks(now + earliest)
-    var stop = earliest + window.trailing_zeros()
-    present = @ring.position(now)
-    free_now = ~entrances[present]
-    guess = @router.guess(stop, 1, free_now, here => ~entrances[present + here])
-    if guess.is_right & (window != 0) {
-      book(edit entrances[present], coil_bit(guess.first))
-      book(edit entrances[present + @router.stride(guess.first)], coil_bit(guess.second))
-      found.add_lap_if(guess.first != router.no_coil, at, guess.first)
-      found.add_lap_if(guess.second != router.no_coil, at, guess.second)
+pub fn SlottedSwitch.schedule(edit self, packets: [Packet], edit found: Outcomes) {
+  var at: Size = 0
+  while at < packets.size {
+    if @ring.turn_to(packets[at].arrival) is some(turn) { @apply(turn) }
+    at = if @coils.has_copies {
+      @schedule_copies(packets, at, edit found)
     } else {
-      request = Request { packet: at, earliest, window, steps: 1, free_now }
-      stop = if free_now & @router.all_coils == 0 {
-        outcomes.lost
-      } else {
-        book_detour(edit @router, request, edit found, edit entrances[present..], output, now)
-      }
-
-      if stop == outcomes.lost {
-        found.stops[at] = outcomes.lost
-        continue
-      }
+      @schedule_distinct(packets, at, edit found)
     }
-
-    @ring.fill_to(present + stop)
-    output.book(now + stop)
-    flow_ends[packet.flow] = now + stop + 1
-    found.stops[at] = i32(stop)
   }
 }
 
-// Finds and books the coils for a packet whose route wasn't guessed. Returns its stop, or `lost`.
+fn SlottedSwitch.apply(edit self, turn: ring.Turn) {
+  turn.apply(edit @coils.entries, @coils.delays)
+  turn.apply(edit @coils.exits, @coils.delays.reverse_bits())
+  if @coils.has_copies { turn.apply(edit @coils.taken, 0) }
+
+  for edit output in @outputs {
+    if not output.is_used { continue }
+    turn.in_words().apply(edit output.words, 0)
+    output.is_used = turn.kept > 0
+  }
+}
+
+simd fn SlottedSwitch.schedule_copies(
+  edit self,
+  packets: [Packet],
+  from: Size,
+  edit found: Outcomes,
+) -> Size {
+  @schedule_to_turn(packets, from, edit found, true)
+}
+
+simd fn SlottedSwitch.schedule_distinct(
+  edit self,
+  packets: [Packet],
+  from: Size,
+  edit found: Outcomes,
+) -> Size {
+  @schedule_to_turn(packets, from, edit found, false)
+}
+
+// Schedules packets until the ring has to turn, and returns the number of the next one.
+inline fn SlottedSwitch.schedule_to_turn(
+  edit self,
+  packets: [Packet],
+  from: Size,
+  edit found: Outcomes,
+  has_copies: Bool,
+) -> Size {
+  require packets.size <= outcomes.max_packets
+
+  edit outputs = @outputs[..]
+  edit flow_ends = @flow_ends[..]
+  start = @ring.start
+
+  // With a limit of one lap, the first of the two has to be no lap.
+  first_laps = if @lap_limit >= 2 { u64.max_value() } else { 1 }
+  var at = from, reach = 0
+  while at < packets.size {
+    packet = packets[at]
+    now = Position.of(packet.arrival - start) else break
+    edit output = outputs[packet.output]
+    edit flow_end = flow_ends[packet.flow]
+    earliest = Stop(max(flow_end - packet.arrival, 0))
+    window = output.free_ticks(now + earliest)
+    target = earliest + window.trailing_zeros()
+    firsts = if target < 64 {
+      @coils.next_stops(now, 0) & @coils.previous_stops(now, target) & first_laps
+    } else {
+      0
+    }
+
+    var stop = target
+    if firsts != 0 {
+      first = firsts.trailing_zeros()
+      coil = @coils.book(now, first, has_copies)
+      found.add_lap_if(first > 0, at, coil)
+      last = Delay(target - first)
+      found.add_lap_if(last > 0, at, @coils.book(now + first, last, has_copies))
+    } else {
+      stop = if @coils.entries[now] == 1 {
+        outcomes.lost
+      } else {
+        book_detour(
+          edit @coils,
+          edit @router,
+          @lap_limit,
+          output,
+          now,
+          earliest,
+          window,
+          at,
+          edit found,
+        )
+      }
+    }
+
+    found.stops[at] = i32(stop)
+    at += 1
+    if stop == outcomes.lost { continue }
+
+    output.book(now + Stop(stop))
+    flow_end = packet.arrival + stop + 1
+    reach = max(reach, now + stop)
+  }
+
+  @ring.fill_to(reach + 1)
+  at
+}
+
+// Finds and books the coils for a packet that has no short route to the first stop that its output
+// allows. Returns its stop, or `lost`.
 simd fn book_detour(
+  edit coils: Coils,
   edit routes: Router,
+  lap_limit: LapLimit,
+  output: Output,
+  now: Position,
+  earliest: Stop,
+  window: u64,
+  packet: Size,
+  edit found: Outcomes,
+) -> Int {
+  hint.no_inline()
+  wanted = if earliest < 64 { window <<% earliest } else { 0 }
+  if wanted != 0 and coils.book_near(now, wanted, lap_limit, packet, edit found) is some(stop) {
+    return stop
+  }
+
+  if routes.stop_count <= 64 { return outcomes.lost }
+
+  request = Request { packet, earliest, window, free_now: coils.entries[now] >> 1, steps: 1 }
+  book_far(edit coils, edit routes, output, now, request, edit found)
+}
+
+simd fn book_far(
+  edit coils: Coils,
+  edit routes: Router,
+  output: Output,
+  now: Position,
   request: Request,
   edit found: Outcomes,
-  edit entrances: [u64],
-  output: Output,
-  now: Int,
 ) -> Int {
   hint.no_inline()
   first_lap = found.lap_count
   stop = routes.find(
     request,
     edit found,
-    here => ~entrances[here],
+    here => coils.entries[now + here] >> 1,
     first => output.free_ticks(now + first),
   ) else return outcomes.lost
 
-  var here = 0
-  for lap in found.laps[first_lap..found.lap_count] {
-    book(edit entrances[here], coil_bit(lap.coil))
-    here += routes.stride(lap.coil)
+  var here: Int = now
+  for edit lap in found.laps[first_lap..found.lap_count] {
+    delay = routes.stride(lap.coil)
+    lap.coil = u16(coils.book(here, delay, coils.has_copies))
+    here += delay
   }
 
   stop
 }
 
-inline fn coil_bit(coil: router.Coil) -> u64 { u64(coil != router.no_coil) << (coil & 63) }
+// Books the earliest route that ends at one of the wanted stops, and returns that stop. It works
+// out which stops each number of laps can get to, then goes back from the best to see which are on
+// the way there, and then takes the shortest of those laps each time.
+inline fn Coils.book_near(
+  edit self,
+  now: Position,
+  wanted: u64,
+  lap_limit: LapLimit,
+  packet: Size,
+  edit found: Outcomes,
+) -> Int? {
+  target = wanted & (0 -% wanted)
+  var reached = @next_stops(now, 0), best = (reached & wanted).trailing_zeros(), laps = 1
+  for limit in 2..=lap_limit {
+    further = @stops_after(now, reached)
+    stop = (further & wanted).trailing_zeros()
+    laps = if stop < best { limit } else { laps }
+    best = stop
+    if (further & target != 0) | ((limit > 4) & (further == reached)) { break }
+    reached = further
+  }
 
-// It panics if a bit is taken, so that a mistake in a search can't put two packets in one place.
-inline fn book(edit word: u64, bits: u64) {
-  if word & bits != 0 { panic("two bookings overlap") }
-  word |= bits
+  last = try Delay.of(best)
+
+  // For each number of laps that are left, the stops from which they're enough.
+  var on_the_way = [u64(0); 64]
+  on_the_way[0] = u64(1) << last
+  on_the_way[1] = @previous_stops(now, last)
+  for left in 2..laps { on_the_way[left] = @stops_before(now, on_the_way[left - 1]) }
+
+  var here: Delay = 0
+  for left in reverse 0..laps {
+    next = Delay((@next_stops(now, here) & on_the_way[left]).trailing_zeros())
+    found.add_lap(packet, @book(now + here, next - here, @has_copies))
+    here = next
+  }
+
+  last
 }
 
-// The future of one output, with a bit for each tick.
-type Output { ring: Ring, words: List<u64> }
-
-fn Output.new(horizon: Size) -> Output {
-  ring = Ring.new(32, horizon / 64 + 4)
-  Output { words: List.filled(ring.table_size, u64(0)), ring }
+// The stops that a packet could get to from any of these.
+inline fn Coils.stops_after(self, now: Position, stops: u64) -> u64 {
+  stops_where(stop => @previous_stops(now, stop) & stops != 0)
 }
 
-inline fn Output.advance(edit self, now: Int) {
-  if @ring.is_turn_due(now >> 6) { @ring.turn(now >> 6).apply(edit @words, 0) }
+// The stops from which a packet could get to any of these. Inlined in a loop, it isn't vectorized.
+simd fn Coils.stops_before(self, now: Position, stops: u64) -> u64 {
+  hint.no_inline()
+  stops_where(stop => @next_stops(now, stop) & stops != 0)
+}
+
+// The compiler makes better vector code of four masks of 16 than of one of 64.
+inline fn stops_where(is_included: fn(Delay) -> Bool) -> u64 {
+  var stops: u64 = 0
+  for quarter in 0..4 {
+    stops |= u64(masks.bitmask_x16(lane => is_included(16 * quarter + lane))) << (16 * quarter)
+  }
+
+  stops
+}
+
+// The stops that a packet could get to from this one, by one lap or none.
+inline fn Coils.next_stops(self, now: Position, stop: Delay) -> u64 {
+  @entries[now + stop] <<% stop
+}
+
+// The stops from which a packet could get to this one, by one lap or none.
+inline fn Coils.previous_stops(self, now: Position, stop: Delay) -> u64 {
+  @exits[now + stop] >> (63 - stop)
+}
+
+// Books the first free coil of this delay, and returns its number. A delay of 0 books nothing. It
+// panics if there's none, so that a mistake in a search can't put two packets in one place.
+inline fn Coils.book(edit self, tick: Int, delay: Delay, has_copies: Bool) -> Int {
+  if (@entries[tick] >> delay) & 1 == 0 { panic("two bookings overlap") }
+
+  var free = @with_delay[delay]
+  if has_copies {
+    free &= ~@taken[tick]
+    @taken[tick] |= free & (0 -% free)
+  }
+
+  is_last = u64(if has_copies { free.count_ones() == 1 } else { delay > 0 })
+  @entries[tick] ^= is_last << delay
+  @exits[tick + delay] ^= is_last << (63 - delay)
+  free.trailing_zeros()
 }
 
 // Has a bit for each of the 64 ticks from `first` on, which is set if that tick is free.
-inline fn Output.free_ticks(self, first: Int) -> u64 {
-  at = @ring.position(first >> 6)
-  ~((@words[at] >> (first & 63)) | (@words[at + 1] <<% 1 <<% (63 - (first & 63))))
-}
+inline fn Output.free_ticks(self, first: Int) -> u64 { ~router.window(@words, first) }
 
 inline fn Output.book(edit self, tick: Int) {
-  at = @ring.position(tick >> 6)
-  book(edit @words[at], u64(1) << (tick & 63))
-  @ring.fill_to(at + 1)
+  edit word = @words[tick >> 6]
+  if (word >> (tick & 63)) & 1 != 0 { panic("two bookings overlap") }
+  word |= u64(1) << (tick & 63)
+  @is_used = true
 }
