@@ -25,6 +25,7 @@ pub fn Pattern.shape(self) -> TrafficShape {
   TrafficShape {
     outputs: @ports,
     flows: @ports * @ports,
+    shortest_packet: @lengths.min() else panic("a pattern has a length"),
     longest_packet: @lengths.max() else panic("a pattern has a length"),
   }
 }

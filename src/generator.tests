@@ -89,7 +89,8 @@ test "packets come in order, fit the shape, and don't overlap on an input" (draw
   var input_ends = List.filled(pattern.ports, 0)
   for packet in packets {
     expect packet.output < shape.outputs and packet.flow < shape.flows
-    expect pattern.lengths.has(packet.length) and packet.length <= shape.longest_packet
+    expect pattern.lengths.has(packet.length)
+    expect shape.shortest_packet <= packet.length <= shape.longest_packet
     expect Int(packet.flow) % pattern.ports == packet.output
 
     input = Int(packet.flow) / pattern.ports

@@ -21,7 +21,12 @@ pub type LapLimit = Int where 0 <= it <= max_laps
 pub data Packet { arrival: Tick, length: Length, output: u32, flow: u32 }
 
 // What a switch has to know of its traffic beforehand, to make room for it.
-pub data TrafficShape { outputs: Size, flows: Size, longest_packet: Length }
+pub data TrafficShape {
+  outputs: Size,
+  flows: Size,
+  shortest_packet: Length,
+  longest_packet: Length,
+}
 
 // A proposed buffer. Coils are numbered by their place in `coils`, which has the shortest first.
 pub type Design { pub readonly coils: List<CoilDelay>, pub readonly lap_limit: LapLimit }

@@ -1,17 +1,22 @@
 // Runs batches of packets through the fastest kind of switch that suits a design and its traffic.
 // All kinds give the same answers.
+import ./gridded { GriddedSwitch }
 import ./model { Design, Packet, TrafficShape }
 import ./outcomes { Outcomes }
 import ./slotted { SlottedSwitch }
 import ./switch { Switch }
 
-type Kind = slotted(SlottedSwitch) | general(Switch)
+type Kind = slotted(SlottedSwitch) | gridded(GriddedSwitch) | general(Switch)
 
 pub type Scheduler { kind: Kind, pub readonly outcomes: Outcomes }
 
 pub fn Scheduler.new(design: Design, shape: TrafficShape) -> Scheduler {
-  switch = SlottedSwitch.of(design, shape) else return Scheduler.general(design, shape)
-  Scheduler { kind: :slotted(switch), outcomes: Outcomes.new(design, 1) }
+  if take SlottedSwitch.of(design, shape) is some(switch) {
+    return Scheduler { kind: :slotted(switch), outcomes: Outcomes.new(design, 1) }
+  }
+
+  switch = GriddedSwitch.of(design, shape) else return Scheduler.general(design, shape)
+  Scheduler { outcomes: Outcomes.new(design, switch.grid.step()), kind: :gridded(switch) }
 }
 
 fn Scheduler.general(design: Design, shape: TrafficShape) -> Scheduler {
@@ -25,6 +30,7 @@ pub fn Scheduler.run<E>(edit self, batch: [Packet], visit: fn([Packet], Outcomes
     @outcomes.lap_count = 0
     match edit @kind {
       :slotted(switch) => switch.schedule(packets, edit @outcomes)
+      :gridded(switch) => switch.schedule(packets, edit @outcomes)
       :general(switch) => schedule_each(edit switch, packets, edit @outcomes)
     }
 

@@ -10,7 +10,8 @@ fn new_design(coils: [CoilDelay], laps: LapLimit) -> Design {
 
 fn shape_of(packets: [Packet]) -> TrafficShape {
   longest_packet = packets.map(packet => packet.length).max() else 1
-  TrafficShape { outputs: 8, flows: 8, longest_packet }
+  shortest_packet = packets.map(packet => packet.length).min() else 1
+  TrafficShape { outputs: 8, flows: 8, shortest_packet, longest_packet }
 }
 
 fn fates_in(take scheduler: Scheduler, packets: [Packet]) -> List<Fate?> {
@@ -278,4 +279,25 @@ test "the slotted switch agrees with the plain version" (seed: u32) {
   design = new_design(List.filled_by(3, _ => CoilDelay(rng.between(1, 30))), rng.between(1, 4))
   packets = any_packets(edit rng, [1]).first_items(120).list()
   expect fates(design, packets) == plain_fates(design, packets)
+}
+
+// Returns a step, and lengths that fit a grid of that step. Some are next to a multiple of it.
+fn any_lengths(edit rng: random.Rng) -> (Int, List<Int>) {
+  shortest = [1, rng.between(2, 9), 40, rng.between(250, 260)][rng.below(4)]
+  step = rng.between(max(shortest / 4, 1), 16 * min(shortest, 255))
+  near_a_row = max(step * rng.between(1, 5) + rng.between(-1, 1), shortest)
+  longest = max(rng.between(1, step * [1, 4, 20][rng.below(3)]), shortest + 1)
+  (step, [shortest, shortest, near_a_row, rng.between(shortest, longest), longest])
+}
+
+test "the gridded switch agrees with the general one" (seed: u32) {
+  set_time_limit(120s)
+  var rng = random.new(seed)
+  (step, lengths) = any_lengths(edit rng)
+  strides = [1].list() + any_strides(edit rng, 31)
+  laps = min(rng.between(0, 6), model.max_delay / (128 * step))
+  design = new_design(strides.map(stride => CoilDelay(stride * step)), laps)
+  packets = any_packets(edit rng, lengths)
+  expect Scheduler.new(design, shape_of(packets)).kind is :gridded(_)
+  _ = fates(design, packets)
 }

@@ -14,6 +14,7 @@ pub type Trace {
   pub readonly packets: List<Packet> = [],
   outputs: Map<List<u8>, u32> = Map(),
   flows: Map<List<u8>, u32> = Map(),
+  shortest_packet: Length = model.max_length,
   longest_packet: Length = 1,
 }
 
@@ -38,11 +39,17 @@ pub fn Trace.add_line(edit self, line: [u8]) {
   output = number_of(edit @outputs, output_name)
   flow = number_of(edit @flows, flow_name)
   @packets.push(Packet { arrival, length, output, flow })
+  @shortest_packet = min(@shortest_packet, length)
   @longest_packet = max(@longest_packet, length)
 }
 
 pub fn Trace.shape(self) -> TrafficShape {
-  TrafficShape { outputs: @outputs.size, flows: @flows.size, longest_packet: @longest_packet }
+  TrafficShape {
+    outputs: @outputs.size,
+    flows: @flows.size,
+    shortest_packet: @shortest_packet,
+    longest_packet: @longest_packet,
+  }
 }
 
 // The names of the outputs, and of the flows, in the order of their numbers.

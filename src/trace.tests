@@ -11,7 +11,8 @@ test "outputs and flows are numbered as they appear" {
     Packet { arrival: 5, length: 40, output: 1, flow: 1 },
     Packet { arrival: 9, length: 1, output: 0, flow: 1 },
   ]
-  expect trace.shape() == TrafficShape { outputs: 2, flows: 2, longest_packet: 40 }
+  expect trace.shape()
+    == TrafficShape { outputs: 2, flows: 2, shortest_packet: 1, longest_packet: 40 }
 }
 
 test "the largest numbers are accepted" {
@@ -42,6 +43,6 @@ test "any line adds at most one packet, which fits the trace's shape" (line: Lis
   expect trace.packets.size <= 2
   for packet in trace.packets {
     expect packet.output < shape.outputs and packet.flow < shape.flows
-    expect packet.length <= shape.longest_packet
+    expect shape.shortest_packet <= packet.length <= shape.longest_packet
   }
 }
