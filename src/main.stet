@@ -85,14 +85,30 @@ fn parse_pattern(options: RandomOptions) -> Pattern {
   }
 }
 
+// Calls `visit` with all of the input, some whole lines at a time.
+fn each_piece<E>(edit input: io.Reader, visit: fn([u8]) fails E) {
+  var unfinished = 0  // how many bytes have been seen of a line that hasn't ended
+  while input.fill(unfinished + 1) > unfinished {
+    if input.buffered()[unfinished..].find_last('\n') is some(last) {
+      visit(input.buffered()[..unfinished + last + 1])
+      input.skip(unfinished + last + 1)
+    }
+
+    unfinished = input.buffered().size
+  }
+
+  visit(input.buffered())
+}
+
 fn read_trace(path: Path?) -> Trace {
-  var recorded = Trace.new(), line_number = 0
-  io.reader_or_stdin(path).each_line(line => {
-    line_number += 1
-    recorded.add_line(line)
-  }) catch e {
+  var recorded = Trace {}
+  {
+    var input = io.reader_or_stdin(path)
+    each_piece(edit input, piece => recorded.parser.read(piece, edit recorded.packets))
+  } catch e {
     match e {
-      trace.Problem(problem) => fail Failure.bad_trace("line {line_number}: {problem.message}")
+      trace.Problem(problem) =>
+        fail Failure.bad_trace("line {recorded.parser.line_number}: {problem.message}")
       io.Error(reason) => fail Failure.unreadable("{reason}")
     }
   }

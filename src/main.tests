@@ -130,3 +130,10 @@ test "a schedule can be replayed as a trace" with scenarios {
     expect run_command("replay - 2 1..4", input: listed) == run_command("random 2 1..4 {options}")
   })
 }
+
+test "lines may be longer than a read, end in CR LF, or not end" with scenarios {
+  with_tool(() => {
+    input = "0 2 east a\r\n0 2 east b #{"-".repeat(20_000)}\n0 2 east c\n6 2 west a"
+    expect run_command("replay - 2x2", input) == run_command("replay in 2x2")
+  })
+}

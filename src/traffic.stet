@@ -10,7 +10,7 @@ pub type Traffic = generated(Pattern) | recorded(Trace)
 pub fn Traffic.shape(self) -> TrafficShape {
   match self {
     :generated(pattern) => pattern.shape()
-    :recorded(trace) => trace.shape()
+    :recorded(trace) => trace.parser.shape()
   }
 }
 
@@ -18,7 +18,7 @@ pub fn Traffic.shape(self) -> TrafficShape {
 pub fn Traffic.names(self) -> (List<List<u8>>, List<List<u8>>) {
   match self {
     :generated(_) => (numerals(@shape().outputs), numerals(@shape().flows))
-    :recorded(trace) => trace.names()
+    :recorded(trace) => trace.parser.names()
   }
 }
 
