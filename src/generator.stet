@@ -1,7 +1,7 @@
 // Random traffic. Each input sends a burst of packets back to back, all to one output, and then
 // stays idle for a while. The packets from one input to one output are a flow.
 import random
-import ./model { Length, Packet, TrafficShape }
+import ./model { Batch, Length, Packet, TrafficShape }
 
 // With these limits a run is expected to take at most a quarter of `model.max_tick`.
 pub type PacketCount = Int where 0 <= it <= 1_000_000_000
@@ -36,7 +36,9 @@ type Port = u16 where it < model.max_ports
 pub type Generator {
   dice: Dice,
   rng: random.Rng,
+  shape: TrafficShape,
   packets_left: Size,
+  is_done: Bool = false,
   outputs: [Port; model.max_ports],  // where each input's burst is going
   arrivals: Tournament,
 }
@@ -47,15 +49,32 @@ pub fn Generator.new(pattern: Pattern) -> Generator {
   var outputs = [Port(0); model.max_ports]
   for edit output in outputs[..pattern.ports] { output = dice.output(edit rng) }
   starts = List.filled_by(pattern.ports, _ => whole_ticks(dice.idle_time(rng.float())))
-  Generator { dice, rng, packets_left: pattern.packets, outputs, arrivals: Tournament.new(starts) }
+  Generator {
+    dice,
+    rng,
+    shape: pattern.shape(),
+    packets_left: pattern.packets,
+    outputs,
+    arrivals: Tournament.new(starts),
+  }
 }
 
-// Replaces `batch` with the next `count` packets, or as many as are left.
-pub simd fn Generator.fill(edit self, edit batch: List<Packet>, count: Size) {
+const batch_size = 4096
+
+// There's always a first batch, even if it's empty.
+pub fn Generator.next_batch(edit self) -> Batch? {
+  if @is_done { return none }
+
+  packets = @next_packets(batch_size)
+  @is_done = @packets_left == 0
+  Batch { packets, shape: @shape }
+}
+
+// Returns the next `count` packets, or as many as are left.
+simd fn Generator.next_packets(edit self, count: Size) -> List<Packet> {
   size = min(count, @packets_left)
   @packets_left -= size
-  batch.truncate(size)
-  batch.grow_to(size, Packet { arrival: 0, length: 1, output: 0, flow: 0 })
+  var batch = List.filled(size, Packet { arrival: 0, length: 1, output: 0, flow: 0 })
 
   var round = Round {}, rng = @rng
   for start in 0..size by round_size {
@@ -65,6 +84,7 @@ pub simd fn Generator.fill(edit self, edit batch: List<Packet>, count: Size) {
   }
 
   @rng = rng
+  batch
 }
 
 // No choice depends on which input sends next. So the choices for many packets are made first, and

@@ -4,7 +4,7 @@ fn usual() -> Pattern {
 
 fn packets_of(pattern: Pattern) -> List<Packet> {
   var generator = Generator.new(pattern), packets = List<Packet>()
-  generator.fill(edit packets, pattern.packets)
+  while generator.next_batch() is some(batch) { packets.extend(batch.packets) }
   packets
 }
 
@@ -68,12 +68,8 @@ test "the generator agrees with the plain version" (drawn: Pattern) {
 test "batches of any size add up to the plain version's packets" {
   pattern = Pattern { ..usual(), packets: 700, ports: each(1, 5, 16), burst: each(1.0, 4.0) }
   count = each(1, 256, 300)
-  var generator = Generator.new(pattern), batch = List<Packet>(), packets = List<Packet>()
-  for _ in 0..700 by count {
-    generator.fill(edit batch, count)
-    packets.extend(batch)
-  }
-
+  var generator = Generator.new(pattern), packets = List<Packet>()
+  for _ in 0..700 by count { packets.append(generator.next_packets(count)) }
   expect packets == plain_packets(pattern)
 }
 

@@ -20,7 +20,7 @@ const max_cell_size = 255
 
 // Beyond these, the general switch is smaller, and may be faster.
 const max_stops = 1024
-const max_steps = 64  // in a packet
+pub const max_steps = 64  // in a packet
 
 type Small = Int where 0 <= it < 1 << 23
 pub type Row = Int where 0 <= it < 2048
@@ -56,16 +56,19 @@ pub fn Grid.of(design: Design, shape: TrafficShape) -> Grid? {
   while common % step != 0 { step -= 1 }
 
   stops = design.longest_delay() / step + 1
-  steps = shape.longest_packet.ceil_div(step)
-  if stops > max_stops or steps > max_steps { return none }
+  if stops > max_stops or shape.longest_packet > max_steps * step { return none }
 
   Grid {
     step: Divisor.new(step),
     cell_size: Divisor.new(cell_size),
     cells: step.ceil_div(cell_size),
     // A window of 64 stops can start where a flow's last packet ends, and lasts for another packet.
-    rows: ring_size + stops + steps + 64 + max(steps, 4),
+    rows: ring_size + stops + max_steps + 64 + max_steps,
   }
+}
+
+pub fn Grid.suits(self, shape: TrafficShape) -> Bool {
+  shape.shortest_packet >= @cell_size.value and shape.longest_packet <= max_steps * @step()
 }
 
 pub inline fn Grid.step(self) -> CoilDelay { @step.value }

@@ -22,11 +22,20 @@ pub fn GriddedSwitch.of(design: Design, shape: TrafficShape) -> GriddedSwitch? {
   chosen = try Grid.of(design, shape)
   GriddedSwitch {
     grid: chosen,
-    router: Router.new(design, chosen.step(), chosen.steps_for(shape.longest_packet)),
+    router: Router.new(design, chosen.step(), grid.max_steps),
     entrances: Entrances.new(chosen),
     outputs: List.filled(shape.outputs, Output.new(chosen)),
     flow_ends: List.filled(shape.flows, End(0)),
   }
+}
+
+// Adds outputs and flows, or returns false if the packets don't suit this switch.
+pub fn GriddedSwitch.make_room(edit self, shape: TrafficShape) -> Bool {
+  if not @grid.suits(shape) { return false }
+
+  while @outputs.size < shape.outputs { @outputs.push(Output.new(@grid)) }
+  @flow_ends.grow_to(shape.flows, 0)
+  true
 }
 
 // Books each packet's earliest free departure, or loses it.

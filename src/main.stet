@@ -1,12 +1,14 @@
-// The command line, the input and the output. No other module uses a port.
+// The command line, the input and the output. No other module reads or prints.
 import cli
 import io
 import parallel
 import system
-import ./generator { Pattern }
+import ./generator { Generator, Pattern }
 import ./listing
-import ./model { CoilDelay, Design, LapLimit, Length }
+import ./model { Batch, CoilDelay, Design, LapLimit, Length, Packet }
+import ./relay
 import ./report { Trial }
+import ./tally { Tally }
 import ./tick_list
 import ./trace { Trace }
 import ./traffic { Traffic }
@@ -85,42 +87,103 @@ fn parse_pattern(options: RandomOptions) -> Pattern {
   }
 }
 
-// Calls `visit` with all of the input, some whole lines at a time.
-fn each_piece<E>(edit input: io.Reader, visit: fn([u8]) fails E) {
-  var unfinished = 0  // how many bytes have been seen of a line that hasn't ended
-  while input.fill(unfinished + 1) > unfinished {
-    if input.buffered()[unfinished..].find_last('\n') is some(last) {
-      visit(input.buffered()[..unfinished + last + 1])
-      input.skip(unfinished + last + 1)
-    }
-
-    unfinished = input.buffered().size
-  }
-
-  visit(input.buffered())
+// A trace that's being read. A file's packets are dropped once they've been passed on, since it can
+// be read again. A pipe's have to be kept, in case a later packet calls for another kind of switch.
+type TraceInput {
+  reader: io.Reader,
+  start: Size?,  // where to read it again from, if its packets aren't being kept
+  trace: Trace = Trace {},
+  has_ended: Bool = false,
 }
 
-fn read_trace(path: Path?) -> Trace {
-  var recorded = Trace {}
-  {
-    var input = io.reader_or_stdin(path)
-    each_piece(edit input, piece => recorded.parser.read(piece, edit recorded.packets))
-  } catch e {
-    match e {
-      trace.Problem(problem) =>
-        fail Failure.bad_trace("line {recorded.parser.line_number}: {problem.message}")
-      io.Error(reason) => fail Failure.unreadable("{reason}")
-    }
-  }
+const piece_size = 64 * 1024
 
-  recorded
+fn TraceInput.open(path: Path?) -> TraceInput {
+  reader = io.reader_or_stdin(path) catch e { fail Failure.unreadable("{e}") }
+  TraceInput { start: reader.size().map(_ => Size(reader.position())), reader }
 }
 
-// Each design runs on a core of its own.
-fn compare(traffic: Traffic, proposals: [Proposal], each_coil: Bool) -> Text {
-  trials = parallel.map(proposals, proposal => {
-    Trial { name: proposal.name, design: proposal.design, tally: traffic.measure(proposal.design) }
-  })
+// There's always a first batch, even if it's empty.
+fn TraceInput.next_batch(edit self) -> Batch? {
+  if @has_ended { return none }
+
+  size = @fill_piece() catch e { fail Failure.unreadable("{e}") }
+  var packets = List<Packet>()
+  @trace.parser.read(@reader.buffered()[..size], edit packets) catch problem {
+    fail Failure.bad_trace("line {@trace.parser.line_number}: {problem.message}")
+  }
+
+  @reader.skip(size)
+  if @start is none { @trace.packets.extend(packets) }
+  Batch { packets, shape: @trace.parser.shape() }
+}
+
+// Reads on until there are some whole lines, and returns their size.
+fn TraceInput.fill_piece(edit self) -> Size {
+  var searched = 0
+  loop {
+    size = @reader.fill(searched + piece_size)
+    if size < searched + piece_size {
+      @has_ended = true
+      return size
+    }
+
+    if @reader.buffered()[searched..].find_last('\n') is some(last) { return searched + last + 1 }
+    searched = size
+  }
+}
+
+// Returns the whole trace, including what has already been passed on.
+fn TraceInput.read_all(take self) -> Trace {
+  var input = self
+  if input.start is some(start) {
+    _ = input.reader.seek(start) catch e { fail Failure.unreadable("{e}") }
+    input = TraceInput { reader: take input.reader, start: none }
+  }
+
+  while input.next_batch() is not none {}
+  take input.trace
+}
+
+fn load(command: Command) -> Traffic {
+  match command {
+    :random(_, chosen) => :generated(parse_pattern(chosen))
+    :replay(file, _) => :recorded(TraceInput.open(file.path()).read_all())
+  }
+}
+
+// Returns a tally for each design.
+fn measure(command: Command, designs: [Design]) -> List<Tally> {
+  if designs.size > relay.max_designs { return measure_apart(load(command), designs) }
+
+  match command {
+    :random(_, chosen) => {
+      pattern = parse_pattern(chosen)
+      (tallies, _) =
+        relay.measure(designs, () => Generator.new(pattern), (edit source) => source.next_batch())
+      tallies else panic("a pattern's shape is known from the start")
+    }
+    :replay(file, _) => {
+      (tallies, input) = relay.measure(
+        designs,
+        () => TraceInput.open(file.path()),
+        (edit source) => source.next_batch(),
+      )
+      tallies else measure_apart(:recorded(input.read_all()), designs)
+    }
+  }
+}
+
+// Each design goes through all the traffic by itself, when a core is free.
+fn measure_apart(traffic: Traffic, designs: [Design]) -> List<Tally> {
+  parallel.map(designs, design => traffic.measure(design))
+}
+
+fn compare(command: Command, proposals: [Proposal], each_coil: Bool) -> Text {
+  var trials = List<Trial>()
+  for at, tally in take measure(command, proposals.map(proposal => proposal.design)) {
+    trials.push(Trial { name: proposals[at].name, design: proposals[at].design, tally })
+  }
 
   var text = report.summary(trials)
   if each_coil { text += "\n" + report.each_coil(trials) }
@@ -135,20 +198,17 @@ fn run(options: Options) {
   if options.schedule and names.size > 1 { fail Failure.bad_option("--schedule takes one set") }
   proposals = names.map(name => parse_proposal(name, options.laps))
 
-  traffic: Traffic = match options.command {
-    :random(_, chosen) => :generated(parse_pattern(chosen))
-    :replay(file, _) => :recorded(read_trace(file.path()))
+  if options.schedule {
+    traffic = load(options.command)
+    print(add => listing.write(traffic, proposals[0].design, add))
+  } else {
+    text = compare(options.command, proposals, options.each_coil)
+    print(add => add(text))
   }
+}
 
-  io.with_stdout(add => {
-    if options.schedule {
-      listing.write(traffic, proposals[0].design, add)
-    } else {
-      add(compare(traffic, proposals, options.each_coil))
-    }
-  }) catch e {
-    fail Failure.output_lost("{e}")
-  }
+fn print(write: fn(fn([u8]) fails io.Error) fails io.Error) {
+  io.with_stdout(write) catch e { fail Failure.output_lost("{e}") }
 }
 
 fn report_error(exit_code: u8, message: Str) -> u8 {

@@ -137,3 +137,38 @@ test "lines may be longer than a read, end in CR LF, or not end" with scenarios 
     expect run_command("replay - 2x2", input) == run_command("replay in 2x2")
   })
 }
+
+// This is more than one piece, with a comment to save the time of reading many packets.
+fn long_trace(first_length: Int, last_line: Str) -> Text {
+  var text = ""
+  for at in 0..60 {
+    text.add("{at * first_length / 2} {first_length} o{at % 2} f{at % 3}\n")
+  }
+
+  text + "#{"-".repeat(70_000)}\n" + "{30 * first_length} {first_length} new new\n{last_line}\n"
+}
+
+test "a trace's later packets may be shorter or longer, with new outputs and flows" with scenarios {
+  set_time_limit(120s)
+  (first, last) = each((1, 1), (1, 9), (40, 50), (40, 3), (40, 900_000))
+  text = long_trace(first, "{30 * first} {last} o0 last")
+
+  // With more than eight sets, the whole trace is read before any switch is built.
+  sets = "1..4 40..160:40 7,2000"
+  scenarios.run(main, autostart: false, files: [("in", text)], () => {
+    whole = run_command("replay in {sets} 1 1 1 1 1 1").stdout
+    expect whole.starts_with("62 packets")
+    expected = whole.lines().first_items(5).map(line => line.words().list())
+    from_file = run_command("replay in {sets}").stdout
+    expect from_file.lines().map(line => line.words().list()) == expected
+    expect run_command("replay - {sets}", input: text).stdout == from_file
+  })
+}
+
+test "a late mistake stops every set, and nothing is reported" with scenarios {
+  set_time_limit(120s)
+  with_tool(() => {
+    expect run_command("replay - 1..4 2", input: long_trace(1, "0 1 a a"))
+      == refusal(1, "line 63: this packet arrives before the one above it")
+  })
+}

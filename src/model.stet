@@ -28,6 +28,9 @@ pub data TrafficShape {
   longest_packet: Length,
 }
 
+// Some packets in order of arrival, and the shape of at least these and all before them.
+pub data Batch { packets: List<Packet>, shape: TrafficShape }
+
 // A proposed buffer. Coils are numbered by their place in `coils`, which has the shortest first.
 pub type Design { pub readonly coils: List<CoilDelay>, pub readonly lap_limit: LapLimit }
 

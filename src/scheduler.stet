@@ -23,6 +23,16 @@ fn Scheduler.general(design: Design, shape: TrafficShape) -> Scheduler {
   Scheduler { kind: :general(Switch.new(design, shape)), outcomes: Outcomes.new(design, 1) }
 }
 
+// Adds outputs and flows, for traffic whose shape has grown. Returns false if the switch can't take
+// packets of its lengths.
+pub fn Scheduler.make_room(edit self, shape: TrafficShape) -> Bool {
+  match edit @kind {
+    :slotted(switch) => switch.make_room(shape)
+    :gridded(switch) => switch.make_room(shape)
+    :general(switch) => switch.make_room(shape)
+  }
+}
+
 // Calls `visit` with a few packets at a time, and what became of them. Packets must be given in
 // order of arrival.
 pub fn Scheduler.run<E>(edit self, batch: [Packet], visit: fn([Packet], Outcomes) fails E) {

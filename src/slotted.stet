@@ -73,6 +73,15 @@ fn Coils.new(coils: [CoilDelay]) -> Coils {
   }
 }
 
+// Adds outputs and flows, or returns false if the packets don't suit this switch.
+pub fn SlottedSwitch.make_room(edit self, shape: TrafficShape) -> Bool {
+  if shape.longest_packet > 1 { return false }
+
+  @outputs.grow_to(shape.outputs, Output {})
+  @flow_ends.grow_to(shape.flows, 0)
+  true
+}
+
 // Books each packet's earliest free departure, or loses it.
 pub fn SlottedSwitch.schedule(edit self, packets: [Packet], edit found: Outcomes) {
   var at: Size = 0

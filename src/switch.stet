@@ -4,6 +4,8 @@ import ./model { Design, Packet, TrafficShape }
 import ./timeline { Timeline }
 
 pub type Switch {
+  longest_delay: Size,
+  empty_output: Timeline,
   buffer: Buffer,
   outputs: List<Timeline>,
   // For each flow, the tick at which its last delivered packet has wholly left.
@@ -11,14 +13,24 @@ pub type Switch {
 }
 
 pub fn Switch.new(design: Design, shape: TrafficShape) -> Switch {
+  empty_output = Timeline.new(design.longest_delay() + shape.longest_packet)
   Switch {
+    longest_delay: design.longest_delay(),
     buffer: Buffer.new(design, shape.longest_packet),
-    outputs: List.filled(
-      shape.outputs,
-      Timeline.new(design.longest_delay() + shape.longest_packet),
-    ),
+    outputs: List.filled(shape.outputs, empty_output),
+    empty_output,
     flow_ends: List.filled(shape.flows, 0),
   }
+}
+
+// Adds outputs and flows, or returns false if the packets are too long for the bitmaps. A coil's is
+// the same size as an output's.
+pub fn Switch.make_room(edit self, shape: TrafficShape) -> Bool {
+  if @longest_delay + shape.longest_packet > @empty_output.horizon() { return false }
+
+  while @outputs.size < shape.outputs { @outputs.push(@empty_output) }
+  @flow_ends.grow_to(shape.flows, 0)
+  true
 }
 
 // Books the packet's earliest free departure and returns its delay, or none if the packet is lost.

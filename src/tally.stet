@@ -26,6 +26,9 @@ pub fn Tally.new(design: Design, step: CoilDelay, output_count: Size) -> Tally {
   }
 }
 
+// A trace names more outputs as it goes on.
+pub fn Tally.set_output_count(edit self, count: Size) { @output_count = count }
+
 // Takes the next packets in order of arrival, and what became of them.
 pub fn Tally.add(edit self, packets: [Packet], found: Outcomes) {
   require found.step == @step, packets.size <= outcomes.max_packets

@@ -1,7 +1,7 @@
 // The packets that the designs are compared on, and a run of one design on them.
 import ./generator { Generator, Pattern }
 import ./model { Design, Packet, TrafficShape }
-import ./scheduler { Scheduler }
+import ./run { Run }
 import ./tally { Tally }
 import ./trace { Trace }
 
@@ -25,23 +25,18 @@ pub fn Traffic.names(self) -> (List<List<u8>>, List<List<u8>>) {
 fn numerals(count: Size) -> List<List<u8>> { List.filled_by(count, n => "{n}".into_bytes()) }
 
 pub fn Traffic.measure(self, design: Design) -> Tally {
-  var scheduler = Scheduler.new(design, @shape())
-  var tally = Tally.new(design, scheduler.outcomes.step, @shape().outputs)
-  @each_batch(batch => scheduler.run(batch, (packets, found) => tally.add(packets, found)))
-  tally
+  shape = @shape()
+  var run = Run.new(design, shape)
+  @each_batch(batch => if not run.add(batch, shape) { panic("a switch suits its own shape") })
+  run.tally
 }
-
-const batch_size = 4096
 
 // Calls `visit` with all the packets in order of arrival, a batch at a time.
 pub fn Traffic.each_batch<E>(self, visit: fn([Packet]) fails E) {
   match self {
     :generated(pattern) => {
-      var generator = Generator.new(pattern), batch = List<Packet>()
-      for _ in 0..pattern.packets by batch_size {
-        generator.fill(edit batch, batch_size)
-        visit(batch)
-      }
+      var generator = Generator.new(pattern)
+      while generator.next_batch() is some(batch) { visit(batch.packets) }
     }
     :recorded(trace) => visit(trace.packets)
   }
