@@ -12,15 +12,12 @@
 import masks
 import ./model { CoilDelay, Design, Length, TrafficShape }
 import ./ring { Turn }
+import ./router { Steps, max_steps, max_stops }
 
 pub const ring_size = 128
 pub const max_coils = 32
 const max_cells = 16
 const max_cell_size = 255
-
-// Beyond these, the general switch is smaller, and may be faster.
-const max_stops = 1024
-pub const max_steps = 64  // in a packet
 
 type Small = Int where 0 <= it < 1 << 23
 pub type Row = Int where 0 <= it < 2048
@@ -79,8 +76,8 @@ pub inline fn Grid.steps_for(self, ticks: Int) -> Int { @step.split(ticks + @ste
 // How a packet lies across the grid if it leaves at once. At each later stop it's one row further.
 pub data Footprint {
   row: Row = 0,
-  span: Row = 0,   // how many rows later its last tick is
-  steps: Row = 0,  // its length, rounded up
+  span: Row = 0,     // how many rows later its last tick is
+  steps: Steps = 0,  // its length, rounded up
   // Where its first and last ticks' cells are, in a table that has all rows for each cell in turn.
   first_cell: u32 = 0,
   last_cell: u32 = 0,

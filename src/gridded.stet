@@ -1,6 +1,6 @@
 // A switch for packets of many ticks, whose coils are all whole numbers of rows in a grid.
 import hint
-import ./grid { Entrances, Footprint, Grid, Output, Row }
+import ./grid { Entrances, Footprint, Grid, Output }
 import ./model { Design, End, Packet, TrafficShape }
 import ./outcomes { Outcomes }
 import ./ring { Ring }
@@ -22,7 +22,7 @@ pub fn GriddedSwitch.of(design: Design, shape: TrafficShape) -> GriddedSwitch? {
   chosen = try Grid.of(design, shape)
   GriddedSwitch {
     grid: chosen,
-    router: Router.new(design, chosen.step(), grid.max_steps),
+    router: Router.new(design, chosen.step()),
     entrances: Entrances.new(chosen),
     outputs: List.filled(shape.outputs, Output.new(chosen)),
     flow_ends: List.filled(shape.flows, End(0)),
@@ -81,13 +81,18 @@ simd fn GriddedSwitch.schedule_from(
     footprint = @footprints[at]
     edit output = @outputs[packet.output]
     edit flow_end = @flow_ends[packet.flow]
-    earliest = Row(@grid.steps_for(max(flow_end - packet.arrival, 0)))
-    window = output.free_stops(footprint, earliest)
-    free_now = @entrances.free_coils(footprint, 0)
-    var stop = earliest + window.trailing_zeros()
-    guess =
-      @router.guess(stop, footprint.steps, free_now, here => @entrances.free_coils(footprint, here))
-    if guess.is_right & (window != 0) {
+    earliest = router.Wait(@grid.steps_for(max(flow_end - packet.arrival, 0)))
+    request = Request {
+      packet: u16(at),
+      steps: footprint.steps,
+      earliest,
+      window: output.free_stops(footprint, earliest),
+      free_now: @entrances.free_coils(footprint, 0),
+    }
+
+    var stop: Int = request.target()
+    guess = @router.guess(request, here => @entrances.free_coils(footprint, here))
+    if guess.is_right {
       if guess.first != router.no_coil {
         @entrances.book(footprint, 0, guess.first)
         found.add_lap(at, guess.first)
@@ -97,7 +102,6 @@ simd fn GriddedSwitch.schedule_from(
         }
       }
     } else {
-      request = Request { packet: at, earliest, window, free_now, steps: footprint.steps }
       stop = book_detour(edit @entrances, edit @router, output, footprint, request, edit found)
     }
 

@@ -50,7 +50,7 @@ pub fn SlottedSwitch.of(design: Design, shape: TrafficShape) -> SlottedSwitch? {
   ladder = try Design.of(List.filled_by(longest, below => CoilDelay(below + 1)), design.lap_limit)
   SlottedSwitch {
     lap_limit: design.lap_limit,
-    router: Router.new(ladder, step: 1, longest_steps: 1),
+    router: Router.new(ladder, step: 1),
     coils: Coils.new(if design.lap_limit > 0 { design.coils[..] } else { design.coils[..0] }),
     outputs: List.filled(shape.outputs, Output {}),
     flow_ends: List.filled(shape.flows, End(0)),
@@ -215,7 +215,14 @@ simd fn book_detour(
 
   if routes.stop_count <= 64 { return outcomes.lost }
 
-  request = Request { packet, earliest, window, free_now: coils.entries[now] >> 1, steps: 1 }
+  request = Request {
+    packet: u16(packet),
+    earliest,
+    window,
+    free_now: coils.entries[now] >> 1,
+    steps: 1,
+  }
+
   book_far(edit coils, edit routes, output, now, request, edit found)
 }
 
