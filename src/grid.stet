@@ -9,37 +9,48 @@
 // Every coil is a whole number of rows, so a packet lies across the cells in the same way at each
 // of its stops. That lets one vector test it against all coils at a stop, or all stops at an
 // output.
+//
+// The tables have room for any index of their types, so that the hot loop needs few guards. What a
+// grid doesn't use is never touched, and takes no memory.
 import masks
-import ./model { CoilDelay, Design, Length, TrafficShape }
+import ./model { CoilDelay, Design, Packet, TrafficShape }
+import ./outcomes { max_packets }
 import ./ring { Turn }
-import ./router { Steps, max_steps, max_stops }
+import ./router { Steps, Stop, Wait, max_steps, max_stops }
 
-pub const ring_size = 128
 pub const max_coils = 32
 const max_cells = 16
 const max_cell_size = 255
+const max_step = max_cells * max_cell_size
+const max_ring_size = 512
 
-type Small = Int where 0 <= it < 1 << 23
-pub type Row = Int where 0 <= it < 2048
+// A window of 64 stops can start where a flow's last packet ends, and lasts for another packet.
+const rows_past_stops = max_steps + 64 + max_steps
+const max_rows = max_ring_size + max_stops + rows_past_stops
+const max_table_size = max_cells * max_rows
 
-// Divides by multiplying, which is exact since the divisor is less than 2^12.
-type Divisor {
-  pub readonly value: Int where 1 <= it < 1 << 12,
-  inverse: Int where 0 <= it < 1 << 40,
-}
+// Enough ticks for a turn of the ring, or for the longest packet.
+type Ticks = u32 where it < 1 << 21
 
-fn Divisor.new(value: Int) -> Divisor { Divisor { value, inverse: (1 << 39) / value + 1 } }
+// Divides by multiplying, which vectors can do.
+type Divisor { value: u32 where 1 <= it <= max_step, inverse: F32 }
 
-inline fn Divisor.split(self, n: Small) -> (Small, Small) {
-  quotient = (n * @inverse) >> 39
-  (quotient, n - quotient * @value)
+fn Divisor.new(value: Int) -> Divisor { Divisor { value: u32(value), inverse: 1.0 / F32(value) } }
+
+// This is exact. The half keeps the true result at least 0.5 / value from a whole number, and the
+// two roundings move it by less than 0.3 / value.
+inline fn Divisor.quotient(self, n: u32) -> u32 {
+  u32(((F32(i32(n)) + 0.5) * @inverse).to_int_clamped(0, 1 << 21))
 }
 
 pub type Grid {
   step: Divisor,
   cell_size: Divisor,
-  cells: Size,  // in a row
-  rows: Row,    // in a table
+  step_inverse: Int where 0 <= it <= 1 << 36,
+  pub readonly ring_size: Int where 0 < it <= max_ring_size,
+  // Each cell of a row has a table of this many rows.
+  rows: u32 where 0 < it <= max_rows,
+  all_rows: u32 where it <= max_table_size,
 }
 
 // Returns none unless the design and the traffic suit a grid.
@@ -55,12 +66,15 @@ pub fn Grid.of(design: Design, shape: TrafficShape) -> Grid? {
   stops = design.longest_delay() / step + 1
   if stops > max_stops or shape.longest_packet > max_steps * step { return none }
 
+  ring_size = (2 * stops).clamp(128, max_ring_size)
+  rows = ring_size + stops + rows_past_stops
   Grid {
     step: Divisor.new(step),
     cell_size: Divisor.new(cell_size),
-    cells: step.ceil_div(cell_size),
-    // A window of 64 stops can start where a flow's last packet ends, and lasts for another packet.
-    rows: ring_size + stops + max_steps + 64 + max_steps,
+    step_inverse: (1 << 36).ceil_div(step),
+    ring_size,
+    rows: u32(rows),
+    all_rows: u32(step.ceil_div(cell_size) * rows),
   }
 }
 
@@ -70,54 +84,115 @@ pub fn Grid.suits(self, shape: TrafficShape) -> Bool {
 
 pub inline fn Grid.step(self) -> CoilDelay { @step.value }
 
-// How many steps it takes to wait this many ticks.
-pub inline fn Grid.steps_for(self, ticks: Int) -> Int { @step.split(ticks + @step.value - 1).0 }
+type WaitingTicks = Int where 0 <= it <= (max_stops + max_steps) * max_step
+
+// How many steps it takes to wait this many ticks. Multiplying is exact for so few.
+pub inline fn Grid.steps_for(self, ticks: WaitingTicks) -> Wait {
+  Wait(((ticks + @step() - 1) * @step_inverse) >> 36)
+}
+
+type Row = u32 where it < max_ring_size
+type Byte = u32 where it < 256
+type Bit = u32 where it < 64
+type Points = u32 where it < 1 << 16
+type Span = u32 where it <= max_steps
+type CellIndex = u32 where it < max_table_size
 
 // How a packet lies across the grid if it leaves at once. At each later stop it's one row further.
 pub data Footprint {
-  row: Row = 0,
-  span: Row = 0,     // how many rows later its last tick is
-  steps: Steps = 0,  // its length, rounded up
-  // Where its first and last ticks' cells are, in a table that has all rows for each cell in turn.
-  first_cell: u32 = 0,
-  last_cell: u32 = 0,
-  // Its points in each of the first four rows, and in its last.
-  points: [u16; 4] = [0; 4],
-  last_points: u16 = 0,
-  // Where its first and last ticks are in their cells.
-  first_tick: u8 = 0,
-  last_tick: u8 = 0,
+  row: Int where 0 <= it < max_ring_size,
+  span: Steps,   // how many rows later its last tick is
+  steps: Steps,  // its length, rounded up
+  // Where its first and last ticks' cells are in the tables, and where those ticks are in them.
+  first_cell: Int where 0 <= it < max_table_size,
+  last_cell: Int where 0 <= it < max_table_size,
+  first_tick: u8,
+  last_tick: u8,
+  // Its points in the first four rows, and in its last.
+  points: u64,
+  last_points: u16,
 }
 
-// Takes an arrival in ticks since the start of the ring.
-pub inline fn Grid.footprint(self, arrival: Int, length: Length) -> Footprint {
-  (row, first) = @step.split(arrival)
-  (span, last) = @step.split(first + length - 1)
-  (first_cell, first_tick) = @cell_size.split(first)
-  (last_cell, last_tick) = @cell_size.split(last)
+// The footprints of a few packets, with a list for each part so that they're worked out side by
+// side.
+pub type Footprints {
+  arrivals: [Ticks; max_packets] = [0; max_packets],
+  lengths: [Ticks; max_packets] = [1; max_packets],
+  rows: [Row; max_packets] = [0; max_packets],
+  spans: [Span; max_packets] = [0; max_packets],
+  steps: [Span; max_packets] = [0; max_packets],
+  first_cells: [CellIndex; max_packets] = [0; max_packets],
+  last_cells: [CellIndex; max_packets] = [0; max_packets],
+  first_ticks: [Byte; max_packets] = [0; max_packets],
+  last_ticks: [Byte; max_packets] = [0; max_packets],
+  first_points: [Bit; max_packets] = [0; max_packets],
+  points_after: [Bit; max_packets] = [0; max_packets],
+  last_points: [Points; max_packets] = [0; max_packets],
+}
 
-  // The bits past a row's last cell are set along with the next row's first, so they do no harm.
-  from_first = u64.max_value() <<% ((first_cell + Int(first_tick > 0)) & 63)
-  points = from_first & (u64.max_value() >> max(63 - (max_cells * span + last_cell), 0))
+pub fn Footprints.new() -> Footprints { Footprints {} }
+
+// Works out the footprints from packet `from` on, in a ring whose first tick is `start`. It stops
+// when the ring has to turn, and returns the number of the next packet.
+pub simd fn Footprints.fill(
+  edit self,
+  grid: Grid,
+  start: model.Tick,
+  packets: [Packet],
+  from: Size,
+) -> Size {
+  require from <= packets.size <= max_packets
+
+  ring_ticks = grid.ring_size * grid.step()
+  var end = from
+  while end < packets.size and packets[end].arrival - start < ring_ticks {
+    @arrivals[end] = Ticks(packets[end].arrival - start)
+    @lengths[end] = Ticks(packets[end].length)
+    end += 1
+  }
+
+  (step, cell_size, rows) = (grid.step, grid.cell_size, grid.rows)
+  for at in from..end {
+    row = step.quotient(@arrivals[at])
+    first = @arrivals[at] - row * step.value
+    span = step.quotient(first + @lengths[at] - 1)
+    last = first + @lengths[at] - 1 - span * step.value
+    first_cell = cell_size.quotient(first)
+    last_cell = cell_size.quotient(last)
+    first_tick = first - first_cell * cell_size.value
+    @rows[at] = row
+    @spans[at] = span
+    @steps[at] = step.quotient(@lengths[at] + step.value - 1)
+    @first_cells[at] = first_cell * rows + row
+    @last_cells[at] = last_cell * rows + row + span
+    @first_ticks[at] = first_tick
+    @last_ticks[at] = last - last_cell * cell_size.value
+    @first_points[at] = first_cell + u32(first_tick > 0)
+    @points_after[at] = 63 - min(max_cells * span + last_cell, 63)
+    @last_points[at] = u32(0xffff) >> ((max_cells - 1 - last_cell) & 31)
+  }
+
+  end
+}
+
+pub inline fn Footprints.get(self, at: Int) -> Footprint {
   Footprint {
-    row,
-    span,
-    steps: @steps_for(length),
-    first_cell: u32(first_cell * @rows + row),
-    last_cell: u32(last_cell * @rows + row + span),
-    points: [
-      u16.wrap(points),
-      u16.wrap(points >> 16),
-      u16.wrap(points >> 32),
-      u16.wrap(points >> 48),
-    ],
-    last_points: u16.wrap((u64(2) <<% (last_cell & 63)) -% 1),
-    first_tick: u8(first_tick),
-    last_tick: u8(last_tick),
+    row: @rows[at],
+    span: @spans[at],
+    steps: @steps[at],
+    first_cell: @first_cells[at],
+    last_cell: @last_cells[at],
+    first_tick: u8(@first_ticks[at]),
+    last_tick: u8(@last_ticks[at]),
+    // The bits past a row's last cell are set along with the next row's first, so they do no harm.
+    points: (u64.max_value() <<% @first_points[at]) & (u64.max_value() >> @points_after[at]),
+    last_points: u16(@last_points[at]),
   }
 }
 
-// A cell's `tail` is how many ticks at its start a booking ends with, and its `head` is 255 less
+inline fn Footprint.points_in(self, row: Int) -> u16 { u16.wrap(@points >> (16 * row)) }
+
+// A cell's *tail* is how many ticks at its start a booking ends with, and its *head* is 255 less
 // the tick at which one starts. Both are 0 if there's none.
 inline fn Footprint.head(self) -> u8 { ~@first_tick }
 inline fn Footprint.tail(self) -> u8 { @last_tick +% 1 }
@@ -126,42 +201,43 @@ inline fn Footprint.clears(self, tail: u8, head: u8) -> Bool {
   (tail <= @first_tick) & (head < ~@last_tick)
 }
 
+const cell_limit = max_table_size + max_rows
+
 // The future of all the coils' entrances, with a lane for each coil.
 pub type Entrances { points: List<[u16; max_coils]>, cells: List<Cell> }
+  where points.size == max_rows, cells.size == cell_limit
 
 data Cell { tails: [u8; max_coils] = [0; max_coils], heads: [u8; max_coils] = [0; max_coils] }
 
-pub fn Entrances.new(grid: Grid) -> Entrances {
+pub fn Entrances.new() -> Entrances {
   Entrances {
-    points: List.filled(grid.rows, [u16(0); max_coils]),
-    cells: List.filled(grid.cells * grid.rows, Cell {}),
+    points: List.filled(max_rows, [u16(0); max_coils]),
+    cells: List.filled(cell_limit, Cell {}),
   }
 }
 
-pub fn Entrances.turn(edit self, turn: Turn) {
-  turn.apply(edit @points, [0; max_coils])
-  for cell in 0..@cells.size / @points.size {
-    turn.apply(edit @cells.chunk(cell, @points.size), Cell {})
-  }
+pub fn Entrances.turn(edit self, grid: Grid, turn: Turn) {
+  turn.apply(edit @points[..], [0; max_coils])
+  for first in 0..grid.all_rows by grid.rows { turn.apply(edit @cells[first..], Cell {}) }
 }
 
 // Has a bit for each coil that the packet could enter at this stop.
-pub inline fn Entrances.free_coils(self, packet: Footprint, stop: Row) -> u64 {
+pub inline fn Entrances.free_coils(self, packet: Footprint, stop: Stop) -> u64 {
   first = packet.row + stop
   var hit = [u16(0); max_coils]
-  rows = @points[first..first + 4]
   for row in 0..4 {
-    mask = packet.points[row]
-    for lane in 0..max_coils { hit[lane] |= rows[row][lane] & mask }
+    points = packet.points_in(row)
+    for lane in 0..max_coils { hit[lane] |= @points[first + row][lane] & points }
   }
 
   if packet.span >= 4 {
-    for points in @points[first + 4..first + packet.span] {
-      for lane in 0..max_coils { hit[lane] |= points[lane] }
+    for row in 4..packet.span {
+      for lane in 0..max_coils { hit[lane] |= @points[first + row][lane] }
     }
 
-    last = @points[first + packet.span][..]
-    for lane in 0..max_coils { hit[lane] |= last[lane] & packet.last_points }
+    for lane in 0..max_coils {
+      hit[lane] |= @points[first + packet.span][lane] & packet.last_points
+    }
   }
 
   tails = @cells[packet.first_cell + stop].tails[..]
@@ -170,28 +246,109 @@ pub inline fn Entrances.free_coils(self, packet: Footprint, stop: Row) -> u64 {
 }
 
 // It panics if the coil is taken, so that a mistake in a search can't put two packets in one place.
-pub inline fn Entrances.book(edit self, packet: Footprint, stop: Row, coil: Int) {
+pub inline fn Entrances.book(edit self, packet: Footprint, stop: Stop, coil: Int) {
   require 0 <= coil < max_coils
 
-  first = packet.row + stop
-  var hit: u16 = 0
-  edit rows = @points[first..first + 4]
-  for row in 0..4 { hit |= mark(edit rows[row][coil], packet.points[row]) }
-  if packet.span >= 4 {
-    for edit points in @points[first + 4..first + packet.span] {
-      hit |= mark(edit points[coil], 0xffff)
-    }
+  if (@free_coils(packet, stop) >> coil) & 1 == 0 { panic("two bookings overlap") }
 
-    hit |= mark(edit @points[first + packet.span][coil], packet.last_points)
+  first = packet.row + stop
+  for row in 0..4 { @points[first + row][coil] |= packet.points_in(row) }
+  if packet.span >= 4 {
+    for row in 4..packet.span { @points[first + row][coil] = 0xffff }
+    @points[first + packet.span][coil] |= packet.last_points
   }
 
+  @cells[packet.first_cell + stop].heads[coil] = packet.head()
+  @cells[packet.last_cell + stop].tails[coil] = packet.tail()
+}
+
+// The future of all the outputs, with a lane for each row. Each output has a block of `points`, and
+// a block of `edges` that has its tails and then its heads.
+pub type Outputs { points: List<u16> = [], edges: List<u8> = [], are_used: List<Bool> = [] }
+
+const edge_limit = 2 * max_table_size + max_rows
+
+pub fn Outputs.new() -> Outputs { Outputs {} }
+
+pub fn Outputs.grow_to(edit self, grid: Grid, count: Size) {
+  had = @are_used.size
+  if count <= had { return }
+
+  @points = with_zeros(@points[..had * grid.rows], count * grid.rows + max_rows, 0)
+  @edges = with_zeros(@edges[..had * 2 * grid.all_rows], count * 2 * grid.all_rows + edge_limit, 0)
+  @are_used.grow_to(count, false)
+}
+
+// Unlike `grow_to`, this doesn't touch the new memory.
+inline fn with_zeros<T: Plain>(items: [T], size: Size, zero: T) -> List<T> {
+  var longer = List.filled(size, zero)
+  longer[..items.size].copy_from(items)
+  longer
+}
+
+pub fn Outputs.turn(edit self, grid: Grid, turn: Turn) {
+  for output, edit is_used in @are_used {
+    if not is_used { continue }
+
+    is_used = turn.kept > 0
+    turn.apply(edit @points.chunk(output, grid.rows), 0)
+    edit edges = @edges.chunk(output, 2 * grid.all_rows)
+    for first in 0..edges.size by grid.rows { turn.apply(edit edges[first..], 0) }
+  }
+}
+
+// Has a bit for each of the 64 stops from `stop` on, which is set if the packet could leave then.
+pub inline fn Outputs.free_stops(
+  self,
+  grid: Grid,
+  output: u32,
+  packet: Footprint,
+  stop: Wait,
+) -> u64 {
+  first = Int(output) * grid.rows + packet.row + stop
+  rows = @points[first..first + 64 + max_steps]
+  var hit = [u16(0); 64]
+  for row in 0..4 {
+    points = packet.points_in(row)
+    for lane in 0..64 { hit[lane] |= rows[row + lane] & points }
+  }
+
+  if packet.span >= 4 {
+    for row in 4..packet.span {
+      for lane in 0..64 { hit[lane] |= rows[row + lane] }
+    }
+
+    for lane in 0..64 { hit[lane] |= rows[packet.span + lane] & packet.last_points }
+  }
+
+  block = Int(output) * 2 * grid.all_rows
+  edges = @edges[block..block + edge_limit]
+  (tails, heads) = (packet.first_cell + stop, grid.all_rows + packet.last_cell + stop)
+  masks.bitmask_x64(lane => hit[lane] == 0)
+    & masks.bitmask_x64(lane => packet.clears(edges[tails + lane], edges[heads + lane]))
+}
+
+// It panics if the output is taken.
+pub inline fn Outputs.book(edit self, grid: Grid, output: u32, packet: Footprint, stop: Stop) {
+  first = Int(output) * grid.rows + packet.row + stop
+  edit rows = @points[first..first + 1 + max_steps]
+  var hit: u16 = 0
+  for row in 0..4 { hit |= mark(edit rows[row], packet.points_in(row)) }
+  if packet.span >= 4 {
+    for row in 4..packet.span { hit |= mark(edit rows[row], 0xffff) }
+    hit |= mark(edit rows[packet.span], packet.last_points)
+  }
+
+  block = Int(output) * 2 * grid.all_rows
+  edit edges = @edges[block..block + edge_limit]
   (first_cell, last_cell) = (packet.first_cell + stop, packet.last_cell + stop)
-  if hit != 0 or not packet.clears(@cells[first_cell].tails[coil], @cells[last_cell].heads[coil]) {
+  if hit != 0 or not packet.clears(edges[first_cell], edges[grid.all_rows + last_cell]) {
     panic("two bookings overlap")
   }
 
-  @cells[first_cell].heads[coil] = packet.head()
-  @cells[last_cell].tails[coil] = packet.tail()
+  edges[grid.all_rows + first_cell] = packet.head()
+  edges[last_cell] = packet.tail()
+  @are_used[output] = true
 }
 
 // Returns those of the points that were already taken.
@@ -199,71 +356,4 @@ inline fn mark(edit taken: u16, points: u16) -> u16 {
   hit = taken & points
   taken |= points
   hit
-}
-
-// The future of one output, with a lane for each row.
-pub type Output { points: List<u16>, tails: List<u8>, heads: List<u8>, is_used: Bool = false }
-
-pub fn Output.new(grid: Grid) -> Output {
-  edges = List.filled(grid.cells * grid.rows, u8(0))
-  Output { points: List.filled(grid.rows, u16(0)), tails: edges, heads: edges }
-}
-
-pub fn Output.turn(edit self, turn: Turn) {
-  if not @is_used { return }
-
-  @is_used = turn.kept > 0
-  turn.apply(edit @points, 0)
-  for cell in 0..@tails.size / @points.size {
-    turn.apply(edit @tails.chunk(cell, @points.size), 0)
-    turn.apply(edit @heads.chunk(cell, @points.size), 0)
-  }
-}
-
-// Has a bit for each of the 64 stops from `stop` on, which is set if the packet could leave then.
-pub inline fn Output.free_stops(self, packet: Footprint, stop: Row) -> u64 {
-  first = packet.row + stop
-  var hit = [u16(0); 64]
-  rows = @points[first..first + 64 + 3]
-  for row in 0..4 {
-    mask = packet.points[row]
-    for lane in 0..64 { hit[lane] |= rows[row + lane] & mask }
-  }
-
-  if packet.span >= 4 {
-    for row in first + 4..first + packet.span {
-      points = @points[row..row + 64]
-      for lane in 0..64 { hit[lane] |= points[lane] }
-    }
-
-    last = @points[first + packet.span..first + packet.span + 64]
-    for lane in 0..64 { hit[lane] |= last[lane] & packet.last_points }
-  }
-
-  (first_cell, last_cell) = (packet.first_cell + stop, packet.last_cell + stop)
-  tails = @tails[first_cell..first_cell + 64]
-  heads = @heads[last_cell..last_cell + 64]
-  masks.bitmask_x64(lane => hit[lane] == 0)
-    & masks.bitmask_x64(lane => packet.clears(tails[lane], heads[lane]))
-}
-
-// It panics if the output is taken.
-pub inline fn Output.book(edit self, packet: Footprint, stop: Row) {
-  first = packet.row + stop
-  var hit: u16 = 0
-  edit rows = @points[first..first + 4]
-  for row in 0..4 { hit |= mark(edit rows[row], packet.points[row]) }
-  if packet.span >= 4 {
-    for edit points in @points[first + 4..first + packet.span] { hit |= mark(edit points, 0xffff) }
-    hit |= mark(edit @points[first + packet.span], packet.last_points)
-  }
-
-  (first_cell, last_cell) = (packet.first_cell + stop, packet.last_cell + stop)
-  if hit != 0 or not packet.clears(@tails[first_cell], @heads[last_cell]) {
-    panic("two bookings overlap")
-  }
-
-  @heads[first_cell] = packet.head()
-  @tails[last_cell] = packet.tail()
-  @is_used = true
 }

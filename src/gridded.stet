@@ -1,39 +1,39 @@
 // A switch for packets of many ticks, whose coils are all whole numbers of rows in a grid.
 import hint
-import ./grid { Entrances, Footprint, Grid, Output }
+import ./grid { Entrances, Footprint, Footprints, Grid, Outputs }
 import ./model { Design, End, Packet, TrafficShape }
 import ./outcomes { Outcomes }
 import ./ring { Ring }
-import ./router { Request, Router }
+import ./router { Request, Router, Stop }
 
 pub type GriddedSwitch {
   pub readonly grid: Grid,
   router: Router,
-  ring: Ring = Ring.new(grid.ring_size),
-  entrances: Entrances,
-  outputs: List<Output>,
+  ring: Ring,
+  entrances: Entrances = Entrances.new(),
+  outputs: Outputs = Outputs.new(),
   // For each flow, the tick at which its last delivered packet has wholly left.
-  flow_ends: List<End>,
-  footprints: [Footprint; outcomes.max_packets] = [Footprint {}; outcomes.max_packets],
+  flow_ends: List<End> = [],
+  footprints: Footprints = Footprints.new(),
 }
 
 // Returns none unless the design and the traffic suit this kind of switch.
 pub fn GriddedSwitch.of(design: Design, shape: TrafficShape) -> GriddedSwitch? {
   chosen = try Grid.of(design, shape)
-  GriddedSwitch {
+  var switch = GriddedSwitch {
     grid: chosen,
     router: Router.new(design, chosen.step()),
-    entrances: Entrances.new(chosen),
-    outputs: List.filled(shape.outputs, Output.new(chosen)),
-    flow_ends: List.filled(shape.flows, End(0)),
+    ring: Ring.new(chosen.ring_size),
   }
+
+  if switch.make_room(shape) { switch } else { none }
 }
 
 // Adds outputs and flows, or returns false if the packets don't suit this switch.
 pub fn GriddedSwitch.make_room(edit self, shape: TrafficShape) -> Bool {
   if not @grid.suits(shape) { return false }
 
-  while @outputs.size < shape.outputs { @outputs.push(Output.new(@grid)) }
+  @outputs.grow_to(@grid, shape.outputs)
   @flow_ends.grow_to(shape.flows, 0)
   true
 }
@@ -43,28 +43,14 @@ pub fn GriddedSwitch.schedule(edit self, packets: [Packet], edit found: Outcomes
   var at: Size = 0
   while at < packets.size {
     if @ring.turn_to(packets[at].arrival / @grid.step()) is some(turn) {
-      @entrances.turn(turn)
-      for edit output in @outputs { output.turn(turn) }
+      @entrances.turn(@grid, turn)
+      @outputs.turn(@grid, turn)
     }
 
-    end = @find_footprints(packets, at)
+    end = @footprints.fill(@grid, @ring.start * @grid.step(), packets, at)
     @schedule_from(packets[..end], at, edit found)
     at = end
   }
-}
-
-// Goes on until the ring has to turn, and returns the number of the next packet.
-simd fn GriddedSwitch.find_footprints(edit self, packets: [Packet], from: Size) -> Size {
-  require packets.size <= outcomes.max_packets
-
-  start = @ring.start * @grid.step()
-  for at in from..packets.size {
-    arrival = packets[at].arrival - start
-    if arrival >= grid.ring_size * @grid.step() { return at }
-    @footprints[at] = @grid.footprint(arrival, packets[at].length)
-  }
-
-  packets.size
 }
 
 simd fn GriddedSwitch.schedule_from(
@@ -77,22 +63,23 @@ simd fn GriddedSwitch.schedule_from(
 
   var reach = 0
   for at in from..packets.size {
+    packets.prefetch(at + outcomes.max_packets)  // The next ones were written by another core.
     packet = packets[at]
-    footprint = @footprints[at]
-    edit output = @outputs[packet.output]
+    footprint = @footprints.get(at)
     edit flow_end = @flow_ends[packet.flow]
-    earliest = router.Wait(@grid.steps_for(max(flow_end - packet.arrival, 0)))
+    earliest = @grid.steps_for(max(flow_end - packet.arrival, 0))
     request = Request {
       packet: u16(at),
       steps: footprint.steps,
       earliest,
-      window: output.free_stops(footprint, earliest),
+      window: @outputs.free_stops(@grid, packet.output, footprint, earliest),
       free_now: @entrances.free_coils(footprint, 0),
     }
 
-    var stop: Int = request.target()
     guess = @router.guess(request, here => @entrances.free_coils(footprint, here))
+    var stop: Stop = 0
     if guess.is_right {
+      stop = request.target()
       if guess.first != router.no_coil {
         @entrances.book(footprint, 0, guess.first)
         found.add_lap(at, guess.first)
@@ -102,13 +89,23 @@ simd fn GriddedSwitch.schedule_from(
         }
       }
     } else {
-      stop = book_detour(edit @entrances, edit @router, output, footprint, request, edit found)
+      stop = book_detour(
+        @grid,
+        edit @entrances,
+        edit @router,
+        @outputs,
+        packet.output,
+        @footprints,
+        request,
+        edit found,
+      ) else {
+        found.stops[at] = outcomes.lost
+        continue
+      }
     }
 
     found.stops[at] = i32(stop)
-    if stop == outcomes.lost { continue }
-
-    output.book(footprint, stop)
+    @outputs.book(@grid, packet.output, footprint, stop)
     flow_end = packet.arrival + stop * @grid.step() + packet.length
     reach = max(reach, footprint.row + stop + footprint.span)
   }
@@ -116,27 +113,30 @@ simd fn GriddedSwitch.schedule_from(
   @ring.fill_to(reach + 1)
 }
 
-// Finds and books the coils for a packet whose route wasn't guessed. Returns its stop, or `lost`.
+// Finds and books the coils for a packet whose route wasn't guessed, and returns its stop.
 simd fn book_detour(
+  shape: Grid,
   edit entrances: Entrances,
   edit routes: Router,
-  output: Output,
-  footprint: Footprint,
+  outputs: Outputs,
+  output: u32,
+  footprints: Footprints,
   request: Request,
   edit found: Outcomes,
-) -> Int {
+) -> Stop? {
   hint.no_inline()
-  if request.free_now & routes.all_coils == 0 { return outcomes.lost }
+  if request.free_now & routes.all_coils == 0 { return none }
 
+  footprint = footprints.get(request.packet)
   first_lap = found.lap_count
-  stop = routes.find(
+  stop = try routes.find(
     request,
     edit found,
     here => entrances.free_coils(footprint, here),
-    first => output.free_stops(footprint, first),
-  ) else return outcomes.lost
+    first => outputs.free_stops(shape, output, footprint, first),
+  )
 
-  var here = 0
+  var here: Stop = 0
   for lap in found.laps[first_lap..found.lap_count] {
     entrances.book(footprint, here, lap.coil)
     here += routes.stride(lap.coil)

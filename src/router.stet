@@ -185,7 +185,13 @@ pub inline fn Router.find(
 ) -> Stop? {
   target = request.target()
   if target >= @stop_count { return none }
-  if request.window != 0 and @head_for_target(request, edit found, free_coils) { return target }
+
+  // In a set with few of the possible strides, the target can seldom be reached.
+  is_dense = @longest_stride <= 4 * @coil_count
+  if is_dense and request.window != 0 and @head_for_target(request, edit found, free_coils) {
+    return target
+  }
+
   @search(request, edit found, free_coils, free_output)
 }
 
