@@ -27,9 +27,12 @@ pub type SlottedSwitch {
   outputs: List<Output>,
   // For each flow, the tick at which its last delivered packet has wholly left.
   flow_ends: List<End>,
+  // In a search, for each number of laps that are left, the stops from which they're enough.
+  on_the_way: [u64; model.max_laps] = [0; model.max_laps],
 }
 
 type Coils {
+  longest: Delay,
   delays: u64,  // a bit for each delay that some coil has, and for 0
   with_delay: [u64; 64],  // the coils of each delay
   has_copies: Bool,  // whether any two have one delay
@@ -65,6 +68,7 @@ fn Coils.new(coils: [CoilDelay]) -> Coils {
   }
 
   Coils {
+    longest: coils.last() else 0,
     delays,
     with_delay,
     has_copies: delays.count_ones() <= coils.size,
@@ -135,20 +139,20 @@ inline fn SlottedSwitch.schedule_to_turn(
 ) -> Size {
   require packets.size <= outcomes.max_packets
 
-  edit outputs = @outputs[..]
-  edit flow_ends = @flow_ends[..]
   start = @ring.start
 
   // With a limit of one lap, the first of the two has to be no lap.
   first_laps = if @lap_limit >= 2 { u64.max_value() } else { 1 }
-  var at = from, reach = 0
-  while at < packets.size {
+  var end = packets.size, reach = 0
+  for at in from..packets.size {
     packet = packets[at]
-    now = Position.of(packet.arrival - start) else break
-    edit output = outputs[packet.output]
-    edit flow_end = flow_ends[packet.flow]
-    earliest = Stop(max(flow_end - packet.arrival, 0))
-    window = output.free_ticks(now + earliest)
+    now = Position.of(packet.arrival - start) else {
+      end = at
+      break
+    }
+
+    earliest = Stop(max(@flow_ends[packet.flow] - packet.arrival, 0))
+    window = @outputs[packet.output].free_ticks(now + earliest)
     target = earliest + window.trailing_zeros()
     firsts = if target < 64 {
       @coils.next_stops(now, 0) & @coils.previous_stops(now, target) & first_laps
@@ -156,141 +160,141 @@ inline fn SlottedSwitch.schedule_to_turn(
       0
     }
 
-    var stop = target
+    var stop: Stop = 0
     if firsts != 0 {
+      stop = target
       first = firsts.trailing_zeros()
-      coil = @coils.book(now, first, has_copies)
-      found.add_lap_if(first > 0, at, coil)
+      found.add_lap_if(first > 0, at, @coils.book(now, first, has_copies))
       last = Delay(target - first)
       found.add_lap_if(last > 0, at, @coils.book(now + first, last, has_copies))
     } else {
-      stop = if @coils.entries[now] == 1 {
-        outcomes.lost
+      free_now = @coils.entries[now] >> 1
+      request = Request { packet: u16(at), steps: 1, earliest, window, free_now }
+      stop = (if free_now == 0 {
+        none
       } else {
-        book_detour(
-          edit @coils,
-          edit @router,
-          @lap_limit,
-          output,
-          now,
-          earliest,
-          window,
-          at,
-          edit found,
-        )
+        @book_detour(request, now, packet.output, edit found)
+      }) else {
+        found.stops[at] = outcomes.lost
+        continue
       }
     }
 
     found.stops[at] = i32(stop)
-    at += 1
-    if stop == outcomes.lost { continue }
-
-    output.book(now + Stop(stop))
-    flow_end = packet.arrival + stop + 1
+    @outputs[packet.output].book(now + stop)
+    @flow_ends[packet.flow] = packet.arrival + stop + 1
     reach = max(reach, now + stop)
   }
 
   @ring.fill_to(reach + 1)
-  at
+  end
 }
 
-// Finds and books the coils for a packet that has no short route to the first stop that its output
-// allows. Returns its stop, or `lost`.
-simd fn book_detour(
-  edit coils: Coils,
-  edit routes: Router,
-  lap_limit: LapLimit,
-  output: Output,
-  now: Position,
-  earliest: Stop,
-  window: u64,
-  packet: Size,
-  edit found: Outcomes,
-) -> Int {
-  hint.no_inline()
-  wanted = if earliest < 64 { window <<% earliest } else { 0 }
-  if wanted != 0 and coils.book_near(now, wanted, lap_limit, packet, edit found) is some(stop) {
-    return stop
-  }
-
-  if routes.stop_count <= 64 { return outcomes.lost }
-
-  request = Request {
-    packet: u16(packet),
-    earliest,
-    window,
-    free_now: coils.entries[now] >> 1,
-    steps: 1,
-  }
-
-  book_far(edit coils, edit routes, output, now, request, edit found)
-}
-
-simd fn book_far(
-  edit coils: Coils,
-  edit routes: Router,
-  output: Output,
-  now: Position,
+// Finds and books the coils for a packet that has no short route to its target, and returns its
+// stop.
+simd fn SlottedSwitch.book_detour(
+  edit self,
   request: Request,
+  now: Position,
+  output: u32,
   edit found: Outcomes,
-) -> Int {
+) -> Stop? {
+  hint.no_inline()
+  if request.target() < 64 and @book_near(request, now, edit found) is some(stop) { return stop }
+  if @router.stop_count <= 64 { none } else { @book_far(request, now, output, edit found) }
+}
+
+// Does that for the first 64 stops, where a set of stops is one word. It goes back from the
+// departure to see which stops are on the way there, and then takes the shortest of those laps each
+// time.
+inline fn SlottedSwitch.book_near(
+  edit self,
+  request: Request,
+  now: Position,
+  edit found: Outcomes,
+) -> Delay? {
+  // If no two coils are long enough, that's most likely why the target was missed.
+  var last = Delay(request.target()), laps = 0
+  if last > 2 * @coils.longest { laps = @find_ways_to(now, last) }
+  if laps == 0 {
+    last = try @first_in_reach(now, request.window <<% (request.earliest & 63))
+    laps = @find_ways_to(now, last)
+  }
+
+  var here: Delay = 0
+  for left in reverse 0..laps {
+    next = Delay((@coils.next_stops(now, here) & @on_the_way[left]).trailing_zeros())
+    found.add_lap(request.packet, @coils.book(now + here, next - here, @coils.has_copies))
+    here = next
+  }
+
+  last
+}
+
+// Returns the first of the wanted stops that has a free route.
+inline fn SlottedSwitch.first_in_reach(self, now: Position, wanted: u64) -> Delay? {
+  first = wanted & (0 -% wanted)
+  var reached = @coils.next_stops(now, 0)
+  for laps in 2..=@lap_limit {
+    before = reached
+    reached = @coils.stops_after(now, before)
+    if (reached & first != 0) | ((laps > 4) & (reached == before)) { break }
+  }
+
+  Delay.of((reached & wanted).trailing_zeros())
+}
+
+// Fills in `on_the_way`, and returns the fewest laps to the stop `last`, or 0 if it has no route.
+inline fn SlottedSwitch.find_ways_to(edit self, now: Position, last: Delay) -> LapLimit {
+  @on_the_way[0] = u64(1) << last
+  var stops = @coils.previous_stops(now, last)
+  if stops & 1 != 0 { return 1 }
+
+  firsts = @coils.next_stops(now, 0)
+  for laps in 2..=@lap_limit {
+    @on_the_way[laps - 1] = stops
+    if firsts & stops != 0 { return laps }
+    if laps == @lap_limit or stops == @on_the_way[laps - 2] { break }
+    stops = @coils.stops_before(now, stops)
+  }
+
+  0
+}
+
+simd fn SlottedSwitch.book_far(
+  edit self,
+  request: Request,
+  now: Position,
+  output: u32,
+  edit found: Outcomes,
+) -> Stop? {
   hint.no_inline()
   first_lap = found.lap_count
-  stop = routes.find(
+  stop = try @router.find(
     request,
     edit found,
-    here => coils.entries[now + here] >> 1,
-    first => output.free_ticks(now + first),
-  ) else return outcomes.lost
+    here => @coils.entries[now + here] >> 1,
+    first => @outputs[output].free_ticks(now + first),
+  )
 
   var here: Int = now
   for edit lap in found.laps[first_lap..found.lap_count] {
-    delay = routes.stride(lap.coil)
-    lap.coil = u16(coils.book(here, delay, coils.has_copies))
+    delay = @router.stride(lap.coil)
+    lap.coil = u16(@coils.book(here, delay, @coils.has_copies))
     here += delay
   }
 
   stop
 }
 
-// Books the earliest route that ends at one of the wanted stops, and returns that stop. It works
-// out which stops each number of laps can get to, then goes back from the best to see which are on
-// the way there, and then takes the shortest of those laps each time.
-inline fn Coils.book_near(
-  edit self,
-  now: Position,
-  wanted: u64,
-  lap_limit: LapLimit,
-  packet: Size,
-  edit found: Outcomes,
-) -> Int? {
-  target = wanted & (0 -% wanted)
-  var reached = @next_stops(now, 0), best = (reached & wanted).trailing_zeros(), laps = 1
-  for limit in 2..=lap_limit {
-    further = @stops_after(now, reached)
-    stop = (further & wanted).trailing_zeros()
-    laps = if stop < best { limit } else { laps }
-    best = stop
-    if (further & target != 0) | ((limit > 4) & (further == reached)) { break }
-    reached = further
-  }
+// The stops that a packet could get to from this one, by one lap or none.
+inline fn Coils.next_stops(self, now: Position, stop: Delay) -> u64 {
+  @entries[now + stop] <<% stop
+}
 
-  last = try Delay.of(best)
-
-  // For each number of laps that are left, the stops from which they're enough.
-  var on_the_way = [u64(0); 64]
-  on_the_way[0] = u64(1) << last
-  on_the_way[1] = @previous_stops(now, last)
-  for left in 2..laps { on_the_way[left] = @stops_before(now, on_the_way[left - 1]) }
-
-  var here: Delay = 0
-  for left in reverse 0..laps {
-    next = Delay((@next_stops(now, here) & on_the_way[left]).trailing_zeros())
-    found.add_lap(packet, @book(now + here, next - here, @has_copies))
-    here = next
-  }
-
-  last
+// The stops from which a packet could get to this one, by one lap or none.
+inline fn Coils.previous_stops(self, now: Position, stop: Delay) -> u64 {
+  @exits[now + stop] >> (63 - stop)
 }
 
 // The stops that a packet could get to from any of these.
@@ -312,16 +316,6 @@ inline fn stops_where(is_included: fn(Delay) -> Bool) -> u64 {
   }
 
   stops
-}
-
-// The stops that a packet could get to from this one, by one lap or none.
-inline fn Coils.next_stops(self, now: Position, stop: Delay) -> u64 {
-  @entries[now + stop] <<% stop
-}
-
-// The stops from which a packet could get to this one, by one lap or none.
-inline fn Coils.previous_stops(self, now: Position, stop: Delay) -> u64 {
-  @exits[now + stop] >> (63 - stop)
 }
 
 // Books the first free coil of this delay, and returns its number. A delay of 0 books nothing. It
