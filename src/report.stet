@@ -20,7 +20,7 @@ pub fn summary(trials: [Trial]) -> Text {
       trial.name,
       "{trial.design.coils.size}",
       "{trial.design.coils.sum(delay => Int(delay))}",
-      "{tally.lost}",
+      "{tally.lost()}",
       percent(tally.loss(), 4),
       decimal(tally.mean_delay()),
       whole(tally.delay_percentile(99)),

@@ -195,9 +195,9 @@ pub inline fn Router.find(
   @search(request, edit found, free_coils, free_output)
 }
 
-// Looks a little harder than `guess` for a route to the target with the fewest laps that could get
-// there. It takes the first free coil each time, until it has two laps left, and then tries every
-// pair. If it finds a route, it's the one that `search` would, and it adds the laps to `found`.
+// Looks harder than `guess` for a route to the target with the fewest laps that could get there. It
+// takes the first free coil each time, until it has three laps left, and then tries every way. If
+// it finds a route, it's the one that `search` would, and it adds the laps to `found`.
 inline fn Router.head_for_target(
   self,
   request: Request,
@@ -207,33 +207,41 @@ inline fn Router.head_for_target(
   target = request.target()
   start = found.lap_count
   var here: Stop = 0, free = request.free_now
-  while @ways[target - here].pairs == 0 {
-    coil = (free & @ways[target - here].firsts).trailing_zeros()
-    if coil == no_coil {
+
+  // Where the last lap began, and the other coils that it could have taken.
+  var before: Stop = 0, others: u64 = 0
+  loop {
+    ways = @ways[target - here]
+    var pairs = free & ways.pairs
+    while pairs != 0 {
+      coil = pairs.trailing_zeros()
+      pairs &= pairs - 1
+      stop = here + @stride(coil)
+      lasts = @ways[target - stop].alone & @coils_after(coil, request.steps) & free_coils(stop)
+      if lasts != 0 {
+        found.add_lap(request.packet, coil)
+        found.add_lap(request.packet, lasts.trailing_zeros())
+        return true
+      }
+    }
+
+    if ways.pairs == 0 {
+      (before, others) = (here, free & ways.firsts)
+    } else if others != 0 {
+      found.lap_count -= 1
+    }
+
+    if others == 0 {
       found.lap_count = start
       return false
     }
 
+    coil = others.trailing_zeros()
+    others &= others - 1
     found.add_lap(request.packet, coil)
-    here += @stride(coil)
+    here = before + @stride(coil)
     free = @coils_after(coil, request.steps) & free_coils(here)
   }
-
-  var pairs = free & @ways[target - here].pairs
-  while pairs != 0 {
-    coil = pairs.trailing_zeros()
-    pairs &= pairs - 1
-    stop = here + @stride(coil)
-    lasts = @ways[target - stop].alone & @coils_after(coil, request.steps) & free_coils(stop)
-    if lasts != 0 {
-      found.add_lap(request.packet, coil)
-      found.add_lap(request.packet, lasts.trailing_zeros())
-      return true
-    }
-  }
-
-  found.lap_count = start
-  false
 }
 
 // One way to get to a stop, by `coil` from the visit at `previous`. It can go on by `coils`, which

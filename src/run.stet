@@ -7,7 +7,7 @@ pub type Run { scheduler: Scheduler, pub readonly tally: Tally }
 
 pub fn Run.new(design: Design, shape: TrafficShape) -> Run {
   scheduler = Scheduler.new(design, shape)
-  Run { tally: Tally.new(design, scheduler.outcomes.step, shape.outputs), scheduler }
+  Run { tally: Tally.new(design, scheduler.outcomes.step), scheduler }
 }
 
 // Takes the next packets, and the shape of at least these and all before them. Returns false, and
@@ -15,7 +15,6 @@ pub fn Run.new(design: Design, shape: TrafficShape) -> Run {
 pub fn Run.add(edit self, batch: [Packet], shape: TrafficShape) -> Bool {
   if not @scheduler.make_room(shape) { return false }
 
-  @tally.set_output_count(shape.outputs)
-  @scheduler.run(batch, (packets, found) => @tally.add(packets, found))
+  @scheduler.run(batch, (packets, found) => @tally.add(packets, found, shape))
   true
 }

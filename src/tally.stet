@@ -1,14 +1,14 @@
 // Counts what became of the packets, and works out loss, delay and use from that.
-import ./model { CoilDelay, Design, Packet }
+import ./model { CoilDelay, Design, Length, Packet, TrafficShape }
 import ./outcomes { Outcomes }
 
 pub type Tally {
-  pub readonly lost: Int = 0,
   pub readonly delivered: Int = 0,
   step: CoilDelay,
-  by_stop: List<Int>,  // how many packets were delivered with a delay of each number of steps
+  // How many packets were lost, and then how many had a delay of each number of steps.
+  counts: List<Int>,
   pub readonly coils: List<CoilTally>,
-  output_count: Int,
+  output_count: Int = 0,
   delivered_ticks: Int = 0,
   // The run lasts from the first arrival until the last packet has wholly arrived or left.
   start: Int = Int.max_value(),
@@ -17,39 +17,67 @@ pub type Tally {
 
 pub data CoilTally { laps: Int = 0, busy_ticks: Int = 0 }
 
-pub fn Tally.new(design: Design, step: CoilDelay, output_count: Size) -> Tally {
+pub fn Tally.new(design: Design, step: CoilDelay) -> Tally {
   Tally {
     step,
-    by_stop: List.filled(design.longest_delay() / step + 1, 0),
+    counts: List.filled(design.longest_delay() / step + 2, 0),
     coils: List.filled(design.coils.size, CoilTally {}),
-    output_count,
   }
 }
 
-// A trace names more outputs as it goes on.
-pub fn Tally.set_output_count(edit self, count: Size) { @output_count = count }
-
-// Takes the next packets in order of arrival, and what became of them.
-pub fn Tally.add(edit self, packets: [Packet], found: Outcomes) {
+// Takes the next packets in order of arrival, what became of them, and the shape of at least these
+// and all before them.
+pub fn Tally.add(edit self, packets: [Packet], found: Outcomes, shape: TrafficShape) {
   require found.step == @step, packets.size <= outcomes.max_packets
 
+  @output_count = shape.outputs
   @start = min(@start, (packets.first() else return).arrival)
+  if shape.shortest_packet == shape.longest_packet {
+    @add_alike(packets, found, shape.longest_packet)
+  } else {
+    @add_mixed(packets, found)
+  }
+}
 
-  edit by_stop = @by_stop[..]
-  step = @step
-  var end = @end, delivered = 0, delivered_ticks = 0
+// Packets of one length only have to be counted.
+fn Tally.add_alike(edit self, packets: [Packet], found: Outcomes, length: Length) {
+  require packets.size <= outcomes.max_packets
+
+  edit counts = @counts[..]
+  (step, lost_before) = (@step, counts[0])
+  var last_start = 0
   for at, packet in packets {
-    is_delivered = Int(found.stops[at] != outcomes.lost)
-    stop = max(Int(found.stops[at]), 0)
-    by_stop[stop] += is_delivered
-    delivered += is_delivered
-    delivered_ticks += is_delivered * packet.length
-    end = max(end, packet.arrival + stop * step + packet.length)
+    counts[Int(found.stops[at]) + 1] += 1
+    last_start = max(last_start, packet.arrival + max(Int(found.stops[at]), 0) * step)
+  }
+
+  delivered = packets.size - (counts[0] - lost_before)
+  @end = max(@end, last_start + length)
+  @delivered += delivered
+  @delivered_ticks += delivered * length
+
+  edit coils = @coils[..]
+  for lap in found.laps[..found.lap_count] {
+    coils[lap.coil].laps += 1
+    coils[lap.coil].busy_ticks += length
+  }
+}
+
+fn Tally.add_mixed(edit self, packets: [Packet], found: Outcomes) {
+  require packets.size <= outcomes.max_packets
+
+  edit counts = @counts[..]
+  (step, lost_before) = (@step, counts[0])
+  var end = @end, delivered_ticks = 0
+  for at, packet in packets {
+    stop = Int(found.stops[at])
+    counts[stop + 1] += 1
+    delivered_ticks += if stop == outcomes.lost { 0 } else { packet.length }
+    end = max(end, packet.arrival + max(stop, 0) * step + packet.length)
   }
 
   @end = end
-  @delivered += delivered
-  @lost += packets.size - delivered
+  @delivered += packets.size - (counts[0] - lost_before)
   @delivered_ticks += delivered_ticks
 
   edit coils = @coils[..]
@@ -60,7 +88,10 @@ pub fn Tally.add(edit self, packets: [Packet], found: Outcomes) {
   }
 }
 
-pub fn Tally.offered(self) -> Int { @delivered + @lost }
+pub fn Tally.lost(self) -> Int { @counts[0] }
+fn Tally.by_stop(self) -> [Int] { @counts[1..] }
+
+pub fn Tally.offered(self) -> Int { @delivered + @lost() }
 
 pub fn Tally.duration(self) -> Int {
   if @offered() == 0 { 0 } else { @end - @start }
@@ -68,18 +99,18 @@ pub fn Tally.duration(self) -> Int {
 
 // Each measure is none if there's nothing to measure. Delays and laps are of delivered packets.
 
-pub fn Tally.loss(self) -> F64? { ratio(F64(@lost), F64(@offered())) }
+pub fn Tally.loss(self) -> F64? { ratio(F64(@lost()), F64(@offered())) }
 
 pub fn Tally.mean_delay(self) -> F64? {
   var total = 0.0
-  for stop, count in @by_stop { total += F64(stop * @step) * F64(count) }
+  for stop, count in @by_stop() { total += F64(stop * @step) * F64(count) }
   ratio(total, F64(@delivered))
 }
 
 // Returns the least delay that at least this percentage of the packets stayed within.
 pub fn Tally.delay_percentile(self, percent: Int) -> Int? {
   var within = 0
-  for stop, count in @by_stop {
+  for stop, count in @by_stop() {
     within += count
     if count > 0 and within * 100 >= @delivered * percent { return stop * @step }
   }

@@ -1,11 +1,16 @@
 fn two_coils() -> Design { Design.of([4, 2], 2) else panic("it's short enough") }
-fn empty_tally() -> Tally { Tally.new(two_coils(), step: 2, output_count: 2) }
+fn empty_tally() -> Tally { Tally.new(two_coils(), step: 2) }
 
 fn Tally.add_one(edit self, sent: Packet, delay: Int?, coils: [Int]) {
   var found = Outcomes.new(two_coils(), step: 2)
   found.stops[0] = i32(delay.map(ticks => ticks / 2) else outcomes.lost)
   for coil in coils { found.add_lap(0, coil) }
-  @add([sent], found)
+  @add([sent], found, TrafficShape {
+    outputs: 2,
+    flows: 1,
+    shortest_packet: 1,
+    longest_packet: sent.length,
+  })
 }
 
 fn packet(arrival: Int, length: Int) -> Packet { Packet { arrival, length, output: 0, flow: 0 } }
@@ -16,7 +21,7 @@ test "loss, delay and use of a run that's worked out by hand" {
   tally.add_one(packet(100, 4), 6, [1, 0])
   tally.add_one(packet(101, 1), none, [])
   tally.add_one(packet(101, 3), none, [])
-  expect (tally.offered(), tally.lost, tally.duration()) == (4, 2, 10)
+  expect (tally.offered(), tally.lost(), tally.duration()) == (4, 2, 10)
   expect tally.loss() == 0.5
   expect tally.mean_delay() == 3.0
   expect tally.mean_laps() == 1.0

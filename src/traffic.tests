@@ -31,6 +31,6 @@ test "with no coils, an output delivers one packet in each tick in which any cam
 // Karol, Hluchyj and Morgan (1987) give the mean wait as (n - 1) / n * load / (2 * (1 - load)).
 test "with enough coils of every length, the switch acts as a queue at each output" {
   tally = measure_cells(List.filled_by(4 * 16, coil => CoilDelay(1 + coil / 4)), 4, 0.5)
-  expect tally.lost == 0
+  expect tally.lost() == 0
   expect is_near(tally.mean_delay(), 0.375)
 }
