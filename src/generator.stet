@@ -59,7 +59,7 @@ pub fn Generator.new(pattern: Pattern) -> Generator {
   }
 }
 
-const batch_size = 4096
+const batch_size = 8192
 
 // There's always a first batch, even if it's empty.
 pub fn Generator.next_batch(edit self) -> Batch? {

@@ -11,7 +11,8 @@ import ./tally { Tally }
 // More than this would take more memory, and gain little.
 pub const max_designs = 8
 
-const batches_ahead = 4
+// With more threads than cores, this has to last while one of them waits its turn.
+const batches_ahead = 8
 
 type Item = Frozen<Batch>
 
@@ -50,8 +51,15 @@ pub inline fn measure<S: Owned, E: Copy>(
         receive(core - 1, designs[core - 1])
       }),
       () => {
-        var source = open()
-        while take next(edit source) is some(batch) and send(Frozen.of(batch), designs.size) {}
+        // A batch is held here until every design is done with it. Its memory is then freed on this
+        // thread, where the next batch can use it, and doesn't pile up on the others.
+        var source = open(), recent = Deque<Item>()
+        while take next(edit source) is some(batch) {
+          recent.push_back(Frozen.of(batch))
+          if not send(recent[recent.size - 1], designs.size) { break }
+          if recent.size > batches_ahead + 1 { _ = recent.pop_front() }
+        }
+
         for design in 0..designs.size { close(design) }
         source
       },
