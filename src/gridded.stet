@@ -76,16 +76,15 @@ simd fn GriddedSwitch.schedule_from(
       free_now: @entrances.free_coils(footprint, 0),
     }
 
-    guess = @router.guess(request, here => @entrances.free_coils(footprint, here))
     var stop: Stop = 0
-    if guess.is_right {
+    if @router.short_route(request, here => @entrances.free_coils(footprint, here)) is some(route) {
       stop = request.target()
-      if guess.first != router.no_coil {
-        @entrances.book(footprint, 0, guess.first)
-        found.add_lap(at, guess.first)
-        if guess.second != router.no_coil {
-          @entrances.book(footprint, @router.stride(guess.first), guess.second)
-          found.add_lap(at, guess.second)
+      if route.first != router.no_coil {
+        @entrances.book(footprint, 0, route.first)
+        found.add_lap(at, route.first)
+        if route.second != router.no_coil {
+          @entrances.book(footprint, @router.stride(route.first), route.second)
+          found.add_lap(at, route.second)
         }
       }
     } else {
@@ -113,7 +112,7 @@ simd fn GriddedSwitch.schedule_from(
   @ring.fill_to(reach + 1)
 }
 
-// Finds and books the coils for a packet whose route wasn't guessed, and returns its stop.
+// Finds and books the coils for a packet that has no short route, and returns its stop.
 simd fn book_detour(
   shape: Grid,
   edit entrances: Entrances,
@@ -129,7 +128,7 @@ simd fn book_detour(
 
   footprint = footprints.get(request.packet)
   first_lap = found.lap_count
-  stop = try routes.find(
+  stop = try routes.detour(
     request,
     edit found,
     here => entrances.free_coils(footprint, here),

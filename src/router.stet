@@ -152,31 +152,54 @@ pub data Request {
 pub inline fn Request.target(self) -> Target { @earliest + @window.trailing_zeros() }
 
 // A route of up to two laps, which has `no_coil` for those that it doesn't need.
-pub data Guess { first: Coil, second: Coil, is_right: Bool }
+pub data ShortRoute { first: Coil, second: Coil }
 
-// Tries the routes that most packets take to their target: no lap, one lap, or two by the first
-// coil that's free now and could begin a pair. If the guess is right, it's the route that `search`
-// would find.
-pub inline fn Router.guess(self, request: Request, free_coils: fn(Stop) -> u64) -> Guess {
+// Returns the best route of two laps or fewer to the packet's target, which is what most packets
+// take. `free_coils` says which coils it could enter at a stop.
+pub inline fn Router.short_route(
+  self,
+  request: Request,
+  free_coils: fn(Stop) -> u64,
+) -> ShortRoute? {
+  if request.window == 0 { return none }
+
   target = request.target()
   alone = request.free_now & @ways[target].alone
-  first = (request.free_now & @ways[target].pairs).trailing_zeros()
-  here = @stride(first)
-
-  // If no coil could begin a pair, `here` is 0, and this finds at most what `alone` did.
-  seconds = @ways[target - here].alone & @coils_after(first, request.steps) & free_coils(here)
-  Guess {
-    first: if alone != 0 { alone.trailing_zeros() } else { first },
-    second: (if alone != 0 { 0 } else { seconds }).trailing_zeros(),
-    is_right: ((alone | seconds != 0) | (target == 0)) & (request.window != 0),
+  if (alone != 0) | (target == 0) {
+    return ShortRoute { first: alone.trailing_zeros(), second: no_coil }
   }
+
+  @find_pair(request, 0, request.free_now, free_coils)
 }
 
-// Returns the earliest stop that has a free route and a free output, and adds the route's laps to
-// `found`. The packet mustn't be able to get to its target by one lap or none. `free_coils` says
-// which coils it could enter at a stop, and `free_output` has a bit for each of 64 stops at which
-// it could leave.
-pub inline fn Router.find(
+// Returns the first route of two laps from `here` to the target that starts with one of `free`.
+inline fn Router.find_pair(
+  self,
+  request: Request,
+  here: Stop,
+  free: u64,
+  free_coils: fn(Stop) -> u64,
+) -> ShortRoute? {
+  left = request.target() - here
+  var firsts = free & @ways[left].pairs
+  while firsts != 0 {
+    first = firsts.trailing_zeros()
+    firsts &= firsts - 1
+    stride = @stride(first)
+    seconds =
+      @ways[left - stride].alone & @coils_after(first, request.steps) & free_coils(here + stride)
+    if seconds != 0 {
+      return ShortRoute { first, second: seconds.trailing_zeros() }
+    }
+  }
+
+  none
+}
+
+// For a packet that has no short route, returns the earliest stop that has a free route and a free
+// output, and adds the route's laps to `found`. `free_output` has a bit for each of 64 stops at
+// which it could leave.
+pub inline fn Router.detour(
   edit self,
   request: Request,
   edit found: Outcomes,
@@ -188,16 +211,19 @@ pub inline fn Router.find(
 
   // In a set with few of the possible strides, the target can seldom be reached.
   is_dense = @longest_stride <= 4 * @coil_count
-  if is_dense and request.window != 0 and @head_for_target(request, edit found, free_coils) {
-    return target
+  if is_dense and request.window != 0 and @ways[target].pairs == 0 {
+    first_lap = found.lap_count
+    if @head_for_target(request, edit found, free_coils) { return target }
+    found.lap_count = first_lap
   }
 
   @search(request, edit found, free_coils, free_output)
 }
 
-// Looks harder than `guess` for a route to the target with the fewest laps that could get there. It
-// takes the first free coil each time, until it has three laps left, and then tries every way. If
-// it finds a route, it's the one that `search` would, and it adds the laps to `found`.
+// Looks for a route to a target that takes three laps or more, with the fewest that could get
+// there. It takes the first free coil each time, until it has three laps left, and then tries every
+// way. If it finds a route, it's the one that `search` would. It adds laps to `found` even if it
+// doesn't.
 inline fn Router.head_for_target(
   self,
   request: Request,
@@ -205,43 +231,22 @@ inline fn Router.head_for_target(
   free_coils: fn(Stop) -> u64,
 ) -> Bool {
   target = request.target()
-  start = found.lap_count
-  var here: Stop = 0, free = request.free_now
-
-  // Where the last lap began, and the other coils that it could have taken.
-  var before: Stop = 0, others: u64 = 0
-  loop {
-    ways = @ways[target - here]
-    var pairs = free & ways.pairs
-    while pairs != 0 {
-      coil = pairs.trailing_zeros()
-      pairs &= pairs - 1
-      stop = here + @stride(coil)
-      lasts = @ways[target - stop].alone & @coils_after(coil, request.steps) & free_coils(stop)
-      if lasts != 0 {
-        found.add_lap(request.packet, coil)
-        found.add_lap(request.packet, lasts.trailing_zeros())
-        return true
-      }
+  var here: Stop = 0, choices = request.free_now & @ways[target].firsts
+  while choices != 0 {
+    coil = choices.trailing_zeros()
+    choices &= choices - 1
+    next = here + @stride(coil)
+    free = @coils_after(coil, request.steps) & free_coils(next)
+    if @ways[target - next].pairs == 0 {
+      found.add_lap(request.packet, coil)
+      (here, choices) = (next, free & @ways[target - next].firsts)
+    } else if @find_pair(request, next, free, free_coils) is some(pair) {
+      for lap in [coil, pair.first, pair.second] { found.add_lap(request.packet, lap) }
+      return true
     }
-
-    if ways.pairs == 0 {
-      (before, others) = (here, free & ways.firsts)
-    } else if others != 0 {
-      found.lap_count -= 1
-    }
-
-    if others == 0 {
-      found.lap_count = start
-      return false
-    }
-
-    coil = others.trailing_zeros()
-    others &= others - 1
-    found.add_lap(request.packet, coil)
-    here = before + @stride(coil)
-    free = @coils_after(coil, request.steps) & free_coils(here)
   }
+
+  false
 }
 
 // One way to get to a stop, by `coil` from the visit at `previous`. It can go on by `coils`, which
@@ -287,24 +292,26 @@ inline fn Router.search(
     best = min(best, departure)
     if best == target { break }
 
-    // From a stop before this one, the laps that are left can't make up the wait.
     laps_left = @lap_limit - visit.lap
-    least_useful = max(target - laps_left * @longest_stride - here, 0)
-    var onward = visit.coils & @shorter[max(best - here, 0)] & ~@shorter[least_useful]
-    onward = if laps_left > 0 { onward } else { 0 }
-    if @is_ladder {
-      onward &= ~window(settled, here + 1)
-      add_window(edit settled, here + 1, onward & fitting_coils)
+    if laps_left > 0 {
+      // From a stop before this one, the laps that are left can't make up the wait.
+      least_useful = max(target - laps_left * @longest_stride - here, 0)
+      var onward = visit.coils & @shorter[max(best - here, 0)] & ~@shorter[least_useful]
+      if @is_ladder {
+        onward &= ~window(settled, here + 1)
+        add_window(edit settled, here + 1, onward & fitting_coils)
+      }
+
+      @branches[tail] = Branch {
+        coils: onward,
+        stop: visit.stop,
+        visit: u32(visit_count),
+        lap: visit.lap,
+      }
+
+      tail += Int(onward != 0)
     }
 
-    @branches[tail] = Branch {
-      coils: onward,
-      stop: visit.stop,
-      visit: u32(visit_count),
-      lap: visit.lap,
-    }
-
-    tail += Int(onward != 0)
     visit_count += 1
     visit = @next_visit(edit head, tail, best, request.steps) else break
     visit.coils &= free_coils(visit.stop)

@@ -168,7 +168,7 @@ inline fn SlottedSwitch.schedule_to_turn(
       last = Delay(target - first)
       found.add_lap_if(last > 0, at, @coils.book(now + first, last, has_copies))
     } else {
-      free_now = @coils.entries[now] >> 1
+      free_now = @coils.free_at(now)
       request = Request { packet: u16(at), steps: 1, earliest, window, free_now }
       stop = (if free_now == 0 {
         none
@@ -261,6 +261,7 @@ inline fn SlottedSwitch.find_ways_to(edit self, now: Position, last: Delay) -> L
   0
 }
 
+// Does that for any stop, by the router.
 simd fn SlottedSwitch.book_far(
   edit self,
   request: Request,
@@ -270,12 +271,18 @@ simd fn SlottedSwitch.book_far(
 ) -> Stop? {
   hint.no_inline()
   first_lap = found.lap_count
-  stop = try @router.find(
-    request,
-    edit found,
-    here => @coils.entries[now + here] >> 1,
-    first => @outputs[output].free_ticks(now + first),
-  )
+  var stop = request.target()
+  if @router.short_route(request, here => @coils.free_at(now + here)) is some(route) {
+    // A target of 64 or more takes both laps, and a nearer one has no short route.
+    for coil in [route.first, route.second] { found.add_lap(request.packet, coil) }
+  } else {
+    stop = try @router.detour(
+      request,
+      edit found,
+      here => @coils.free_at(now + here),
+      first => @outputs[output].free_ticks(now + first),
+    )
+  }
 
   var here: Int = now
   for edit lap in found.laps[first_lap..found.lap_count] {
@@ -286,6 +293,9 @@ simd fn SlottedSwitch.book_far(
 
   stop
 }
+
+// The router's coils that are free at this tick. Its first has a delay of 1.
+inline fn Coils.free_at(self, tick: Int) -> u64 { @entries[tick] >> 1 }
 
 // The stops that a packet could get to from this one, by one lap or none.
 inline fn Coils.next_stops(self, now: Position, stop: Delay) -> u64 {
