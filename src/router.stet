@@ -36,7 +36,7 @@ pub type Router {
   pub readonly all_coils: u64,
   strides: [Stop; max_coils + 1],
   longest_stride: Stop,
-  is_ladder: Bool,  // whether the strides are 1, 2, 3 and so on, up to less than 64
+  is_ladder: Bool,  // whether the strides are consecutive, and less than 64
   ways: [Ways; table_size],
   shorter: [u64; table_size],  // for each number of steps, the coils that are shorter
   // For each byte of a mask of coils, a bit for each of their strides that's less than 64.
@@ -76,7 +76,7 @@ pub fn Router.new(design: Design, step: CoilDelay) -> Router {
     all_coils: ~bits_from(used.size),
     strides,
     longest_stride: used.last() else 0,
-    is_ladder: used.size < 64 and every coil, stride in used { stride == coil + 1 },
+    is_ladder: every coil, stride in used { stride == used[0] + coil and stride < 64 },
     ways: find_ways(used, design.lap_limit, stop_count),
     shorter,
     stride_bits: used.chunks(8).map(find_stride_bits),
@@ -201,17 +201,23 @@ inline fn Router.find_pair(
 // which it could leave.
 pub inline fn Router.detour(
   edit self,
-  request: Request,
+  first_request: Request,
   edit found: Outcomes,
   free_coils: fn(Stop) -> u64,
   free_output: fn(Stop) -> u64,
 ) -> Stop? {
+  var request = first_request
+  while request.window == 0 and request.earliest + 64 < @stop_count {
+    request.earliest += 64
+    request.window = free_output(request.earliest)
+  }
+
   target = request.target()
   if target >= @stop_count { return none }
 
   // In a set with few of the possible strides, the target can seldom be reached.
   is_dense = @longest_stride <= 4 * @coil_count
-  if is_dense and request.window != 0 and @ways[target].pairs == 0 {
+  if is_dense and @ways[target].pairs | (@ways[target].alone & request.free_now) == 0 {
     first_lap = found.lap_count
     if @head_for_target(request, edit found, free_coils) { return target }
     found.lap_count = first_lap
@@ -279,6 +285,12 @@ inline fn Router.search(
   var wanted = no_stops, settled = no_stops
   add_window(edit wanted, request.earliest, request.window)
 
+  // A short search seldom needs to know about later stops. A long one needs them to bound it.
+  is_long = @lap_limit > 3
+  if is_long {
+    add_later_stops(edit wanted, request, @stop_count, free_output)
+  }
+
   var best = @stop_count, best_visit: Size = 0, furthest: Stop = 0
   var visit = Visit { coils: request.free_now & @all_coils, lap: 1 }
   var visit_count: Size = 0, head: Size = 0, tail: Size = 0
@@ -298,8 +310,8 @@ inline fn Router.search(
       least_useful = max(target - laps_left * @longest_stride - here, 0)
       var onward = visit.coils & @shorter[max(best - here, 0)] & ~@shorter[least_useful]
       if @is_ladder {
-        onward &= ~window(settled, here + 1)
-        add_window(edit settled, here + 1, onward & fitting_coils)
+        onward &= ~window(settled, here + @stride(0))
+        add_window(edit settled, here + @stride(0), onward & fitting_coils)
       }
 
       @branches[tail] = Branch {
@@ -313,16 +325,19 @@ inline fn Router.search(
     }
 
     visit_count += 1
-    visit = @next_visit(edit head, tail, best, request.steps) else break
-    visit.coils &= free_coils(visit.stop)
+    visit = @next_visit(edit head, tail, best, request.steps, free_coils) else break
   }
 
   // If nothing in the window can be reached, then every visit has been made.
   if best == @stop_count {
-    for first in request.earliest + 64..min(furthest + @longest_stride + 1, @stop_count) by 64 {
-      add_window(edit wanted, first, free_output(first))
-    }
+    if is_long { return none }
 
+    add_later_stops(
+      edit wanted,
+      request,
+      min(furthest + @longest_stride + 1, @stop_count),
+      free_output,
+    )
     for number, made in @visits[..visit_count] {
       departure = @first_departure(made.stop, made.coils, wanted)
       best_visit = if departure < best { number } else { best_visit }
@@ -336,6 +351,18 @@ inline fn Router.search(
   best
 }
 
+// Adds the stops after a packet's window at which it could leave, up to `end` at least.
+inline fn add_later_stops(
+  edit wanted: StopSet,
+  request: Request,
+  end: Target,
+  free_output: fn(Stop) -> u64,
+) {
+  for first in request.earliest + 64..end by 64 {
+    add_window(edit wanted, first, free_output(first))
+  }
+}
+
 fn Router.make_room(edit self) {
   hint.no_inline()
   @visits.grow_to(2 * @visits.size + 16, Visit {})
@@ -343,13 +370,14 @@ fn Router.make_room(edit self) {
 }
 
 // Takes coils from the queue of branches, until one leads to a stop with more choice than its
-// earlier visits had. Returns that visit, with all the coils that it's permitted.
+// earlier visits had. Returns that visit, with the free coils that only it may try.
 inline fn Router.next_visit(
   edit self,
   edit head: Size,
   tail: Size,
   best: Target,
   steps: Steps,
+  free_coils: fn(Stop) -> u64,
 ) -> Visit? {
   while head < tail {
     branch = @branches[head]
@@ -362,9 +390,11 @@ inline fn Router.next_visit(
     permitted = @coils_after(coil, steps)
     mark = @mark - permitted.trailing_zeros()
     if mark > @marks[stop] {
+      // This is more than any coil's number if the stop has had no visit.
+      first_tried = @mark - @marks[stop]
       @marks[stop] = mark
       return Visit {
-        coils: permitted & @all_coils,
+        coils: permitted & ~bits_from(first_tried) & @all_coils & free_coils(stop),
         stop: u16(stop),
         previous: branch.visit,
         coil: u8(coil),
@@ -378,7 +408,7 @@ inline fn Router.next_visit(
 
 // Returns the first wanted stop that one of these coils leads to, or else `stop_count`.
 inline fn Router.first_departure(self, here: Stop, coils: u64, wanted: StopSet) -> Target {
-  var strides = coils <<% 1, first = @stop_count
+  var strides = coils <<% (@stride(0) & 63), first = @stop_count
   if not @is_ladder {
     var rest = coils
     strides = 0

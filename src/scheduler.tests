@@ -233,16 +233,22 @@ test "the switch agrees with the plain version when many delays are next to each
 }
 
 // The faster kinds of switch are compared with the general one on sets that are too large for the
-// plain version. These are strides: one of each length, several of each, far apart, or at random.
+// plain version. These are strides: one of each length, several of each, far apart, from a later
+// start, or at random.
 fn any_strides(edit rng: random.Rng, most_coils: Int) -> List<Int> {
   count = [rng.between(0, 8), rng.between(1, most_coils), most_coils][rng.below(3)]
   longest = rng.between(1, 90)
-  match rng.below(4) {
+  match rng.below(5) {
     0 => List.filled_by(count, coil => 1 + coil)
     1 => List.filled_by(count, coil => 1 + coil / 4)
     2 => List.filled_by(min(count, 8), coil => 1 << coil)
+    3 => List.filled_by(count, coil => 1 + longest / 2 + coil)
     else => List.filled_by(count, _ => rng.between(1, longest))
   }
+}
+
+fn any_laps(edit rng: random.Rng, most: Int) -> Int {
+  min(rng.between(0, [4, 6, 20][rng.below(3)]), most)
 }
 
 // Keeps a few outputs busy or overloaded, with an occasional long silence.
@@ -267,7 +273,7 @@ test "the slotted switch agrees with the general one" (seed: u32) {
   set_time_limit(120s)
   var rng = random.new(seed)
   coils = any_strides(edit rng, 64).map(stride => CoilDelay(min(stride, 63)))
-  design = new_design(coils, rng.between(0, 6))
+  design = new_design(coils, any_laps(edit rng, 15))
   packets = any_packets(edit rng, [1])
   expect Scheduler.new(design, shape_of(packets)).kind is :slotted(_)
   _ = fates(design, packets)
@@ -294,8 +300,13 @@ test "the gridded switch agrees with the general one" (seed: u32) {
   set_time_limit(120s)
   var rng = random.new(seed)
   (step, lengths) = any_lengths(edit rng)
-  strides = [1].list() + any_strides(edit rng, 31)
-  laps = min(rng.between(0, 6), model.max_delay / (128 * step))
+  var strides = any_strides(edit rng, 32)
+  if not (strides.size >= 2 and strides[0].gcd(strides[1]) == 1) {
+    strides = [1].list() + strides.first_items(31)
+  }
+
+  longest = strides.max() else 1
+  laps = any_laps(edit rng, min(1023 / longest, model.max_delay / (longest * step)))
   design = new_design(strides.map(stride => CoilDelay(stride * step)), laps)
   packets = any_packets(edit rng, lengths)
   expect Scheduler.new(design, shape_of(packets)).kind is :gridded(_)
