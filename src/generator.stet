@@ -27,7 +27,12 @@ pub fn Pattern.shape(self) -> TrafficShape {
     flows: @ports * @ports,
     shortest_packet: @lengths.min() else panic("a pattern has a length"),
     longest_packet: @lengths.max() else panic("a pattern has a length"),
+    mean_gap: @mean_length() / (@load * F64(@ports)),
   }
+}
+
+fn Pattern.mean_length(self) -> F64 {
+  F64(@lengths.sum(length => Int(length))) / F64(@lengths.size)
 }
 
 type Port = u16 where it < model.max_ports
@@ -128,8 +133,7 @@ type Dice {
 }
 
 fn Dice.new(pattern: Pattern) -> Dice {
-  mean_length = F64(pattern.lengths.sum(length => Int(length))) / F64(pattern.lengths.size)
-  mean_idle = pattern.burst * mean_length * (1.0 - pattern.load) / pattern.load
+  mean_idle = pattern.burst * pattern.mean_length() * (1.0 - pattern.load) / pattern.load
   Dice {
     pattern,
     burst_end_chance: 1.0 / pattern.burst,

@@ -24,6 +24,9 @@ const max_cell_size = 255
 const max_step = max_cells * max_cell_size
 const max_ring_size = 512
 
+// Every cell has to be cleared, so with more than this the general switch is faster.
+const max_cells_per_packet = 6
+
 // A window of 64 stops can start where a flow's last packet ends, and lasts for another packet.
 const rows_past_stops = max_steps + 64 + max_steps
 const max_rows = max_ring_size + max_stops + rows_past_stops
@@ -65,6 +68,8 @@ pub fn Grid.of(design: Design, shape: TrafficShape) -> Grid? {
 
   stops = design.longest_delay() / step + 1
   if stops > max_stops or shape.longest_packet > max_steps * step { return none }
+
+  if shape.mean_gap > F64(max_cells_per_packet * min(cell_size, step)) { return none }
 
   ring_size = (2 * stops).clamp(128, max_ring_size)
   rows = ring_size + stops + rows_past_stops

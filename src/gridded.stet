@@ -9,7 +9,9 @@ import ./router { Request, Router, Stop }
 pub type GriddedSwitch {
   pub readonly grid: Grid,
   router: Router,
+  // These turn together. They're apart so that idle coils needn't be cleared.
   ring: Ring,
+  coil_ring: Ring,
   entrances: Entrances = Entrances.new(),
   outputs: Outputs = Outputs.new(),
   // For each flow, the tick at which its last delivered packet has wholly left.
@@ -24,6 +26,7 @@ pub fn GriddedSwitch.of(design: Design, shape: TrafficShape) -> GriddedSwitch? {
     grid: chosen,
     router: Router.new(design, chosen.step()),
     ring: Ring.new(chosen.ring_size),
+    coil_ring: Ring.new(chosen.ring_size),
   }
 
   if switch.make_room(shape) { switch } else { none }
@@ -42,10 +45,9 @@ pub fn GriddedSwitch.make_room(edit self, shape: TrafficShape) -> Bool {
 pub fn GriddedSwitch.schedule(edit self, packets: [Packet], edit found: Outcomes) {
   var at: Size = 0
   while at < packets.size {
-    if @ring.turn_to(packets[at].arrival / @grid.step()) is some(turn) {
-      @entrances.turn(@grid, turn)
-      @outputs.turn(@grid, turn)
-    }
+    row = packets[at].arrival / @grid.step()
+    if @ring.turn_to(row) is some(turn) { @outputs.turn(@grid, turn) }
+    if @coil_ring.turn_to(row) is some(turn) { @entrances.turn(@grid, turn) }
 
     end = @footprints.fill(@grid, @ring.start * @grid.step(), packets, at)
     @schedule_from(packets[..end], at, edit found)
@@ -61,6 +63,7 @@ simd fn GriddedSwitch.schedule_from(
 ) {
   require packets.size <= outcomes.max_packets
 
+  laps_before = found.lap_count
   var reach = 0
   for at in from..packets.size {
     packets.prefetch(at + outcomes.max_packets)  // The next ones were written by another core.
@@ -110,6 +113,7 @@ simd fn GriddedSwitch.schedule_from(
   }
 
   @ring.fill_to(reach + 1)
+  if found.lap_count > laps_before { @coil_ring.fill_to(reach + 1) }
 }
 
 // Finds and books the coils for a packet that has no short route, and returns its stop.

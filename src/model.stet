@@ -26,6 +26,7 @@ pub data TrafficShape {
   flows: Size,
   shortest_packet: Length,
   longest_packet: Length,
+  mean_gap: F64 = 0.0,  // about how many ticks there are from one arrival to the next
 }
 
 // Some packets in order of arrival, and the shape of at least these and all before them.

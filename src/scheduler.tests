@@ -312,3 +312,11 @@ test "the gridded switch agrees with the general one" (seed: u32) {
   expect Scheduler.new(design, shape_of(packets)).kind is :gridded(_)
   _ = fates(design, packets)
 }
+
+test "thin traffic goes to the general switch" {
+  (length, coil) = each((1, 1), (40, 500))
+  shape = TrafficShape { outputs: 1, flows: 1, shortest_packet: length, longest_packet: length }
+  design = new_design([coil], 3)
+  expect Scheduler.new(design, TrafficShape { ..shape, mean_gap: 30.0 }).kind is not :general(_)
+  expect Scheduler.new(design, TrafficShape { ..shape, mean_gap: 1000.0 }).kind is :general(_)
+}

@@ -15,6 +15,9 @@ const ring_size = 1024
 const stop_limit = 1024
 const table_size = ring_size + stop_limit + 128  // A window of 64 ticks may straddle two words.
 
+// Every tick has to be cleared, so with fewer packets than this the general switch is faster.
+const max_mean_gap = 64.0
+
 type Position = Int where 0 <= it < ring_size
 type Stop = Int where 0 <= it < stop_limit
 type Delay = Int where 0 <= it < 64  // of one coil, or of a route that stays within a word
@@ -47,7 +50,7 @@ type Output { words: [u64; table_size / 64] = [0; table_size / 64], is_used: Boo
 // Returns none unless the design and the traffic suit this kind of switch.
 pub fn SlottedSwitch.of(design: Design, shape: TrafficShape) -> SlottedSwitch? {
   longest = design.coils.last() else 0
-  if shape.longest_packet > 1 or longest >= 64 { return none }
+  if shape.longest_packet > 1 or shape.mean_gap > max_mean_gap or longest >= 64 { return none }
   if design.coils.size > 64 or design.longest_delay() >= stop_limit - 64 { return none }
 
   ladder = try Design.of(List.filled_by(longest, below => CoilDelay(below + 1)), design.lap_limit)

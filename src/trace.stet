@@ -17,6 +17,8 @@ pub type Parser {
   pub readonly line_number: Size = 0,  // of the last line that was read, or of a wrong one
   outputs: Names = Names.new(),
   flows: Names = Names.new(),
+  packet_count: Size = 0,
+  first_arrival: Tick = 0,
   last_arrival: Tick = 0,
   shortest_packet: Length = model.max_length,
   longest_packet: Length = 1,
@@ -31,6 +33,7 @@ pub fn Parser.shape(self) -> TrafficShape {
     flows: @flows.count(),
     shortest_packet: @shortest_packet,
     longest_packet: @longest_packet,
+    mean_gap: F64(@last_arrival - @first_arrival) / F64(max(@packet_count - 1, 1)),
   }
 }
 
@@ -78,6 +81,8 @@ fn parse_length(word: [u8]) -> Length? { Length.of(try word.parse_digits(10)) }
 
 inline fn Parser.add(edit self, packet: Packet, edit packets: List<Packet>) {
   packets.push(packet)
+  if @packet_count == 0 { @first_arrival = packet.arrival }
+  @packet_count += 1
   @last_arrival = packet.arrival
   @shortest_packet = min(@shortest_packet, packet.length)
   @longest_packet = max(@longest_packet, packet.length)

@@ -18,7 +18,7 @@ test "outputs and flows are numbered as they appear" {
     Packet { arrival: 9, length: 1, output: 0, flow: 1 },
   ]
   expect trace.shape()
-    == TrafficShape { outputs: 2, flows: 2, shortest_packet: 1, longest_packet: 40 }
+    == TrafficShape { outputs: 2, flows: 2, shortest_packet: 1, longest_packet: 40, mean_gap: 2.0 }
 }
 
 test "the largest numbers are accepted" {
