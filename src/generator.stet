@@ -64,13 +64,12 @@ pub fn Generator.new(pattern: Pattern) -> Generator {
   }
 }
 
-const batch_size = 8192
-
 // There's always a first batch, even if it's empty.
 pub fn Generator.next_batch(edit self) -> Batch? {
   if @is_done { return none }
 
-  packets = @next_packets(batch_size)
+  // A batch should keep a switch busy for far longer than it takes to wake its thread.
+  packets = @next_packets(if @shape.longest_packet == 1 { 8192 } else { 4096 })
   @is_done = @packets_left == 0
   Batch { packets, shape: @shape }
 }

@@ -50,3 +50,6 @@ audit 3 1..8
 audit 4 1..70 --ports 8 --burst 30 --hotspot 0.1
 audit 5 2x3,3,7,20 --ports 4 --lengths 1..9
 audit 2 6..96:6 --ports 6 --lengths 1x20,70 --load 0.9
+packets=20000  # Long packets take longer to follow.
+audit 3 25..400:25 --ports 6 --lengths 4x7,29x4,75 --load 0.95
+audit 3 4,8,16,32,64,128,256 --ports 4 --lengths 3x7,36x4,90 --load 0.7

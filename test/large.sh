@@ -16,6 +16,22 @@ expect_report '10,000,000 packets, at most 3 laps each' random 1..16 1,2,4,8 --p
 "$PROGRAM" random none --packets 2000000 --schedule | "$PROGRAM" replay - 1..16 1,2,4,8 > replayed
 diff expected replayed
 
+# Sets that share one stream of packets do as they would alone. More than eight don't share it.
+mix='--load 0.7 --lengths 40x7,576x4,1500 --packets 500000'
+sets='500..16000:500 64,128,256,512,1024,2048,4096,8192'
+"$PROGRAM" random $sets none none none none none none none $mix | head -n 4 > expected
+"$PROGRAM" random $sets $mix > shared
+diff -w expected shared
+
+# So does a file, even if its last packet is too short for the switches that its start called for.
+"$PROGRAM" random none $mix --schedule > trace
+"$PROGRAM" replay trace $sets > replayed
+diff shared replayed
+echo '999999999 1 0 0' >> trace
+expect_report '500,001 packets, at most 3 laps each' replay trace $sets
+cat trace | "$PROGRAM" replay - $sets > piped
+diff out piped
+
 expect_report '100,000 packets, at most 100 laps each' \
   random 1..1024 --laps 100 --ports 1024 --packets 100000
 expect_report '10,000 packets, at most 1 lap each' \
