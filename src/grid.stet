@@ -68,7 +68,6 @@ pub fn Grid.of(design: Design, shape: TrafficShape) -> Grid? {
 
   stops = design.longest_delay() / step + 1
   if stops > max_stops or shape.longest_packet > max_steps * step { return none }
-
   if shape.mean_gap > F64(max_cells_per_packet * min(cell_size, step)) { return none }
 
   ring_size = (2 * stops).clamp(128, max_ring_size)
@@ -174,7 +173,7 @@ pub simd fn Footprints.fill(
     @last_ticks[at] = last - last_cell * cell_size.value
     @first_points[at] = first_cell + u32(first_tick > 0)
     @points_after[at] = 63 - min(max_cells * span + last_cell, 63)
-    @last_points[at] = u32(0xffff) >> ((max_cells - 1 - last_cell) & 31)
+    @last_points[at] = u32(0xffff) >> (max_cells - 1 - last_cell)
   }
 
   end
@@ -275,10 +274,12 @@ const edge_limit = 2 * max_table_size + max_rows
 
 pub fn Outputs.new() -> Outputs { Outputs {} }
 
-pub fn Outputs.grow_to(edit self, grid: Grid, count: Size) {
+// Makes room for at least this many outputs.
+pub fn Outputs.grow_to(edit self, grid: Grid, needed: Size) {
   had = @are_used.size
-  if count <= had { return }
+  if needed <= had { return }
 
+  count = max(needed, 2 * had)
   @points = with_zeros(@points[..had * grid.rows], count * grid.rows + max_rows, 0)
   @edges = with_zeros(@edges[..had * 2 * grid.all_rows], count * 2 * grid.all_rows + edge_limit, 0)
   @are_used.grow_to(count, false)

@@ -1,5 +1,4 @@
 // A switch for packets of many ticks, whose coils are all whole numbers of rows in a grid.
-import hint
 import ./grid { Entrances, Footprint, Footprints, Grid, Outputs }
 import ./model { Design, End, Packet, TrafficShape }
 import ./outcomes { Outcomes }
@@ -127,7 +126,6 @@ simd fn book_detour(
   request: Request,
   edit found: Outcomes,
 ) -> Stop? {
-  hint.no_inline()
   if request.free_now & routes.all_coils == 0 { return none }
 
   footprint = footprints.get(request.packet)

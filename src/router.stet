@@ -4,7 +4,6 @@
 //
 // Most of this is written to have no branch that's hard to predict, and its tables have fixed sizes
 // so that they need few guards.
-import hint
 import ./model { CoilDelay, Design, LapLimit }
 import ./outcomes { Lap, Outcomes }
 
@@ -364,7 +363,6 @@ inline fn add_later_stops(
 }
 
 fn Router.make_room(edit self) {
-  hint.no_inline()
   @visits.grow_to(2 * @visits.size + 16, Visit {})
   @branches.grow_to(@visits.size, Branch {})
 }

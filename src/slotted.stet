@@ -4,7 +4,6 @@
 // circular bitmaps that have a word for each tick and a bit for each delay. One is by the tick at
 // which a packet would enter, and one by the tick at which it would come out, so a single AND finds
 // all the routes of two laps. A delay of 0 stands for no lap, and is always free.
-import hint
 import masks
 import ./model { CoilDelay, Design, End, LapLimit, Packet, TrafficShape }
 import ./outcomes { Outcomes }
@@ -202,7 +201,6 @@ simd fn SlottedSwitch.book_detour(
   output: u32,
   edit found: Outcomes,
 ) -> Stop? {
-  hint.no_inline()
   if request.target() < 64 and @book_near(request, now, edit found) is some(stop) { return stop }
   if @router.stop_count <= 64 { none } else { @book_far(request, now, output, edit found) }
 }
@@ -272,7 +270,6 @@ simd fn SlottedSwitch.book_far(
   output: u32,
   edit found: Outcomes,
 ) -> Stop? {
-  hint.no_inline()
   first_lap = found.lap_count
   var stop = request.target()
   if @router.short_route(request, here => @coils.free_at(now + here)) is some(route) {
@@ -317,7 +314,6 @@ inline fn Coils.stops_after(self, now: Position, stops: u64) -> u64 {
 
 // The stops from which a packet could get to any of these. Inlined in a loop, it isn't vectorized.
 simd fn Coils.stops_before(self, now: Position, stops: u64) -> u64 {
-  hint.no_inline()
   stops_where(stop => @next_stops(now, stop) & stops != 0)
 }
 
