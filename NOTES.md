@@ -26,3 +26,4 @@ SPEC.md is a brief, so these were decided here. The owner may want them otherwis
 - A run starts with an empty switch, and no packets are left out for warming up.
 - For use, a run lasts from the first arrival until the last packet has wholly arrived or left. A trace's outputs are those that it names.
 - A figure with nothing to measure is printed as `-`.
+- A trace's file may be read twice, so it shouldn't change during a run.

@@ -34,20 +34,28 @@ A set is `none`, or a list with commas. In a list, `1..8` is a range, `10..80:10
 It exits with 1 for a mistake in a trace, 2 for a wrong option or a file that can't be read, and 3 if output was lost.
 
 ## Speed and limits
-Sets run side by side, one on each core. With 16 coils and 3 laps, a set takes about 0.2 s for a million one-tick packets, or 0.5 s for the Internet mix above. A trace takes 24 bytes of memory for each packet, and random traffic takes none.
+Sets run side by side, and up to 8 of them share one stream of packets. With 16 coils and 3 laps, a set takes about 0.04 s for a million one-tick packets, or 0.09 s for the Internet mix above.
+
+Each set gets one of three switches, which all give the same answers:
+- **Slotted,** for one-tick packets, up to 64 coils that are each under 64 ticks, and a longest delay under 960.
+- **Gridded,** for up to 32 coils that are all multiples of one step, where the longest delay is at most about 1,000 steps, and the step isn't far from the packets' lengths.
+- **General,** for everything else, and for very thin traffic. It's several times slower.
+
+A usual run takes about 5 MB, however many packets there are. A trace takes 24 bytes more for each packet if it comes from a pipe, is listed with `--schedule`, or is tried on more than 8 sets. So does a file whose later packets don't suit the switch that was chosen from its start, which is then read again.
 
 At worst a packet tries every coil from every delay that it can reach, so large sets with many laps are slower. 128 coils with 8 to 20 laps took 30 to 80 s for a million packets. With 1,024 coils, 100 laps and the longest packets, it took 0.2 s for each packet.
 
 There may be up to 1,024 outputs, 1,024 coils in a set, 100 laps and a billion random packets. A packet, and the longest coil times `--laps`, may each last up to a million ticks.
 
 ## What's proved and what's tested
-**Proved,** for every call that returns:
+**Proved of the general switch alone,** for every call that returns. Most ordinary runs use the slotted or the gridded switch, of which none of this is proved.
 - The circular bitmap (src/timeline.stet) holds exactly the future ticks that were booked, however often it has turned. It says rightly whether a stretch is free, and finds the earliest gap that's long enough.
 - A delivered packet's output is booked for its whole length, and no output forgets a booking that's still to come.
 - A packet starts to leave only after the earlier delivered packets of its flow have left.
 
-**Checked on every booking:** no tick of a coil's entrance or an output is booked twice. The program would stop rather than report on such a schedule.
+**Checked on every booking,** in all three switches: no tick of a coil's entrance or an output is booked twice. The program would stop rather than report on such a schedule.
 
 **Only tested:**
+- That the slotted and gridded switches keep their bookings and keep flows in order. They're compared with the general switch and with the plain version below.
 - That the departure is the earliest, that a packet is lost only if it has no route, that it keeps to the limit on laps, and that the coils which are booked are the right ones and add up to its delay. The scheduler is compared with a plain version that tries every route, and test/audit.sh follows long schedules tick by tick.
-- Reading the input, making traffic, and the figures in the report. Loss with no coils, and delay with plenty, are compared with queueing theory.
+- Choosing a switch, reading the input, making traffic, handing the same packets to every set, and the figures in the report. Loss with no coils, and delay with plenty, are compared with queueing theory.
