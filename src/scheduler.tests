@@ -15,6 +15,10 @@ fn shape_of(packets: [Packet]) -> TrafficShape {
 }
 
 fn fates_in(take scheduler: Scheduler, packets: [Packet]) -> List<Fate?> {
+  next_fates(edit scheduler, packets)
+}
+
+fn next_fates(edit scheduler: Scheduler, packets: [Packet]) -> List<Fate?> {
   var listed = List<Fate?>()
   scheduler.run(packets, (some_packets, found) => {
     found.each(some_packets.size, (_, delay, laps) => {
@@ -319,4 +323,115 @@ test "thin traffic goes to the general switch" {
   design = new_design([coil], 3)
   expect Scheduler.new(design, TrafficShape { ..shape, mean_gap: 30.0 }).kind is not :general(_)
   expect Scheduler.new(design, TrafficShape { ..shape, mean_gap: 1000.0 }).kind is :general(_)
+}
+
+// Overloads six outputs, so that every coil is needed.
+fn crowded_packets(edit rng: random.Rng, lengths: [Int], count: Size) -> List<Packet> {
+  var now = 0
+  List.filled_by(count, at => {
+    if at % 48 == 0 { now += rng.between(1, 8 * lengths.sum() / lengths.size) }
+    Packet {
+      arrival: now,
+      length: lengths[rng.below(lengths.size)],
+      output: u32(rng.below(6)),
+      flow: u32(rng.below(8)),
+    }
+  })
+}
+
+fn ladder(count: Size, step: Int) -> List<CoilDelay> {
+  List.filled_by(count, coil => CoilDelay((coil + 1) * step))
+}
+
+fn copies(count: Size, delay: CoilDelay) -> List<CoilDelay> { List.filled(count, delay) }
+
+test "each kind of switch is chosen up to its limits, and gives the same answers past them" {
+  set_time_limit(120s)
+  cases: List<(List<CoilDelay>, LapLimit, List<Int>, Text)> = [
+    (ladder(63, 1), 3, [1], "slotted"),  // the longest coil
+    (ladder(64, 1), 3, [1], "general"),
+    (copies(64, 5), 9, [1], "slotted"),  // the most coils
+    (copies(65, 5), 9, [1], "general"),
+    ([1, 6, 11], 87, [1], "slotted"),  // the longest delay
+    ([1, 6, 12], 80, [1], "gridded"),
+    (ladder(8, 1), 3, [1, 2], "gridded"),              // the longest packet
+    (ladder(32, 100), 3, [40, 576, 1500], "gridded"),  // the most coils
+    (ladder(33, 100), 3, [40, 576, 1500], "general"),
+    ([10, 70, 3410], 3, [9, 640], "gridded"),  // the most stops, and the longest packet
+    ([10, 70, 2560], 4, [9, 640], "general"),
+    ([10, 70, 3410], 3, [9, 641], "general"),
+    (ladder(4, 4080), 3, [255, 256, 9000], "gridded"),  // the largest cells, and the most in a row
+    (ladder(4, 4081), 3, [256, 9000], "gridded"),
+  ]
+  (coils, laps, lengths, expected) = cases[each(0..14)]
+  design = new_design(coils, laps)
+  var rng = random.new(1)
+  packets = crowded_packets(edit rng, lengths, 500)
+  expect expected == match Scheduler.new(design, shape_of(packets)).kind {
+    :slotted(_) => "slotted"
+    :gridded(_) => "gridded"
+    :general(_) => "general"
+  }
+
+  _ = fates(design, packets)
+}
+
+// Like a trace, this only tells the switch of the outputs, flows and lengths that it has come to.
+fn shape_so_far(packets: [Packet]) -> TrafficShape {
+  TrafficShape {
+    ..shape_of(packets),
+    outputs: 1 + Int(packets.map(packet => packet.output).max() else 0),
+    flows: 1 + Int(packets.map(packet => packet.flow).max() else 0),
+  }
+}
+
+test "a busy switch keeps its bookings when outputs and flows are added" (seed: u32) {
+  set_time_limit(120s)
+  var rng = random.new(seed)
+  (coils, lengths): (List<CoilDelay>, List<Int>) = each(
+    (ladder(8, 1), [1].list()),
+    (ladder(8, 100), [40, 576, 1500].list()),
+    (ladder(40, 3), [2, 9].list()),
+  )
+  design = new_design(coils, 3)
+  var packets = crowded_packets(edit rng, lengths, 360)
+  for at, edit packet in packets {
+    packet.output %= u32(1 + at / 60)
+    packet.flow %= u32(2 + at / 50)
+  }
+
+  var scheduler = Scheduler.new(design, shape_so_far(packets[..60])), listed = List<Fate?>()
+  for start in 0..packets.size by 30 {
+    expect scheduler.make_room(shape_so_far(packets[..start + 30]))
+    listed.append(next_fates(edit scheduler, packets[start..start + 30]))
+  }
+
+  expect listed == fates(design, packets)
+}
+
+test "a switch takes later packets up to the lengths that it was built for, and no further" {
+  // The switch is built for the first length. Then come the shortest and longest that it can take.
+  (coils, first, shortest, longest): (List<CoilDelay>, Int, Int, Int) = each(
+    (ladder(8, 1), 1, 1, 1),
+    (ladder(8, 100), 40, 40, 6400),
+    (ladder(8, 1000), 300, 255, 64_000),
+    (ladder(40, 3), 2, 1, 88),
+  )
+  design = new_design(coils, 3)
+  var rng = random.new(1)
+  early = crowded_packets(edit rng, [first], 48)
+  var scheduler = Scheduler.new(design, shape_of(early))
+  var listed = next_fates(edit scheduler, early)
+
+  shape = TrafficShape { ..shape_of(early), shortest_packet: shortest, longest_packet: longest }
+  expect not scheduler.make_room(TrafficShape { ..shape, longest_packet: longest + 1 })
+  if shortest > 1 {
+    expect not scheduler.make_room(TrafficShape { ..shape, shortest_packet: shortest - 1 })
+  }
+
+  expect scheduler.make_room(shape)
+  late = crowded_packets(edit rng, [shortest, first, longest], 200)
+    .map(packet => Packet { ..packet, arrival: packet.arrival + early[0].arrival })
+  listed.append(next_fates(edit scheduler, late))
+  expect listed == fates(design, early + late)
 }

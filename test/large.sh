@@ -32,6 +32,15 @@ expect_report '500,001 packets, at most 3 laps each' replay trace $sets
 cat trace | "$PROGRAM" replay - $sets > piped
 diff out piped
 
+# A switch that grows, or is given up, part way through a busy trace does as one that was built for
+# all of it. From half way, some packets go to new outputs, or are a tick shorter than any before.
+for change in '$3 = "late" NR % 40' 'if ($2 == 40) $2 = 39'; do
+  head -n 200000 trace | awk "NR > 100000 && NR % 7 == 0 { $change } { print }" > changed
+  "$PROGRAM" replay changed $sets none none none none none none none | head -n 4 > expected
+  "$PROGRAM" replay changed $sets > grown
+  diff -w expected grown
+done
+
 expect_report '100,000 packets, at most 100 laps each' \
   random 1..1024 --laps 100 --ports 1024 --packets 100000
 expect_report '10,000 packets, at most 1 lap each' \
