@@ -34,6 +34,14 @@ pub data Batch { packets: List<Packet>, shape: TrafficShape }
 
 // A proposed buffer. Coils are numbered by their place in `coils`, which has the shortest first.
 pub type Design { pub readonly coils: List<CoilDelay>, pub readonly lap_limit: LapLimit }
+  claim in_order(@coils)
+
+// No delay is less than 1, or than one before it.
+pub spec fn in_order(delays: [Int]) -> Bool {
+  every at, delay in delays {
+    delay >= 1 and every earlier in 0..at { delays[earlier] <= delay }
+  }
+}
 
 // Returns none if a packet could be held for more than `max_delay`.
 pub fn Design.of(coils: [CoilDelay], lap_limit: LapLimit) -> Design? {

@@ -1,0 +1,80 @@
+// What the claims mean by "booked": a plain list of every booking that was ever made. Nothing here
+// is compiled.
+
+// The ticks from `start` up to `stop` at one place, which is the number of a coil, output or flow.
+pub spec data Booking { place: Int, start: Int, stop: Int }
+
+pub spec fn Booking.meets(self, place: Int, start: Int, stop: Int) -> Bool {
+  @place == place and max(@start, start) < min(@stop, stop)
+}
+
+pub spec fn is_free(bookings: [Booking], place: Int, start: Int, stop: Int) -> Bool {
+  opaque
+
+  every booking in bookings { not booking.meets(place, start, stop) }
+}
+
+pub spec fn is_taken(bookings: [Booking], place: Int, tick: Int) -> Bool {
+  opaque
+
+  not is_free(bookings, place, tick, tick + 1)
+}
+
+// When the last booking of this place ends, or 0 if it has none.
+pub spec fn last_stop(bookings: [Booking], place: Int) -> Int {
+  opaque
+
+  claim result >= 0
+
+  last = bookings.last() else return 0
+  before = last_stop(bookings[..bookings.size - 1], place)
+  if last.place == place { max(before, last.stop) } else { before }
+}
+
+// The lemmas about a longer list use this, so that they know where to apply.
+pub spec fn added(bookings: [Booking], booking: Booking) -> [Booking] {
+  opaque
+
+  bookings + [booking]
+}
+
+pub proof fn free_after(bookings: [Booking], booking: Booking, place: Int, start: Int, stop: Int) {
+  about is_free(added(bookings, booking), place, start, stop)
+  claim is_free(added(bookings, booking), place, start, stop)
+    == (is_free(bookings, place, start, stop) and not booking.meets(place, start, stop))
+}
+
+pub proof fn taken_after(bookings: [Booking], booking: Booking, place: Int, tick: Int) {
+  about is_taken(added(bookings, booking), place, tick)
+  claim is_taken(added(bookings, booking), place, tick)
+    == (is_taken(bookings, place, tick)
+      or booking.place == place and booking.start <= tick < booking.stop)
+}
+
+pub proof fn last_stop_after(bookings: [Booking], booking: Booking, place: Int) {
+  about last_stop(added(bookings, booking), place)
+  claim last_stop(added(bookings, booking), place)
+    == max(last_stop(bookings, place), if booking.place == place { booking.stop } else { 0 })
+}
+
+pub proof fn last_stop_is_last(bookings: [Booking], place: Int) {
+  claim every booking in bookings {
+    if booking.place == place { booking.stop <= last_stop(bookings, place) }
+  }
+}
+
+pub proof fn none_after_last(bookings: [Booking], place: Int, tick: Int) {
+  about is_taken(bookings, place, tick), last_stop(bookings, place)
+  claim if tick >= last_stop(bookings, place) { not is_taken(bookings, place, tick) }
+
+  last_stop_is_last(bookings, place)
+}
+
+pub proof fn free_by_ticks(bookings: [Booking], place: Int, start: Int, stop: Int) {
+  claim is_free(bookings, place, start, stop)
+    == every tick in start..stop { not is_taken(bookings, place, tick) }
+
+  if bookings.first_where(booking => booking.meets(place, start, stop)) is some(booking) {
+    prove is_taken(bookings, place, max(booking.start, start))
+  }
+}
