@@ -100,12 +100,12 @@ simd fn GriddedSwitch.schedule_from(
         request,
         edit found,
       ) else {
-        found.stops[at] = outcomes.lost
+        found.lose(at, packet)
         continue
       }
     }
 
-    found.stops[at] = i32(stop)
+    found.deliver(at, packet, stop)
     @outputs.book(@grid, packet.output, footprint, stop)
     flow_end = packet.arrival + stop * @grid.step() + packet.length
     reach = max(reach, footprint.row + stop + footprint.span)
@@ -138,9 +138,10 @@ simd fn book_detour(
   )
 
   var here: Stop = 0
-  for lap in found.laps[first_lap..found.lap_count] {
-    entrances.book(footprint, here, lap.coil)
-    here += routes.stride(lap.coil)
+  for lap in 0..found.lap_count - first_lap {
+    coil = found.coil(first_lap, lap)
+    entrances.book(footprint, here, coil)
+    here += routes.stride(coil)
   }
 
   stop

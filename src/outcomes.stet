@@ -1,6 +1,7 @@
 // What became of a few packets in a row. Counting or listing that afterward keeps the schedulers'
 // loops short, and lets a tally run without a branch that's hard to predict.
-import ./model { CoilDelay, Design }
+import ./model { CoilDelay, Design, Packet }
+import ./rules { Fate, Ledger, delay_of, is_lawful, ledger_of }
 
 pub const max_packets = 256
 
@@ -9,30 +10,164 @@ pub const lost = -1
 // One pass of a packet through a coil. Packets are numbered from 0 in each batch of outcomes.
 pub data Lap { packet: u16, coil: u16 }
 
-pub data Outcomes {
-  step: CoilDelay,  // the ticks in a stop
+pub type Outcomes {
+  pub readonly step: CoilDelay,  // the ticks in a stop
   // For each packet, its delay in stops, or `lost`.
-  stops: [i32; max_packets] = [0; max_packets],
+  pub readonly stops: [i32; max_packets] = [0; max_packets],
   // The first `lap_count` are the laps that were made, in order of packet and then of travel.
-  laps: List<Lap>,
-  lap_count: Size = 0,
+  pub readonly laps: List<Lap>,
+  pub readonly lap_count: Size = 0,
+  // For proofs: the fates of this batch's packets and of all before them, what those have booked,
+  // and the laps so far of the packet that's next.
+  pub readonly design: ProofOnly<Design>,
+  pub readonly earlier: ProofOnly<List<Fate>> = proof_only([]),
+  pub readonly batch: ProofOnly<List<Fate>> = proof_only([]),
+  pub readonly ledger: ProofOnly<Ledger>,
+  pub readonly route: ProofOnly<List<Int>> = proof_only([]),
+}
+  // Every packet so far has had the fate that the rules give it.
+  claim is_lawful(@design, @earlier + @batch) and @ledger == ledger_of(@design, @earlier + @batch)
+  // The stops and laps say just what those fates were.
+  claim has_stops(@stops, @step, @design.coils, @batch)
+  claim @lap_count <= @laps.size and has_laps(@laps[..@lap_count], @batch, @route)
+
+spec fn has_stops(stops: [i32], step: Int, delays: [Int], fates: [Fate]) -> Bool {
+  opaque
+
+  fates.size <= stops.size and every at, fate in fates {
+    if fate.is_delivered {
+      stops[at] >= 0 and stops[at] * step == delay_of(delays, fate.route)
+    } else {
+      stops[at] == lost
+    }
+  }
+}
+
+// The laps are those of each of these fates in turn, and then those of the next packet's route.
+spec fn has_laps(laps: [Lap], fates: [Fate], route: [Int]) -> Bool {
+  opaque
+
+  decreases fates.size
+  claim if result { route.size <= laps.size }
+
+  first = laps.size - route.size
+  if first < 0 { return false }
+
+  has_route = every at, coil in route {
+    laps[first + at].packet == fates.size and laps[first + at].coil == coil
+  }
+
+  last = fates.last() else return has_route and first == 0
+  has_route and has_laps(laps[..first], fates[..fates.size - 1], last.route)
+}
+
+// The batch has a fate for each of these packets, and nothing else.
+pub spec fn Outcomes.is_about(self, packets: [Packet]) -> Bool {
+  @route.is_empty()
+    and @batch.size == packets.size
+    and every at, fate in @batch { fate.packet == packets[at] }
 }
 
 pub fn Outcomes.new(design: Design, step: CoilDelay) -> Outcomes {
+  claim result.step == step and result.design == design and result.ledger == Ledger.empty(design)
+  claim result.earlier.is_empty() and result.is_about([])
+
   // A scheduler may write two laps that it doesn't count.
   room = max_packets * design.lap_limit + 2
-  Outcomes { step, laps: List.filled(room, Lap { packet: 0, coil: 0 }) }
+  Outcomes {
+    step,
+    laps: List.filled(room, Lap { packet: 0, coil: 0 }),
+    design: proof_only(design),
+    ledger: proof_only(Ledger.empty(design)),
+  }
+}
+
+pub inline fn Outcomes.start_batch(edit self) {
+  claim @earlier == old @earlier + old @batch and @is_about([])
+
+  @lap_count = 0
+  @earlier = proof_only(@earlier + @batch)
+  @batch = proof_only([])
+  @route = proof_only([])
 }
 
 pub inline fn Outcomes.add_lap(edit self, packet: Int, coil: Int) {
-  @laps[@lap_count] = Lap { packet: u16(packet), coil: u16(coil) }
-  @lap_count += 1
+  proved require packet == @batch.size
+  claim @route == old @route + [coil] and @lap_count == old @lap_count + 1
+
+  @add_lap_if(true, packet, coil)
 }
 
 // Adds the lap if `is_made`, without a branch.
 pub inline fn Outcomes.add_lap_if(edit self, is_made: Bool, packet: Int, coil: Int) {
+  proved require packet == @batch.size
+  claim @route == if is_made { old @route + [coil] } else { old @route }
+  claim @lap_count == old @lap_count + Int(is_made)
+
+  spec first = @lap_count - @route.size
+  spec settled = @laps[..first]
   @laps[@lap_count] = Lap { packet: u16(packet), coil: u16(coil) }
   @lap_count += Int(is_made)
+  @route = proof_only(if is_made { @route + [coil] } else { @route })
+  prove @laps[..@lap_count][..first] == settled
+}
+
+// The coil of one of the laps that the next packet has so far. They begin at `first_lap`.
+pub inline fn Outcomes.coil(self, first_lap: Size, lap: Int) -> Int {
+  proved require first_lap + @route.size == @lap_count, 0 <= lap < @route.size
+  claim result == @route[lap]
+
+  @laps[first_lap + lap].coil
+}
+
+pub inline fn Outcomes.set_coil(edit self, first_lap: Size, lap: Int, coil: Int) {
+  proved require first_lap + @route.size == @lap_count, 0 <= lap < @route.size
+  claim @route == (old @route).with_item_at(lap, coil)
+
+  spec settled = @laps[..first_lap]
+  @laps[first_lap + lap].coil = u16(coil)
+  @route = proof_only(@route.with_item_at(lap, coil))
+  prove @laps[..@lap_count][..first_lap] == settled
+}
+
+// Takes back the laps that the next packet has so far.
+pub inline fn Outcomes.drop_laps(edit self, first_lap: Size) {
+  proved require first_lap + @route.size == @lap_count
+  claim @route.is_empty() and @lap_count == first_lap
+
+  @lap_count = first_lap
+  @route = proof_only([])
+}
+
+// Notes that the next packet leaves at this stop, after the laps that were added for it.
+pub inline fn Outcomes.deliver(edit self, at: Int, packet: Packet, stop: Size) {
+  spec fate = Fate { packet, is_delivered: true, route: old @route }
+  proved require at == @batch.size, @ledger.is_right(fate)
+  proved require delay_of(@ledger.delays, @route) == stop * @step
+  claim @batch == old @batch + [fate] and @ledger == (old @ledger).after(fate) and @route.is_empty()
+
+  proof one_more_fate(@design, @earlier, @batch, fate)
+  @stops[at] = i32(stop)
+  @ledger = proof_only(@ledger.after(fate))
+  @batch = proof_only(@batch + [fate])
+  @route = proof_only([])
+}
+
+pub inline fn Outcomes.lose(edit self, at: Int, packet: Packet) {
+  spec fate = Fate { packet, is_delivered: false, route: [] }
+  proved require at == @batch.size, @route.is_empty(), @ledger.is_right(fate)
+  claim @batch == old @batch + [fate]
+
+  proof one_more_fate(@design, @earlier, @batch, fate)
+  @stops[at] = lost
+  @batch = proof_only(@batch + [fate])
+}
+
+proof fn one_more_fate(design: Design, earlier: [Fate], batch: [Fate], fate: Fate) {
+  require is_lawful(design, earlier + batch), ledger_of(design, earlier + batch).is_right(fate)
+  claim is_lawful(design, earlier + (batch + [fate]))
+  claim ledger_of(design, earlier + (batch + [fate]))
+    == ledger_of(design, earlier + batch).after(fate)
 }
 
 // Calls `visit` for each of the first `count` packets with its number, its delay in ticks or none

@@ -5,7 +5,7 @@
 // Most of this is written to have no branch that's hard to predict, and its tables have fixed sizes
 // so that they need few guards.
 import ./model { CoilDelay, Design, LapLimit }
-import ./outcomes { Lap, Outcomes }
+import ./outcomes { Outcomes }
 
 pub const max_coils = 64
 pub const max_stops = 1024
@@ -219,7 +219,7 @@ pub inline fn Router.detour(
   if is_dense and @ways[target].pairs | (@ways[target].alone & request.free_now) == 0 {
     first_lap = found.lap_count
     if @head_for_target(request, edit found, free_coils) { return target }
-    found.lap_count = first_lap
+    found.drop_laps(first_lap)
   }
 
   @search(request, edit found, free_coils, free_output)
@@ -436,10 +436,11 @@ inline fn Router.add_route(
 ) {
   var visit = @visits[last_visit]
   var coil = (visit.coils & @ways[departure - visit.stop].alone).trailing_zeros()
-  start = found.lap_count
-  found.lap_count += visit.lap
-  for lap in reverse start..found.lap_count {
-    found.laps[lap] = Lap { packet, coil: u16(coil) }
+  first_lap = found.lap_count
+  laps = Int(visit.lap)
+  for _ in 0..laps { found.add_lap(packet, 0) }
+  for lap in reverse 0..laps {
+    found.set_coil(first_lap, lap, coil)
     coil = visit.coil
     visit = @visits[visit.previous]
   }

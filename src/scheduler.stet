@@ -37,7 +37,7 @@ pub fn Scheduler.make_room(edit self, shape: TrafficShape) -> Bool {
 // order of arrival.
 pub fn Scheduler.run<E>(edit self, batch: [Packet], visit: fn([Packet], Outcomes) fails E) {
   for packets in batch.chunks(outcomes.max_packets) {
-    @outcomes.lap_count = 0
+    @outcomes.start_batch()
     match edit @kind {
       :slotted(switch) => switch.schedule(packets, edit @outcomes)
       :gridded(switch) => switch.schedule(packets, edit @outcomes)
@@ -50,7 +50,12 @@ pub fn Scheduler.run<E>(edit self, batch: [Packet], visit: fn([Packet], Outcomes
 
 fn schedule_each(edit switch: Switch, packets: [Packet], edit found: Outcomes) {
   for at, packet in packets {
-    found.stops[at] = i32(switch.schedule(packet) else outcomes.lost)
+    delay = switch.schedule(packet) else {
+      found.lose(at, packet)
+      continue
+    }
+
     for lap in switch.route() { found.add_lap(at, lap.coil) }
+    found.deliver(at, packet, delay)
   }
 }

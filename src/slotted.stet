@@ -177,12 +177,12 @@ inline fn SlottedSwitch.schedule_to_turn(
       } else {
         @book_detour(request, now, packet.output, edit found)
       }) else {
-        found.stops[at] = outcomes.lost
+        found.lose(at, packet)
         continue
       }
     }
 
-    found.stops[at] = i32(stop)
+    found.deliver(at, packet, stop)
     @outputs[packet.output].book(now + stop)
     @flow_ends[packet.flow] = packet.arrival + stop + 1
     reach = max(reach, now + stop)
@@ -285,9 +285,9 @@ simd fn SlottedSwitch.book_far(
   }
 
   var here: Int = now
-  for edit lap in found.laps[first_lap..found.lap_count] {
-    delay = @router.stride(lap.coil)
-    lap.coil = u16(@coils.book(here, delay, @coils.has_copies))
+  for lap in 0..found.lap_count - first_lap {
+    delay = @router.stride(found.coil(first_lap, lap))
+    found.set_coil(first_lap, lap, @coils.book(here, delay, @coils.has_copies))
     here += delay
   }
 

@@ -3,8 +3,8 @@ fn empty_tally() -> Tally { Tally.new(two_coils(), step: 2) }
 
 fn Tally.add_one(edit self, sent: Packet, delay: Int?, coils: [Int]) {
   var found = Outcomes.new(two_coils(), step: 2)
-  found.stops[0] = i32(delay.map(ticks => ticks / 2) else outcomes.lost)
   for coil in coils { found.add_lap(0, coil) }
+  if delay is some(ticks) { found.deliver(0, sent, ticks / 2) } else { found.lose(0, sent) }
   @add([sent], found, TrafficShape {
     outputs: 2,
     flows: 1,
