@@ -81,6 +81,17 @@ pub spec fn are_strides(strides: [Int], step: Int, delays: [Int]) -> Bool {
     and every coil, stride in strides { delays[coil] == stride * step }
 }
 
+// The strides of a design's coils, in steps that divide them all.
+pub spec fn strides_of(delays: [Int], step: Int) -> [Int] {
+  opaque
+
+  require step >= 1
+  claim result.size == delays.size
+    and every coil, stride in result { stride == delays[coil] / step }
+
+  delays.map(delay => delay / step)
+}
+
 pub spec fn longest(strides: [Int]) -> Int { strides.last() else 0 }
 pub spec fn count_stops(strides: [Int], lap_limit: Int) -> Int { longest(strides) * lap_limit + 1 }
 

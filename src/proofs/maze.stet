@@ -77,3 +77,14 @@ pub proof fn same_route(ledger: Ledger, packet: Packet, strides: [Int], step: In
       == first_next(strides, maze.steps, before)
   }
 }
+
+pub proof fn step_divides(delays: [Int], step: Int, lap_limit: Int) {
+  require step >= 1, lap_limit >= 0, in_order(delays), every delay in delays { delay % step == 0 }
+  claim are_strides(strides_of(delays, step), step, delays)
+  claim count_stops(strides_of(delays, step), lap_limit) == longest(delays) * lap_limit / step + 1
+
+  strides = strides_of(delays, step)
+  prove every coil, stride in strides { delays[coil] == stride * step }
+  prove longest(delays) == longest(strides) * step
+  prove longest(delays) * lap_limit == longest(strides) * lap_limit * step
+}
