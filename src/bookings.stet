@@ -31,6 +31,21 @@ pub spec fn last_stop(bookings: [Booking], place: Int) -> Int {
   if last.place == place { max(before, last.stop) } else { before }
 }
 
+// Only the first `count` places have bookings.
+pub spec fn are_within(bookings: [Booking], count: Int) -> Bool {
+  opaque
+
+  every booking in bookings { 0 <= booking.place < count }
+}
+
+// The list says when each place's last booking ends.
+pub spec fn are_last_stops(stops: [Int], bookings: [Booking]) -> Bool {
+  opaque
+
+  are_within(bookings, stops.size)
+    and every place, stop in stops { stop == last_stop(bookings, place) }
+}
+
 // The lemmas about a longer list use this, so that they know where to apply.
 pub spec fn added(bookings: [Booking], booking: Booking) -> [Booking] {
   opaque
@@ -77,4 +92,21 @@ pub proof fn free_by_ticks(bookings: [Booking], place: Int, start: Int, stop: In
   if bookings.first_where(booking => booking.meets(place, start, stop)) is some(booking) {
     prove is_taken(bookings, place, max(booking.start, start))
   }
+}
+
+pub proof fn within_after(bookings: [Booking], booking: Booking, count: Int) {
+  about are_within(added(bookings, booking), count)
+  claim if are_within(bookings, count) and 0 <= booking.place < count {
+    are_within(added(bookings, booking), count)
+  }
+}
+
+pub proof fn none_outside(bookings: [Booking], count: Int, place: Int) {
+  about are_within(bookings, count), last_stop(bookings, place)
+  claim if are_within(bookings, count) and place >= count { last_stop(bookings, place) == 0 }
+}
+
+pub proof fn none_taken_outside(bookings: [Booking], count: Int, place: Int, tick: Int) {
+  about are_within(bookings, count), is_taken(bookings, place, tick)
+  claim if are_within(bookings, count) and place >= count { not is_taken(bookings, place, tick) }
 }

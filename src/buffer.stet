@@ -1,11 +1,12 @@
 // The coils of a switch, and the search for a packet's earliest free route through them.
+import ./bookings { Booking, last_stop }
+import ./maze { Maze, are_strides, tick_at }
 import ./model { Design, Length, Packet }
+import ./rules { Fate, Ledger, Rival, delay_of, first_after }
 import ./stops { Stops }
+import ./survey { covers, is_finished, is_followed, is_no_better }
 import ./timeline { Timeline }
-import ./visits { Visits }
-
-// One pass through a coil, which the packet enters `offset` ticks after it arrives.
-pub data Lap { coil: Size, offset: Size }
+import ./visits { Visits, are_traced }
 
 type Coil { delay: Int, stride: Int, entrance: Timeline }  // The stride is the delay in steps.
 
@@ -13,12 +14,42 @@ pub type Buffer {
   lap_limit: Int,
   stops: Stops,
   coils: List<Coil>,
-  // The route that was last found, in the order that it's traveled.
-  pub readonly route: List<Lap> = [],
+  // The coils of the route that was last found, in the order that it's traveled.
+  pub readonly route: List<Int> = [],
   visits: Visits,  // This is kept from one search to the next, to save allocating it.
+}
+  claim @lap_limit == @stops.lap_limit and @lap_limit >= 0
+  claim @coils.size == @stops.strides.size and @visits.is_sized_for(@stops.count(), @coils.size)
+  claim have_strides(@coils, @stops.strides, @stops.step)
+
+spec fn have_strides(coils: [Coil], strides: [Int], step: Int) -> Bool {
+  opaque
+
+  every at, coil in coils {
+    strides.get(at) == coil.stride and coil.delay == coil.stride * step
+  }
+}
+
+spec fn show_all(coils: [Coil], entrances: [Booking]) -> Bool {
+  opaque
+
+  every at, coil in coils { coil.entrance.shows(entrances, at) }
+}
+
+// These are the ledger's coils, and their bitmaps have just its bookings.
+pub spec fn Buffer.shows(self, ledger: Ledger) -> Bool {
+  are_strides(@stops.strides, @stops.step, ledger.delays)
+    and @lap_limit == ledger.lap_limit
+    and show_all(@coils, ledger.entrances)
+}
+
+spec fn Buffer.maze(self, ledger: Ledger, packet: Packet) -> Maze {
+  Maze.of(ledger, packet, @stops.strides, @stops.step)
 }
 
 pub fn Buffer.new(design: Design, longest_packet: Length) -> Buffer {
+  claim result.shows(Ledger.empty(design))
+
   stops = Stops.new(design)
   entrance = Timeline.new(design.longest_delay() + longest_packet)
   Buffer {
@@ -32,7 +63,26 @@ pub fn Buffer.new(design: Design, longest_packet: Length) -> Buffer {
 // The rule for going around again. A packet that fits in its coil may enter any coil next. One that
 // doesn't fit has to move on to a later coil, so that it can't meet its own tail.
 inline fn Buffer.first_coil_after(self, coil: Int, packet: Packet) -> Int {
+  claim result == first_after(@stops.strides, (packet.length + @stops.step - 1) / @stops.step, coil)
+
+  proof maze.fits_in_steps(packet.length, @stops.step, @stops.strides.get(coil) else 0)
   if packet.length <= @coils[coil].delay { 0 } else { coil + 1 }
+}
+
+inline fn Buffer.can_enter(
+  self,
+  packet: Packet,
+  stop: Int,
+  coil: Int,
+  ledger: ProofOnly<Ledger>,
+) -> Bool {
+  proved require @shows(ledger), 0 <= stop < @stops.count()
+  claim result == @maze(ledger, packet).can_enter(stop, coil)
+
+  entry = packet.arrival + stop * @stops.step
+  is_free = @coils[coil].entrance.is_free(entry, packet.length)
+  proof @coils[coil].entrance.room_is_free(ledger.entrances, coil, entry, entry + packet.length)
+  is_free
 }
 
 // Returns the least delay after which the packet can leave by `output`, no sooner than the tick
@@ -42,61 +92,183 @@ pub inline fn Buffer.find_route(
   packet: Packet,
   output: Timeline,
   not_before: Int,
+  ledger: ProofOnly<Ledger>,
 ) -> Size? {
-  claim if result is some(delay) { packet.arrival + delay >= not_before }
+  proved require @shows(ledger), output.shows(ledger.outputs, packet.output)
+  proved require not_before == last_stop(ledger.flows, packet.flow)
+  claim ledger.is_right(Fate { packet, is_delivered: result is not none, route: @route })
+  claim if result is some(delay) { delay == delay_of(ledger.delays, @route) }
+  claim @shows(ledger)
 
   @route.clear()
-  first_stop = try @first_free_stop(packet, output, not_before)
-  if first_stop == 0 { return 0 }
+  proof maze.no_laps(@maze(ledger, packet))
+  stop = match @first_free_stop(packet, output, not_before, ledger) {
+    some(first) if first > 0 => @search(packet, output, first, ledger)
+    first => first
+  }
 
-  (try @search(packet, output, first_stop)) * @stops.step
+  proof maze.solution_is_right(ledger, packet, @stops.strides, @stops.step, @route, stop)
+  (try stop) * @stops.step
 }
 
 // Books the entrances along the route that was found.
-pub inline fn Buffer.book_route(edit self, packet: Packet) {
-  for lap in @route {
-    entry = packet.arrival + lap.offset
-    @coils[lap.coil].entrance.book(packet.arrival, entry, entry + packet.length)
+pub inline fn Buffer.book_route(edit self, packet: Packet, ledger: ProofOnly<Ledger>) {
+  proved require @shows(ledger)
+  claim @shows(Ledger { ..ledger, entrances: ledger.entered(packet, @route) })
+
+  var entry = Int(packet.arrival)
+  for lap, coil in @route {
+    invariant entry == packet.arrival + delay_of(ledger.delays, @route[..lap])
+    invariant @coils.size == old @coils.size and have_strides(@coils, @stops.strides, @stops.step)
+    invariant show_all(@coils, ledger.entered(packet, @route[..lap]))
+
+    @coils[coil].entrance.book(packet.arrival, entry, entry + packet.length)
+    proof rules.one_more_lap(ledger, packet, @route[..lap], coil)
+    prove @route[..lap + 1] == @route[..lap] + [coil]
+    prove @coils[coil].entrance.shows(ledger.entered(packet, @route[..lap + 1]), coil)
+    prove @coils[coil].delay == ledger.delays[coil]
+    entry += @coils[coil].delay
   }
 }
 
 // Returns the first stop at which the packet could leave if all coils were free. It skips ahead to
 // the output's next gap and to the next stop in turn, until they agree.
-inline fn Buffer.first_free_stop(self, packet: Packet, output: Timeline, not_before: Int) -> Size? {
-  claim if result is some(stop) { packet.arrival + stop * @stops.step >= not_before }
+inline fn Buffer.first_free_stop(
+  self,
+  packet: Packet,
+  output: Timeline,
+  not_before: Int,
+  ledger: ProofOnly<Ledger>,
+) -> Size? {
+  spec way = @maze(ledger, packet)
+  proved require @shows(ledger), output.shows(ledger.outputs, packet.output)
+  proved require not_before == last_stop(ledger.flows, packet.flow)
+  claim way.has_no_way_before(result else way.stop_count())
+  claim if result is some(stop) { tick_at(packet, stop, @stops.step) >= not_before }
+  claim if result == 0 { way.can_leave(0) }
 
+  proof maze.stop_is_counted(@stops.strides, @lap_limit, [])
   var earliest = max(packet.arrival, not_before)
   loop {
+    invariant earliest >= max(packet.arrival, not_before)
+      and leaves_from(way, packet, @stops.step, earliest)
+
     gap = output.first_gap(earliest, packet.length)
-    if gap == packet.arrival { return 0 }
+    proof output.room_is_free(ledger.outputs, packet.output, gap, gap + packet.length)
+    prove every rival: Rival {
+      if way.is_way_out(rival.route) {
+        tick_at(packet, way.stop_of(rival.route), @stops.step) >= gap
+      }
+    } by {
+      start = tick_at(packet, way.stop_of(rival.route), @stops.step)
+      if earliest <= start < gap {
+        output.room_is_free(ledger.outputs, packet.output, start, start + packet.length)
+      }
+    }
+
+    if gap == packet.arrival {
+      proof maze.no_exit_before(way, 0)
+      return 0
+    }
 
     stop = try @stops.first_from(gap - packet.arrival)
+    prove way.has_no_way_before(stop)
     earliest = packet.arrival + stop * @stops.step
     if earliest == gap { return stop }
+  }
+}
+
+spec fn leaves_from(way: Maze, packet: Packet, step: Int, tick: Int) -> Bool {
+  every rival: Rival {
+    if way.is_way_out(rival.route) { tick_at(packet, way.stop_of(rival.route), step) >= tick }
   }
 }
 
 // The earliest departure that a search has found, and the visit that leads there.
 data Best { stop: Int, visit: Size? }
 
+// What holds all through a search, while its new visits have made this many laps.
+spec fn is_on_course(way: Maze, seen: Visits, target: Int, best: Best, laps: Int) -> Bool {
+  are_traced(way, seen.queue, seen.trails)
+    and seen.is_sound(way, laps)
+    and covers(way, seen.trails, 0, 0, 0)
+    and has_seen_exits(way, seen, target, best.stop)
+    and best.stop <= way.stop_count()
+    and if best.visit is some(at) {
+      at < seen.trails.size
+        and seen.trails[at].route.size <= way.lap_limit
+        and seen.trails[at].stop == best.stop
+        and way.can_leave(best.stop)
+    } else {
+      best.stop == way.stop_count()
+    }
+}
+
+spec fn has_seen_exits(way: Maze, seen: Visits, target: Int, best: Int) -> Bool {
+  opaque
+
+  every stop in target..best { not (seen.has_visit(stop) and way.can_leave(stop)) }
+}
+
+// The visits before `count` have tried all their coils.
+spec fn are_finished(
+  way: Maze,
+  trails: [survey.Trail],
+  target: Int,
+  best: Int,
+  count: Int,
+) -> Bool {
+  opaque
+
+  every at, trail in trails { at >= count or is_finished(way, trails, target, best, trail) }
+}
+
 // Returns the earliest stop, from `first_stop` on, that has a free route and a free output.
 //
 // The search is breadth first, so it gets to each stop by the fewest laps. It tries each coil at
 // most once from each stop, and never looks past the best departure so far.
-fn Buffer.search(edit self, packet: Packet, output: Timeline, first_stop: Size) -> Size? {
-  claim if result is some(stop) { stop >= first_stop }
-  claim @stops.step == old @stops.step
+fn Buffer.search(
+  edit self,
+  packet: Packet,
+  output: Timeline,
+  first_stop: Size,
+  ledger: ProofOnly<Ledger>,
+) -> Size? {
+  spec way = (old self).maze(ledger, packet)
+  proved require @shows(ledger), output.shows(ledger.outputs, packet.output), @route.is_empty()
+  proved require first_stop > 0, way.has_no_way_before(first_stop)
+  proved require tick_at(packet, first_stop, @stops.step) >= last_stop(ledger.flows, packet.flow)
+  claim way.is_solved(@route, result)
 
   longest_stride = @coils[@coils.size - 1].stride
+  prove longest_stride == maze.longest(way.strides)
   var best = Best { stop: @stops.count(), visit: none }, layer_start = 0
-  @visits.restart()
+  @visits.restart(proof_only(way))
 
   for laps_left in reverse 0..@lap_limit {
+    invariant @visits.is_sized_for(@stops.count(), @coils.size)
+    invariant is_on_course(way, @visits, first_stop, best, @lap_limit - laps_left)
+    invariant layer_start >= 0
+      and are_finished(way, @visits.trails, first_stop, best.stop, layer_start)
+    invariant every at in layer_start..@visits.trails.size {
+      @visits.trails[at].route.size == @lap_limit - laps_left
+    }
+
     // From a stop before this one, the laps that are left can't make up the wait.
     least_useful = first_stop - laps_left * longest_stride
     layer_end = @visits.queue.size
+    spec laps = @lap_limit - laps_left
+    proof @visits.is_sound_later(way, laps - 1)
     for from in layer_start..layer_end {
-      @try_coils(packet, output, from, least_useful, first_stop, edit best)
+      invariant @visits.is_sized_for(@stops.count(), @coils.size)
+        and layer_end <= @visits.trails.size
+      invariant is_on_course(way, @visits, first_stop, best, laps)
+      invariant are_finished(way, @visits.trails, first_stop, best.stop, from)
+      invariant every at in layer_start..@visits.trails.size {
+        @visits.trails[at].route.size == if at < layer_end { laps - 1 } else { laps }
+      }
+
+      @try_coils(packet, output, from, least_useful, first_stop, edit best, ledger)
       if best.stop == first_stop { break }
     }
 
@@ -104,7 +276,11 @@ fn Buffer.search(edit self, packet: Packet, output: Timeline, first_stop: Size) 
     layer_start = layer_end
   }
 
-  @trace_route(try best.visit)
+  proof if best.stop != first_stop {
+    survey.nothing_is_missed(way, @visits.trails, first_stop, best.stop)
+  }
+
+  @trace_route(try best.visit, proof_only(way))
   best.stop
 }
 
@@ -117,43 +293,134 @@ inline fn Buffer.try_coils(
   least_useful: Int,
   first_stop: Size,
   edit best: Best,
+  ledger: ProofOnly<Ledger>,
 ) {
-  claim best == old best or best.stop >= first_stop
-  claim @stops.step == old @stops.step
+  spec way = (old self).maze(ledger, packet)
+  spec before = old @visits.trails
+  proved require @shows(ledger), output.shows(ledger.outputs, packet.output), from < before.size
+  spec trail = before[from]
+  spec laps = trail.route.size + 1
+  proved require tick_at(packet, first_stop, @stops.step) >= last_stop(ledger.flows, packet.flow)
+  proved require laps <= way.lap_limit, is_on_course(way, @visits, first_stop, best, laps)
+  proved require least_useful == first_stop - (way.lap_limit - laps) * maze.longest(way.strides)
+  proved require are_finished(way, @visits.trails, first_stop, best.stop, from)
+  claim is_on_course(way, @visits, first_stop, best, laps) and extends(before, @visits.trails, laps)
+  claim are_finished(way, @visits.trails, first_stop, best.stop, from + 1)
 
   visit = @visits.queue[from]
   here = Int(visit.stop)
-  entry = packet.arrival + here * @stops.step
+  prove visits.is_traced(way, visit, before, from)
+  proof maze.delay_is_bounded(way.strides, trail.route)
+  prove least_useful <= first_stop
 
   var coil = max(Int(visit.first_coil), @stops.first_coil_covering(least_useful - here))
   while coil < visit.end_coil {
+    invariant @visits.is_sized_for(@stops.count(), @coils.size) and coil >= trail.first
+    invariant is_on_course(way, @visits, first_stop, best, laps)
+      and extends(before, @visits.trails, laps)
+    invariant are_finished(way, @visits.trails, first_stop, best.stop, from)
+    invariant has_tried(way, @visits.trails, first_stop, best.stop, trail, coil)
+
     stop = here + @coils[coil].stride
-    if stop >= best.stop { return }
+    prove stop == here + way.strides[coil]
+    if stop >= best.stop {
+      prove has_tried(way, @visits.trails, first_stop, best.stop, trail, trail.end)
+      break
+    }
+
     if @visits.is_settled(stop) {
-      coil = @stops.first_coil_covering(@visits.first_unsettled(stop) - here)
+      unsettled = @visits.first_unsettled(stop)
+      next_coil = @stops.first_coil_covering(unsettled - here)
+      prove every skipped in coil..next_coil {
+        is_followed(way, @visits.trails, first_stop, best.stop, trail, skipped)
+          and is_no_better(way, first_stop, best.stop, trail, skipped)
+      } by {
+        @visits.tried_is_covered(way, laps, here + way.strides[skipped], 0)
+      }
+
+      coil = next_coil
       continue
     }
 
     first_coil = @first_coil_after(coil, packet)
-    if @visits.is_new(stop, first_coil) and @coils[coil].entrance.is_free(entry, packet.length) {
+    if not @visits.is_new(stop, first_coil) {
+      proof @visits.tried_is_covered(way, laps, stop, first_coil)
+    } else if @can_enter(packet, here, coil, ledger) {
       can_leave = stop >= first_stop
         and not @visits.is_visited(stop)
-        and output.is_free(entry + @coils[coil].delay, packet.length)
+        and @is_output_free(packet, stop, output, ledger)
       if can_leave { best = Best { stop, visit: @visits.queue.size } }
-      @visits.add(stop, previous: from, coil, first_coil)
+      proof maze.next_lap(way, trail.route, coil)
+      @visits.add(stop, previous: from, coil, first_coil, proof_only(way))
+      proof @visits.tried_is_covered(way, laps, stop, first_coil)
     }
 
     coil += 1
   }
+
+  prove is_finished(way, @visits.trails, first_stop, best.stop, trail)
+}
+
+// The visits that were added have made this many laps.
+spec fn extends(before: [survey.Trail], after: [survey.Trail], laps: Int) -> Bool {
+  before.size <= after.size and every at, trail in after {
+    if at < before.size { trail == before[at] } else { trail.route.size == laps }
+  }
+}
+
+// A visit has tried its coils before `end`.
+spec fn has_tried(
+  way: Maze,
+  trails: [survey.Trail],
+  target: Int,
+  best: Int,
+  trail: survey.Trail,
+  end: Int,
+) -> Bool {
+  opaque
+
+  every coil in trail.first..min(end, way.strides.size) {
+    is_followed(way, trails, target, best, trail, coil)
+      and is_no_better(way, target, best, trail, coil)
+  }
+}
+
+inline fn Buffer.is_output_free(
+  self,
+  packet: Packet,
+  stop: Int,
+  output: Timeline,
+  ledger: ProofOnly<Ledger>,
+) -> Bool {
+  proved require @shows(ledger),
+    output.shows(ledger.outputs, packet.output),
+    0 <= stop < @stops.count()
+  proved require tick_at(packet, stop, @stops.step) >= last_stop(ledger.flows, packet.flow)
+  claim result == @maze(ledger, packet).can_leave(stop)
+
+  start = packet.arrival + stop * @stops.step
+  is_free = output.is_free(start, packet.length)
+  proof output.room_is_free(ledger.outputs, packet.output, start, start + packet.length)
+  is_free
 }
 
 // Fills in `route` with the laps that led to a visit.
-inline fn Buffer.trace_route(edit self, last_visit: Size) {
+inline fn Buffer.trace_route(edit self, last_visit: Size, way: ProofOnly<Maze>) {
+  proved require @route.is_empty(),
+    are_traced(way, @visits.queue, @visits.trails),
+    last_visit < @visits.trails.size
+  claim @route == @visits.trails[last_visit].route
+  claim survey.is_real(way, @visits.trails[last_visit])
+
   var at = last_visit
   while at > 0 {
+    invariant at < @visits.trails.size
+    invariant @visits.trails[last_visit].route == @visits.trails[at].route + @route.reversed()
+
     visit = @visits.queue[at]
+    prove visits.is_traced(way, visit, @visits.trails, at)
     at = visit.previous
-    @route.push(Lap { coil: visit.coil, offset: Int(@visits.queue[at].stop) * @stops.step })
+    @route.push(visit.coil)
   }
 
   @route.reverse()

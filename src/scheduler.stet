@@ -3,12 +3,22 @@
 import ./gridded { GriddedSwitch }
 import ./model { Design, Packet, TrafficShape }
 import ./outcomes { Outcomes }
+import ./rules { Ledger }
 import ./slotted { SlottedSwitch }
 import ./switch { Switch }
 
 type Kind = slotted(SlottedSwitch) | gridded(GriddedSwitch) | general(Switch)
 
 pub type Scheduler { kind: Kind, pub readonly outcomes: Outcomes }
+  // The switch's bitmaps have just what the packets so far have booked.
+  claim @kind.shows(@outcomes.ledger, @outcomes.step)
+
+spec fn Kind.shows(self, ledger: Ledger, step: Int) -> Bool {
+  match self {
+    :slotted(_) | :gridded(_) => true
+    :general(switch) => switch.shows(ledger) and step == 1
+  }
+}
 
 pub fn Scheduler.new(design: Design, shape: TrafficShape) -> Scheduler {
   if take SlottedSwitch.of(design, shape) is some(switch) {
@@ -29,7 +39,7 @@ pub fn Scheduler.make_room(edit self, shape: TrafficShape) -> Bool {
   match edit @kind {
     :slotted(switch) => switch.make_room(shape)
     :gridded(switch) => switch.make_room(shape)
-    :general(switch) => switch.make_room(shape)
+    :general(switch) => switch.make_room(shape, @outcomes.ledger)
   }
 }
 
@@ -49,13 +59,23 @@ pub fn Scheduler.run<E>(edit self, batch: [Packet], visit: fn([Packet], Outcomes
 }
 
 fn schedule_each(edit switch: Switch, packets: [Packet], edit found: Outcomes) {
+  proved require switch.shows(found.ledger), found.is_about([]), found.step == 1
+  claim switch.shows(found.ledger) and found.is_about(packets)
+
   for at, packet in packets {
-    delay = switch.schedule(packet) else {
+    invariant switch.shows(found.ledger) and found.is_about(packets[..at])
+
+    delay = switch.schedule(packet, found.ledger) else {
       found.lose(at, packet)
       continue
     }
 
-    for lap in switch.route() { found.add_lap(at, lap.coil) }
+    for lap, coil in switch.route() {
+      invariant found.route == switch.route()[..lap]
+
+      found.add_lap(at, coil)
+    }
+
     found.deliver(at, packet, delay)
   }
 }

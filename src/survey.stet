@@ -171,3 +171,25 @@ pub proof fn now_covers(maze: Maze, trails: [Trail], trail: Trail) {
     is_tried(with_trail(trails, trail), trail.stop, trail.route.size, coil)
   }
 }
+
+// A search stays as far on as it was, when it adds a visit or finds a sooner departure.
+pub proof fn still_finished(
+  maze: Maze,
+  trails: [Trail],
+  added: Trail,
+  target: Int,
+  best: Int,
+  sooner: Int,
+  trail: Trail,
+) {
+  about is_finished(maze, trails, target, best, trail),
+    is_finished(maze, with_trail(trails, added), target, sooner, trail)
+  claim if is_finished(maze, trails, target, best, trail) and sooner <= best {
+    is_finished(maze, with_trail(trails, added), target, sooner, trail)
+  }
+}
+
+// The first visit is the packet's arrival.
+pub spec fn first_trail(maze: Maze) -> Trail {
+  Trail { route: [], stop: 0, first: 0, end: maze.strides.size }
+}

@@ -1,6 +1,8 @@
 // The scheduler, which gives each packet a departure as it arrives, or loses it.
-import ./buffer { Buffer, Lap }
+import ./bookings { Booking, last_stop }
+import ./buffer { Buffer }
 import ./model { Design, Packet, TrafficShape }
+import ./rules { Fate, Ledger, delay_of }
 import ./timeline { Timeline }
 
 pub type Switch {
@@ -12,7 +14,23 @@ pub type Switch {
   flow_ends: List<Int>,
 }
 
+// The bitmaps and the flows' ends have just the ledger's bookings.
+pub spec fn Switch.shows(self, ledger: Ledger) -> Bool {
+  @buffer.shows(ledger)
+    and (every tick: Int { not @empty_output.is_booked(tick) })
+    and show_all(@outputs, ledger.outputs)
+    and bookings.are_last_stops(@flow_ends, ledger.flows)
+}
+
+spec fn show_all(outputs: [Timeline], made: [Booking]) -> Bool {
+  opaque
+
+  bookings.are_within(made, outputs.size) and every at, output in outputs { output.shows(made, at) }
+}
+
 pub fn Switch.new(design: Design, shape: TrafficShape) -> Switch {
+  claim result.shows(Ledger.empty(design))
+
   empty_output = Timeline.new(design.longest_delay() + shape.longest_packet)
   Switch {
     longest_delay: design.longest_delay(),
@@ -25,17 +43,30 @@ pub fn Switch.new(design: Design, shape: TrafficShape) -> Switch {
 
 // Adds outputs and flows, or returns false if the packets are too long for the bitmaps. A coil's is
 // the same size as an output's.
-pub fn Switch.make_room(edit self, shape: TrafficShape) -> Bool {
+pub fn Switch.make_room(edit self, shape: TrafficShape, ledger: ProofOnly<Ledger>) -> Bool {
+  proved require @shows(ledger)
+  claim @shows(ledger)
+
   if @longest_delay + shape.longest_packet > @empty_output.horizon() { return false }
 
-  while @outputs.size < shape.outputs { @outputs.push(@empty_output) }
+  while @outputs.size < shape.outputs {
+    invariant show_all(@outputs, ledger.outputs)
+
+    prove @empty_output.shows(ledger.outputs, @outputs.size)
+    @outputs.push(@empty_output)
+  }
+
   @flow_ends.grow_to(shape.flows, 0)
   true
 }
 
 // Books the packet's earliest free departure and returns its delay, or none if the packet is lost.
 // Packets must be given in order of arrival.
-pub fn Switch.schedule(edit self, packet: Packet) -> Size? {
+pub fn Switch.schedule(edit self, packet: Packet, ledger: ProofOnly<Ledger>) -> Size? {
+  proved require @shows(ledger)
+  claim ledger.is_right(@fate(packet, result)) and @shows(ledger.after(@fate(packet, result)))
+  claim if result is some(delay) { delay == delay_of(ledger.delays, @route()) }
+
   // The output was free for the whole packet, and is booked for it now.
   claim if result is some(delay) {
     every tick in packet.arrival + delay..packet.arrival + delay + packet.length {
@@ -63,14 +94,20 @@ pub fn Switch.schedule(edit self, packet: Packet) -> Size? {
     identical(@outputs, old @outputs) and @flow_ends == old @flow_ends
   }
 
-  delay = try @buffer.find_route(packet, @outputs[packet.output], @flow_ends[packet.flow])
+  delay = try @buffer.find_route(packet, @outputs[packet.output], @flow_ends[packet.flow], ledger)
 
   departure = packet.arrival + delay
-  @buffer.book_route(packet)
+  @buffer.book_route(packet, ledger)
   @outputs[packet.output].book(packet.arrival, departure, departure + packet.length)
   @flow_ends[packet.flow] = departure + packet.length
+  spec after = ledger.after(@fate(packet, delay))
+  prove @outputs[packet.output].shows(after.outputs, packet.output)
   delay
 }
 
-// The laps of the packet that was last scheduled.
-pub fn Switch.route(self) -> [Lap] { @buffer.route }
+// The coils of the packet that was last scheduled.
+pub fn Switch.route(self) -> [Int] { @buffer.route }
+
+pub spec fn Switch.fate(self, packet: Packet, delay: Size?) -> Fate {
+  Fate { packet, is_delivered: delay is not none, route: @buffer.route }
+}

@@ -1,4 +1,5 @@
 // The future of one coil's entrance or one output, as a circular bitmap with a bit for each tick.
+import ./bookings { Booking, added, is_free, is_taken }
 
 // Ticks in which nothing happens cost nothing. A word is only wiped when a booking first reaches
 // it, so from `end` on the words may hold leftovers of an earlier turn, and are never read.
@@ -16,6 +17,27 @@ pub spec fn Timeline.is_booked(self, tick: Int) -> Bool { tick < @end and is_mar
 
 pub spec fn Timeline.has_room(self, start: Int, stop: Int) -> Bool {
   every tick in start..stop { not @is_booked(tick) }
+}
+
+// From the present on, the bitmap has just these bookings of this place.
+pub spec fn Timeline.shows(self, made: [Booking], place: Int) -> Bool {
+  opaque
+
+  every tick: Int {
+    tick < @now or @is_booked(tick) == is_taken(made, place, tick)
+  }
+}
+
+pub proof fn Timeline.room_is_free(self, made: [Booking], place: Int, start: Int, stop: Int) {
+  require @shows(made, place), start >= @now, stop <= Int.max_value()
+  claim @has_room(start, stop) == is_free(made, place, start, stop)
+
+  bookings.free_by_ticks(made, place, start, stop)
+}
+
+pub proof fn Timeline.shows_after(self, made: [Booking], booking: Booking, place: Int) {
+  about @shows(added(made, booking), place)
+  claim if @shows(made, place) and booking.place != place { @shows(added(made, booking), place) }
 }
 
 spec fn is_marked(words: [u64], tick: Int) -> Bool {
@@ -57,7 +79,7 @@ pub inline fn Timeline.first_gap(self, start: Int, length: Int) -> Int {
 // in a search can't put two packets in one place.
 pub fn Timeline.book(edit self, now: Int, start: Int, stop: Int) {
   require @now <= now <= start < stop, stop - now <= @horizon()
-  claim (old self).has_room(start, stop)
+  claim @now == now and (old self).has_room(start, stop)
   claim every tick: Int {
     if tick >= now {
       @is_booked(tick) == ((old self).is_booked(tick) or start <= tick < stop)
@@ -177,10 +199,10 @@ inline fn next_word_start(tick: Int) -> Int {
   (tick | 63) + 1
 }
 
-type Bit = Int where 0 <= it < 64
+pub type Bit = Int where 0 <= it < 64
 
 // Returns the lowest bit that's set, from bit `first` on.
-inline fn first_bit_from(word: u64, first: Bit) -> Int? {
+pub inline fn first_bit_from(word: u64, first: Bit) -> Int? {
   claim every bit in 0..64 {
     if first <= bit < (result else 64) { not has_bit(word, bit) }
   } by bits
