@@ -4,8 +4,12 @@
 //
 // Most of this is written to have no branch that's hard to predict, and its tables have fixed sizes
 // so that they need few guards.
-import ./model { CoilDelay, Design, LapLimit }
+import ./bitmaps { add_window, bits_from, is_set, lowest, window, without_lowest }
+import ./maze { count_stops, longest, strides_of }
+import ./model { CoilDelay, Design, LapLimit, in_order }
 import ./outcomes { Outcomes }
+import ./rules { first_after }
+import ./stops { counts_shorter }
 
 pub const max_coils = 64
 pub const max_stops = 1024
@@ -29,7 +33,7 @@ type StopSet = [u64; table_size / 64 + 2]
 const no_stops: StopSet = [0; table_size / 64 + 2]
 
 pub type Router {
-  lap_limit: LapLimit,
+  pub readonly lap_limit: LapLimit,
   pub readonly stop_count: Target,
   coil_count: Coil,
   pub readonly all_coils: u64,
@@ -48,7 +52,19 @@ pub type Router {
   // higher mark, so these needn't be cleared.
   marks: [Int; max_stops] = [0; max_stops],
   mark: Int = 0,
+  pub readonly coils: ProofOnly<List<Int>>,  // the strides of the coils that can be used
 }
+  claim @coils.size == @coil_count and in_order(@coils) and (@lap_limit > 0 or @coil_count == 0)
+  claim every coil, stride in @coils { @strides[coil] == stride }
+  claim @longest_stride == longest(@coils)
+  claim @stop_count == count_stops(@coils, @lap_limit) and 1 <= @stop_count <= max_stops
+  claim every coil in 0..64 { has_bit(@all_coils, coil) == (coil < @coil_count) }
+  claim not @is_ladder or is_ladder(@coils)
+  claim every stop, ways in @ways { are_ways(ways, @coils, @lap_limit, stop) }
+  claim every steps, coils in @shorter { are_shorter(coils, @coils, steps) }
+  claim have_stride_bits(@stride_bits, @coils)
+  claim counts_shorter(@coils, 64, @first_long_coil)
+  claim every mark in @marks { mark <= @mark }
 
 // How the coils could add up to a stop, within the limit on laps.
 data Ways {
@@ -57,15 +73,68 @@ data Ways {
   pairs: u64 = 0,   // the same, if those routes have two laps
 }
 
+spec fn are_ways(ways: Ways, strides: [Int], lap_limit: Int, stop: Int) -> Bool {
+  opaque
+
+  (every coil in 0..64 { has_bit(ways.alone, coil) == (strides.get(coil) == stop) })
+    and (every coil in 0..64 {
+      not has_bit(ways.firsts, coil) or (strides.get(coil) else stop) < stop
+    })
+    and (ways.pairs == 0
+      or (ways.pairs == ways.firsts and lap_limit >= 2 and stop < count_stops(strides, lap_limit)))
+}
+
+spec fn are_shorter(coils: u64, strides: [Int], steps: Int) -> Bool {
+  opaque
+
+  every coil in 0..64 {
+    has_bit(coils, coil) == (coil < strides.size and strides[coil] < steps)
+  }
+}
+
+spec fn is_ladder(strides: [Int]) -> Bool {
+  opaque
+
+  every coil, stride in strides { stride == strides[0] + coil and stride < 64 }
+}
+
+// One of these coils has this stride. The mask's first bit is for the coil `first`.
+spec fn has_stride(strides: [Int], first: Int, coils: u64, stride: Int) -> Bool {
+  opaque
+
+  any bit in 0..64 { has_bit(coils, bit) and strides.get(first + bit) == stride }
+}
+
+spec fn are_stride_bits(bits: u64, strides: [Int], first: Int, coils: u64) -> Bool {
+  opaque
+
+  every stride in 0..64 {
+    has_bit(bits, stride) == has_stride(strides, first, coils, stride)
+  }
+}
+
+spec fn have_stride_bits(tables: [[u64; 256]], strides: [Int]) -> Bool {
+  opaque
+
+  tables.size == (strides.size + 7) / 8 and every byte, table in tables {
+    every coils in 0..256 { are_stride_bits(table[coils], strides, 8 * byte, u64(coils)) }
+  }
+}
+
 pub fn Router.new(design: Design, step: CoilDelay) -> Router {
   require design.coils.size <= max_coils, design.coils.all(delay => delay % step == 0)
   require design.longest_delay() / step < max_stops
+  claim result.has_coils(strides_of(design.coils, step), design.lap_limit)
+  claim maze.are_strides(strides_of(design.coils, step), step, design.coils)
+  claim result.stop_count == design.longest_delay() / step + 1
 
   // With no laps the coils are never used, and may be of any length.
   used = if design.lap_limit > 0 { design.coils.map(delay => Stop(delay / step)) } else { [] }
-  var strides = [Stop(0); max_coils + 1], shorter = [u64(0); table_size]
+  proof maze.step_divides(design.coils, step, design.lap_limit)
+  prove design.lap_limit == 0 or used == strides_of(design.coils, step)
+  prove in_order(used)
+  var strides = [Stop(0); max_coils + 1]
   strides[..used.size].copy_from(used)
-  for steps, edit coils in shorter { coils = ~bits_from(used.partition_point(it => it < steps)) }
 
   stop_count = design.longest_delay() / step + 1
   Router {
@@ -77,63 +146,133 @@ pub fn Router.new(design: Design, step: CoilDelay) -> Router {
     longest_stride: used.last() else 0,
     is_ladder: every coil, stride in used { stride == used[0] + coil and stride < 64 },
     ways: find_ways(used, design.lap_limit, stop_count),
-    shorter,
-    stride_bits: used.chunks(8).map(find_stride_bits),
-    first_long_coil: used.partition_point(stride => stride < 64),
+    shorter: find_shorter(used),
+    stride_bits: find_stride_bits(used),
+    first_long_coil: count_shorter(used, 64),
+    coils: proof_only(used),
   }
 }
 
+pub spec fn Router.has_coils(self, strides: [Int], lap_limit: Int) -> Bool {
+  @lap_limit == lap_limit
+    and in_order(strides)
+    and strides.size <= max_coils
+    and (lap_limit == 0 or @coils == strides)
+}
+
+fn count_shorter(strides: [Stop], steps: Int) -> Size {
+  proved require in_order(strides)
+  claim counts_shorter(strides, steps, result)
+
+  strides.partition_point(stride => stride < steps)
+}
+
+fn find_shorter(strides: [Stop]) -> [u64; table_size] {
+  proved require in_order(strides)
+  claim every steps, coils in result { are_shorter(coils, strides, steps) }
+
+  var shorter = [u64(0); table_size]
+  for steps in 0..table_size {
+    invariant every fewer in 0..steps { are_shorter(shorter[fewer], strides, fewer) }
+
+    shorter[steps] = ~bits_from(count_shorter(strides, steps))
+    prove are_shorter(shorter[steps], strides, steps)
+  }
+
+  shorter
+}
+
 fn find_ways(strides: [Stop], lap_limit: LapLimit, stop_count: Size) -> [Ways; table_size] {
+  proved require in_order(strides),
+    strides.size <= 64,
+    stop_count == count_stops(strides, lap_limit)
+  proved require lap_limit > 0 or strides.is_empty()
+  claim every stop, ways in result { are_ways(ways, strides, lap_limit, stop) }
+
   too_many = lap_limit + 1
   var ways = [Ways {}; table_size], fewest_laps = List.filled(stop_count, too_many)
+  prove every stride in strides { 1 <= stride < stop_count }
   for stop in 1..stop_count {
+    invariant every other in 0..table_size {
+      stop <= other < stop_count or are_ways(ways[other], strides, lap_limit, other)
+    }
+
     // For each coil, the laps of the best route that starts with it and has more after it.
     laps_by = strides.map(it => if it < stop { 1 + fewest_laps[stop - it] } else { too_many })
     laps = laps_by.min() else too_many
     alone = coils_where(strides.size, coil => strides[coil] == stop)
     firsts = coils_where(strides.size, coil => laps_by[coil] == laps < too_many)
     ways[stop] = Ways { alone, firsts, pairs: if laps == 2 { firsts } else { 0 } }
+    prove firsts == 0 or has_bit(firsts, lowest(firsts))
+    prove are_ways(ways[stop], strides, lap_limit, stop)
     fewest_laps[stop] = if alone != 0 { 1 } else { laps }
   }
 
   ways
 }
 
-fn coils_where(count: Size, is_included: fn(Int) -> Bool) -> u64 {
+inline fn coils_where(count: Size, is_included: fn(Int) -> Bool) -> u64 {
+  require count <= 64
+  claim every coil in 0..64 {
+    has_bit(result, coil) == (coil < count and is_included(coil))
+  }
+
   var coils: u64 = 0
-  for coil in 0..count { coils |= u64(is_included(coil)) << coil }
+  for coil in 0..count {
+    invariant every other in 0..64 {
+      has_bit(coils, other) == (other < coil and is_included(other))
+    }
+
+    coils |= u64(is_included(coil)) << coil
+  }
+
   coils
 }
 
-fn find_stride_bits(strides: [Stop]) -> [u64; 256] {
+fn find_stride_bits(strides: [Stop]) -> List<[u64; 256]> {
+  claim have_stride_bits(result, strides)
+
+  List.filled_by(strides.size.ceil_div(8), byte => stride_bits_from(strides, 8 * byte))
+}
+
+fn stride_bits_from(strides: [Stop], first: Int) -> [u64; 256] {
+  claim every coils in 0..256 { are_stride_bits(result[coils], strides, first, u64(coils)) }
+
   var bits = [u64(0); 256]
   for coils in 1..256 {
-    stride = strides.get(coils.trailing_zeros()) else 64
-    bits[coils] = bits[coils & (coils - 1)] | (if stride < 64 { u64(1) << stride } else { 0 })
+    invariant every fewer in 0..coils { are_stride_bits(bits[fewer], strides, first, u64(fewer)) }
+
+    stride = strides.get(first + lowest(u64(coils))) else 64
+    rest = without_lowest(u64(coils))
+    prove rest < coils
+    bits[coils] = bits[rest] | (if stride < 64 { u64(1) << stride } else { 0 })
+    prove every other in 0..64 {
+      has_stride(strides, first, u64(coils), other)
+        == (has_stride(strides, first, rest, other) or other == stride)
+    }
+
+    prove are_stride_bits(bits[coils], strides, first, u64(coils))
   }
 
   bits
 }
 
-inline fn bits_from(first: Int) -> u64 {
-  if first < 64 { u64.max_value() <<% first } else { 0 }
-}
+pub inline fn Router.stride(self, coil: Coil) -> Stop {
+  claim coil >= @coils.size or result == @coils[coil]
 
-// Returns 64 bits of a bitmap, from bit `first` on.
-pub inline fn window(words: [u64], first: Int) -> u64 {
-  (words[first >> 6] >> (first & 63)) | (words[(first >> 6) + 1] <<% 1 <<% (~first & 63))
+  @strides[coil]
 }
-
-inline fn add_window(edit words: [u64], first: Int, bits: u64) {
-  words[first >> 6] |= bits <<% (first & 63)
-  words[(first >> 6) + 1] |= bits >> 1 >> (~first & 63)
-}
-
-pub inline fn Router.stride(self, coil: Coil) -> Stop { @strides[coil] }
 
 // The rule for going around again. A packet that fits in its coil may enter any coil next. One that
 // doesn't fit has to move on to a later coil, so that it can't meet its own tail.
 inline fn Router.coils_after(self, coil: Coil, steps: Steps) -> u64 {
+  proved require coil < @coil_count
+  claim every next in 0..64 {
+    has_bit(result, next) == (next >= first_after(@coils, steps, coil))
+  }
+
+  claim lowest(result) == first_after(@coils, steps, coil)
+
   later = ~u64(1) <<% (coil & 63)
   if @stride(coil) < steps { later } else { u64.max_value() }
 }

@@ -5,6 +5,7 @@
 // which a packet would enter, and one by the tick at which it would come out, so a single AND finds
 // all the routes of two laps. A delay of 0 stands for no lap, and is always free.
 import masks
+import ./bitmaps
 import ./model { CoilDelay, Design, End, LapLimit, Packet, TrafficShape }
 import ./outcomes { Outcomes }
 import ./ring { Ring }
@@ -345,7 +346,7 @@ inline fn Coils.book(edit self, tick: Int, delay: Delay, has_copies: Bool) -> In
 }
 
 // Has a bit for each of the 64 ticks from `first` on, which is set if that tick is free.
-inline fn Output.free_ticks(self, first: Int) -> u64 { ~router.window(@words, first) }
+inline fn Output.free_ticks(self, first: Int) -> u64 { ~bitmaps.window(@words, first) }
 
 inline fn Output.book(edit self, tick: Int) {
   edit word = @words[tick >> 6]

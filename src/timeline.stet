@@ -1,4 +1,5 @@
 // The future of one coil's entrance or one output, as a circular bitmap with a bit for each tick.
+import ./bitmaps { Bit, first_bit_from }
 import ./bookings { Booking, added, is_free, is_taken }
 
 // Ticks in which nothing happens cost nothing. A word is only wiped when a booking first reaches
@@ -197,20 +198,6 @@ inline fn next_word_start(tick: Int) -> Int {
   claim result == (tick / 64 + 1) * 64
 
   (tick | 63) + 1
-}
-
-pub type Bit = Int where 0 <= it < 64
-
-// Returns the lowest bit that's set, from bit `first` on.
-pub inline fn first_bit_from(word: u64, first: Bit) -> Int? {
-  claim every bit in 0..64 {
-    if first <= bit < (result else 64) { not has_bit(word, bit) }
-  } by bits
-
-  claim if result is some(bit) { bit >= first and has_bit(word, bit) } by bits
-
-  rest = word >> first
-  if rest == 0 { none } else { first + rest.trailing_zeros() }
 }
 
 // Sets the bits from `first` to `last`, including both, and panics if one is already set.

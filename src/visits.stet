@@ -1,7 +1,7 @@
 // The queue of a route search, which also knows what's left to try from each stop.
+import ./bitmaps { first_bit_from, is_set }
 import ./maze { Maze }
 import ./survey { Trail, covers, is_real, with_trail }
-import ./timeline { first_bit_from }
 
 // One way to get to a stop, by `coil` from the visit at `previous`. It has to try the coils from
 // `first_coil` up to `end_coil`, since earlier visits to this stop try the rest.
@@ -21,12 +21,6 @@ pub type Visits {
   claim every stop in 0..64 * @settled.size {
     is_set(@settled, stop) == (stop < @first_coils.size and @first_coils[stop] == 0)
   }
-
-spec fn is_set(words: [u64], bit: Int) -> Bool {
-  opaque
-
-  bit >= 0 and words.get(bit / 64) is some(word) and has_bit(word, bit % 64)
-}
 
 // Each stop that's marked as visited has a visit in the queue, from `first` on.
 spec fn are_queued(first_coils: [u16], queue: [Visit], first: Int) -> Bool {
