@@ -57,6 +57,12 @@ inline fn with_high_part(word: u64, bits: u64, first: Bit) -> u64 {
   word | (bits >> 1 >> (~first & 63))
 }
 
+pub inline fn shifted_up(word: u64, places: Bit) -> u64 {
+  claim every bit in 0..64 { has_bit(result, bit) == has_bit(word, bit - places) } by bits
+
+  word <<% places
+}
+
 // Returns the lowest bit that's set, or 64 if there's none.
 pub inline fn lowest(word: u64) -> Int {
   claim 0 <= result <= 64 and (result == 64) == (word == 0)

@@ -1,9 +1,11 @@
 // A switch for packets of many ticks, whose coils are all whole numbers of rows in a grid.
 import ./grid { Entrances, Footprint, Footprints, Grid, Outputs }
+import ./maze { Maze, strides_of }
 import ./model { Design, End, Packet, TrafficShape }
 import ./outcomes { Outcomes }
 import ./ring { Ring }
 import ./router { Request, Router, Stop }
+import ./rules { Ledger }
 
 pub type GriddedSwitch {
   pub readonly grid: Grid,
@@ -16,6 +18,10 @@ pub type GriddedSwitch {
   // For each flow, the tick at which its last delivered packet has wholly left.
   flow_ends: List<End> = [],
   footprints: Footprints = Footprints.new(),
+}
+
+spec fn maze_of(shape: Grid, ledger: Ledger, packet: Packet) -> Maze {
+  Maze.of(ledger, packet, strides_of(ledger.delays, shape.step()), shape.step())
 }
 
 // Returns none unless the design and the traffic suit this kind of switch.
@@ -78,8 +84,10 @@ simd fn GriddedSwitch.schedule_from(
       free_now: @entrances.free_coils(footprint, 0),
     }
 
+    way: ProofOnly<Maze> = proof_only(maze_of(@grid, found.ledger, packet))
     var stop: Stop = 0
-    if @router.short_route(request, here => @entrances.free_coils(footprint, here)) is some(route) {
+    if @router.short_route(request, way, here => @entrances.free_coils(footprint, here))
+        is some(route) {
       stop = request.target()
       if route.first != router.no_coil {
         @entrances.book(footprint, 0, route.first)
@@ -99,6 +107,7 @@ simd fn GriddedSwitch.schedule_from(
         @footprints,
         request,
         edit found,
+        way,
       ) else {
         found.lose(at, packet)
         continue
@@ -125,6 +134,7 @@ simd fn book_detour(
   footprints: Footprints,
   request: Request,
   edit found: Outcomes,
+  way: ProofOnly<Maze>,
 ) -> Stop? {
   if request.free_now & routes.all_coils == 0 { return none }
 
@@ -133,6 +143,7 @@ simd fn book_detour(
   stop = try routes.detour(
     request,
     edit found,
+    way,
     here => entrances.free_coils(footprint, here),
     first => outputs.free_stops(shape, output, footprint, first),
   )

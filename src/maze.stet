@@ -31,6 +31,23 @@ pub spec fn Maze.can_leave(self, stop: Int) -> Bool {
 pub spec fn Maze.stop_count(self) -> Int { @exits.size }
 pub spec fn Maze.stop_of(self, route: [Int]) -> Int { delay_of(@strides, route) }
 
+// The mask has a bit for each coil that the packet could enter at this stop.
+pub spec fn Maze.has_entrances(self, stop: Int, coils: u64) -> Bool {
+  opaque
+
+  every coil in 0..@strides.size { has_bit(coils, coil) == @can_enter(stop, coil) }
+}
+
+// The mask has a bit for each of the 64 stops from `first` on at which the packet could leave.
+// Those past the last stop don't matter.
+pub spec fn Maze.has_exits(self, first: Int, stops: u64) -> Bool {
+  opaque
+
+  every stop in first..min(first + 64, @stop_count()) {
+    has_bit(stops, stop - first) == @can_leave(stop)
+  }
+}
+
 // The packet could go through these coils, if there were no limit on laps.
 pub spec fn Maze.is_path(self, route: [Int]) -> Bool {
   opaque

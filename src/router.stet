@@ -4,12 +4,15 @@
 //
 // Most of this is written to have no branch that's hard to predict, and its tables have fixed sizes
 // so that they need few guards.
+part router_search, proofs/router_search
+
 import ./bitmaps { add_window, bits_from, is_set, lowest, window, without_lowest }
-import ./maze { count_stops, longest, strides_of }
+import ./maze { Maze, count_stops, longest, strides_of }
 import ./model { CoilDelay, Design, LapLimit, in_order }
 import ./outcomes { Outcomes }
-import ./rules { first_after }
+import ./rules { Rival, first_after }
 import ./stops { counts_shorter }
+import ./survey { Trail, covers, with_trail }
 
 pub const max_coils = 64
 pub const max_stops = 1024
@@ -52,7 +55,8 @@ pub type Router {
   // higher mark, so these needn't be cleared.
   marks: [Int; max_stops] = [0; max_stops],
   mark: Int = 0,
-  pub readonly coils: ProofOnly<List<Int>>,  // the strides of the coils that can be used
+  pub readonly coils: ProofOnly<List<Int>>,         // the strides of the coils that can be used
+  trails: ProofOnly<List<Trail>> = proof_only([]),  // what each visit stands for
 }
   claim @coils.size == @coil_count and in_order(@coils) and (@lap_limit > 0 or @coil_count == 0)
   claim every coil, stride in @coils { @strides[coil] == stride }
@@ -287,27 +291,94 @@ pub data Request {
 }
 
 // The first stop that the packet's output allows, if its window isn't empty.
-pub inline fn Request.target(self) -> Target { @earliest + @window.trailing_zeros() }
+pub inline fn Request.target(self) -> Target { @earliest + lowest(@window) }
+
+pub spec fn Request.is_for(self, way: Maze) -> Bool {
+  @steps == way.steps
+    and (every stop in 0..@earliest { not way.can_leave(stop) })
+    and way.has_exits(@earliest, @window)
+    and way.has_entrances(0, @free_now)
+}
+
+pub proof fn Request.target_is_first(self, way: Maze) {
+  require @is_for(way)
+  claim way.has_no_way_before(@target()) and (@target() < way.stop_count() or way.has_no_way())
+  claim @window == 0 or @target() >= way.stop_count() or way.can_leave(@target())
+  claim way.can_leave(0) == (@target() == 0 and way.stop_count() > 0)
+
+  maze.no_exit_before(way, @target())
+}
+
+pub spec fn Router.is_for(self, way: Maze) -> Bool {
+  @has_coils(way.strides, way.lap_limit) and @stop_count == way.stop_count()
+}
+
+// A switch answers the router's questions about coils as the maze would.
+pub spec fn tells_entrances(way: Maze, free_coils: fn(Stop) -> u64) -> Bool {
+  every stop in 0..min(way.stop_count(), max_stops) { way.has_entrances(stop, free_coils(stop)) }
+}
+
+// It does the same about the output, from the first stop that the packet's flow allows.
+pub spec fn tells_exits(way: Maze, earliest: Wait, free_output: fn(Stop) -> u64) -> Bool {
+  every stop in earliest..min(way.stop_count(), max_stops) {
+    way.has_exits(stop, free_output(stop))
+  }
+}
 
 // A route of up to two laps, which has `no_coil` for those that it doesn't need.
 pub data ShortRoute { first: Coil, second: Coil }
+
+pub spec fn ShortRoute.coils(self) -> [Int] {
+  if @first == no_coil {
+    []
+  } else if @second == no_coil {
+    [Int(@first)]
+  } else {
+    [Int(@first), Int(@second)]
+  }
+}
 
 // Returns the best route of two laps or fewer to the packet's target, which is what most packets
 // take. `free_coils` says which coils it could enter at a stop.
 pub inline fn Router.short_route(
   self,
   request: Request,
+  way: ProofOnly<Maze>,
   free_coils: fn(Stop) -> u64,
 ) -> ShortRoute? {
+  proved require @is_for(way), request.is_for(way), tells_entrances(way, free_coils)
+  claim if result is some(route) {
+    way.is_best(route.coils(), request.target())
+  } else {
+    not way.can_leave(0)
+  }
+
+  proof request.target_is_first(way)
+  proof maze.no_laps(way)
   if request.window == 0 { return none }
 
   target = request.target()
   alone = request.free_now & @ways[target].alone
+  prove are_ways(@ways[target], @coils, @lap_limit, target)
   if (alone != 0) | (target == 0) {
-    return ShortRoute { first: alone.trailing_zeros(), second: no_coil }
+    proof if alone != 0 {
+      prove has_bit(request.free_now, lowest(alone)) and has_bit(@ways[target].alone, lowest(alone))
+      maze.next_lap(way, [], lowest(alone))
+      maze.stop_is_counted(way.strides, way.lap_limit, [lowest(alone)])
+    }
+
+    return ShortRoute { first: lowest(alone), second: no_coil }
   }
 
-  @find_pair(request, 0, request.free_now, free_coils)
+  prove are_next(way, [], request.free_now)
+  @find_pair(request, 0, request.free_now, way, proof_only(Rival { route: [] }), free_coils)
+}
+
+// Any of these coils, if the switch has it, could be the route's next.
+spec fn are_next(way: Maze, route: [Int], coils: u64) -> Bool {
+  opaque
+
+  every coil in 0..way.strides.size { not has_bit(coils, coil) or way.can_follow(route, coil) }
 }
 
 // Returns the first route of two laps from `here` to the target that starts with one of `free`.
@@ -316,18 +387,46 @@ inline fn Router.find_pair(
   request: Request,
   here: Stop,
   free: u64,
+  way: ProofOnly<Maze>,
+  so_far: ProofOnly<Rival>,
   free_coils: fn(Stop) -> u64,
 ) -> ShortRoute? {
+  proved require @is_for(way), request.steps == way.steps, tells_entrances(way, free_coils)
+  proved require way.is_path(so_far.route),
+    way.stop_of(so_far.route) == here,
+    are_next(way, so_far.route, free)
+  proved require here == 0 or request.target() < @stop_count
+  claim if result is some(pair) {
+    route = so_far.route + [Int(pair.first)] + [Int(pair.second)]
+    way.is_path(route)
+      and way.stop_of(route) == request.target() < @stop_count
+      and @lap_limit >= 2
+      and max(pair.first, pair.second) < no_coil
+  }
+
   left = request.target() - here
   var firsts = free & @ways[left].pairs
+  prove are_ways(@ways[left], @coils, @lap_limit, left)
   while firsts != 0 {
-    first = firsts.trailing_zeros()
-    firsts &= firsts - 1
+    invariant every coil in 0..64 {
+      not has_bit(firsts, coil) or has_bit(free, coil) and has_bit(@ways[left].pairs, coil)
+    }
+
+    first = lowest(firsts)
+    prove has_bit(@ways[left].pairs, first) and @ways[left].pairs != 0
+    prove first < @coil_count and @coils[first] < left and request.target() < @stop_count
+    firsts = without_lowest(firsts)
     stride = @stride(first)
-    seconds =
-      @ways[left - stride].alone & @coils_after(first, request.steps) & free_coils(here + stride)
+    free_next = free_coils(here + stride)
+    seconds = @ways[left - stride].alone & @coils_after(first, request.steps) & free_next
     if seconds != 0 {
-      return ShortRoute { first, second: seconds.trailing_zeros() }
+      second = lowest(seconds)
+      prove are_ways(@ways[left - stride], @coils, @lap_limit, left - stride)
+      prove has_bit(@ways[left - stride].alone, second) and has_bit(free_next, second)
+      prove way.has_entrances(here + stride, free_next)
+      proof maze.next_lap(way, so_far.route, first)
+      proof maze.next_lap(way, so_far.route + [first], second)
+      return ShortRoute { first, second }
     }
   }
 
@@ -341,27 +440,42 @@ pub inline fn Router.detour(
   edit self,
   first_request: Request,
   edit found: Outcomes,
+  way: ProofOnly<Maze>,
   free_coils: fn(Stop) -> u64,
   free_output: fn(Stop) -> u64,
 ) -> Stop? {
+  proved require @is_for(way), first_request.is_for(way), not way.can_leave(0)
+  proved require tells_entrances(way, free_coils),
+    tells_exits(way, first_request.earliest, free_output)
+  proved require found.route.is_empty(), first_request.packet == found.batch.size
+  claim way.is_solved(found.route, result)
+    and found.lap_count == old found.lap_count + found.route.size
+
   var request = first_request
   while request.window == 0 and request.earliest + 64 < @stop_count {
+    invariant request.is_for(way) and request.earliest >= first_request.earliest
+
     request.earliest += 64
     request.window = free_output(request.earliest)
   }
 
   target = request.target()
+  proof request.target_is_first(way)
   if target >= @stop_count { return none }
 
   // In a set with few of the possible strides, the target can seldom be reached.
   is_dense = @longest_stride <= 4 * @coil_count
   if is_dense and @ways[target].pairs | (@ways[target].alone & request.free_now) == 0 {
     first_lap = found.lap_count
-    if @head_for_target(request, edit found, free_coils) { return target }
+    if @head_for_target(request, edit found, way, free_coils)
+        and found.lap_count - first_lap <= @lap_limit {
+      return target
+    }
+
     found.drop_laps(first_lap)
   }
 
-  @search(request, edit found, free_coils, free_output)
+  @search(request, edit found, way, free_coils, free_output)
 }
 
 // Looks for a route to a target that takes three laps or more, with the fewest that could get
@@ -372,215 +486,51 @@ inline fn Router.head_for_target(
   self,
   request: Request,
   edit found: Outcomes,
+  way: ProofOnly<Maze>,
   free_coils: fn(Stop) -> u64,
 ) -> Bool {
+  proved require @is_for(way), request.is_for(way), tells_entrances(way, free_coils)
+  proved require 0 < request.target() < @stop_count
+  proved require found.route.is_empty(), request.packet == found.batch.size
+  claim if result {
+    way.is_path(found.route) and way.stop_of(found.route) == request.target()
+  }
+
+  claim found.lap_count == old found.lap_count + found.route.size
+
   target = request.target()
   var here: Stop = 0, choices = request.free_now & @ways[target].firsts
+  proof maze.no_laps(way)
   while choices != 0 {
-    coil = choices.trailing_zeros()
-    choices &= choices - 1
+    invariant found.lap_count == old found.lap_count + found.route.size
+    invariant way.is_path(found.route) and way.stop_of(found.route) == here and here <= target
+    invariant every coil in 0..64 {
+      not has_bit(choices, coil)
+        or has_bit(@ways[target - here].firsts, coil)
+          and (coil >= @coil_count or way.can_follow(found.route, coil))
+    }
+
+    coil = lowest(choices)
+    prove are_ways(@ways[target - here], @coils, @lap_limit, target - here)
+    prove coil < @coil_count and here + @coils[coil] < target
+    choices = without_lowest(choices)
     next = here + @stride(coil)
-    free = @coils_after(coil, request.steps) & free_coils(next)
+    free_next = free_coils(next)
+    free = @coils_after(coil, request.steps) & free_next
+    spec so_far = Rival { route: found.route + [coil] }
+    proof maze.next_lap(way, found.route, coil)
+    prove way.has_entrances(next, free_next)
+    prove are_next(way, so_far.route, free)
     if @ways[target - next].pairs == 0 {
       found.add_lap(request.packet, coil)
       (here, choices) = (next, free & @ways[target - next].firsts)
-    } else if @find_pair(request, next, free, free_coils) is some(pair) {
-      for lap in [coil, pair.first, pair.second] { found.add_lap(request.packet, lap) }
+    } else if @find_pair(request, next, free, way, proof_only(so_far), free_coils) is some(pair) {
+      found.add_lap(request.packet, coil)
+      found.add_lap(request.packet, pair.first)
+      found.add_lap(request.packet, pair.second)
       return true
     }
   }
 
   false
-}
-
-// One way to get to a stop, by `coil` from the visit at `previous`. It can go on by `coils`, which
-// would be its lap number `lap`.
-data Visit {
-  coils: u64 = 0,
-  stop: u16 where it < max_stops = 0,
-  previous: u32 = 0,
-  coil: u8 = 0,
-  lap: u8 = 0,
-}
-
-// The coils from a visit that lead to stops which are still to be visited.
-data Branch { coils: u64 = 0, stop: u16 where it < max_stops = 0, visit: u32 = 0, lap: u8 = 0 }
-
-// The search is breadth first, so it gets to each stop by the fewest laps, and then by the shortest
-// coils. It never looks past the best departure so far.
-inline fn Router.search(
-  edit self,
-  request: Request,
-  edit found: Outcomes,
-  free_coils: fn(Stop) -> u64,
-  free_output: fn(Stop) -> u64,
-) -> Stop? {
-  target = request.target()
-  fitting_coils = ~@shorter[request.steps]
-  @mark += 2 * max_coils
-
-  // A stop is settled once it has a visit that may go on to any coil.
-  var wanted = no_stops, settled = no_stops
-  add_window(edit wanted, request.earliest, request.window)
-
-  // A short search seldom needs to know about later stops. A long one needs them to bound it.
-  is_long = @lap_limit > 3
-  if is_long {
-    add_later_stops(edit wanted, request, @stop_count, free_output)
-  }
-
-  var best = @stop_count, best_visit: Size = 0, furthest: Stop = 0
-  var visit = Visit { coils: request.free_now & @all_coils, lap: 1 }
-  var visit_count: Size = 0, head: Size = 0, tail: Size = 0
-  loop {
-    if visit_count == @visits.size { @make_room() }
-    @visits[visit_count] = visit
-    here = Int(visit.stop)
-    furthest = max(furthest, here)
-    departure = @first_departure(here, visit.coils, wanted)
-    best_visit = if departure < best { visit_count } else { best_visit }
-    best = min(best, departure)
-    if best == target { break }
-
-    laps_left = @lap_limit - visit.lap
-    if laps_left > 0 {
-      // From a stop before this one, the laps that are left can't make up the wait.
-      least_useful = max(target - laps_left * @longest_stride - here, 0)
-      var onward = visit.coils & @shorter[max(best - here, 0)] & ~@shorter[least_useful]
-      if @is_ladder {
-        onward &= ~window(settled, here + @stride(0))
-        add_window(edit settled, here + @stride(0), onward & fitting_coils)
-      }
-
-      @branches[tail] = Branch {
-        coils: onward,
-        stop: visit.stop,
-        visit: u32(visit_count),
-        lap: visit.lap,
-      }
-
-      tail += Int(onward != 0)
-    }
-
-    visit_count += 1
-    visit = @next_visit(edit head, tail, best, request.steps, free_coils) else break
-  }
-
-  // If nothing in the window can be reached, then every visit has been made.
-  if best == @stop_count {
-    if is_long { return none }
-
-    add_later_stops(
-      edit wanted,
-      request,
-      min(furthest + @longest_stride + 1, @stop_count),
-      free_output,
-    )
-    for number, made in @visits[..visit_count] {
-      departure = @first_departure(made.stop, made.coils, wanted)
-      best_visit = if departure < best { number } else { best_visit }
-      best = min(best, departure)
-    }
-
-    if best == @stop_count { return none }
-  }
-
-  @add_route(best_visit, best, request.packet, edit found)
-  best
-}
-
-// Adds the stops after a packet's window at which it could leave, up to `end` at least.
-inline fn add_later_stops(
-  edit wanted: StopSet,
-  request: Request,
-  end: Target,
-  free_output: fn(Stop) -> u64,
-) {
-  for first in request.earliest + 64..end by 64 {
-    add_window(edit wanted, first, free_output(first))
-  }
-}
-
-fn Router.make_room(edit self) {
-  @visits.grow_to(2 * @visits.size + 16, Visit {})
-  @branches.grow_to(@visits.size, Branch {})
-}
-
-// Takes coils from the queue of branches, until one leads to a stop with more choice than its
-// earlier visits had. Returns that visit, with the free coils that only it may try.
-inline fn Router.next_visit(
-  edit self,
-  edit head: Size,
-  tail: Size,
-  best: Target,
-  steps: Steps,
-  free_coils: fn(Stop) -> u64,
-) -> Visit? {
-  while head < tail {
-    branch = @branches[head]
-    coil = branch.coils.trailing_zeros()
-    rest = branch.coils & (branch.coils -% 1) & @shorter[max(best - branch.stop, 0)]
-    @branches[head].coils = rest
-    head += Int(rest == 0)
-
-    stop = branch.stop + @stride(coil)
-    permitted = @coils_after(coil, steps)
-    mark = @mark - permitted.trailing_zeros()
-    if mark > @marks[stop] {
-      // This is more than any coil's number if the stop has had no visit.
-      first_tried = @mark - @marks[stop]
-      @marks[stop] = mark
-      return Visit {
-        coils: permitted & ~bits_from(first_tried) & @all_coils & free_coils(stop),
-        stop: u16(stop),
-        previous: branch.visit,
-        coil: u8(coil),
-        lap: branch.lap + 1,
-      }
-    }
-  }
-
-  none
-}
-
-// Returns the first wanted stop that one of these coils leads to, or else `stop_count`.
-inline fn Router.first_departure(self, here: Stop, coils: u64, wanted: StopSet) -> Target {
-  var strides = coils <<% (@stride(0) & 63), first = @stop_count
-  if not @is_ladder {
-    var rest = coils
-    strides = 0
-    for table in @stride_bits {
-      strides |= table[rest & 255]
-      rest >>= 8
-    }
-
-    for coil in reverse @first_long_coil..@coil_count {
-      stop = here + @stride(coil)
-      is_hit = (coils >> coil) & (wanted[stop >> 6] >> (stop & 63)) & 1
-      first = if is_hit != 0 { stop } else { first }
-    }
-  }
-
-  hits = strides & window(wanted, here)
-  nearest = here + hits.trailing_zeros()
-  if hits != 0 { nearest } else { first }
-}
-
-inline fn Router.add_route(
-  self,
-  last_visit: Size,
-  departure: Stop,
-  packet: u16,
-  edit found: Outcomes,
-) {
-  var visit = @visits[last_visit]
-  var coil = (visit.coils & @ways[departure - visit.stop].alone).trailing_zeros()
-  first_lap = found.lap_count
-  laps = Int(visit.lap)
-  for _ in 0..laps { found.add_lap(packet, 0) }
-  for lap in reverse 0..laps {
-    found.set_coil(first_lap, lap, coil)
-    coil = visit.coil
-    visit = @visits[visit.previous]
-  }
 }

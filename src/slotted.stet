@@ -6,10 +6,12 @@
 // all the routes of two laps. A delay of 0 stands for no lap, and is always free.
 import masks
 import ./bitmaps
+import ./maze { Maze }
 import ./model { CoilDelay, Design, End, LapLimit, Packet, TrafficShape }
 import ./outcomes { Outcomes }
 import ./ring { Ring }
 import ./router { Request, Router }
+import ./slot_maze
 
 const ring_size = 1024
 const stop_limit = 1024
@@ -176,7 +178,7 @@ inline fn SlottedSwitch.schedule_to_turn(
       stop = (if free_now == 0 {
         none
       } else {
-        @book_detour(request, now, packet.output, edit found)
+        @book_detour(request, now, packet.output, edit found, proof_only(packet))
       }) else {
         found.lose(at, packet)
         continue
@@ -201,9 +203,10 @@ simd fn SlottedSwitch.book_detour(
   now: Position,
   output: u32,
   edit found: Outcomes,
+  packet: ProofOnly<Packet>,
 ) -> Stop? {
   if request.target() < 64 and @book_near(request, now, edit found) is some(stop) { return stop }
-  if @router.stop_count <= 64 { none } else { @book_far(request, now, output, edit found) }
+  if @router.stop_count <= 64 { none } else { @book_far(request, now, output, edit found, packet) }
 }
 
 // Does that for the first 64 stops, where a set of stops is one word. It goes back from the
@@ -270,16 +273,19 @@ simd fn SlottedSwitch.book_far(
   now: Position,
   output: u32,
   edit found: Outcomes,
+  packet: ProofOnly<Packet>,
 ) -> Stop? {
   first_lap = found.lap_count
+  way: ProofOnly<Maze> = proof_only(slot_maze.maze_of(found.ledger, packet))
   var stop = request.target()
-  if @router.short_route(request, here => @coils.free_at(now + here)) is some(route) {
+  if @router.short_route(request, way, here => @coils.free_at(now + here)) is some(route) {
     // A target of 64 or more takes both laps, and a nearer one has no short route.
     for coil in [route.first, route.second] { found.add_lap(request.packet, coil) }
   } else {
     stop = try @router.detour(
       request,
       edit found,
+      way,
       here => @coils.free_at(now + here),
       first => @outputs[output].free_ticks(now + first),
     )
