@@ -72,6 +72,12 @@ pub inline fn lowest(word: u64) -> Int {
   word.trailing_zeros()
 }
 
+pub inline fn only_lowest(word: u64) -> u64 {
+  claim every bit in 0..64 { has_bit(result, bit) == (bit == lowest(word)) } by bits
+
+  word & (0 -% word)
+}
+
 pub inline fn without_lowest(word: u64) -> u64 {
   claim every bit in 0..64 {
     has_bit(result, bit) == (has_bit(word, bit) and bit != lowest(word))
@@ -90,4 +96,11 @@ pub inline fn first_bit_from(word: u64, first: Bit) -> Int? {
 
   rest = word >> first
   if rest == 0 { none } else { first + rest.trailing_zeros() }
+}
+
+pub proof fn share_a_bit(a: u64, b: u64) {
+  claim (a & b != 0) == any bit in 0..64 { has_bit(a, bit) and has_bit(b, bit) }
+
+  prove every bit in 0..64 { has_bit(a & b, bit) == (has_bit(a, bit) and has_bit(b, bit)) }
+  prove a & b == 0 or has_bit(a & b, lowest(a & b))
 }

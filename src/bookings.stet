@@ -38,6 +38,13 @@ pub spec fn are_within(bookings: [Booking], count: Int) -> Bool {
   every booking in bookings { 0 <= booking.place < count }
 }
 
+// No place is booked at this tick or later.
+pub spec fn are_over_by(bookings: [Booking], tick: Int) -> Bool {
+  opaque
+
+  every booking in bookings { booking.stop <= tick }
+}
+
 // The list says when each place's last booking ends.
 pub spec fn are_last_stops(stops: [Int], bookings: [Booking]) -> Bool {
   opaque
@@ -109,4 +116,21 @@ pub proof fn none_outside(bookings: [Booking], count: Int, place: Int) {
 pub proof fn none_taken_outside(bookings: [Booking], count: Int, place: Int, tick: Int) {
   about are_within(bookings, count), is_taken(bookings, place, tick)
   claim if are_within(bookings, count) and place >= count { not is_taken(bookings, place, tick) }
+}
+
+pub proof fn over_after(bookings: [Booking], booking: Booking, tick: Int, later: Int) {
+  about are_over_by(bookings, tick), are_over_by(added(bookings, booking), later)
+  claim if are_over_by(bookings, tick) and later >= max(tick, booking.stop) {
+    are_over_by(added(bookings, booking), later)
+  }
+}
+
+pub proof fn still_over(bookings: [Booking], tick: Int, later: Int) {
+  about are_over_by(bookings, tick), are_over_by(bookings, later)
+  claim if are_over_by(bookings, tick) and later >= tick { are_over_by(bookings, later) }
+}
+
+pub proof fn last_stop_is_over(bookings: [Booking], tick: Int, place: Int) {
+  about are_over_by(bookings, tick), last_stop(bookings, place)
+  claim if are_over_by(bookings, tick) { last_stop(bookings, place) <= max(tick, 0) }
 }

@@ -7,9 +7,9 @@
 import ./model { Tick }
 
 pub type Ring {
-  size: Size where it > 0,
+  pub readonly size: Size where it > 0,
   pub readonly start: Tick = 0,  // the row that's at the front of the table
-  end: Size = 0,                 // Entries from here on are empty.
+  pub readonly end: Size = 0,    // Entries from here on are empty.
 }
 
 pub fn Ring.new(size: Size) -> Ring { Ring { size } }
@@ -21,6 +21,16 @@ pub inline fn Ring.fill_to(edit self, end: Size) { @end = max(@end, end) }
 // Comes round as many times as it takes for this row to be in the ring, or returns none if it
 // already is. Apply the result to the ring's tables.
 pub fn Ring.turn_to(edit self, row: Tick) -> Turn? {
+  claim @size == old @size and row - @start < @size
+  claim if result is some(turn) {
+    turn.is_by(@start - old @start, old @end)
+      and (@start - old @start) % @size == 0
+      and @end == turn.kept
+      and @start <= row
+  } else {
+    self == old self
+  }
+
   if row - @start < @size { return none }
 
   rows = (row - @start) / @size * @size
@@ -33,12 +43,26 @@ pub fn Ring.turn_to(edit self, row: Tick) -> Turn? {
 // The `kept` entries before `end` are still to come.
 pub data Turn { kept: Size, end: Size }
 
+// The front of the table moves on by this many rows, when the entries from `end` on are empty.
+pub spec fn Turn.is_by(self, rows: Int, end: Int) -> Bool {
+  rows > 0 and @end == end and @kept == max(end - rows, 0)
+}
+
 // The same turn, for a table with a bit for each row. The ring has to be a whole number of words.
 pub fn Turn.in_words(self) -> Turn { Turn { kept: @kept.ceil_div(64), end: @end.ceil_div(64) } }
 
 pub fn Turn.apply<T: Plain>(self, edit entries: [T], empty: T) {
+  claim @kept <= @end <= entries.size
+  claim every at in 0..entries.size { identical(entries[at], @entry_after(old entries, at, empty)) }
+
   entries.copy_items(@end - @kept, 0, @kept)
   entries[@kept..@end].fill(empty)
+}
+
+pub spec fn Turn.entry_after<T: Exact>(self, before: [T], at: Int, empty: T) -> T {
+  require 0 <= at < before.size, @kept <= @end <= before.size
+
+  if at < @kept { before[at + @end - @kept] } else if at < @end { empty } else { before[at] }
 }
 
 test "a ring keeps the future, and clears the past" (steps: List<(u8, u8)>) {

@@ -15,7 +15,8 @@ pub type Scheduler { kind: Kind, pub readonly outcomes: Outcomes }
 
 spec fn Kind.shows(self, ledger: Ledger, step: Int) -> Bool {
   match self {
-    :slotted(_) | :gridded(_) => true
+    :slotted(switch) => switch.shows(ledger) and step == 1
+    :gridded(_) => true
     :general(switch) => switch.shows(ledger) and step == 1
   }
 }
@@ -37,7 +38,7 @@ fn Scheduler.general(design: Design, shape: TrafficShape) -> Scheduler {
 // packets of its lengths.
 pub fn Scheduler.make_room(edit self, shape: TrafficShape) -> Bool {
   match edit @kind {
-    :slotted(switch) => switch.make_room(shape)
+    :slotted(switch) => switch.make_room(shape, @outcomes.ledger)
     :gridded(switch) => switch.make_room(shape)
     :general(switch) => switch.make_room(shape, @outcomes.ledger)
   }

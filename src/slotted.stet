@@ -1,28 +1,19 @@
 // A switch for packets of one tick, and coils of less than 64. A stop is one tick.
-//
-// Such a packet fits in any coil, so only the coils' delays matter to its route. They share
-// circular bitmaps that have a word for each tick and a bit for each delay. One is by the tick at
-// which a packet would enter, and one by the tick at which it would come out, so a single AND finds
-// all the routes of two laps. A delay of 0 stands for no lap, and is always free.
-import masks
-import ./bitmaps
-import ./maze { Maze }
+import ./bitmaps { lowest }
+import ./bookings { are_last_stops, are_over_by }
+import ./maze { Maze, longest }
 import ./model { CoilDelay, Design, End, LapLimit, Packet, TrafficShape }
 import ./outcomes { Outcomes }
 import ./ring { Ring }
 import ./router { Request, Router }
-import ./slot_maze
-
-const ring_size = 1024
-const stop_limit = 1024
-const table_size = ring_size + stop_limit + 128  // A window of 64 ticks may straddle two words.
+import ./rules { Fate, Ledger, Rival, are_out_by, delay_of }
+import ./slot_maze { are_reached, can_hop, can_reach, ladder, lead_to, maze_of, stop_limit, usable }
+import ./slots { Coils, Delay, Output, Position, ring_size }
 
 // Every tick has to be cleared, so with fewer packets than this the general switch is faster.
 const max_mean_gap = 64.0
 
-type Position = Int where 0 <= it < ring_size
 type Stop = Int where 0 <= it < stop_limit
-type Delay = Int where 0 <= it < 64  // of one coil, or of a route that stays within a word
 
 pub type SlottedSwitch {
   lap_limit: LapLimit,
@@ -36,66 +27,81 @@ pub type SlottedSwitch {
   on_the_way: [u64; model.max_laps] = [0; model.max_laps],
 }
 
-type Coils {
-  longest: Delay,
-  delays: u64,  // a bit for each delay that some coil has, and for 0
-  with_delay: [u64; 64],  // the coils of each delay
-  has_copies: Bool,  // whether any two have one delay
-  entries: [u64; table_size],  // Bit d is set if a coil of delay d can be entered at this tick.
-  exits: [u64; table_size],  // Bit 63 - d is set if one could be entered d ticks before.
-  taken: [u64; table_size] = [0; table_size],  // If there are copies, this says which are booked.
+// These are the ledger's coils, and the bitmaps and the flows' ends have just its bookings.
+pub spec fn SlottedSwitch.shows(self, ledger: Ledger) -> Bool {
+  @shows_bookings(ledger) and is_over_by(ledger, @ring.start + @ring.end)
 }
 
-// The future of one output, with a bit for each tick.
-type Output { words: [u64; table_size / 64] = [0; table_size / 64], is_used: Bool = false }
+spec fn SlottedSwitch.shows_bookings(self, ledger: Ledger) -> Bool {
+  @is_built_for(ledger)
+    and @coils.shows(ledger.entrances, @ring.start)
+    and show_all(@outputs, ledger.outputs, @ring.start)
+    and are_last_stops(@flow_ends, ledger.flows)
+}
+
+spec fn SlottedSwitch.is_built_for(self, ledger: Ledger) -> Bool {
+  slot_maze.is_small(ledger)
+    and @lap_limit == ledger.lap_limit
+    and @ring.size == ring_size
+    and @coils.coil_delays == usable(ledger)
+    and @router.has_coils(ladder(longest(ledger.delays)), ledger.lap_limit)
+    and @router.stop_count == maze.count_stops(ledger.delays, ledger.lap_limit)
+}
+
+spec fn show_all(outputs: [Output], made: [bookings.Booking], start: Int) -> Bool {
+  opaque
+
+  bookings.are_within(made, outputs.size)
+    and every at, output in outputs { output.shows(made, at, start) }
+}
+
+spec fn is_over_by(ledger: Ledger, tick: Int) -> Bool {
+  are_over_by(ledger.outputs, tick) and are_out_by(ledger.delays, ledger.entrances, tick)
+}
 
 // Returns none unless the design and the traffic suit this kind of switch.
 pub fn SlottedSwitch.of(design: Design, shape: TrafficShape) -> SlottedSwitch? {
-  longest = design.coils.last() else 0
-  if shape.longest_packet > 1 or shape.mean_gap > max_mean_gap or longest >= 64 { return none }
+  claim if result is some(switch) { switch.shows(Ledger.empty(design)) }
+
+  longest_coil = design.coils.last() else 0
+  if shape.longest_packet > 1 or shape.mean_gap > max_mean_gap or longest_coil >= 64 { return none }
   if design.coils.size > 64 or design.longest_delay() >= stop_limit - 64 { return none }
 
-  ladder = try Design.of(List.filled_by(longest, below => CoilDelay(below + 1)), design.lap_limit)
+  delays = List.filled_by(longest_coil, below => CoilDelay(below + 1))
+  one_of_each = try Design.of(delays, design.lap_limit)
+  prove delays.sorted() == delays
+  prove maze.strides_of(one_of_each.coils, 1) == ladder(longest_coil)
   SlottedSwitch {
     lap_limit: design.lap_limit,
-    router: Router.new(ladder, step: 1),
+    router: Router.new(one_of_each, step: 1),
     coils: Coils.new(if design.lap_limit > 0 { design.coils[..] } else { design.coils[..0] }),
-    outputs: List.filled(shape.outputs, Output {}),
+    outputs: List.filled(shape.outputs, Output.new()),
     flow_ends: List.filled(shape.flows, End(0)),
   }
 }
 
-fn Coils.new(coils: [CoilDelay]) -> Coils {
-  var delays: u64 = 1, with_delay = [u64(0); 64]
-  for coil, delay in coils {
-    delays |= u64(1) << delay
-    with_delay[delay] |= u64(1) << coil
-  }
-
-  Coils {
-    longest: coils.last() else 0,
-    delays,
-    with_delay,
-    has_copies: delays.count_ones() <= coils.size,
-    entries: [delays; table_size],
-    exits: [delays.reverse_bits(); table_size],
-  }
-}
-
 // Adds outputs and flows, or returns false if the packets don't suit this switch.
-pub fn SlottedSwitch.make_room(edit self, shape: TrafficShape) -> Bool {
+pub fn SlottedSwitch.make_room(edit self, shape: TrafficShape, ledger: ProofOnly<Ledger>) -> Bool {
+  proved require @shows(ledger)
+  claim @shows(ledger) and result == (shape.longest_packet == 1)
+
   if shape.longest_packet > 1 { return false }
 
-  @outputs.grow_to(shape.outputs, Output {})
+  @outputs.grow_to(shape.outputs, Output.new())
   @flow_ends.grow_to(shape.flows, 0)
   true
 }
 
 // Books each packet's earliest free departure, or loses it.
 pub fn SlottedSwitch.schedule(edit self, packets: [Packet], edit found: Outcomes) {
+  proved require @shows(found.ledger), found.is_about([]), found.step == 1
+  claim @shows(found.ledger) and found.is_about(packets)
+
   var at: Size = 0
   while at < packets.size {
-    if @ring.turn_to(packets[at].arrival) is some(turn) { @apply(turn) }
+    invariant @shows(found.ledger) and at <= packets.size and found.is_about(packets[..at])
+
+    @turn_to(packets[at].arrival, found.ledger)
     at = if @coils.has_copies {
       @schedule_copies(packets, at, edit found)
     } else {
@@ -104,15 +110,28 @@ pub fn SlottedSwitch.schedule(edit self, packets: [Packet], edit found: Outcomes
   }
 }
 
-fn SlottedSwitch.apply(edit self, turn: ring.Turn) {
-  turn.apply(edit @coils.entries, @coils.delays)
-  turn.apply(edit @coils.exits, @coils.delays.reverse_bits())
-  if @coils.has_copies { turn.apply(edit @coils.taken, 0) }
+// Turns the bitmaps, if the ring has to come round to get to this tick.
+fn SlottedSwitch.turn_to(edit self, tick: model.Tick, ledger: ProofOnly<Ledger>) {
+  proved require @shows(ledger)
+  claim @shows(ledger)
 
-  for edit output in @outputs {
-    if not output.is_used { continue }
-    turn.in_words().apply(edit output.words, 0)
-    output.is_used = turn.kept > 0
+  spec (start, end) = (Int(@ring.start), Int(@ring.end))
+  turn = @ring.turn_to(tick) else return
+  prove are_out_by(usable(ledger), ledger.entrances, start + end)
+  @coils.turn(turn, proof_only(ledger.entrances), proof_only(start), proof_only(@ring.start))
+  for at, edit output in @outputs {
+    invariant @outputs.size == old @outputs.size
+    invariant every other, each in @outputs {
+      each.shows(ledger.outputs, other, if other < at { @ring.start } else { start })
+    }
+
+    output.turn(
+      turn,
+      proof_only(ledger.outputs),
+      proof_only(at),
+      proof_only(start),
+      proof_only(@ring.start),
+    )
   }
 }
 
@@ -122,6 +141,13 @@ simd fn SlottedSwitch.schedule_copies(
   from: Size,
   edit found: Outcomes,
 ) -> Size {
+  proved require from <= packets.size,
+    @shows(found.ledger),
+    found.is_about(packets[..from]),
+    found.step == 1
+  proved require @coils.has_copies
+  claim @shows(found.ledger) and result <= packets.size and found.is_about(packets[..result])
+
   @schedule_to_turn(packets, from, edit found, true)
 }
 
@@ -131,6 +157,13 @@ simd fn SlottedSwitch.schedule_distinct(
   from: Size,
   edit found: Outcomes,
 ) -> Size {
+  proved require from <= packets.size,
+    @shows(found.ledger),
+    found.is_about(packets[..from]),
+    found.step == 1
+  proved require not @coils.has_copies
+  claim @shows(found.ledger) and result <= packets.size and found.is_about(packets[..result])
+
   @schedule_to_turn(packets, from, edit found, false)
 }
 
@@ -143,51 +176,42 @@ inline fn SlottedSwitch.schedule_to_turn(
   has_copies: Bool,
 ) -> Size {
   require packets.size <= outcomes.max_packets
+  proved require from <= packets.size,
+    @shows(found.ledger),
+    found.is_about(packets[..from]),
+    found.step == 1
+  proved require has_copies == @coils.has_copies
+  claim @shows(found.ledger) and result <= packets.size and found.is_about(packets[..result])
 
   start = @ring.start
-
-  // With a limit of one lap, the first of the two has to be no lap.
-  first_laps = if @lap_limit >= 2 { u64.max_value() } else { 1 }
   var end = packets.size, reach = 0
   for at in from..packets.size {
+    invariant @shows_bookings(found.ledger)
+      and found.is_about(packets[..at])
+      and has_copies == @coils.has_copies
+    invariant is_over_by(found.ledger, start + max(@ring.end, reach + 1))
+      and end == packets.size
+      and reach >= 0
+
     packet = packets[at]
+    if packet.length != 1 { panic("a packet doesn't suit its switch") }
     now = Position.of(packet.arrival - start) else {
       end = at
       break
     }
 
-    earliest = Stop(max(@flow_ends[packet.flow] - packet.arrival, 0))
-    window = @outputs[packet.output].free_ticks(now + earliest)
-    target = earliest + window.trailing_zeros()
-    firsts = if target < 64 {
-      @coils.next_stops(now, 0) & @coils.previous_stops(now, target) & first_laps
-    } else {
-      0
+    spec ledger = found.ledger
+    routed = @book_coils(packet, at, now, edit found, has_copies)
+    proof slot_maze.solution_is_right(ledger, packet, found.route, routed)
+    stop = routed else {
+      found.lose(at, packet)
+      continue
     }
 
-    var stop: Stop = 0
-    if firsts != 0 {
-      stop = target
-      first = firsts.trailing_zeros()
-      found.add_lap_if(first > 0, at, @coils.book(now, first, has_copies))
-      last = Delay(target - first)
-      found.add_lap_if(last > 0, at, @coils.book(now + first, last, has_copies))
-    } else {
-      free_now = @coils.free_at(now)
-      request = Request { packet: u16(at), steps: 1, earliest, window, free_now }
-      stop = (if free_now == 0 {
-        none
-      } else {
-        @book_detour(request, now, packet.output, edit found, proof_only(packet))
-      }) else {
-        found.lose(at, packet)
-        continue
-      }
-    }
-
+    spec over = start + max(@ring.end, reach + 1)
+    proof rules.out_after(ledger, packet, found.route, over, max(over, packet.arrival + stop + 1))
     found.deliver(at, packet, stop)
-    @outputs[packet.output].book(now + stop)
-    @flow_ends[packet.flow] = packet.arrival + stop + 1
+    @book_departure(packet, now, stop, proof_only(ledger))
     reach = max(reach, now + stop)
   }
 
@@ -195,8 +219,176 @@ inline fn SlottedSwitch.schedule_to_turn(
   end
 }
 
-// Finds and books the coils for a packet that has no short route to its target, and returns its
-// stop.
+inline fn SlottedSwitch.book_departure(
+  edit self,
+  packet: Packet,
+  now: Position,
+  stop: Stop,
+  ledger: ProofOnly<Ledger>,
+) {
+  spec left = bookings.Booking {
+    place: packet.output,
+    start: packet.arrival + stop,
+    stop: packet.arrival + stop + 1,
+  }
+
+  proved require now == packet.arrival - @ring.start
+  proved require show_all(@outputs, ledger.outputs, @ring.start),
+    are_last_stops(@flow_ends, ledger.flows)
+  proved require packet.arrival + stop >= bookings.last_stop(ledger.flows, packet.flow)
+  claim show_all(@outputs, bookings.added(ledger.outputs, left), @ring.start)
+  claim are_last_stops(@flow_ends, bookings.added(ledger.flows, bookings.Booking {
+    ..left,
+    place: packet.flow,
+  }))
+
+  @outputs[packet.output].book(now + stop)
+  prove @outputs[packet.output].shows(
+    bookings.added(ledger.outputs, left),
+    packet.output,
+    @ring.start,
+  )
+  @flow_ends[packet.flow] = packet.arrival + stop + 1
+}
+
+// The packet is the next one, and has just arrived.
+spec fn SlottedSwitch.is_ready(self, packet: Packet, at: Int, now: Int, found: Outcomes) -> Bool {
+  @shows_bookings(found.ledger)
+    and packet.length == 1
+    and now == packet.arrival - @ring.start
+    and at == found.batch.size
+    and found.route.is_empty()
+}
+
+// Its laps so far are a real route, and are booked.
+spec fn SlottedSwitch.has_booked(self, packet: Packet, found: Outcomes) -> Bool {
+  @coils.has_booked(found.ledger, packet, found.route, @ring.start) and @is_built_for(found.ledger)
+}
+
+spec fn SlottedSwitch.has_routed(self, packet: Packet, found: Outcomes, stop: Int?) -> Bool {
+  @has_booked(packet, found) and slot_maze.is_solved(found.ledger, packet, found.route, stop)
+}
+
+proof fn window_has_exits(
+  output: Output,
+  ledger: Ledger,
+  packet: Packet,
+  start: Int,
+  first: Int,
+  window: u64,
+) {
+  require output.shows(ledger.outputs, packet.output, start),
+    packet.length == 1,
+    slot_maze.is_small(ledger)
+  require first >= 0, 0 <= packet.arrival - start < ring_size
+  require packet.arrival + first >= bookings.last_stop(ledger.flows, packet.flow)
+  require output.is_window(packet.arrival - start + first, window)
+  claim maze_of(ledger, packet).has_exits(first, window)
+
+  way = maze_of(ledger, packet)
+  prove every stop in first..min(first + 64, way.stop_count()) {
+    has_bit(window, stop - first) == way.can_leave(stop)
+  } by {
+    output.window_is_free(
+      ledger.outputs,
+      packet.output,
+      start,
+      packet.arrival - start + first,
+      window,
+      stop - first,
+    )
+  }
+}
+
+// Finds and books the coils for a packet's earliest free departure, and returns its stop.
+inline fn SlottedSwitch.book_coils(
+  edit self,
+  packet: Packet,
+  at: Int,
+  now: Position,
+  edit found: Outcomes,
+  has_copies: Bool,
+) -> Stop? {
+  proved require @is_ready(packet, at, now, found), has_copies == @coils.has_copies
+  claim @has_routed(packet, found, result)
+
+  spec way = maze_of(found.ledger, packet)
+  earliest = Stop(max(@flow_ends[packet.flow] - packet.arrival, 0))
+  window = @outputs[packet.output].free_ticks(now + earliest)
+  request = Request { packet: u16(at), steps: 1, earliest, window, free_now: @coils.free_at(now) }
+  proof window_has_exits(
+    @outputs[packet.output],
+    found.ledger,
+    packet,
+    @ring.start,
+    earliest,
+    window,
+  )
+  proof @coils.tells_maze(found.ledger, packet, @ring.start)
+  prove request.is_for(way)
+  proof request.target_is_first(way)
+
+  // With a limit of one lap, the first of the two has to be no lap.
+  first_laps = if @lap_limit >= 2 { u64.max_value() } else { 1 }
+  target = request.target()
+  firsts = if target < 64 {
+    @coils.next_stops(now, 0) & @coils.previous_stops(now, target) & first_laps
+  } else {
+    0
+  }
+
+  if firsts != 0 {
+    first = lowest(firsts)
+    prove can_hop(way, 0, first) and can_hop(way, first, target) and (first == 0 or @lap_limit >= 2)
+    @book_hop(proof_only(packet), at, now, 0, first, edit found, has_copies)
+    @book_hop(proof_only(packet), at, now, first, target, edit found, has_copies)
+    proof maze.stop_is_counted(found.ledger.delays, @lap_limit, found.route)
+    return target
+  }
+
+  prove target != 0 by { prove has_bit(firsts, 0) == (target == 0) or target > 0 }
+  if request.free_now == 0 {
+    proof maze.no_first_lap(way)
+    return none
+  }
+
+  prove way.can_enter(0, lowest(request.free_now))
+  @book_detour(request, now, packet.output, edit found, proof_only(packet))
+}
+
+// Books a coil from one stop to the next and adds its lap, unless they're the same stop.
+inline fn SlottedSwitch.book_hop(
+  edit self,
+  packet: ProofOnly<Packet>,
+  at: Int,
+  now: Position,
+  from: Delay,
+  to: Delay,
+  edit found: Outcomes,
+  has_copies: Bool,
+) {
+  proved require @has_booked(packet, found),
+    now == packet.arrival - @ring.start,
+    at == found.batch.size
+  proved require delay_of(found.ledger.delays, found.route) == from,
+    can_hop(maze_of(found.ledger, packet), from, to)
+  proved require has_copies == @coils.has_copies
+  claim @has_booked(packet, found) and delay_of(found.ledger.delays, found.route) == to
+  claim found.route.size == old found.route.size + Int(to > from) and (to == from or @lap_limit > 0)
+
+  coil = @coils.book(
+    now + from,
+    to - from,
+    has_copies,
+    found.ledger,
+    packet,
+    found.route,
+    proof_only(@ring.start),
+  )
+  found.add_lap_if(to > from, at, coil)
+}
+
+// Does that for a packet that has no short route to its target.
 simd fn SlottedSwitch.book_detour(
   edit self,
   request: Request,
@@ -205,8 +397,23 @@ simd fn SlottedSwitch.book_detour(
   edit found: Outcomes,
   packet: ProofOnly<Packet>,
 ) -> Stop? {
-  if request.target() < 64 and @book_near(request, now, edit found) is some(stop) { return stop }
+  spec way = maze_of(old found.ledger, packet)
+  proved require @is_ready(packet, request.packet, now, found),
+    request.is_for(way),
+    output == packet.output < @outputs.size
+  proved require request.target() > 0, @lap_limit > 0, is_after_flow(request, found.ledger, packet)
+  claim @has_routed(packet, found, result)
+
+  proof request.target_is_first(way)
+  if request.target() < 64 and @book_near(request, now, edit found, packet) is some(stop) {
+    return stop
+  }
+
   if @router.stop_count <= 64 { none } else { @book_far(request, now, output, edit found, packet) }
+}
+
+spec fn is_after_flow(request: Request, ledger: Ledger, packet: Packet) -> Bool {
+  packet.arrival + request.earliest >= bookings.last_stop(ledger.flows, packet.flow)
 }
 
 // Does that for the first 64 stops, where a set of stops is one word. It goes back from the
@@ -217,50 +424,146 @@ inline fn SlottedSwitch.book_near(
   request: Request,
   now: Position,
   edit found: Outcomes,
+  packet: ProofOnly<Packet>,
 ) -> Delay? {
-  // If no two coils are long enough, that's most likely why the target was missed.
-  var last = Delay(request.target()), laps = 0
-  if last > 2 * @coils.longest { laps = @find_ways_to(now, last) }
-  if laps == 0 {
-    last = try @first_in_reach(now, request.window <<% (request.earliest & 63))
-    laps = @find_ways_to(now, last)
+  spec way = maze_of(old found.ledger, packet)
+  proved require @is_ready(packet, request.packet, now, found), request.is_for(way)
+  proved require 0 < request.target() < 64, @lap_limit > 0
+  claim if result is none {
+    @is_ready(packet, request.packet, now, found) and way.has_no_way_before(64)
+  } else {
+    @has_routed(packet, found, result)
   }
 
+  proof @coils.tells_maze(found.ledger, packet, @ring.start)
+  proof request.target_is_first(way)
+
+  // If no two coils are long enough, that's most likely why the target was missed.
+  var last = Delay(request.target()), laps = 0
+  if last > 2 * @coils.longest { laps = @find_ways_to(now, last, proof_only(way)) }
+  wanted = bitmaps.shifted_up(request.window, request.earliest & 63)
+  prove every stop in 0..min(64, way.stop_count()) { has_bit(wanted, stop) == way.can_leave(stop) }
+  if laps == 0 {
+    first = @first_in_reach(now, wanted, proof_only(way))
+    proof slot_maze.none_in_reach(way, first else 64)
+    last = try first
+    laps = @find_ways_to(now, last, proof_only(way))
+  }
+
+  prove laps > 0 and has_bit(wanted, last) and way.has_no_way_before(last)
   var here: Delay = 0
   for left in reverse 0..laps {
-    next = Delay((@coils.next_stops(now, here) & @on_the_way[left]).trailing_zeros())
-    found.add_lap(request.packet, @coils.book(now + here, next - here, @coils.has_copies))
+    invariant @has_booked(packet, found) and delay_of(found.ledger.delays, found.route) == here
+    invariant found.route.size == laps - left
+    invariant can_reach(way, here, last, left)
+      and (left == 0 or not can_reach(way, here, last, left - 1))
+
+    choices = @coils.next_stops(now, here) & @on_the_way[left]
+    proof @coils.tells_next_stops(found.ledger, packet, found.route, @ring.start, here)
+    prove lead_to(way, @on_the_way[left], last, left)
+    prove every stop in 0..64 {
+      has_bit(choices, stop) == (can_hop(way, here, stop) and can_reach(way, stop, last, left))
+    }
+
+    prove choices != 0
+    next = Delay(lowest(choices))
+    prove can_hop(way, here, next) and can_reach(way, next, last, left) and next > here
+    @book_hop(packet, request.packet, now, here, next, edit found, @coils.has_copies)
     here = next
   }
 
+  proof maze.stop_is_counted(found.ledger.delays, @lap_limit, found.route)
   last
 }
 
 // Returns the first of the wanted stops that has a free route.
-inline fn SlottedSwitch.first_in_reach(self, now: Position, wanted: u64) -> Delay? {
-  first = wanted & (0 -% wanted)
+inline fn SlottedSwitch.first_in_reach(
+  self,
+  now: Position,
+  wanted: u64,
+  way: ProofOnly<Maze>,
+) -> Delay? {
+  proved require @coils.has_hops(way, now), @lap_limit > 0
+  claim if result is some(stop) {
+    has_bit(wanted, stop) and can_reach(way, 0, stop, @lap_limit)
+  }
+
+  claim every stop in 0..(result else 64) {
+    not (has_bit(wanted, stop) and can_reach(way, 0, stop, @lap_limit))
+  }
+
+  first = bitmaps.only_lowest(wanted)
   var reached = @coils.next_stops(now, 0)
-  for laps in 2..=@lap_limit {
+  spec var made = 1
+  for laps in 2..@lap_limit + 1 {
+    invariant made == laps - 1 and are_reached(way, reached, made)
+
     before = reached
-    reached = @coils.stops_after(now, before)
+    reached = @coils.stops_after(now, before, way)
+    spec made = laps
+    prove every stop in 0..64 { has_bit(reached, stop) == can_reach(way, 0, stop, laps) } by {
+      if can_reach(way, 0, stop, laps) { slot_maze.last_hop(way, 0, stop, laps - 1) }
+      prove every last in 0..64 {
+        if has_bit(before, last) and can_hop(way, last, stop) { can_reach(way, 0, stop, laps) }
+      } by {
+        slot_maze.hop_after(way, 0, last, stop, laps - 1)
+      }
+    }
+
+    prove are_reached(way, reached, laps)
+    proof if reached == before { slot_maze.reach_is_final(way, reached, laps - 1, @lap_limit) }
     if (reached & first != 0) | ((laps > 4) & (reached == before)) { break }
   }
 
-  Delay.of((reached & wanted).trailing_zeros())
+  prove are_reached(way, reached, @lap_limit) or reached & first != 0
+  proof if reached & wanted != 0 {
+    slot_maze.more_laps(way, 0, lowest(reached & wanted), made, @lap_limit)
+  }
+
+  prove reached & first == 0 or lowest(reached & wanted) == lowest(wanted)
+  Delay.of(lowest(reached & wanted))
 }
 
 // Fills in `on_the_way`, and returns the fewest laps to the stop `last`, or 0 if it has no route.
-inline fn SlottedSwitch.find_ways_to(edit self, now: Position, last: Delay) -> LapLimit {
+inline fn SlottedSwitch.find_ways_to(
+  edit self,
+  now: Position,
+  last: Delay,
+  way: ProofOnly<Maze>,
+) -> LapLimit {
+  proved require @coils.has_hops(way, now), @lap_limit > 0, last > 0
+  claim not can_reach(way, 0, last, if result == 0 { @lap_limit } else { result - 1 })
+  claim result <= @lap_limit and (result == 0 or can_reach(way, 0, last, result))
+  claim every left in 0..result { lead_to(way, @on_the_way[left], last, left) }
+
   @on_the_way[0] = u64(1) << last
+  prove lead_to(way, @on_the_way[0], last, 0)
   var stops = @coils.previous_stops(now, last)
+  prove lead_to(way, stops, last, 1)
   if stops & 1 != 0 { return 1 }
 
   firsts = @coils.next_stops(now, 0)
-  for laps in 2..=@lap_limit {
+  for laps in 2..@lap_limit + 1 {
+    invariant lead_to(way, stops, last, laps - 1) and not can_reach(way, 0, last, laps - 1)
+    invariant every left in 0..laps - 1 { lead_to(way, @on_the_way[left], last, left) }
+
     @on_the_way[laps - 1] = stops
+    prove every stop in 0..64 {
+      has_bit(firsts & stops, stop)
+        == (can_hop(way, 0, stop) and can_reach(way, stop, last, laps - 1))
+    }
+
+    prove firsts & stops == 0 or has_bit(firsts & stops, lowest(firsts & stops))
+    prove (firsts & stops != 0) == can_reach(way, 0, last, laps)
     if firsts & stops != 0 { return laps }
-    if laps == @lap_limit or stops == @on_the_way[laps - 2] { break }
-    stops = @coils.stops_before(now, stops)
+    if laps == @lap_limit { break }
+    if stops == @on_the_way[laps - 2] {
+      proof slot_maze.lead_is_final(way, stops, last, laps - 2, @lap_limit)
+      prove not has_bit(stops, 0)
+      break
+    }
+
+    stops = @coils.stops_before(now, stops, way)
   }
 
   0
@@ -275,13 +578,37 @@ simd fn SlottedSwitch.book_far(
   edit found: Outcomes,
   packet: ProofOnly<Packet>,
 ) -> Stop? {
+  proved require @is_ready(packet, request.packet, now, found),
+    output == packet.output < @outputs.size
+  proved require request.is_for(maze_of(found.ledger, packet)),
+    maze_of(found.ledger, packet).has_no_way_before(64)
+  proved require is_after_flow(request, found.ledger, packet)
+  claim @has_routed(packet, found, result)
+
+  way: ProofOnly<Maze> = proof_only(maze_of(found.ledger, packet))
+  proof @coils.tells_maze(found.ledger, packet, @ring.start)
   first_lap = found.lap_count
-  way: ProofOnly<Maze> = proof_only(slot_maze.maze_of(found.ledger, packet))
   var stop = request.target()
   if @router.short_route(request, way, here => @coils.free_at(now + here)) is some(route) {
     // A target of 64 or more takes both laps, and a nearer one has no short route.
-    for coil in [route.first, route.second] { found.add_lap(request.packet, coil) }
+    prove stop >= 64 by { prove way.is_way_out(Rival { route: route.coils() }.route) }
+    found.add_lap(request.packet, route.first)
+    found.add_lap(request.packet, route.second)
+    prove found.route == route.coils()
   } else {
+    prove every first in request.earliest..way.stop_count() {
+      way.has_exits(first, @outputs[output].free_ticks(now + first))
+    } by {
+      window_has_exits(
+        @outputs[output],
+        found.ledger,
+        packet,
+        @ring.start,
+        first,
+        @outputs[output].free_ticks(now + first),
+      )
+    }
+
     stop = try @router.detour(
       request,
       edit found,
@@ -291,72 +618,51 @@ simd fn SlottedSwitch.book_far(
     )
   }
 
-  var here: Int = now
-  for lap in 0..found.lap_count - first_lap {
-    delay = @router.stride(found.coil(first_lap, lap))
-    found.set_coil(first_lap, lap, @coils.book(here, delay, @coils.has_copies))
-    here += delay
-  }
-
+  @book_delays(now, first_lap, edit found, packet)
   stop
 }
 
-// The router's coils that are free at this tick. Its first has a delay of 1.
-inline fn Coils.free_at(self, tick: Int) -> u64 { @entries[tick] >> 1 }
+// Replaces each of the router's coils in a packet's laps with a real one of that delay, and books
+// it.
+inline fn SlottedSwitch.book_delays(
+  edit self,
+  now: Position,
+  first_lap: Size,
+  edit found: Outcomes,
+  packet: ProofOnly<Packet>,
+) {
+  spec way = maze_of(old found.ledger, packet)
+  spec path = old found.route
+  proved require @is_built_for(found.ledger), @coils.shows(found.ledger.entrances, @ring.start)
+  proved require packet.length == 1, now == packet.arrival - @ring.start
+  proved require way.is_way_out(path), first_lap + path.size == found.lap_count
+  claim @has_booked(packet, found) and found.route.size == path.size
+  claim delay_of(found.ledger.delays, found.route) == way.stop_of(path)
 
-// The stops that a packet could get to from this one, by one lap or none.
-inline fn Coils.next_stops(self, now: Position, stop: Delay) -> u64 {
-  @entries[now + stop] <<% stop
-}
+  var here: Int = now
+  for lap in 0..found.lap_count - first_lap {
+    invariant found.route.size == path.size
+      and every later in lap..path.size { found.route[later] == path[later] }
+    invariant @coils.has_booked(found.ledger, packet, found.route[..lap], @ring.start)
+    invariant here - now
+      == way.stop_of(path[..lap])
+      == delay_of(found.ledger.delays, found.route[..lap])
 
-// The stops from which a packet could get to this one, by one lap or none.
-inline fn Coils.previous_stops(self, now: Position, stop: Delay) -> u64 {
-  @exits[now + stop] >> (63 - stop)
-}
-
-// The stops that a packet could get to from any of these.
-inline fn Coils.stops_after(self, now: Position, stops: u64) -> u64 {
-  stops_where(stop => @previous_stops(now, stop) & stops != 0)
-}
-
-// The stops from which a packet could get to any of these. Inlined in a loop, it isn't vectorized.
-simd fn Coils.stops_before(self, now: Position, stops: u64) -> u64 {
-  stops_where(stop => @next_stops(now, stop) & stops != 0)
-}
-
-// The compiler makes better vector code of four masks of 16 than of one of 64.
-inline fn stops_where(is_included: fn(Delay) -> Bool) -> u64 {
-  var stops: u64 = 0
-  for quarter in 0..4 {
-    stops |= u64(masks.bitmask_x16(lane => is_included(16 * quarter + lane))) << (16 * quarter)
+    spec so_far = found.route[..lap]
+    proof maze.lap_of_path(way, path, lap)
+    proof maze.stop_is_counted(way.strides, way.lap_limit, path[..lap])
+    delay = @router.stride(found.coil(first_lap, lap))
+    coil = @coils.book(
+      here,
+      delay,
+      @coils.has_copies,
+      found.ledger,
+      packet,
+      proof_only(so_far),
+      proof_only(@ring.start),
+    )
+    found.set_coil(first_lap, lap, coil)
+    prove found.route[..lap + 1] == so_far + [coil]
+    here += delay
   }
-
-  stops
-}
-
-// Books the first free coil of this delay, and returns its number. A delay of 0 books nothing. It
-// panics if there's none, so that a mistake in a search can't put two packets in one place.
-inline fn Coils.book(edit self, tick: Int, delay: Delay, has_copies: Bool) -> Int {
-  if (@entries[tick] >> delay) & 1 == 0 { panic("two bookings overlap") }
-
-  var free = @with_delay[delay]
-  if has_copies {
-    free &= ~@taken[tick]
-    @taken[tick] |= free & (0 -% free)
-  }
-
-  is_last = u64(if has_copies { free.count_ones() == 1 } else { delay > 0 })
-  @entries[tick] ^= is_last << delay
-  @exits[tick + delay] ^= is_last << (63 - delay)
-  free.trailing_zeros()
-}
-
-// Has a bit for each of the 64 ticks from `first` on, which is set if that tick is free.
-inline fn Output.free_ticks(self, first: Int) -> u64 { ~bitmaps.window(@words, first) }
-
-inline fn Output.book(edit self, tick: Int) {
-  edit word = @words[tick >> 6]
-  if (word >> (tick & 63)) & 1 != 0 { panic("two bookings overlap") }
-  word |= u64(1) << (tick & 63)
-  @is_used = true
 }

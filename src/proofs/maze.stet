@@ -88,3 +88,14 @@ pub proof fn step_divides(delays: [Int], step: Int, lap_limit: Int) {
   prove longest(delays) == longest(strides) * step
   prove longest(delays) * lap_limit == longest(strides) * lap_limit * step
 }
+
+// A packet that can neither leave nor enter a coil is lost.
+pub proof fn no_first_lap(maze: Maze) {
+  require not maze.can_leave(0),
+    maze.lap_limit <= 0 or every coil in 0..maze.strides.size { not maze.can_enter(0, coil) }
+  claim maze.has_no_way()
+
+  prove every rival: Rival { not maze.is_way_out(rival.route) } by {
+    if rival.route.size > 0 { lap_of_path(maze, rival.route, 0) }
+  }
+}

@@ -53,3 +53,41 @@ proof fn flow_is_noted(design: Design, fates: [Fate], at: Int) {
 
   if at < fates.size - 1 { flow_is_noted(design, fates[..fates.size - 1], at) }
 }
+
+// Every packet has wholly come out of its coils by this tick.
+pub spec fn are_out_by(delays: [Int], entrances: [Booking], tick: Int) -> Bool {
+  opaque
+
+  every booking in entrances { booking.stop + (delays.get(booking.place) else 0) <= tick }
+}
+
+// A coil is free once the packets that were in it have come out.
+pub proof fn free_when_out(delays: [Int], made: [Booking], end: Int, coil: Int, tick: Int) {
+  about are_out_by(delays, made, end), bookings.is_taken(made, coil, tick)
+  claim if are_out_by(delays, made, end) and tick + (delays.get(coil) else 0) >= end {
+    not bookings.is_taken(made, coil, tick)
+  }
+}
+
+pub proof fn out_after(ledger: Ledger, packet: Packet, route: [Int], tick: Int, later: Int) {
+  require in_order(ledger.delays), are_out_by(ledger.delays, ledger.entrances, tick), later >= tick
+  require route.is_empty()
+    or later >= packet.arrival + delay_of(ledger.delays, route) + packet.length
+  claim are_out_by(ledger.delays, ledger.entered(packet, route), later)
+
+  if route.size > 0 {
+    out_after(ledger, packet, route[..route.size - 1], tick, later)
+  }
+}
+
+// A one-tick packet's own laps are all behind it.
+pub proof fn none_ahead(ledger: Ledger, packet: Packet, route: [Int], coil: Int, tick: Int) {
+  require in_order(ledger.delays), packet.length == 1, ledger.can_travel(packet, route)
+  require tick >= packet.arrival + delay_of(ledger.delays, route)
+  claim bookings.is_taken(ledger.entered(packet, route), coil, tick)
+    == bookings.is_taken(ledger.entrances, coil, tick)
+
+  if route.size > 0 {
+    none_ahead(ledger, packet, route[..route.size - 1], coil, tick)
+  }
+}
