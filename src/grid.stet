@@ -12,10 +12,14 @@
 //
 // The tables have room for any index of their types, so that the hot loop needs few guards. What a
 // grid doesn't use is never touched, and takes no memory.
+part grid_entrances, grid_outputs, proofs/grid
+
 import masks
+import ./bookings { Booking, added, is_free }
+import ./cells { Layout, Spot, Stretch }
 import ./model { CoilDelay, Design, Packet, TrafficShape }
 import ./outcomes { max_packets }
-import ./ring { Turn }
+import ./ring { Turn, entry_at, table_start }
 import ./router { Steps, Stop, Wait, max_steps, max_stops }
 
 pub const max_coils = 32
@@ -37,13 +41,24 @@ type Ticks = u32 where it < 1 << 21
 
 // Divides by multiplying, which vectors can do.
 type Divisor { value: u32 where 1 <= it <= max_step, inverse: F32 }
+  claim 0.0002 <= @inverse <= 1.0 and (F64(@inverse) * F64(@value) - 1.0).abs() <= 6e-8
 
-fn Divisor.new(value: Int) -> Divisor { Divisor { value: u32(value), inverse: 1.0 / F32(value) } }
+fn Divisor.new(value: Int) -> Divisor {
+  require 1 <= value <= max_step
+  claim result.value == value
 
-// This is exact. The half keeps the true result at least 0.5 / value from a whole number, and the
-// two roundings move it by less than 0.3 / value.
+  Divisor { value: u32(value), inverse: 1.0 / F32(u32(value)) }
+}
+
+// The half keeps the true result at least 0.5 / value from a whole number, and rounding moves it by
+// less than that.
 inline fn Divisor.quotient(self, n: u32) -> u32 {
-  u32(((F32(i32(n)) + 0.5) * @inverse).to_int_clamped(0, 1 << 21))
+  proved require n <= max_ring_size * max_step
+  claim result == n / @value
+
+  scaled = (F32(i32(n)) + 0.5) * @inverse
+  prove (F64(scaled) * F64(@value) - (F64(n) + 0.5)).abs() <= 0.4999
+  u32(scaled.to_int_clamped(0, 1 << 21))
 }
 
 pub type Grid {
@@ -53,18 +68,37 @@ pub type Grid {
   pub readonly ring_size: Int where 0 < it <= max_ring_size,
   // Each cell of a row has a table of this many rows.
   rows: u32 where 0 < it <= max_rows,
+  columns: Int where 0 < it <= max_cells,  // the cells in a row
   all_rows: u32 where it <= max_table_size,
 }
+  claim @cell_size.value <= max_cell_size and @step.value <= max_cells * @cell_size.value
+  claim @step_inverse == ((1 << 36) + @step.value - 1) / @step.value
+  claim @columns == (@step.value + @cell_size.value - 1) / @cell_size.value
+  claim @all_rows == table_start(@columns, @rows) and @rows > @ring_size + rows_past_stops
+
+pub spec fn Grid.layout(self) -> Layout { Layout { step: @step.value, size: @cell_size.value } }
+
+// The most stops that its tables have room for.
+pub spec fn Grid.stop_count(self) -> Int { @rows - @ring_size - rows_past_stops }
+pub spec fn Grid.row_count(self) -> Int { @rows }
 
 // Returns none unless the design and the traffic suit a grid.
 pub fn Grid.of(design: Design, shape: TrafficShape) -> Grid? {
+  claim if result is some(grid) {
+    design.coils.size <= max_coils
+      and (every delay in design.coils { delay % grid.step() == 0 })
+      and grid.stop_count() == design.longest_delay() / grid.step() + 1 <= max_stops
+  }
+
   if design.coils.size > max_coils { return none }
 
   cell_size = min(shape.shortest_packet, max_cell_size)
-  var common = 0
-  for delay in design.coils { common = common.gcd(delay) }
+  common = design.common_step()
   var step = max_cells * cell_size
   while common % step != 0 { step -= 1 }
+  prove every delay in design.coils { delay % step == 0 } by {
+    model.factor_divides(delay, common, step)
+  }
 
   stops = design.longest_delay() / step + 1
   if stops > max_stops or shape.longest_packet > max_steps * step { return none }
@@ -72,18 +106,29 @@ pub fn Grid.of(design: Design, shape: TrafficShape) -> Grid? {
 
   ring_size = (2 * stops).clamp(128, max_ring_size)
   rows = ring_size + stops + rows_past_stops
+  columns = step.ceil_div(cell_size)
   Grid {
     step: Divisor.new(step),
     cell_size: Divisor.new(cell_size),
     step_inverse: (1 << 36).ceil_div(step),
     ring_size,
     rows: u32(rows),
-    all_rows: u32(step.ceil_div(cell_size) * rows),
+    columns,
+    all_rows: u32(columns * rows),
   }
 }
 
 pub fn Grid.suits(self, shape: TrafficShape) -> Bool {
+  claim if result {
+    every length in shape.shortest_packet..=shape.longest_packet { @takes(length) }
+  }
+
   shape.shortest_packet >= @cell_size.value and shape.longest_packet <= max_steps * @step()
+}
+
+// The marks are only exact for a packet that's at least as long as a cell.
+inline fn Grid.takes(self, length: Int) -> Bool {
+  @cell_size.value <= length <= max_steps * @step()
 }
 
 pub inline fn Grid.step(self) -> CoilDelay { @step.value }
@@ -92,6 +137,9 @@ type WaitingTicks = Int where 0 <= it <= (max_stops + max_steps) * max_step
 
 // How many steps it takes to wait this many ticks. Multiplying is exact for so few.
 pub inline fn Grid.steps_for(self, ticks: WaitingTicks) -> Wait {
+  claim (result - 1) * @step() < ticks <= result * @step()
+
+  proof multiplying_divides(ticks + @step() - 1, @step(), @step_inverse)
   Wait(((ticks + @step() - 1) * @step_inverse) >> 36)
 }
 
@@ -136,47 +184,113 @@ pub type Footprints {
 
 pub fn Footprints.new() -> Footprints { Footprints {} }
 
-// Works out the footprints from packet `from` on, in a ring whose first tick is `start`. It stops
+// Works out the footprints from packet `from` on, in a ring that begins at `start_row`. It stops
 // when the ring has to turn, and returns the number of the next packet.
 pub simd fn Footprints.fill(
   edit self,
   grid: Grid,
-  start: model.Tick,
+  start_row: model.Tick,
   packets: [Packet],
   from: Size,
 ) -> Size {
   require from <= packets.size <= max_packets
+  claim from <= result <= packets.size
+  claim every at in from..result { @get(at).is_for(grid, start_row, packets[at]) }
 
-  ring_ticks = grid.ring_size * grid.step()
+  (start, ring_ticks) = (start_row * grid.step(), grid.ring_size * grid.step())
   var end = from
   while end < packets.size and packets[end].arrival - start < ring_ticks {
+    invariant from <= end <= packets.size
+    invariant every at in from..end {
+      is_read(grid, start_row, packets[at], @arrivals[at], @lengths[at])
+    }
+
+    if not grid.takes(packets[end].length) { panic("a packet doesn't suit its switch") }
     @arrivals[end] = Ticks(packets[end].arrival - start)
     @lengths[end] = Ticks(packets[end].length)
     end += 1
   }
 
-  (step, cell_size, rows) = (grid.step, grid.cell_size, grid.rows)
   for at in from..end {
-    row = step.quotient(@arrivals[at])
-    first = @arrivals[at] - row * step.value
-    span = step.quotient(first + @lengths[at] - 1)
-    last = first + @lengths[at] - 1 - span * step.value
-    first_cell = cell_size.quotient(first)
-    last_cell = cell_size.quotient(last)
-    first_tick = first - first_cell * cell_size.value
-    @rows[at] = row
-    @spans[at] = span
-    @steps[at] = step.quotient(@lengths[at] + step.value - 1)
-    @first_cells[at] = first_cell * rows + row
-    @last_cells[at] = last_cell * rows + row + span
-    @first_ticks[at] = first_tick
-    @last_ticks[at] = last - last_cell * cell_size.value
-    @first_points[at] = first_cell + u32(first_tick > 0)
-    @points_after[at] = 63 - min(max_cells * span + last_cell, 63)
-    @last_points[at] = u32(0xffff) >> (max_cells - 1 - last_cell)
+    invariant every done in from..at { @parts(done).are_for(grid, start_row, packets[done]) }
+
+    parts =
+      grid.parts_of(@arrivals[at], @lengths[at], proof_only(start_row), proof_only(packets[at]))
+    @rows[at] = parts.row
+    @spans[at] = parts.span
+    @steps[at] = parts.steps
+    @first_cells[at] = parts.first_cell
+    @last_cells[at] = parts.last_cell
+    @first_ticks[at] = parts.first_tick
+    @last_ticks[at] = parts.last_tick
+    @first_points[at] = parts.first_point
+    @points_after[at] = parts.points_after
+    @last_points[at] = parts.last_points
+  }
+
+  prove every at in from..end { @get(at).is_for(grid, start_row, packets[at]) } by {
+    parts_make_footprint(@parts(at), @get(at), grid, start_row, packets[at])
   }
 
   end
+}
+
+// One packet's item in each of those lists.
+data Parts {
+  row: u32,
+  span: u32,
+  steps: u32,
+  first_cell: u32,
+  last_cell: u32,
+  first_tick: u32,
+  last_tick: u32,
+  first_point: u32,
+  points_after: u32,
+  last_points: u32,
+}
+
+inline fn Grid.parts_of(
+  self,
+  arrival: Ticks,
+  length: Ticks,
+  start_row: ProofOnly<Int>,
+  packet: ProofOnly<Packet>,
+) -> Parts {
+  proved require is_read(self, start_row, packet, arrival, length)
+  claim result.are_for(self, start_row, packet)
+
+  (step, cell_size) = (@step, @cell_size)
+  row = step.quotient(arrival)
+  first = arrival - row * step.value
+  span = step.quotient(first + length - 1)
+  last = first + length - 1 - span * step.value
+  first_column = cell_size.quotient(first)
+  last_column = cell_size.quotient(last)
+  first_tick = first - first_column * cell_size.value
+  last_tick = last - last_column * cell_size.value
+  proof cells.spot_is_unique(
+    @layout(),
+    Spot { row: start_row + row, column: first_column, tick: first_tick },
+    packet.arrival,
+  )
+  proof cells.spot_is_unique(
+    @layout(),
+    Spot { row: start_row + row + span, column: last_column, tick: last_tick },
+    packet.arrival + length - 1,
+  )
+  prove row < @ring_size
+  Parts {
+    row,
+    span,
+    steps: step.quotient(length + step.value - 1),
+    first_cell: first_column * @rows + row,
+    last_cell: last_column * @rows + row + span,
+    first_tick,
+    last_tick,
+    first_point: first_column + u32(first_tick > 0),
+    points_after: 63 - min(max_cells * span + last_column, 63),
+    last_points: u32(0xffff) >> (max_cells - 1 - last_column),
+  }
 }
 
 pub inline fn Footprints.get(self, at: Int) -> Footprint {
@@ -189,9 +303,13 @@ pub inline fn Footprints.get(self, at: Int) -> Footprint {
     first_tick: u8(@first_ticks[at]),
     last_tick: u8(@last_ticks[at]),
     // The bits past a row's last cell are set along with the next row's first, so they do no harm.
-    points: (u64.max_value() <<% @first_points[at]) & (u64.max_value() >> @points_after[at]),
+    points: points_between(@first_points[at], @points_after[at]),
     last_points: u16(@last_points[at]),
   }
+}
+
+inline fn points_between(first: Bit, after: Bit) -> u64 {
+  (u64.max_value() <<% first) & (u64.max_value() >> after)
 }
 
 inline fn Footprint.points_in(self, row: Int) -> u16 { u16.wrap(@points >> (16 * row)) }
@@ -203,163 +321,4 @@ inline fn Footprint.tail(self) -> u8 { @last_tick +% 1 }
 
 inline fn Footprint.clears(self, tail: u8, head: u8) -> Bool {
   (tail <= @first_tick) & (head < ~@last_tick)
-}
-
-const cell_limit = max_table_size + max_rows
-
-// The future of all the coils' entrances, with a lane for each coil.
-pub type Entrances { points: List<[u16; max_coils]>, cells: List<Cell> }
-  where points.size == max_rows, cells.size == cell_limit
-
-data Cell { tails: [u8; max_coils] = [0; max_coils], heads: [u8; max_coils] = [0; max_coils] }
-
-pub fn Entrances.new() -> Entrances {
-  Entrances {
-    points: List.filled(max_rows, [u16(0); max_coils]),
-    cells: List.filled(cell_limit, Cell {}),
-  }
-}
-
-pub fn Entrances.turn(edit self, grid: Grid, turn: Turn) {
-  turn.apply(edit @points[..], [0; max_coils])
-  for first in 0..grid.all_rows by grid.rows { turn.apply(edit @cells[first..], Cell {}) }
-}
-
-// Has a bit for each coil that the packet could enter at this stop.
-pub inline fn Entrances.free_coils(self, packet: Footprint, stop: Stop) -> u64 {
-  first = packet.row + stop
-  var hit = [u16(0); max_coils]
-  for row in 0..4 {
-    points = packet.points_in(row)
-    for lane in 0..max_coils { hit[lane] |= @points[first + row][lane] & points }
-  }
-
-  if packet.span >= 4 {
-    for row in 4..packet.span {
-      for lane in 0..max_coils { hit[lane] |= @points[first + row][lane] }
-    }
-
-    for lane in 0..max_coils {
-      hit[lane] |= @points[first + packet.span][lane] & packet.last_points
-    }
-  }
-
-  tails = @cells[packet.first_cell + stop].tails[..]
-  heads = @cells[packet.last_cell + stop].heads[..]
-  masks.bitmask_x32(lane => (hit[lane] == 0) & packet.clears(tails[lane], heads[lane]))
-}
-
-// It panics if the coil is taken, so that a mistake in a search can't put two packets in one place.
-pub inline fn Entrances.book(edit self, packet: Footprint, stop: Stop, coil: Int) {
-  require 0 <= coil < max_coils
-
-  if (@free_coils(packet, stop) >> coil) & 1 == 0 { panic("two bookings overlap") }
-
-  first = packet.row + stop
-  for row in 0..4 { @points[first + row][coil] |= packet.points_in(row) }
-  if packet.span >= 4 {
-    for row in 4..packet.span { @points[first + row][coil] = 0xffff }
-    @points[first + packet.span][coil] |= packet.last_points
-  }
-
-  @cells[packet.first_cell + stop].heads[coil] = packet.head()
-  @cells[packet.last_cell + stop].tails[coil] = packet.tail()
-}
-
-// The future of all the outputs, with a lane for each row. Each output has a block of `points`, and
-// a block of `edges` that has its tails and then its heads.
-pub type Outputs { points: List<u16> = [], edges: List<u8> = [], are_used: List<Bool> = [] }
-
-const edge_limit = 2 * max_table_size + max_rows
-
-pub fn Outputs.new() -> Outputs { Outputs {} }
-
-// Makes room for at least this many outputs.
-pub fn Outputs.grow_to(edit self, grid: Grid, needed: Size) {
-  had = @are_used.size
-  if needed <= had { return }
-
-  count = max(needed, 2 * had)
-  @points = with_zeros(@points[..had * grid.rows], count * grid.rows + max_rows, 0)
-  @edges = with_zeros(@edges[..had * 2 * grid.all_rows], count * 2 * grid.all_rows + edge_limit, 0)
-  @are_used.grow_to(count, false)
-}
-
-// Unlike `grow_to`, this doesn't touch the new memory.
-inline fn with_zeros<T: Plain>(items: [T], size: Size, zero: T) -> List<T> {
-  var longer = List.filled(size, zero)
-  longer[..items.size].copy_from(items)
-  longer
-}
-
-pub fn Outputs.turn(edit self, grid: Grid, turn: Turn) {
-  for output, edit is_used in @are_used {
-    if not is_used { continue }
-
-    is_used = turn.kept > 0
-    turn.apply(edit @points.chunk(output, grid.rows), 0)
-    edit edges = @edges.chunk(output, 2 * grid.all_rows)
-    for first in 0..edges.size by grid.rows { turn.apply(edit edges[first..], 0) }
-  }
-}
-
-// Has a bit for each of the 64 stops from `stop` on, which is set if the packet could leave then.
-pub inline fn Outputs.free_stops(
-  self,
-  grid: Grid,
-  output: u32,
-  packet: Footprint,
-  stop: Wait,
-) -> u64 {
-  first = Int(output) * grid.rows + packet.row + stop
-  rows = @points[first..first + 64 + max_steps]
-  var hit = [u16(0); 64]
-  for row in 0..4 {
-    points = packet.points_in(row)
-    for lane in 0..64 { hit[lane] |= rows[row + lane] & points }
-  }
-
-  if packet.span >= 4 {
-    for row in 4..packet.span {
-      for lane in 0..64 { hit[lane] |= rows[row + lane] }
-    }
-
-    for lane in 0..64 { hit[lane] |= rows[packet.span + lane] & packet.last_points }
-  }
-
-  block = Int(output) * 2 * grid.all_rows
-  edges = @edges[block..block + edge_limit]
-  (tails, heads) = (packet.first_cell + stop, grid.all_rows + packet.last_cell + stop)
-  masks.bitmask_x64(lane => hit[lane] == 0)
-    & masks.bitmask_x64(lane => packet.clears(edges[tails + lane], edges[heads + lane]))
-}
-
-// It panics if the output is taken.
-pub inline fn Outputs.book(edit self, grid: Grid, output: u32, packet: Footprint, stop: Stop) {
-  first = Int(output) * grid.rows + packet.row + stop
-  edit rows = @points[first..first + 1 + max_steps]
-  var hit: u16 = 0
-  for row in 0..4 { hit |= mark(edit rows[row], packet.points_in(row)) }
-  if packet.span >= 4 {
-    for row in 4..packet.span { hit |= mark(edit rows[row], 0xffff) }
-    hit |= mark(edit rows[packet.span], packet.last_points)
-  }
-
-  block = Int(output) * 2 * grid.all_rows
-  edit edges = @edges[block..block + edge_limit]
-  (first_cell, last_cell) = (packet.first_cell + stop, packet.last_cell + stop)
-  if hit != 0 or not packet.clears(edges[first_cell], edges[grid.all_rows + last_cell]) {
-    panic("two bookings overlap")
-  }
-
-  edges[grid.all_rows + first_cell] = packet.head()
-  edges[last_cell] = packet.tail()
-  @are_used[output] = true
-}
-
-// Returns those of the points that were already taken.
-inline fn mark(edit taken: u16, points: u16) -> u16 {
-  hit = taken & points
-  taken |= points
-  hit
 }

@@ -31,7 +31,7 @@ test "coils and outputs agree with a plain list of bookings" (seed: u32) {
 
   grid = grid_for(step, shortest)
   var entrances = Entrances.new(), outputs = Outputs.new(), footprints = Footprints.new()
-  outputs.grow_to(grid, 2)
+  outputs.grow_to(grid, 2, proof_only([]), proof_only(0))
 
   // Most packets start or end within a tick of an earlier booking.
   var booked = List<(Int, Int)>()

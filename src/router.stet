@@ -321,7 +321,7 @@ pub spec fn tells_entrances(way: Maze, free_coils: fn(Stop) -> u64) -> Bool {
 // It does the same about the output, from the first stop that the packet's flow allows.
 pub spec fn tells_exits(way: Maze, earliest: Wait, free_output: fn(Stop) -> u64) -> Bool {
   every stop in earliest..min(way.stop_count(), max_stops) {
-    way.has_exits(stop, free_output(stop))
+    if free_output(stop) returns stops { way.has_exits(stop, stops) }
   }
 }
 

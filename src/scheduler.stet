@@ -16,7 +16,7 @@ pub type Scheduler { kind: Kind, pub readonly outcomes: Outcomes }
 spec fn Kind.shows(self, ledger: Ledger, step: Int) -> Bool {
   match self {
     :slotted(switch) => switch.shows(ledger) and step == 1
-    :gridded(_) => true
+    :gridded(switch) => switch.shows(ledger) and step == switch.grid.step()
     :general(switch) => switch.shows(ledger) and step == 1
   }
 }
@@ -39,7 +39,7 @@ fn Scheduler.general(design: Design, shape: TrafficShape) -> Scheduler {
 pub fn Scheduler.make_room(edit self, shape: TrafficShape) -> Bool {
   match edit @kind {
     :slotted(switch) => switch.make_room(shape, @outcomes.ledger)
-    :gridded(switch) => switch.make_room(shape)
+    :gridded(switch) => switch.make_room(shape, @outcomes.ledger)
     :general(switch) => switch.make_room(shape, @outcomes.ledger)
   }
 }

@@ -292,6 +292,9 @@ inline fn Coils.take_coil(
   proof if delay > 0 {
     spec now_made =
       added(made, Booking { place: coil, start: start + tick, stop: start + tick + 1 })
+    other = lowest(bitmaps.without_lowest(free))
+    prove is_last or (has_bit(free, other) and other != coil)
+    prove is_last or not is_taken(now_made, other, start + tick)
     prove is_last == not is_open(@coil_delays, now_made, start + tick, delay)
     open_after(@coil_delays, made, coil, start + tick)
     prove are_entries(@entries, @coil_delays, now_made, start)
