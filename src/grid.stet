@@ -294,6 +294,9 @@ inline fn Grid.parts_of(
 }
 
 pub inline fn Footprints.get(self, at: Int) -> Footprint {
+  require 0 <= at < max_packets
+  claim never panics
+
   Footprint {
     row: @rows[at],
     span: @spans[at],
@@ -312,7 +315,12 @@ inline fn points_between(first: Bit, after: Bit) -> u64 {
   (u64.max_value() <<% first) & (u64.max_value() >> after)
 }
 
-inline fn Footprint.points_in(self, row: Int) -> u16 { u16.wrap(@points >> (16 * row)) }
+inline fn Footprint.points_in(self, row: Int) -> u16 {
+  require 0 <= row < 4
+  claim never panics
+
+  u16.wrap(@points >> (16 * row))
+}
 
 // A cell's *tail* is how many ticks at its start a booking ends with, and its *head* is 255 less
 // the tick at which one starts. Both are 0 if there's none.

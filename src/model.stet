@@ -45,6 +45,10 @@ pub spec fn in_order(delays: [Int]) -> Bool {
 
 // Returns none if a packet could be held for more than `max_delay`.
 pub fn Design.of(coils: [CoilDelay], lap_limit: LapLimit) -> Design? {
+  claim if result is some(design) {
+    design.coils == coils.sorted() and design.lap_limit == lap_limit
+  }
+
   design = Design { coils: coils.sorted(), lap_limit }
   if design.longest_delay() <= max_delay { design } else { none }
 }

@@ -61,6 +61,9 @@ spec fn has_laps(laps: [Lap], fates: [Fate], route: [Int]) -> Bool {
   has_route and has_laps(laps[..first], fates[..fates.size - 1], last.route)
 }
 
+// All the packets that have had a fate.
+pub spec fn Outcomes.packets(self) -> [Packet] { (@earlier + @batch).map(fate => fate.packet) }
+
 // The batch has a fate for each of these packets, and nothing else.
 pub spec fn Outcomes.is_about(self, packets: [Packet]) -> Bool {
   @route.is_empty()

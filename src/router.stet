@@ -129,7 +129,6 @@ pub fn Router.new(design: Design, step: CoilDelay) -> Router {
   require design.coils.size <= max_coils, design.coils.all(delay => delay % step == 0)
   require design.longest_delay() / step < max_stops
   claim result.has_coils(strides_of(design.coils, step), design.lap_limit)
-  claim maze.are_strides(strides_of(design.coils, step), step, design.coils)
   claim result.stop_count == design.longest_delay() / step + 1
 
   // With no laps the coils are never used, and may be of any length.

@@ -22,6 +22,8 @@ spec fn Kind.shows(self, ledger: Ledger, step: Int) -> Bool {
 }
 
 pub fn Scheduler.new(design: Design, shape: TrafficShape) -> Scheduler {
+  claim result.outcomes.design == design and result.outcomes.packets().is_empty()
+
   if take SlottedSwitch.of(design, shape) is some(switch) {
     return Scheduler { kind: :slotted(switch), outcomes: Outcomes.new(design, 1) }
   }
@@ -47,16 +49,32 @@ pub fn Scheduler.make_room(edit self, shape: TrafficShape) -> Bool {
 // Calls `visit` with a few packets at a time, and what became of them. Packets must be given in
 // order of arrival.
 pub fn Scheduler.run<E>(edit self, batch: [Packet], visit: fn([Packet], Outcomes) fails E) {
-  for packets in batch.chunks(outcomes.max_packets) {
-    @outcomes.start_batch()
-    match edit @kind {
-      :slotted(switch) => switch.schedule(packets, edit @outcomes)
-      :gridded(switch) => switch.schedule(packets, edit @outcomes)
-      :general(switch) => schedule_each(edit switch, packets, edit @outcomes)
-    }
+  // Each packet gets one fate, in order. `Outcomes` claims that it's the right one.
+  claim if succeeds { @outcomes.packets() == old @outcomes.packets() + batch }
 
-    visit(packets, @outcomes)
+  var start: Size = 0
+  while start < batch.size {
+    invariant start <= batch.size
+      and @outcomes.packets() == old @outcomes.packets() + batch[..start]
+
+    end = min(start + outcomes.max_packets, batch.size)
+    @schedule(batch[start..end])
+    visit(batch[start..end], @outcomes)
+    start = end
   }
+}
+
+fn Scheduler.schedule(edit self, packets: [Packet]) {
+  claim @outcomes.is_about(packets) and @outcomes.packets() == old @outcomes.packets() + packets
+
+  @outcomes.start_batch()
+  match edit @kind {
+    :slotted(switch) => switch.schedule(packets, edit @outcomes)
+    :gridded(switch) => switch.schedule(packets, edit @outcomes)
+    :general(switch) => schedule_each(edit switch, packets, edit @outcomes)
+  }
+
+  prove @outcomes.batch.map(fate => fate.packet) == packets
 }
 
 fn schedule_each(edit switch: Switch, packets: [Packet], edit found: Outcomes) {
