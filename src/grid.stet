@@ -12,7 +12,7 @@
 //
 // The tables have room for any index of their types, so that the hot loop needs few guards. What a
 // grid doesn't use is never touched, and takes no memory.
-part grid_entrances, grid_outputs, proofs/grid
+part grid_entrances, grid_outputs, proofs/grid, proofs/grid_entrances, proofs/grid_outputs
 
 import masks
 import ./bookings { Booking, added, is_free }

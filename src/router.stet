@@ -4,7 +4,7 @@
 //
 // Most of this is written to have no branch that's hard to predict, and its tables have fixed sizes
 // so that they need few guards.
-part router_search, proofs/router_search
+part router_search, proofs/router, proofs/router_search
 
 import ./bitmaps { add_window, bits_from, is_set, lowest, window, without_lowest }
 import ./maze { Maze, count_stops, longest, strides_of }
@@ -75,54 +75,6 @@ data Ways {
   alone: u64 = 0,   // the coils that are just that long
   firsts: u64 = 0,  // the coils that begin one of the routes with the fewest laps, apart from those
   pairs: u64 = 0,   // the same, if those routes have two laps
-}
-
-spec fn are_ways(ways: Ways, strides: [Int], lap_limit: Int, stop: Int) -> Bool {
-  opaque
-
-  (every coil in 0..64 { has_bit(ways.alone, coil) == (strides.get(coil) == stop) })
-    and (every coil in 0..64 {
-      not has_bit(ways.firsts, coil) or (strides.get(coil) else stop) < stop
-    })
-    and (ways.pairs == 0
-      or (ways.pairs == ways.firsts and lap_limit >= 2 and stop < count_stops(strides, lap_limit)))
-}
-
-spec fn are_shorter(coils: u64, strides: [Int], steps: Int) -> Bool {
-  opaque
-
-  every coil in 0..64 {
-    has_bit(coils, coil) == (coil < strides.size and strides[coil] < steps)
-  }
-}
-
-spec fn is_ladder(strides: [Int]) -> Bool {
-  opaque
-
-  every coil, stride in strides { stride == strides[0] + coil and stride < 64 }
-}
-
-// One of these coils has this stride. The mask's first bit is for the coil `first`.
-spec fn has_stride(strides: [Int], first: Int, coils: u64, stride: Int) -> Bool {
-  opaque
-
-  any bit in 0..64 { has_bit(coils, bit) and strides.get(first + bit) == stride }
-}
-
-spec fn are_stride_bits(bits: u64, strides: [Int], first: Int, coils: u64) -> Bool {
-  opaque
-
-  every stride in 0..64 {
-    has_bit(bits, stride) == has_stride(strides, first, coils, stride)
-  }
-}
-
-spec fn have_stride_bits(tables: [[u64; 256]], strides: [Int]) -> Bool {
-  opaque
-
-  tables.size == (strides.size + 7) / 8 and every byte, table in tables {
-    every coils in 0..256 { are_stride_bits(table[coils], strides, 8 * byte, u64(coils)) }
-  }
 }
 
 pub fn Router.new(design: Design, step: CoilDelay) -> Router {
@@ -371,13 +323,6 @@ pub inline fn Router.short_route(
 
   prove are_next(way, [], request.free_now)
   @find_pair(request, 0, request.free_now, way, proof_only(Rival { route: [] }), free_coils)
-}
-
-// Any of these coils, if the switch has it, could be the route's next.
-spec fn are_next(way: Maze, route: [Int], coils: u64) -> Bool {
-  opaque
-
-  every coil in 0..way.strides.size { not has_bit(coils, coil) or way.can_follow(route, coil) }
 }
 
 // Returns the first route of two laps from `here` to the target that starts with one of `free`.

@@ -436,25 +436,6 @@ inline fn Router.short_strides(self, coils: u64) -> u64 {
   strides
 }
 
-spec fn has_stride_below(strides: [Int], coils: u64, end: Int, stride: Int) -> Bool {
-  opaque
-
-  any coil in 0..end { has_bit(coils, coil) and strides.get(coil) == stride }
-}
-
-proof fn one_more_byte(strides: [Int], coils: u64, first: Int, rest: u64) {
-  require first >= 0, every bit in 0..64 { has_bit(rest, bit) == has_bit(coils, first + bit) }
-  claim every stride in 0..64 {
-    has_stride_below(strides, coils, first + 8, stride)
-      == (has_stride_below(strides, coils, first, stride)
-        or has_stride(strides, first, rest & 255, stride))
-  }
-
-  prove every coil in first..first + 64 {
-    has_bit(rest & 255, coil - first) == (coil < first + 8 and has_bit(coils, coil))
-  }
-}
-
 // Does as `first_departure`, for the coils whose strides are 64 or more.
 inline fn Router.first_far_departure(self, here: Stop, coils: u64, wanted: StopSet) -> Target {
   claim result == @stop_count

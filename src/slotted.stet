@@ -1,4 +1,6 @@
 // A switch for packets of one tick, and coils of less than 64. A stop is one tick.
+part proofs/slotted
+
 import ./bitmaps { lowest }
 import ./bookings { are_last_stops, are_over_by }
 import ./maze { Maze, longest }
@@ -251,55 +253,6 @@ inline fn SlottedSwitch.book_departure(
   @flow_ends[packet.flow] = packet.arrival + stop + 1
 }
 
-// The packet is the next one, and has just arrived.
-spec fn SlottedSwitch.is_ready(self, packet: Packet, at: Int, now: Int, found: Outcomes) -> Bool {
-  @shows_bookings(found.ledger)
-    and packet.length == 1
-    and now == packet.arrival - @ring.start
-    and at == found.batch.size
-    and found.route.is_empty()
-}
-
-// Its laps so far are a real route, and are booked.
-spec fn SlottedSwitch.has_booked(self, packet: Packet, found: Outcomes) -> Bool {
-  @coils.has_booked(found.ledger, packet, found.route, @ring.start) and @is_built_for(found.ledger)
-}
-
-spec fn SlottedSwitch.has_routed(self, packet: Packet, found: Outcomes, stop: Int?) -> Bool {
-  @has_booked(packet, found) and slot_maze.is_solved(found.ledger, packet, found.route, stop)
-}
-
-proof fn window_has_exits(
-  output: Output,
-  ledger: Ledger,
-  packet: Packet,
-  start: Int,
-  first: Int,
-  window: u64,
-) {
-  require output.shows(ledger.outputs, packet.output, start),
-    packet.length == 1,
-    slot_maze.is_small(ledger)
-  require first >= 0, 0 <= packet.arrival - start < ring_size
-  require packet.arrival + first >= bookings.last_stop(ledger.flows, packet.flow)
-  require output.is_window(packet.arrival - start + first, window)
-  claim maze_of(ledger, packet).has_exits(first, window)
-
-  way = maze_of(ledger, packet)
-  prove every stop in first..min(first + 64, way.stop_count()) {
-    has_bit(window, stop - first) == way.can_leave(stop)
-  } by {
-    output.window_is_free(
-      ledger.outputs,
-      packet.output,
-      start,
-      packet.arrival - start + first,
-      window,
-      stop - first,
-    )
-  }
-}
-
 // Finds and books the coils for a packet's earliest free departure, and returns its stop.
 inline fn SlottedSwitch.book_coils(
   edit self,
@@ -410,10 +363,6 @@ simd fn SlottedSwitch.book_detour(
   }
 
   if @router.stop_count <= 64 { none } else { @book_far(request, now, output, edit found, packet) }
-}
-
-spec fn is_after_flow(request: Request, ledger: Ledger, packet: Packet) -> Bool {
-  packet.arrival + request.earliest >= bookings.last_stop(ledger.flows, packet.flow)
 }
 
 // Does that for the first 64 stops, where a set of stops is one word. It goes back from the
