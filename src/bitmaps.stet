@@ -100,7 +100,4 @@ pub inline fn first_bit_from(word: u64, first: Bit) -> Int? {
 
 pub proof fn share_a_bit(a: u64, b: u64) {
   claim (a & b != 0) == any bit in 0..64 { has_bit(a, bit) and has_bit(b, bit) }
-
-  prove every bit in 0..64 { has_bit(a & b, bit) == (has_bit(a, bit) and has_bit(b, bit)) }
-  prove a & b == 0 or has_bit(a & b, lowest(a & b))
 }

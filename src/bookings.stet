@@ -88,8 +88,6 @@ pub proof fn last_stop_is_last(bookings: [Booking], place: Int) {
 pub proof fn none_after_last(bookings: [Booking], place: Int, tick: Int) {
   about is_taken(bookings, place, tick), last_stop(bookings, place)
   claim if tick >= last_stop(bookings, place) { not is_taken(bookings, place, tick) }
-
-  last_stop_is_last(bookings, place)
 }
 
 pub proof fn free_by_ticks(bookings: [Booking], place: Int, start: Int, stop: Int) {

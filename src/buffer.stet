@@ -67,7 +67,6 @@ pub fn Buffer.new(design: Design, longest_packet: Length) -> Buffer {
 inline fn Buffer.first_coil_after(self, coil: Int, packet: Packet) -> Int {
   claim result == first_after(@stops.strides, (packet.length + @stops.step - 1) / @stops.step, coil)
 
-  proof maze.fits_in_steps(packet.length, @stops.step, @stops.strides.get(coil) else 0)
   if packet.length <= @coils[coil].delay { 0 } else { coil + 1 }
 }
 
@@ -121,14 +120,12 @@ pub inline fn Buffer.book_route(edit self, packet: Packet, ledger: ProofOnly<Led
   var entry = Int(packet.arrival)
   for lap, coil in @route {
     invariant entry == packet.arrival + delay_of(ledger.delays, @route[..lap])
-    invariant @coils.size == old @coils.size and have_strides(@coils, @stops.strides, @stops.step)
     invariant show_all(@coils, ledger.entered(packet, @route[..lap]))
 
     @coils[coil].entrance.book(packet.arrival, entry, entry + packet.length)
     proof rules.one_more_lap(ledger, packet, @route[..lap], coil)
     prove @route[..lap + 1] == @route[..lap] + [coil]
     prove @coils[coil].entrance.shows(ledger.entered(packet, @route[..lap + 1]), coil)
-    prove @coils[coil].delay == ledger.delays[coil]
     entry += @coils[coil].delay
   }
 }
@@ -149,7 +146,6 @@ inline fn Buffer.first_free_stop(
   claim if result is some(stop) { tick_at(packet, stop, @stops.step) >= not_before }
   claim if result == 0 { way.can_leave(0) }
 
-  proof maze.stop_is_counted(@stops.strides, @lap_limit, [])
   var earliest = max(packet.arrival, not_before)
   loop {
     invariant earliest >= max(packet.arrival, not_before)
@@ -168,13 +164,9 @@ inline fn Buffer.first_free_stop(
       }
     }
 
-    if gap == packet.arrival {
-      proof maze.no_exit_before(way, 0)
-      return 0
-    }
+    if gap == packet.arrival { return 0 }
 
     stop = try @stops.first_from(gap - packet.arrival)
-    prove way.has_no_way_before(stop)
     earliest = packet.arrival + stop * @stops.step
     if earliest == gap { return stop }
   }
@@ -206,7 +198,7 @@ fn Buffer.search(
   @visits.restart(proof_only(way))
 
   for laps_left in reverse 0..@lap_limit {
-    invariant @visits.is_sized_for(@stops.count(), @coils.size)
+    // Earlier layers have tried all their coils, and this one has made one lap more.
     invariant is_on_course(way, @visits, first_stop, best, @lap_limit - laps_left)
     invariant layer_start >= 0
       and are_finished(way, @visits.trails, first_stop, best.stop, layer_start)
@@ -220,8 +212,6 @@ fn Buffer.search(
     spec laps = @lap_limit - laps_left
     proof @visits.is_sound_later(way, laps - 1)
     for from in layer_start..layer_end {
-      invariant @visits.is_sized_for(@stops.count(), @coils.size)
-        and layer_end <= @visits.trails.size
       invariant is_on_course(way, @visits, first_stop, best, laps)
       invariant are_finished(way, @visits.trails, first_stop, best.stop, from)
       invariant every at in layer_start..@visits.trails.size {
@@ -270,8 +260,6 @@ inline fn Buffer.try_coils(
   visit = @visits.queue[from]
   here = Int(visit.stop)
   prove visits.is_traced(way, visit, before, from)
-  proof maze.delay_is_bounded(way.strides, trail.route)
-  prove least_useful <= first_stop
 
   var coil = max(Int(visit.first_coil), @stops.first_coil_covering(least_useful - here))
   while coil < visit.end_coil {
@@ -283,10 +271,7 @@ inline fn Buffer.try_coils(
 
     stop = here + @coils[coil].stride
     prove stop == here + way.strides[coil]
-    if stop >= best.stop {
-      prove has_tried(way, @visits.trails, first_stop, best.stop, trail, trail.end)
-      break
-    }
+    if stop >= best.stop { break }
 
     if @visits.is_settled(stop) {
       unsettled = @visits.first_unsettled(stop)
@@ -303,22 +288,17 @@ inline fn Buffer.try_coils(
     }
 
     first_coil = @first_coil_after(coil, packet)
-    if not @visits.is_new(stop, first_coil) {
-      proof @visits.tried_is_covered(way, laps, stop, first_coil)
-    } else if @can_enter(packet, here, coil, ledger) {
+    if @visits.is_new(stop, first_coil) and @can_enter(packet, here, coil, ledger) {
       can_leave = stop >= first_stop
         and not @visits.is_visited(stop)
         and @is_output_free(packet, stop, output, ledger)
       if can_leave { best = Best { stop, visit: @visits.queue.size } }
       proof maze.next_lap(way, trail.route, coil)
       @visits.add(stop, previous: from, coil, first_coil, proof_only(way))
-      proof @visits.tried_is_covered(way, laps, stop, first_coil)
     }
 
     coil += 1
   }
-
-  prove is_finished(way, @visits.trails, first_stop, best.stop, trail)
 }
 
 inline fn Buffer.is_output_free(
@@ -350,11 +330,9 @@ inline fn Buffer.trace_route(edit self, last_visit: Size, way: ProofOnly<Maze>) 
 
   var at = last_visit
   while at > 0 {
-    invariant at < @visits.trails.size
     invariant @visits.trails[last_visit].route == @visits.trails[at].route + @route.reversed()
 
     visit = @visits.queue[at]
-    prove visits.is_traced(way, visit, @visits.trails, at)
     at = visit.previous
     @route.push(visit.coil)
   }

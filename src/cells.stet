@@ -43,21 +43,11 @@ pub proof fn spot_is_unique(layout: Layout, spot: Spot, tick: Int) {
   claim layout.spot(tick) == spot
 
   prove tick / layout.step == spot.row
-  prove tick % layout.step == spot.column * layout.size + spot.tick
-  prove tick % layout.step / layout.size == spot.column
 }
 
 proof fn spots_keep_order(layout: Layout, tick: Int, other: Int) {
   require tick >= 0, other >= 0
   claim layout.spot(tick).is_before(layout.spot(other)) == (tick < other)
-
-  spot_is_right(layout, tick)
-  spot_is_right(layout, other)
-  (a, b) = (layout.spot(tick), layout.spot(other))
-  prove if a.row < b.row { tick < other }
-  prove if a.row > b.row { tick > other }
-  prove if a.row == b.row and a.column < b.column { tick < other }
-  prove if a.row == b.row and a.column > b.column { tick > other }
 }
 
 // A tick that's a whole number of steps later is just that many rows further.
@@ -67,7 +57,6 @@ pub proof fn spot_moves(layout: Layout, tick: Int, rows: Int) {
   spec spot = layout.spot(tick)
   claim layout.spot(tick + rows * layout.step) == Spot { ..spot, row: spot.row + rows }
 
-  spot_is_right(layout, tick)
   spot_is_unique(layout, Spot { ..spot, row: spot.row + rows }, tick + rows * layout.step)
 }
 
@@ -222,13 +211,7 @@ pub proof fn clear_is_free(layout: Layout, made: [Booking], place: Int, start: I
     before = made[..made.size - 1]
     prove made == added(before, last)
     clear_is_free(layout, before, place, start, stop)
-    (ours, theirs) = (layout.stretch(start, stop), layout.stretch(last.start, last.stop))
     overlap_is_seen(layout, start, stop, last.start, last.stop)
-    prove every row in ours.first.row..ours.last.row + 1 {
-      (layout.points(made, place, row) & ours.points(row) == 0)
-        == (layout.points(before, place, row) & ours.points(row) == 0
-          and (last.place != place or theirs.points(row) & ours.points(row) == 0))
-    }
   }
 }
 
@@ -239,10 +222,6 @@ spec fn share_no_point(ours: Stretch, theirs: Stretch) -> Bool {
 proof fn covers_a_point(layout: Layout, start: Int, stop: Int) {
   require start >= 0, stop - start >= layout.size
   claim layout.stretch(start, stop).first_point() <= layout.spot(stop - 1).cell()
-
-  spots_keep_order(layout, stop - 1, start)
-  spot_is_right(layout, start)
-  spot_is_right(layout, stop - 1)
 }
 
 proof fn overlap_is_seen(layout: Layout, start: Int, stop: Int, other_start: Int, other_stop: Int) {
@@ -254,6 +233,7 @@ proof fn overlap_is_seen(layout: Layout, start: Int, stop: Int, other_start: Int
       and theirs.last.tail_in(ours.first.row, ours.first.column) <= ours.first.tick
       and theirs.first.head_in(ours.last.row, ours.last.column) < 255 - ours.last.tick)
 
+  // Each covers a point. So if they overlap without sharing one, they meet inside one cell.
   covers_a_point(layout, start, stop)
   covers_a_point(layout, other_start, other_stop)
   spots_keep_order(layout, stop - 1, other_start)
@@ -261,10 +241,8 @@ proof fn overlap_is_seen(layout: Layout, start: Int, stop: Int, other_start: Int
   point = max(ours.first_point(), theirs.first_point())
   if point <= min(ours.last.cell(), theirs.last.cell()) {
     spot_is_right(layout, start)
-    shared_points(theirs.points(point / 16), ours.points(point / 16))
     prove has_bit(theirs.points(point / 16), point % 16)
       and has_bit(ours.points(point / 16), point % 16)
-    prove not share_no_point(ours, theirs)
   } else {
     prove every row in ours.first.row..ours.last.row + 1 {
       theirs.points(row) & ours.points(row) == 0

@@ -96,9 +96,6 @@ pub fn Grid.of(design: Design, shape: TrafficShape) -> Grid? {
   common = design.common_step()
   var step = max_cells * cell_size
   while common % step != 0 { step -= 1 }
-  prove every delay in design.coils { delay % step == 0 } by {
-    model.factor_divides(delay, common, step)
-  }
 
   stops = design.longest_delay() / step + 1
   if stops > max_stops or shape.longest_packet > max_steps * step { return none }

@@ -79,10 +79,7 @@ pub fn Entrances.turn(
     }
   } by {
     entry = ring.Entry { table: column, row: row - next_start }
-    prove turn.has_moved(old @cells, @cells, 0, grid.columns, grid.rows, Cell {}, entry)
-    if entry.row < turn.kept {
-      prove is_cell(entry_at(old @cells, column, grid.rows, row - start), layout, made, row, column)
-    } else {
+    if entry.row < turn.kept {} else {
       idle_cell(
         layout,
         made,
@@ -92,13 +89,6 @@ pub fn Entrances.turn(
         entry_at(@cells, column, grid.rows, entry.row),
       )
       if entry.row >= turn.end {
-        prove is_cell(
-          entry_at(old @cells, column, grid.rows, entry.row),
-          layout,
-          made,
-          start + entry.row,
-          column,
-        )
         idle_cell(
           layout,
           made,
@@ -133,10 +123,6 @@ pub inline fn Entrances.free_coils(self, packet: Footprint, stop: Stop) -> u64 {
     add_hits(edit hit, @points[packet.row + stop + packet.span], packet.last_points)
   }
 
-  prove every coil in 0..max_coils {
-    (hit[coil] == 0) == @misses(packet, stop, coil, packet.row_count())
-  }
-
   tails = @cells[packet.first_cell + stop].tails[..]
   heads = @cells[packet.last_cell + stop].heads[..]
   masks.bitmask_x32(lane => (hit[lane] == 0) & packet.clears(tails[lane], heads[lane]))
@@ -149,14 +135,7 @@ inline fn add_hits<n>(edit hit: [u16; n], taken: [u16], points: u16) {
     (hit[lane] == 0) == ((old hit)[lane] == 0 and taken[lane] & points == 0)
   }
 
-  for lane in 0..n {
-    invariant every other in 0..n {
-      hit[other]
-        == if other < lane { (old hit)[other] | (taken[other] & points) } else { (old hit)[other] }
-    }
-
-    hit[lane] |= taken[lane] & points
-  }
+  for lane in 0..n { hit[lane] |= taken[lane] & points }
 }
 
 // It panics if the coil is taken.

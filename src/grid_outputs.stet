@@ -59,7 +59,6 @@ pub fn Outputs.grow_to(
   proof grid.blocks_are_tables(count, 0)
   prove every output in 0..count { @shows_one(grid, made, start, output) } by {
     if output < had {
-      prove (old self).shows_one(grid, made, start, output)
       prove every row in start..start + grid.rows {
         every column in 0..grid.columns {
           @marks(grid, output, row - start, column)
@@ -102,7 +101,6 @@ pub fn Outputs.turn(
   claim @shows(grid, made, next_start)
 
   for output in 0..@count() {
-    invariant @count() == (old self).count() and @has_room(grid)
     invariant every other in 0..@count() {
       @shows_one(grid, made, if other < output { next_start } else { start }, other)
     }
@@ -132,7 +130,6 @@ inline fn Outputs.turn_one(edit self, grid: Grid, turn: Turn, output: Size) {
   claim every other in 0..@count() { other == output or @keeps(old self, grid, other) }
 
   proof grid.blocks_are_tables(output, 0)
-  proof grid.blocks_are_tables(output + 1, 0)
   first = output * 2 * grid.columns
   end = first + 2 * grid.columns
   @are_used[output] = turn.kept > 0
@@ -213,9 +210,6 @@ pub inline fn Outputs.free_stops(
   (tails, heads) = (packet.first_cell + stop, grid.all_rows + packet.last_cell + stop)
   free = masks.bitmask_x64(lane => hit[lane] == 0)
     & masks.bitmask_x64(lane => packet.clears(edges[tails + lane], edges[heads + lane]))
-  prove every lane in 0..64 {
-    has_bit(free, lane) == @is_clear(grid, output, packet, stop + lane)
-  }
 
   free
 }
@@ -226,7 +220,6 @@ pub inline fn Outputs.book(edit self, grid: Grid, output: u32, packet: Footprint
 
   first = Int(output) * grid.rows + packet.row + stop
   hit = mark_rows(edit @points[first..first + 1 + max_steps], packet)
-  prove have_points(old @points, @points, packet, first, packet.row_count())
 
   block = Int(output) * 2 * grid.all_rows
   edit edges = @edges[block..block + edge_limit]
@@ -245,18 +238,10 @@ inline fn mark_rows(edit rows: [u16], packet: Footprint) -> u16 {
   claim have_points(old rows, rows, packet, 0, packet.row_count())
 
   var hit: u16 = 0
-  for row in 0..4 {
-    invariant have_points(old rows, rows, packet, 0, row)
-
-    hit |= mark(edit rows[row], packet.points_in(row))
-  }
+  for row in 0..4 { hit |= mark(edit rows[row], packet.points_in(row)) }
 
   if packet.span >= 4 {
-    for row in 4..packet.span {
-      invariant have_points(old rows, rows, packet, 0, row)
-
-      hit |= mark(edit rows[row], 0xffff)
-    }
+    for row in 4..packet.span { hit |= mark(edit rows[row], 0xffff) }
 
     hit |= mark(edit rows[packet.span], packet.last_points)
   }

@@ -64,7 +64,6 @@ pub fn GriddedSwitch.of(design: Design, shape: TrafficShape) -> GriddedSwitch? {
   claim if result is some(switch) { switch.shows(Ledger.empty(design)) }
 
   chosen = try Grid.of(design, shape)
-  proof maze.step_divides(design.coils, chosen.step(), design.lap_limit)
   var switch = GriddedSwitch {
     grid: chosen,
     router: Router.new(design, chosen.step()),
@@ -94,8 +93,6 @@ pub fn GriddedSwitch.schedule(edit self, packets: [Packet], edit found: Outcomes
 
   var at: Size = 0
   while at < packets.size {
-    invariant @shows(found.ledger) and at <= packets.size and found.is_about(packets[..at])
-
     @turn_to(packets[at].arrival / @grid.step(), found.ledger)
     end = @footprints.fill(@grid, @ring.start, packets, at)
     @schedule_from(packets[..end], at, edit found)
@@ -139,12 +136,7 @@ simd fn GriddedSwitch.schedule_from(
   var reach = 0
   for at in from..packets.size {
     invariant @shows_bookings(found.ledger) and found.is_about(packets[..at])
-    invariant reach >= 0 and @is_idle(found.ledger.outputs, max(@ring.end, reach + 1))
     invariant found.lap_count >= laps_before
-    invariant @is_idle(
-      found.ledger.entrances,
-      max(@coil_ring.end, if found.lap_count > laps_before { reach + 1 } else { 0 }),
-    )
 
     packets.prefetch(at + outcomes.max_packets)  // The next ones were written by another core.
     packet = packets[at]
@@ -282,7 +274,6 @@ inline fn GriddedSwitch.book_coils(
     )
     found.add_lap(at, route.first)
     if route.second != router.no_coil {
-      proof maze.lap_of_path(way, route.coils(), 1)
       proof maze.stop_is_counted(way.strides, way.lap_limit, found.route)
       book_lap(
         edit @entrances,
@@ -322,7 +313,6 @@ inline fn book_lap(
     (ledger, packet, route) = (trip.ledger, trip.packet, so_far.route)
     maze.stop_is_counted(trip.strides(), ledger.lap_limit, route)
     maze.same_route(ledger, packet, trip.strides(), trip.shape.step(), route)
-    rules.one_more_lap(ledger, packet, route, coil)
     entrances.book_is_exact(
       old entrances,
       trip.shape,
@@ -362,7 +352,6 @@ simd fn book_detour(
 
   way: ProofOnly<Maze> = proof_only(trip.maze())
   if request.free_now & routes.all_coils == 0 {
-    proof bitmaps.share_a_bit(request.free_now, routes.all_coils)
     proof maze.no_first_lap(way)
     return none
   }
@@ -401,7 +390,6 @@ simd fn book_detour(
       trip,
       proof_only(rules.Rival { route: found.route[..lap] }),
     )
-    prove found.route[..lap + 1] == found.route[..lap] + [coil]
     here += routes.stride(coil)
   }
 

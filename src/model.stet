@@ -61,26 +61,13 @@ pub fn Design.common_step(self) -> Size {
   claim every delay in @coils { result > 0 and delay % result == 0 }
 
   var common = 0
-  for at, delay in @coils {
-    invariant common >= 0
-      and every earlier in 0..at { common > 0 and @coils[earlier] % common == 0 }
-
-    next = common.gcd(delay)
-    prove every earlier in 0..at { @coils[earlier] % next == 0 } by {
-      factor_divides(@coils[earlier], common, next)
-    }
-
-    common = next
-  }
-
+  for delay in @coils { common = common.gcd(delay) }
   common
 }
 
 pub proof fn factor_divides(whole: Int, part: Int, factor: Int) {
   require whole >= 0, part > 0, factor > 0, whole % part == 0, part % factor == 0
   claim whole % factor == 0
-
-  prove whole == whole / part * (part / factor) * factor
 }
 
 // A coil is called by its delay. If several have one delay, they're 4/1, 4/2 and so on.

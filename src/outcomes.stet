@@ -107,12 +107,9 @@ pub inline fn Outcomes.add_lap_if(edit self, is_made: Bool, packet: Int, coil: I
   claim @route == if is_made { old @route + [coil] } else { old @route }
   claim @lap_count == old @lap_count + Int(is_made)
 
-  spec first = @lap_count - @route.size
-  spec settled = @laps[..first]
   @laps[@lap_count] = Lap { packet: u16(packet), coil: u16(coil) }
   @lap_count += Int(is_made)
   @route = proof_only(if is_made { @route + [coil] } else { @route })
-  prove @laps[..@lap_count][..first] == settled
 }
 
 // The coil of one of the laps that the next packet has so far. They begin at `first_lap`.
@@ -127,10 +124,8 @@ pub inline fn Outcomes.set_coil(edit self, first_lap: Size, lap: Int, coil: Int)
   proved require first_lap + @route.size == @lap_count, 0 <= lap < @route.size
   claim @route == (old @route).with_item_at(lap, coil)
 
-  spec settled = @laps[..first_lap]
   @laps[first_lap + lap].coil = u16(coil)
   @route = proof_only(@route.with_item_at(lap, coil))
-  prove @laps[..@lap_count][..first_lap] == settled
 }
 
 // Takes back the laps that the next packet has so far.
@@ -149,7 +144,6 @@ pub inline fn Outcomes.deliver(edit self, at: Int, packet: Packet, stop: Size) {
   proved require delay_of(@ledger.delays, @route) == stop * @step
   claim @batch == old @batch + [fate] and @ledger == (old @ledger).after(fate) and @route.is_empty()
 
-  proof one_more_fate(@design, @earlier, @batch, fate)
   @stops[at] = i32(stop)
   @ledger = proof_only(@ledger.after(fate))
   @batch = proof_only(@batch + [fate])
@@ -161,16 +155,8 @@ pub inline fn Outcomes.lose(edit self, at: Int, packet: Packet) {
   proved require at == @batch.size, @route.is_empty(), @ledger.is_right(fate)
   claim @batch == old @batch + [fate]
 
-  proof one_more_fate(@design, @earlier, @batch, fate)
   @stops[at] = lost
   @batch = proof_only(@batch + [fate])
-}
-
-proof fn one_more_fate(design: Design, earlier: [Fate], batch: [Fate], fate: Fate) {
-  require is_lawful(design, earlier + batch), ledger_of(design, earlier + batch).is_right(fate)
-  claim is_lawful(design, earlier + (batch + [fate]))
-  claim ledger_of(design, earlier + (batch + [fate]))
-    == ledger_of(design, earlier + batch).after(fate)
 }
 
 // Calls `visit` for each of the first `count` packets with its number, its delay in ticks or none

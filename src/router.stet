@@ -87,7 +87,6 @@ pub fn Router.new(design: Design, step: CoilDelay) -> Router {
   used = if design.lap_limit > 0 { design.coils.map(delay => Stop(delay / step)) } else { [] }
   proof maze.step_divides(design.coils, step, design.lap_limit)
   prove design.lap_limit == 0 or used == strides_of(design.coils, step)
-  prove in_order(used)
   var strides = [Stop(0); max_coils + 1]
   strides[..used.size].copy_from(used)
 
@@ -127,12 +126,7 @@ fn find_shorter(strides: [Stop]) -> [u64; table_size] {
   claim every steps, coils in result { are_shorter(coils, strides, steps) }
 
   var shorter = [u64(0); table_size]
-  for steps in 0..table_size {
-    invariant every fewer in 0..steps { are_shorter(shorter[fewer], strides, fewer) }
-
-    shorter[steps] = ~bits_from(count_shorter(strides, steps))
-    prove are_shorter(shorter[steps], strides, steps)
-  }
+  for steps in 0..table_size { shorter[steps] = ~bits_from(count_shorter(strides, steps)) }
 
   shorter
 }
@@ -146,7 +140,6 @@ fn find_ways(strides: [Stop], lap_limit: LapLimit, stop_count: Size) -> [Ways; t
 
   too_many = lap_limit + 1
   var ways = [Ways {}; table_size], fewest_laps = List.filled(stop_count, too_many)
-  prove every stride in strides { 1 <= stride < stop_count }
   for stop in 1..stop_count {
     invariant every other in 0..table_size {
       stop <= other < stop_count or are_ways(ways[other], strides, lap_limit, other)
@@ -159,7 +152,6 @@ fn find_ways(strides: [Stop], lap_limit: LapLimit, stop_count: Size) -> [Ways; t
     firsts = coils_where(strides.size, coil => laps_by[coil] == laps < too_many)
     ways[stop] = Ways { alone, firsts, pairs: if laps == 2 { firsts } else { 0 } }
     prove firsts == 0 or has_bit(firsts, lowest(firsts))
-    prove are_ways(ways[stop], strides, lap_limit, stop)
     fewest_laps[stop] = if alone != 0 { 1 } else { laps }
   }
 
@@ -173,13 +165,7 @@ inline fn coils_where(count: Size, is_included: fn(Int) -> Bool) -> u64 {
   }
 
   var coils: u64 = 0
-  for coil in 0..count {
-    invariant every other in 0..64 {
-      has_bit(coils, other) == (other < coil and is_included(other))
-    }
-
-    coils |= u64(is_included(coil)) << coil
-  }
+  for coil in 0..count { coils |= u64(is_included(coil)) << coil }
 
   coils
 }
@@ -256,8 +242,6 @@ pub proof fn Request.target_is_first(self, way: Maze) {
   claim way.has_no_way_before(@target()) and (@target() < way.stop_count() or way.has_no_way())
   claim @window == 0 or @target() >= way.stop_count() or way.can_leave(@target())
   claim way.can_leave(0) == (@target() == 0 and way.stop_count() > 0)
-
-  maze.no_exit_before(way, @target())
 }
 
 pub spec fn Router.is_for(self, way: Maze) -> Bool {
@@ -304,7 +288,6 @@ pub inline fn Router.short_route(
     not way.can_leave(0)
   }
 
-  proof request.target_is_first(way)
   proof maze.no_laps(way)
   if request.window == 0 { return none }
 
@@ -312,16 +295,11 @@ pub inline fn Router.short_route(
   alone = request.free_now & @ways[target].alone
   prove are_ways(@ways[target], @coils, @lap_limit, target)
   if (alone != 0) | (target == 0) {
-    proof if alone != 0 {
-      prove has_bit(request.free_now, lowest(alone)) and has_bit(@ways[target].alone, lowest(alone))
-      maze.next_lap(way, [], lowest(alone))
-      maze.stop_is_counted(way.strides, way.lap_limit, [lowest(alone)])
-    }
+    proof if alone != 0 { maze.next_lap(way, [], lowest(alone)) }
 
     return ShortRoute { first: lowest(alone), second: no_coil }
   }
 
-  prove are_next(way, [], request.free_now)
   @find_pair(request, 0, request.free_now, way, proof_only(Rival { route: [] }), free_coils)
 }
 

@@ -36,7 +36,6 @@ inline fn Router.search(
 
   target = request.target()
   proof request.target_is_first(way)
-  prove @lap_limit > 0
 
   // A stop is settled once it has a visit that may go on to any coil.
   var wanted = first_stops(request, way), settled = no_stops
@@ -50,14 +49,16 @@ inline fn Router.search(
   var best: Target = @stop_count, best_visit: Size = 0, furthest: Stop = 0
   var visit = @first_visit(request, way)
   var visit_count: Size = 0, head: Size = 0, tail: Size = 0
-  prove @progress(way, 0, 0, best).is_thorough(target, 0, settled, 1)
   loop {
     invariant @trails.size == visit_count + 1 and is_traced(way, visit, @trails, visit_count)
     invariant are_traced(way, @visits, @trails, visit_count) and covers(way, @trails, 0, 0, 0)
     invariant every at in 0..visit_count { @trails[at].stop <= furthest }
     invariant is_soonest(way, @visits, visit_count, wanted, best, best_visit)
-    invariant are_marked(way, @marks, @mark, @trails, visit.lap - 1)
+
+    // The queue is in order of laps, so a stop's first visits are its best.
     invariant @progress(way, head, tail, best).is_orderly(visit.lap - 1)
+
+    // Every useful lap from an earlier visit has been made, or is waiting in the queue.
     invariant @progress(way, head, tail, best).is_thorough(target, visit_count, settled, visit.lap)
 
     spec before = @progress(way, head, tail, best)
@@ -70,7 +71,6 @@ inline fn Router.search(
     spec sooner = @progress(way, head, tail, best)
     proof added_to_queue(before, sooner)
     proof still_thorough(before, sooner, target, visit_count, settled, visit.lap, visit.lap)
-    prove sooner.is_orderly(visit.lap - 1)
     @add_branch(visit, visit_count, request, best, edit settled, edit tail, way, proof_only(head))
     visit_count += 1
 
@@ -121,8 +121,6 @@ inline fn Router.first_visit(edit self, request: Request, way: ProofOnly<Maze>) 
   claim covers(way, @trails, 0, 0, 0) and are_marked(way, @marks, @mark, @trails, 0)
 
   @mark += 2 * max_coils
-  proof maze.no_laps(way)
-  proof survey.now_covers(way, [], survey.first_trail(way))
   @trails = proof_only(with_trail([], survey.first_trail(way)))
   Visit { coils: request.free_now & @all_coils, lap: 1 }
 }
@@ -134,7 +132,6 @@ inline fn first_stops(request: Request, way: ProofOnly<Maze>) -> StopSet {
   claim every stop in request.earliest + 64..max_stops { not is_set(result, stop) }
 
   var wanted = no_stops
-  prove every stop in 0..max_stops { not is_set(wanted, stop) }
   add_window(edit wanted, request.earliest, request.window)
   wanted
 }
@@ -154,8 +151,6 @@ inline fn add_later_stops(
 
   var first = request.earliest + 64
   while first < end {
-    invariant first >= request.earliest and are_wanted(way, wanted, first)
-
     stops = free_output(first)
     prove way.has_exits(first, stops)
     add_window(edit wanted, first, stops)
@@ -192,7 +187,6 @@ inline fn Router.try_departure(
   departure = @first_departure(visit.stop, visit.coils, wanted)
   best_visit = if departure < best { number } else { best_visit }
   best = min(best, departure)
-  prove has_no_exit(way, visit, wanted, best)
 }
 
 // Queues the visit's coils that lead to stops which are worth a visit of their own.
@@ -220,10 +214,7 @@ inline fn Router.add_branch(
   spec before = @progress(way, head, tail, best)
   spec trail = @trails[number]
   laps_left = @lap_limit - visit.lap
-  if laps_left <= 0 {
-    prove before.has_followed(target, trail)
-    return
-  }
+  if laps_left <= 0 { return }
 
   // From a stop before this one, the laps that are left can't make up the wait.
   here = Int(visit.stop)
@@ -231,11 +222,6 @@ inline fn Router.add_branch(
   useful = visit.coils & @shorter[max(best - here, 0)] & ~@shorter[least_useful]
   prove are_shorter(@shorter[max(best - here, 0)], @coils, max(best - here, 0))
   prove are_shorter(@shorter[least_useful], @coils, least_useful)
-  prove every coil in 0..64 {
-    has_bit(useful, coil)
-      == (has_bit(visit.coils, coil)
-        and survey.is_useful(way, target, best, survey.next_stop(way, trail, coil), visit.lap))
-  }
 
   onward = if @is_ladder { @settle(here, useful, request.steps, edit settled) } else { useful }
   branch = Branch { coils: onward, stop: visit.stop, visit: u32(number), lap: visit.lap }
@@ -261,18 +247,12 @@ inline fn Router.add_branch(
       first: first_after(@coils, way.steps, coil),
     }
 
-    if has_bit(onward, coil) {
-      prove need.is_met_by(way, branch, coil) and need.is_on(way, after.branches[old tail])
-    } else {
-      prove is_set(old settled, need.stop)
+    if not has_bit(onward, coil) {
       meets_more(after, Need { ..need, first: 0 }, need.laps, need.first)
     }
   }
 
   prove after.has_followed(target, trail)
-  prove every stop in 0..64 * settled.size {
-    if is_set(settled, stop) { after.meets(Need { stop, laps: visit.lap, first: 0 }) }
-  }
 }
 
 // For a ladder, returns the coils that don't lead to a settled stop, and settles those that they
@@ -290,7 +270,6 @@ inline fn Router.settle(self, here: Stop, coils: u64, steps: Steps, edit settled
       or has_bit(coils, coil) and @coils[coil] == stop - here and @coils[coil] >= steps
   }
 
-  prove every coil, stride in @coils { stride == @strides[0] + coil }
   prove are_shorter(@shorter[steps], @coils, steps)
   onward = coils & ~window(settled, here + @stride(0))
   add_window(edit settled, here + @stride(0), onward & ~@shorter[steps])
@@ -325,7 +304,6 @@ inline fn Router.next_visit(
   }
 
   while head < tail {
-    invariant @trails == old @trails and @marks == old @marks
     invariant @progress(way, head, tail, best).is_orderly(laps)
     invariant @progress(way, head, tail, best)
       .follows((old self).progress(way, old head, tail, best))
@@ -349,7 +327,6 @@ inline fn Router.next_visit(
 
     // This is more than any coil's number if the stop has had no visit.
     first_tried = @mark - @marks[stop]
-    prove covers(way, @trails, stop, laps, first_tried)
     prove covers(way, @trails, stop, branch.lap, first_tried)
     if mark > @marks[stop] {
       spec trail = Trail {
@@ -422,7 +399,6 @@ inline fn Router.short_strides(self, coils: u64) -> u64 {
 
   var strides: u64 = 0, rest = coils
   for byte, table in @stride_bits {
-    invariant every bit in 0..64 { has_bit(rest, bit) == has_bit(coils, 8 * byte + bit) }
     invariant every stride in 0..64 {
       has_bit(strides, stride) == has_stride_below(@coils, coils, 8 * byte, stride)
     }
@@ -448,8 +424,6 @@ inline fn Router.first_far_departure(self, here: Stop, coils: u64, wanted: StopS
 
   var first = @stop_count
   for coil in reverse @first_long_coil..@coil_count {
-    invariant first == @stop_count
-      or is_set(wanted, first) and has_stride(@coils, 0, coils, first - here)
     invariant every later in coil..@coil_count {
       if has_bit(coils, later) and is_set(wanted, here + @coils[later]) {
         first <= here + @coils[later]
@@ -490,7 +464,6 @@ inline fn Router.add_route(
   prove is_traced(way, visit, @trails, last_visit)
   lasts = visit.coils & @ways[departure - visit.stop].alone
   prove are_ways(@ways[departure - visit.stop], @coils, @lap_limit, departure - visit.stop)
-  prove any bit in 0..64 { has_bit(lasts, bit) }
   var coil = lowest(lasts)
   proof maze.next_lap(way, @trails[last_visit].route, coil)
   spec route = @trails[last_visit].route + [coil]

@@ -186,10 +186,4 @@ pub proof fn clear_way_is_taken(ledger: Ledger, fate: Fate) {
   require ledger.is_right(fate), ledger.lap_limit >= 0, in_order(ledger.delays)
   require ledger.can_leave(fate.packet, fate.packet.arrival)
   claim fate.is_delivered and fate.route.is_empty()
-
-  prove ledger.allows(fate.packet, Rival { route: [] }.route)
-
-  if fate.route.size > 0 {
-    delay_is_not_negative(ledger.delays, fate.route[..fate.route.size - 1])
-  }
 }

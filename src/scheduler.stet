@@ -54,9 +54,6 @@ pub fn Scheduler.run<E>(edit self, batch: [Packet], visit: fn([Packet], Outcomes
 
   var start: Size = 0
   while start < batch.size {
-    invariant start <= batch.size
-      and @outcomes.packets() == old @outcomes.packets() + batch[..start]
-
     end = min(start + outcomes.max_packets, batch.size)
     @schedule(batch[start..end])
     visit(batch[start..end], @outcomes)
@@ -73,8 +70,6 @@ fn Scheduler.schedule(edit self, packets: [Packet]) {
     :gridded(switch) => switch.schedule(packets, edit @outcomes)
     :general(switch) => schedule_each(edit switch, packets, edit @outcomes)
   }
-
-  prove @outcomes.batch.map(fate => fate.packet) == packets
 }
 
 fn schedule_each(edit switch: Switch, packets: [Packet], edit found: Outcomes) {

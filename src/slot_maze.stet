@@ -89,11 +89,7 @@ proof fn route_is_in_maze(ledger: Ledger, packet: Packet, route: [Int]) {
     route_is_in_maze(ledger, packet, before)
     maze.stop_is_counted(ledger.delays, ledger.lap_limit, before)
     (tick, delay) = (packet.arrival + delay_of(ledger.delays, before), ledger.delays[coil])
-    prove not is_taken(ledger.entrances, coil, tick)
     prove is_open(usable(ledger), ledger.entrances, tick, delay)
-    prove by_delay(ledger.delays, before).last() is none
-      or way.strides.get(by_delay(ledger.delays, before)[before.size - 1]) is not none
-    maze.next_lap(way, by_delay(ledger.delays, before), delay - 1)
   }
 }
 
@@ -149,8 +145,6 @@ pub spec fn can_reach(way: Maze, from: Int, to: Int, laps: Int) -> Bool {
 pub proof fn one_hop(way: Maze, from: Int, to: Int) {
   about can_reach(way, from, to, 1)
   claim can_reach(way, from, to, 1) == can_hop(way, from, to)
-
-  prove can_reach(way, to, to, 0)
 }
 
 pub proof fn hop_after(way: Maze, from: Int, last: Int, to: Int, laps: Int) {
@@ -166,8 +160,6 @@ pub proof fn hop_after(way: Maze, from: Int, last: Int, to: Int, laps: Int) {
     } by {
       hop_after(way, next, last, to, laps - 1)
     }
-  } else {
-    one_hop(way, from, to)
   }
 }
 
@@ -184,13 +176,7 @@ pub proof fn last_hop(way: Maze, from: Int, to: Int, laps: Int) {
       }
     } by {
       last_hop(way, next, to, laps - 1)
-      prove every last in next..to + 1 {
-        if can_reach(way, next, last, laps - 1) { can_reach(way, from, last, laps) }
-      }
     }
-  } else {
-    one_hop(way, from, to)
-    prove can_reach(way, from, from, 0)
   }
 }
 
@@ -199,10 +185,7 @@ pub proof fn more_laps(way: Maze, from: Int, to: Int, laps: Int, more: Int) {
   decreases more
   claim can_reach(way, from, to, more)
 
-  if more > laps {
-    more_laps(way, from, to, laps, more - 1)
-    prove can_hop(way, from, from)
-  }
+  if more > laps { more_laps(way, from, to, laps, more - 1) }
 }
 
 // The mask has the first 64 stops that the packet could get to in this many laps.
@@ -228,7 +211,6 @@ pub proof fn reach_is_final(way: Maze, stops: u64, laps: Int, more: Int) {
   if more > laps {
     reach_is_final(way, stops, laps, more - 1)
     prove every stop in 0..64 { has_bit(stops, stop) == can_reach(way, 0, stop, more) } by {
-      if has_bit(stops, stop) { more_laps(way, 0, stop, laps, more) }
       if can_reach(way, 0, stop, more) {
         last_hop(way, 0, stop, more - 1)
         prove every last in 0..stop + 1 {
@@ -249,16 +231,7 @@ pub proof fn lead_is_final(way: Maze, stops: u64, last: Int, laps: Int, more: In
   decreases more
   claim lead_to(way, stops, last, more)
 
-  if more > laps {
-    lead_is_final(way, stops, last, laps, more - 1)
-    prove every stop in 0..64 {
-      can_reach(way, stop, last, laps) == can_reach(way, stop, last, more - 1)
-    }
-
-    prove every stop in 0..64 {
-      can_reach(way, stop, last, laps + 1) == can_reach(way, stop, last, more)
-    }
-  }
+  if more > laps { lead_is_final(way, stops, last, laps, more - 1) }
 }
 
 pub proof fn path_is_in_reach(way: Maze, route: [Int]) {

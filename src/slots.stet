@@ -173,13 +173,6 @@ pub inline fn Coils.stops_after(self, now: Position, stops: u64, way: ProofOnly<
     has_bit(result, to) == any from in 0..64 { has_bit(stops, from) and can_hop(way, from, to) }
   }
 
-  prove every to in 0..64 {
-    (@previous_stops(now, to) & stops != 0)
-      == any from in 0..64 { has_bit(stops, from) and can_hop(way, from, to) }
-  } by {
-    bitmaps.share_a_bit(@previous_stops(now, to), stops)
-  }
-
   stops_where(stop => @previous_stops(now, stop) & stops != 0)
 }
 
@@ -193,8 +186,6 @@ pub simd fn Coils.stops_before(self, now: Position, stops: u64, way: ProofOnly<M
   prove every from in 0..64 {
     (@next_stops(now, from) & stops != 0)
       == any to in 0..64 { has_bit(stops, to) and can_hop(way, from, to) }
-  } by {
-    bitmaps.share_a_bit(@next_stops(now, from), stops)
   }
 
   stops_where(stop => @next_stops(now, stop) & stops != 0)
@@ -240,7 +231,6 @@ pub inline fn Coils.book(
   proof open_ahead(ledger, packet, route, start + tick, delay)
   coil = @take_coil(tick, delay, has_copies, proof_only(ledger.entered(packet, route)), start)
   proof if delay > 0 {
-    rules.one_more_lap(ledger, packet, route, coil)
     rules.none_ahead(ledger, packet, route, coil, start + tick)
     prove ledger.can_travel(packet, route + [coil])
   }

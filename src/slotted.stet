@@ -101,8 +101,6 @@ pub fn SlottedSwitch.schedule(edit self, packets: [Packet], edit found: Outcomes
 
   var at: Size = 0
   while at < packets.size {
-    invariant @shows(found.ledger) and at <= packets.size and found.is_about(packets[..at])
-
     @turn_to(packets[at].arrival, found.ledger)
     at = if @coils.has_copies {
       @schedule_copies(packets, at, edit found)
@@ -119,14 +117,8 @@ fn SlottedSwitch.turn_to(edit self, tick: model.Tick, ledger: ProofOnly<Ledger>)
 
   spec (start, end) = (Int(@ring.start), Int(@ring.end))
   turn = @ring.turn_to(tick) else return
-  prove are_out_by(usable(ledger), ledger.entrances, start + end)
   @coils.turn(turn, proof_only(ledger.entrances), proof_only(start), proof_only(@ring.start))
   for at, edit output in @outputs {
-    invariant @outputs.size == old @outputs.size
-    invariant every other, each in @outputs {
-      each.shows(ledger.outputs, other, if other < at { @ring.start } else { start })
-    }
-
     output.turn(
       turn,
       proof_only(ledger.outputs),
@@ -191,9 +183,6 @@ inline fn SlottedSwitch.schedule_to_turn(
     invariant @shows_bookings(found.ledger)
       and found.is_about(packets[..at])
       and has_copies == @coils.has_copies
-    invariant is_over_by(found.ledger, start + max(@ring.end, reach + 1))
-      and end == packets.size
-      and reach >= 0
 
     packet = packets[at]
     if packet.length != 1 { panic("a packet doesn't suit its switch") }
@@ -245,11 +234,6 @@ inline fn SlottedSwitch.book_departure(
   }))
 
   @outputs[packet.output].book(now + stop)
-  prove @outputs[packet.output].shows(
-    bookings.added(ledger.outputs, left),
-    packet.output,
-    @ring.start,
-  )
   @flow_ends[packet.flow] = packet.arrival + stop + 1
 }
 
@@ -278,7 +262,6 @@ inline fn SlottedSwitch.book_coils(
     window,
   )
   proof @coils.tells_maze(found.ledger, packet, @ring.start)
-  prove request.is_for(way)
   proof request.target_is_first(way)
 
   // With a limit of one lap, the first of the two has to be no lap.
@@ -305,7 +288,6 @@ inline fn SlottedSwitch.book_coils(
     return none
   }
 
-  prove way.can_enter(0, lowest(request.free_now))
   @book_detour(request, now, packet.output, edit found, proof_only(packet))
 }
 
@@ -403,7 +385,6 @@ inline fn SlottedSwitch.book_near(
   var here: Delay = 0
   for left in reverse 0..laps {
     invariant @has_booked(packet, found) and delay_of(found.ledger.delays, found.route) == here
-    invariant found.route.size == laps - left
     invariant can_reach(way, here, last, left)
       and (left == 0 or not can_reach(way, here, last, left - 1))
 
@@ -414,9 +395,7 @@ inline fn SlottedSwitch.book_near(
       has_bit(choices, stop) == (can_hop(way, here, stop) and can_reach(way, stop, last, left))
     }
 
-    prove choices != 0
     next = Delay(lowest(choices))
-    prove can_hop(way, here, next) and can_reach(way, next, last, left) and next > here
     @book_hop(packet, request.packet, now, here, next, edit found, @coils.has_copies)
     here = next
   }
@@ -459,12 +438,10 @@ inline fn SlottedSwitch.first_in_reach(
       }
     }
 
-    prove are_reached(way, reached, laps)
     proof if reached == before { slot_maze.reach_is_final(way, reached, laps - 1, @lap_limit) }
     if (reached & first != 0) | ((laps > 4) & (reached == before)) { break }
   }
 
-  prove are_reached(way, reached, @lap_limit) or reached & first != 0
   proof if reached & wanted != 0 {
     slot_maze.more_laps(way, 0, lowest(reached & wanted), made, @lap_limit)
   }
@@ -488,27 +465,19 @@ inline fn SlottedSwitch.find_ways_to(
   @on_the_way[0] = u64(1) << last
   prove lead_to(way, @on_the_way[0], last, 0)
   var stops = @coils.previous_stops(now, last)
-  prove lead_to(way, stops, last, 1)
   if stops & 1 != 0 { return 1 }
 
   firsts = @coils.next_stops(now, 0)
   for laps in 2..@lap_limit + 1 {
     invariant lead_to(way, stops, last, laps - 1) and not can_reach(way, 0, last, laps - 1)
-    invariant every left in 0..laps - 1 { lead_to(way, @on_the_way[left], last, left) }
 
     @on_the_way[laps - 1] = stops
-    prove every stop in 0..64 {
-      has_bit(firsts & stops, stop)
-        == (can_hop(way, 0, stop) and can_reach(way, stop, last, laps - 1))
-    }
 
     prove firsts & stops == 0 or has_bit(firsts & stops, lowest(firsts & stops))
-    prove (firsts & stops != 0) == can_reach(way, 0, last, laps)
     if firsts & stops != 0 { return laps }
     if laps == @lap_limit { break }
     if stops == @on_the_way[laps - 2] {
       proof slot_maze.lead_is_final(way, stops, last, laps - 2, @lap_limit)
-      prove not has_bit(stops, 0)
       break
     }
 
@@ -611,7 +580,6 @@ inline fn SlottedSwitch.book_delays(
       proof_only(@ring.start),
     )
     found.set_coil(first_lap, lap, coil)
-    prove found.route[..lap + 1] == so_far + [coil]
     here += delay
   }
 }

@@ -43,8 +43,6 @@ pub fn Stops.new(design: Design) -> Stops {
   step = max(design.common_step(), 1)
   strides = design.coils.map(delay => delay / step)
   count = design.longest_delay() / step + 1
-  proof maze.step_divides(design.coils, step, design.lap_limit)
-  prove strides == strides_of(design.coils, step)
 
   Stops {
     step,
@@ -67,20 +65,12 @@ fn fewest_laps(strides: [Int], lap_limit: model.LapLimit, count: Size) -> List<u
   var fewest = List.filled(count, u8(lap_limit + 1))
   fewest[0] = 0
   for stop in 0..count {
-    invariant fewest.size == count and fewest[0] == 0
-    invariant every earlier in 0..stop { is_passed_on(fewest, strides, lap_limit, earlier) }
-
     laps = fewest[stop]
     if laps >= lap_limit { continue }
     spec before = fewest
-    for coil, stride in strides {
-      invariant fewest.size == count
+    for stride in strides {
       invariant every at in 0..count {
         fewest[at] <= before[at] and (at > stop or fewest[at] == before[at])
-      }
-
-      invariant every done in 0..coil {
-        stop + strides[done] < count and fewest[stop + strides[done]] <= laps + 1
       }
 
       fewest[stop + stride] = min(fewest[stop + stride], laps + 1)
@@ -113,7 +103,6 @@ proof fn route_is_counted(fewest: [u8], strides: [Int], lap_limit: Int, route: [
   if route.size > 0 {
     before = route[..route.size - 1]
     route_is_counted(fewest, strides, lap_limit, before)
-    prove is_passed_on(fewest, strides, lap_limit, delay_of(strides, before))
   }
 }
 
@@ -129,10 +118,6 @@ fn next_stops(fewest: [u8], lap_limit: Int) -> List<u32> {
   for stop in reverse 0..count {
     invariant found.size == count and stop - 1 <= next < count
     invariant every skipped in stop..next { fewest[skipped] > lap_limit }
-    invariant every later in stop..count {
-      later <= found[later] < count
-        and every skipped in later..found[later] { fewest[skipped] > lap_limit }
-    }
 
     if fewest[stop] <= lap_limit { next = stop }
     found[stop] = u32(next)

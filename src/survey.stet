@@ -101,24 +101,6 @@ proof fn route_is_seen(maze: Maze, trails: [Trail], target: Int, best: Int, rout
     route_is_seen(maze, trails, target, best, before)
     here = maze.stop_of(before)
     prove stop == here + maze.strides[coil] and maze.can_follow(before, coil)
-    prove 1 <= maze.strides[coil] <= longest(maze.strides)
-    if is_useful(maze, target, best, here, before.size) {
-      prove is_tried(trails, here, before.size, coil)
-      found = trails.first_where(trail => {
-        trail.stop == here and trail.route.size <= before.size and trail.first <= coil < trail.end
-      })
-
-      prove found is not none
-      if found is some(trail) {
-        prove is_followed(maze, trails, target, best, trail, coil)
-        prove is_no_better(maze, target, best, trail, coil)
-        if is_useful(maze, target, best, stop, route.size) {
-          prove is_useful(maze, target, best, stop, trail.route.size + 1)
-          first = first_after(maze.strides, maze.steps, coil)
-          covers_less(maze, trails, stop, trail.route.size + 1, first, route.size, first)
-        }
-      }
-    }
   }
 }
 
@@ -166,10 +148,6 @@ pub proof fn now_covers(maze: Maze, trails: [Trail], trail: Trail) {
   require trail.end >= maze.strides.size
     or covers(maze, trails, trail.stop, trail.route.size, trail.end)
   claim covers(maze, with_trail(trails, trail), trail.stop, trail.route.size, trail.first)
-
-  prove every coil in trail.first..trail.end {
-    is_tried(with_trail(trails, trail), trail.stop, trail.route.size, coil)
-  }
 }
 
 // A search stays as far on as it was, when it adds a visit or finds a sooner departure.

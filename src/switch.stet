@@ -52,7 +52,6 @@ pub fn Switch.make_room(edit self, shape: TrafficShape, ledger: ProofOnly<Ledger
   while @outputs.size < shape.outputs {
     invariant show_all(@outputs, ledger.outputs)
 
-    prove @empty_output.shows(ledger.outputs, @outputs.size)
     @outputs.push(@empty_output)
   }
 

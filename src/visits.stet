@@ -113,9 +113,7 @@ pub inline fn Visits.restart(edit self, maze: ProofOnly<Maze>) {
     if @has_visit(stop) { stop == 0 }
   }
 
-  for at, visit in @queue {
-    invariant @first_coils.size == old @first_coils.size and @settled.size == old @settled.size
-    invariant are_queued(@first_coils, @queue, at)
+  for visit in @queue {
     invariant every stop in 0..64 * @settled.size {
       if is_set(@settled, stop) { stop < @first_coils.size and @first_coils[stop] == 0 }
     }
@@ -124,11 +122,9 @@ pub inline fn Visits.restart(edit self, maze: ProofOnly<Maze>) {
     @settled[visit.stop >> 6] = 0
   }
 
-  prove every first in @first_coils { first == unvisited }
   @queue.clear()
   @trails = proof_only([])
   @add(stop: 0, previous: 0, coil: 0, first_coil: 0, maze)
-  proof @tried_is_covered(maze, 0, 0, 0)
 }
 
 pub inline fn Visits.is_visited(self, stop: Int) -> Bool {
@@ -185,7 +181,6 @@ pub inline fn Visits.add(
 
   proof survey.now_covers(maze, @trails, trail)
   @trails = proof_only(with_trail(@trails, trail))
-  prove @queue[@queue.size - 1].stop == stop
   @first_coils[stop] = u16(first_coil)
   @settled[stop >> 6] |= u64(first_coil == 0) << (stop & 63)
 }
@@ -201,7 +196,6 @@ pub inline fn Visits.first_unsettled(self, from: Int) -> Int {
     invariant stop >= from and every earlier in from..stop { @has_tried(earlier, 0) }
 
     if first_bit_from(~@settled[stop >> 6], stop & 63) is some(bit) {
-      prove every earlier in stop..(stop & ~63) + bit { is_set(@settled, earlier) }
       prove not is_set(@settled, (stop & ~63) + bit)
       return (stop & ~63) + bit
     }

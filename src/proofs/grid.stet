@@ -8,10 +8,6 @@ proof fn multiplying_divides(n: Int, step: Int, inverse: Int) {
   (quotient, extra) = (n / step, inverse * step - (1 << 36))
   prove 0 <= extra < step
   prove n * extra < 1 << 36
-  prove n * inverse * step == n * (1 << 36) + n * extra
-  prove quotient * (1 << 36) * step <= n * inverse * step
-  prove n * inverse * step < (quotient + 1) * (1 << 36) * step
-  prove quotient * (1 << 36) <= n * inverse < (quotient + 1) * (1 << 36)
 }
 
 spec fn is_read(grid: Grid, start_row: Int, packet: Packet, arrival: Int, length: Int) -> Bool {
@@ -107,21 +103,6 @@ spec fn Footprint.has_points(self, stretch: Stretch) -> Bool {
 
 spec data RowNumber { row: Int }
 
-proof fn points_in_a_row(first: Bit, after: Bit, row: Int) {
-  require 0 <= row < 4
-  claim every bit in 0..16 {
-    has_bit(u16.wrap(points_between(first, after) >> (16 * row)), bit)
-      == (first <= 16 * row + bit <= 63 - after)
-  } by bits
-}
-
-proof fn points_in_last_row(column: Int) {
-  require 0 <= column < 16
-  claim every bit in 0..16 {
-    has_bit(u32(0xffff) >> (15 - column), bit) == (bit <= column)
-  } by bits
-}
-
 proof fn parts_make_footprint(
   parts: Parts,
   packet: Footprint,
@@ -143,10 +124,8 @@ proof fn parts_make_footprint(
   } by {
     row = other.row - stretch.first.row
     if 0 <= row < 4 {
-      points_in_a_row(parts.first_point, parts.points_after, row)
       cells.same_points(stretch.points(other.row), packet.points_in(row))
     } else if row == packet.span {
-      points_in_last_row(stretch.last.column)
       cells.same_points(stretch.points(other.row), packet.last_points)
     }
   }

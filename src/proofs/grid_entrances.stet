@@ -151,7 +151,6 @@ pub proof fn Entrances.book_is_exact(
 
   (layout, stretch) = (grid.layout(), grid.stretch_at(sent, stop))
   packet.moves(grid, start, sent, stop)
-  prove packet.head() == 255 - stretch.first.tick and packet.tail() == stretch.last.tick + 1
   prove every row in start..start + grid.rows {
     every lane in 0..max_coils {
       @points[row - start][lane] == layout.points(now_made, lane, row)
@@ -165,11 +164,6 @@ pub proof fn Entrances.book_is_exact(
       is_cell(entry_at(@cells, column, grid.rows, row - start), layout, now_made, row, column)
     }
   } by {
-    at = table_start(column, grid.rows) + row - start
     prove is_cell(entry_at(before.cells, column, grid.rows, row - start), layout, made, row, column)
-    prove (at == packet.first_cell + stop)
-      == (row == stretch.first.row and column == stretch.first.column)
-    prove (at == packet.last_cell + stop)
-      == (row == stretch.last.row and column == stretch.last.column)
   }
 }

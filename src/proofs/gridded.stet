@@ -65,7 +65,6 @@ proof fn Trip.window_has_exits(self, outputs: Outputs, first: Int, window: u64) 
     has_bit(window, stop - first) == @maze().can_leave(stop)
   } by {
     outputs.free_is_exact(@shape, @ledger.outputs, @start, @footprint, @packet, first, window, stop)
-    prove @is_after_flow(stop)
   }
 }
 
@@ -81,7 +80,6 @@ proof fn Trip.laps_end_before(self, route: [Int], row: Int, later: Int) {
 
   if route.size > 0 {
     before = route[..route.size - 1]
-    maze.delay_grows(@strides(), route, route.size - 1)
     @laps_end_before(before, row, later)
     maze.same_route(@ledger, @packet, @strides(), @shape.step(), before)
     @footprint.moves(@shape, @start, @packet, @maze().stop_of(before))

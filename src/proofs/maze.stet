@@ -32,15 +32,12 @@ pub proof fn delay_is_bounded(strides: [Int], route: [Int]) {
 pub proof fn stop_is_counted(strides: [Int], lap_limit: Int, route: [Int]) {
   require in_order(strides), route.size <= lap_limit
   claim 0 <= delay_of(strides, route) < count_stops(strides, lap_limit)
-
-  delay_is_bounded(strides, route)
 }
 
 pub proof fn delay_grows(strides: [Int], route: [Int], laps: Int) {
   require in_order(strides), 0 <= laps <= route.size
   claim 0 <= delay_of(strides, route[..laps]) <= delay_of(strides, route)
 
-  delay_is_bounded(strides, route)
   if laps < route.size { delay_grows(strides, route[..route.size - 1], laps) }
 }
 
@@ -82,11 +79,6 @@ pub proof fn step_divides(delays: [Int], step: Int, lap_limit: Int) {
   require step >= 1, lap_limit >= 0, in_order(delays), every delay in delays { delay % step == 0 }
   claim are_strides(strides_of(delays, step), step, delays)
   claim count_stops(strides_of(delays, step), lap_limit) == longest(delays) * lap_limit / step + 1
-
-  strides = strides_of(delays, step)
-  prove every coil, stride in strides { delays[coil] == stride * step }
-  prove longest(delays) == longest(strides) * step
-  prove longest(delays) * lap_limit == longest(strides) * lap_limit * step
 }
 
 // A packet that can neither leave nor enter a coil is lost.
@@ -94,8 +86,4 @@ pub proof fn no_first_lap(maze: Maze) {
   require not maze.can_leave(0),
     maze.lap_limit <= 0 or every coil in 0..maze.strides.size { not maze.can_enter(0, coil) }
   claim maze.has_no_way()
-
-  prove every rival: Rival { not maze.is_way_out(rival.route) } by {
-    if rival.route.size > 0 { lap_of_path(maze, rival.route, 0) }
-  }
 }

@@ -69,8 +69,4 @@ proof fn one_more_byte(strides: [Int], coils: u64, first: Int, rest: u64) {
       == (has_stride_below(strides, coils, first, stride)
         or has_stride(strides, first, rest & 255, stride))
   }
-
-  prove every coil in first..first + 64 {
-    has_bit(rest & 255, coil - first) == (coil < first + 8 and has_bit(coils, coil))
-  }
 }

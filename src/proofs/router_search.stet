@@ -139,12 +139,6 @@ spec fn Progress.is_thorough(self, target: Int, count: Int, settled: [u64], laps
 proof fn meets_more(progress: Progress, need: Need, laps: Int, first: Int) {
   require progress.meets(need), laps >= need.laps, first >= need.first
   claim progress.meets(Need { stop: need.stop, laps, first })
-
-  prove every branch in progress.branches {
-    if need.is_on(progress.way, branch) {
-      Need { stop: need.stop, laps, first }.is_on(progress.way, branch)
-    }
-  }
 }
 
 proof fn still_thorough(
@@ -161,16 +155,6 @@ proof fn still_thorough(
   require 0 <= count <= min(before.trails.size, after.trails.size)
   require every at in 0..count { after.trails[at] == before.trails[at] }
   claim after.is_thorough(target, count, settled, more_laps)
-
-  prove every at in 0..count { after.has_followed(target, after.trails[at]) } by {
-    prove before.has_followed(target, before.trails[at])
-  }
-
-  prove every stop in 0..64 * settled.size {
-    if is_set(settled, stop) { after.meets(Need { stop, laps: more_laps, first: 0 }) }
-  } by {
-    meets_more(before, Need { stop, laps, first: 0 }, more_laps, 0)
-  }
 }
 
 // Taking a coil from the first branch loses nothing, once its stop has a visit.
@@ -206,16 +190,6 @@ proof fn taken_from_branch(before: Progress, after: Progress, coil: Int) {
   )
 
   claim after.follows(before)
-
-  prove every need: Need {
-    if before.meets(need) { after.meets(need) }
-  } by {
-    if need.is_on(way, branch)
-        and need.stop < before.best
-        and not need.is_met_by(way, branch, coil) {
-      prove need.is_on(way, rest) and rest.coils != 0
-    }
-  }
 }
 
 // A new branch, or a sooner departure, loses nothing.
@@ -305,18 +279,6 @@ proof fn search_is_over(
   require best <= known or every trail in trails { trail.stop + longest(way.strides) < known }
 
   claim way.has_no_way_before(best)
-
-  prove every at, trail in trails { survey.is_finished(way, trails, target, best, trail) } by {
-    prove is_traced(way, visits[at], trails, at) and has_no_exit(way, visits[at], wanted, best)
-    prove progress.has_followed(target, trail)
-    prove every coil in trail.first..trail.end {
-      survey.is_followed(way, trails, target, best, trail, coil)
-    }
-
-    prove every coil in trail.first..trail.end {
-      survey.is_no_better(way, target, best, trail, coil)
-    }
-  }
 
   survey.nothing_is_missed(way, trails, target, best)
 }

@@ -1,10 +1,5 @@
 part of rules
 
-proof fn delay_is_not_negative(delays: [Int], route: [Int]) {
-  require in_order(delays)
-  claim delay_of(delays, route) >= 0
-}
-
 // What one more lap does to a route.
 pub proof fn one_more_lap(ledger: Ledger, packet: Packet, route: [Int], coil: Int) {
   require 0 <= coil < ledger.delays.size

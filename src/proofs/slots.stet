@@ -50,20 +50,6 @@ proof fn entries_turn(
   require turn.end <= before.size == after.size, are_entries(before, coils, made, start)
   require every tick, word in after { word == turn.entry_after(before, tick, delays) }
   claim are_entries(after, coils, made, next_start)
-
-  prove every tick, word in after {
-    every delay in 0..64 {
-      has_bit(word, delay) == is_open(coils, made, next_start + tick, delay)
-    }
-  } by {
-    if tick >= turn.kept {
-      open_when_out(coils, delays, made, start + turn.end, next_start + tick, delay)
-    }
-
-    if tick >= turn.end {
-      open_when_out(coils, delays, made, start + turn.end, start + tick, delay)
-    }
-  }
 }
 
 proof fn exits_turn(
@@ -88,10 +74,6 @@ proof fn exits_turn(
       has_bit(word, bit) == is_open(coils, made, next_start + tick - 63 + bit, 63 - bit)
     }
   } by {
-    if tick >= turn.kept {
-      open_when_out(coils, delays, made, start + turn.end, next_start + tick - 63 + bit, 63 - bit)
-    }
-
     if tick >= turn.end {
       open_when_out(coils, delays, made, start + turn.end, start + tick - 63 + bit, 63 - bit)
     }
@@ -134,12 +116,6 @@ proof fn open_ahead(ledger: Ledger, packet: Packet, route: [Int], tick: Int, del
   require tick >= packet.arrival + delay_of(ledger.delays, route)
   claim is_open(usable(ledger), ledger.entered(packet, route), tick, delay)
     == is_open(usable(ledger), ledger.entrances, tick, delay)
-
-  prove every coil in 0..ledger.delays.size {
-    is_taken(ledger.entered(packet, route), coil, tick) == is_taken(ledger.entrances, coil, tick)
-  } by {
-    rules.none_ahead(ledger, packet, route, coil, tick)
-  }
 }
 
 // The bitmaps answer as a packet's maze does.
@@ -156,8 +132,6 @@ pub proof fn Coils.tells_maze(self, ledger: Ledger, packet: Packet, start: Int) 
     every coil in 0..63 {
       has_bit(@free_at(now + stop), coil) == way.can_enter(stop, coil)
     }
-  } by {
-    prove has_bit(@free_at(now + stop), coil) == has_bit(@entries[now + stop], coil + 1)
   }
 
   prove every from in 0..64 {

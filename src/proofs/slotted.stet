@@ -34,20 +34,6 @@ proof fn window_has_exits(
   require packet.arrival + first >= bookings.last_stop(ledger.flows, packet.flow)
   require output.is_window(packet.arrival - start + first, window)
   claim maze_of(ledger, packet).has_exits(first, window)
-
-  way = maze_of(ledger, packet)
-  prove every stop in first..min(first + 64, way.stop_count()) {
-    has_bit(window, stop - first) == way.can_leave(stop)
-  } by {
-    output.window_is_free(
-      ledger.outputs,
-      packet.output,
-      start,
-      packet.arrival - start + first,
-      window,
-      stop - first,
-    )
-  }
 }
 
 spec fn is_after_flow(request: Request, ledger: Ledger, packet: Packet) -> Bool {
