@@ -48,14 +48,20 @@ At worst a packet tries every coil from every delay that it can reach, so large 
 There may be up to 1,024 outputs, 1,024 coils in a set, 100 laps and a billion random packets. A packet, and the longest coil times `--laps`, may each last up to a million ticks.
 
 ## What's proved and what's tested
-**Proved of the general switch alone,** for every call that returns. Most ordinary runs use the slotted or the gridded switch, of which none of this is proved.
-- The circular bitmap (src/timeline.stet) holds exactly the future ticks that were booked, however often it has turned. It says rightly whether a stretch is free, and finds the earliest gap that's long enough.
-- A delivered packet's output is booked for its whole length, and no output forgets a booking that's still to come.
-- A packet starts to leave only after the earlier delivered packets of its flow have left.
+**Proved of all three switches,** for every set of coils and all packets. src/rules.stet states the rules in terms of a plain list of bookings, and src/outcomes.stet lets a switch report nothing else.
+- Each packet that a switch is given is delivered or lost, once and in turn.
+- A delivered packet's route keeps to the limit on laps and to the rule for going around again, and its coils add up to its delay.
+- Those coils' entrances, and its output, were free for the packet's whole length, and stay booked. So no two packets overlap there, and none overlaps itself.
+- No permitted route had an earlier free departure, even in a gap. A packet is lost only if there was none, and then changes no coil, output or flow.
+- A packet starts to leave only after the earlier delivered packets of its flow have wholly left.
+- The bitmaps hold just what was booked, however often they turn, and when outputs and flows are added part way through a trace. The grid's coarse test for an overlap is exact to the tick.
+- A switch is only chosen for a set of coils for which all of this holds.
 
-**Checked on every booking,** in all three switches: no tick of a coil's entrance or an output is booked twice. The program would stop rather than report on such a schedule.
+**Where the proofs stop.** They start with the packets that a switch is given, and end with the delays and laps that it reports. They cover calls that return, so they don't show that the program never panics or hangs.
+
+**Checked as it runs:** the slotted and gridded switches stop the program at a packet that's too short or too long for them, and all three stop at an output or a flow that they have no room for. Each booking is also tested for an overlap. That test reads the same bitmaps as the search, and in the gridded switch it's the same code, so it isn't a second opinion.
 
 **Only tested:**
-- That the slotted and gridded switches keep their bookings and keep flows in order. They're compared with the general switch and with the plain version below.
-- That the departure is the earliest, that a packet is lost only if it has no route, that it keeps to the limit on laps, and that the coils which are booked are the right ones and add up to its delay. The scheduler is compared with a plain version that tries every route, and test/audit.sh follows long schedules tick by tick.
-- Choosing a switch, reading the input, making traffic, handing the same packets to every set, and the figures in the report. Loss with no coils, and delay with plenty, are compared with queueing theory.
+- Which route a packet takes when several leave at the same tick. The scheduler is compared with a plain version that tries every route, and the switches with each other. test/audit.sh also checks long schedules from the built program, with no bitmaps.
+- That the fastest switch is chosen, up to each of its limits, and that a trace is started again when its later packets don't suit that switch.
+- Reading the options and the input, making traffic, handing the same packets to every set, the `--schedule` listing and the figures in the report. Loss with no coils, and delay with plenty, are compared with queueing theory.

@@ -79,7 +79,7 @@ pub fn Entrances.turn(
     }
   } by {
     entry = ring.Entry { table: column, row: row - next_start }
-    if entry.row < turn.kept {} else {
+    if entry.row >= turn.kept {
       idle_cell(
         layout,
         made,
