@@ -252,7 +252,7 @@ inline fn SlottedSwitch.book_coils(
   spec way = maze_of(found.ledger, packet)
   earliest = Stop(max(@flow_ends[packet.flow] - packet.arrival, 0))
   window = @outputs[packet.output].free_ticks(now + earliest)
-  request = Request { packet: u16(at), steps: 1, earliest, window, free_now: @coils.free_at(now) }
+  spec asked = Request { packet: 0, steps: 1, earliest, window, free_now: @coils.free_at(now) }
   proof window_has_exits(
     @outputs[packet.output],
     found.ledger,
@@ -262,11 +262,11 @@ inline fn SlottedSwitch.book_coils(
     window,
   )
   proof @coils.tells_maze(found.ledger, packet, @ring.start)
-  proof request.target_is_first(way)
+  proof asked.target_is_first(way)
 
   // With a limit of one lap, the first of the two has to be no lap.
   first_laps = if @lap_limit >= 2 { u64.max_value() } else { 1 }
-  target = request.target()
+  target = earliest + lowest(window)
   firsts = if target < 64 {
     @coils.next_stops(now, 0) & @coils.previous_stops(now, target) & first_laps
   } else {
@@ -277,12 +277,13 @@ inline fn SlottedSwitch.book_coils(
     first = lowest(firsts)
     prove can_hop(way, 0, first) and can_hop(way, first, target) and (first == 0 or @lap_limit >= 2)
     @book_hop(proof_only(packet), at, now, 0, first, edit found, has_copies)
-    @book_hop(proof_only(packet), at, now, first, target, edit found, has_copies)
+    @book_hop(proof_only(packet), at, now, first, Delay(target - first), edit found, has_copies)
     proof maze.stop_is_counted(found.ledger.delays, @lap_limit, found.route)
     return target
   }
 
   prove target != 0 by { prove has_bit(firsts, 0) == (target == 0) or target > 0 }
+  request = Request { packet: u16(at), steps: 1, earliest, window, free_now: @coils.free_at(now) }
   if request.free_now == 0 {
     proof maze.no_first_lap(way)
     return none
@@ -291,14 +292,14 @@ inline fn SlottedSwitch.book_coils(
   @book_detour(request, now, packet.output, edit found, proof_only(packet))
 }
 
-// Books a coil from one stop to the next and adds its lap, unless they're the same stop.
+// Books a coil of this delay at the stop `from`, and adds its lap. A delay of 0 is no lap.
 inline fn SlottedSwitch.book_hop(
   edit self,
   packet: ProofOnly<Packet>,
   at: Int,
   now: Position,
   from: Delay,
-  to: Delay,
+  delay: Delay,
   edit found: Outcomes,
   has_copies: Bool,
 ) {
@@ -306,21 +307,21 @@ inline fn SlottedSwitch.book_hop(
     now == packet.arrival - @ring.start,
     at == found.batch.size
   proved require delay_of(found.ledger.delays, found.route) == from,
-    can_hop(maze_of(found.ledger, packet), from, to)
+    can_hop(maze_of(found.ledger, packet), from, from + delay)
   proved require has_copies == @coils.has_copies
-  claim @has_booked(packet, found) and delay_of(found.ledger.delays, found.route) == to
-  claim found.route.size == old found.route.size + Int(to > from) and (to == from or @lap_limit > 0)
+  claim @has_booked(packet, found) and delay_of(found.ledger.delays, found.route) == from + delay
+  claim found.route.size == old found.route.size + Int(delay > 0) and (delay == 0 or @lap_limit > 0)
 
   coil = @coils.book(
     now + from,
-    to - from,
+    delay,
     has_copies,
     found.ledger,
     packet,
     found.route,
     proof_only(@ring.start),
   )
-  found.add_lap_if(to > from, at, coil)
+  found.add_lap_if(delay > 0, at, coil)
 }
 
 // Does that for a packet that has no short route to its target.
@@ -396,7 +397,7 @@ inline fn SlottedSwitch.book_near(
     }
 
     next = Delay(lowest(choices))
-    @book_hop(packet, request.packet, now, here, next, edit found, @coils.has_copies)
+    @book_hop(packet, request.packet, now, here, next - here, edit found, @coils.has_copies)
     here = next
   }
 
