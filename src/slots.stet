@@ -94,6 +94,8 @@ pub fn Coils.new(coils: [CoilDelay]) -> Coils {
     invariant every earlier in 0..coil { coils[earlier] < 64 }
     invariant are_grouped(coils[..coil], delays, with_delay, has_copies)
 
+    // This lemma halves the time that the proof takes.
+    proof one_more_coil(coils[..coil], coils[..coil + 1], delays, with_delay, has_copies, delay)
     has_copies = has_copies or with_delay[delay] != 0
     delays |= u64(1) << delay
     with_delay[delay] |= u64(1) << coil

@@ -19,6 +19,34 @@ spec fn are_delays(coils: [Int], delays: u64) -> Bool {
   }
 }
 
+proof fn one_more_coil(
+  before: [Int],
+  after: [Int],
+  delays: u64,
+  with_delay: [u64],
+  has_copies: Bool,
+  delay: Int,
+) {
+  require are_grouped(before, delays, with_delay, has_copies),
+    before.size < 64,
+    after == before + [delay]
+  claim if 1 <= delay < 64 {
+    are_grouped(
+      after,
+      delays | (u64(1) << delay),
+      with_delay.with_item_at(delay, with_delay[delay] | (u64(1) << before.size)),
+      has_copies or with_delay[delay] != 0,
+    )
+  }
+
+  if 1 <= delay < 64 {
+    set_bit_if(delays, delay, true)
+    set_bit_if(with_delay[delay], before.size, true)
+    prove after[before.size] == delay and every at, other in before { after[at] == other }
+    prove are_delays(after, delays | (u64(1) << delay))
+  }
+}
+
 proof fn open_when_out(
   coils: [Int],
   delays: u64,
