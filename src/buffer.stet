@@ -130,6 +130,10 @@ pub inline fn Buffer.book_route(edit self, packet: Packet, ledger: ProofOnly<Led
   }
 }
 
+// How many ticks to search for a gap before going on from the next stop. An output may be busy for
+// millions, of which only the stops matter. The numbers were chosen by timing.
+inline fn look_ahead(packet: Packet) -> Int { min(16 * packet.length, 1024) }
+
 // Returns the first stop at which the packet could leave if all coils were free. It skips ahead to
 // the output's next gap and to the next stop in turn, until they agree.
 inline fn Buffer.first_free_stop(
@@ -151,8 +155,8 @@ inline fn Buffer.first_free_stop(
     invariant earliest >= max(packet.arrival, not_before)
       and leaves_from(way, packet, @stops.step, earliest)
 
-    gap = output.first_gap(earliest, packet.length)
-    proof output.room_is_free(ledger.outputs, packet.output, gap, gap + packet.length)
+    limit = earliest + look_ahead(packet)
+    gap = output.first_gap(earliest, packet.length, limit)
     prove every rival: Rival {
       if way.is_way_out(rival.route) {
         tick_at(packet, way.stop_of(rival.route), @stops.step) >= gap
@@ -160,15 +164,18 @@ inline fn Buffer.first_free_stop(
     } by {
       start = tick_at(packet, way.stop_of(rival.route), @stops.step)
       if earliest <= start < gap {
-        output.room_is_free(ledger.outputs, packet.output, start, start + packet.length)
+        output.free_is_room(ledger.outputs, packet.output, start, start + packet.length)
       }
     }
 
-    if gap == packet.arrival { return 0 }
+    if gap == packet.arrival {
+      proof output.room_is_free(ledger.outputs, packet.output, gap, gap + packet.length)
+      return 0
+    }
 
     stop = try @stops.first_from(gap - packet.arrival)
     earliest = packet.arrival + stop * @stops.step
-    if earliest == gap { return stop }
+    if earliest == gap and gap < limit { return stop }
   }
 }
 

@@ -36,6 +36,14 @@ pub proof fn Timeline.room_is_free(self, made: [Booking], place: Int, start: Int
   bookings.free_by_ticks(made, place, start, stop)
 }
 
+// One way round, that holds however late the ticks are.
+pub proof fn Timeline.free_is_room(self, made: [Booking], place: Int, start: Int, stop: Int) {
+  require @shows(made, place), start >= @now
+  claim if is_free(made, place, start, stop) { @has_room(start, stop) }
+
+  bookings.free_by_ticks(made, place, start, stop)
+}
+
 pub proof fn Timeline.shows_after(self, made: [Booking], booking: Booking, place: Int) {
   about @shows(added(made, booking), place)
   claim if @shows(made, place) and booking.place != place { @shows(added(made, booking), place) }
@@ -65,14 +73,21 @@ pub inline fn Timeline.is_free(self, start: Int, length: Int) -> Bool {
   @first_booked(start, start + length) is none
 }
 
-// Returns the earliest tick, from `start` on, that begins `length` free ticks.
-pub inline fn Timeline.first_gap(self, start: Int, length: Int) -> Int {
+// Returns the earliest tick, from `start` on, that begins `length` free ticks. If there's none
+// before `limit`, it returns how far it has looked, which is at least that far.
+pub inline fn Timeline.first_gap(self, start: Int, length: Int, limit: Int) -> Int {
   require start >= @now
-  claim result >= start and @has_room(result, result + length)
+  claim result >= start and (result >= limit or @has_room(result, result + length))
   claim every earlier in start..result { not @has_room(earlier, earlier + length) }
 
+  // However long the timeline is busy for, it stops within a packet and a word of the limit.
+  claim result == start or result < limit + length + 64
+
   var gap = start
-  while @first_booked(gap, gap + length) is some(booked) { gap = @first_free(booked) }
+  while gap < limit and @first_booked(gap, gap + length) is some(booked) {
+    gap = @first_free(booked, limit)
+  }
+
   gap
 }
 
@@ -165,14 +180,15 @@ inline fn Timeline.first_booked(self, start: Int, stop: Int) -> Int? {
   none
 }
 
-// Returns the first free tick from `start` on.
-inline fn Timeline.first_free(self, start: Int) -> Int {
+// Returns the first free tick from `start` on, or gives up once it has got to `limit`.
+inline fn Timeline.first_free(self, start: Int, limit: Int) -> Int {
   require start >= 0
-  claim result >= start and not @is_booked(result)
+  claim result >= start and (result >= limit or not @is_booked(result))
   claim every tick in start..result { @is_booked(tick) }
+  claim result == start or result < limit + 64
 
   var at = start
-  while at < @end {
+  while at < min(limit, @end) {
     invariant at >= start and every tick in start..at { @is_booked(tick) }
 
     if first_bit_from(~@words[slot(@words, at >> 6)], at & 63) is some(bit) {

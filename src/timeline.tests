@@ -1,12 +1,14 @@
+const no_limit = Int.max_value()
+
 test "a gap between two bookings can be filled" {
   var timeline = Timeline.new(200)
   timeline.book(0, 0, 60)
   timeline.book(0, 130, 200)
-  expect timeline.first_gap(0, 70) == 60
-  expect timeline.first_gap(0, 71) == 200
+  expect timeline.first_gap(0, 70, no_limit) == 60
+  expect timeline.first_gap(0, 71, no_limit) == 200
 
   timeline.book(0, 60, 130)
-  expect timeline.first_gap(0, 1) == 200
+  expect timeline.first_gap(0, 1, no_limit) == 200
 }
 
 test "a booking doesn't come back when the ring has turned" {
@@ -26,12 +28,12 @@ test "a booking that reaches the horizon keeps those at the present" {
   stop = now + timeline.horizon()
   timeline.book(now, now, now + 1)
   timeline.book(now, stop - 1, stop)
-  expect timeline.first_gap(now, stop - now - 2) == now + 1
-  expect timeline.first_gap(now, stop - now - 1) == stop
+  expect timeline.first_gap(now, stop - now - 2, no_limit) == now + 1
+  expect timeline.first_gap(now, stop - now - 1, no_limit) == stop
 }
 
 type Length = Int where 1 <= it <= 150
-data Request { wait: u8, ahead: u8, length: Length }
+data Request { wait: u8, ahead: u8, length: Length, look_ahead: u8 }
 
 test "a timeline agrees with a plain list of bookings" (requests: List<Request>) {
   var timeline = Timeline.new(448), booked = List<(Int, Int)>(), now = 0
@@ -42,7 +44,10 @@ test "a timeline agrees with a plain list of bookings" (requests: List<Request>)
     while booked.any(((from, to)) => from < start + request.length and start < to) { start += 1 }
 
     expect timeline.is_free(wanted, request.length) == (start == wanted)
-    expect timeline.first_gap(wanted, request.length) == start
+    expect timeline.first_gap(wanted, request.length, no_limit) == start
+
+    limit = wanted + request.look_ahead
+    expect min(start, limit) <= timeline.first_gap(wanted, request.length, limit) <= start
 
     stop = start + request.length
     if stop - now <= 448 {
