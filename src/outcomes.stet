@@ -61,8 +61,17 @@ spec fn has_laps(laps: [Lap], fates: [Fate], route: [Int]) -> Bool {
   has_route and has_laps(laps[..first], fates[..fates.size - 1], last.route)
 }
 
+pub spec fn Outcomes.fates(self) -> [Fate] { @earlier + @batch }
+
 // All the packets that have had a fate.
-pub spec fn Outcomes.packets(self) -> [Packet] { (@earlier + @batch).map(fate => fate.packet) }
+pub spec fn Outcomes.packets(self) -> [Packet] { @fates().map(fate => fate.packet) }
+
+// These are of the same design as `before`, and have kept all its fates.
+pub spec fn Outcomes.follows(self, before: Outcomes) -> Bool {
+  @design == before.design
+    and @fates().size >= before.fates().size
+    and every at, fate in before.fates() { @fates()[at] == fate }
+}
 
 // The batch has a fate for each of these packets, and nothing else.
 pub spec fn Outcomes.is_about(self, packets: [Packet]) -> Bool {

@@ -39,6 +39,9 @@ fn Scheduler.general(design: Design, shape: TrafficShape) -> Scheduler {
 // Adds outputs and flows, for traffic whose shape has grown. Returns false if the switch can't take
 // packets of its lengths.
 pub fn Scheduler.make_room(edit self, shape: TrafficShape) -> Bool {
+  // No fate is forgotten, and so no booking is.
+  claim identical(@outcomes, old @outcomes)
+
   match edit @kind {
     :slotted(switch) => switch.make_room(shape, @outcomes.ledger)
     :gridded(switch) => switch.make_room(shape, @outcomes.ledger)
@@ -51,6 +54,7 @@ pub fn Scheduler.make_room(edit self, shape: TrafficShape) -> Bool {
 pub fn Scheduler.run<E>(edit self, batch: [Packet], visit: fn([Packet], Outcomes) fails E) {
   // Each packet gets one fate, in order. `Outcomes` claims that it's the right one.
   claim if succeeds { @outcomes.packets() == old @outcomes.packets() + batch }
+  claim @outcomes.follows(old @outcomes)
 
   var start: Size = 0
   while start < batch.size {
@@ -63,6 +67,7 @@ pub fn Scheduler.run<E>(edit self, batch: [Packet], visit: fn([Packet], Outcomes
 
 fn Scheduler.schedule(edit self, packets: [Packet]) {
   claim @outcomes.is_about(packets) and @outcomes.packets() == old @outcomes.packets() + packets
+  claim @outcomes.follows(old @outcomes)
 
   @outcomes.start_batch()
   match edit @kind {
