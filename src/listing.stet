@@ -11,8 +11,7 @@ pub fn write<E>(traffic: Traffic, design: Design, add: fn([u8]) fails E) {
   var scheduler = Scheduler.new(design, traffic.shape()), lines = List<u8>()
   traffic.each_batch(batch => scheduler.run(batch, (packets, found) => {
     lines.clear()
-    found.each(packets.size, (at, delay, route) => {
-      packet = packets[at]
+    found.each(packets, (packet, delay, route) => {
       lines.extend("{packet.arrival} {packet.length} ")
       lines.extend(outputs[packet.output])
       lines.push(' ')

@@ -73,6 +73,8 @@ pub spec fn Outcomes.follows(self, before: Outcomes) -> Bool {
     and every at, fate in before.fates() { @fates()[at] == fate }
 }
 
+pub spec fn count_lost(fates: [Fate]) -> Int { fates.count(fate => not fate.is_delivered) }
+
 // The batch has a fate for each of these packets, and nothing else.
 pub spec fn Outcomes.is_about(self, packets: [Packet]) -> Bool {
   @route.is_empty()
@@ -168,13 +170,15 @@ pub inline fn Outcomes.lose(edit self, at: Int, packet: Packet) {
   @batch = proof_only(@batch + [fate])
 }
 
-// Calls `visit` for each of the first `count` packets with its number, its delay in ticks or none
-// if it was lost, and its laps.
-pub fn Outcomes.each<E>(self, count: Size, visit: fn(Int, Size?, [Lap]) fails E) {
+// Calls `visit` with each of the batch's packets, its delay in ticks or none if it was lost, and
+// its laps.
+pub fn Outcomes.each<E>(self, packets: [Packet], visit: fn(Packet, Size?, [Lap]) fails E) {
+  proved require @is_about(packets)
+
   var end = 0
-  for packet, stop in @stops[..count] {
+  for at, stop in @stops[..packets.size] {
     start = end
-    while end < @lap_count and @laps[end].packet == packet { end += 1 }
-    visit(packet, if stop == lost { none } else { Int(stop) * @step }, @laps[start..end])
+    while end < @lap_count and @laps[end].packet == at { end += 1 }
+    visit(packets[at], if stop == lost { none } else { Int(stop) * @step }, @laps[start..end])
   }
 }

@@ -21,7 +21,7 @@ fn fates_in(take scheduler: Scheduler, packets: [Packet]) -> List<Fate?> {
 fn next_fates(edit scheduler: Scheduler, packets: [Packet]) -> List<Fate?> {
   var listed = List<Fate?>()
   scheduler.run(packets, (some_packets, found) => {
-    found.each(some_packets.size, (_, delay, laps) => {
+    found.each(some_packets, (_, delay, laps) => {
       listed.push(delay.map(ticks => Fate { delay: ticks, coils: laps.map(lap => Int(lap.coil)) }))
     })
   })

@@ -1,6 +1,6 @@
 // Counts what became of the packets, and works out loss, delay and use from that.
 import ./model { CoilDelay, Design, Length, Packet, TrafficShape }
-import ./outcomes { Outcomes }
+import ./outcomes { Outcomes, count_lost }
 
 pub type Tally {
   pub readonly delivered: Int = 0,
@@ -14,6 +14,7 @@ pub type Tally {
   start: Int = Int.max_value(),
   end: Int = 0,
 }
+  claim @counts.size >= 2
 
 pub data CoilTally { laps: Int = 0, busy_ticks: Int = 0 }
 
@@ -29,6 +30,11 @@ pub fn Tally.new(design: Design, step: CoilDelay) -> Tally {
 // and all before them.
 pub fn Tally.add(edit self, packets: [Packet], found: Outcomes, shape: TrafficShape) {
   require found.step == @step, packets.size <= outcomes.max_packets
+  proved require found.is_about(packets)
+
+  // Each packet is counted once, and as lost only if it was.
+  claim @offered() == old @offered() + packets.size
+  claim @lost() == old @lost() + count_lost(found.batch)
 
   @output_count = shape.outputs
   @start = min(@start, (packets.first() else return).arrival)
