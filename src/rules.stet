@@ -155,6 +155,58 @@ pub spec fn are_apart(bookings: [Booking]) -> Bool {
   }
 }
 
+// That speaks of the ledger, which could have the wrong bookings. These two speak of the packets.
+
+// Of two packets at one output, one has wholly left before the other starts.
+pub proof fn outputs_take_turns(design: Design, fates: [Fate], first: Int, second: Int) {
+  require is_lawful(design, fates), 0 <= first < second < fates.size
+  require fates[first].is_delivered, fates[second].is_delivered
+  require fates[first].packet.output == fates[second].packet.output
+  claim departure(design, fates[first]) + fates[first].packet.length
+      <= departure(design, fates[second])
+    or departure(design, fates[second]) + fates[second].packet.length
+      <= departure(design, fates[first])
+
+  if second < fates.size - 1 {
+    outputs_take_turns(design, fates[..fates.size - 1], first, second)
+  } else {
+    start = departure(design, fates[second])
+    output_is_noted(design, fates[..second], first, start, start + fates[second].packet.length)
+  }
+}
+
+// One lap of one packet.
+pub spec data Pass { fate: Int, lap: Int }
+
+spec fn Pass.is_in(self, fates: [Fate]) -> Bool {
+  0 <= @fate < fates.size and fates[@fate].is_delivered and 0 <= @lap < fates[@fate].route.size
+}
+
+// Where and when a packet enters a coil on one of its laps.
+spec fn entry_of(delays: [Int], packet: Packet, route: [Int], lap: Int) -> Booking {
+  start = packet.arrival + delay_of(delays, route.first_items(lap))
+  Booking { place: route.get(lap) else -1, start, stop: start + packet.length }
+}
+
+// No two passes enter one coil at once, even if they're of the same packet.
+pub proof fn entrances_take_turns(design: Design, fates: [Fate], first: Pass, second: Pass) {
+  require is_lawful(design, fates), first.is_in(fates), second.is_in(fates)
+  require first.fate < second.fate or first.fate == second.fate and first.lap < second.lap
+
+  spec one = entry_of(design.coils, fates[first.fate].packet, fates[first.fate].route, first.lap)
+  spec other =
+    entry_of(design.coils, fates[second.fate].packet, fates[second.fate].route, second.lap)
+  claim one.place != other.place or one.stop <= other.start or other.stop <= one.start
+
+  if second.fate < fates.size - 1 {
+    entrances_take_turns(design, fates[..fates.size - 1], first, second)
+  } else {
+    (before, fate) = (fates[..second.fate], fates[second.fate])
+    lap_is_clear(ledger_of(design, before), fate.packet, fate.route, second.lap)
+    if first.fate < second.fate { pass_is_noted(design, before, first, other) }
+  }
+}
+
 // Of two delivered packets in one flow, the first to come has wholly left before the other starts.
 pub proof fn flows_keep_order(design: Design, fates: [Fate], first: Int, second: Int) {
   require is_lawful(design, fates), 0 <= first < second < fates.size

@@ -46,6 +46,63 @@ proof fn route_is_apart(ledger: Ledger, packet: Packet, route: [Int]) {
   }
 }
 
+proof fn output_is_noted(design: Design, fates: [Fate], at: Int, start: Int, stop: Int) {
+  require 0 <= at < fates.size, fates[at].is_delivered, start < stop
+  require is_free(ledger_of(design, fates).outputs, fates[at].packet.output, start, stop)
+  claim departure(design, fates[at]) + fates[at].packet.length <= start
+    or stop <= departure(design, fates[at])
+
+  if at < fates.size - 1 {
+    output_is_noted(design, fates[..fates.size - 1], at, start, stop)
+  }
+}
+
+// What's free after a route has been booked was free before, and is clear of each of its laps.
+proof fn route_is_noted(ledger: Ledger, packet: Packet, route: [Int], free: Booking) {
+  require is_free(ledger.entered(packet, route), free.place, free.start, free.stop)
+  claim is_free(ledger.entrances, free.place, free.start, free.stop)
+  claim every lap in 0..route.size {
+    not entry_of(ledger.delays, packet, route, lap).meets(free.place, free.start, free.stop)
+  }
+
+  if route.size > 0 {
+    route_is_noted(ledger, packet, route[..route.size - 1], free)
+  }
+}
+
+proof fn pass_is_noted(design: Design, fates: [Fate], pass: Pass, free: Booking) {
+  require pass.is_in(fates)
+  require is_free(ledger_of(design, fates).entrances, free.place, free.start, free.stop)
+  claim not entry_of(design.coils, fates[pass.fate].packet, fates[pass.fate].route, pass.lap)
+    .meets(free.place, free.start, free.stop)
+
+  (before, last) = (fates[..fates.size - 1], fates[fates.size - 1])
+  if last.is_delivered {
+    route_is_noted(ledger_of(design, before), last.packet, last.route, free)
+  }
+
+  if pass.fate < before.size { pass_is_noted(design, before, pass, free) }
+}
+
+// A lap is clear of earlier packets, and of its own packet's earlier laps.
+proof fn lap_is_clear(ledger: Ledger, packet: Packet, route: [Int], lap: Int) {
+  require in_order(ledger.delays), ledger.can_travel(packet, route), 0 <= lap < route.size
+
+  spec entry = entry_of(ledger.delays, packet, route, lap)
+  claim is_free(ledger.entrances, entry.place, entry.start, entry.stop)
+  claim every earlier in 0..lap {
+    not entry_of(ledger.delays, packet, route, earlier).meets(entry.place, entry.start, entry.stop)
+  }
+
+  before = route[..route.size - 1]
+  if lap < before.size {
+    lap_is_clear(ledger, packet, before, lap)
+  } else {
+    tail_is_behind(ledger, packet, before, entry.place, entry.start)
+    route_is_noted(ledger, packet, before, entry)
+  }
+}
+
 proof fn flow_is_noted(design: Design, fates: [Fate], at: Int) {
   require 0 <= at < fates.size, fates[at].is_delivered
   claim last_stop(ledger_of(design, fates).flows, fates[at].packet.flow)
