@@ -44,6 +44,18 @@ test "each coil's use can be listed" with scenarios {
   })
 }
 
+test "the coils of every set are listed" with scenarios {
+  with_tool(() => {
+    expect run_command("replay in 2 none 2x2 --each-coil").stdout.ends_with("""
+      set  coil  passes    use
+      2       2       1  25.0%
+      2x2   2/1       2  50.0%
+      2x2   2/2       1  25.0%
+
+      """)
+  })
+}
+
 test "an empty trace has nothing to measure" with scenarios {
   expected = """
     0 packets, at most 3 laps each
@@ -81,6 +93,27 @@ test "every set gets the same random packets" with scenarios {
     expect together[0] == "500 packets, at most 3 laps each"
     expect together[2] == together[4]
     expect together[2].words().list() == alone[2].words().list()
+  })
+}
+
+test "each option for random traffic reaches the packets" with scenarios {
+  pattern = Pattern {
+    packets: 200,
+    ports: 5,
+    load: 0.3,
+    lengths: [2, 7],
+    burst: 4.0,
+    hotspot: 0.6,
+    seed: 9,
+  }
+
+  var expected = List<u8>()
+  design = Design.of([3, 5], 2) else panic("it's short enough")
+  listing.write(:generated(pattern), design, piece => expected.extend(piece))
+
+  options = "--packets 200 --ports 5 --load 0.3 --lengths 2,7 --burst 4 --hotspot 0.6 --seed 9"
+  with_tool(() => {
+    expect run_command("random 3,5 --laps 2 {options} --schedule").stdout == expected.utf8()
   })
 }
 

@@ -29,5 +29,21 @@ expect_text err 'line 1: the length must be'
 expect_exit 2 "$PROGRAM" replay missing 2
 expect_text err 'no such file or folder'
 
+# The last packet doesn't suit the first switch, so this is read again, from where it started.
+{ echo 'a heading'; "$PROGRAM" random none --packets 10000 --schedule; echo '9999 2 0 0'; } > headed
+{ read -r _heading; expect_exit 0 "$PROGRAM" replay - 1..4; } < headed
+expect_text out '10,001 packets'
+
+if [ -c /dev/full ]; then
+  for option in --each-coil --schedule; do
+    expect_exit 3 sh -c '"$PROGRAM" replay in 2 "$1" > /dev/full' sh $option
+    expect_text err 'the output is incomplete'
+  done
+fi
+
+# A reader that has seen enough ends the program quietly.
+{ "$PROGRAM" random 1 --schedule 2> err || echo $? > code; } | head -n 1 > out
+[ "$(cat code err)" = 141 ] || { echo "after a closed pipe: $(cat code err)"; exit 1; }
+
 expect_exit 0 "$PROGRAM" --help
 expect_text out usage
