@@ -154,6 +154,13 @@ test "the schedule says what became of each packet" with scenarios {
   })
 }
 
+test "the longest route is listed in full" with scenarios {
+  with_tool(() => {
+    listed = run_command("replay - 1 --laps 100 --schedule", input: "0 100 east a\n0 1 east b\n")
+    expect listed.stdout.lines().last() == "0 1 east b # 100{" 1".repeat(100)}"
+  })
+}
+
 test "a schedule can be replayed as a trace" with scenarios {
   with_tool(() => {
     options = "--packets 300 --ports 3 --lengths 1..5"
