@@ -40,8 +40,6 @@ pub proof fn Timeline.room_is_free(self, made: [Booking], place: Int, start: Int
 pub proof fn Timeline.free_is_room(self, made: [Booking], place: Int, start: Int, stop: Int) {
   require @shows(made, place), start >= @now
   claim if is_free(made, place, start, stop) { @has_room(start, stop) }
-
-  bookings.free_by_ticks(made, place, start, stop)
 }
 
 pub proof fn Timeline.shows_after(self, made: [Booking], booking: Booking, place: Int) {
