@@ -31,7 +31,7 @@ A set is `none`, or a list with commas. In a list, `1..8` is a range, `10..80:10
     0 2 east b # 2 2/1
     0 2 east c # 4 2/2 2/1
 
-It exits with 1 for a mistake in a trace, 2 for a wrong option or a file that can't be read, and 3 if output was lost.
+It exits with 1 for a mistake in a trace, 2 for a wrong option or a file that can't be read, and 3 if output was lost. A closed pipe, as with `| head`, ends it quietly with 141.
 
 ## Speed and limits
 Sets run side by side, and up to 8 of them share one stream of packets. With 16 coils and 3 laps, a set takes about 0.04 s for a million one-tick packets, or 0.09 s for the Internet mix above.
@@ -41,15 +41,16 @@ Each set gets one of three switches, which all give the same answers:
 - **Gridded,** for up to 32 coils that are all multiples of one step, where the longest delay is at most about 1,000 steps, and the step isn't far from the packets' lengths.
 - **General,** for everything else, and for very thin traffic. It's several times slower.
 
-A usual run takes about 5 MB, however many packets there are. A trace takes 24 bytes more for each packet if it comes from a pipe, is listed with `--schedule`, or is tried on more than 8 sets. So does a file whose later packets don't suit the switch that was chosen from its start, which is then read again.
+A usual run takes about 5 MB, however many packets there are. A trace takes 24 bytes more for each packet if it comes from a pipe, is listed with `--schedule`, or is tried on more than 8 sets. So does a file whose later packets don't suit the switch that was chosen from its start, which is then read again. Each of a trace's flows takes about 70 bytes. Each set keeps up to 8 bytes for each tick of its longest delay until the report, and while it runs on the general switch, up to 256 KB for each coil and output.
 
-At worst a packet tries every coil from every delay that it can reach, so large sets with many laps are slower. 128 coils with 8 to 20 laps took 30 to 80 s for a million packets. With 1,024 coils, 100 laps and the longest packets, it took 0.2 s for each packet.
+At worst a packet tries every coil from every delay that it can reach, so large sets with many laps are slower. 128 coils with 8 to 20 laps took 30 to 80 s for a million packets. With 1,024 coils, 100 laps and the longest packets, it took 0.2 s for each packet. The general switch marks each tick of a packet, so one of a million ticks takes about 40 µs.
 
 There may be up to 1,024 outputs, 1,024 coils in a set, 100 laps and a billion random packets. A packet, and the longest coil times `--laps`, may each last up to a million ticks.
 
 ## What's proved and what's tested
 **Proved of all three switches,** for every set of coils and all packets. src/rules.stet states the rules in terms of a plain list of bookings, and src/outcomes.stet lets a switch report nothing else.
-- Each packet that a switch is given is delivered or lost, once and in turn.
+- Each packet that a switch is given is delivered or lost, once and in turn, and that's never forgotten or changed.
+- A set's tally counts each of those packets once, and as lost only if it was.
 - A delivered packet's route keeps to the limit on laps and to the rule for going around again, and its coils add up to its delay.
 - Those coils' entrances, and its output, were free for the packet's whole length, and stay booked. So no two packets overlap there, and none overlaps itself.
 - No permitted route had an earlier free departure, even in a gap. A packet is lost only if there was none, and then changes no coil, output or flow.
@@ -57,11 +58,12 @@ There may be up to 1,024 outputs, 1,024 coils in a set, 100 laps and a billion r
 - The bitmaps hold just what was booked, however often they turn, and when outputs and flows are added part way through a trace. The grid's coarse test for an overlap is exact to the tick.
 - A switch is only chosen for a set of coils for which all of this holds.
 
-**Where the proofs stop.** They start with the packets that a switch is given, and end with the delays and laps that it reports. They cover calls that return, so they don't show that the program never panics or hangs.
+**Where the proofs stop.** They start with the packets that a switch is given, and end with its record of their delays and laps, and the counts of packets and of lost ones. They cover calls that return, so they don't show that the program never panics or hangs.
 
 **Checked as it runs:** the slotted and gridded switches stop the program at a packet that's too short or too long for them, and all three stop at an output or a flow that they have no room for. Each booking is also tested for an overlap. That test reads the same bitmaps as the search, and in the gridded switch it's the same code, so it isn't a second opinion.
 
 **Only tested:**
 - Which route a packet takes when several leave at the same tick. The scheduler is compared with a plain version that tries every route, and the switches with each other. test/audit.sh also checks long schedules from the built program, with no bitmaps.
 - That the fastest switch is chosen, up to each of its limits, and that a trace is started again when its later packets don't suit that switch.
-- Reading the options and the input, making traffic, handing the same packets to every set, the `--schedule` listing and the figures in the report. Loss with no coils, and delay with plenty, are compared with queueing theory.
+- Reading the options and the input, making traffic, handing the same packets to every set, the `--schedule` listing and the report's other figures. Those are worked out again from the listing. Loss with no coils, and delay with plenty, are compared with queueing theory.
+- That an output which is busy far ahead doesn't slow a small set down (test/speed.sh).
