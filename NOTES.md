@@ -1,21 +1,23 @@
 # Notes
 
 ## Open questions
-SPEC.md is a brief, so these were decided here. The owner may want them otherwise.
-
-- **Which routes are permitted?** All outputs share all coils. A packet that fits in the coil it's in (its length is at most the coil's delay) may enter any coil next, even the same one. A packet that doesn't fit must leave or move on to a later coil, with coils ordered shortest first, so that it can't run into its own tail. That rules out a few routes that light could take, such as 3, 2, 3 for a packet of 5 ticks. Allowing them all makes the search take exponential time. With the Internet mix and 3 laps it hardly changes loss. With coils that are shorter than most packets, and more laps, it can change it by several percentage points, either way. `random 9x2 --laps 8 --lengths 10 --ports 2 --load 0.7` loses 13.2% now, and would lose 9.5%. `random 1000x4 --laps 6 --lengths 40x7,576x4,1500 --ports 2 --load 0.6` loses 5.7%, and would lose 7.7%. So figures for such sets are only right for a switch that keeps this rule.
-- **What is a lap?** One pass through one coil. So `--laps 1` never sends a packet around again, and `--laps 0` uses no coil.
-- **What does "in order" mean for packets of several ticks?** A packet doesn't start to leave until the last delivered packet of its flow has wholly left, even by another output.
+None.
 
 ## Rules that must always hold
 1. Two packets never overlap at a coil's entrance or at an output, and no packet overlaps itself.
 2. Each packet takes the earliest free departure among its permitted routes, and is lost only if there's none.
-3. No packet makes more laps than the limit.
+3. No packet makes more laps than the limit, and no delivered packet is delayed beyond `--max-delay`.
 4. Packets in one flow leave in the order that they came.
 5. Light never waits: a packet's delay is exactly the sum of the coils that it went through.
 6. Every set of coils is tried on the same packets, and each packet is counted once, as delivered or as lost.
+7. An answer to `--target` uses only coils from its stock, and gives the same figures when it's run by name.
+8. Unless it's reported as a miss, an answer meets the target, and wouldn't with any one coil taken out.
 
 ## Other rules
+- All outputs share all coils. A packet that fits in the coil it's in (its length is at most the coil's delay) may enter any coil next, even the same one. A packet that doesn't fit must leave or move on to a later coil, with coils ordered shortest first, so that it can't run into its own tail. That rules out a few routes that light could take, such as 3, 2, 3 for a packet of 5 ticks. With coils that are shorter than most packets, and many laps, it can change loss by several percentage points, either way, so figures for such sets are only right for a switch that keeps this rule.
+- A lap is one pass through one coil. So `--laps 1` never sends a packet around again, and `--laps 0` uses no coil.
+- "In order" means that a packet doesn't start to leave until the last delivered packet of its flow has wholly left, even by another output.
+- `--max-delay N` permits only routes whose coils add up to at most N ticks. The packet's own length doesn't count. A set's longest coil times `--laps` is still limited to a million ticks.
 - Packets are booked one at a time as they arrive, and a booking is never moved.
 - A lost packet books nothing, and doesn't hold up its flow.
 - Among routes with the same departure, a packet takes the fewest laps, then the shortest first coil, then the shortest second, and so on.
@@ -28,3 +30,10 @@ SPEC.md is a brief, so these were decided here. The owner may want them otherwis
 - For use, a run lasts from the first arrival until the last packet has wholly arrived or left. A trace's outputs are those that it names.
 - A figure with nothing to measure is printed as `-`.
 - A trace's file may be read twice, so it shouldn't change during a run. What's added to it is ignored, and if it gets shorter the run fails.
+- A set meets `--target P%` if it loses at most P% of the packets, exactly and not as printed. With no packets, every set meets it.
+- Among several sets, the best loses fewest, then has the least fiber, then the shortest first coil, then the shortest second, and so on.
+- Each stock's answer is chosen by itself, in three steps:
+  1. Grow. Start with no coils. Until the set meets the target, add the one coil left in stock that gives the best set, so long as that loses fewer than before.
+  2. If growing stops short, try the whole stock. If that meets the target, go on with it. Otherwise the stock is a miss, and its answer is the set as grown, untrimmed.
+  3. Trim. Of the sets with one coil taken out, move to the best that meets the target. If none does, do likewise with the sets in which one coil is swapped for the next shorter length left in stock. Repeat until neither gives a move. A coil that's taken out returns to stock.
+- Misses are reported after the output, even if it was lost, but then the exit code is 3. After a closed pipe, nothing is reported.
