@@ -14,13 +14,14 @@ type Coil { delay: Int, stride: Int, entrance: Timeline }  // The stride is the 
 
 pub type Buffer {
   lap_limit: Int,
+  latest_stop: Size,  // the last stop that's within the limit on delay
   stops: Stops,
   coils: List<Coil>,
   // The coils of the route that was last found, in the order that it's traveled.
   pub readonly route: List<Int> = [],
   visits: Visits,  // This is kept from one search to the next, to save allocating it.
 }
-  claim @lap_limit == @stops.lap_limit and @lap_limit >= 0
+  claim @lap_limit == @stops.lap_limit and @lap_limit >= 0 and @latest_stop < @stops.count()
   claim @coils.size == @stops.strides.size and @visits.is_sized_for(@stops.count(), @coils.size)
   claim have_strides(@coils, @stops.strides, @stops.step)
 
@@ -42,6 +43,7 @@ spec fn show_all(coils: [Coil], entrances: [Booking]) -> Bool {
 pub spec fn Buffer.shows(self, ledger: Ledger) -> Bool {
   are_strides(@stops.strides, @stops.step, ledger.delays)
     and @lap_limit == ledger.lap_limit
+    and @latest_stop == maze.longest_permitted(ledger) / @stops.step
     and show_all(@coils, ledger.entrances)
 }
 
@@ -56,6 +58,7 @@ pub fn Buffer.new(design: Design, longest_packet: Length) -> Buffer {
   entrance = Timeline.new(design.longest_delay() + longest_packet)
   Buffer {
     lap_limit: design.lap_limit,
+    latest_stop: design.longest_permitted_delay() / stops.step,
     coils: design.coils.map(delay => Coil { delay, stride: delay / stops.step, entrance }),
     visits: Visits.new(stops.count(), design.coils.size),
     stops,
@@ -174,6 +177,7 @@ inline fn Buffer.first_free_stop(
     }
 
     stop = try @stops.first_from(gap - packet.arrival)
+    if stop > @latest_stop { return none }
     earliest = packet.arrival + stop * @stops.step
     if earliest == gap and gap < limit { return stop }
   }
@@ -201,7 +205,7 @@ fn Buffer.search(
 
   longest_stride = @coils[@coils.size - 1].stride
   prove longest_stride == maze.longest(way.strides)
-  var best = Best { stop: @stops.count(), visit: none }, layer_start = 0
+  var best = Best { stop: @latest_stop + 1, visit: none }, layer_start = 0
   @visits.restart(proof_only(way))
 
   for laps_left in reverse 0..@lap_limit {

@@ -49,6 +49,7 @@ spec fn is_built_for(shape: Grid, routes: Router, ledger: Ledger) -> Bool {
   fits(shape, ledger)
     and routes.has_coils(strides_of(ledger.delays, shape.step()), ledger.lap_limit)
     and routes.stop_count == shape.stop_count()
+    and routes.latest_stop == maze.longest_permitted(ledger) / shape.step()
 }
 
 spec fn fits(shape: Grid, ledger: Ledger) -> Bool {

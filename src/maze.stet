@@ -9,6 +9,7 @@ import ./rules { Fate, Ledger, Rival, delay_of, first_after, first_next }
 pub spec data Maze {
   strides: List<Int>,
   lap_limit: Int,
+  latest_stop: Int,             // the last stop that's within the limit on delay
   steps: Int,                   // the packet's length, rounded up
   entrances: List<List<Bool>>,  // for each stop, which coils it could enter
   exits: List<Bool>,            // for each stop, whether it could leave
@@ -64,7 +65,10 @@ pub spec fn Maze.can_follow(self, route: [Int], coil: Int) -> Bool {
 }
 
 pub spec fn Maze.is_way_out(self, route: [Int]) -> Bool {
-  route.size <= @lap_limit and @is_path(route) and @can_leave(@stop_of(route))
+  route.size <= @lap_limit
+    and @stop_of(route) <= @latest_stop
+    and @is_path(route)
+    and @can_leave(@stop_of(route))
 }
 
 pub spec fn Maze.has_no_way_before(self, stop: Int) -> Bool {
@@ -112,6 +116,12 @@ pub spec fn strides_of(delays: [Int], step: Int) -> [Int] {
 pub spec fn longest(strides: [Int]) -> Int { strides.last() else 0 }
 pub spec fn count_stops(strides: [Int], lap_limit: Int) -> Int { longest(strides) * lap_limit + 1 }
 
+// The longest delay that keeps to both of the ledger's limits.
+pub spec fn longest_permitted(ledger: Ledger) -> Int {
+  by_laps = longest(ledger.delays) * ledger.lap_limit
+  min(ledger.delay_limit else by_laps, by_laps)
+}
+
 pub spec fn tick_at(packet: Packet, stop: Int, step: Int) -> Int { packet.arrival + stop * step }
 
 // The maze that a packet faces.
@@ -120,6 +130,7 @@ pub spec fn Maze.of(ledger: Ledger, packet: Packet, strides: [Int], step: Int) -
 
   require step >= 1
   claim result.strides == strides and result.lap_limit == ledger.lap_limit
+  claim result.latest_stop == longest_permitted(ledger) / step
   claim result.steps == (packet.length + step - 1) / step
   claim result.stop_count() == max(count_stops(strides, ledger.lap_limit), 0)
   claim every stop in 0..result.stop_count() {
@@ -142,6 +153,7 @@ pub spec fn Maze.of(ledger: Ledger, packet: Packet, strides: [Int], step: Int) -
   Maze {
     strides,
     lap_limit: ledger.lap_limit,
+    latest_stop: longest_permitted(ledger) / step,
     steps: (packet.length + step - 1) / step,
     entrances: ticks.map(tick => free_coils(ledger, tick, packet.length, strides.size)),
     exits: ticks.map(tick => ledger.can_leave(packet, tick)),

@@ -16,6 +16,7 @@ pub type End = Int where 0 <= it <= max_tick + max_delay + max_length  // when a
 pub type Length = Int where 1 <= it <= max_length
 pub type CoilDelay = Int where 1 <= it <= max_delay
 pub type LapLimit = Int where 0 <= it <= max_laps
+pub type DelayLimit = Int where 0 <= it <= max_delay
 
 // Outputs and flows are numbered from 0.
 pub data Packet { arrival: Tick, length: Length, output: u32, flow: u32 }
@@ -33,7 +34,11 @@ pub data TrafficShape {
 pub data Batch { packets: List<Packet>, shape: TrafficShape }
 
 // A proposed buffer. Coils are numbered by their place in `coils`, which has the shortest first.
-pub type Design { pub readonly coils: List<CoilDelay>, pub readonly lap_limit: LapLimit }
+pub type Design {
+  pub readonly coils: List<CoilDelay>,
+  pub readonly lap_limit: LapLimit,
+  pub readonly delay_limit: DelayLimit?,
+}
   claim in_order(@coils)
 
 // No delay is less than 1, or than one before it.
@@ -43,18 +48,29 @@ pub spec fn in_order(delays: [Int]) -> Bool {
   }
 }
 
-// Returns none if a packet could be held for more than `max_delay`.
-pub fn Design.of(coils: [CoilDelay], lap_limit: LapLimit) -> Design? {
+// Returns none if the laps could add up to more than `max_delay`, whatever the limit on delay.
+pub fn Design.of(
+  coils: [CoilDelay],
+  lap_limit: LapLimit,
+  delay_limit: DelayLimit? = none,
+) -> Design? {
   claim if result is some(design) {
-    design.coils == coils.sorted() and design.lap_limit == lap_limit
+    design.coils == coils.sorted()
+      and design.lap_limit == lap_limit
+      and design.delay_limit == delay_limit
   }
 
-  design = Design { coils: coils.sorted(), lap_limit }
+  design = Design { coils: coils.sorted(), lap_limit, delay_limit }
   if design.longest_delay() <= max_delay { design } else { none }
 }
 
 // No route takes longer than this.
 pub fn Design.longest_delay(self) -> Size { (@coils.last() else 0) * @lap_limit }
+
+// No permitted route takes longer than this.
+pub fn Design.longest_permitted_delay(self) -> Size {
+  if @delay_limit is some(limit) { min(limit, @longest_delay()) } else { @longest_delay() }
+}
 
 // The longest time that every coil is a multiple of, or 0 if there are none.
 pub fn Design.common_step(self) -> Size {

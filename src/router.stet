@@ -38,6 +38,7 @@ const no_stops: StopSet = [0; table_size / 64 + 2]
 pub type Router {
   pub readonly lap_limit: LapLimit,
   pub readonly stop_count: Target,
+  pub readonly latest_stop: Stop,  // the last stop that's within the limit on delay
   coil_count: Coil,
   pub readonly all_coils: u64,
   strides: [Stop; max_coils + 1],
@@ -62,6 +63,7 @@ pub type Router {
   claim every coil, stride in @coils { @strides[coil] == stride }
   claim @longest_stride == longest(@coils)
   claim @stop_count == count_stops(@coils, @lap_limit) and 1 <= @stop_count <= max_stops
+  claim @latest_stop < @stop_count
   claim every coil in 0..64 { has_bit(@all_coils, coil) == (coil < @coil_count) }
   claim not @is_ladder or is_ladder(@coils)
   claim every stop, ways in @ways { are_ways(ways, @coils, @lap_limit, stop) }
@@ -82,6 +84,7 @@ pub fn Router.new(design: Design, step: CoilDelay) -> Router {
   require design.longest_delay() / step < max_stops
   claim result.has_coils(strides_of(design.coils, step), design.lap_limit)
   claim result.stop_count == design.longest_delay() / step + 1
+  claim result.latest_stop == design.longest_permitted_delay() / step
 
   // With no laps the coils are never used, and may be of any length.
   used = if design.lap_limit > 0 { design.coils.map(delay => Stop(delay / step)) } else { [] }
@@ -94,6 +97,7 @@ pub fn Router.new(design: Design, step: CoilDelay) -> Router {
   Router {
     lap_limit: design.lap_limit,
     stop_count,
+    latest_stop: design.longest_permitted_delay() / step,
     coil_count: used.size,
     all_coils: ~bits_from(used.size),
     strides,
@@ -245,7 +249,9 @@ pub proof fn Request.target_is_first(self, way: Maze) {
 }
 
 pub spec fn Router.is_for(self, way: Maze) -> Bool {
-  @has_coils(way.strides, way.lap_limit) and @stop_count == way.stop_count()
+  @has_coils(way.strides, way.lap_limit)
+    and @stop_count == way.stop_count()
+    and @latest_stop == way.latest_stop
 }
 
 // A switch answers the router's questions about coils as the maze would.
@@ -289,7 +295,7 @@ pub inline fn Router.short_route(
   }
 
   proof maze.no_laps(way)
-  if request.window == 0 { return none }
+  if request.window == 0 or request.target() > @latest_stop { return none }
 
   target = request.target()
   alone = request.free_now & @ways[target].alone
@@ -374,7 +380,7 @@ pub inline fn Router.detour(
     and found.lap_count == old found.lap_count + found.route.size
 
   var request = first_request
-  while request.window == 0 and request.earliest + 64 < @stop_count {
+  while request.window == 0 and request.earliest + 64 <= @latest_stop {
     invariant request.is_for(way) and request.earliest >= first_request.earliest
 
     request.earliest += 64
@@ -383,7 +389,7 @@ pub inline fn Router.detour(
 
   target = request.target()
   proof request.target_is_first(way)
-  if target >= @stop_count { return none }
+  if target > @latest_stop { return none }
 
   // In a set with few of the possible strides, the target can seldom be reached.
   is_dense = @longest_stride <= 4 * @coil_count

@@ -108,7 +108,7 @@ inline fn Router.search(
     search_is_over(progress, @visits, target, settled, visit.lap, wanted, known, best, best_visit)
   }
 
-  if best == @stop_count { return none }
+  if best > @latest_stop { return none }
 
   @add_route(best_visit, best, request.packet, edit found, way)
   best

@@ -32,6 +32,7 @@ pub spec fn first_next(delays: [Int], length: Int, route: [Int]) -> Int {
 pub spec data Ledger {
   delays: List<Int>,
   lap_limit: Int,
+  delay_limit: Int?,
   entrances: List<Booking> = [],
   outputs: List<Booking> = [],
   flows: List<Booking> = [],
@@ -56,8 +57,13 @@ pub spec fn Ledger.can_leave(self, packet: Packet, departure: Int) -> Bool {
     and departure >= last_stop(@flows, packet.flow)
 }
 
+pub spec fn Ledger.permits_delay(self, delay: Int) -> Bool {
+  if @delay_limit is some(limit) { delay <= limit } else { true }
+}
+
 pub spec fn Ledger.allows(self, packet: Packet, route: [Int]) -> Bool {
   route.size <= @lap_limit
+    and @permits_delay(delay_of(@delays, route))
     and @can_travel(packet, route)
     and @can_leave(packet, packet.arrival + delay_of(@delays, route))
 }
@@ -107,13 +113,14 @@ pub spec fn Ledger.after(self, fate: Fate) -> Ledger {
 }
 
 pub spec fn Ledger.empty(design: Design) -> Ledger {
-  Ledger { delays: design.coils, lap_limit: design.lap_limit }
+  Ledger { delays: design.coils, lap_limit: design.lap_limit, delay_limit: design.delay_limit }
 }
 
 pub spec fn ledger_of(design: Design, fates: [Fate]) -> Ledger {
   opaque
 
   claim result.delays == design.coils and result.lap_limit == design.lap_limit
+  claim result.delay_limit == design.delay_limit
 
   last = fates.last() else return Ledger.empty(design)
   ledger_of(design, fates[..fates.size - 1]).after(last)
@@ -233,9 +240,17 @@ pub proof fn laps_are_limited(design: Design, fates: [Fate]) {
   if fates.size > 0 { laps_are_limited(design, fates[..fates.size - 1]) }
 }
 
+// No packet starts to leave later than the limit on delay allows.
+pub proof fn delays_are_limited(design: Design, fates: [Fate], limit: Int) {
+  require is_lawful(design, fates), design.delay_limit == limit
+  claim every fate in fates { departure(design, fate) <= fate.packet.arrival + limit }
+
+  if fates.size > 0 { delays_are_limited(design, fates[..fates.size - 1], limit) }
+}
+
 // A packet that nothing is in the way of is neither lost nor delayed.
 pub proof fn clear_way_is_taken(ledger: Ledger, fate: Fate) {
   require ledger.is_right(fate), ledger.lap_limit >= 0, in_order(ledger.delays)
-  require ledger.can_leave(fate.packet, fate.packet.arrival)
+  require (ledger.delay_limit else 0) >= 0, ledger.can_leave(fate.packet, fate.packet.arrival)
   claim fate.is_delivered and fate.route.is_empty()
 }

@@ -1,11 +1,11 @@
 import random
-import ./model { CoilDelay, LapLimit }
+import ./model { CoilDelay, DelayLimit, LapLimit }
 
 // What became of a delivered packet: its delay, and the coils that it went through, in order.
 data Fate { delay: Int, coils: List<Int> }
 
-fn new_design(coils: [CoilDelay], laps: LapLimit) -> Design {
-  Design.of(coils, laps) else panic("a test's coils are short")
+fn new_design(coils: [CoilDelay], laps: LapLimit, delay_limit: DelayLimit? = none) -> Design {
+  Design.of(coils, laps, delay_limit) else panic("a test's coils are short")
 }
 
 fn shape_of(packets: [Packet]) -> TrafficShape {
@@ -38,8 +38,13 @@ fn fates(design: Design, packets: [Packet]) -> List<Fate?> {
 
 // Takes an arrival, a length, an output and a flow for each packet, and lists each one's coils by
 // their lengths.
-fn routes(coils: [CoilDelay], laps: LapLimit, rows: [(Int, Int, u32, u32)]) -> List<Text> {
-  design = new_design(coils, laps)
+fn routes(
+  coils: [CoilDelay],
+  laps: LapLimit,
+  rows: [(Int, Int, u32, u32)],
+  delay_limit: DelayLimit? = none,
+) -> List<Text> {
+  design = new_design(coils, laps, delay_limit)
   packets = rows.map(((arrival, length, output, flow)) => Packet { arrival, length, output, flow })
   fates(design, packets).map(fate => {
     delivered = fate else return "lost"
@@ -101,6 +106,25 @@ test "the longest delay works at the last tick" {
   expect routes([model.max_delay], 1, rows) == ["direct", "1000000"]
 }
 
+test "a delay may equal the limit, and a packet that would pass it is lost" {
+  rows: List<(Int, Int, u32, u32)> = [(0, 6, 0, 0), (0, 1, 0, 1)]
+  expect routes([2], 3, rows, delay_limit: 6) == ["direct", "2+2+2"]
+  expect routes([2], 3, rows, delay_limit: 5) == ["direct", "lost"]
+  expect routes([4], 3, rows, delay_limit: 7) == ["direct", "lost"]
+  expect routes([6], 3, rows, delay_limit: 0) == ["direct", "lost"]
+}
+
+test "a packet that would pass the limit books no coil or output, and doesn't hold up its flow" {
+  rows: List<(Int, Int, u32, u32)> = [
+    (0, 3, 0, 0),
+    (0, 2, 0, 1),
+    (0, 1, 1, 2),
+    (0, 1, 1, 1),
+    (4, 1, 0, 3),
+  ]
+  expect routes([2], 2, rows, delay_limit: 3) == ["direct", "lost", "direct", "2", "direct"]
+}
+
 // The plain version is written from the rules in NOTES.md. It has no bitmaps and no tables, and
 // tries every sequence of coils against a list of bookings.
 
@@ -155,6 +179,7 @@ fn all_routes(delays: [Int], laps: Int) -> List<Fate> {
 
 fn plain_fates(design: Design, packets: [Packet]) -> List<Fate?> {
   choices = all_routes(design.coils, design.lap_limit)
+    .filter(route => route.delay <= (design.delay_limit else route.delay))
   var made = List<Booking>(), flow_ends = Map<u32, Int>(), found = List<Fate?>()
   for packet in packets {
     made.retain(booking => booking.stop > packet.arrival)
@@ -178,12 +203,14 @@ fn plain_fates(design: Design, packets: [Packet]) -> List<Fate?> {
 type Small = Int where 1 <= it <= 9
 type FewCoils = List<Small> where it.size <= 4
 type FewLaps = Int where 0 <= it <= 4
+type FewTicks = Int where 0 <= it <= 20
 type FewIds = u32 where it < 3
 data Arrival { wait: FewIds, length: Small, output: FewIds, flow: FewIds }
 
 test "the switch agrees with the plain version" (
   coils: FewCoils,
   laps: FewLaps,
+  delay_limit: FewTicks?,
   arrivals: List<Arrival>,
 ) {
   var now = 0, packets = List<Packet>()
@@ -192,8 +219,20 @@ test "the switch agrees with the plain version" (
     packets.push(Packet { arrival: now, length: next.length, output: next.output, flow: next.flow })
   }
 
-  design = new_design(coils.map(delay => CoilDelay(delay)), laps)
+  design = new_design(
+    coils.map(delay => CoilDelay(delay)),
+    laps,
+    delay_limit.map(ticks => DelayLimit(ticks)),
+  )
   expect fates(design, packets) == plain_fates(design, packets)
+}
+
+// Returns the design with a limit that matters: a delay that some packet has without one, or a tick
+// less.
+fn with_any_limit(edit rng: random.Rng, design: Design, unlimited: [Fate?]) -> Design {
+  delays = unlimited.filter_map(fate => fate?.delay)
+  delay = if rng.chance(0.2) { delays.max() else 0 } else { delays[rng.below(delays.size)] }
+  new_design(design.coils, design.lap_limit, max(delay - rng.below(2), 0))
 }
 
 // Makes enough traffic to turn the rings many times, with coils that are sometimes shorter than the
@@ -223,7 +262,12 @@ fn busy_case(seed: u32) -> (Design, List<Packet>) {
 test "the switch agrees with the plain version on long, busy runs" (seed: u32) {
   set_time_limit(120s)
   (design, packets) = busy_case(seed)
-  expect fates(design, packets) == plain_fates(design, packets)
+  unlimited = fates(design, packets)
+  expect unlimited == plain_fates(design, packets)
+
+  var rng = random.new(seed)
+  limited = with_any_limit(edit rng, design, unlimited)
+  expect fates(limited, packets) == plain_fates(limited, packets)
 }
 
 test "the switch agrees with the plain version when many delays are next to each other" {
@@ -280,7 +324,7 @@ test "the slotted switch agrees with the general one" (seed: u32) {
   design = new_design(coils, any_laps(edit rng, 15))
   packets = any_packets(edit rng, [1])
   expect Scheduler.new(design, shape_of(packets)).kind is :slotted(_)
-  _ = fates(design, packets)
+  _ = fates(with_any_limit(edit rng, design, fates(design, packets)), packets)
 }
 
 test "the slotted switch agrees with the plain version" (seed: u32) {
@@ -288,7 +332,11 @@ test "the slotted switch agrees with the plain version" (seed: u32) {
   var rng = random.new(seed)
   design = new_design(List.filled_by(3, _ => CoilDelay(rng.between(1, 30))), rng.between(1, 4))
   packets = any_packets(edit rng, [1]).first_items(120).list()
-  expect fates(design, packets) == plain_fates(design, packets)
+  unlimited = fates(design, packets)
+  expect unlimited == plain_fates(design, packets)
+
+  limited = with_any_limit(edit rng, design, unlimited)
+  expect fates(limited, packets) == plain_fates(limited, packets)
 }
 
 // Returns a step, and lengths that fit a grid of that step. Some are next to a multiple of it.
@@ -314,7 +362,7 @@ test "the gridded switch agrees with the general one" (seed: u32) {
   design = new_design(strides.map(stride => CoilDelay(stride * step)), laps)
   packets = any_packets(edit rng, lengths)
   expect Scheduler.new(design, shape_of(packets)).kind is :gridded(_)
-  _ = fates(design, packets)
+  _ = fates(with_any_limit(edit rng, design, fates(design, packets)), packets)
 }
 
 test "thin traffic goes to the general switch" {
@@ -374,6 +422,14 @@ test "each kind of switch is chosen up to its limits, and gives the same answers
   }
 
   _ = fates(design, packets)
+}
+
+test "a queue fills up to the limit on delay, on either side of a word of stops" {
+  (length, limit) = (each(1, 2), each(62, 63, 64, 65, 127, 128, 129))
+  design = new_design(ladder(if length == 1 { 63 } else { 32 }, length), 6, limit * length)
+  packets =
+    List.filled_by(400, at => Packet { arrival: at / 2 * length, length, output: 0, flow: 0 })
+  expect fates(design, packets).filter_map(fate => fate?.delay).max() == limit * length
 }
 
 // Like a trace, this only tells the switch of the outputs, flows and lengths that it has come to.

@@ -31,6 +31,7 @@ pub spec fn maze_of(ledger: Ledger, packet: Packet) -> Maze {
 
   claim result.strides == ladder(longest(ledger.delays))
   claim result.lap_limit == ledger.lap_limit and result.steps == 1
+  claim result.latest_stop == maze.longest_permitted(ledger)
   claim result.stop_count() == max(count_stops(ledger.delays, ledger.lap_limit), 0)
   claim every stop in 0..result.stop_count() {
     result.can_leave(stop) == ledger.can_leave(packet, packet.arrival + stop)
@@ -47,6 +48,7 @@ pub spec fn maze_of(ledger: Ledger, packet: Packet) -> Maze {
   Maze {
     strides: ladder(longest(ledger.delays)),
     lap_limit: ledger.lap_limit,
+    latest_stop: maze.longest_permitted(ledger),
     steps: 1,
     entrances: range_list(0, stop_limit).map(stop => open_delays(ledger, packet.arrival + stop)),
     exits: range_list(0, count).map(stop => ledger.can_leave(packet, packet.arrival + stop)),
@@ -100,6 +102,7 @@ pub spec fn is_solved(ledger: Ledger, packet: Packet, route: [Int], stop: Int?) 
   ledger.can_travel(packet, route)
     and route.size <= ledger.lap_limit
     and delay_of(ledger.delays, route) == last
+    and last <= way.latest_stop
     and way.can_leave(last)
     and way.has_no_way_before(last)
 }

@@ -19,7 +19,8 @@ type Stop = Int where 0 <= it < stop_limit
 
 pub type SlottedSwitch {
   lap_limit: LapLimit,
-  router: Router,  // This has one coil of each delay, up to the longest.
+  latest_near_stop: Delay,  // the last of the first 64 stops that's within the limit on delay
+  router: Router,           // This has one coil of each delay, up to the longest.
   ring: Ring = Ring.new(ring_size),
   coils: Coils,
   outputs: List<Output>,
@@ -48,6 +49,8 @@ spec fn SlottedSwitch.is_built_for(self, ledger: Ledger) -> Bool {
     and @coils.coil_delays == usable(ledger)
     and @router.has_coils(ladder(longest(ledger.delays)), ledger.lap_limit)
     and @router.stop_count == maze.count_stops(ledger.delays, ledger.lap_limit)
+    and @router.latest_stop == maze.longest_permitted(ledger)
+    and @latest_near_stop == min(@router.latest_stop, 63)
 }
 
 spec fn show_all(outputs: [Output], made: [bookings.Booking], start: Int) -> Bool {
@@ -70,11 +73,12 @@ pub fn SlottedSwitch.of(design: Design, shape: TrafficShape) -> SlottedSwitch? {
   if design.coils.size > 64 or design.longest_delay() >= stop_limit - 64 { return none }
 
   delays = List.filled_by(longest_coil, below => CoilDelay(below + 1))
-  one_of_each = try Design.of(delays, design.lap_limit)
+  one_of_each = try Design.of(delays, design.lap_limit, design.delay_limit)
   prove delays.sorted() == delays
   prove maze.strides_of(one_of_each.coils, 1) == ladder(longest_coil)
   SlottedSwitch {
     lap_limit: design.lap_limit,
+    latest_near_stop: min(design.longest_permitted_delay(), 63),
     router: Router.new(one_of_each, step: 1),
     coils: Coils.new(if design.lap_limit > 0 { design.coils[..] } else { design.coils[..0] }),
     outputs: List.filled(shape.outputs, Output.new()),
@@ -267,7 +271,7 @@ inline fn SlottedSwitch.book_coils(
   // With a limit of one lap, the first of the two has to be no lap.
   first_laps = if @lap_limit >= 2 { u64.max_value() } else { 1 }
   target = earliest + lowest(window)
-  firsts = if target < 64 {
+  firsts = if target <= @latest_near_stop {
     @coils.next_stops(now, 0) & @coils.previous_stops(now, target) & first_laps
   } else {
     0
@@ -341,11 +345,12 @@ simd fn SlottedSwitch.book_detour(
   claim @has_routed(packet, found, result)
 
   proof request.target_is_first(way)
-  if request.target() < 64 and @book_near(request, now, edit found, packet) is some(stop) {
+  if request.target() <= @latest_near_stop
+      and @book_near(request, now, edit found, packet) is some(stop) {
     return stop
   }
 
-  if @router.stop_count <= 64 { none } else { @book_far(request, now, output, edit found, packet) }
+  if @router.latest_stop < 64 { none } else { @book_far(request, now, output, edit found, packet) }
 }
 
 // Does that for the first 64 stops, where a set of stops is one word. It goes back from the
@@ -360,7 +365,7 @@ inline fn SlottedSwitch.book_near(
 ) -> Delay? {
   spec way = maze_of(old found.ledger, packet)
   proved require @is_ready(packet, request.packet, now, found), request.is_for(way)
-  proved require 0 < request.target() < 64, @lap_limit > 0
+  proved require 0 < request.target() <= @latest_near_stop, @lap_limit > 0
   claim if result is none {
     @is_ready(packet, request.packet, now, found) and way.has_no_way_before(64)
   } else {
@@ -379,6 +384,7 @@ inline fn SlottedSwitch.book_near(
     first = @first_in_reach(now, wanted, proof_only(way))
     proof slot_maze.none_in_reach(way, first else 64)
     last = try first
+    if last > @latest_near_stop { return none }
     laps = @find_ways_to(now, last, proof_only(way))
   }
 

@@ -1,6 +1,6 @@
 // Tests don't keep proof-only values, so any will do.
 spec fn any_maze() -> Maze {
-  Maze { strides: [], lap_limit: 0, steps: 0, entrances: [], exits: [] }
+  Maze { strides: [], lap_limit: 0, latest_stop: 0, steps: 0, entrances: [], exits: [] }
 }
 
 fn Visits.begin(edit self) { @restart(proof_only(any_maze())) }

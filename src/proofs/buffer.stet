@@ -13,14 +13,14 @@ spec fn is_on_course(way: Maze, seen: Visits, target: Int, best: Best, laps: Int
     and seen.is_sound(way, laps)
     and covers(way, seen.trails, 0, 0, 0)
     and has_seen_exits(way, seen, target, best.stop)
-    and best.stop <= way.stop_count()
     and if best.visit is some(at) {
-      at < seen.trails.size
+      best.stop <= way.latest_stop
+        and at < seen.trails.size
         and seen.trails[at].route.size <= way.lap_limit
         and seen.trails[at].stop == best.stop
         and way.can_leave(best.stop)
     } else {
-      best.stop == way.stop_count()
+      best.stop == way.latest_stop + 1
     }
 }
 
