@@ -5,7 +5,7 @@ import parallel
 import system
 import ./generator { Generator, Pattern }
 import ./listing
-import ./model { Batch, CoilDelay, Design, LapLimit, Length, Packet }
+import ./model { Batch, CoilDelay, DelayLimit, Design, LapLimit, Length, Packet }
 import ./relay
 import ./report { Trial }
 import ./tally { Tally }
@@ -18,9 +18,10 @@ import ./traffic { Traffic }
 // Each SET is `none` or a list of coil delays, such as 1,2,4,8. In a list, 1..8 is a range,
 // 10..80:10 is a range in steps of 10, and 5x3 is three of 5.
 data Options {
-  laps: LapLimit = 3,  // how many times a packet may go through a coil
-  each_coil: Bool,     // also print the use of each coil
-  schedule: Bool,      // list what became of each packet instead, for one SET
+  laps: LapLimit = 3,      // how many times a packet may go through a coil
+  max_delay: DelayLimit?,  // lose a packet rather than delay it by more than this
+  each_coil: Bool,         // also print the use of each coil
+  schedule: Bool,          // list what became of each packet instead, for one SET
   command: Command,
 } where not (schedule and each_coil), "--schedule and --each-coil can't be used together"
 
@@ -49,7 +50,7 @@ type Failure = bad_trace(Text) | bad_option(Text) | unreadable(Text) | output_lo
 
 data Proposal { name: Text, design: Design }
 
-fn parse_proposal(name: Str, laps: LapLimit) -> Proposal {
+fn parse_proposal(name: Str, laps: LapLimit, delay_limit: DelayLimit?) -> Proposal {
   delays = if name == "none" {
     List<Int>()
   } else {
@@ -59,9 +60,10 @@ fn parse_proposal(name: Str, laps: LapLimit) -> Proposal {
     )
   }
 
-  design = Design.of(delays.map(delay => CoilDelay(delay)), laps) else fail Failure.bad_option(
-    "{laps} laps of `{name}` could take more than {model.max_delay} ticks: use a longer tick"
-  )
+  design = Design.of(delays.map(delay => CoilDelay(delay)), laps, delay_limit)
+    else fail Failure.bad_option(
+      "{laps} laps of `{name}` could take more than {model.max_delay} ticks: use a longer tick"
+    )
 
   Proposal { name, design }
 }
@@ -196,7 +198,7 @@ fn run(options: Options) {
   }
 
   if options.schedule and names.size > 1 { fail Failure.bad_option("--schedule takes one set") }
-  proposals = names.map(name => parse_proposal(name, options.laps))
+  proposals = names.map(name => parse_proposal(name, options.laps, options.max_delay))
 
   if options.schedule {
     traffic = load(options.command)

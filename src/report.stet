@@ -33,8 +33,13 @@ pub fn summary(trials: [Trial]) -> Text {
   })
 
   packets = trials[0].tally.offered().with_noun("packet", "packets")
-  laps = trials[0].design.lap_limit.with_noun("lap", "laps")
-  "{packets}, at most {laps} each\n" + format(headings, rows)
+  "{packets}, at most {limits(trials[0].design)} each\n" + format(headings, rows)
+}
+
+fn limits(design: Design) -> Text {
+  laps = design.lap_limit.with_noun("lap", "laps")
+  delay = design.delay_limit else return laps
+  "{laps} and {delay.with_noun("tick", "ticks")} of delay"
 }
 
 // Has a row for each coil of each trial, with the shortest first.

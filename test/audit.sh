@@ -6,12 +6,13 @@ set -eu
 
 packets=100000
 
-# Takes the limit on laps, and then the set of coils and the traffic options.
+# Takes the limit on laps, and then the set of coils and the other options.
 audit() {
   laps=$1
   shift
+  max_delay=$(echo "$*" | sed -n 's/.*--max-delay \([0-9]*\).*/\1/p')
   "$PROGRAM" random "$@" --laps "$laps" --packets $packets --schedule > schedule
-  awk -v limit="$laps" -v packets=$packets '
+  awk -v limit="$laps" -v max_delay="$max_delay" -v packets=$packets '
     function refuse(why) { print "line " NR ": " why ": " $0; failed = 1; exit 1 }
     function occupy(place, start) { printf "%s %.0f %.0f\n", place, start, start + $2 > "stays" }
     NR == 1 { next }
@@ -26,6 +27,8 @@ audit() {
         at += name[1]
       }
       if (at != $6) refuse("the coils do not add up to the delay")
+      if (max_delay != "" && at - $1 > max_delay) refuse("too long a delay")
+      if (at - $1 == max_delay) at_max_delay++
       occupy("output:" $3, at)
       if (at < flow_end[$4]) refuse("out of order")
       flow_end[$4] = at + $2
@@ -34,6 +37,7 @@ audit() {
       if (failed) exit 1
       if (NR - 1 != packets) refuse("the wrong number of packets")
       if (!lost || !at_limit) refuse("the traffic is too light to show anything")
+      if (max_delay != "" && !at_max_delay) refuse("no packet had the longest delay")
       print lost
     }
   ' schedule > lost || { echo "$*: $(cat lost)"; exit 1; }
@@ -56,3 +60,7 @@ audit 3 4,8,16,32,64,128,256 --ports 4 --lengths 3x7,36x4,90 --load 0.7
 audit 3 500..8000:500 --ports 8 --lengths 40x7,576x4,1500 --load 0.7
 audit 3 100..3200:100 --lengths 40x7,576x4,1500
 audit 3 100..3300:100 --lengths 40x7,576x4,1500
+audit 3 1..8 --max-delay 9
+audit 3 1..40 --ports 8 --burst 30 --max-delay 100
+audit 3 500..8000:500 --ports 8 --lengths 40x7,576x4,1500 --load 0.7 --max-delay 6000
+audit 3 100..3300:100 --lengths 40x7,576x4,1500 --max-delay 4000
