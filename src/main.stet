@@ -6,9 +6,11 @@ import system
 import ./generator { Generator, Pattern }
 import ./listing
 import ./model { Batch, CoilDelay, DelayLimit, Design, LapLimit, Length, Packet }
+import ./planner { Answer }
 import ./relay
 import ./report { Trial }
 import ./tally { Tally }
+import ./target
 import ./tick_list
 import ./trace { Trace }
 import ./traffic { Traffic }
@@ -20,12 +22,13 @@ import ./traffic { Traffic }
 data Options {
   laps: LapLimit = 3,      // how many times a packet may go through a coil
   max_delay: DelayLimit?,  // lose a packet rather than delay it by more than this
+  target: Text?,           // choose coils from each SET, to lose at most this share, such as 0.1%
   each_coil: Bool,         // also print the use of each coil
   schedule: Bool,          // list what became of each packet instead, for one SET
   command: Command,
 } where not (schedule and each_coil), "--schedule and --each-coil can't be used together"
 
-Options is cli.Cli { command as "COMMAND" }
+Options is cli.Cli { target as "--target P%", command as "COMMAND" }
 
 type Command =
   | random(set: SetNames, RandomOptions)         // make up random traffic
@@ -181,18 +184,50 @@ fn measure_apart(traffic: Traffic, designs: [Design]) -> List<Tally> {
   parallel.map(designs, design => traffic.measure(design))
 }
 
-fn compare(command: Command, proposals: [Proposal], each_coil: Bool) -> Text {
+// Takes a tally for each proposal.
+fn print_report(proposals: [Proposal], take tallies: List<Tally>, each_coil: Bool) {
   var trials = List<Trial>()
-  for at, tally in take measure(command, proposals.map(proposal => proposal.design)) {
+  for at, tally in take tallies {
     trials.push(Trial { name: proposals[at].name, design: proposals[at].design, tally })
   }
 
   var text = report.summary(trials)
   if each_coil { text += "\n" + report.each_coil(trials) }
-  text
+  print(add => add(text))
 }
 
-fn run(options: Options) {
+// Prints the schedule or the report, for traffic that has been loaded.
+fn show(options: Options, traffic: Traffic, proposals: [Proposal]) {
+  if options.schedule {
+    return print(add => listing.write(traffic, proposals[0].design, add))
+  }
+
+  print_report(proposals, measure_apart(traffic, designs_of(proposals)), options.each_coil)
+}
+
+fn designs_of(proposals: [Proposal]) -> List<Design> { proposals.map(proposal => proposal.design) }
+
+// Shows each stock's answer, and adds a message to `misses` for each that misses the target.
+fn plan(options: Options, stocks: [Proposal], percentage: Str, edit misses: List<Text>) {
+  goal = target.parse(percentage) else fail Failure.bad_option(
+    "--target: expected a percentage from 0% to 100%, such as 0.1%, with at most 6 decimal places"
+  )
+
+  traffic = load(options.command)
+  var answers = List<Proposal>()
+  for stock in stocks {
+    Answer { coils, is_miss } = traffic.plan(stock.design, goal)
+    name = if coils.is_empty() { "none" } else { tick_list.format(coils) }
+    answers.push(Proposal { name, design: stock.design.with_only(coils) })
+    if is_miss {
+      misses.push("the stock `{stock.name}` misses the target of {percentage}")
+    }
+  }
+
+  show(options, traffic, answers)
+}
+
+fn run(options: Options, edit misses: List<Text>) {
   names = match options.command {
     :random(sets, _) | :replay(_, sets) => sets
   }
@@ -200,12 +235,12 @@ fn run(options: Options) {
   if options.schedule and names.size > 1 { fail Failure.bad_option("--schedule takes one set") }
   proposals = names.map(name => parse_proposal(name, options.laps, options.max_delay))
 
-  if options.schedule {
-    traffic = load(options.command)
-    print(add => listing.write(traffic, proposals[0].design, add))
+  if options.target is some(percentage) {
+    plan(options, proposals, percentage, edit misses)
+  } else if options.schedule {
+    show(options, load(options.command), proposals)
   } else {
-    text = compare(options.command, proposals, options.each_coil)
-    print(add => add(text))
+    print_report(proposals, measure(options.command, designs_of(proposals)), options.each_coil)
   }
 }
 
@@ -213,19 +248,24 @@ fn print(write: fn(fn([u8]) fails io.Error) fails io.Error) {
   io.with_stdout(write) catch e { fail Failure.output_lost("{e}") }
 }
 
+fn warn(message: Str) { Log.line("fiberloop: {system.unquoted_line(message)}") }
+
 fn report_error(exit_code: u8, message: Str) -> u8 {
-  io.report(exit_code, "fiberloop: {system.unquoted_line(message)}")
+  warn(message)
+  exit_code
 }
 
 fn main() -> u8 {
   options = cli.read<Options>("fiberloop") catch e { return cli.report(e) }
-  run(options) catch failure {
-    return match failure {
+  var misses = List<Text>(), exit_code: u8 = 0
+  run(options, edit misses) catch failure {
+    exit_code = match failure {
       :bad_trace(message) => report_error(1, message)
       :bad_option(message) | :unreadable(message) => report_error(2, message)
       :output_lost(message) => report_error(3, "the output is incomplete: {message}")
     }
   }
 
-  0
+  for miss in misses { warn(miss) }
+  if exit_code == 0 and not misses.is_empty() { 4 } else { exit_code }
 }

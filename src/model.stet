@@ -64,6 +64,11 @@ pub fn Design.of(
   if design.longest_delay() <= max_delay { design } else { none }
 }
 
+// Returns a design with the same limits, and just these of its coils.
+pub fn Design.with_only(self, coils: [CoilDelay]) -> Design {
+  Design.of(coils, @lap_limit, @delay_limit) else panic("none of its coils is too long")
+}
+
 // No route takes longer than this.
 pub fn Design.longest_delay(self) -> Size { (@coils.last() else 0) * @lap_limit }
 

@@ -23,6 +23,14 @@ pub fn parse(text: Str, max_value: Size, max_count: Size) -> List<Int>? {
   numbers
 }
 
+// Writes the numbers in their order, with each run of repeats gathered and no ranges.
+pub fn format(numbers: [Int]) -> Text {
+  numbers
+    .chunks_by(number => number)
+    .map(run => if run.size == 1 { "{run[0]}" } else { "{run[0]}x{run.size}" })
+    .join(",")
+}
+
 fn number_between(text: Str, low: Int, high: Int) -> Int? {
   number = try text.parse_digits(10)
   if low <= number <= high { number } else { none }

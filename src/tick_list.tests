@@ -11,3 +11,12 @@ test "a wrong list is refused" {
   expect parse(each("0", "100", "3..2", "1..100", "1..4:0", "1x0"), 99, 6) is none
   expect parse(each("1..7", "1x7", "1x6,2", "1x99999999999999999999"), 99, 6) is none
 }
+
+expect format([1, 1, 1, 2, 3, 4, 4]) == "1x3,2,3,4x2"
+
+type Digit = Int where 1 <= it <= 9
+
+test "what's written is read back" (first: Digit, rest: List<Digit>) {
+  numbers = ([first].list() + rest).map(digit => Int(digit))
+  expect parse(format(numbers), 9, numbers.size) == numbers
+}

@@ -1,8 +1,10 @@
 // The packets that the designs are compared on, and a run of one design on them.
 import ./generator { Generator, Pattern }
 import ./model { Design, Packet, TrafficShape }
+import ./planner { Answer }
 import ./run { Run }
 import ./tally { Tally }
+import ./target { Target }
 import ./trace { Trace }
 
 pub type Traffic = generated(Pattern) | recorded(Trace)
@@ -11,6 +13,13 @@ pub fn Traffic.shape(self) -> TrafficShape {
   match self {
     :generated(pattern) => pattern.shape()
     :recorded(trace) => trace.parser.shape()
+  }
+}
+
+fn Traffic.packet_count(self) -> Size {
+  match self {
+    :generated(pattern) => pattern.packets
+    :recorded(trace) => trace.packets.size
   }
 }
 
@@ -29,6 +38,12 @@ pub fn Traffic.measure(self, design: Design) -> Tally {
   var run = Run.new(design, shape)
   @each_batch(batch => if not run.add(batch, shape) { panic("a switch suits its own shape") })
   run.tally
+}
+
+// Chooses some of the stock's coils, to meet the target on these packets within the stock's limits.
+pub fn Traffic.plan(self, stock: Design, goal: Target) -> Answer {
+  most_lost = target.most_lost(goal, @packet_count())
+  planner.choose(stock.coils, most_lost, coils => @measure(stock.with_only(coils)).lost())
 }
 
 // Calls `visit` with all the packets in order of arrival, a batch at a time.

@@ -34,10 +34,18 @@ expect_text err 'no such file or folder'
 { read -r _heading; expect_exit 0 "$PROGRAM" replay - 1..4; } < headed
 expect_text out '10,001 packets'
 
+expect_exit 4 "$PROGRAM" replay in 2 --target 0%
+expect_text err 'the stock `2` misses'
+
 if [ -c /dev/full ]; then
   for option in --each-coil --schedule; do
     expect_exit 3 sh -c '"$PROGRAM" replay in 2 "$1" > /dev/full' sh $option
     expect_text err 'the output is incomplete'
+
+    # Lost output outranks a miss, which is still reported.
+    expect_exit 3 sh -c '"$PROGRAM" replay in 2 --target 0% "$1" > /dev/full' sh $option
+    expect_text err 'the output is incomplete'
+    expect_text err 'the stock `2` misses'
   done
 fi
 
