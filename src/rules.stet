@@ -3,7 +3,7 @@
 part proofs/rules
 
 import ./bookings { Booking, added, is_free, last_stop }
-import ./model { Design, Packet, in_order }
+import ./model { DelayLimit, Design, Packet, in_order }
 
 // What became of a packet. A lost one has an empty route.
 pub spec data Fate { packet: Packet, is_delivered: Bool, route: List<Int> }
@@ -32,7 +32,7 @@ pub spec fn first_next(delays: [Int], length: Int, route: [Int]) -> Int {
 pub spec data Ledger {
   delays: List<Int>,
   lap_limit: Int,
-  delay_limit: Int?,
+  delay_limit: DelayLimit?,
   entrances: List<Booking> = [],
   outputs: List<Booking> = [],
   flows: List<Booking> = [],
@@ -251,6 +251,6 @@ pub proof fn delays_are_limited(design: Design, fates: [Fate], limit: Int) {
 // A packet that nothing is in the way of is neither lost nor delayed.
 pub proof fn clear_way_is_taken(ledger: Ledger, fate: Fate) {
   require ledger.is_right(fate), ledger.lap_limit >= 0, in_order(ledger.delays)
-  require (ledger.delay_limit else 0) >= 0, ledger.can_leave(fate.packet, fate.packet.arrival)
+  require ledger.can_leave(fate.packet, fate.packet.arrival)
   claim fate.is_delivered and fate.route.is_empty()
 }

@@ -53,6 +53,22 @@ pub proof fn fits_in_steps(length: Int, step: Int, stride: Int) {
   claim (length <= stride * step) == ((length + step - 1) / step <= stride)
 }
 
+proof fn whole_steps(ticks: Int, step: Int, stop: Int) {
+  require step >= 1, ticks >= 0
+  claim (stop * step <= ticks) == (stop <= ticks / step)
+}
+
+// A route that keeps to the limit on laps keeps to the one on delay if it ends by the latest stop.
+proof fn same_limit(ledger: Ledger, strides: [Int], step: Int, route: [Int]) {
+  require are_strides(strides, step, ledger.delays), route.size <= ledger.lap_limit
+  require delay_of(ledger.delays, route) == delay_of(strides, route) * step
+  claim ledger.permits_delay(delay_of(ledger.delays, route))
+    == (delay_of(strides, route) <= longest_permitted(ledger) / step)
+
+  stop_is_counted(ledger.delays, ledger.lap_limit, route)
+  whole_steps(longest_permitted(ledger), step, delay_of(strides, route))
+}
+
 pub proof fn same_route(ledger: Ledger, packet: Packet, strides: [Int], step: Int, route: [Int]) {
   require are_strides(strides, step, ledger.delays), route.size <= max(ledger.lap_limit, 0)
 
@@ -73,6 +89,8 @@ pub proof fn same_route(ledger: Ledger, packet: Packet, strides: [Int], step: In
     prove first_next(ledger.delays, packet.length, before)
       == first_next(strides, maze.steps, before)
   }
+
+  if route.size <= ledger.lap_limit { same_limit(ledger, strides, step, route) }
 }
 
 pub proof fn step_divides(delays: [Int], step: Int, lap_limit: Int) {
