@@ -66,6 +66,9 @@ pub fn Design.of(
 
 // Returns a design with the same limits, and just these of its coils.
 pub fn Design.with_only(self, coils: [CoilDelay]) -> Design {
+  claim result.coils == coils.sorted()
+  claim result.lap_limit == @lap_limit and result.delay_limit == @delay_limit
+
   Design.of(coils, @lap_limit, @delay_limit) else panic("none of its coils is too long")
 }
 

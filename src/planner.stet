@@ -9,6 +9,12 @@ pub data Answer { coils: List<CoilDelay>, is_miss: Bool }
 // A set that has been tried.
 data Candidate { coils: List<CoilDelay>, lost: Int }
 
+fn try_set(coils: [CoilDelay], count_lost: pure fn([CoilDelay]) -> Int) -> Candidate {
+  claim result.coils == coils
+
+  Candidate { coils, lost: count_lost(coils) }
+}
+
 // A set meets the target if it loses at most `most_lost` packets. The stock has its shortest coil
 // first.
 pub fn choose(
@@ -16,8 +22,17 @@ pub fn choose(
   most_lost: Int,
   count_lost: pure fn([CoilDelay]) -> Int,
 ) -> Answer {
+  claim is_from(stock, result.coils)
+  claim if result.is_miss {
+    misses(result.coils, most_lost, count_lost) and misses(stock, most_lost, count_lost)
+  } else {
+    meets(result.coils, most_lost, count_lost) and every at in 0..result.coils.size {
+      misses(result.coils.without(at), most_lost, count_lost)
+    }
+  }
+
   grown = grow(stock, most_lost, count_lost)
-  if grown.lost > most_lost and count_lost(stock) > most_lost {
+  if grown.lost > most_lost and try_set(stock, count_lost).lost > most_lost {
     return Answer { coils: grown.coils, is_miss: true }
   }
 
@@ -27,8 +42,12 @@ pub fn choose(
 
 // Adds coils until the set meets the target, or no coil helps.
 fn grow(stock: [CoilDelay], most_lost: Int, count_lost: pure fn([CoilDelay]) -> Int) -> Candidate {
-  var grown = Candidate { coils: [], lost: count_lost([]) }
+  claim is_from(stock, result.coils) and loses(result.coils, result.lost, count_lost)
+
+  var grown = try_set([], count_lost)
   while grown.lost > most_lost {
+    invariant is_from(stock, grown.coils) and loses(grown.coils, grown.lost, count_lost)
+
     grown = best_within(with_one_more(stock, grown.coils), grown.lost - 1, count_lost) else break
   }
 
@@ -42,8 +61,14 @@ fn trim(
   most_lost: Int,
   count_lost: pure fn([CoilDelay]) -> Int,
 ) -> List<CoilDelay> {
+  proved require is_from(stock, enough), meets(enough, most_lost, count_lost)
+  claim is_from(stock, result) and meets(result, most_lost, count_lost)
+  claim every at in 0..result.size { misses(result.without(at), most_lost, count_lost) }
+
   var coils = copy enough
   loop {
+    invariant is_from(stock, coils) and meets(coils, most_lost, count_lost)
+
     trimmed = best_within(with_one_fewer(coils), most_lost, count_lost)
       else best_within(with_one_shorter(stock, coils), most_lost, count_lost)
       else return coils
@@ -57,7 +82,13 @@ fn best_within(
   most_lost: Int,
   count_lost: pure fn([CoilDelay]) -> Int,
 ) -> Candidate? {
-  tried = parallel.map(sets, coils => Candidate { coils, lost: count_lost(coils) })
+  claim if result is some(best) {
+    sets.has(best.coils) and loses(best.coils, best.lost, count_lost) and best.lost <= most_lost
+  } else {
+    every coils in sets { misses(coils, most_lost, count_lost) }
+  }
+
+  tried = parallel.map(sets, coils => try_set(coils, count_lost))
   tried
     .filter(set => set.lost <= most_lost)
     .min_by(set => (set.lost, set.coils.sum(delay => Int(delay)), set.coils))
@@ -65,6 +96,8 @@ fn best_within(
 
 // The delays of which the stock has more coils than the set, shortest first.
 fn spare_delays(stock: [CoilDelay], coils: [CoilDelay]) -> List<CoilDelay> {
+  claim every delay in result { coils.count_of(delay) < stock.count_of(delay) }
+
   var delays = copy stock
   delays.dedup()
   delays.filter(delay => copies(coils, delay) < copies(stock, delay))
@@ -75,16 +108,25 @@ fn copies(coils: [CoilDelay], delay: CoilDelay) -> Size { coils.count(coil => co
 // These list each set once, though there may be several coils of one delay.
 
 fn with_one_more(stock: [CoilDelay], coils: [CoilDelay]) -> List<List<CoilDelay>> {
+  proved require is_from(stock, coils)
+  claim every set in result { is_from(stock, set) }
+
   spare_delays(stock, coils).map(delay => with_coil(coils, delay))
 }
 
 fn with_one_fewer(coils: [CoilDelay]) -> List<List<CoilDelay>> {
+  claim every set in result { is_from(coils, set) }
+  claim every at in 0..coils.size { result.has(coils.without(at)) }
+
   var sets = List.filled_by(coils.size, at => without_coil(coils, at))
   sets.dedup()
   sets
 }
 
 fn with_one_shorter(stock: [CoilDelay], coils: [CoilDelay]) -> List<List<CoilDelay>> {
+  proved require is_from(stock, coils)
+  claim every set in result { is_from(stock, set) }
+
   spare = spare_delays(stock, coils)
   var sets = List<List<CoilDelay>>()
   for at, coil in coils {
@@ -97,13 +139,45 @@ fn with_one_shorter(stock: [CoilDelay], coils: [CoilDelay]) -> List<List<CoilDel
 }
 
 fn with_coil(coils: [CoilDelay], delay: CoilDelay) -> List<CoilDelay> {
+  claim every other: CoilDelay {
+    result.count_of(other) == coils.count_of(other) + Int(other == delay)
+  }
+
   var more = copy coils
   more.push(delay)
   more.sorted()
 }
 
 fn without_coil(coils: [CoilDelay], at: Size) -> List<CoilDelay> {
+  require at < coils.size
+  claim result == coils.without(at) and is_from(coils, result)
+
   var fewer = copy coils
   _ = fewer.remove(at)
   fewer
+}
+
+// What the claims mean.
+
+// The set has no more coils of any delay than the stock does.
+pub spec fn is_from(stock: [CoilDelay], coils: [CoilDelay]) -> Bool {
+  every delay: CoilDelay { coils.count_of(delay) <= stock.count_of(delay) }
+}
+
+// These three also say that the set's trial returns, since nothing proves that every trial does.
+
+spec fn loses(coils: [CoilDelay], lost: Int, count_lost: pure fn([CoilDelay]) -> Int) -> Bool {
+  try_set(coils, count_lost) returns _ and try_set(coils, count_lost).lost == lost
+}
+
+spec fn meets(coils: [CoilDelay], most_lost: Int, count_lost: pure fn([CoilDelay]) -> Int) -> Bool {
+  try_set(coils, count_lost) returns _ and try_set(coils, count_lost).lost <= most_lost
+}
+
+spec fn misses(
+  coils: [CoilDelay],
+  most_lost: Int,
+  count_lost: pure fn([CoilDelay]) -> Int,
+) -> Bool {
+  try_set(coils, count_lost) returns _ and try_set(coils, count_lost).lost > most_lost
 }

@@ -19,11 +19,13 @@ pub fn parse(text: Str) -> Target? {
   Target.of(whole * one_percent + fraction * Int(10).pow(places - fraction_text.size))
 }
 
+pub spec fn is_met(target: Target, lost: Int, packets: Int) -> Bool {
+  lost * 100 * 1_000_000 <= target * packets
+}
+
 // How many of these packets a set may lose, and still meet the target.
 pub fn most_lost(target: Target, packets: Size) -> Size {
-  claim every lost: Size {
-    (lost <= result) == (lost * 100 * 1_000_000 <= target * packets)
-  }
+  claim every lost: Int { (lost <= result) == is_met(target, lost, packets) }
 
   Size(i128(target) * packets / all_packets)
 }

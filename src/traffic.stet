@@ -42,6 +42,10 @@ pub fn Traffic.measure(self, design: Design) -> Tally {
 
 // Chooses some of the stock's coils, to meet the target on these packets within the stock's limits.
 pub fn Traffic.plan(self, stock: Design, goal: Target) -> Answer {
+  claim planner.is_from(stock.coils, result.coils)
+  claim result.is_miss
+    == not target.is_met(goal, @measure(stock.with_only(result.coils)).lost(), @packet_count())
+
   most_lost = target.most_lost(goal, @packet_count())
   planner.choose(stock.coils, most_lost, coils => @measure(stock.with_only(coils)).lost())
 }
