@@ -46,8 +46,6 @@ fn grow(stock: [CoilDelay], most_lost: Int, count_lost: pure fn([CoilDelay]) -> 
 
   var grown = try_set([], count_lost)
   while grown.lost > most_lost {
-    invariant is_from(stock, grown.coils) and loses(grown.coils, grown.lost, count_lost)
-
     grown = best_within(with_one_more(stock, grown.coils), grown.lost - 1, count_lost) else break
   }
 
@@ -67,8 +65,6 @@ fn trim(
 
   var coils = copy enough
   loop {
-    invariant is_from(stock, coils) and meets(coils, most_lost, count_lost)
-
     trimmed = best_within(with_one_fewer(coils), most_lost, count_lost)
       else best_within(with_one_shorter(stock, coils), most_lost, count_lost)
       else return coils

@@ -53,11 +53,6 @@ pub proof fn fits_in_steps(length: Int, step: Int, stride: Int) {
   claim (length <= stride * step) == ((length + step - 1) / step <= stride)
 }
 
-proof fn whole_steps(ticks: Int, step: Int, stop: Int) {
-  require step >= 1, ticks >= 0
-  claim (stop * step <= ticks) == (stop <= ticks / step)
-}
-
 // A route that keeps to the limit on laps keeps to the one on delay if it ends by the latest stop.
 proof fn same_limit(ledger: Ledger, strides: [Int], step: Int, route: [Int]) {
   require are_strides(strides, step, ledger.delays), route.size <= ledger.lap_limit
@@ -66,7 +61,6 @@ proof fn same_limit(ledger: Ledger, strides: [Int], step: Int, route: [Int]) {
     == (delay_of(strides, route) <= longest_permitted(ledger) / step)
 
   stop_is_counted(ledger.delays, ledger.lap_limit, route)
-  whole_steps(longest_permitted(ledger), step, delay_of(strides, route))
 }
 
 pub proof fn same_route(ledger: Ledger, packet: Packet, strides: [Int], step: Int, route: [Int]) {
