@@ -2,7 +2,7 @@
 
 Simulates an optical switch whose only buffers are coils of fiber, and compares sets of coil lengths by their loss, delay and use. Time is in whole ticks, of any size that you like, such as a cell or a byte.
 
-A packet whose output is busy goes through coils until it's free, for up to `--laps` passes. It takes the earliest free departure that doesn't overtake its own flow, even in a gap between earlier bookings, and is lost if there's none. All outputs share all coils. A packet that's longer than the coil it's in can only go on to a longer coil, or to a later one of the same length, so that it can't meet its own tail.
+A packet whose output is busy goes through coils until it's free, for up to `--laps` passes. It takes the earliest free departure that doesn't overtake its own flow, even in a gap between earlier bookings, and is lost if there's none. All outputs share all coils. A packet that's longer than the coil it's in can only go on to a longer coil, or to a later one of the same length, so that it can't meet its own tail. `--max-delay N` permits only routes that delay a packet by at most N ticks, from 0 to 1,000,000.
 
 ## Running it
 Build it with `stet build -o tmp/fiberloop`. Then give it some sets of coils:
@@ -31,7 +31,21 @@ A set is `none`, or a list with commas. In a list, `1..8` is a range, `10..80:10
     0 2 east b # 2 2/1
     0 2 east c # 4 2/2 2/1
 
-It exits with 1 for a mistake in a trace, 2 for a wrong option or a file that can't be read, and 3 if output was lost. A closed pipe, as with `| head`, ends it quietly with 141.
+It exits with 1 for a mistake in a trace, 2 for a wrong option or a file that can't be read, 3 if output was lost, and otherwise 4 if a stock misses its target. A closed pipe, as with `| head`, ends it quietly with 141.
+
+## Choosing coils
+With `--target P%`, each set is a stock to choose from, and the planner looks for a few of its coils that lose at most P% of the packets. P is from 0 to 100, with up to six decimal places. It works with either command, and with `--max-delay`. Here the stock has four coils of each length:
+
+    $ tmp/fiberloop random 1..16x4 --target 0.1%
+    1,000,000 packets, at most 3 laps each
+    set                        coils  fiber  lost     loss  delay  p99  max  laps  coil use  output use
+    1x3,2x2,3x2,4x2,5x2,6x2,7     14     50   905  0.0905%   2.25   10   19  0.76     69.3%       79.9%
+
+It prints just what it would if you had given the answers as the sets. It grows a set by the coil that helps most, until that meets the target. If no coil helps, it tries the whole stock. It then takes coils out, or swaps them for shorter ones, for as long as the target is still met. NOTES.md has the exact rule. If the whole stock falls short too, that's a miss: the set as grown is printed, and standard error names the stock.
+
+- **A smaller set may exist.** The search changes one coil at a time, so it can overlook a set with fewer coils or less fiber. Even after a miss, some part of the stock may meet the target, since a coil more can make loss worse.
+- **An answer is fitted to these packets,** so try it by name on others, with another `--seed` or trace. The one above loses 0.1042% with `--seed 5`. The fewer packets are lost, the more the answer owes to luck.
+- **A search costs many runs.** Each step of growing runs all the packets once for each different length left in stock, and each step of trimming up to twice for each length in the set. A step's runs share the cores, and stocks take turns. The search above took 4 s on four cores, and ten times the packets took ten times as long. A stock of 1,000 lengths takes 1,000 runs for each coil that it adds, and trimming a whole stock of them could take half a million.
 
 ## Speed and limits
 Sets run side by side, and up to 8 of them share one stream of packets. With 16 coils and 3 laps, a set takes about 0.04 s for a million one-tick packets, or 0.09 s for the Internet mix above.
@@ -41,7 +55,7 @@ Each set gets one of three switches, which all give the same answers:
 - **Gridded,** for up to 32 coils that are all multiples of one step, where the longest delay is at most about 1,000 steps, and the step isn't far from the packets' lengths.
 - **General,** for everything else, and for very thin traffic. It's several times slower.
 
-A usual run takes about 5 MB, however many packets there are. A trace takes 24 bytes more for each packet if it comes from a pipe, is listed with `--schedule`, or is tried on more than 8 sets. So does a file whose later packets don't suit the switch that was chosen from its start, which is then read again. Each of a trace's flows takes about 70 bytes. Each set keeps up to 8 bytes for each tick of its longest delay until the report, and while it runs on the general switch, up to 256 KB for each coil and output.
+A usual run takes about 5 MB, however many packets there are. A trace takes 24 bytes more for each packet if it comes from a pipe, is listed with `--schedule`, is used for a `--target`, or is tried on more than 8 sets. So does a file whose later packets don't suit the switch that was chosen from its start, which is then read again. Each of a trace's flows takes about 70 bytes. Each set keeps up to 8 bytes for each tick of its longest delay until the report, and while it runs on the general switch, up to 256 KB for each coil and output.
 
 At worst a packet tries every coil from every delay that it can reach, so large sets with many laps are slower. 128 coils with 8 to 20 laps took 30 to 80 s for a million packets. With 1,024 coils, 100 laps and the longest packets, it took 0.2 s for each packet. The general switch marks each tick of a packet, so one of a million ticks takes about 40 µs.
 
@@ -51,19 +65,26 @@ There may be up to 1,024 outputs, 1,024 coils in a set, 100 laps and a billion r
 **Proved of all three switches,** for every set of coils and all packets. src/rules.stet states the rules in terms of a plain list of bookings, and src/outcomes.stet lets a switch report nothing else.
 - Each packet that a switch is given is delivered or lost, once and in turn, and that's never forgotten or changed.
 - A set's tally counts each of those packets once, and as lost only if it was.
-- A delivered packet's route keeps to the limit on laps and to the rule for going around again, and its coils add up to its delay.
+- A delivered packet's route keeps to the limits on laps and delay and to the rule for going around again, and its coils add up to its delay.
 - Those coils' entrances, and its output, were free for the packet's whole length, and stay booked. So no two packets overlap there, and none overlaps itself.
 - No permitted route had an earlier free departure, even in a gap. A packet is lost only if there was none, and then changes no coil, output or flow.
 - A packet starts to leave only after the earlier delivered packets of its flow have wholly left.
 - The bitmaps hold just what was booked, however often they turn, and when outputs and flows are added part way through a trace. The grid's coarse test for an overlap is exact to the tick.
 - A switch is only chosen for a set of coils for which all of this holds.
 
-**Where the proofs stop.** They start with the packets that a switch is given, and end with its record of their delays and laps, and the counts of packets and of lost ones. They cover calls that return, so they don't show that the program never panics or hangs.
+**Proved of the planner,** for every stock and target, going by the loss that a run of each set counts.
+- An answer has no more coils of any length than its stock.
+- It's marked as a miss just when it loses more than P% of the packets, exactly. Then the whole stock does too.
+- Any other answer would miss the target with any one coil taken out.
+
+**Where the proofs stop.** They start with the packets that a switch is given, and end with its record of their delays and laps, the counts of packets and of lost ones, and the coils that the planner returns. They cover calls that return, so they don't show that the program never panics or hangs.
 
 **Checked as it runs:** the slotted and gridded switches stop the program at a packet that's too short or too long for them, and all three stop at an output or a flow that they have no room for. Each booking is also tested for an overlap. That test reads the same bitmaps as the search, and in the gridded switch it's the same code, so it isn't a second opinion.
 
 **Only tested:**
 - Which route a packet takes when several leave at the same tick. The scheduler is compared with a plain version that tries every route, and the switches with each other. test/audit.sh also checks long schedules from the built program, with no bitmaps.
 - That the fastest switch is chosen, up to each of its limits, and that a trace is started again when its later packets don't suit that switch.
+- That the planner takes just the steps of its rule, ties included. It's compared with a plain version, on made-up losses.
+- Reading a target, naming an answer, reporting a miss, and that an answer gives the same figures when it's run by name.
 - Reading the options and the input, making traffic, handing the same packets to every set, the `--schedule` listing and the report's other figures. Those are worked out again from the listing. Loss with no coils, and delay with plenty, are compared with queueing theory.
 - That an output which is busy far ahead doesn't slow a small set down (test/speed.sh).
