@@ -45,7 +45,7 @@ It prints just what it would if you had given the answers as the sets. It grows 
 
 - **A smaller set may exist.** The search changes one coil at a time, so it can overlook a set with fewer coils or less fiber. Even after a miss, some part of the stock may meet the target, since a coil more can make loss worse.
 - **An answer is fitted to these packets,** so try it by name on others, with another `--seed` or trace. The one above loses 0.1042% with `--seed 5`. The fewer packets are lost, the more the answer owes to luck.
-- **A search costs many runs.** Each step of growing runs all the packets once for each different length left in stock, and each step of trimming up to twice for each length in the set. A step's runs share the cores, and stocks take turns. The search above took 4 s on four cores, and ten times the packets took ten times as long. A stock of 1,000 lengths takes 1,000 runs for each coil that it adds, and trimming a whole stock of them could take half a million.
+- **A search costs many runs.** Each step of growing runs all the packets once for each different length left in stock, and each step of trimming up to twice for each length in the set. A step's runs share the cores, and stocks take turns. The search above took 4 s on four cores, and ten times the packets took ten times as long. A stock of 1,000 lengths takes 1,000 runs for each coil that it adds, and trimming a whole stock of them could take half a million or more.
 
 ## Speed and limits
 Sets run side by side, and up to 8 of them share one stream of packets. With 16 coils and 3 laps, a set takes about 0.04 s for a million one-tick packets, or 0.09 s for the Internet mix above.
