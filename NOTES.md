@@ -1,7 +1,8 @@
 # Notes
 
 ## Open questions
-None.
+- **What should `--start` do with a coil that the stock doesn't have?** The ticket doesn't say, and to begin with that coil could put it in the answer, against rule 7. So the run is refused, even if trimming might have taken the coil out. The owner might prefer to leave such coils out of the start, or to count them as more stock, which would change rule 7.
+- **Is `--start none` allowed without `--target`?** The ticket says both that it's the same as leaving the option out, and that `--start` without `--target` exits with 2. It's refused, since `--target` was probably forgotten.
 
 ## Rules that must always hold
 1. Two packets never overlap at a coil's entrance or at an output, and no packet overlaps itself.
@@ -11,7 +12,7 @@ None.
 5. Light never waits: a packet's delay is exactly the sum of the coils that it went through.
 6. Every set of coils is tried on the same packets, and each packet is counted once, as delivered or as lost.
 7. An answer to `--target` uses only coils from its stock, and gives the same figures when it's run by name.
-8. Unless it's reported as a miss, an answer meets the target, and wouldn't with any one coil taken out.
+8. Wherever the search starts, an answer that isn't reported as a miss meets the target, and wouldn't with any one coil taken out.
 
 ## Other rules
 - All outputs share all coils. A packet that fits in the coil it's in (its length is at most the coil's delay) may enter any coil next, even the same one. A packet that doesn't fit must leave or move on to a later coil, with coils ordered shortest first, so that it can't run into its own tail. That rules out a few routes that light could take, such as 3, 2, 3 for a packet of 5 ticks. With coils that are shorter than most packets, and many laps, it can change loss by several percentage points, either way, so figures for such sets are only right for a switch that keeps this rule.
@@ -32,8 +33,9 @@ None.
 - A trace's file may be read twice, so it shouldn't change during a run. What's added to it is ignored, and if it gets shorter the run fails.
 - A set meets `--target P%` if it loses at most P% of the packets, exactly and not as printed. With no packets, every set meets it.
 - Among several sets, the best loses fewest, then has the least fiber, then the shortest first coil, then the shortest second, and so on.
+- The coils of `--start` come out of each stock. If any stock has fewer of some length, the run exits with 2 before it reads a packet, and names that stock and length.
 - Each stock's answer is chosen by itself, in three steps:
-  1. Grow. Start with no coils. Until the set meets the target, add the one coil left in stock that gives the best set, so long as that loses fewer than before.
-  2. If growing stops short, try the whole stock. If that meets the target, go on with it. Otherwise the stock is a miss, and its answer is the set as grown, untrimmed.
-  3. Trim. Of the sets with one coil taken out, move to the best that meets the target. If none does, do likewise with the sets in which one coil is swapped for the next shorter length left in stock. Repeat until neither gives a move. A coil that's taken out returns to stock.
+  1. Grow. Start with the coils of `--start`, or else with none. Until the set meets the target, add the one coil left in stock that gives the best set, so long as that loses fewer than before.
+  2. If growing stops short, try the whole stock. If that meets the target, go on with it. Otherwise the stock is a miss, and its answer is the set as grown, untrimmed and with its starting coils.
+  3. Trim. Of the sets with one coil taken out, move to the best that meets the target. If none does, do likewise with the sets in which one coil is swapped for the next shorter length left in stock. Repeat until neither gives a move. A coil that's taken out returns to stock, and a starting coil is like any other.
 - Misses are reported after the output, even if it was lost, but then the exit code is 3. After a closed pipe, nothing is reported.
