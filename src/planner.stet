@@ -15,10 +15,11 @@ fn try_set(coils: [CoilDelay], count_lost: pure fn([CoilDelay]) -> Int) -> Candi
   Candidate { coils, lost: count_lost(coils) }
 }
 
-// A set meets the target if it loses at most `most_lost` packets. The stock has its shortest coil
-// first.
+// A set meets the target if it loses at most `most_lost` packets. The search begins with `start`,
+// which is part of the stock. Both have their shortest coil first.
 pub fn choose(
   stock: [CoilDelay],
+  start: [CoilDelay],
   most_lost: Int,
   count_lost: pure fn([CoilDelay]) -> Int,
 ) -> Answer {
@@ -31,7 +32,7 @@ pub fn choose(
     }
   }
 
-  grown = grow(stock, most_lost, count_lost)
+  grown = grow(stock, start, most_lost, count_lost)
   if grown.lost > most_lost and try_set(stock, count_lost).lost > most_lost {
     return Answer { coils: grown.coils, is_miss: true }
   }
@@ -41,10 +42,15 @@ pub fn choose(
 }
 
 // Adds coils until the set meets the target, or no coil helps.
-fn grow(stock: [CoilDelay], most_lost: Int, count_lost: pure fn([CoilDelay]) -> Int) -> Candidate {
+fn grow(
+  stock: [CoilDelay],
+  start: [CoilDelay],
+  most_lost: Int,
+  count_lost: pure fn([CoilDelay]) -> Int,
+) -> Candidate {
   claim is_from(stock, result.coils) and loses(result.coils, result.lost, count_lost)
 
-  var grown = try_set([], count_lost)
+  var grown = try_set(start, count_lost)
   while grown.lost > most_lost {
     grown = best_within(with_one_more(stock, grown.coils), grown.lost - 1, count_lost) else break
   }

@@ -2,8 +2,9 @@ import random
 
 // Takes what some sets lose, by their names. Any other loses 9, and the target is to lose at
 // most 2.
-fn chosen(stock: [CoilDelay], losses: [(Str, Int)]) -> Text {
-  answer = choose(stock, 2, coils => losses.first_where(row => row.0 == name_of(coils))?.1 else 9)
+fn chosen(stock: [CoilDelay], losses: [(Str, Int)], start: [CoilDelay] = []) -> Text {
+  answer =
+    choose(stock, start, 2, coils => losses.first_where(row => row.0 == name_of(coils))?.1 else 9)
   "{name_of(answer.coils)}{if answer.is_miss { " misses" } else { "" }}"
 }
 
@@ -44,6 +45,31 @@ test "a swap takes the next shorter length that's left, and no other" {
   expect chosen([1, 2, 2, 3], [("2", 5), ("2,3", 0), ("1,2", 1)]) == "2,3"
 }
 
+test "growing goes on from the start, with what that leaves in stock" {
+  expect chosen([1, 2, 3], [("1", 0), ("3", 5), ("2,3", 1)], start: [3]) == "2,3"
+  expect chosen([1, 3], [("3", 5), ("3,3", 0), ("1,3", 2)], start: [3]) == "1,3"
+  expect chosen([1, 3, 3], [("3", 5), ("3,3", 0)], start: [3]) == "3,3"
+}
+
+test "nothing is added to a start that meets the target, even if the whole stock doesn't" {
+  expect chosen([1, 2, 3], [("3", 2), ("1,3", 0), ("1", 0)], start: [3]) == "3"
+}
+
+test "a starting coil may be taken out or shortened" {
+  expect chosen([1, 2, 3], [("1,3", 0), ("3", 2)], start: [1, 3]) == "3"
+  expect chosen([1, 2, 3], [("3", 0), ("2", 2)], start: [3]) == "2"
+  expect chosen([1, 2, 3], [("1,3", 0), ("3", 0), ("none", 2)], start: [1, 3]) == "none"
+}
+
+test "if no coil helps the start, the whole stock is trimmed instead" {
+  expect chosen([1, 2, 3, 4], [("1,2,3,4", 0), ("1,2,3", 1)], start: [4]) == "1,2,3"
+}
+
+test "a miss keeps its starting coils, even those that do harm" {
+  expect chosen([1, 2, 3], [("1", 0), ("2,3", 8)], start: [3]) == "2,3 misses"
+  expect chosen([1, 2], [("none", 0)], start: [1, 2]) == "1,2 misses"
+}
+
 // The plain version is written from the ticket's words. It moves coils between two lists, and tries
 // every coil, even if there's another like it.
 
@@ -68,8 +94,15 @@ fn plain_best(shelves: [Shelf], lost: fn([CoilDelay]) -> Int) -> Shelf? {
     .first()
 }
 
-fn plain_choice(stock: [CoilDelay], most_lost: Int, lost: fn([CoilDelay]) -> Int) -> Answer {
+fn plain_choice(
+  stock: [CoilDelay],
+  start: [CoilDelay],
+  most_lost: Int,
+  lost: fn([CoilDelay]) -> Int,
+) -> Answer {
   var shelf = Shelf { used: [], left: stock }
+  for delay in start { shelf = shelf.add(delay) }
+
   while lost(shelf.used) > most_lost {
     best = plain_best(shelf.left.map(delay => shelf.add(delay)), lost)
     if best is some(next) and lost(next.used) < lost(shelf.used) {
@@ -107,6 +140,9 @@ test "the planner agrees with the plain version" (seed: u32) {
   var rng = random.new(seed)
   stock = List.filled_by(rng.between(0, 12), _ => CoilDelay(rng.between(1, 7))).sorted()
   most_lost = each(0, 2, 4, 6, 8)
-  expect choose(stock, most_lost, coils => made_up_loss(seed, coils))
-    == plain_choice(stock, most_lost, coils => made_up_loss(seed, coils))
+  var shuffled = copy stock
+  rng.shuffle(edit shuffled)
+  start = shuffled[..each(0, rng.below(stock.size + 1))].sorted()
+  expect choose(stock, start, most_lost, coils => made_up_loss(seed, coils))
+    == plain_choice(stock, start, most_lost, coils => made_up_loss(seed, coils))
 }

@@ -47,7 +47,7 @@ pub fn Traffic.plan(self, stock: Design, goal: Target) -> Answer {
     == not target.is_met(goal, @measure(stock.with_only(result.coils)).lost(), @packet_count())
 
   most_lost = target.most_lost(goal, @packet_count())
-  planner.choose(stock.coils, most_lost, coils => @measure(stock.with_only(coils)).lost())
+  planner.choose(stock.coils, [], most_lost, coils => @measure(stock.with_only(coils)).lost())
 }
 
 // Calls `visit` with all the packets in order of arrival, a batch at a time.
