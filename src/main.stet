@@ -23,12 +23,17 @@ data Options {
   laps: LapLimit = 3,      // how many times a packet may go through a coil
   max_delay: DelayLimit?,  // lose a packet rather than delay it by more than this
   target: Text?,           // choose coils from each SET, to lose at most this share, such as 0.1%
+  start: Text?,            // with --target, begin from these coils, which each SET must have
   each_coil: Bool,         // also print the use of each coil
   schedule: Bool,          // list what became of each packet instead, for one SET
   command: Command,
-} where not (schedule and each_coil), "--schedule and --each-coil can't be used together"
+}
+  where not (schedule and each_coil), "--schedule and --each-coil can't be used together",
+    start is none or target is not none, "--start can't be used without --target"
 
-Options is cli.Cli { target as "--target P%", command as "COMMAND" }
+Options is cli.Cli {
+  target as "--target P%", start as "--start SET", command as "COMMAND"
+}
 
 type Command =
   | random(set: SetNames, RandomOptions)         // make up random traffic
@@ -207,16 +212,33 @@ fn show(options: Options, traffic: Traffic, proposals: [Proposal]) {
 
 fn designs_of(proposals: [Proposal]) -> List<Design> { proposals.map(proposal => proposal.design) }
 
+// Returns the coils that each search begins with, shortest first. Every stock must have them all,
+// or its answer could have a coil that isn't in stock.
+fn parse_start(options: Options, stocks: [Proposal]) -> List<CoilDelay> {
+  start = parse_proposal(options.start else "none", options.laps, options.max_delay).design.coils
+  for stock in stocks {
+    if planner.first_lacking(stock.design.coils, start) is some(delay) {
+      fail Failure.bad_option(
+        "--start has more coils of length {delay} than the stock `{stock.name}`: add them to the "
+          + "stock, or start without them"
+      )
+    }
+  }
+
+  start
+}
+
 // Shows each stock's answer, and adds a message to `misses` for each that misses the target.
 fn plan(options: Options, stocks: [Proposal], percentage: Str, edit misses: List<Text>) {
   goal = target.parse(percentage) else fail Failure.bad_option(
     "--target: expected a percentage from 0% to 100%, such as 0.1%, with at most 6 decimal places"
   )
 
+  start = parse_start(options, stocks)
   traffic = load(options.command)
   var answers = List<Proposal>()
   for stock in stocks {
-    Answer { coils, is_miss } = traffic.plan(stock.design, goal)
+    Answer { coils, is_miss } = traffic.plan(stock.design, start, goal)
     name = if coils.is_empty() { "none" } else { tick_list.format(coils) }
     answers.push(Proposal { name, design: stock.design.with_only(coils) })
     if is_miss {

@@ -41,6 +41,11 @@ pub fn choose(
   Answer { coils: trim(stock, enough, most_lost, count_lost), is_miss: false }
 }
 
+// The first delay of which the set has more coils than the stock, if there is one.
+pub fn first_lacking(stock: [CoilDelay], coils: [CoilDelay]) -> CoilDelay? {
+  coils.first_where(delay => copies(coils, delay) > copies(stock, delay))
+}
+
 // Adds coils until the set meets the target, or no coil helps.
 fn grow(
   stock: [CoilDelay],

@@ -1,6 +1,6 @@
 // The packets that the designs are compared on, and a run of one design on them.
 import ./generator { Generator, Pattern }
-import ./model { Design, Packet, TrafficShape }
+import ./model { CoilDelay, Design, Packet, TrafficShape }
 import ./planner { Answer }
 import ./run { Run }
 import ./tally { Tally }
@@ -41,13 +41,14 @@ pub fn Traffic.measure(self, design: Design) -> Tally {
 }
 
 // Chooses some of the stock's coils, to meet the target on these packets within the stock's limits.
-pub fn Traffic.plan(self, stock: Design, goal: Target) -> Answer {
+// The search begins with `start`, which is part of the stock and has its shortest coil first.
+pub fn Traffic.plan(self, stock: Design, start: [CoilDelay], goal: Target) -> Answer {
   claim planner.is_from(stock.coils, result.coils)
   claim result.is_miss
     == not target.is_met(goal, @measure(stock.with_only(result.coils)).lost(), @packet_count())
 
   most_lost = target.most_lost(goal, @packet_count())
-  planner.choose(stock.coils, [], most_lost, coils => @measure(stock.with_only(coils)).lost())
+  planner.choose(stock.coils, start, most_lost, coils => @measure(stock.with_only(coils)).lost())
 }
 
 // Calls `visit` with all the packets in order of arrival, a batch at a time.
