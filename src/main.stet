@@ -215,6 +215,10 @@ fn designs_of(proposals: [Proposal]) -> List<Design> { proposals.map(proposal =>
 // Returns the coils that each search begins with, shortest first. Every stock must have them all,
 // or its answer could have a coil that isn't in stock.
 fn parse_start(options: Options, stocks: [Proposal]) -> List<CoilDelay> {
+  claim if succeeds {
+    every stock in stocks { planner.is_from(stock.design.coils, result) }
+  }
+
   start = parse_proposal(options.start else "none", options.laps, options.max_delay).design.coils
   for stock in stocks {
     if planner.first_lacking(stock.design.coils, start) is some(delay) {

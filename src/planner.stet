@@ -23,6 +23,7 @@ pub fn choose(
   most_lost: Int,
   count_lost: pure fn([CoilDelay]) -> Int,
 ) -> Answer {
+  proved require is_from(stock, start)
   claim is_from(stock, result.coils)
   claim if result.is_miss {
     misses(result.coils, most_lost, count_lost) and misses(stock, most_lost, count_lost)
@@ -30,6 +31,12 @@ pub fn choose(
     meets(result.coils, most_lost, count_lost) and every at in 0..result.coils.size {
       misses(result.coils.without(at), most_lost, count_lost)
     }
+  }
+
+  // A miss keeps the starting coils, and a start that's good enough is never made larger.
+  claim if result.is_miss { is_from(result.coils, start) }
+  claim if meets(start, most_lost, count_lost) {
+    not result.is_miss and result.coils.size <= start.size
   }
 
   grown = grow(stock, start, most_lost, count_lost)
@@ -43,6 +50,8 @@ pub fn choose(
 
 // The first delay of which the set has more coils than the stock, if there is one.
 pub fn first_lacking(stock: [CoilDelay], coils: [CoilDelay]) -> CoilDelay? {
+  claim (result is none) == is_from(stock, coils)
+
   coils.first_where(delay => copies(coils, delay) > copies(stock, delay))
 }
 
@@ -53,7 +62,10 @@ fn grow(
   most_lost: Int,
   count_lost: pure fn([CoilDelay]) -> Int,
 ) -> Candidate {
+  proved require is_from(stock, start)
   claim is_from(stock, result.coils) and loses(result.coils, result.lost, count_lost)
+  claim is_from(result.coils, start)
+  claim if meets(start, most_lost, count_lost) { result.coils == start }
 
   var grown = try_set(start, count_lost)
   while grown.lost > most_lost {
@@ -72,6 +84,7 @@ fn trim(
 ) -> List<CoilDelay> {
   proved require is_from(stock, enough), meets(enough, most_lost, count_lost)
   claim is_from(stock, result) and meets(result, most_lost, count_lost)
+  claim result.size <= enough.size
   claim every at in 0..result.size { misses(result.without(at), most_lost, count_lost) }
 
   var coils = copy enough
@@ -116,13 +129,13 @@ fn copies(coils: [CoilDelay], delay: CoilDelay) -> Size { coils.count(coil => co
 
 fn with_one_more(stock: [CoilDelay], coils: [CoilDelay]) -> List<List<CoilDelay>> {
   proved require is_from(stock, coils)
-  claim every set in result { is_from(stock, set) }
+  claim every set in result { is_from(stock, set) and is_from(set, coils) }
 
   spare_delays(stock, coils).map(delay => with_coil(coils, delay))
 }
 
 fn with_one_fewer(coils: [CoilDelay]) -> List<List<CoilDelay>> {
-  claim every set in result { is_from(coils, set) }
+  claim every set in result { is_from(coils, set) and set.size < coils.size }
   claim every at in 0..coils.size { result.has(coils.without(at)) }
 
   var sets = List.filled_by(coils.size, at => without_coil(coils, at))
@@ -132,7 +145,7 @@ fn with_one_fewer(coils: [CoilDelay]) -> List<List<CoilDelay>> {
 
 fn with_one_shorter(stock: [CoilDelay], coils: [CoilDelay]) -> List<List<CoilDelay>> {
   proved require is_from(stock, coils)
-  claim every set in result { is_from(stock, set) }
+  claim every set in result { is_from(stock, set) and set.size == coils.size }
 
   spare = spare_delays(stock, coils)
   var sets = List<List<CoilDelay>>()
@@ -149,6 +162,8 @@ fn with_coil(coils: [CoilDelay], delay: CoilDelay) -> List<CoilDelay> {
   claim every other: CoilDelay {
     result.count_of(other) == coils.count_of(other) + Int(other == delay)
   }
+
+  claim result.size == coils.size + 1
 
   var more = copy coils
   more.push(delay)
