@@ -47,6 +47,21 @@ It prints just what it would if you had given the answers as the sets. It grows 
 - **An answer is fitted to these packets,** so try it by name on others, with another `--seed` or trace. The one above loses 0.1042% with `--seed 5`. The fewer packets are lost, the more the answer owes to luck.
 - **A search costs many runs.** Each step of growing runs all the packets once for each different length left in stock, and each step of trimming up to twice for each length in the set. A step's runs share the cores, and stocks take turns. The search above took 4 s on four cores, and ten times the packets took ten times as long. A stock of 1,000 lengths takes 1,000 runs for each coil that it adds, and trimming a whole stock of them could take half a million or more.
 
+### Starting from an earlier design
+`--start SET` makes the search grow from those coils, in place of none. It needs `--target`. Here the answer above is planned again for heavier traffic, and just gains an 8 and a 9:
+
+    $ tmp/fiberloop random 1..16x4 --load 0.85 --target 0.1% --start 1x3,2x2,3x2,4x2,5x2,6x2,7
+    1,000,000 packets, at most 3 laps each
+    set                            coils  fiber  lost     loss  delay  p99  max  laps  coil use  output use
+    1x3,2x2,3x2,4x2,5x2,6x2,7,8,9     16     67   961  0.0961%   3.11   14   25  0.86     73.4%       84.9%
+
+That took 0.4 s. From no coils, the search tries over 400 sets, takes 3.5 s and ends with 73 ticks of fiber.
+
+If the start already meets the target, nothing is added. Trimming may take out or shorten a starting coil like any other, and a miss is printed with its starting coils. With several stocks, each search begins from the same SET. `--start none` searches from no coils.
+
+- **The answer depends on the start,** and may be better or worse than one found from no coils. With `--start 1..16`, the first search above takes longer, and ends with 105 ticks of fiber in place of 50.
+- **The starting coils come out of the stock,** so every stock must have them all. If one doesn't, the command names it and exits with 2.
+
 ## Speed and limits
 Sets run side by side, and up to 8 of them share one stream of packets. With 16 coils and 3 laps, a set takes about 0.04 s for a million one-tick packets, or 0.09 s for the Internet mix above.
 
@@ -72,10 +87,11 @@ There may be up to 1,024 outputs, 1,024 coils in a set, 100 laps and a billion r
 - The bitmaps hold just what was booked, however often they turn, and when outputs and flows are added part way through a trace. The grid's coarse test for an overlap is exact to the tick.
 - A switch is only chosen for a set of coils for which all of this holds.
 
-**Proved of the planner,** for every stock and target, going by the loss that a run of each set counts.
-- An answer has no more coils of any length than its stock.
+**Proved of the planner,** for every stock, start and target, going by the loss that a run of each set counts.
+- An answer has no more coils of any length than its stock. No search begins with a coil that its stock lacks.
 - It's marked as a miss just when it loses more than P% of the packets, exactly. Then the whole stock does too.
 - Any other answer would miss the target with any one coil taken out.
+- A miss has all of its starting coils. A start that meets the target never ends in a miss, or in an answer with more coils.
 
 **Where the proofs stop.** They start with the packets that a switch is given, and end with its record of their delays and laps, the counts of packets and of lost ones, and the coils that the planner returns. They cover calls that return, so they don't show that the program never panics or hangs.
 
@@ -85,6 +101,6 @@ There may be up to 1,024 outputs, 1,024 coils in a set, 100 laps and a billion r
 - Which route a packet takes when several leave at the same tick. The scheduler is compared with a plain version that tries every route, and the switches with each other. test/audit.sh also checks long schedules from the built program, with no bitmaps.
 - That the fastest switch is chosen, up to each of its limits, and that a trace is started again when its later packets don't suit that switch.
 - That the planner takes just the steps of its rule, ties included. It's compared with a plain version, on made-up losses.
-- Reading a target, naming an answer, reporting a miss, and that an answer gives the same figures when it's run by name.
+- Reading a target and a start, giving that start to each stock's search, naming an answer, reporting a miss, and that an answer gives the same figures when it's run by name.
 - Reading the options and the input, making traffic, handing the same packets to every set, the `--schedule` listing and the report's other figures. Those are worked out again from the listing. Loss with no coils, and delay with plenty, are compared with queueing theory.
 - That an output which is busy far ahead doesn't slow a small set down (test/speed.sh).
