@@ -77,30 +77,31 @@ At worst a packet tries every coil from every delay that it can reach, so large 
 There may be up to 1,024 outputs, 1,024 coils in a set, 100 laps and a billion random packets. A packet, and the longest coil times `--laps`, may each last up to a million ticks.
 
 ## What's proved and what's tested
-**Proved of all three switches,** for every set of coils and all packets. src/rules.stet states the rules in terms of a plain list of bookings, and src/outcomes.stet lets a switch report nothing else.
-- Each packet that a switch is given is delivered or lost, once and in turn, and that's never forgotten or changed.
-- A set's tally counts each of those packets once, and as lost only if it was.
-- A delivered packet's route keeps to the limits on laps and delay and to the rule for going around again, and its coils add up to its delay.
-- Those coils' entrances, and its output, were free for the packet's whole length, and stay booked. So no two packets overlap there, and none overlaps itself.
-- No permitted route had an earlier free departure, even in a gap. A packet is lost only if there was none, and then changes no coil, output or flow.
+**Proved of all three switches,** for every set of coils and all packets. src/rules.stet states the rules.
+- Each packet is delivered or lost, once and in turn, and that never changes afterward.
+- A set's counts of packets and of lost packets are right.
+- No two packets overlap at a coil's entrance or at an output, and none overlaps itself.
 - A packet starts to leave only after the earlier delivered packets of its flow have wholly left.
-- The bitmaps hold just what was booked, however often they turn, and when outputs and flows are added part way through a trace. The grid's coarse test for an overlap is exact to the tick.
-- A switch is only chosen for a set of coils for which all of this holds.
+- A delivered packet takes a permitted route, and its delay is the sum of that route's coils. A route is permitted if it keeps to `--laps` and `--max-delay`, and a packet that's longer than its coil only goes on to a later coil. That rules out a few routes that light could take (see NOTES.md).
+- Each packet takes the earliest departure that has a free permitted route, finds its output free and keeps its flow in order, even in a gap between earlier bookings.
+- A packet is lost only if there's no such departure. It then books nothing, and doesn't hold up its flow.
 
-**Proved of the planner,** for every stock, start and target, going by the loss that a run of each set counts.
+**Proved of the planner,** for every stock, start and target.
 - An answer has no more coils of any length than its stock. No search begins with a coil that its stock lacks.
-- It's marked as a miss just when it loses more than P% of the packets, exactly. Then the whole stock does too.
-- Any other answer would miss the target with any one coil taken out.
-- A miss has all of its starting coils. A start that meets the target never ends in a miss, or in an answer with more coils.
+- An answer is marked as a miss just when it loses more than P% of the packets, with no rounding. The whole stock then loses more than P% too, but some other part of it may not.
+- An answer that isn't a miss would fall short of the target with any one coil taken out. A set with fewer coils or less fiber may still exist.
+- A miss keeps all of its starting coils. A start that meets the target never ends in a miss, or in an answer with more coils.
 
-**Where the proofs stop.** They start with the packets that a switch is given, and end with its record of their delays and laps, the counts of packets and of lost ones, and the coils that the planner returns. They cover calls that return, so they don't show that the program never panics or hangs.
+**Where the proofs stop.** They take it on trust that each switch is given the right coils, limits and packets, and that the planner is told the right number of packets. They end before anything is printed. They don't show that the program is quick, or that it never panics or hangs.
 
 **Checked as it runs:** the slotted and gridded switches stop the program at a packet that's too short or too long for them, and all three stop at an output or a flow that they have no room for. Each booking is also tested for an overlap. That test reads the same bitmaps as the search, and in the gridded switch it's the same code, so it isn't a second opinion.
 
 **Only tested:**
-- Which route a packet takes when several leave at the same tick. The scheduler is compared with a plain version that tries every route, and the switches with each other. test/audit.sh also checks long schedules from the built program, with no bitmaps.
+- Reading the options and the trace, including which packets share an output or a flow, and making random traffic.
+- That every set is run on all of the same packets, and that P% is taken of that many.
+- Which route a packet takes when several leave at the same tick. The switches are compared with a plain version that tries every route, and with each other. test/audit.sh also checks long schedules from the built program.
 - That the fastest switch is chosen, up to each of its limits, and that a trace is started again when its later packets don't suit that switch.
-- That the planner takes just the steps of its rule, ties included. It's compared with a plain version, on made-up losses.
-- Reading a target and a start, giving that start to each stock's search, naming an answer, reporting a miss, and that an answer gives the same figures when it's run by name.
-- Reading the options and the input, making traffic, handing the same packets to every set, the `--schedule` listing and the report's other figures. Those are worked out again from the listing. Loss with no coils, and delay with plenty, are compared with queueing theory.
+- That each search begins from `--start`, and grows and trims by just the steps in NOTES.md, ties included. The planner is compared with a plain version, on made-up losses.
+- That the set which is printed is the planner's answer, that it gives the same figures when it's run by name, and that a miss is reported.
+- The `--schedule` listing, and all the report's figures but the counts of packets and of lost packets. The tests work those figures out again from the listing, and compare loss with no coils, and delay with plenty, with queueing theory.
 - That an output which is busy far ahead doesn't slow a small set down (test/speed.sh).
