@@ -1,0 +1,37 @@
+#!/bin/sh
+# Checks that sets whose laps add up to very many delays are quick. The limits are on CPU time, so a
+# busy machine doesn't matter, and each run needs about a fifth of its limit.
+set -eu
+
+code=0
+mix=40x7,576x4,1500
+
+# Takes a limit in seconds, and then the sets and options for random traffic.
+expect_quick() {
+  seconds=$1
+  shift
+  (ulimit -t "$seconds"; "$PROGRAM" random "$@" > out) || {
+    echo "$*: failed, or took over $seconds s"
+    code=1
+  }
+}
+
+# Every route has to be the same as the breadth-first search alone gives.
+expect_schedule() {
+  sum=$1
+  shift
+  expect_quick 40 "$@" --schedule
+  [ "$(md5sum < out)" = "$sum  -" ] || { echo "$*: a wrong schedule"; code=1; }
+}
+
+measured=495,1009,1493,1999,2494,3006,3505,4006,4503,4997,5494,6006,6491,7003,7504,7991,8505,8999
+measured=$measured,9498,10009,10494,11001,11491,11991,12491,13008,13491,14003,14497,15004,15491,16007
+doubling=1,2,4,8,16,32,64,128,256,512,1024,2048,4096
+
+expect_schedule e16308badb0e9296fb89d58ba98e72e4 \
+  $measured --laps 8 --lengths $mix --ports 4 --burst 30 --load 0.5
+expect_schedule 08ef1d00637b8fb0f3f6a2850b627ad5 $doubling --laps 8 --ports 4 --burst 100
+expect_schedule 509a1c362dcaac4200e1d8ce7ff60bc3 \
+  $doubling,8192,16384,32768 --laps 8 --ports 2 --lengths $mix --packets 100000
+
+exit $code
