@@ -34,4 +34,35 @@ expect_schedule 08ef1d00637b8fb0f3f6a2850b627ad5 $doubling --laps 8 --ports 4 --
 expect_schedule 509a1c362dcaac4200e1d8ce7ff60bc3 \
   $doubling,8192,16384,32768 --laps 8 --ports 2 --lengths $mix --packets 100000
 
+# Draws eight sets of a kind from a seed. It has its own generator, since awks differ in theirs.
+draw_sets() {
+  awk -v kind="$1" -v state="$2" '
+    function between(low, high) {
+      state = state * 16807 % 2147483647
+      return low + state % (high - low + 1)
+    }
+    BEGIN {
+      for (set = 0; set < 8; set++) {
+        if (kind == "measured") {
+          count = between(20, 36); step = between(400, 800); error = between(4, 15)
+          for (coil = 1; coil <= count; coil++) {
+            printf "%d%s", coil * step + between(-error, error), coil < count ? "," : "\n"
+          }
+        } else {
+          longest = between(4000, 40000)
+          for (delay = between(1, 5); delay <= longest; delay *= 2) {
+            printf "%d%s", delay, 2 * delay <= longest ? "," : "\n"
+          }
+        }
+      }
+    }'
+}
+
+expect_quick 25 $(draw_sets measured 1) --packets 40000 \
+  --laps 8 --lengths $mix --ports 2 --burst 30 --load 0.6
+expect_quick 10 $(draw_sets measured 2) --packets 40000 \
+  --laps 6 --lengths $mix --ports 4 --burst 100 --load 0.5
+expect_quick 25 $(draw_sets doubling 3) --packets 60000 --laps 12 --ports 4 --burst 100
+expect_quick 10 $(draw_sets doubling 4) --packets 20000 --laps 12 --lengths $mix --ports 2 --burst 10
+
 exit $code
