@@ -1,10 +1,14 @@
 // The coils of a switch, and the search for a packet's earliest free route through them.
-part proofs/buffer
+part buffer_probe, proofs/buffer
 
+import hint
 import ./bookings { Booking, last_stop }
+import ./costs { Costs, Method }
+import ./dead_ends { DeadEnds, Position }
 import ./maze { Maze, are_strides, tick_at }
 import ./model { Design, Length, Packet }
-import ./rules { Fate, Ledger, Rival, delay_of, first_after }
+import ./reach { can_reach, can_reach_by }
+import ./rules { Fate, Ledger, Rival, delay_of, first_after, first_next }
 import ./stops { Stops }
 import ./survey { covers, is_finished, is_followed, is_no_better }
 import ./timeline { Timeline }
@@ -19,7 +23,10 @@ pub type Buffer {
   coils: List<Coil>,
   // The coils of the route that was last found, in the order that it's traveled.
   pub readonly route: List<Int> = [],
-  visits: Visits,  // This is kept from one search to the next, to save allocating it.
+  // These are kept from one search to the next, to save allocating them.
+  visits: Visits,
+  dead_ends: DeadEnds = DeadEnds.new(),
+  costs: Costs = Costs.new(),
 }
   claim @lap_limit == @stops.lap_limit and @lap_limit >= 0 and @latest_stop < @stops.count()
   claim @coils.size == @stops.strides.size and @visits.is_sized_for(@stops.count(), @coils.size)
@@ -71,6 +78,12 @@ inline fn Buffer.first_coil_after(self, coil: Int, packet: Packet) -> Int {
   claim result == first_after(@stops.strides, (packet.length + @stops.step - 1) / @stops.step, coil)
 
   if packet.length <= @coils[coil].delay { 0 } else { coil + 1 }
+}
+
+inline fn Buffer.longest_stride(self) -> Int {
+  claim result == maze.longest(@stops.strides)
+
+  @coils[@coils.size - 1].stride
 }
 
 inline fn Buffer.can_enter(
@@ -137,8 +150,9 @@ pub inline fn Buffer.book_route(edit self, packet: Packet, ledger: ProofOnly<Led
 // millions, of which only the stops matter. The numbers were chosen by timing.
 inline fn look_ahead(packet: Packet) -> Int { min(16 * packet.length, 1024) }
 
-// Returns the first stop at which the packet could leave if all coils were free. It skips ahead to
-// the output's next gap and to the next stop in turn, until they agree.
+// Returns the first stop, from the tick `not_before` on, at which the packet could leave if all
+// coils were free. It skips ahead to the output's next gap and to the next stop in turn, until they
+// agree.
 inline fn Buffer.first_free_stop(
   self,
   packet: Packet,
@@ -148,10 +162,9 @@ inline fn Buffer.first_free_stop(
 ) -> Size? {
   spec way = @maze(ledger, packet)
   proved require @shows(ledger), output.shows(ledger.outputs, packet.output)
-  proved require not_before == last_stop(ledger.flows, packet.flow)
-  claim way.has_no_way_before(result else way.stop_count())
-  claim if result is some(stop) { tick_at(packet, stop, @stops.step) >= not_before }
-  claim if result == 0 { way.can_leave(0) }
+  proved require not_before >= last_stop(ledger.flows, packet.flow)
+  proved require leaves_from(way, packet, @stops.step, not_before)
+  claim if result is some(stop) { is_first_exit(way, stop) } else { way.has_no_way() }
 
   var earliest = max(packet.arrival, not_before)
   loop {
@@ -179,7 +192,10 @@ inline fn Buffer.first_free_stop(
     stop = try @stops.first_from(gap - packet.arrival)
     if stop > @latest_stop { return none }
     earliest = packet.arrival + stop * @stops.step
-    if earliest == gap and gap < limit { return stop }
+    if earliest == gap and gap < limit {
+      proof output.room_is_free(ledger.outputs, packet.output, gap, gap + packet.length)
+      return stop
+    }
   }
 }
 
@@ -187,9 +203,6 @@ inline fn Buffer.first_free_stop(
 data Best { stop: Int, visit: Size? }
 
 // Returns the earliest stop, from `first_stop` on, that has a free route and a free output.
-//
-// The search is breadth first, so it gets to each stop by the fewest laps. It tries each coil at
-// most once from each stop, and never looks past the best departure so far.
 fn Buffer.search(
   edit self,
   packet: Packet,
@@ -199,14 +212,62 @@ fn Buffer.search(
 ) -> Size? {
   spec way = (old self).maze(ledger, packet)
   proved require @shows(ledger), output.shows(ledger.outputs, packet.output), @route.is_empty()
-  proved require first_stop > 0, way.has_no_way_before(first_stop)
-  proved require tick_at(packet, first_stop, @stops.step) >= last_stop(ledger.flows, packet.flow)
+  proved require first_stop > 0, is_first_exit(way, first_stop)
   claim way.is_solved(@route, result)
 
-  longest_stride = @coils[@coils.size - 1].stride
-  prove longest_stride == maze.longest(way.strides)
-  var best = Best { stop: @latest_stop + 1, visit: none }, layer_start = 0
+  method = @costs.next_method()
+  if method is not :uncounted {
+    return @counted_search(method, packet, output, first_stop, ledger)
+  }
+
+  var ignored: Size = 0
+  @search_by(:uncounted, packet, output, first_stop, edit ignored, ledger)
+}
+
+fn Buffer.counted_search(
+  edit self,
+  method: Method,
+  packet: Packet,
+  output: Timeline,
+  first_stop: Size,
+  ledger: ProofOnly<Ledger>,
+) -> Size? {
+  spec way = (old self).maze(ledger, packet)
+  proved require @shows(ledger), output.shows(ledger.outputs, packet.output), @route.is_empty()
+  proved require first_stop > 0, is_first_exit(way, first_stop)
+  claim way.is_solved(@route, result)
+
+  hint.no_inline()  // This would slow the uncounted searches.
+  var work: Size = 0
+  stop = @search_by(method, packet, output, first_stop, edit work, ledger)
+  @costs.add_search(work)
+  stop
+}
+
+// How much work the probe may do for each visit in a layer. The number was chosen by timing.
+const probe_share = 96
+
+// The search is breadth first, so it gets to each stop by the fewest laps. It tries each coil at
+// most once from each stop, and never looks past the best departure so far. If it's `probing`, the
+// probe has a turn before each layer, and whichever finishes first has the answer.
+inline fn Buffer.search_by(
+  edit self,
+  method: Method,
+  packet: Packet,
+  output: Timeline,
+  first_stop: Size,
+  edit work: Size,
+  ledger: ProofOnly<Ledger>,
+) -> Size? {
+  spec way = (old self).maze(ledger, packet)
+  proved require @shows(ledger), output.shows(ledger.outputs, packet.output), @route.is_empty()
+  proved require first_stop > 0, is_first_exit(way, first_stop)
+  claim way.is_solved(@route, result)
+
+  longest_stride = @longest_stride()
+  var best = Best { stop: @latest_stop + 1, visit: none }, layer_start = 0, target = first_stop
   @visits.restart(proof_only(way))
+  if method is :probing { @dead_ends.restart(proof_only(way), proof_only(Int(target))) }
 
   for laps_left in reverse 0..@lap_limit {
     // Earlier layers have tried all their coils, and this one has made one lap more.
@@ -215,6 +276,20 @@ fn Buffer.search(
       and are_finished(way, @visits.trails, first_stop, best.stop, layer_start)
     invariant every at in layer_start..@visits.trails.size {
       @visits.trails[at].route.size == @lap_limit - laps_left
+    }
+
+    invariant @route.is_empty()
+    invariant if method is :probing {
+      is_first_exit(way, target) and @dead_ends.are_true(way, target)
+    }
+
+    if method is :probing {
+      most_work = work + probe_share * (@visits.queue.size - layer_start)
+      match @probe(packet, output, edit target, edit work, most_work, ledger) {
+        :reached => return target
+        :unreachable => return none
+        :undecided => {}
+      }
     }
 
     // From a stop before this one, the laps that are left can't make up the wait.
@@ -229,7 +304,8 @@ fn Buffer.search(
         @visits.trails[at].route.size == if at < layer_end { laps - 1 } else { laps }
       }
 
-      @try_coils(packet, output, from, least_useful, first_stop, edit best, ledger)
+      looked_at = @try_coils(packet, output, from, least_useful, first_stop, edit best, ledger)
+      if method is not :uncounted { work += 2 + looked_at }
       if best.stop == first_stop { break }
     }
 
@@ -245,7 +321,8 @@ fn Buffer.search(
   best.stop
 }
 
-// Adds a visit for each lap that's worth taking after the visit at `from`.
+// Adds a visit for each lap that's worth taking after the visit at `from`, and returns how many
+// coils it looked at.
 inline fn Buffer.try_coils(
   edit self,
   packet: Packet,
@@ -255,7 +332,7 @@ inline fn Buffer.try_coils(
   first_stop: Size,
   edit best: Best,
   ledger: ProofOnly<Ledger>,
-) {
+) -> Int {
   spec way = (old self).maze(ledger, packet)
   spec before = old @visits.trails
   proved require @shows(ledger), output.shows(ledger.outputs, packet.output), from < before.size
@@ -273,6 +350,7 @@ inline fn Buffer.try_coils(
   prove visits.is_traced(way, visit, before, from)
 
   var coil = max(Int(visit.first_coil), @stops.first_coil_covering(least_useful - here))
+  var looked_at = 0
   while coil < visit.end_coil {
     invariant @visits.is_sized_for(@stops.count(), @coils.size) and coil >= trail.first
     invariant is_on_course(way, @visits, first_stop, best, laps)
@@ -284,6 +362,7 @@ inline fn Buffer.try_coils(
     prove stop == here + way.strides[coil]
     if stop >= best.stop { break }
 
+    looked_at += 1
     if @visits.is_settled(stop) {
       unsettled = @visits.first_unsettled(stop)
       next_coil = @stops.first_coil_covering(unsettled - here)
@@ -310,6 +389,8 @@ inline fn Buffer.try_coils(
 
     coil += 1
   }
+
+  looked_at
 }
 
 inline fn Buffer.is_output_free(

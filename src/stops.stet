@@ -1,12 +1,15 @@
 // The delays that a set of coils can add up to, worked out once for each design.
-import ./maze { are_strides, count_stops, longest, strides_of }
+import ./maze { Maze, are_strides, count_stops, longest, strides_of }
 import ./model { Design, in_order }
-import ./rules { Rival, delay_of }
+import ./reach { can_reach }
+import ./rules { Rival, delay_of, first_after }
 
 // Every delay is a multiple of `step`, so the tables count in steps, and stay small when the coils
 // are multiples of one length. A *stop* is a delay in steps, at which a packet is between coils.
 pub type Stops {
   pub readonly step: Int,
+  // For each stop, how many laps it takes if all coils are free, or else one more than the limit.
+  fewest_laps: List<u8>,
   // For each stop, the first from there on that the coils add up to within the limit on laps.
   next_within_limit: List<u32>,
   // For each number of steps, up to one more than the longest coil, how many coils are shorter.
@@ -15,6 +18,8 @@ pub type Stops {
   pub readonly lap_limit: ProofOnly<Int>,
 } where step >= 1
   claim in_order(@strides) and @next_within_limit.size == count_stops(@strides, @lap_limit)
+  claim @fewest_laps.size == @next_within_limit.size
+  claim counts_laps(@fewest_laps, @strides, @lap_limit)
   claim every stop, next in @next_within_limit { next >= stop }
   claim skips_no_route(@next_within_limit, @strides, @lap_limit)
   claim @shorter_coils.size == longest(@strides) + 2
@@ -43,10 +48,12 @@ pub fn Stops.new(design: Design) -> Stops {
   step = max(design.common_step(), 1)
   strides = design.coils.map(delay => delay / step)
   count = design.longest_delay() / step + 1
+  fewest = fewest_laps(strides, design.lap_limit, count)
 
   Stops {
     step,
-    next_within_limit: next_stops(fewest_laps(strides, design.lap_limit, count), design.lap_limit),
+    next_within_limit: next_stops(fewest, design.lap_limit),
+    fewest_laps: fewest,
     shorter_coils: count_shorter(strides),
     strides: proof_only(strides),
     lap_limit: proof_only(design.lap_limit),
@@ -56,7 +63,7 @@ pub fn Stops.new(design: Design) -> Stops {
 // For each stop, how many laps it takes, or else one more than the limit.
 fn fewest_laps(strides: [Int], lap_limit: model.LapLimit, count: Size) -> List<u8> {
   proved require in_order(strides), count == count_stops(strides, lap_limit)
-  claim result.size == count
+  claim result.size == count and counts_laps(result, strides, lap_limit)
   claim every rival: Rival {
     rival.route.size > lap_limit
       or (result.get(delay_of(strides, rival.route)) is some(laps) and laps <= lap_limit)
@@ -85,6 +92,14 @@ fn fewest_laps(strides: [Int], lap_limit: model.LapLimit, count: Size) -> List<u
   }
 
   fewest
+}
+
+// No stop is said to take more laps than it does.
+spec fn counts_laps(fewest: [u8], strides: [Int], lap_limit: Int) -> Bool {
+  opaque
+
+  fewest.get(0) == 0
+    and every stop in 0..fewest.size { is_passed_on(fewest, strides, lap_limit, stop) }
 }
 
 spec fn is_passed_on(fewest: [u8], strides: [Int], lap_limit: Int, stop: Int) -> Bool {
@@ -138,6 +153,36 @@ fn count_shorter(strides: [Int]) -> List<u16> {
 
 pub fn Stops.count(self) -> Size { @next_within_limit.size }
 
+// Returns how many laps it takes to add up to this many steps, or else one more than the limit.
+pub inline fn Stops.fewest_laps_to(self, steps: Int) -> Int {
+  claim result == @laps_to(steps)
+
+  @fewest_laps[steps]
+}
+
+pub spec fn Stops.laps_to(self, steps: Int) -> Int { @fewest_laps.get(steps) else @lap_limit + 1 }
+
+// No packet gets from one stop to another in fewer laps than the table says.
+pub proof fn Stops.takes_its_laps(
+  self,
+  way: Maze,
+  target: Int,
+  stop: Int,
+  first_coil: Int,
+  laps: Int,
+) {
+  require way.strides == @strides, 0 <= laps <= @lap_limit
+  decreases laps
+  claim if can_reach(way, target, stop, first_coil, laps) { @laps_to(target - stop) <= laps }
+
+  if can_reach(way, target, stop, first_coil, laps) and stop != target {
+    coil = reach.next_coil(way, target, stop, first_coil, laps)
+    next = stop + way.strides[coil]
+    @takes_its_laps(way, target, next, first_after(way.strides, way.steps, coil), laps - 1)
+    prove is_passed_on(@fewest_laps, @strides, @lap_limit, target - next)
+  }
+}
+
 // Returns the first coil that's at least this many steps long, or else the number of coils.
 pub inline fn Stops.first_coil_covering(self, steps: Int) -> Int {
   claim counts_shorter(@strides, steps, result)
@@ -169,6 +214,7 @@ pub inline fn Stops.first_from(self, delay: Size) -> Size? {
 test "two laps of 100 or 400 ticks" {
   stops = Stops.new(Design.of([100, 400], 2) else panic("it's short enough"))
   expect stops.step == 100
+  expect stops.fewest_laps == [0, 1, 2, 3, 1, 2, 3, 3, 2]
   expect stops.next_within_limit == [0, 1, 2, 4, 4, 5, 8, 8, 8]
   expect [-3, 1, 2, 4, 5, 9].map(steps => stops.first_coil_covering(steps)) == [0, 0, 1, 1, 2, 2]
   expect [0, 1, 200, 201, 501, 801].map(delay => stops.first_from(delay)) == [0, 1, 2, 4, 8, none]

@@ -66,3 +66,12 @@ spec fn has_tried(
       and is_no_better(way, target, best, trail, coil)
   }
 }
+
+// The packet could leave at this stop if it could get there, and can't leave any sooner.
+spec fn is_first_exit(way: Maze, stop: Int) -> Bool {
+  way.has_no_way_before(stop) and way.can_leave(stop) and stop <= way.latest_stop
+}
+
+spec fn ends_at(way: Maze, route: [Int], stop: Int) -> Bool {
+  way.is_path(route) and way.stop_of(route) == stop and route.size <= way.lap_limit
+}
