@@ -171,6 +171,32 @@ test "a schedule can be replayed as a trace" with scenarios {
   })
 }
 
+test "a # inside a name is part of it, and the listing can be replayed" with scenarios {
+  (set, input, lines) = each(
+    ("none", "0 2 east tcp#1\n0 2 west tcp#2\n", "0 2 east tcp#1 # 0\n0 2 west tcp#2 # 0\n"),
+    (
+      "2,4",
+      "#a trace\n0 2 port#1 a# #0\n0 2 port#2 a\t# 2 2\n  #0 9 port#1 b\n"
+        + "0 2 port#1 a##b # 4 4\r\n0 1 port#3 a#\n",
+      "0 2 port#1 a# # 0\n0 2 port#2 a # 0\n0 2 port#1 a##b # 2 2\n0 1 port#3 a# # 4 4\n",
+    ),
+  )
+  listed = "# arrival length output flow # departure coils\n{lines}"
+  with_tool(() => {
+    expect run_command("replay - {set} --schedule", input) == CommandResult { stdout: listed }
+    expect run_command("replay - {set} --schedule", listed) == CommandResult { stdout: listed }
+  })
+}
+
+test "a # inside a word doesn't start a comment" with scenarios {
+  with_tool(() => {
+    expect run_command("replay - 1..4", input: "0 2 east a\n1 2 east b# a note\n")
+      == refusal(1, "line 2: expected ARRIVAL LENGTH OUTPUT FLOW")
+    expect run_command("replay - 1..4", input: "0 2#x east a\n")
+      == refusal(1, "line 1: the length must be a whole number from 1 to 1000000")
+  })
+}
+
 test "lines may be longer than a read, end in CR LF, or not end" with scenarios {
   with_tool(() => {
     input = "0 2 east a\r\n0 2 east b #{"-".repeat(20_000)}\n0 2 east c\n6 2 west a"
