@@ -98,6 +98,38 @@ test "the fast path agrees with reading each line by itself" (seed: u32) {
   expect (fast.shape(), fast.parser.names()) == (plain.shape(), plain.parser.names())
 }
 
+// Returns a word that isn't a comment. It's often an earlier one with a byte more.
+fn any_name(edit rng: random.Rng, earlier: [List<u8>]) -> List<u8> {
+  var name: List<u8> = if earlier.is_empty() or rng.chance(0.2) {
+    []
+  } else {
+    copy earlier[rng.below(earlier.size)]
+  }
+
+  loop {
+    byte = if rng.chance(0.5) { "#a0/".bytes[rng.below(4)] } else { u8(rng.below(256)) }
+    if not byte.is_space() and not (byte == '#' and name.is_empty()) { return name + [byte] }
+  }
+}
+
+test "names are kept whole, and each has a number of its own" (seed: u32) {
+  var rng = random.new(seed), names = List<List<u8>>(), trace = Trace {}
+  for _ in 0..16 { names.push(any_name(edit rng, names)) }
+
+  // A name that comes again takes the fast path, if it's short and enough text follows.
+  endings: List<Str> = ["", "\r", " #", "\t#a b", " # 5 #"]
+  for _ in 0..100 {
+    (output, flow) = (names[rng.below(names.size)], names[rng.below(names.size)])
+    rest = "{endings[rng.below(endings.size)]}\n{"#".repeat(80 * rng.below(2))}"
+    trace.add_line(concat(["0 1 ", output, " ", flow, rest]))
+
+    packet = trace.packets.pop() else panic("the line has a packet")
+    (outputs, flows) = trace.parser.names()
+    expect (outputs[packet.output], flows[packet.flow]) == (output, flow)
+    expect outputs.count(name => name == output) == 1 and flows.count(name => name == flow) == 1
+  }
+}
+
 test "a byte-order mark is dropped, but only at the start" {
   expect read("\u{feff}1 1 a a").packets.size == 1
   expect read("1 1 a a\n\u{feff}1 1 a a") fails Problem.bad_arrival
