@@ -13,6 +13,7 @@
 6. Every set of coils is tried on the same packets, and each packet is counted once, as delivered or as lost.
 7. An answer to `--target` uses only coils from its stock, and gives the same figures when it's run by name.
 8. Wherever the search starts, an answer that isn't reported as a miss meets the target, and wouldn't with any one coil taken out.
+9. Different names are never taken for one flow or one output.
 
 ## Other rules
 - All outputs share all coils. A packet that fits in the coil it's in (its length is at most the coil's delay) may enter any coil next, even the same one. A packet that doesn't fit must leave or move on to a later coil, with coils ordered shortest first, so that it can't run into its own tail. That rules out a few routes that light could take, such as 3, 2, 3 for a packet of 5 ticks. With coils that are shorter than most packets, and many laps, it can change loss by several percentage points, either way, so figures for such sets are only right for a switch that keeps this rule.

@@ -23,7 +23,7 @@ A set is `none`, or a list with commas. In a list, `1..8` is a range, `10..80:10
 
     tmp/fiberloop random 500..8000:500 250..4000:250 --ports 8 --load 0.6 --lengths 40x7,576x4,1500
 
-**`replay FILE`** reads a line for each packet, in order of arrival: `ARRIVAL LENGTH OUTPUT FLOW`. The last two are any words, `#` starts a comment, and `-` is standard input. With either command, `--schedule` lists each packet's departure and coils, in a form that can be replayed. Here `2/1` is the first coil of 2 ticks:
+**`replay FILE`** reads a line for each packet, in order of arrival: `ARRIVAL LENGTH OUTPUT FLOW`. The last two are any words, and `-` is standard input. A `#` starts a comment only where it begins a word, so `tcp#1` is a name. With either command, `--schedule` lists each packet's departure and coils, in a form that can be replayed. Here `2/1` is the first coil of 2 ticks:
 
     $ printf '0 2 east a\n0 2 east b\n0 2 east c\n' | tmp/fiberloop replay - 2x2 --schedule
     # arrival length output flow # departure coils

@@ -55,10 +55,10 @@ pub fn Parser.read(edit self, piece: [u8], edit packets: List<Packet>) {
   }
 }
 
-// Reads any line. Blank lines are skipped, and # starts a comment.
+// Reads any line. Blank lines are skipped, and a word that begins with # starts a comment.
 fn Parser.read_line(edit self, line: [u8], edit packets: List<Packet>) {
   @line_number += 1
-  var words = line[..line.find_or_end('#')].words()
+  var words = without_comment(line).words()
   arrival_word = words.next() else return
   length_word = words.next() else fail Problem.wrong_fields
   output_name = words.next() else fail Problem.wrong_fields
@@ -74,6 +74,15 @@ fn Parser.read_line(edit self, line: [u8], edit packets: List<Packet>) {
 
   output = @outputs.number(output_name)
   @add(Packet { arrival, length, output, flow: @flows.number(flow_name) }, edit packets)
+}
+
+fn without_comment(line: [u8]) -> [u8] {
+  var end = line.find_or_end('#')
+  while 0 < end < line.size and not line[end - 1].is_space() {
+    end += 1 + line[end + 1..].find_or_end('#')
+  }
+
+  line[..end]
 }
 
 fn parse_tick(word: [u8]) -> Tick? { Tick.of(try word.parse_digits(10)) }
@@ -100,8 +109,10 @@ simd fn Parser.read_usual_lines(
   while at + 72 <= piece.size {
     line = piece[at..at + 72]
     line_ends = masks.bitmask_x64(k => line[k] == '\n')
-    text_ends = line_ends | masks.bitmask_x64(k => line[k] == '#')
-    letters = ~masks.bitmask_x64(k => line[k].is_space()) & ~text_ends & (text_ends -% 1)
+    marks = ~masks.bitmask_x64(k => line[k].is_space())
+    word_starts = marks & ~(marks <<% 1)
+    text_ends = line_ends | (masks.bitmask_x64(k => line[k] == '#') & word_starts)
+    letters = marks & ~text_ends & (text_ends -% 1)
 
     var edges = letters ^ (letters <<% 1)
     if line_ends == 0 or edges.count_ones() != 8 { break }
