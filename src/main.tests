@@ -371,12 +371,21 @@ test "each stock has its own answer, and each miss is reported" with scenarios {
   })
 }
 
-test "with no packets, no coils are needed" with scenarios {
+test "a target is refused if there are no packets" with scenarios {
+  options = each(
+    "1..4 --target 0%",
+    "1..4 --target 100%",
+    "none 2 --target 5% --each-coil",
+    "1..4 --target 0% --start 1,2 --schedule",
+  )
   with_tool(() => {
-    expect run_command("replay - 1..4 --target 0%", input: "")
-      == run_command("replay - none", input: "")
-    expect run_command("random 1..4 --packets 0 --target 0%")
-      == run_command("random none --packets 0")
+    for input in ["", "# arrival length output flow\n\n"] {
+      expect run_command("replay - {options}", input)
+        == refusal(1, "the trace has no packets, so --target has nothing to judge coils by")
+    }
+
+    expect run_command("random {options} --packets 0")
+      == refusal(2, "--packets 0 sends no packets, so --target has nothing to judge coils by")
   })
 }
 
