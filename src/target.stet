@@ -19,8 +19,9 @@ pub fn parse(text: Str) -> Target? {
   Target.of(whole * one_percent + fraction * Int(10).pow(places - fraction_text.size))
 }
 
+// No packets show nothing about a set, so they meet no target.
 pub spec fn is_met(target: Target, lost: Int, packets: Int) -> Bool {
-  lost * 100 * 1_000_000 <= target * packets
+  packets > 0 and lost * 100 * 1_000_000 <= target * packets
 }
 
 // How many of these packets a set may lose, and still meet the target.
