@@ -14,6 +14,7 @@
 7. An answer to `--target` uses only coils from its stock, and gives the same figures when it's run by name.
 8. Wherever the search starts, an answer that isn't reported as a miss meets the target, and wouldn't with any one coil taken out.
 9. Different names are never taken for one flow or one output.
+10. No design meets a target on no packets.
 
 ## Other rules
 - All outputs share all coils. A packet that fits in the coil it's in (its length is at most the coil's delay) may enter any coil next, even the same one. A packet that doesn't fit must leave or move on to a later coil, with coils ordered shortest first, so that it can't run into its own tail. That rules out a few routes that light could take, such as 3, 2, 3 for a packet of 5 ticks. With coils that are shorter than most packets, and many laps, it can change loss by several percentage points, either way, so figures for such sets are only right for a switch that keeps this rule.
@@ -32,7 +33,8 @@
 - For use, a run lasts from the first arrival until the last packet has wholly arrived or left. A trace's outputs are those that it names.
 - A figure with nothing to measure is printed as `-`.
 - A trace's file may be read twice, so it shouldn't change during a run. What's added to it is ignored, and if it gets shorter the run fails.
-- A set meets `--target P%` if it loses at most P% of the packets, exactly and not as printed. With no packets, every set meets it.
+- A set meets `--target P%` if it loses at most P% of the packets, exactly and not as printed.
+- A wrong option is reported before a `--target` is refused for having no packets, so it exits with 2 even if the trace is empty.
 - Among several sets, the best loses fewest, then has the least fiber, then the shortest first coil, then the shortest second, and so on.
 - The coils of `--start` come out of each stock. If any stock has fewer of some length, the run exits with 2 before it reads a packet, and names that stock and length.
 - Each stock's answer is chosen by itself, in three steps:

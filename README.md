@@ -34,7 +34,7 @@ A set is `none`, or a list with commas. In a list, `1..8` is a range, `10..80:10
 It exits with 1 for a mistake in a trace, 2 for a wrong option or a file that can't be read, 3 if output was lost, and otherwise 4 if a stock misses its target. A closed pipe, as with `| head`, ends it quietly with 141.
 
 ## Choosing coils
-With `--target P%`, each set is a stock to choose from, and the planner looks for a few of its coils that lose at most P% of the packets. P is from 0 to 100, with up to six decimal places. It works with either command, and with `--max-delay`. Here the stock has four coils of each length:
+With `--target P%`, each set is a stock to choose from, and the planner looks for a few of its coils that lose at most P% of the packets. P is from 0 to 100, with up to six decimal places. It works with either command, and with `--max-delay`. If there are no packets it's refused, with exit code 1 for a trace and 2 for `--packets 0`. Here the stock has four coils of each length:
 
     $ tmp/fiberloop random 1..16x4 --target 0.1%
     1,000,000 packets, at most 3 laps each
@@ -88,7 +88,7 @@ There may be up to 1,024 outputs, 1,024 coils in a set, 100 laps and a billion r
 
 **Proved of the planner,** for every stock, start and target.
 - An answer has no more coils of any length than its stock. No search begins with a coil that its stock lacks.
-- An answer is marked as a miss just when it loses more than P% of the packets, with no rounding. The whole stock then loses more than P% too, but some other part of it may not.
+- An answer is marked as a miss just when it loses more than P% of the packets, with no rounding, and no search runs on no packets. The whole stock then loses more than P% too, but some other part of it may not.
 - An answer that isn't a miss would fall short of the target with any one coil taken out. A set with fewer coils or less fiber may still exist.
 - A miss keeps all of its starting coils. A start that meets the target never ends in a miss, or in an answer with more coils.
 

@@ -240,6 +240,14 @@ fn plan(options: Options, stocks: [Proposal], percentage: Str, edit misses: List
 
   start = parse_start(options, stocks)
   traffic = load(options.command)
+  if traffic.packet_count() == 0 {
+    reason = "no packets, so --target has nothing to judge coils by"
+    fail match traffic {
+      :generated(_) => Failure.bad_option("--packets 0 sends {reason}")
+      :recorded(_) => Failure.bad_trace("the trace has {reason}")
+    }
+  }
+
   var answers = List<Proposal>()
   for stock in stocks {
     Answer { coils, is_miss } = traffic.plan(stock.design, start, goal)

@@ -26,6 +26,7 @@ pub spec fn is_met(target: Target, lost: Int, packets: Int) -> Bool {
 
 // How many of these packets a set may lose, and still meet the target.
 pub fn most_lost(target: Target, packets: Size) -> Size {
+  proved require packets > 0
   claim every lost: Int { (lost <= result) == is_met(target, lost, packets) }
 
   Size(i128(target) * packets / all_packets)

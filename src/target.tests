@@ -13,5 +13,5 @@ test "a target is met exactly, and not as it would be printed" {
   expect most_lost(33_333_333, 3) == 0 and most_lost(33_333_334, 3) == 1
   expect most_lost(2_500_000, 2000) == 50 and most_lost(2_500_000, 1999) == 49
   expect most_lost(1, 1_000_000_000) == 10 and most_lost(all_packets, 1 << 56) == 1 << 56
-  expect most_lost(0, 1_000_000_000) == 0 and most_lost(all_packets, 0) == 0
+  expect most_lost(0, 1_000_000_000) == 0
 }

@@ -16,7 +16,7 @@ pub fn Traffic.shape(self) -> TrafficShape {
   }
 }
 
-fn Traffic.packet_count(self) -> Size {
+pub fn Traffic.packet_count(self) -> Size {
   match self {
     :generated(pattern) => pattern.packets
     :recorded(trace) => trace.packets.size
@@ -43,7 +43,7 @@ pub fn Traffic.measure(self, design: Design) -> Tally {
 // Chooses some of the stock's coils, to meet the target on these packets within the stock's limits.
 // The search begins with `start`, which is part of the stock and has its shortest coil first.
 pub fn Traffic.plan(self, stock: Design, start: [CoilDelay], goal: Target) -> Answer {
-  proved require planner.is_from(stock.coils, start)
+  proved require planner.is_from(stock.coils, start), @packet_count() > 0
   claim planner.is_from(stock.coils, result.coils)
   claim result.is_miss
     == not target.is_met(goal, @measure(stock.with_only(result.coils)).lost(), @packet_count())
