@@ -1,8 +1,7 @@
 # Notes
 
 ## Open questions
-- **What should `--start` do with a coil that the stock doesn't have?** The ticket doesn't say, and to begin with that coil could put it in the answer, against rule 7. So the run is refused, even if trimming might have taken the coil out. The owner might prefer to leave such coils out of the start, or to count them as more stock, which would change rule 7.
-- **Is `--start none` allowed without `--target`?** The ticket says both that it's the same as leaving the option out, and that `--start` without `--target` exits with 2. It's refused, since `--target` was probably forgotten.
+None.
 
 ## Rules that must always hold
 1. Two packets never overlap at a coil's entrance or at an output, and no packet overlaps itself.
@@ -37,8 +36,10 @@
 - A wrong option is reported before a `--target` is refused for having no packets, so it exits with 2 even if the trace is empty.
 - Among several sets, the best loses fewest, then has the least fiber, then the shortest first coil, then the shortest second, and so on.
 - The coils of `--start` come out of each stock. If any stock has fewer of some length, the run exits with 2 before it reads a packet, and names that stock and length.
+- `--start none` needs `--target`, like any other start.
 - Each stock's answer is chosen by itself, in three steps:
   1. Grow. Start with the coils of `--start`, or else with none. Until the set meets the target, add the one coil left in stock that gives the best set, so long as that loses fewer than before.
   2. If growing stops short, try the whole stock. If that meets the target, go on with it. Otherwise the stock is a miss, and its answer is the set as grown, untrimmed and with its starting coils.
   3. Trim. Of the sets with one coil taken out, move to the best that meets the target. If none does, do likewise with the sets in which one coil is swapped for the next shorter length left in stock. Repeat until neither gives a move. A coil that's taken out returns to stock, and a starting coil is like any other.
-- Misses are reported after the output, even if it was lost, but then the exit code is 3. After a closed pipe, nothing is reported.
+- A run's offered load is the sum of all its packets' lengths, divided by the number of ports, and by the ticks from the first arrival until every packet has wholly arrived. `random` warns once if that differs from `--load` by more than a twentieth of `--load`. Exactly a twentieth doesn't warn, and nor do no packets.
+- That warning and then any misses are reported after the output, even if it was lost, but then the exit code is 3. After a closed pipe, nothing is reported.
