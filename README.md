@@ -23,6 +23,12 @@ A set is `none`, or a list with commas. In a list, `1..8` is a range, `10..80:10
 
     tmp/fiberloop random 500..8000:500 250..4000:250 --ports 8 --load 0.6 --lengths 40x7,576x4,1500
 
+Every input starts idle, so a short run may not offer the load that you asked for, and its loss can look far too low. The offered load is the sum of the packets' lengths, divided by the ports, and by the ticks from the first arrival until every packet has wholly arrived. If that's off by more than a twentieth of `--load`, there's a warning on standard error, and the exit code doesn't change:
+
+    fiberloop: this run offered a load of 0.3592, not 0.8: try more --packets
+
+That's from `random none --ports 1024 --burst 10000`, which loses 16.5%, against 31.0% with 100 million packets. **A run that doesn't warn can still be too short,** as when a hotspot's queue is still growing at its end. Try ten times the packets, and see whether the figures hold.
+
 **`replay FILE`** reads a line for each packet, in order of arrival: `ARRIVAL LENGTH OUTPUT FLOW`. The last two are any words, and `-` is standard input. A `#` starts a comment only where it begins a word, so `tcp#1` is a name. With either command, `--schedule` lists each packet's departure and coils, in a form that can be replayed. Here `2/1` is the first coil of 2 ticks:
 
     $ printf '0 2 east a\n0 2 east b\n0 2 east c\n' | tmp/fiberloop replay - 2x2 --schedule

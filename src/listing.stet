@@ -1,15 +1,19 @@
 // Lists what became of each packet. That goes in a comment, so the list can be read as a trace.
 import ./model { Design }
+import ./offer { Offer }
 import ./scheduler { Scheduler }
 import ./traffic { Traffic }
 
-pub fn write<E>(traffic: Traffic, design: Design, add: fn([u8]) fails E) {
+// Returns what the packets offered.
+pub fn write<E>(traffic: Traffic, design: Design, add: fn([u8]) fails E) -> Offer {
   (outputs, flows) = traffic.names()
   coils = List.filled_by(design.coils.size, coil => design.coil_name(coil))
 
   add("# arrival length output flow # departure coils\n")
-  var scheduler = Scheduler.new(design, traffic.shape()), lines = List<u8>()
+  shape = traffic.shape()
+  var scheduler = Scheduler.new(design, shape), offer = Offer.new(), lines = List<u8>()
   traffic.each_batch(batch => scheduler.run(batch, (packets, found) => {
+    offer.add(packets, shape)
     lines.clear()
     found.each(packets, (packet, delay, route) => {
       lines.extend("{packet.arrival} {packet.length} ")
@@ -28,4 +32,6 @@ pub fn write<E>(traffic: Traffic, design: Design, add: fn([u8]) fails E) {
 
     add(lines)
   }))
+
+  offer
 }

@@ -6,6 +6,7 @@ import system
 import ./generator { Generator, Pattern }
 import ./listing
 import ./model { Batch, CoilDelay, DelayLimit, Design, LapLimit, Length, Packet }
+import ./offer { Offer }
 import ./planner { Answer }
 import ./relay
 import ./report { Trial }
@@ -55,6 +56,9 @@ type SetNames = List<Text> where it.size > 0
 
 // The ways that a run can fail. Each one holds the message for the user.
 type Failure = bad_trace(Text) | bad_option(Text) | unreadable(Text) | output_lost(Text)
+
+// What a run has found that may call for a warning, after the output.
+data Findings { offer: Offer = Offer.new(), misses: List<Text> = [] }
 
 data Proposal { name: Text, design: Design }
 
@@ -190,7 +194,13 @@ fn measure_apart(traffic: Traffic, designs: [Design]) -> List<Tally> {
 }
 
 // Takes a tally for each proposal.
-fn print_report(proposals: [Proposal], take tallies: List<Tally>, each_coil: Bool) {
+fn print_report(
+  proposals: [Proposal],
+  take tallies: List<Tally>,
+  each_coil: Bool,
+  edit offer: Offer,
+) {
+  offer = tallies[0].offer
   var trials = List<Trial>()
   for at, tally in take tallies {
     trials.push(Trial { name: proposals[at].name, design: proposals[at].design, tally })
@@ -201,13 +211,21 @@ fn print_report(proposals: [Proposal], take tallies: List<Tally>, each_coil: Boo
   print(add => add(text))
 }
 
+fn print_schedule(traffic: Traffic, design: Design, edit offer: Offer) {
+  print(add => { offer = listing.write(traffic, design, add) }) catch failure {
+    offer = traffic.offer()  // The listing may not have got to the last packet.
+    fail failure
+  }
+}
+
 // Prints the schedule or the report, for traffic that has been loaded.
-fn show(options: Options, traffic: Traffic, proposals: [Proposal]) {
+fn show(options: Options, traffic: Traffic, proposals: [Proposal], edit offer: Offer) {
   if options.schedule {
-    return print(add => listing.write(traffic, proposals[0].design, add))
+    return print_schedule(traffic, proposals[0].design, edit offer)
   }
 
-  print_report(proposals, measure_apart(traffic, designs_of(proposals)), options.each_coil)
+  tallies = measure_apart(traffic, designs_of(proposals))
+  print_report(proposals, tallies, options.each_coil, edit offer)
 }
 
 fn designs_of(proposals: [Proposal]) -> List<Design> { proposals.map(proposal => proposal.design) }
@@ -232,8 +250,8 @@ fn parse_start(options: Options, stocks: [Proposal]) -> List<CoilDelay> {
   start
 }
 
-// Shows each stock's answer, and adds a message to `misses` for each that misses the target.
-fn plan(options: Options, stocks: [Proposal], percentage: Str, edit misses: List<Text>) {
+// Shows each stock's answer, and adds a message to the findings for each that misses the target.
+fn plan(options: Options, stocks: [Proposal], percentage: Str, edit findings: Findings) {
   goal = target.parse(percentage) else fail Failure.bad_option(
     "--target: expected a percentage from 0% to 100%, such as 0.1%, with at most 6 decimal places"
   )
@@ -254,14 +272,14 @@ fn plan(options: Options, stocks: [Proposal], percentage: Str, edit misses: List
     name = if coils.is_empty() { "none" } else { tick_list.format(coils) }
     answers.push(Proposal { name, design: stock.design.with_only(coils) })
     if is_miss {
-      misses.push("the stock `{stock.name}` misses the target of {percentage}")
+      findings.misses.push("the stock `{stock.name}` misses the target of {percentage}")
     }
   }
 
-  show(options, traffic, answers)
+  show(options, traffic, answers, edit findings.offer)
 }
 
-fn run(options: Options, edit misses: List<Text>) {
+fn run(options: Options, edit findings: Findings) {
   names = match options.command {
     :random(sets, _) | :replay(_, sets) => sets
   }
@@ -270,11 +288,12 @@ fn run(options: Options, edit misses: List<Text>) {
   proposals = names.map(name => parse_proposal(name, options.laps, options.max_delay))
 
   if options.target is some(percentage) {
-    plan(options, proposals, percentage, edit misses)
+    plan(options, proposals, percentage, edit findings)
   } else if options.schedule {
-    show(options, load(options.command), proposals)
+    show(options, load(options.command), proposals, edit findings.offer)
   } else {
-    print_report(proposals, measure(options.command, designs_of(proposals)), options.each_coil)
+    tallies = measure(options.command, designs_of(proposals))
+    print_report(proposals, tallies, options.each_coil, edit findings.offer)
   }
 }
 
@@ -291,8 +310,8 @@ fn report_error(exit_code: u8, message: Str) -> u8 {
 
 fn main() -> u8 {
   options = cli.read<Options>("fiberloop") catch e { return cli.report(e) }
-  var misses = List<Text>(), exit_code: u8 = 0
-  run(options, edit misses) catch failure {
+  var findings = Findings {}, exit_code: u8 = 0
+  run(options, edit findings) catch failure {
     exit_code = match failure {
       :bad_trace(message) => report_error(1, message)
       :bad_option(message) | :unreadable(message) => report_error(2, message)
@@ -300,6 +319,11 @@ fn main() -> u8 {
     }
   }
 
-  for miss in misses { warn(miss) }
-  if exit_code == 0 and not misses.is_empty() { 4 } else { exit_code }
+  if options.command is :random(_, asked)
+      and findings.offer.stray_load(asked.ports, asked.load) is some(offered) {
+    warn("this run offered a load of {offered.to_fixed(4)}, not {asked.load}: try more --packets")
+  }
+
+  for miss in findings.misses { warn(miss) }
+  if exit_code == 0 and not findings.misses.is_empty() { 4 } else { exit_code }
 }

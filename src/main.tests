@@ -109,7 +109,7 @@ test "each option for random traffic reaches the packets" with scenarios {
 
   var expected = List<u8>()
   design = Design.of([3, 5], 2) else panic("it's short enough")
-  listing.write(:generated(pattern), design, piece => expected.extend(piece))
+  _ = listing.write(:generated(pattern), design, piece => expected.extend(piece))
 
   options = "--packets 200 --ports 5 --load 0.3 --lengths 2,7 --burst 4 --hotspot 0.6 --seed 9"
   with_tool(() => {
@@ -539,7 +539,8 @@ test "an answer is from its stock, runs the same by name, and needs every coil" 
   with_tool(() => {
     planned = run_command("random {stock} {options} --target {percent}% {start}")
     name = planned.stdout.lines()[2].cut(' ').0
-    expect planned.stdout == run_command("random {name} {options}").stdout
+    by_name = run_command("random {name} {options}")
+    expect planned.stdout == by_name.stdout
 
     offered = tick_list.parse(stock, 200, 10) else panic("it's a list")
     coils = if name == "none" {
@@ -558,10 +559,61 @@ test "an answer is from its stock, runs the same by name, and needs every coil" 
       return
     }
 
-    expect (planned.exit_code, planned.stderr) == (0, "")
+    // Both may warn that the run is short.
+    expect (planned.exit_code, planned.stderr) == (0, by_name.stderr)
     for at in 0..coils.size {
       fewer = set_name(coils[..at] + coils[at + 1..])
       expect lost_in(run_command("random {fewer} {options}").stdout) > 2 * percent
     }
+  })
+}
+
+// Works out from a listing what `random` should warn of, for a load that's given in hundredths.
+fn warning_for(listed: Str, ports: Int, hundredths: Int) -> Text {
+  var ticks = 0, start = Int.max_value(), end = 0
+  for line in listed.lines()[1..] {
+    numbers = line.words().filter_map(word => word.to_int())
+    ticks += numbers[1]
+    (start, end) = (min(start, numbers[0]), max(end, numbers[0] + numbers[1]))
+  }
+
+  room = ports * (end - start)
+  if 20 * (100 * ticks - hundredths * room).abs() <= hundredths * room { return "" }
+
+  (offered, asked) = (F64(ticks) / F64(room), F64(hundredths) / 100.0)
+  "fiberloop: this run offered a load of {offered.to_fixed(4)}, not {asked}: try more --packets\n"
+}
+
+test "a run warns once if its load strays, however it's shown" with scenarios {
+  set_time_limit(120s)
+  (traffic, ports, hundredths, warns) = each(
+    ("--packets 100 --burst 100 --load 0.8", 64, 80, true),
+    ("--packets 100 --lengths 1,90 --load 1", 16, 100, true),
+    ("--packets 1 --lengths 7 --load 0.25", 1, 25, true),
+    ("--packets 400 --lengths 1..3 --load 0.9", 2, 90, false),
+  )
+  options = "{traffic} --ports {ports}"
+  with_tool(() => {
+    listed = run_command("random 1 {options} --schedule")
+    warning = warning_for(listed.stdout, ports, hundredths)
+    expect (listed.exit_code, listed.stderr, not warning.is_empty()) == (0, warning, warns)
+
+    for sets in ["1", "1 2 --each-coil", "1 2 3 4 5 6 7 8 9", "1 2 --target 100%"] {
+      result = run_command("random {sets} {options}")
+      expect (result.exit_code, result.stderr) == (0, warning)
+    }
+
+    expect run_command("replay - 1", input: listed.stdout).stderr == ""
+  })
+}
+
+test "the warning comes before a miss, and needs packets" with scenarios {
+  with_tool(() => {
+    options = "--packets 100 --ports 64 --burst 100"
+    warning = warning_for(run_command("random none {options} --schedule").stdout, 64, 80)
+    missed = run_command("random none {options} --target 0% {each("", "--schedule")}")
+    expect missed.exit_code == 4
+    expect missed.stderr == warning + "fiberloop: the stock `none` misses the target of 0%\n"
+    expect run_command("random 1 --packets 0 {each("", "--schedule")}").stderr == ""
   })
 }

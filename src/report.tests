@@ -12,7 +12,7 @@ fn number(word: Str) -> Int { word.to_int() else panic("a schedule has a number 
 
 fn schedule_of(traffic: Traffic, design: Design) -> List<Line> {
   var bytes = List<u8>()
-  listing.write(traffic, design, piece => bytes.extend(piece))
+  _ = listing.write(traffic, design, piece => bytes.extend(piece))
   text = bytes.into_text() else panic("random traffic has plain names")
   text.lines()[1..].map(line => {
     words = line.words().list()

@@ -1,5 +1,6 @@
 // Counts what became of the packets, and works out loss, delay and use from that.
 import ./model { CoilDelay, Design, Length, Packet, TrafficShape }
+import ./offer { Offer }
 import ./outcomes { Outcomes, count_lost }
 
 pub type Tally {
@@ -8,6 +9,7 @@ pub type Tally {
   // How many packets were lost, and then how many had a delay of each number of steps.
   counts: List<Int>,
   pub readonly coils: List<CoilTally>,
+  pub readonly offer: Offer = Offer.new(),
   output_count: Int = 0,
   delivered_ticks: Int = 0,
   // The run lasts from the first arrival until the last packet has wholly arrived or left.
@@ -36,6 +38,7 @@ pub fn Tally.add(edit self, packets: [Packet], found: Outcomes, shape: TrafficSh
   claim @offered() == old @offered() + packets.size
   claim @lost() == old @lost() + count_lost(found.batch)
 
+  @offer.add(packets, shape)
   @output_count = shape.outputs
   @start = min(@start, (packets.first() else return).arrival)
   if shape.shortest_packet == shape.longest_packet {

@@ -1,6 +1,7 @@
 // The packets that the designs are compared on, and a run of one design on them.
 import ./generator { Generator, Pattern }
 import ./model { CoilDelay, Design, Packet, TrafficShape }
+import ./offer { Offer }
 import ./planner { Answer }
 import ./run { Run }
 import ./tally { Tally }
@@ -32,6 +33,14 @@ pub fn Traffic.names(self) -> (List<List<u8>>, List<List<u8>>) {
 }
 
 fn numerals(count: Size) -> List<List<u8>> { List.filled_by(count, n => "{n}".into_bytes()) }
+
+// This goes through all the packets, so use a tally's or a listing's if there is one.
+pub fn Traffic.offer(self) -> Offer {
+  shape = @shape()
+  var offer = Offer.new()
+  @each_batch(batch => offer.add(batch, shape))
+  offer
+}
 
 pub fn Traffic.measure(self, design: Design) -> Tally {
   shape = @shape()

@@ -37,6 +37,18 @@ expect_text out '10,001 packets'
 expect_exit 4 "$PROGRAM" replay in 2 --target 0%
 expect_text err 'the stock `2` misses'
 
+# A short run is warned of, after its output.
+short='--ports 1024 --burst 10000'
+warning='fiberloop: this run offered a load of 0.3592, not 0.8: try more --packets'
+cat > expected <<END
+1,000,000 packets, at most 3 laps each
+set   coils  fiber    lost      loss  delay  p99  max  laps  coil use  output use
+none      0      0  165460  16.5460%   0.00    0    0  0.00         -       30.0%
+$warning
+END
+"$PROGRAM" random none $short > both 2>&1
+diff expected both
+
 if [ -c /dev/full ]; then
   for option in --each-coil --schedule; do
     expect_exit 3 sh -c '"$PROGRAM" replay in 2 "$1" > /dev/full' sh $option
@@ -46,12 +58,19 @@ if [ -c /dev/full ]; then
     expect_exit 3 sh -c '"$PROGRAM" replay in 2 --target 0% "$1" > /dev/full' sh $option
     expect_text err 'the output is incomplete'
     expect_text err 'the stock `2` misses'
+
+    # So is the load of the whole run.
+    expect_exit 3 sh -c '"$PROGRAM" random none $1 > /dev/full' sh "$short $option"
+    expect_text err "$warning"
   done
 fi
 
 # A reader that has seen enough ends the program quietly.
-{ "$PROGRAM" random 1 --schedule 2> err || echo $? > code; } | head -n 1 > out
-[ "$(cat code err)" = 141 ] || { echo "after a closed pipe: $(cat code err)"; exit 1; }
+for traffic in '' "$short"; do
+  rm -f code
+  { "$PROGRAM" random 1 $traffic --schedule 2> err || echo $? > code; } | head -n 1 > out
+  [ "$(cat code err)" = 141 ] || { echo "after a closed pipe: $(cat code err)"; exit 1; }
+done
 
 expect_exit 0 "$PROGRAM" --help
 expect_text out usage
