@@ -34,6 +34,19 @@ expect_schedule 08ef1d00637b8fb0f3f6a2850b627ad5 $doubling --laps 8 --ports 4 --
 expect_schedule 509a1c362dcaac4200e1d8ce7ff60bc3 \
   $doubling,8192,16384,32768 --laps 8 --ports 2 --lengths $mix --packets 100000
 
+# Takes the figures in a set's row, and then the set and options.
+expect_figures() {
+  figures=$1
+  shift
+  expect_quick 10 "$@"
+  [ "$(awk 'NR == 3 { $1 = ""; print }' out)" = " $figures" ] || { echo "$*: $(cat out)"; code=1; }
+}
+
+expect_figures '32 263976 0 0.0000% 8686.19 58946 89939 2.15 13.0% 49.1%' \
+  $measured --laps 8 --lengths $mix --ports 4 --burst 30 --load 0.5 --packets 100000
+expect_figures '13 8191 43108 28.7387% 3465.80 4232 4352 5.52 88.4% 52.1%' \
+  $doubling --laps 8 --ports 4 --burst 100 --packets 150000
+
 # Draws eight sets of a kind from a seed. It has its own generator, since awks differ in theirs.
 draw_sets() {
   awk -v kind="$1" -v state="$2" '
