@@ -26,7 +26,7 @@ pub type Buffer {
   // These are kept from one search to the next, to save allocating them.
   visits: Visits,
   dead_ends: DeadEnds = DeadEnds.new(),
-  costs: Costs = Costs.new(),
+  costs: Costs,
 }
   claim @lap_limit == @stops.lap_limit and @lap_limit >= 0 and @latest_stop < @stops.count()
   claim @coils.size == @stops.strides.size and @visits.is_sized_for(@stops.count(), @coils.size)
@@ -68,8 +68,15 @@ pub fn Buffer.new(design: Design, longest_packet: Length) -> Buffer {
     latest_stop: design.longest_permitted_delay() / stops.step,
     coils: design.coils.map(delay => Coil { delay, stride: delay / stops.step, entrance }),
     visits: Visits.new(stops.count(), design.coils.size),
+    costs: Costs.new(may_probe: not is_dense(design, stops.step)),
     stops,
   }
+}
+
+// Where the coils have most of the possible strides, a breadth-first search skips whole runs of
+// them, and the probe can't.
+fn is_dense(design: Design, step: Int) -> Bool {
+  (design.coils.last() else 0) <= 4 * design.coils.size * step
 }
 
 // The rule for going around again. A packet that fits in its coil may enter any coil next. One that

@@ -100,10 +100,7 @@ fn Buffer.head_for(
 
   here = Int(from.stop)
   if here == target { return :reached }
-  if from.laps_left == 0 or @dead_ends.has(from, proof_only(way), proof_only(Int(target))) {
-    return :unreachable
-  }
-
+  if from.laps_left == 0 { return :unreachable }
   if work > most_work { return :undecided }
 
   // Shorter coils would leave too far to go, and longer ones would pass the target.
@@ -122,12 +119,16 @@ fn Buffer.head_for(
     spec after = first_after(way.strides, way.steps, coil)
     proof @stops.takes_its_laps(way, target, stop, after, laps_left)
     if @stops.fewest_laps_to(target - stop) > laps_left { continue }
+
+    first_coil = u16(@first_coil_after(coil, packet))
+    next = Position { stop: u32(stop), first_coil, laps_left }
+    if @dead_ends.has(next, proof_only(way), proof_only(Int(target))) { continue }
+
+    work += packet.length / 512  // The test reads a bit for each of the packet's ticks.
     if not @can_enter(packet, here, coil, ledger) { continue }
 
     proof maze.next_lap(way, @route, coil)
     @route.push(coil)
-    first_coil = u16(@first_coil_after(coil, packet))
-    next = Position { stop: u32(stop), first_coil, laps_left }
     verdict = @head_for(packet, target, next, edit work, most_work, ledger)
     if verdict is :reached { return verdict }
 

@@ -8,6 +8,7 @@
 pub type Method = uncounted | plain | probing
 
 pub type Costs {
+  may_probe: Bool,
   method: Method = :plain,
   is_trial: Bool = true,
   // A stint ends by a count. If it ended by its work, trials would mostly come at busy times.
@@ -24,10 +25,12 @@ const quick_search = 32  // If plain searches take less work than this, the prob
 const lead = 32          // A stint takes about this many times as much work as a trial.
 const memory = 1 << 16   // Past this many searches, they count for half, since traffic may change.
 
-pub fn Costs.new() -> Costs { Costs {} }
+pub fn Costs.new(may_probe: Bool) -> Costs { Costs { may_probe } }
 
 // Returns the method for a search that's about to start.
 pub inline fn Costs.next_method(edit self) -> Method {
+  if not @may_probe { return :uncounted }
+
   if @searches_left == 0 { @choose_method() }
   @searches_left -= 1
   @method

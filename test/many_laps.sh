@@ -78,4 +78,7 @@ expect_quick 10 $(draw_sets measured 2) --packets 40000 \
 expect_quick 25 $(draw_sets doubling 3) --packets 60000 --laps 12 --ports 4 --burst 100
 expect_quick 10 $(draw_sets doubling 4) --packets 20000 --laps 12 --lengths $mix --ports 2 --burst 10
 
+# The probe would make this over ten times slower.
+expect_quick 20 1..1024 --laps 100 --ports 64 --lengths 1..1000000 --load 1 --packets 60
+
 exit $code
