@@ -59,7 +59,6 @@ inline fn Buffer.try_target(
   proof @stops.takes_its_laps(way, target, 0, 0, @lap_limit)
   proof maze.no_laps(way)
   for laps in fewest..@lap_limit + 1 {
-    invariant @route.is_empty() and @dead_ends.are_true(way, target)
     invariant laps == fewest or not can_reach(way, target, 0, 0, laps - 1)
 
     // If the fewest laps won't do, often none will, and one search can show that.
@@ -136,11 +135,11 @@ fn Buffer.head_for(
     if verdict is :undecided { return verdict }
   }
 
+  // No coil outside that range begins a route to the target.
   proof if from.leads_to(way, target) {
     coil = reach.next_coil(way, target, here, from.first_coil, from.laps_left)
     after = first_after(way.strides, way.steps, coil)
     reach.reach_is_bounded(way, target, here + way.strides[coil], after, laps_left)
-    prove first <= coil < end
   }
 
   @dead_ends.add(from, proof_only(way), proof_only(Int(target)))

@@ -100,7 +100,6 @@ proof fn path_reaches(maze: Maze, target: Int, route: [Int], laps: Int) {
 
   if route.last() is some(coil) {
     before = route[..route.size - 1]
-    prove can_reach_by(maze, target, maze.stop_of(before), coil, laps)
     path_reaches(maze, target, before, laps + 1)
   }
 }

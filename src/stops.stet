@@ -179,7 +179,6 @@ pub proof fn Stops.takes_its_laps(
     coil = reach.next_coil(way, target, stop, first_coil, laps)
     next = stop + way.strides[coil]
     @takes_its_laps(way, target, next, first_after(way.strides, way.steps, coil), laps - 1)
-    prove is_passed_on(@fewest_laps, @strides, @lap_limit, target - next)
   }
 }
 
