@@ -74,11 +74,27 @@ Sets run side by side, and up to 8 of them share one stream of packets. With 16 
 Each set gets one of three switches, which all give the same answers:
 - **Slotted,** for one-tick packets, up to 64 coils that are each under 64 ticks, and a longest delay under 960.
 - **Gridded,** for up to 32 coils that are all multiples of one step, where the longest delay is at most about 1,000 steps, and the step isn't far from the packets' lengths.
-- **General,** for everything else, and for very thin traffic. It's several times slower.
+- **General,** for everything else, and for very thin traffic. It's several times slower at a few laps, and can be far slower at many.
 
-A usual run takes about 5 MB, however many packets there are. A trace takes 24 bytes more for each packet if it comes from a pipe, is listed with `--schedule`, is used for a `--target`, or is tried on more than 8 sets. So does a file whose later packets don't suit the switch that was chosen from its start, which is then read again. Each of a trace's flows takes about 70 bytes. Each set keeps up to 8 bytes for each tick of its longest delay until the report, and while it runs on the general switch, up to 256 KB for each coil and output.
+A usual run takes about 5 MB, however many packets there are. A trace takes 24 bytes more for each packet if it comes from a pipe, is listed with `--schedule`, is used for a `--target`, or is tried on more than 8 sets. So does a file whose later packets don't suit the switch that was chosen from its start, which is then read again. Each of a trace's flows takes about 70 bytes. Each set keeps up to 8 bytes for each tick of its longest delay until the report, and while it runs on the general switch, up to 256 KB for each coil and output. Its search takes more: one run of 1,000 coils, 100 laps and the longest packets reached 4 GB.
 
-At worst a packet tries every coil from every delay that it can reach, so large sets with many laps are slower. 128 coils with 8 to 20 laps took 30 to 80 s for a million packets. With 1,024 coils, 100 laps and the longest packets, it took 0.2 s for each packet. The general switch marks each tick of a packet, so one of a million ticks takes about 40 µs.
+With many laps, coils of measured lengths, or that double in length, add up to tens of thousands of different delays. For such sets the general switch heads straight for a packet's first few free departures, and is quick if it can reach one. At worst a packet still tries every coil from every delay that it can reach. So these kinds of run are still slow:
+- Measured coils with well over 8 laps, or under so heavy a load that they lose packets.
+- Doubling coils that are mostly shorter than the packets, under a heavy load.
+- A hundred coils or more, with many laps and long queues.
+
+In this table, *measured* is 32 coils that are each within 9 ticks of `500..16000:500`, and *mix* is `--lengths 40x7,576x4,1500`. A set runs on one core.
+
+| Set | Options | Time for a million packets |
+|-|-|-|
+| measured | mix, `--laps 8 --ports 4 --burst 30 --load 0.5` | 8 s |
+| measured | mix, `--laps 8 --ports 8 --burst 30` | 49 s |
+| measured | mix, `--laps 16 --ports 4 --burst 30 --load 0.5` | 160 s |
+| 1, 2, 4 and so on to 4096 | `--laps 8 --ports 4 --burst 100` | 4 s |
+| 1, 2, 4 and so on to 32768 | mix, `--laps 8 --ports 2` | 28 s |
+| `1..128` | `--laps 10 --burst 100 --load 0.9` | 57 s |
+
+The largest sets are far slower still. `1..1024 --laps 100 --ports 64 --lengths 1..2000 --load 1` took 66 s for 3,000 packets, and 1,000 measured coils with 100 laps and packets of up to a million ticks hadn't finished 30 packets after four minutes. The general switch marks each tick of a packet, so one of a million ticks takes at least 40 µs.
 
 There may be up to 1,024 outputs, 1,024 coils in a set, 100 laps and a billion random packets. A packet, and the longest coil times `--laps`, may each last up to a million ticks.
 
@@ -105,9 +121,10 @@ There may be up to 1,024 outputs, 1,024 coils in a set, 100 laps and a billion r
 **Only tested:**
 - Reading the options and the trace, including which packets share an output or a flow, and making random traffic.
 - That every set is run on all of the same packets, and that P% is taken of that many.
-- Which route a packet takes when several leave at the same tick. The switches are compared with a plain version that tries every route, and with each other. test/audit.sh also checks long schedules from the built program.
+- Which route a packet takes when several leave at the same tick. The switches are compared with a plain version that tries every route, and with each other, as are the general switch's two ways of searching. test/audit.sh also checks long schedules from the built program.
 - That the fastest switch is chosen, up to each of its limits, and that a trace is started again when its later packets don't suit that switch.
 - That each search begins from `--start`, and grows and trims by just the steps in NOTES.md, ties included. The planner is compared with a plain version, on made-up losses.
 - That the set which is printed is the planner's answer, that it gives the same figures when it's run by name, and that a miss is reported.
 - The `--schedule` listing, and all the report's figures but the counts of packets and of lost packets. The tests work those figures out again from the listing, and compare loss with no coils, and delay with plenty, with queueing theory.
-- That an output which is busy far ahead doesn't slow a small set down (test/speed.sh).
+- The offered load, and when `random` warns of it.
+- That an output which is busy far ahead doesn't slow a small set down (test/speed.sh), and that measured and doubling coils are quick on some kinds of traffic (test/many_laps.sh).
