@@ -1,7 +1,6 @@
 // The coils of a switch, and the search for a packet's earliest free route through them.
 part buffer_probe, proofs/buffer
 
-import hint
 import ./bookings { Booking, last_stop }
 import ./costs { Costs, Method }
 import ./dead_ends { DeadEnds, Position }
@@ -73,8 +72,8 @@ pub fn Buffer.new(design: Design, longest_packet: Length) -> Buffer {
   }
 }
 
-// Where the coils have most of the possible strides, a breadth-first search skips whole runs of
-// them, and the probe can't.
+// Where the coils' strides are close together, a breadth-first search skips whole runs of them, and
+// the probe can't.
 fn is_dense(design: Design, step: Int) -> Bool {
   (design.coils.last() else 0) <= 4 * design.coils.size * step
 }
@@ -231,6 +230,7 @@ fn Buffer.search(
   @search_by(:uncounted, packet, output, first_stop, edit ignored, ledger)
 }
 
+// This has its own copy of `search_by`, so that the uncounted copy has no counting or probe in it.
 fn Buffer.counted_search(
   edit self,
   method: Method,
@@ -244,7 +244,6 @@ fn Buffer.counted_search(
   proved require first_stop > 0, is_first_exit(way, first_stop)
   claim way.is_solved(@route, result)
 
-  hint.no_inline()  // This would slow the uncounted searches.
   var work: Size = 0
   stop = @search_by(method, packet, output, first_stop, edit work, ledger)
   @costs.add_search(work)
