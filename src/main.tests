@@ -617,3 +617,128 @@ test "the warning comes before a miss, and needs packets" with scenarios {
     expect run_command("random 1 --packets 0 {each("", "--schedule")}").stderr == ""
   })
 }
+
+test "use is measured from the first arrival, however late that is" with scenarios {
+  input = "100 5 east a\n100 4 east b\n101 3 west a\n102 11 east c\n"
+  expected = """
+    4 packets, at most 2 laps each
+    set  coils  fiber  lost      loss  delay  p99  max  laps  coil use  output use
+    2,4      2      6     2  50.0000%   3.00    6    6  1.00     30.8%       34.6%
+
+    set  coil  passes    use
+    2,4     2       1  30.8%
+    2,4     4       1  30.8%
+
+    """
+  with_tool(() => {
+    expect run_command("replay - 2,4 --laps 2 --each-coil", input)
+      == CommandResult { stdout: expected }
+  })
+}
+
+test "more sets than can share a stream are reported in order, under their names" with scenarios {
+  input = "0 2 east a\n0 2 east b\n0 3 east c\n1 1 west a\n2 2 east b\n"
+  expected = """
+    5 packets, at most 3 laps each
+    set     coils  fiber  lost      loss  delay  p99  max  laps  coil use  output use
+    none        0      0     3  60.0000%   0.00    0    0  0.00         -       50.0%
+    1           1      1     2  40.0000%   0.33    1    1  0.33     25.0%       62.5%
+    2           1      2     2  40.0000%   1.33    2    2  0.67     66.7%       50.0%
+    3           1      3     2  40.0000%   2.00    3    3  0.67     57.1%       42.9%
+    2x2         2      4     1  20.0000%   1.50    2    2  0.75     41.7%       58.3%
+    1..3        3      6     1  20.0000%   2.75    5    5  1.25     44.4%       50.0%
+    2..6:2      3     12     0   0.0000%   3.60    6    6  0.80     26.7%       50.0%
+    1x3,5       4      8     0   0.0000%   2.80    6    6  1.20     30.0%       50.0%
+    7,300       2    307     1  20.0000%  78.50  300  300  0.75      1.2%        1.5%
+
+    """
+  scenarios.run(main, autostart: false, files: [("trace.txt", input)], () => {
+    expect run_command("replay trace.txt none 1 2 3 2x2 1..3 2..6:2 1x3,5 7,300")
+      == CommandResult { stdout: expected }
+  })
+}
+
+test "the schedule lists a route's coils in the order of travel" with scenarios {
+  input = "0 8 east a\n0 5 east b\n0 1 east c\n1 2 east d\n1 1 east e\n9 1 west d\n"
+  expected = """
+    # arrival length output flow # departure coils
+    0 8 east a # 0
+    0 5 east b # 8 2 3/1 3/2
+    0 1 east c # 13 3/1 3/2 7
+    1 2 east d # 14 3/2 7 3/1
+    1 1 east e # 16 3/1 3/2 2 7
+    9 1 west d # 16 2 2 3/1
+
+    """
+  with_tool(() => {
+    expect run_command("replay - 2,3x2,7 --laps 4 --schedule", input)
+      == CommandResult { stdout: expected }
+  })
+}
+
+test "with no packets, no coil has a use" with scenarios {
+  expected = """
+    0 packets, at most 3 laps each
+    set   coils  fiber  lost  loss  delay  p99  max  laps  coil use  output use
+    1..4      4     10     0     -      -    -    -     -         -           -
+
+    set   coil  passes  use
+    1..4     1       0    -
+    1..4     2       0    -
+    1..4     3       0    -
+    1..4     4       0    -
+
+    """
+  with_tool(() => {
+    expect run_command("replay - 1..4 --each-coil", input: "# nothing yet\n")
+      == CommandResult { stdout: expected }
+  })
+}
+
+test "a wrong start is reported before a lack of packets" with scenarios {
+  with_tool(() => {
+    expect run_command("replay - 1..6 1,3..5 --target 0% --start 2,3", input: "") == refusal(
+      2,
+      "--start has more coils of length 2 than the stock `1,3..5`: add them to the stock, or "
+        + "start without them",
+    )
+  })
+}
+
+test "nothing is listed after a mistake, whose line counts blanks and comments" with scenarios {
+  input = "\u{feff}# late\r\n5 1 east a\r\n\r\n4 1 east a\r\n"
+  with_tool(() => {
+    expect run_command("replay - 1..4 --schedule", input)
+      == refusal(1, "line 4: this packet arrives before the one above it")
+  })
+}
+
+test "a listing and a plan warn of the same offered load" with scenarios {
+  traffic = "--packets 8 --ports 4 --burst 5 --lengths 1..3 --seed 3"
+  listed = """
+    # arrival length output flow # departure coils
+    0 3 0 8 # 0
+    1 2 2 2 # 1
+    1 3 2 6 # 3 2
+    3 3 2 2 # 6 1 2
+    3 2 2 14 # lost
+    4 2 0 4 # 4
+    5 2 2 14 # lost
+    6 1 2 2 # 9 1 2
+
+    """
+  planned = """
+    8 packets, at most 1 lap each
+    set   coils  fiber  lost      loss  delay  p99  max  laps  coil use  output use
+    none      0      0     3  37.5000%   0.00    0    0  0.00         -       39.3%
+
+    """
+  warning = "fiberloop: this run offered a load of 0.6429, not 0.8: try more --packets\n"
+  miss = "fiberloop: the stock `1` misses the target of 0%\n"
+  with_tool(() => {
+    expect run_command("random 1,2 --schedule {traffic}")
+      == CommandResult { stdout: listed, stderr: warning }
+    expect run_command("random 1 --laps 1 --target 0% {traffic}")
+      == CommandResult { exit_code: 4, stdout: planned, stderr: warning + miss }
+  })
+}
