@@ -2,6 +2,7 @@
 // stays idle for a while. The packets from one input to one output are a flow.
 import random
 import ./model { Batch, Length, Packet, TrafficShape }
+import ./offer { Offer }
 
 // With these limits a run is expected to take at most a quarter of `model.max_tick`.
 pub type PacketCount = Int where 0 <= it <= 1_000_000_000
@@ -41,9 +42,10 @@ type Port = u16 where it < model.max_ports
 pub type Generator {
   dice: Dice,
   rng: random.Rng,
-  shape: TrafficShape,
+  pub readonly shape: TrafficShape,
   packets_left: Size,
   is_done: Bool = false,
+  offer: Offer = Offer.new(),        // of the packets so far
   outputs: [Port; model.max_ports],  // where each input's burst is going
   arrivals: Tournament,
 }
@@ -71,7 +73,14 @@ pub fn Generator.next_batch(edit self) -> Batch? {
   // A batch should keep a switch busy for far longer than it takes to wake its thread.
   packets = @next_packets(if @shape.longest_packet == 1 { 8192 } else { 4096 })
   @is_done = @packets_left == 0
+  @offer.add(packets, @shape)
   Batch { packets, shape: @shape }
+}
+
+// Skips any packets that are left, and returns what the whole pattern offers.
+pub fn Generator.finish(edit self) -> Offer {
+  while @next_batch() is not none {}
+  @offer
 }
 
 // Returns the next `count` packets, or as many as are left.

@@ -73,6 +73,14 @@ test "batches of any size add up to the plain version's packets" {
   expect packets == plain_packets(pattern)
 }
 
+test "a pattern offers the same, however many of its batches were taken" {
+  pattern = Pattern { ..usual(), packets: 9000, lengths: each([1], [2, 7]) }
+  var expected = Offer.new(), generator = Generator.new(pattern)
+  expected.add(packets_of(pattern), pattern.shape())
+  for _ in 0..each(0, 1, 4) { _ = generator.next_batch() }
+  expect generator.finish() == expected
+}
+
 fn is_near(measured: F64, expected: F64) -> Bool { (measured / expected - 1.0).abs() < 0.04 }
 
 test "packets come in order, fit the shape, and don't overlap on an input" (drawn: Pattern) {

@@ -1,19 +1,15 @@
 // Lists what became of each packet. That goes in a comment, so the list can be read as a trace.
+import ./feed { Feed }
 import ./model { Design }
-import ./offer { Offer }
 import ./scheduler { Scheduler }
-import ./traffic { Traffic }
 
-// Returns what the packets offered.
-pub fn write<E>(traffic: Traffic, design: Design, add: fn([u8]) fails E) -> Offer {
-  (outputs, flows) = traffic.names()
+pub fn write<E>(edit feed: Feed, design: Design, add: fn([u8]) fails E) {
+  (outputs, flows) = feed.names()
   coils = List.filled_by(design.coils.size, coil => design.coil_name(coil))
 
   add("# arrival length output flow # departure coils\n")
-  shape = traffic.shape()
-  var scheduler = Scheduler.new(design, shape), offer = Offer.new(), lines = List<u8>()
-  traffic.each_batch(batch => scheduler.run(batch, (packets, found) => {
-    offer.add(packets, shape)
+  var scheduler = Scheduler.new(design, feed.shape()), lines = List<u8>()
+  feed.each_batch(batch => scheduler.run(batch, (packets, found) => {
     lines.clear()
     found.each(packets, (packet, delay, route) => {
       lines.extend("{packet.arrival} {packet.length} ")
@@ -32,6 +28,4 @@ pub fn write<E>(traffic: Traffic, design: Design, add: fn([u8]) fails E) -> Offe
 
     add(lines)
   }))
-
-  offer
 }

@@ -54,11 +54,14 @@ RandomOptions is cli.Cli { lengths as "--lengths LIST" }
 
 type SetNames = List<Text> where it.size > 0
 
-// The ways that a run can fail. Each one holds the message for the user.
-type Failure = bad_trace(Text) | bad_option(Text) | unreadable(Text) | output_lost(Text)
+// The ways that a run can fail, before it prints anything. Each one holds the message for the user.
+type Failure = bad_trace(Text) | bad_option(Text) | unreadable(Text)
 
-// What a run has found that may call for a warning, after the output.
-data Findings { offer: Offer = Offer.new(), misses: List<Text> = [] }
+// What a run has found that may call for a message, after the output.
+data Findings { output_error: io.Error?, offer: Offer?, misses: List<Text> = [] }
+
+// A tally for each design, and what the packets offered if they were random.
+data Measurement { tallies: List<Tally>, offer: Offer? }
 
 data Proposal { name: Text, design: Design }
 
@@ -166,16 +169,18 @@ fn load(command: Command) -> Traffic {
   }
 }
 
-// Returns a tally for each design.
-fn measure(command: Command, designs: [Design]) -> List<Tally> {
+fn measure(command: Command, designs: [Design]) -> Measurement {
   if designs.size > relay.max_designs { return measure_apart(load(command), designs) }
 
   match command {
     :random(_, chosen) => {
       pattern = parse_pattern(chosen)
-      (tallies, _) =
+      var (tallies, generator) =
         relay.measure(designs, () => Generator.new(pattern), (edit source) => source.next_batch())
-      tallies else panic("a pattern's shape is known from the start")
+      Measurement {
+        tallies: tallies else panic("a pattern's shape is known from the start"),
+        offer: generator.finish(),
+      }
     }
     :replay(file, _) => {
       (tallies, input) = relay.measure(
@@ -183,49 +188,48 @@ fn measure(command: Command, designs: [Design]) -> List<Tally> {
         () => TraceInput.open(file.path()),
         (edit source) => source.next_batch(),
       )
-      tallies else measure_apart(:recorded(input.read_all()), designs)
+      Measurement {
+        tallies: tallies else return measure_apart(:recorded(input.read_all()), designs),
+        offer: none,
+      }
     }
   }
 }
 
 // Each design goes through all the traffic by itself, when a core is free.
-fn measure_apart(traffic: Traffic, designs: [Design]) -> List<Tally> {
-  parallel.map(designs, design => traffic.measure(design))
+fn measure_apart(traffic: Traffic, designs: [Design]) -> Measurement {
+  passes = parallel.map(designs, design => {
+    var feed = traffic.feed()
+    (feed.measure(design), feed.finish())
+  })
+
+  var measured = Measurement { tallies: [], offer: passes[0].1 }
+  for (tally, _) in take passes { measured.tallies.push(tally) }
+  measured
 }
 
-// Takes a tally for each proposal.
-fn print_report(
-  proposals: [Proposal],
-  take tallies: List<Tally>,
-  each_coil: Bool,
-  edit offer: Offer,
-) {
-  offer = tallies[0].offer
+fn print_report(proposals: [Proposal], take measured: Measurement, each_coil: Bool) -> Findings {
   var trials = List<Trial>()
-  for at, tally in take tallies {
+  for at, tally in take measured.tallies {
     trials.push(Trial { name: proposals[at].name, design: proposals[at].design, tally })
   }
 
   var text = report.summary(trials)
   if each_coil { text += "\n" + report.each_coil(trials) }
-  print(add => add(text))
+  Findings { output_error: print(add => add(text)), offer: measured.offer }
 }
 
-fn print_schedule(traffic: Traffic, design: Design, edit offer: Offer) {
-  print(add => { offer = listing.write(traffic, design, add) }) catch failure {
-    offer = traffic.offer()  // The listing may not have got to the last packet.
-    fail failure
-  }
+fn print_schedule(traffic: Traffic, design: Design) -> Findings {
+  var feed = traffic.feed()
+  output_error = print(add => listing.write(edit feed, design, add))
+  Findings { output_error, offer: feed.finish() }
 }
 
 // Prints the schedule or the report, for traffic that has been loaded.
-fn show(options: Options, traffic: Traffic, proposals: [Proposal], edit offer: Offer) {
-  if options.schedule {
-    return print_schedule(traffic, proposals[0].design, edit offer)
-  }
+fn show(options: Options, traffic: Traffic, proposals: [Proposal]) -> Findings {
+  if options.schedule { return print_schedule(traffic, proposals[0].design) }
 
-  tallies = measure_apart(traffic, designs_of(proposals))
-  print_report(proposals, tallies, options.each_coil, edit offer)
+  print_report(proposals, measure_apart(traffic, designs_of(proposals)), options.each_coil)
 }
 
 fn designs_of(proposals: [Proposal]) -> List<Design> { proposals.map(proposal => proposal.design) }
@@ -251,7 +255,7 @@ fn parse_start(options: Options, stocks: [Proposal]) -> List<CoilDelay> {
 }
 
 // Shows each stock's answer, and adds a message to the findings for each that misses the target.
-fn plan(options: Options, stocks: [Proposal], percentage: Str, edit findings: Findings) {
+fn plan(options: Options, stocks: [Proposal], percentage: Str) -> Findings {
   goal = target.parse(percentage) else fail Failure.bad_option(
     "--target: expected a percentage from 0% to 100%, such as 0.1%, with at most 6 decimal places"
   )
@@ -266,20 +270,20 @@ fn plan(options: Options, stocks: [Proposal], percentage: Str, edit findings: Fi
     }
   }
 
-  var answers = List<Proposal>()
+  var answers = List<Proposal>(), misses = List<Text>()
   for stock in stocks {
     Answer { coils, is_miss } = traffic.plan(stock.design, start, goal)
     name = if coils.is_empty() { "none" } else { tick_list.format(coils) }
     answers.push(Proposal { name, design: stock.design.with_only(coils) })
     if is_miss {
-      findings.misses.push("the stock `{stock.name}` misses the target of {percentage}")
+      misses.push("the stock `{stock.name}` misses the target of {percentage}")
     }
   }
 
-  show(options, traffic, answers, edit findings.offer)
+  Findings { ..show(options, traffic, answers), misses }
 }
 
-fn run(options: Options, edit findings: Findings) {
+fn run(options: Options) -> Findings {
   names = match options.command {
     :random(sets, _) | :replay(_, sets) => sets
   }
@@ -288,17 +292,18 @@ fn run(options: Options, edit findings: Findings) {
   proposals = names.map(name => parse_proposal(name, options.laps, options.max_delay))
 
   if options.target is some(percentage) {
-    plan(options, proposals, percentage, edit findings)
+    plan(options, proposals, percentage)
   } else if options.schedule {
-    show(options, load(options.command), proposals, edit findings.offer)
+    show(options, load(options.command), proposals)
   } else {
-    tallies = measure(options.command, designs_of(proposals))
-    print_report(proposals, tallies, options.each_coil, edit findings.offer)
+    print_report(proposals, measure(options.command, designs_of(proposals)), options.each_coil)
   }
 }
 
-fn print(write: fn(fn([u8]) fails io.Error) fails io.Error) {
-  io.with_stdout(write) catch e { fail Failure.output_lost("{e}") }
+// Returns the error, if some output was lost.
+fn print(write: fn(fn([u8]) fails io.Error) fails io.Error) -> io.Error? {
+  io.with_stdout(write) catch e { return e }
+  none
 }
 
 fn warn(message: Str) { Log.line("fiberloop: {system.unquoted_line(message)}") }
@@ -310,20 +315,20 @@ fn report_error(exit_code: u8, message: Str) -> u8 {
 
 fn main() -> u8 {
   options = cli.read<Options>("fiberloop") catch e { return cli.report(e) }
-  var findings = Findings {}, exit_code: u8 = 0
-  run(options, edit findings) catch failure {
-    exit_code = match failure {
+  findings = run(options) catch failure {
+    return match failure {
       :bad_trace(message) => report_error(1, message)
       :bad_option(message) | :unreadable(message) => report_error(2, message)
-      :output_lost(message) => report_error(3, "the output is incomplete: {message}")
     }
   }
 
+  if findings.output_error is some(e) { warn("the output is incomplete: {e}") }
   if options.command is :random(_, asked)
-      and findings.offer.stray_load(asked.ports, asked.load) is some(offered) {
+      and findings.offer?.stray_load(asked.ports, asked.load) is some(offered) {
     warn("this run offered a load of {offered.to_fixed(4)}, not {asked.load}: try more --packets")
   }
 
   for miss in findings.misses { warn(miss) }
-  if exit_code == 0 and not findings.misses.is_empty() { 4 } else { exit_code }
+  if findings.output_error is not none { return 3 }
+  if findings.misses.is_empty() { 0 } else { 4 }
 }

@@ -107,9 +107,10 @@ test "each option for random traffic reaches the packets" with scenarios {
     seed: 9,
   }
 
-  var expected = List<u8>()
+  traffic = Traffic.generated(pattern)
+  var feed = traffic.feed(), expected = List<u8>()
   design = Design.of([3, 5], 2) else panic("it's short enough")
-  _ = listing.write(:generated(pattern), design, piece => expected.extend(piece))
+  listing.write(edit feed, design, piece => expected.extend(piece))
 
   options = "--packets 200 --ports 5 --load 0.3 --lengths 2,7 --burst 4 --hotspot 0.6 --seed 9"
   with_tool(() => {

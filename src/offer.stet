@@ -1,4 +1,4 @@
-// The light that a run's packets bring, whatever becomes of them.
+// The light that random traffic brings, whatever becomes of it.
 import ./model { Packet, TrafficShape }
 
 pub type Offer {

@@ -32,7 +32,7 @@ pub fn summary(trials: [Trial]) -> Text {
     row
   })
 
-  packets = trials[0].tally.offered().with_noun("packet", "packets")
+  packets = trials[0].tally.packet_count().with_noun("packet", "packets")
   "{packets}, at most {limits(trials[0].design)} each\n" + format(headings, rows)
 }
 

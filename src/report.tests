@@ -11,8 +11,8 @@ data Line { arrival: Int, length: Int, delay: Int?, coils: List<Text> }
 fn number(word: Str) -> Int { word.to_int() else panic("a schedule has a number here") }
 
 fn schedule_of(traffic: Traffic, design: Design) -> List<Line> {
-  var bytes = List<u8>()
-  _ = listing.write(traffic, design, piece => bytes.extend(piece))
+  var feed = traffic.feed(), bytes = List<u8>()
+  listing.write(edit feed, design, piece => bytes.extend(piece))
   text = bytes.into_text() else panic("random traffic has plain names")
   text.lines()[1..].map(line => {
     words = line.words().list()

@@ -6,7 +6,7 @@ import ./tally { Tally }
 
 pub type Run { scheduler: Scheduler, pub readonly tally: Tally }
   // The tally has counted each packet once, and as lost only if it was.
-  claim @tally.offered() == @scheduler.outcomes.fates().size
+  claim @tally.packet_count() == @scheduler.outcomes.fates().size
   claim @tally.lost() == outcomes.count_lost(@scheduler.outcomes.fates())
 
 pub fn Run.new(design: Design, shape: TrafficShape) -> Run {
@@ -17,7 +17,7 @@ pub fn Run.new(design: Design, shape: TrafficShape) -> Run {
 // Takes the next packets, and the shape of at least these and all before them. Returns false, and
 // does nothing, if the switch wasn't built for such lengths.
 pub fn Run.add(edit self, batch: [Packet], shape: TrafficShape) -> Bool {
-  claim @tally.offered() == old @tally.offered() + (if result { batch.size } else { 0 })
+  claim @tally.packet_count() == old @tally.packet_count() + (if result { batch.size } else { 0 })
 
   if not @scheduler.make_room(shape) { return false }
 

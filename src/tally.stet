@@ -1,6 +1,5 @@
 // Counts what became of the packets, and works out loss, delay and use from that.
 import ./model { CoilDelay, Design, Length, Packet, TrafficShape }
-import ./offer { Offer }
 import ./outcomes { Outcomes, count_lost }
 
 pub type Tally {
@@ -9,7 +8,6 @@ pub type Tally {
   // How many packets were lost, and then how many had a delay of each number of steps.
   counts: List<Int>,
   pub readonly coils: List<CoilTally>,
-  pub readonly offer: Offer = Offer.new(),
   output_count: Int = 0,
   delivered_ticks: Int = 0,
   // The run lasts from the first arrival until the last packet has wholly arrived or left.
@@ -35,10 +33,9 @@ pub fn Tally.add(edit self, packets: [Packet], found: Outcomes, shape: TrafficSh
   proved require found.is_about(packets)
 
   // Each packet is counted once, and as lost only if it was.
-  claim @offered() == old @offered() + packets.size
+  claim @packet_count() == old @packet_count() + packets.size
   claim @lost() == old @lost() + count_lost(found.batch)
 
-  @offer.add(packets, shape)
   @output_count = shape.outputs
   @start = min(@start, (packets.first() else return).arrival)
   if shape.shortest_packet == shape.longest_packet {
@@ -100,15 +97,15 @@ fn Tally.add_mixed(edit self, packets: [Packet], found: Outcomes) {
 pub fn Tally.lost(self) -> Int { @counts[0] }
 fn Tally.by_stop(self) -> [Int] { @counts[1..] }
 
-pub fn Tally.offered(self) -> Int { @delivered + @lost() }
+pub fn Tally.packet_count(self) -> Int { @delivered + @lost() }
 
 pub fn Tally.duration(self) -> Int {
-  if @offered() == 0 { 0 } else { @end - @start }
+  if @packet_count() == 0 { 0 } else { @end - @start }
 }
 
 // Each measure is none if there's nothing to measure. Delays and laps are of delivered packets.
 
-pub fn Tally.loss(self) -> F64? { ratio(F64(@lost()), F64(@offered())) }
+pub fn Tally.loss(self) -> F64? { ratio(F64(@lost()), F64(@packet_count())) }
 
 pub fn Tally.mean_delay(self) -> F64? {
   var total = 0.0

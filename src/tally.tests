@@ -21,7 +21,7 @@ test "loss, delay and use of a run that's worked out by hand" {
   tally.add_one(packet(100, 4), 6, [1, 0])
   tally.add_one(packet(101, 1), none, [])
   tally.add_one(packet(101, 3), none, [])
-  expect (tally.offered(), tally.lost(), tally.duration()) == (4, 2, 10)
+  expect (tally.packet_count(), tally.lost(), tally.duration()) == (4, 2, 10)
   expect tally.loss() == 0.5
   expect tally.mean_delay() == 3.0
   expect tally.mean_laps() == 1.0

@@ -23,7 +23,7 @@ fn is_near(measured: F64?, expected: F64) -> Bool {
 test "with no coils, an output delivers one packet in each tick in which any came" {
   output_use = 1.0 - (1.0 - 0.8 / 16.0).powi(16)
   tally = measure_cells([], 16, 0.8)
-  expect tally.offered() == 100_000
+  expect tally.packet_count() == 100_000
   expect is_near(tally.mean_output_use(), output_use)
   expect is_near(tally.loss(), 1.0 - output_use / 0.8)
 }
