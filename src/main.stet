@@ -10,6 +10,7 @@ import ./offer { Offer }
 import ./planner { Answer }
 import ./relay
 import ./report { Trial }
+import ./set_name
 import ./tally { Tally }
 import ./target
 import ./tick_list
@@ -65,22 +66,16 @@ data Measurement { tallies: List<Tally>, offer: Offer? }
 
 data Proposal { name: Text, design: Design }
 
-fn parse_proposal(name: Str, laps: LapLimit, delay_limit: DelayLimit?) -> Proposal {
-  delays = if name == "none" {
-    List<Int>()
-  } else {
-    tick_list.parse(name, model.max_delay, model.max_coils) else fail Failure.bad_option(
-      "`{name}` isn't a set of coils: expected `none`, or a list such as 1,2,4 or 1..8 of at most "
-        + "{model.max_coils} delays from 1 to {model.max_delay}"
-    )
-  }
+// Reads a set of coils, and gives it the limits that the options set.
+fn Options.parse_design(self, name: Str) -> Design {
+  coils = set_name.parse(name) else fail Failure.bad_option(
+    "`{name}` isn't a set of coils: expected `none`, or a list such as 1,2,4 or 1..8 of at most "
+      + "{model.max_coils} delays from 1 to {model.max_delay}"
+  )
 
-  design = Design.of(delays.map(delay => CoilDelay(delay)), laps, delay_limit)
-    else fail Failure.bad_option(
-      "{laps} laps of `{name}` could take more than {model.max_delay} ticks: use a longer tick"
-    )
-
-  Proposal { name, design }
+  Design.of(coils, @laps, @max_delay) else fail Failure.bad_option(
+    "{@laps} laps of `{name}` could take more than {model.max_delay} ticks: use a longer tick"
+  )
 }
 
 // This is enough to list every length once.
@@ -241,7 +236,7 @@ fn parse_start(options: Options, stocks: [Proposal]) -> List<CoilDelay> {
     every stock in stocks { planner.is_from(stock.design.coils, result) }
   }
 
-  start = parse_proposal(options.start else "none", options.laps, options.max_delay).design.coils
+  start = if options.start is some(name) { options.parse_design(name).coils } else { [] }
   for stock in stocks {
     if planner.first_lacking(stock.design.coils, start) is some(delay) {
       fail Failure.bad_option(
@@ -273,8 +268,7 @@ fn plan(options: Options, stocks: [Proposal], percentage: Str) -> Findings {
   var answers = List<Proposal>(), misses = List<Text>()
   for stock in stocks {
     Answer { coils, is_miss } = traffic.plan(stock.design, start, goal)
-    name = if coils.is_empty() { "none" } else { tick_list.format(coils) }
-    answers.push(Proposal { name, design: stock.design.with_only(coils) })
+    answers.push(Proposal { name: set_name.format(coils), design: stock.design.with_only(coils) })
     if is_miss {
       misses.push("the stock `{stock.name}` misses the target of {percentage}")
     }
@@ -289,7 +283,7 @@ fn run(options: Options) -> Findings {
   }
 
   if options.schedule and names.size > 1 { fail Failure.bad_option("--schedule takes one set") }
-  proposals = names.map(name => parse_proposal(name, options.laps, options.max_delay))
+  proposals = names.map(name => Proposal { name, design: options.parse_design(name) })
 
   if options.target is some(percentage) {
     plan(options, proposals, percentage)

@@ -518,7 +518,7 @@ test "a start is refused unless every stock has its coils, before a packet is re
   })
 }
 
-fn set_name(coils: [Int]) -> Text {
+fn name_of(coils: [Int]) -> Text {
   if coils.is_empty() { "none" } else { coils.map(delay => "{delay}").join(",") }
 }
 
@@ -563,7 +563,7 @@ test "an answer is from its stock, runs the same by name, and needs every coil" 
     // Both may warn that the run is short.
     expect (planned.exit_code, planned.stderr) == (0, by_name.stderr)
     for at in 0..coils.size {
-      fewer = set_name(coils[..at] + coils[at + 1..])
+      fewer = name_of(coils[..at] + coils[at + 1..])
       expect lost_in(run_command("random {fewer} {options}").stdout) > 2 * percent
     }
   })
