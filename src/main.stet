@@ -1,20 +1,18 @@
-// The command line, the input and the output. No other module reads or prints.
+// The command line, and the output.
 import cli
 import io
-import parallel
 import system
-import ./generator { Generator, Pattern }
+import ./failure { Failure }
+import ./generator { Pattern }
 import ./listing
-import ./model { Batch, CoilDelay, DelayLimit, Design, LapLimit, Length, Packet }
+import ./model { CoilDelay, DelayLimit, Design, LapLimit, Length }
 import ./offer { Offer }
 import ./planner { Answer }
-import ./relay
 import ./report { Trial }
 import ./set_name
-import ./tally { Tally }
+import ./source { Measurement, Source }
 import ./target
 import ./tick_list
-import ./trace { Trace }
 import ./traffic { Traffic }
 
 // Compares sets of fiber coils as the buffer of an optical switch. All times are in ticks.
@@ -55,14 +53,8 @@ RandomOptions is cli.Cli { lengths as "--lengths LIST" }
 
 type SetNames = List<Text> where it.size > 0
 
-// The ways that a run can fail, before it prints anything. Each one holds the message for the user.
-type Failure = bad_trace(Text) | bad_option(Text) | unreadable(Text)
-
 // What a run has found that may call for a message, after the output.
 data Findings { output_error: io.Error?, offer: Offer?, misses: List<Text> = [] }
-
-// A tally for each design, and what the packets offered if they were random.
-data Measurement { tallies: List<Tally>, offer: Offer? }
 
 data Proposal { name: Text, design: Design }
 
@@ -99,108 +91,11 @@ fn parse_pattern(options: RandomOptions) -> Pattern {
   }
 }
 
-// A trace that's being read. A file's packets are dropped once they've been passed on, since it can
-// be read again. A pipe's have to be kept, in case a later packet calls for another kind of switch.
-type TraceInput {
-  reader: io.Reader,
-  start: Size?,  // where to read it again from, if its packets aren't being kept
-  trace: Trace = Trace {},
-  has_ended: Bool = false,
-}
-
-const piece_size = 64 * 1024
-
-fn TraceInput.open(path: Path?) -> TraceInput {
-  reader = io.reader_or_stdin(path) catch e { fail Failure.unreadable("{e}") }
-  TraceInput { start: reader.size().map(_ => Size(reader.position())), reader }
-}
-
-// There's always a first batch, even if it's empty.
-fn TraceInput.next_batch(edit self) -> Batch? {
-  if @has_ended { return none }
-
-  size = @fill_piece() catch e { fail Failure.unreadable("{e}") }
-  var packets = List<Packet>()
-  @trace.parser.read(@reader.buffered()[..size], edit packets) catch problem {
-    fail Failure.bad_trace("line {@trace.parser.line_number}: {problem.message}")
+fn Options.parse_source(self) -> Source {
+  match @command {
+    :random(_, chosen) => :loaded(:generated(parse_pattern(chosen)))
+    :replay(file, _) => :unread(file.path())
   }
-
-  @reader.skip(size)
-  if @start is none { @trace.packets.extend(packets) }
-  Batch { packets, shape: @trace.parser.shape() }
-}
-
-// Reads on until there are some whole lines, and returns their size.
-fn TraceInput.fill_piece(edit self) -> Size {
-  var searched = 0
-  loop {
-    size = @reader.fill(searched + piece_size)
-    if size < searched + piece_size {
-      @has_ended = true
-      return size
-    }
-
-    if @reader.buffered()[searched..].find_last('\n') is some(last) { return searched + last + 1 }
-    searched = size
-  }
-}
-
-// Returns the whole trace, including what has already been passed on.
-fn TraceInput.read_all(take self) -> Trace {
-  var input = self
-  if input.start is some(start) {
-    _ = input.reader.seek(start) catch e { fail Failure.unreadable("{e}") }
-    input = TraceInput { reader: take input.reader, start: none }
-  }
-
-  while input.next_batch() is not none {}
-  take input.trace
-}
-
-fn load(command: Command) -> Traffic {
-  match command {
-    :random(_, chosen) => :generated(parse_pattern(chosen))
-    :replay(file, _) => :recorded(TraceInput.open(file.path()).read_all())
-  }
-}
-
-fn measure(command: Command, designs: [Design]) -> Measurement {
-  if designs.size > relay.max_designs { return measure_apart(load(command), designs) }
-
-  match command {
-    :random(_, chosen) => {
-      pattern = parse_pattern(chosen)
-      var (tallies, generator) =
-        relay.measure(designs, () => Generator.new(pattern), (edit source) => source.next_batch())
-      Measurement {
-        tallies: tallies else panic("a pattern's shape is known from the start"),
-        offer: generator.finish(),
-      }
-    }
-    :replay(file, _) => {
-      (tallies, input) = relay.measure(
-        designs,
-        () => TraceInput.open(file.path()),
-        (edit source) => source.next_batch(),
-      )
-      Measurement {
-        tallies: tallies else return measure_apart(:recorded(input.read_all()), designs),
-        offer: none,
-      }
-    }
-  }
-}
-
-// Each design goes through all the traffic by itself, when a core is free.
-fn measure_apart(traffic: Traffic, designs: [Design]) -> Measurement {
-  passes = parallel.map(designs, design => {
-    var feed = traffic.feed()
-    (feed.measure(design), feed.finish())
-  })
-
-  var measured = Measurement { tallies: [], offer: passes[0].1 }
-  for (tally, _) in take passes { measured.tallies.push(tally) }
-  measured
 }
 
 fn print_report(proposals: [Proposal], take measured: Measurement, each_coil: Bool) -> Findings {
@@ -220,14 +115,13 @@ fn print_schedule(traffic: Traffic, design: Design) -> Findings {
   Findings { output_error, offer: feed.finish() }
 }
 
-// Prints the schedule or the report, for traffic that has been loaded.
-fn show(options: Options, traffic: Traffic, proposals: [Proposal]) -> Findings {
-  if options.schedule { return print_schedule(traffic, proposals[0].design) }
+// Runs the proposals, and prints the schedule or the report.
+fn show(options: Options, take source: Source, proposals: [Proposal]) -> Findings {
+  if options.schedule { return print_schedule(source.load(), proposals[0].design) }
 
-  print_report(proposals, measure_apart(traffic, designs_of(proposals)), options.each_coil)
+  measured = source.measure(proposals.map(proposal => proposal.design))
+  print_report(proposals, measured, options.each_coil)
 }
-
-fn designs_of(proposals: [Proposal]) -> List<Design> { proposals.map(proposal => proposal.design) }
 
 // Returns the coils that each search begins with, shortest first. Every stock must have them all,
 // or its answer could have a coil that isn't in stock.
@@ -256,7 +150,7 @@ fn plan(options: Options, stocks: [Proposal], percentage: Str) -> Findings {
   )
 
   start = parse_start(options, stocks)
-  traffic = load(options.command)
+  traffic = options.parse_source().load()
   if traffic.packet_count() == 0 {
     reason = "no packets, so --target has nothing to judge coils by"
     fail match traffic {
@@ -274,7 +168,7 @@ fn plan(options: Options, stocks: [Proposal], percentage: Str) -> Findings {
     }
   }
 
-  Findings { ..show(options, traffic, answers), misses }
+  Findings { ..show(options, :loaded(traffic), answers), misses }
 }
 
 fn run(options: Options) -> Findings {
@@ -287,10 +181,8 @@ fn run(options: Options) -> Findings {
 
   if options.target is some(percentage) {
     plan(options, proposals, percentage)
-  } else if options.schedule {
-    show(options, load(options.command), proposals)
   } else {
-    print_report(proposals, measure(options.command, designs_of(proposals)), options.each_coil)
+    show(options, options.parse_source(), proposals)
   }
 }
 
