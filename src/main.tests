@@ -1,5 +1,10 @@
 // These tests run the real main on a simulated machine.
 import server/scenarios { CommandResult, run_command }
+import ./generator { Pattern }
+import ./listing
+import ./model { Design }
+import ./tick_list
+import ./traffic { Traffic }
 
 const three_at_once = "0 2 east a\n0 2 east b\n0 2 east c\n6 2 west a\n"
 

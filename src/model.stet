@@ -41,6 +41,9 @@ pub type Design {
 }
   claim in_order(@coils)
 
+// A design, under the name that it has in reports and messages.
+pub data Proposal { name: Text, design: Design }
+
 // No delay is less than 1, or than one before it.
 pub spec fn in_order(delays: [Int]) -> Bool {
   every at, delay in delays {
