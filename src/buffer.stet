@@ -1,8 +1,8 @@
 // The coils of a switch, and the search for a packet's earliest free route through them.
-part buffer_probe, proofs/buffer
+part buffer_layers, buffer_probe, proofs/buffer
 
 import ./bookings { Booking, last_stop }
-import ./costs { Costs, Method }
+import ./costs { Costs }
 import ./dead_ends { DeadEnds, Position }
 import ./maze { Maze, are_strides, tick_at }
 import ./model { Design, Length, Packet }
@@ -205,10 +205,8 @@ inline fn Buffer.first_free_stop(
   }
 }
 
-// The earliest departure that a search has found, and the visit that leads there.
-data Best { stop: Int, visit: Size? }
-
-// Returns the earliest stop, from `first_stop` on, that has a free route and a free output.
+// Returns the earliest stop, from `first_stop` on, that has a free route and a free output. Both
+// methods give the same route, and `costs` chooses between them.
 fn Buffer.search(
   edit self,
   packet: Packet,
@@ -216,224 +214,33 @@ fn Buffer.search(
   first_stop: Size,
   ledger: ProofOnly<Ledger>,
 ) -> Size? {
-  spec way = (old self).maze(ledger, packet)
-  proved require @shows(ledger), output.shows(ledger.outputs, packet.output), @route.is_empty()
-  proved require first_stop > 0, is_first_exit(way, first_stop)
-  claim way.is_solved(@route, result)
+  proved require @is_ready_to_search(packet, output, first_stop, ledger)
+  claim (old self).maze(ledger, packet).is_solved(@route, result)
 
-  method = @costs.next_method()
-  if method is not :uncounted {
-    return @counted_search(method, packet, output, first_stop, ledger)
-  }
+  @costs.start_search()
+  if @costs.is_counting { return @count_work(packet, output, first_stop, ledger) }
 
-  var ignored: Size = 0
-  @search_by(:uncounted, packet, output, first_stop, edit ignored, ledger)
+  @breadth_first(packet, output, first_stop, ledger, _ => {})
 }
 
-// This has its own copy of `search_by`, so that the uncounted copy has no counting or probe in it.
-fn Buffer.counted_search(
+// Searches by the method that `costs` chose, and tells it the work. As part of `search`, this would
+// slow the searches that aren't counted.
+fn Buffer.count_work(
   edit self,
-  method: Method,
   packet: Packet,
   output: Timeline,
   first_stop: Size,
   ledger: ProofOnly<Ledger>,
 ) -> Size? {
-  spec way = (old self).maze(ledger, packet)
-  proved require @shows(ledger), output.shows(ledger.outputs, packet.output), @route.is_empty()
-  proved require first_stop > 0, is_first_exit(way, first_stop)
-  claim way.is_solved(@route, result)
+  proved require @is_ready_to_search(packet, output, first_stop, ledger)
+  claim (old self).maze(ledger, packet).is_solved(@route, result)
 
-  var work: Size = 0
-  stop = @search_by(method, packet, output, first_stop, edit work, ledger)
+  var work = 0
+  stop = match @costs.method {
+    :breadth_first => @breadth_first(packet, output, first_stop, ledger, more => work += more)
+    :probing => @probe_between_layers(packet, output, first_stop, ledger, more => work += more)
+  }
+
   @costs.add_search(work)
   stop
-}
-
-// How much work the probe may do for each visit in a layer. The number was chosen by timing.
-const probe_share = 96
-
-// The search is breadth first, so it gets to each stop by the fewest laps. It tries each coil at
-// most once from each stop, and never looks past the best departure so far. If it's `probing`, the
-// probe has a turn before each layer, and whichever finishes first has the answer.
-inline fn Buffer.search_by(
-  edit self,
-  method: Method,
-  packet: Packet,
-  output: Timeline,
-  first_stop: Size,
-  edit work: Size,
-  ledger: ProofOnly<Ledger>,
-) -> Size? {
-  spec way = (old self).maze(ledger, packet)
-  proved require @shows(ledger), output.shows(ledger.outputs, packet.output), @route.is_empty()
-  proved require first_stop > 0, is_first_exit(way, first_stop)
-  claim way.is_solved(@route, result)
-
-  longest_stride = @longest_stride()
-  var best = Best { stop: @latest_stop + 1, visit: none }, layer_start = 0, target = first_stop
-  @visits.restart(proof_only(way))
-  if method is :probing { @dead_ends.restart(proof_only(way), proof_only(Int(target))) }
-
-  for laps_left in reverse 0..@lap_limit {
-    // Earlier layers have tried all their coils, and this one has made one lap more.
-    invariant is_on_course(way, @visits, first_stop, best, @lap_limit - laps_left)
-    invariant layer_start >= 0
-      and are_finished(way, @visits.trails, first_stop, best.stop, layer_start)
-    invariant every at in layer_start..@visits.trails.size {
-      @visits.trails[at].route.size == @lap_limit - laps_left
-    }
-
-    invariant @route.is_empty()
-    invariant if method is :probing {
-      is_first_exit(way, target) and @dead_ends.are_true(way, target)
-    }
-
-    if method is :probing {
-      most_work = work + probe_share * (@visits.queue.size - layer_start)
-      match @probe(packet, output, edit target, edit work, most_work, ledger) {
-        :reached => return target
-        :unreachable => return none
-        :undecided => {}
-      }
-    }
-
-    // From a stop before this one, the laps that are left can't make up the wait.
-    least_useful = first_stop - laps_left * longest_stride
-    layer_end = @visits.queue.size
-    spec laps = @lap_limit - laps_left
-    proof @visits.is_sound_later(way, laps - 1)
-    for from in layer_start..layer_end {
-      invariant is_on_course(way, @visits, first_stop, best, laps)
-      invariant are_finished(way, @visits.trails, first_stop, best.stop, from)
-      invariant every at in layer_start..@visits.trails.size {
-        @visits.trails[at].route.size == if at < layer_end { laps - 1 } else { laps }
-      }
-
-      looked_at = @try_coils(packet, output, from, least_useful, first_stop, edit best, ledger)
-      if method is not :uncounted { work += 2 + looked_at }
-      if best.stop == first_stop { break }
-    }
-
-    if best.stop == first_stop or @visits.queue.size == layer_end { break }
-    layer_start = layer_end
-  }
-
-  proof if best.stop != first_stop {
-    survey.nothing_is_missed(way, @visits.trails, first_stop, best.stop)
-  }
-
-  @trace_route(try best.visit, proof_only(way))
-  best.stop
-}
-
-// Adds a visit for each lap that's worth taking after the visit at `from`, and returns how many
-// coils it looked at.
-inline fn Buffer.try_coils(
-  edit self,
-  packet: Packet,
-  output: Timeline,
-  from: Size,
-  least_useful: Int,
-  first_stop: Size,
-  edit best: Best,
-  ledger: ProofOnly<Ledger>,
-) -> Int {
-  spec way = (old self).maze(ledger, packet)
-  spec before = old @visits.trails
-  proved require @shows(ledger), output.shows(ledger.outputs, packet.output), from < before.size
-  spec trail = before[from]
-  spec laps = trail.route.size + 1
-  proved require tick_at(packet, first_stop, @stops.step) >= last_stop(ledger.flows, packet.flow)
-  proved require laps <= way.lap_limit, is_on_course(way, @visits, first_stop, best, laps)
-  proved require least_useful == first_stop - (way.lap_limit - laps) * maze.longest(way.strides)
-  proved require are_finished(way, @visits.trails, first_stop, best.stop, from)
-  claim is_on_course(way, @visits, first_stop, best, laps) and extends(before, @visits.trails, laps)
-  claim are_finished(way, @visits.trails, first_stop, best.stop, from + 1)
-
-  visit = @visits.queue[from]
-  here = Int(visit.stop)
-  prove visits.is_traced(way, visit, before, from)
-
-  var coil = max(Int(visit.first_coil), @stops.first_coil_covering(least_useful - here))
-  var looked_at = 0
-  while coil < visit.end_coil {
-    invariant @visits.is_sized_for(@stops.count(), @coils.size) and coil >= trail.first
-    invariant is_on_course(way, @visits, first_stop, best, laps)
-      and extends(before, @visits.trails, laps)
-    invariant are_finished(way, @visits.trails, first_stop, best.stop, from)
-    invariant has_tried(way, @visits.trails, first_stop, best.stop, trail, coil)
-
-    stop = here + @coils[coil].stride
-    prove stop == here + way.strides[coil]
-    if stop >= best.stop { break }
-
-    looked_at += 1
-    if @visits.is_settled(stop) {
-      unsettled = @visits.first_unsettled(stop)
-      next_coil = @stops.first_coil_covering(unsettled - here)
-      prove every skipped in coil..next_coil {
-        is_followed(way, @visits.trails, first_stop, best.stop, trail, skipped)
-          and is_no_better(way, first_stop, best.stop, trail, skipped)
-      } by {
-        @visits.tried_is_covered(way, laps, here + way.strides[skipped], 0)
-      }
-
-      coil = next_coil
-      continue
-    }
-
-    first_coil = @first_coil_after(coil, packet)
-    if @visits.is_new(stop, first_coil) and @can_enter(packet, here, coil, ledger) {
-      can_leave = stop >= first_stop
-        and not @visits.is_visited(stop)
-        and @is_output_free(packet, stop, output, ledger)
-      if can_leave { best = Best { stop, visit: @visits.queue.size } }
-      proof maze.next_lap(way, trail.route, coil)
-      @visits.add(stop, previous: from, coil, first_coil, proof_only(way))
-    }
-
-    coil += 1
-  }
-
-  looked_at
-}
-
-inline fn Buffer.is_output_free(
-  self,
-  packet: Packet,
-  stop: Int,
-  output: Timeline,
-  ledger: ProofOnly<Ledger>,
-) -> Bool {
-  proved require @shows(ledger),
-    output.shows(ledger.outputs, packet.output),
-    0 <= stop < @stops.count()
-  proved require tick_at(packet, stop, @stops.step) >= last_stop(ledger.flows, packet.flow)
-  claim result == @maze(ledger, packet).can_leave(stop)
-
-  start = packet.arrival + stop * @stops.step
-  is_free = output.is_free(start, packet.length)
-  proof output.room_is_free(ledger.outputs, packet.output, start, start + packet.length)
-  is_free
-}
-
-// Fills in `route` with the laps that led to a visit.
-inline fn Buffer.trace_route(edit self, last_visit: Size, way: ProofOnly<Maze>) {
-  proved require @route.is_empty(),
-    are_traced(way, @visits.queue, @visits.trails),
-    last_visit < @visits.trails.size
-  claim @route == @visits.trails[last_visit].route
-  claim survey.is_real(way, @visits.trails[last_visit])
-
-  var at = last_visit
-  while at > 0 {
-    invariant @visits.trails[last_visit].route == @visits.trails[at].route + @route.reversed()
-
-    visit = @visits.queue[at]
-    at = visit.previous
-    @route.push(visit.coil)
-  }
-
-  @route.reverse()
 }

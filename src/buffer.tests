@@ -41,9 +41,9 @@ test "the probe changes no packet's route" (seed: u32) {
     buffer.route.clear()
     var stop: Size? = 0
     if first > 0 {
-      stop = buffer.counted_search(:plain, packet, output, first, ledger)
+      stop = buffer.breadth_first(packet, output, first, ledger, _ => {})
       route = replace(edit buffer.route, [])
-      expect buffer.counted_search(:probing, packet, output, first, ledger) == stop
+      expect buffer.probe_between_layers(packet, output, first, ledger, _ => {}) == stop
       expect buffer.route == route
     }
 

@@ -6,6 +6,43 @@ part of buffer
 // A search is `undecided` if its work has passed `most_work`.
 type Verdict = reached | unreachable | undecided
 
+// How much work the probe may do for each visit in a layer. The number was chosen by timing.
+const probe_share = 96
+
+// Gives the probe a turn before each layer of the breadth-first search. Whichever finishes first
+// has the answer.
+inline fn Buffer.probe_between_layers(
+  edit self,
+  packet: Packet,
+  output: Timeline,
+  first_stop: Size,
+  ledger: ProofOnly<Ledger>,
+  count: fn(Int),
+) -> Size? {
+  spec way = (old self).maze(ledger, packet)
+  proved require @is_ready_to_search(packet, output, first_stop, ledger)
+  claim way.is_solved(@route, result)
+
+  var layers = @first_layer(first_stop, proof_only(way)), target = first_stop
+  @dead_ends.restart(proof_only(way), proof_only(Int(target)))
+  while @needs_layer(layers, first_stop) {
+    invariant @route.is_empty() and layers.are_sound(way, @visits, first_stop)
+    invariant is_first_exit(way, target) and @dead_ends.are_true(way, target)
+
+    var work: Size = 0
+    most_work = probe_share * (@visits.queue.size - layers.start)
+    verdict = @probe(packet, output, edit target, edit work, most_work, ledger)
+    count(work)
+    match verdict {
+      :reached => return target
+      :unreachable => return none
+      :undecided => @add_layer(packet, output, first_stop, edit layers, ledger, count)
+    }
+  }
+
+  @take_best(layers, first_stop, proof_only(way))
+}
+
 // Takes the stops at which the packet could leave in turn, from `target` on, until it reaches one.
 // It leaves `target` at the last that it tried, and the next call can go on from there.
 fn Buffer.probe(

@@ -7,6 +7,39 @@ spec fn leaves_from(way: Maze, packet: Packet, step: Int, tick: Int) -> Bool {
   }
 }
 
+// The packet can't leave at once, and `first_stop` is the first at which it could.
+spec fn Buffer.is_ready_to_search(
+  self,
+  packet: Packet,
+  output: Timeline,
+  first_stop: Int,
+  ledger: Ledger,
+) -> Bool {
+  @shows(ledger)
+    and output.shows(ledger.outputs, packet.output)
+    and @route.is_empty()
+    and first_stop > 0
+    and is_first_exit(@maze(ledger, packet), first_stop)
+}
+
+// The maze has this buffer's coils and limits.
+spec fn Buffer.is_for(self, way: Maze) -> Bool {
+  way.strides == @stops.strides
+    and way.lap_limit == @lap_limit
+    and way.latest_stop == @latest_stop
+    and way.stop_count() == @stops.count()
+}
+
+// Unless the search has got to `first_stop`, every layer but the newest has tried all its coils.
+spec fn Layers.are_sound(self, way: Maze, seen: Visits, first_stop: Int) -> Bool {
+  0 <= @laps <= way.lap_limit
+    and is_on_course(way, seen, first_stop, @best, @laps)
+    and if @best.stop != first_stop {
+      are_finished(way, seen.trails, first_stop, @best.stop, @start)
+        and every at in @start..seen.trails.size { seen.trails[at].route.size == @laps }
+    }
+}
+
 // What holds all through a search, while its new visits have made this many laps.
 spec fn is_on_course(way: Maze, seen: Visits, target: Int, best: Best, laps: Int) -> Bool {
   are_traced(way, seen.queue, seen.trails)
