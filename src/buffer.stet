@@ -67,15 +67,10 @@ pub fn Buffer.new(design: Design, longest_packet: Length) -> Buffer {
     latest_stop: design.longest_permitted_delay() / stops.step,
     coils: design.coils.map(delay => Coil { delay, stride: delay / stops.step, entrance }),
     visits: Visits.new(stops.count(), design.coils.size),
-    costs: Costs.new(may_probe: not is_dense(design, stops.step)),
+    // In a dense set a breadth-first search skips whole runs of stops, and the probe can't.
+    costs: Costs.new(may_probe: not design.is_dense(stops.step)),
     stops,
   }
-}
-
-// Where the coils' strides are close together, a breadth-first search skips whole runs of them, and
-// the probe can't.
-fn is_dense(design: Design, step: Int) -> Bool {
-  (design.coils.last() else 0) <= 4 * design.coils.size * step
 }
 
 // The rule for going around again. A packet that fits in its coil may enter any coil next. One that
