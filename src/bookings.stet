@@ -1,17 +1,17 @@
 // What the claims mean by "booked": a plain list of every booking that was ever made. Nothing here
 // is compiled.
 
-// The ticks from `start` up to `stop` at one place, which is the number of a coil, output or flow.
-pub spec data Booking { place: Int, start: Int, stop: Int }
+// The ticks from `start` up to `end` at one place, which is the number of a coil, output or flow.
+pub spec data Booking { place: Int, start: Int, end: Int }
 
-pub spec fn Booking.meets(self, place: Int, start: Int, stop: Int) -> Bool {
-  @place == place and max(@start, start) < min(@stop, stop)
+pub spec fn Booking.meets(self, place: Int, start: Int, end: Int) -> Bool {
+  @place == place and max(@start, start) < min(@end, end)
 }
 
-pub spec fn is_free(bookings: [Booking], place: Int, start: Int, stop: Int) -> Bool {
+pub spec fn is_free(bookings: [Booking], place: Int, start: Int, end: Int) -> Bool {
   opaque
 
-  every booking in bookings { not booking.meets(place, start, stop) }
+  every booking in bookings { not booking.meets(place, start, end) }
 }
 
 pub spec fn is_taken(bookings: [Booking], place: Int, tick: Int) -> Bool {
@@ -21,14 +21,14 @@ pub spec fn is_taken(bookings: [Booking], place: Int, tick: Int) -> Bool {
 }
 
 // When the last booking of this place ends, or 0 if it has none.
-pub spec fn last_stop(bookings: [Booking], place: Int) -> Int {
+pub spec fn last_end(bookings: [Booking], place: Int) -> Int {
   opaque
 
   claim result >= 0
 
   last = bookings.last() else return 0
-  before = last_stop(bookings[..bookings.size - 1], place)
-  if last.place == place { max(before, last.stop) } else { before }
+  before = last_end(bookings[..bookings.size - 1], place)
+  if last.place == place { max(before, last.end) } else { before }
 }
 
 // Only the first `count` places have bookings.
@@ -42,15 +42,14 @@ pub spec fn are_within(bookings: [Booking], count: Int) -> Bool {
 pub spec fn are_over_by(bookings: [Booking], tick: Int) -> Bool {
   opaque
 
-  every booking in bookings { booking.stop <= tick }
+  every booking in bookings { booking.end <= tick }
 }
 
 // The list says when each place's last booking ends.
-pub spec fn are_last_stops(stops: [Int], bookings: [Booking]) -> Bool {
+pub spec fn are_last_ends(ends: [Int], bookings: [Booking]) -> Bool {
   opaque
 
-  are_within(bookings, stops.size)
-    and every place, stop in stops { stop == last_stop(bookings, place) }
+  are_within(bookings, ends.size) and every place, end in ends { end == last_end(bookings, place) }
 }
 
 // The lemmas about a longer list use this, so that they know where to apply.
@@ -60,41 +59,41 @@ pub spec fn added(bookings: [Booking], booking: Booking) -> [Booking] {
   bookings + [booking]
 }
 
-pub proof fn free_after(bookings: [Booking], booking: Booking, place: Int, start: Int, stop: Int) {
-  about is_free(added(bookings, booking), place, start, stop)
-  claim is_free(added(bookings, booking), place, start, stop)
-    == (is_free(bookings, place, start, stop) and not booking.meets(place, start, stop))
+pub proof fn free_after(bookings: [Booking], booking: Booking, place: Int, start: Int, end: Int) {
+  about is_free(added(bookings, booking), place, start, end)
+  claim is_free(added(bookings, booking), place, start, end)
+    == (is_free(bookings, place, start, end) and not booking.meets(place, start, end))
 }
 
 pub proof fn taken_after(bookings: [Booking], booking: Booking, place: Int, tick: Int) {
   about is_taken(added(bookings, booking), place, tick)
   claim is_taken(added(bookings, booking), place, tick)
     == (is_taken(bookings, place, tick)
-      or booking.place == place and booking.start <= tick < booking.stop)
+      or booking.place == place and booking.start <= tick < booking.end)
 }
 
-pub proof fn last_stop_after(bookings: [Booking], booking: Booking, place: Int) {
-  about last_stop(added(bookings, booking), place)
-  claim last_stop(added(bookings, booking), place)
-    == max(last_stop(bookings, place), if booking.place == place { booking.stop } else { 0 })
+pub proof fn last_end_after(bookings: [Booking], booking: Booking, place: Int) {
+  about last_end(added(bookings, booking), place)
+  claim last_end(added(bookings, booking), place)
+    == max(last_end(bookings, place), if booking.place == place { booking.end } else { 0 })
 }
 
-pub proof fn last_stop_is_last(bookings: [Booking], place: Int) {
+pub proof fn last_end_is_last(bookings: [Booking], place: Int) {
   claim every booking in bookings {
-    if booking.place == place { booking.stop <= last_stop(bookings, place) }
+    if booking.place == place { booking.end <= last_end(bookings, place) }
   }
 }
 
 pub proof fn none_after_last(bookings: [Booking], place: Int, tick: Int) {
-  about is_taken(bookings, place, tick), last_stop(bookings, place)
-  claim if tick >= last_stop(bookings, place) { not is_taken(bookings, place, tick) }
+  about is_taken(bookings, place, tick), last_end(bookings, place)
+  claim if tick >= last_end(bookings, place) { not is_taken(bookings, place, tick) }
 }
 
-pub proof fn free_by_ticks(bookings: [Booking], place: Int, start: Int, stop: Int) {
-  claim is_free(bookings, place, start, stop)
-    == every tick in start..stop { not is_taken(bookings, place, tick) }
+pub proof fn free_by_ticks(bookings: [Booking], place: Int, start: Int, end: Int) {
+  claim is_free(bookings, place, start, end)
+    == every tick in start..end { not is_taken(bookings, place, tick) }
 
-  if bookings.first_where(booking => booking.meets(place, start, stop)) is some(booking) {
+  if bookings.first_where(booking => booking.meets(place, start, end)) is some(booking) {
     prove is_taken(bookings, place, max(booking.start, start))
   }
 }
@@ -107,8 +106,8 @@ pub proof fn within_after(bookings: [Booking], booking: Booking, count: Int) {
 }
 
 pub proof fn none_outside(bookings: [Booking], count: Int, place: Int) {
-  about are_within(bookings, count), last_stop(bookings, place)
-  claim if are_within(bookings, count) and place >= count { last_stop(bookings, place) == 0 }
+  about are_within(bookings, count), last_end(bookings, place)
+  claim if are_within(bookings, count) and place >= count { last_end(bookings, place) == 0 }
 }
 
 pub proof fn none_taken_outside(bookings: [Booking], count: Int, place: Int, tick: Int) {
@@ -118,7 +117,7 @@ pub proof fn none_taken_outside(bookings: [Booking], count: Int, place: Int, tic
 
 pub proof fn over_after(bookings: [Booking], booking: Booking, tick: Int, later: Int) {
   about are_over_by(bookings, tick), are_over_by(added(bookings, booking), later)
-  claim if are_over_by(bookings, tick) and later >= max(tick, booking.stop) {
+  claim if are_over_by(bookings, tick) and later >= max(tick, booking.end) {
     are_over_by(added(bookings, booking), later)
   }
 }
@@ -128,7 +127,7 @@ pub proof fn still_over(bookings: [Booking], tick: Int, later: Int) {
   claim if are_over_by(bookings, tick) and later >= tick { are_over_by(bookings, later) }
 }
 
-pub proof fn last_stop_is_over(bookings: [Booking], tick: Int, place: Int) {
-  about are_over_by(bookings, tick), last_stop(bookings, place)
-  claim if are_over_by(bookings, tick) { last_stop(bookings, place) <= max(tick, 0) }
+pub proof fn last_end_is_over(bookings: [Booking], tick: Int, place: Int) {
+  about are_over_by(bookings, tick), last_end(bookings, place)
+  claim if are_over_by(bookings, tick) { last_end(bookings, place) <= max(tick, 0) }
 }

@@ -1,7 +1,7 @@
 // The coils of a switch, and the search for a packet's earliest free route through them.
 part buffer_layers, buffer_probe, proofs/buffer
 
-import ./bookings { Booking, last_stop }
+import ./bookings { Booking, last_end }
 import ./costs { Costs }
 import ./dead_ends { DeadEnds, Position }
 import ./maze { Maze, are_strides, tick_at }
@@ -113,7 +113,7 @@ pub inline fn Buffer.find_route(
   ledger: ProofOnly<Ledger>,
 ) -> Size? {
   proved require @shows(ledger), output.shows(ledger.outputs, packet.output)
-  proved require not_before == last_stop(ledger.flows, packet.flow)
+  proved require not_before == last_end(ledger.flows, packet.flow)
   claim ledger.is_right(Fate { packet, is_delivered: result is not none, route: @route })
   claim if result is some(delay) { delay == delay_of(ledger.delays, @route) }
   claim @shows(ledger)
@@ -163,7 +163,7 @@ inline fn Buffer.first_free_stop(
 ) -> Size? {
   spec way = @maze(ledger, packet)
   proved require @shows(ledger), output.shows(ledger.outputs, packet.output)
-  proved require not_before >= last_stop(ledger.flows, packet.flow)
+  proved require not_before >= last_end(ledger.flows, packet.flow)
   proved require leaves_from(way, packet, @stops.step, not_before)
   claim if result is some(stop) { is_first_exit(way, stop) } else { way.has_no_way() }
 

@@ -120,7 +120,7 @@ inline fn Buffer.try_coils(
   proved require @shows(ledger), output.shows(ledger.outputs, packet.output), from < before.size
   spec trail = before[from]
   spec laps = trail.route.size + 1
-  proved require tick_at(packet, first_stop, @stops.step) >= last_stop(ledger.flows, packet.flow)
+  proved require tick_at(packet, first_stop, @stops.step) >= last_end(ledger.flows, packet.flow)
   proved require laps <= way.lap_limit, is_on_course(way, @visits, first_stop, best, laps)
   proved require least_useful == first_stop - (way.lap_limit - laps) * maze.longest(way.strides)
   proved require are_finished(way, @visits.trails, first_stop, best.stop, from)
@@ -183,7 +183,7 @@ inline fn Buffer.is_output_free(
   proved require @shows(ledger),
     output.shows(ledger.outputs, packet.output),
     0 <= stop < @stops.count()
-  proved require tick_at(packet, stop, @stops.step) >= last_stop(ledger.flows, packet.flow)
+  proved require tick_at(packet, stop, @stops.step) >= last_end(ledger.flows, packet.flow)
   claim result == @maze(ledger, packet).can_leave(stop)
 
   start = packet.arrival + stop * @stops.step

@@ -63,8 +63,8 @@ pub proof fn spot_moves(layout: Layout, tick: Int, rows: Int) {
 // Where a booking's first and last ticks are.
 pub spec data Stretch { first: Spot, last: Spot }
 
-pub spec fn Layout.stretch(self, start: Int, stop: Int) -> Stretch {
-  Stretch { first: @spot(start), last: @spot(stop - 1) }
+pub spec fn Layout.stretch(self, start: Int, end: Int) -> Stretch {
+  Stretch { first: @spot(start), last: @spot(end - 1) }
 }
 
 pub spec fn Stretch.moved(self, rows: Int) -> Stretch {
@@ -109,7 +109,7 @@ pub spec fn Layout.points(self, made: [Booking], place: Int, row: Int) -> u16 {
 
   last = made.last() else return 0
   before = @points(made[..made.size - 1], place, row)
-  if last.place == place { before | @stretch(last.start, last.stop).points(row) } else { before }
+  if last.place == place { before | @stretch(last.start, last.end).points(row) } else { before }
 }
 
 pub spec fn Spot.tail_in(self, row: Int, column: Int) -> Int {
@@ -127,7 +127,7 @@ pub spec fn Layout.tail(self, made: [Booking], place: Int, row: Int, column: Int
 
   last = made.last() else return 0
   before = @tail(made[..made.size - 1], place, row, column)
-  if last.place == place { max(before, @spot(last.stop - 1).tail_in(row, column)) } else { before }
+  if last.place == place { max(before, @spot(last.end - 1).tail_in(row, column)) } else { before }
 }
 
 pub spec fn Layout.head(self, made: [Booking], place: Int, row: Int, column: Int) -> Int {
@@ -144,7 +144,7 @@ pub proof fn points_after(layout: Layout, made: [Booking], last: Booking, place:
   about layout.points(added(made, last), place, row)
   claim layout.points(added(made, last), place, row)
     == if last.place == place {
-      layout.points(made, place, row) | layout.stretch(last.start, last.stop).points(row)
+      layout.points(made, place, row) | layout.stretch(last.start, last.end).points(row)
     } else {
       layout.points(made, place, row)
     }
@@ -161,7 +161,7 @@ pub proof fn tail_after(
   about layout.tail(added(made, last), place, row, column)
   claim layout.tail(added(made, last), place, row, column) == max(
     layout.tail(made, place, row, column),
-    if last.place == place { layout.spot(last.stop - 1).tail_in(row, column) } else { 0 },
+    if last.place == place { layout.spot(last.end - 1).tail_in(row, column) } else { 0 },
   )
 }
 
@@ -192,26 +192,25 @@ pub spec fn Layout.is_clear(self, made: [Booking], place: Int, stretch: Stretch)
 pub spec fn Layout.are_long(self, made: [Booking]) -> Bool {
   opaque
 
-  every booking in made { booking.start >= 0 and booking.stop - booking.start >= @size }
+  every booking in made { booking.start >= 0 and booking.end - booking.start >= @size }
 }
 
 pub proof fn long_after(layout: Layout, made: [Booking], last: Booking) {
   about layout.are_long(added(made, last))
   claim layout.are_long(added(made, last))
-    == (layout.are_long(made) and last.start >= 0 and last.stop - last.start >= layout.size)
+    == (layout.are_long(made) and last.start >= 0 and last.end - last.start >= layout.size)
 }
 
 // That test passes just when no tick is booked.
-pub proof fn clear_is_free(layout: Layout, made: [Booking], place: Int, start: Int, stop: Int) {
-  require layout.are_long(made), start >= 0, stop - start >= layout.size
-  claim layout.is_clear(made, place, layout.stretch(start, stop))
-    == is_free(made, place, start, stop)
+pub proof fn clear_is_free(layout: Layout, made: [Booking], place: Int, start: Int, end: Int) {
+  require layout.are_long(made), start >= 0, end - start >= layout.size
+  claim layout.is_clear(made, place, layout.stretch(start, end)) == is_free(made, place, start, end)
 
   if made.last() is some(last) {
     before = made[..made.size - 1]
     prove made == added(before, last)
-    clear_is_free(layout, before, place, start, stop)
-    overlap_is_seen(layout, start, stop, last.start, last.stop)
+    clear_is_free(layout, before, place, start, end)
+    overlap_is_seen(layout, start, end, last.start, last.end)
   }
 }
 
@@ -219,25 +218,25 @@ spec fn share_no_point(ours: Stretch, theirs: Stretch) -> Bool {
   every row in ours.first.row..ours.last.row + 1 { theirs.points(row) & ours.points(row) == 0 }
 }
 
-proof fn covers_a_point(layout: Layout, start: Int, stop: Int) {
-  require start >= 0, stop - start >= layout.size
-  claim layout.stretch(start, stop).first_point() <= layout.spot(stop - 1).cell()
+proof fn covers_a_point(layout: Layout, start: Int, end: Int) {
+  require start >= 0, end - start >= layout.size
+  claim layout.stretch(start, end).first_point() <= layout.spot(end - 1).cell()
 }
 
-proof fn overlap_is_seen(layout: Layout, start: Int, stop: Int, other_start: Int, other_stop: Int) {
-  require min(start, other_start) >= 0, min(stop - start, other_stop - other_start) >= layout.size
+proof fn overlap_is_seen(layout: Layout, start: Int, end: Int, other_start: Int, other_end: Int) {
+  require min(start, other_start) >= 0, min(end - start, other_end - other_start) >= layout.size
 
-  spec (ours, theirs) = (layout.stretch(start, stop), layout.stretch(other_start, other_stop))
-  claim (stop <= other_start or other_stop <= start)
+  spec (ours, theirs) = (layout.stretch(start, end), layout.stretch(other_start, other_end))
+  claim (end <= other_start or other_end <= start)
     == (share_no_point(ours, theirs)
       and theirs.last.tail_in(ours.first.row, ours.first.column) <= ours.first.tick
       and theirs.first.head_in(ours.last.row, ours.last.column) < 255 - ours.last.tick)
 
   // Each covers a point. So if they overlap without sharing one, they meet inside one cell.
-  covers_a_point(layout, start, stop)
-  covers_a_point(layout, other_start, other_stop)
-  spots_keep_order(layout, stop - 1, other_start)
-  spots_keep_order(layout, other_stop - 1, start)
+  covers_a_point(layout, start, end)
+  covers_a_point(layout, other_start, other_end)
+  spots_keep_order(layout, end - 1, other_start)
+  spots_keep_order(layout, other_end - 1, start)
   point = max(ours.first_point(), theirs.first_point())
   if point <= min(ours.last.cell(), theirs.last.cell()) {
     spot_is_right(layout, start)
@@ -266,7 +265,7 @@ pub spec fn Layout.are_idle(self, made: [Booking], row: Int) -> Bool {
 }
 
 pub spec fn Layout.ends_before(self, booking: Booking, row: Int) -> Bool {
-  max(@spot(booking.start).row, @spot(booking.stop - 1).row) < row
+  max(@spot(booking.start).row, @spot(booking.end - 1).row) < row
 }
 
 pub proof fn idle_is_blank(

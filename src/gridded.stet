@@ -2,7 +2,7 @@
 part proofs/gridded
 
 import ./bitmaps
-import ./bookings { are_last_stops, last_stop }
+import ./bookings { are_last_ends, last_end }
 import ./grid { Entrances, Footprint, Footprints, Grid, Outputs }
 import ./maze { Maze, are_strides, strides_of }
 import ./model { Design, End, Packet, TrafficShape }
@@ -37,7 +37,7 @@ spec fn GriddedSwitch.shows_bookings(self, ledger: Ledger) -> Bool {
     and @ring.size == @coil_ring.size
     and @entrances.shows(@grid, ledger.entrances, @ring.start)
     and @outputs.shows(@grid, ledger.outputs, @ring.start)
-    and are_last_stops(@flow_ends, ledger.flows)
+    and are_last_ends(@flow_ends, ledger.flows)
 }
 
 // The bookings end before this position, which is in the tables.
@@ -191,13 +191,13 @@ inline fn GriddedSwitch.book_departure(
     footprint == trip.footprint,
     trip.maze().can_leave(stop)
   proved require @outputs.shows(shape, ledger.outputs, trip.start),
-    are_last_stops(@flow_ends, ledger.flows)
+    are_last_ends(@flow_ends, ledger.flows)
   claim @outputs.shows(
     shape,
     bookings.added(ledger.outputs, shape.booking(packet, stop, packet.output)),
     trip.start,
   )
-  claim are_last_stops(
+  claim are_last_ends(
     @flow_ends,
     bookings.added(ledger.flows, shape.booking(packet, stop, packet.flow)),
   )
@@ -229,7 +229,7 @@ inline fn GriddedSwitch.book_coils(
     packet == trip.packet,
     footprint == trip.footprint
   proved require trip.is_ready(@entrances, @outputs, @router, found), at == found.batch.size
-  proved require are_last_stops(@flow_ends, trip.ledger.flows),
+  proved require are_last_ends(@flow_ends, trip.ledger.flows),
     at < outcomes.max_packets,
     footprint == @footprints.get(at)
   claim trip.has_booked(@entrances, found.route) and trip.maze().is_solved(found.route, result)

@@ -2,7 +2,7 @@
 // A *route* is the numbers of the coils that a packet goes through, in order.
 part proofs/rules
 
-import ./bookings { Booking, added, is_free, last_stop }
+import ./bookings { Booking, added, is_free, last_end }
 import ./model { DelayLimit, Design, Packet, in_order }
 
 // What became of a packet. A lost one has an empty route.
@@ -54,7 +54,7 @@ pub spec fn Ledger.can_travel(self, packet: Packet, route: [Int]) -> Bool {
 // The output is free for the whole packet, and its flow's earlier packets have wholly left.
 pub spec fn Ledger.can_leave(self, packet: Packet, departure: Int) -> Bool {
   is_free(@outputs, packet.output, departure, departure + packet.length)
-    and departure >= last_stop(@flows, packet.flow)
+    and departure >= last_end(@flows, packet.flow)
 }
 
 pub spec fn Ledger.permits_delay(self, delay: Int) -> Bool {
@@ -90,11 +90,7 @@ pub spec fn Ledger.entered(self, packet: Packet, route: [Int]) -> [Booking] {
   coil = route.last() else return @entrances
   before = route[..route.size - 1]
   entry = packet.arrival + delay_of(@delays, before)
-  added(@entered(packet, before), Booking {
-    place: coil,
-    start: entry,
-    stop: entry + packet.length,
-  })
+  added(@entered(packet, before), Booking { place: coil, start: entry, end: entry + packet.length })
 }
 
 // A lost packet books nothing, and a booking is never moved or dropped.
@@ -103,12 +99,12 @@ pub spec fn Ledger.after(self, fate: Fate) -> Ledger {
 
   packet = fate.packet
   start = packet.arrival + delay_of(@delays, fate.route)
-  stop = start + packet.length
+  end = start + packet.length
   Ledger {
     ..self,
     entrances: @entered(packet, fate.route),
-    outputs: added(@outputs, Booking { place: packet.output, start, stop }),
-    flows: added(@flows, Booking { place: packet.flow, start, stop }),
+    outputs: added(@outputs, Booking { place: packet.output, start, end }),
+    flows: added(@flows, Booking { place: packet.flow, start, end }),
   }
 }
 
@@ -157,7 +153,7 @@ pub spec fn are_apart(bookings: [Booking]) -> Bool {
 
   every at, later in bookings {
     every earlier in 0..at {
-      not bookings[earlier].meets(later.place, later.start, later.stop)
+      not bookings[earlier].meets(later.place, later.start, later.end)
     }
   }
 }
@@ -192,7 +188,7 @@ spec fn Pass.is_in(self, fates: [Fate]) -> Bool {
 // Where and when a packet enters a coil on one of its laps.
 spec fn entry_of(delays: [Int], packet: Packet, route: [Int], lap: Int) -> Booking {
   start = packet.arrival + delay_of(delays, route.first_items(lap))
-  Booking { place: route.get(lap) else -1, start, stop: start + packet.length }
+  Booking { place: route.get(lap) else -1, start, end: start + packet.length }
 }
 
 // No two passes enter one coil at once, even if they're of the same packet.
@@ -203,7 +199,7 @@ pub proof fn entrances_take_turns(design: Design, fates: [Fate], first: Pass, se
   spec one = entry_of(design.coils, fates[first.fate].packet, fates[first.fate].route, first.lap)
   spec other =
     entry_of(design.coils, fates[second.fate].packet, fates[second.fate].route, second.lap)
-  claim one.place != other.place or one.stop <= other.start or other.stop <= one.start
+  claim one.place != other.place or one.end <= other.start or other.end <= one.start
 
   if second.fate < fates.size - 1 {
     entrances_take_turns(design, fates[..fates.size - 1], first, second)

@@ -129,21 +129,21 @@ test "a packet that would pass the limit books no coil or output, and doesn't ho
 // tries every sequence of coils against a list of bookings.
 
 type Place = coil(Int) | output(Int)
-data Booking { place: Place, start: Int, stop: Int }
+data Booking { place: Place, start: Int, end: Int }
 
 fn overlap(a: Booking, b: Booking) -> Bool {
-  a.place == b.place and a.start < b.stop and b.start < a.stop
+  a.place == b.place and a.start < b.end and b.start < a.end
 }
 
 // Where and when a packet would be if it went through these coils. The output comes last.
 fn bookings_along(delays: [Int], packet: Packet, coils: [Int]) -> List<Booking> {
   var bookings = List<Booking>(), at = Int(packet.arrival)
   for coil in coils {
-    bookings.push(Booking { place: :coil(coil), start: at, stop: at + packet.length })
+    bookings.push(Booking { place: :coil(coil), start: at, end: at + packet.length })
     at += delays[coil]
   }
 
-  bookings.push(Booking { place: :output(packet.output), start: at, stop: at + packet.length })
+  bookings.push(Booking { place: :output(packet.output), start: at, end: at + packet.length })
   bookings
 }
 
@@ -182,7 +182,7 @@ fn plain_fates(design: Design, packets: [Packet]) -> List<Fate?> {
     .filter(route => route.delay <= (design.delay_limit else route.delay))
   var made = List<Booking>(), flow_ends = Map<u32, Int>(), found = List<Fate?>()
   for packet in packets {
-    made.retain(booking => booking.stop > packet.arrival)
+    made.retain(booking => booking.end > packet.arrival)
     best: Fate? = choices.first_where(route => {
       packet.arrival + route.delay >= (flow_ends.get(packet.flow) else 0)
         and is_permitted(design.coils, packet, route.coils)

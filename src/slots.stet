@@ -8,7 +8,7 @@ part proofs/slots
 
 import masks
 import ./bitmaps { is_set, lowest }
-import ./bookings { Booking, added, are_over_by, is_taken, last_stop }
+import ./bookings { Booking, added, are_over_by, is_taken, last_end }
 import ./maze { Maze }
 import ./model { CoilDelay, Packet, in_order }
 import ./ring { Turn }
@@ -257,7 +257,7 @@ inline fn Coils.take_coil(
     @coil_delays.get(result) == delay
       and not is_taken(made, result, start + tick)
       and @shows(
-        added(made, Booking { place: result, start: start + tick, stop: start + tick + 1 }),
+        added(made, Booking { place: result, start: start + tick, end: start + tick + 1 }),
         start,
       )
   }
@@ -282,8 +282,7 @@ inline fn Coils.take_coil(
 
   prove (delay == 0) == (free == 0)
   proof if delay > 0 {
-    spec now_made =
-      added(made, Booking { place: coil, start: start + tick, stop: start + tick + 1 })
+    spec now_made = added(made, Booking { place: coil, start: start + tick, end: start + tick + 1 })
     other = lowest(bitmaps.without_lowest(free))
     prove is_last or (has_bit(free, other) and other != coil)
     prove is_last or not is_taken(now_made, other, start + tick)
@@ -321,7 +320,7 @@ pub type Output { words: [u64; table_size / 64] = [0; table_size / 64], is_used:
 pub spec fn Output.shows(self, made: [Booking], place: Int, start: Int) -> Bool {
   opaque
 
-  (@is_used or last_stop(made, place) <= start)
+  (@is_used or last_end(made, place) <= start)
     and every tick in 0..table_size { is_set(@words, tick) == is_taken(made, place, start + tick) }
 }
 
@@ -347,7 +346,7 @@ pub inline fn Output.turn(
   proved require turn.is_by(next_start - start, turn.end), (next_start - start) % 64 == 0
   claim @shows(made, place, next_start)
 
-  prove last_stop(made, place) <= start + turn.end
+  prove last_end(made, place) <= start + turn.end
   if not @is_used { return }
 
   turn.in_words().apply(edit @words, 0)

@@ -2,7 +2,7 @@
 part proofs/slotted
 
 import ./bitmaps { lowest }
-import ./bookings { are_last_stops, are_over_by }
+import ./bookings { are_last_ends, are_over_by }
 import ./maze { Maze, longest }
 import ./model { CoilDelay, Design, End, LapLimit, Packet, TrafficShape }
 import ./outcomes { Outcomes }
@@ -39,7 +39,7 @@ spec fn SlottedSwitch.shows_bookings(self, ledger: Ledger) -> Bool {
   @is_built_for(ledger)
     and @coils.shows(ledger.entrances, @ring.start)
     and show_all(@outputs, ledger.outputs, @ring.start)
-    and are_last_stops(@flow_ends, ledger.flows)
+    and are_last_ends(@flow_ends, ledger.flows)
 }
 
 spec fn SlottedSwitch.is_built_for(self, ledger: Ledger) -> Bool {
@@ -224,15 +224,15 @@ inline fn SlottedSwitch.book_departure(
   spec left = bookings.Booking {
     place: packet.output,
     start: packet.arrival + stop,
-    stop: packet.arrival + stop + 1,
+    end: packet.arrival + stop + 1,
   }
 
   proved require now == packet.arrival - @ring.start
   proved require show_all(@outputs, ledger.outputs, @ring.start),
-    are_last_stops(@flow_ends, ledger.flows)
-  proved require packet.arrival + stop >= bookings.last_stop(ledger.flows, packet.flow)
+    are_last_ends(@flow_ends, ledger.flows)
+  proved require packet.arrival + stop >= bookings.last_end(ledger.flows, packet.flow)
   claim show_all(@outputs, bookings.added(ledger.outputs, left), @ring.start)
-  claim are_last_stops(@flow_ends, bookings.added(ledger.flows, bookings.Booking {
+  claim are_last_ends(@flow_ends, bookings.added(ledger.flows, bookings.Booking {
     ..left,
     place: packet.flow,
   }))

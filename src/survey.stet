@@ -1,4 +1,4 @@
-// Why a breadth-first search can stop. Both the general switch's search and the router's keep a
+// Why a breadth-first search can end. Both the general switch's search and the router's keep a
 // list of the visits that they've made, and show that these leave no lap untried which could
 // matter. Nothing here is compiled.
 import ./maze { Maze, longest }

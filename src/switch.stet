@@ -1,5 +1,5 @@
 // The scheduler, which gives each packet a departure as it arrives, or loses it.
-import ./bookings { Booking, last_stop }
+import ./bookings { Booking, last_end }
 import ./buffer { Buffer }
 import ./model { Design, Packet, TrafficShape }
 import ./rules { Fate, Ledger, delay_of }
@@ -19,7 +19,7 @@ pub spec fn Switch.shows(self, ledger: Ledger) -> Bool {
   @buffer.shows(ledger)
     and (every tick: Int { not @empty_output.is_booked(tick) })
     and show_all(@outputs, ledger.outputs)
-    and bookings.are_last_stops(@flow_ends, ledger.flows)
+    and bookings.are_last_ends(@flow_ends, ledger.flows)
 }
 
 spec fn show_all(outputs: [Timeline], made: [Booking]) -> Bool {

@@ -3,21 +3,23 @@ import ./bitmaps { Bit, first_bit_from }
 import ./bookings { Booking, added, is_free, is_taken }
 
 // Ticks in which nothing happens cost nothing. A word is only wiped when a booking first reaches
-// it, so from `end` on the words may hold leftovers of an earlier turn, and are never read.
+// it, so from `free_from` on the words may hold leftovers of an earlier turn, and are never read.
 pub type Timeline {
   words: List<u64>,
   pub readonly now: Int = 0,  // when the latest booking was made. Earlier ticks are forgotten.
-  end: Int = 0,               // every tick from here on is free
-} where words.size.is_power_of_two(), now >= 0, end >= 0
-  claim @end - @now <= (@words.size - 1) * 64
+  free_from: Int = 0,         // every tick from here on is free
+} where words.size.is_power_of_two(), now >= 0, free_from >= 0
+  claim @free_from - @now <= (@words.size - 1) * 64
   // The last word that was wiped has nothing after the last booking.
-  claim every tick in @end..(@end + 63) / 64 * 64 { not is_marked(@words, tick) }
+  claim every tick in @free_from..(@free_from + 63) / 64 * 64 { not is_marked(@words, tick) }
 
 // What the bitmap means, for a tick from `now` on. The claims below are all in these terms.
-pub spec fn Timeline.is_booked(self, tick: Int) -> Bool { tick < @end and is_marked(@words, tick) }
+pub spec fn Timeline.is_booked(self, tick: Int) -> Bool {
+  tick < @free_from and is_marked(@words, tick)
+}
 
-pub spec fn Timeline.has_room(self, start: Int, stop: Int) -> Bool {
-  every tick in start..stop { not @is_booked(tick) }
+pub spec fn Timeline.has_room(self, start: Int, end: Int) -> Bool {
+  every tick in start..end { not @is_booked(tick) }
 }
 
 // From the present on, the bitmap has just these bookings of this place.
@@ -29,17 +31,17 @@ pub spec fn Timeline.shows(self, made: [Booking], place: Int) -> Bool {
   }
 }
 
-pub proof fn Timeline.room_is_free(self, made: [Booking], place: Int, start: Int, stop: Int) {
-  require @shows(made, place), start >= @now, stop <= Int.max_value()
-  claim @has_room(start, stop) == is_free(made, place, start, stop)
+pub proof fn Timeline.room_is_free(self, made: [Booking], place: Int, start: Int, end: Int) {
+  require @shows(made, place), start >= @now, end <= Int.max_value()
+  claim @has_room(start, end) == is_free(made, place, start, end)
 
-  bookings.free_by_ticks(made, place, start, stop)
+  bookings.free_by_ticks(made, place, start, end)
 }
 
 // One way round, that holds however late the ticks are.
-pub proof fn Timeline.free_is_room(self, made: [Booking], place: Int, start: Int, stop: Int) {
+pub proof fn Timeline.free_is_room(self, made: [Booking], place: Int, start: Int, end: Int) {
   require @shows(made, place), start >= @now
-  claim if is_free(made, place, start, stop) { @has_room(start, stop) }
+  claim if is_free(made, place, start, end) { @has_room(start, end) }
 }
 
 pub proof fn Timeline.shows_after(self, made: [Booking], booking: Booking, place: Int) {
@@ -78,7 +80,7 @@ pub inline fn Timeline.first_gap(self, start: Int, length: Int, limit: Int) -> I
   claim result >= start and (result >= limit or @has_room(result, result + length))
   claim every earlier in start..result { not @has_room(earlier, earlier + length) }
 
-  // However long the timeline is busy for, it stops within a packet and a word of the limit.
+  // However long the timeline is busy for, it returns within a packet and a word of the limit.
   claim result == start or result < limit + length + 64
 
   var gap = start
@@ -89,21 +91,21 @@ pub inline fn Timeline.first_gap(self, start: Int, length: Int, limit: Int) -> I
   gap
 }
 
-// Books the ticks from `start` up to `stop`. It panics if one of them is taken, so that a mistake
+// Books the ticks from `start` up to `end`. It panics if one of them is taken, so that a mistake
 // in a search can't put two packets in one place.
-pub fn Timeline.book(edit self, now: Int, start: Int, stop: Int) {
-  require @now <= now <= start < stop, stop - now <= @horizon()
-  claim @now == now and (old self).has_room(start, stop)
+pub fn Timeline.book(edit self, now: Int, start: Int, end: Int) {
+  require @now <= now <= start < end, end - now <= @horizon()
+  claim @now == now and (old self).has_room(start, end)
   claim every tick: Int {
     if tick >= now {
-      @is_booked(tick) == ((old self).is_booked(tick) or start <= tick < stop)
+      @is_booked(tick) == ((old self).is_booked(tick) or start <= tick < end)
     }
   }
 
-  wipe(edit @words, max((@end + 63) >> 6, now >> 6), ((stop - 1) >> 6) + 1)
-  mark(edit @words, start, stop)
+  wipe(edit @words, max((@free_from + 63) >> 6, now >> 6), ((end - 1) >> 6) + 1)
+  mark(edit @words, start, end)
   @now = now
-  @end = max(@end, stop)
+  @free_from = max(@free_from, end)
 }
 
 // Clears the words from `first` up to `end`.
@@ -125,44 +127,44 @@ inline fn wipe(edit words: [u64], first: Int, end: Int) {
   }
 }
 
-// Sets the bits of the ticks from `start` up to `stop`.
-inline fn mark(edit words: [u64], start: Int, stop: Int) {
-  require words.size.is_power_of_two(), 0 <= start < stop, (stop - 1) / 64 - start / 64 < words.size
-  claim every tick in start..stop { not is_marked(old words, tick) }
+// Sets the bits of the ticks from `start` up to `end`.
+inline fn mark(edit words: [u64], start: Int, end: Int) {
+  require words.size.is_power_of_two(), 0 <= start < end, (end - 1) / 64 - start / 64 < words.size
+  claim every tick in start..end { not is_marked(old words, tick) }
   claim every tick: Int {
-    if (stop - 1) / 64 - words.size < tick / 64 < start / 64 + words.size {
-      is_marked(words, tick) == (is_marked(old words, tick) or start <= tick < stop)
+    if (end - 1) / 64 - words.size < tick / 64 < start / 64 + words.size {
+      is_marked(words, tick) == (is_marked(old words, tick) or start <= tick < end)
     }
   }
 
   var at = start
-  while at < stop {
-    next = min(next_word_start(at), stop)
+  while at < end {
+    next = min(next_word_start(at), end)
     mark_in_word(edit words, at, next)
     at = next
   }
 }
 
-inline fn mark_in_word(edit words: [u64], start: Int, stop: Int) {
-  proved require words.size.is_power_of_two(), 0 <= start < stop, (stop - 1) / 64 == start / 64
-  claim every tick in start..stop { not is_marked(old words, tick) }
+inline fn mark_in_word(edit words: [u64], start: Int, end: Int) {
+  proved require words.size.is_power_of_two(), 0 <= start < end, (end - 1) / 64 == start / 64
+  claim every tick in start..end { not is_marked(old words, tick) }
   claim every tick: Int {
     if start / 64 - words.size < tick / 64 < start / 64 + words.size {
-      is_marked(words, tick) == (is_marked(old words, tick) or start <= tick < stop)
+      is_marked(words, tick) == (is_marked(old words, tick) or start <= tick < end)
     }
   }
 
   index = slot(words, start >> 6)
-  words[index] = with_bits(words[index], start & 63, (stop - 1) & 63)
+  words[index] = with_bits(words[index], start & 63, (end - 1) & 63)
 }
 
-// Returns the first booked tick from `start` up to `stop`.
-inline fn Timeline.first_booked(self, start: Int, stop: Int) -> Int? {
+// Returns the first booked tick from `start` up to `end`.
+inline fn Timeline.first_booked(self, start: Int, end: Int) -> Int? {
   require start >= 0
-  claim @has_room(start, result else stop)
-  claim if result is some(tick) { start <= tick < stop and @is_booked(tick) }
+  claim @has_room(start, result else end)
+  claim if result is some(tick) { start <= tick < end and @is_booked(tick) }
 
-  limit = min(stop, @end)
+  limit = min(end, @free_from)
   var at = start
   while at < limit {
     invariant at >= start and @has_room(start, at)
@@ -186,7 +188,7 @@ inline fn Timeline.first_free(self, start: Int, limit: Int) -> Int {
   claim result == start or result < limit + 64
 
   var at = start
-  while at < min(limit, @end) {
+  while at < min(limit, @free_from) {
     invariant at >= start and every tick in start..at { @is_booked(tick) }
 
     if first_bit_from(~@words[slot(@words, at >> 6)], at & 63) is some(bit) {

@@ -25,11 +25,11 @@ test "a booking doesn't come back when the ring has turned" {
 test "a booking that reaches the horizon keeps those at the present" {
   now = each(0, 1, 63)
   var timeline = Timeline.new(each(64, 65, 192))
-  stop = now + timeline.horizon()
+  end = now + timeline.horizon()
   timeline.book(now, now, now + 1)
-  timeline.book(now, stop - 1, stop)
-  expect timeline.first_gap(now, stop - now - 2, no_limit) == now + 1
-  expect timeline.first_gap(now, stop - now - 1, no_limit) == stop
+  timeline.book(now, end - 1, end)
+  expect timeline.first_gap(now, end - now - 2, no_limit) == now + 1
+  expect timeline.first_gap(now, end - now - 1, no_limit) == end
 }
 
 type Length = Int where 1 <= it <= 150
@@ -49,10 +49,10 @@ test "a timeline agrees with a plain list of bookings" (requests: List<Request>)
     limit = wanted + request.look_ahead
     expect min(start, limit) <= timeline.first_gap(wanted, request.length, limit) <= start
 
-    stop = start + request.length
-    if stop - now <= 448 {
-      timeline.book(now, start, stop)
-      booked.push((start, stop))
+    end = start + request.length
+    if end - now <= 448 {
+      timeline.book(now, start, end)
+      booked.push((start, end))
     }
   }
 }

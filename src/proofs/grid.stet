@@ -134,7 +134,7 @@ proof fn parts_make_footprint(
 // What a packet would book at a place, if it were there at this stop.
 pub spec fn Grid.booking(self, packet: Packet, stop: Int, place: Int) -> Booking {
   start = packet.arrival + stop * @step()
-  Booking { place, start, stop: start + packet.length }
+  Booking { place, start, end: start + packet.length }
 }
 
 spec fn Grid.stretch_at(self, packet: Packet, stop: Int) -> Stretch {

@@ -51,12 +51,12 @@ pub proof fn Entrances.free_is_exact(
     0 <= coil < max_coils
 
   spec wanted = grid.booking(sent, stop, coil)
-  claim has_bit(@free_coils(packet, stop), coil) == is_free(made, coil, wanted.start, wanted.stop)
+  claim has_bit(@free_coils(packet, stop), coil) == is_free(made, coil, wanted.start, wanted.end)
 
   (layout, stretch) = (grid.layout(), grid.stretch_at(sent, stop))
   (first, last) = (stretch.first, stretch.last)
   packet.moves(grid, start, sent, stop)
-  cells.clear_is_free(layout, made, coil, wanted.start, wanted.stop)
+  cells.clear_is_free(layout, made, coil, wanted.start, wanted.end)
   prove is_cell(
     entry_at(@cells, first.column, grid.rows, first.row - start),
     layout,

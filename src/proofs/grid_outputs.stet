@@ -188,12 +188,12 @@ pub proof fn Outputs.free_is_exact(
     0 <= from <= stop < min(from + 64, grid.stop_count())
 
   spec (output, wanted) = (Int(sent.output), grid.booking(sent, stop, sent.output))
-  claim has_bit(free, stop - from) == is_free(made, output, wanted.start, wanted.stop)
+  claim has_bit(free, stop - from) == is_free(made, output, wanted.start, wanted.end)
 
   (layout, stretch) = (grid.layout(), grid.stretch_at(sent, stop))
   (first, last) = (stretch.first, stretch.last)
   packet.moves(grid, start, sent, stop)
-  cells.clear_is_free(layout, made, output, wanted.start, wanted.stop)
+  cells.clear_is_free(layout, made, output, wanted.start, wanted.end)
   grid.blocks_are_tables(output, first.column)
   grid.blocks_are_tables(output, last.column)
   prove @shows_one(grid, made, start, output)

@@ -32,7 +32,7 @@ spec fn Trip.is_ready(
 }
 
 spec fn Trip.is_after_flow(self, stop: Int) -> Bool {
-  @packet.arrival + stop * @shape.step() >= last_stop(@ledger.flows, @packet.flow)
+  @packet.arrival + stop * @shape.step() >= last_end(@ledger.flows, @packet.flow)
 }
 
 // The tables answer as the packet's maze does.

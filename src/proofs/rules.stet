@@ -10,7 +10,7 @@ pub proof fn one_more_lap(ledger: Ledger, packet: Packet, route: [Int], coil: In
   claim ledger.entered(packet, route + [coil]) == added(ledger.entered(packet, route), Booking {
     place: coil,
     start: entry,
-    stop: entry + packet.length,
+    end: entry + packet.length,
   })
 }
 
@@ -30,7 +30,7 @@ pub proof fn tail_is_behind(ledger: Ledger, packet: Packet, route: [Int], coil: 
 
 proof fn apart_after(bookings: [Booking], booking: Booking) {
   about are_apart(added(bookings, booking))
-  claim if are_apart(bookings) and is_free(bookings, booking.place, booking.start, booking.stop) {
+  claim if are_apart(bookings) and is_free(bookings, booking.place, booking.start, booking.end) {
     are_apart(added(bookings, booking))
   }
 }
@@ -46,23 +46,23 @@ proof fn route_is_apart(ledger: Ledger, packet: Packet, route: [Int]) {
   }
 }
 
-proof fn output_is_noted(design: Design, fates: [Fate], at: Int, start: Int, stop: Int) {
-  require 0 <= at < fates.size, fates[at].is_delivered, start < stop
-  require is_free(ledger_of(design, fates).outputs, fates[at].packet.output, start, stop)
+proof fn output_is_noted(design: Design, fates: [Fate], at: Int, start: Int, end: Int) {
+  require 0 <= at < fates.size, fates[at].is_delivered, start < end
+  require is_free(ledger_of(design, fates).outputs, fates[at].packet.output, start, end)
   claim departure(design, fates[at]) + fates[at].packet.length <= start
-    or stop <= departure(design, fates[at])
+    or end <= departure(design, fates[at])
 
   if at < fates.size - 1 {
-    output_is_noted(design, fates[..fates.size - 1], at, start, stop)
+    output_is_noted(design, fates[..fates.size - 1], at, start, end)
   }
 }
 
 // What's free after a route has been booked was free before, and is clear of each of its laps.
 proof fn route_is_noted(ledger: Ledger, packet: Packet, route: [Int], free: Booking) {
-  require is_free(ledger.entered(packet, route), free.place, free.start, free.stop)
-  claim is_free(ledger.entrances, free.place, free.start, free.stop)
+  require is_free(ledger.entered(packet, route), free.place, free.start, free.end)
+  claim is_free(ledger.entrances, free.place, free.start, free.end)
   claim every lap in 0..route.size {
-    not entry_of(ledger.delays, packet, route, lap).meets(free.place, free.start, free.stop)
+    not entry_of(ledger.delays, packet, route, lap).meets(free.place, free.start, free.end)
   }
 
   if route.size > 0 {
@@ -72,9 +72,9 @@ proof fn route_is_noted(ledger: Ledger, packet: Packet, route: [Int], free: Book
 
 proof fn pass_is_noted(design: Design, fates: [Fate], pass: Pass, free: Booking) {
   require pass.is_in(fates)
-  require is_free(ledger_of(design, fates).entrances, free.place, free.start, free.stop)
+  require is_free(ledger_of(design, fates).entrances, free.place, free.start, free.end)
   claim not entry_of(design.coils, fates[pass.fate].packet, fates[pass.fate].route, pass.lap)
-    .meets(free.place, free.start, free.stop)
+    .meets(free.place, free.start, free.end)
 
   (before, last) = (fates[..fates.size - 1], fates[fates.size - 1])
   if last.is_delivered {
@@ -89,9 +89,9 @@ proof fn lap_is_clear(ledger: Ledger, packet: Packet, route: [Int], lap: Int) {
   require in_order(ledger.delays), ledger.can_travel(packet, route), 0 <= lap < route.size
 
   spec entry = entry_of(ledger.delays, packet, route, lap)
-  claim is_free(ledger.entrances, entry.place, entry.start, entry.stop)
+  claim is_free(ledger.entrances, entry.place, entry.start, entry.end)
   claim every earlier in 0..lap {
-    not entry_of(ledger.delays, packet, route, earlier).meets(entry.place, entry.start, entry.stop)
+    not entry_of(ledger.delays, packet, route, earlier).meets(entry.place, entry.start, entry.end)
   }
 
   before = route[..route.size - 1]
@@ -105,7 +105,7 @@ proof fn lap_is_clear(ledger: Ledger, packet: Packet, route: [Int], lap: Int) {
 
 proof fn flow_is_noted(design: Design, fates: [Fate], at: Int) {
   require 0 <= at < fates.size, fates[at].is_delivered
-  claim last_stop(ledger_of(design, fates).flows, fates[at].packet.flow)
+  claim last_end(ledger_of(design, fates).flows, fates[at].packet.flow)
     >= departure(design, fates[at]) + fates[at].packet.length
 
   if at < fates.size - 1 { flow_is_noted(design, fates[..fates.size - 1], at) }
@@ -115,7 +115,7 @@ proof fn flow_is_noted(design: Design, fates: [Fate], at: Int) {
 pub spec fn are_out_by(delays: [Int], entrances: [Booking], tick: Int) -> Bool {
   opaque
 
-  every booking in entrances { booking.stop + (delays.get(booking.place) else 0) <= tick }
+  every booking in entrances { booking.end + (delays.get(booking.place) else 0) <= tick }
 }
 
 // A coil is free once the packets that were in it have come out.

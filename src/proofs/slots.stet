@@ -128,7 +128,7 @@ proof fn taken_turn(
 proof fn open_after(delays: [Int], made: [Booking], coil: Int, tick: Int) {
   require 0 <= coil < delays.size
 
-  spec booking = Booking { place: coil, start: tick, stop: tick + 1 }
+  spec booking = Booking { place: coil, start: tick, end: tick + 1 }
   claim every lap: Lap {
     (lap.tick == tick and lap.delay == delays[coil])
       or is_open(delays, added(made, booking), lap.tick, lap.delay)

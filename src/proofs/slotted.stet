@@ -31,11 +31,11 @@ proof fn window_has_exits(
     packet.length == 1,
     slot_maze.is_small(ledger)
   require first >= 0, 0 <= packet.arrival - start < ring_size
-  require packet.arrival + first >= bookings.last_stop(ledger.flows, packet.flow)
+  require packet.arrival + first >= bookings.last_end(ledger.flows, packet.flow)
   require output.is_window(packet.arrival - start + first, window)
   claim maze_of(ledger, packet).has_exits(first, window)
 }
 
 spec fn is_after_flow(request: Request, ledger: Ledger, packet: Packet) -> Bool {
-  packet.arrival + request.earliest >= bookings.last_stop(ledger.flows, packet.flow)
+  packet.arrival + request.earliest >= bookings.last_end(ledger.flows, packet.flow)
 }
