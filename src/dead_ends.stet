@@ -1,12 +1,12 @@
-// Remembers where the probe has looked in vain for a route to one stop, its *target*.
+// Remembers where the probe has looked in vain for a route to one stop, its *goal*.
 import ./maze { Maze }
 import ./reach { can_reach }
 
 // A packet that's at `stop`, and may go on to `first_coil` or any later one.
 pub data Position { stop: u32, first_coil: u16, laps_left: u8 }
 
-pub spec fn Position.leads_to(self, maze: Maze, target: Int) -> Bool {
-  can_reach(maze, target, @stop, @first_coil, @laps_left)
+pub spec fn Position.leads_to(self, maze: Maze, goal: Int) -> Bool {
+  can_reach(maze, goal, @stop, @first_coil, @laps_left)
 }
 
 // Stops share a few slots, so a dead end may be forgotten. That only costs time.
@@ -20,12 +20,10 @@ pub type DeadEnds {
 } where slots.size == 1 << slot_bits
   claim every slot in @slots { slot.mark <= @mark }
 
-pub spec fn DeadEnds.are_true(self, maze: Maze, target: Int) -> Bool {
+pub spec fn DeadEnds.are_true(self, maze: Maze, goal: Int) -> Bool {
   opaque
 
-  every slot in @slots {
-    slot.mark != @mark or not slot.position.leads_to(maze, target)
-  }
+  every slot in @slots { slot.mark != @mark or not slot.position.leads_to(maze, goal) }
 }
 
 pub fn DeadEnds.new() -> DeadEnds {
@@ -33,9 +31,9 @@ pub fn DeadEnds.new() -> DeadEnds {
   DeadEnds { slots: List.filled(1 << slot_bits, empty) }
 }
 
-// Forgets them all, for a new packet or target.
-pub inline fn DeadEnds.restart(edit self, maze: ProofOnly<Maze>, target: ProofOnly<Int>) {
-  claim @are_true(maze, target)
+// Forgets them all, for a new packet or goal.
+pub inline fn DeadEnds.restart(edit self, maze: ProofOnly<Maze>, goal: ProofOnly<Int>) {
+  claim @are_true(maze, goal)
 
   @mark += 1
 }
@@ -45,14 +43,14 @@ pub inline fn DeadEnds.has(
   self,
   position: Position,
   maze: ProofOnly<Maze>,
-  target: ProofOnly<Int>,
+  goal: ProofOnly<Int>,
 ) -> Bool {
-  proved require @are_true(maze, target)
-  claim if result { not position.leads_to(maze, target) }
+  proved require @are_true(maze, goal)
+  claim if result { not position.leads_to(maze, goal) }
 
   Slot { mark, position: known } = @slots[slot_of(position.stop)]
   proof reach.more_choice_reaches(
-    maze, target, position.stop, position.first_coil, position.laps_left, known.first_coil,
+    maze, goal, position.stop, position.first_coil, position.laps_left, known.first_coil,
     known.laps_left,
   )
   mark == @mark
@@ -65,10 +63,10 @@ pub inline fn DeadEnds.add(
   edit self,
   position: Position,
   maze: ProofOnly<Maze>,
-  target: ProofOnly<Int>,
+  goal: ProofOnly<Int>,
 ) {
-  proved require @are_true(maze, target), not position.leads_to(maze, target)
-  claim @are_true(maze, target)
+  proved require @are_true(maze, goal), not position.leads_to(maze, goal)
+  claim @are_true(maze, goal)
 
   @slots[slot_of(position.stop)] = Slot { mark: @mark, position }
 }

@@ -289,7 +289,7 @@ inline fn GriddedSwitch.book_coils(
   }
 
   prove found.route == route.coils()
-  Stop(request.target())
+  Stop(request.goal())
 }
 
 // Books a packet's next lap.

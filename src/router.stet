@@ -25,7 +25,7 @@ const table_size = max_stops + max_steps + 64
 pub type Stop = Int where 0 <= it < max_stops
 pub type Wait = Int where 0 <= it < max_stops + max_steps
 pub type Steps = Int where 0 <= it <= max_steps
-type Target = Int where 0 <= it < table_size
+type FarStop = Int where 0 <= it < table_size  // It may be past a design's last stop.
 
 // A coil's number, or `no_coil`, which is where the first bit of an empty mask is.
 pub type Coil = Int where 0 <= it <= max_coils
@@ -37,7 +37,7 @@ const no_stops: StopSet = [0; table_size / 64 + 2]
 
 pub type Router {
   pub readonly lap_limit: LapLimit,
-  pub readonly stop_count: Target,
+  pub readonly stop_count: FarStop,
   pub readonly latest_stop: Stop,  // the last stop that's within the limit on delay
   coil_count: Coil,
   pub readonly all_coils: u64,
@@ -233,8 +233,9 @@ pub data Request {
   free_now: u64,   // the coils that it could enter at once
 }
 
-// The first stop that the packet's output allows, if its window isn't empty.
-pub inline fn Request.target(self) -> Target { @earliest + lowest(@window) }
+// The stop that a search heads for. It's the first that the packet's output allows, if its window
+// isn't empty.
+pub inline fn Request.goal(self) -> FarStop { @earliest + lowest(@window) }
 
 pub spec fn Request.is_for(self, way: Maze) -> Bool {
   @steps == way.steps
@@ -243,11 +244,11 @@ pub spec fn Request.is_for(self, way: Maze) -> Bool {
     and way.has_entrances(0, @free_now)
 }
 
-pub proof fn Request.target_is_first(self, way: Maze) {
+pub proof fn Request.goal_is_first(self, way: Maze) {
   require @is_for(way)
-  claim way.has_no_way_before(@target()) and (@target() < way.stop_count() or way.has_no_way())
-  claim @window == 0 or @target() >= way.stop_count() or way.can_leave(@target())
-  claim way.can_leave(0) == (@target() == 0 and way.stop_count() > 0)
+  claim way.has_no_way_before(@goal()) and (@goal() < way.stop_count() or way.has_no_way())
+  claim @window == 0 or @goal() >= way.stop_count() or way.can_leave(@goal())
+  claim way.can_leave(0) == (@goal() == 0 and way.stop_count() > 0)
 }
 
 pub spec fn Router.is_for(self, way: Maze) -> Bool {
@@ -281,7 +282,7 @@ pub spec fn ShortRoute.coils(self) -> [Int] {
   }
 }
 
-// Returns the best route of two laps or fewer to the packet's target, which is what most packets
+// Returns the best route of two laps or fewer to the packet's goal, which is what most packets
 // take. `free_coils` says which coils it could enter at a stop.
 pub inline fn Router.short_route(
   self,
@@ -291,18 +292,18 @@ pub inline fn Router.short_route(
 ) -> ShortRoute? {
   proved require @is_for(way), request.is_for(way), tells_entrances(way, free_coils)
   claim if result is some(route) {
-    way.is_best(route.coils(), request.target())
+    way.is_best(route.coils(), request.goal())
   } else {
     not way.can_leave(0)
   }
 
   proof maze.no_laps(way)
-  if request.window == 0 or request.target() > @latest_stop { return none }
+  if request.window == 0 or request.goal() > @latest_stop { return none }
 
-  target = request.target()
-  alone = request.free_now & @ways[target].alone
-  prove are_ways(@ways[target], @coils, @lap_limit, target)
-  if (alone != 0) | (target == 0) {
+  goal = request.goal()
+  alone = request.free_now & @ways[goal].alone
+  prove are_ways(@ways[goal], @coils, @lap_limit, goal)
+  if (alone != 0) | (goal == 0) {
     proof if alone != 0 { maze.next_lap(way, [], lowest(alone)) }
 
     return ShortRoute { first: lowest(alone), second: no_coil }
@@ -311,7 +312,7 @@ pub inline fn Router.short_route(
   @find_pair(request, 0, request.free_now, way, proof_only(Rival { route: [] }), free_coils)
 }
 
-// Returns the first route of two laps from `here` to the target that starts with one of `free`.
+// Returns the first route of two laps from `here` to the goal that starts with one of `free`.
 inline fn Router.find_pair(
   self,
   request: Request,
@@ -325,16 +326,16 @@ inline fn Router.find_pair(
   proved require way.is_path(so_far.route),
     way.stop_of(so_far.route) == here,
     are_next(way, so_far.route, free)
-  proved require here == 0 or request.target() < @stop_count
+  proved require here == 0 or request.goal() < @stop_count
   claim if result is some(pair) {
     route = so_far.route + [Int(pair.first)] + [Int(pair.second)]
     way.is_path(route)
-      and way.stop_of(route) == request.target() < @stop_count
+      and way.stop_of(route) == request.goal() < @stop_count
       and @lap_limit >= 2
       and max(pair.first, pair.second) < no_coil
   }
 
-  left = request.target() - here
+  left = request.goal() - here
   var firsts = free & @ways[left].pairs
   prove are_ways(@ways[left], @coils, @lap_limit, left)
   while firsts != 0 {
@@ -344,7 +345,7 @@ inline fn Router.find_pair(
 
     first = lowest(firsts)
     prove has_bit(@ways[left].pairs, first) and @ways[left].pairs != 0
-    prove first < @coil_count and @coils[first] < left and request.target() < @stop_count
+    prove first < @coil_count and @coils[first] < left and request.goal() < @stop_count
     firsts = without_lowest(firsts)
     stride = @stride(first)
     free_next = free_coils(here + stride)
@@ -389,16 +390,16 @@ pub inline fn Router.detour(
     request.window = free_output(request.earliest)
   }
 
-  target = request.target()
-  proof request.target_is_first(way)
-  if target > @latest_stop { return none }
+  goal = request.goal()
+  proof request.goal_is_first(way)
+  if goal > @latest_stop { return none }
 
-  // In a set with few of the possible strides, the target can seldom be reached.
-  if @is_dense and @ways[target].pairs | (@ways[target].alone & request.free_now) == 0 {
+  // In a set with few of the possible strides, the goal can seldom be reached.
+  if @is_dense and @ways[goal].pairs | (@ways[goal].alone & request.free_now) == 0 {
     first_lap = found.lap_count
-    if @head_for_target(request, edit found, way, free_coils)
+    if @head_for_goal(request, edit found, way, free_coils)
         and found.lap_count - first_lap <= @lap_limit {
-      return target
+      return goal
     }
 
     found.drop_laps(first_lap)
@@ -407,11 +408,11 @@ pub inline fn Router.detour(
   @search(request, edit found, way, free_coils, free_output)
 }
 
-// Looks for a route to a target that takes three laps or more, with the fewest that could get
+// Looks for a route to a goal that takes three laps or more, with the fewest that could get
 // there. It takes the first free coil each time, until it has three laps left, and then tries every
 // way. If it finds a route, it's the one that `search` would. It adds laps to `found` even if it
 // doesn't.
-inline fn Router.head_for_target(
+inline fn Router.head_for_goal(
   self,
   request: Request,
   edit found: Outcomes,
@@ -419,29 +420,29 @@ inline fn Router.head_for_target(
   free_coils: fn(Stop) -> u64,
 ) -> Bool {
   proved require @is_for(way), request.is_for(way), tells_entrances(way, free_coils)
-  proved require 0 < request.target() < @stop_count
+  proved require 0 < request.goal() < @stop_count
   proved require found.route.is_empty(), request.packet == found.batch.size
   claim if result {
-    way.is_path(found.route) and way.stop_of(found.route) == request.target()
+    way.is_path(found.route) and way.stop_of(found.route) == request.goal()
   }
 
   claim found.lap_count == old found.lap_count + found.route.size
 
-  target = request.target()
-  var here: Stop = 0, choices = request.free_now & @ways[target].firsts
+  goal = request.goal()
+  var here: Stop = 0, choices = request.free_now & @ways[goal].firsts
   proof maze.no_laps(way)
   while choices != 0 {
     invariant found.lap_count == old found.lap_count + found.route.size
-    invariant way.is_path(found.route) and way.stop_of(found.route) == here and here <= target
+    invariant way.is_path(found.route) and way.stop_of(found.route) == here and here <= goal
     invariant every coil in 0..64 {
       not has_bit(choices, coil)
-        or has_bit(@ways[target - here].firsts, coil)
+        or has_bit(@ways[goal - here].firsts, coil)
           and (coil >= @coil_count or way.can_follow(found.route, coil))
     }
 
     coil = lowest(choices)
-    prove are_ways(@ways[target - here], @coils, @lap_limit, target - here)
-    prove coil < @coil_count and here + @coils[coil] < target
+    prove are_ways(@ways[goal - here], @coils, @lap_limit, goal - here)
+    prove coil < @coil_count and here + @coils[coil] < goal
     choices = without_lowest(choices)
     next = here + @stride(coil)
     free_next = free_coils(next)
@@ -450,9 +451,9 @@ inline fn Router.head_for_target(
     proof maze.next_lap(way, found.route, coil)
     prove way.has_entrances(next, free_next)
     prove are_next(way, so_far.route, free)
-    if @ways[target - next].pairs == 0 {
+    if @ways[goal - next].pairs == 0 {
       found.add_lap(request.packet, coil)
-      (here, choices) = (next, free & @ways[target - next].firsts)
+      (here, choices) = (next, free & @ways[goal - next].firsts)
     } else if @find_pair(request, next, free, way, proof_only(so_far), free_coils) is some(pair) {
       found.add_lap(request.packet, coil)
       found.add_lap(request.packet, pair.first)

@@ -28,14 +28,14 @@ inline fn Router.search(
   free_coils: fn(Stop) -> u64,
   free_output: fn(Stop) -> u64,
 ) -> Stop? {
-  proved require @is_for(way), request.is_for(way), 0 < request.target() < @stop_count
+  proved require @is_for(way), request.is_for(way), 0 < request.goal() < @stop_count
   proved require tells_entrances(way, free_coils), tells_exits(way, request.earliest, free_output)
   proved require found.route.is_empty(), request.packet == found.batch.size
   claim way.is_solved(found.route, result)
     and found.lap_count == old found.lap_count + found.route.size
 
-  target = request.target()
-  proof request.target_is_first(way)
+  goal = request.goal()
+  proof request.goal_is_first(way)
 
   // A stop is settled once it has a visit that may go on to any coil.
   var wanted = first_stops(request, way), settled = no_stops
@@ -46,7 +46,7 @@ inline fn Router.search(
     add_later_stops(edit wanted, request, @stop_count, way, free_output)
   }
 
-  var best: Target = @stop_count, best_visit: Size = 0, furthest: Stop = 0
+  var best: FarStop = @stop_count, best_visit: Size = 0, furthest: Stop = 0
   var visit = @first_visit(request, way)
   var visit_count: Size = 0, head: Size = 0, tail: Size = 0
   loop {
@@ -59,18 +59,18 @@ inline fn Router.search(
     invariant @progress(way, head, tail, best).is_orderly(visit.lap - 1)
 
     // Every useful lap from an earlier visit has been made, or is waiting in the queue.
-    invariant @progress(way, head, tail, best).is_thorough(target, visit_count, settled, visit.lap)
+    invariant @progress(way, head, tail, best).is_thorough(goal, visit_count, settled, visit.lap)
 
     spec before = @progress(way, head, tail, best)
     if visit_count == @visits.size { @make_room() }
     @visits[visit_count] = visit
     furthest = max(furthest, Int(visit.stop))
     @try_departure(visit_count, wanted, edit best, edit best_visit, way, visit)
-    if best == target { break }
+    if best == goal { break }
 
     spec sooner = @progress(way, head, tail, best)
     proof added_to_queue(before, sooner)
-    proof still_thorough(before, sooner, target, visit_count, settled, visit.lap, visit.lap)
+    proof still_thorough(before, sooner, goal, visit_count, settled, visit.lap, visit.lap)
     @add_branch(visit, visit_count, request, best, edit settled, edit tail, way, proof_only(head))
     visit_count += 1
 
@@ -80,7 +80,7 @@ inline fn Router.search(
     proof still_thorough(
       queued,
       @progress(way, head, tail, best),
-      target,
+      goal,
       visit_count,
       settled,
       lap,
@@ -104,8 +104,8 @@ inline fn Router.search(
     }
   }
 
-  proof if best != target or progress.best != target {
-    search_is_over(progress, @visits, target, settled, visit.lap, wanted, known, best, best_visit)
+  proof if best != goal or progress.best != goal {
+    search_is_over(progress, @visits, goal, settled, visit.lap, wanted, known, best, best_visit)
   }
 
   if best > @latest_stop { return none }
@@ -140,7 +140,7 @@ inline fn first_stops(request: Request, way: ProofOnly<Maze>) -> StopSet {
 inline fn add_later_stops(
   edit wanted: StopSet,
   request: Request,
-  end: Target,
+  end: FarStop,
   way: ProofOnly<Maze>,
   free_output: fn(Stop) -> u64,
 ) {
@@ -172,7 +172,7 @@ inline fn Router.try_departure(
   self,
   number: Size,
   wanted: StopSet,
-  edit best: Target,
+  edit best: FarStop,
   edit best_visit: Size,
   way: ProofOnly<Maze>,
   visit: Visit,
@@ -195,21 +195,21 @@ inline fn Router.add_branch(
   visit: Visit,
   number: Size,
   request: Request,
-  best: Target,
+  best: FarStop,
   edit settled: StopSet,
   edit tail: Size,
   way: ProofOnly<Maze>,
   head: ProofOnly<Int>,
 ) {
-  spec target = request.target()
+  spec goal = request.goal()
   proved require @is_for(way),
     request.steps == way.steps,
     is_traced(way, visit, @trails, number),
     best <= @stop_count
   proved require @progress(way, head, tail, best).is_orderly(visit.lap - 1)
-  proved require @progress(way, head, tail, best).is_thorough(target, number, settled, visit.lap)
+  proved require @progress(way, head, tail, best).is_thorough(goal, number, settled, visit.lap)
   claim @progress(way, head, tail, best).is_orderly(visit.lap - 1)
-  claim @progress(way, head, tail, best).is_thorough(target, number + 1, settled, visit.lap)
+  claim @progress(way, head, tail, best).is_thorough(goal, number + 1, settled, visit.lap)
 
   spec before = @progress(way, head, tail, best)
   spec trail = @trails[number]
@@ -218,7 +218,7 @@ inline fn Router.add_branch(
 
   // From a stop before this one, the laps that are left can't make up the wait.
   here = Int(visit.stop)
-  least_useful = max(request.target() - laps_left * @longest_stride - here, 0)
+  least_useful = max(request.goal() - laps_left * @longest_stride - here, 0)
   useful = visit.coils & @shorter[max(best - here, 0)] & ~@shorter[least_useful]
   prove are_shorter(@shorter[max(best - here, 0)], @coils, max(best - here, 0))
   prove are_shorter(@shorter[least_useful], @coils, least_useful)
@@ -231,7 +231,7 @@ inline fn Router.add_branch(
   spec after = @progress(way, head, tail, best)
   prove onward == 0 or is_branch(way, branch, @trails)
   proof added_to_queue(before, after)
-  proof still_thorough(before, after, target, number, old settled, visit.lap, visit.lap)
+  proof still_thorough(before, after, goal, number, old settled, visit.lap, visit.lap)
   prove every coil in 0..@coil_count {
     if has_bit(useful, coil) {
       after.meets(Need {
@@ -252,7 +252,7 @@ inline fn Router.add_branch(
     }
   }
 
-  prove after.has_followed(target, trail)
+  prove after.has_followed(goal, trail)
 }
 
 // For a ladder, returns the coils that don't lead to a settled stop, and settles those that they
@@ -282,7 +282,7 @@ inline fn Router.next_visit(
   edit self,
   edit head: Size,
   tail: Size,
-  best: Target,
+  best: FarStop,
   steps: Steps,
   way: ProofOnly<Maze>,
   laps: ProofOnly<Int>,
@@ -361,7 +361,7 @@ inline fn Router.next_visit(
 }
 
 // Returns the first wanted stop that one of these coils leads to, or else `stop_count`.
-inline fn Router.first_departure(self, here: Stop, coils: u64, wanted: StopSet) -> Target {
+inline fn Router.first_departure(self, here: Stop, coils: u64, wanted: StopSet) -> FarStop {
   proved require every coil in @coil_count..64 { not has_bit(coils, coil) }
   claim result == @stop_count
     or is_set(wanted, result) and has_stride(@coils, 0, coils, result - here)
@@ -413,7 +413,7 @@ inline fn Router.short_strides(self, coils: u64) -> u64 {
 }
 
 // Does as `first_departure`, for the coils whose strides are 64 or more.
-inline fn Router.first_far_departure(self, here: Stop, coils: u64, wanted: StopSet) -> Target {
+inline fn Router.first_far_departure(self, here: Stop, coils: u64, wanted: StopSet) -> FarStop {
   claim result == @stop_count
     or is_set(wanted, result) and has_stride(@coils, 0, coils, result - here)
   claim every coil in @first_long_coil..@coil_count {

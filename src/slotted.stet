@@ -266,27 +266,27 @@ inline fn SlottedSwitch.book_coils(
     window,
   )
   proof @coils.tells_maze(found.ledger, packet, @ring.start)
-  proof asked.target_is_first(way)
+  proof asked.goal_is_first(way)
 
   // With a limit of one lap, the first of the two has to be no lap.
   first_laps = if @lap_limit >= 2 { u64.max_value() } else { 1 }
-  target = earliest + lowest(window)
-  firsts = if target <= @latest_near_stop {
-    @coils.next_stops(now, 0) & @coils.previous_stops(now, target) & first_laps
+  goal = earliest + lowest(window)
+  firsts = if goal <= @latest_near_stop {
+    @coils.next_stops(now, 0) & @coils.previous_stops(now, goal) & first_laps
   } else {
     0
   }
 
   if firsts != 0 {
     first = lowest(firsts)
-    prove can_hop(way, 0, first) and can_hop(way, first, target) and (first == 0 or @lap_limit >= 2)
+    prove can_hop(way, 0, first) and can_hop(way, first, goal) and (first == 0 or @lap_limit >= 2)
     @book_hop(proof_only(packet), at, now, 0, first, edit found, has_copies)
-    @book_hop(proof_only(packet), at, now, first, Delay(target - first), edit found, has_copies)
+    @book_hop(proof_only(packet), at, now, first, Delay(goal - first), edit found, has_copies)
     proof maze.stop_is_counted(found.ledger.delays, @lap_limit, found.route)
-    return target
+    return goal
   }
 
-  prove target != 0 by { prove has_bit(firsts, 0) == (target == 0) or target > 0 }
+  prove goal != 0 by { prove has_bit(firsts, 0) == (goal == 0) or goal > 0 }
   request = Request { packet: u16(at), steps: 1, earliest, window, free_now: @coils.free_at(now) }
   if request.free_now == 0 {
     proof maze.no_first_lap(way)
@@ -328,7 +328,7 @@ inline fn SlottedSwitch.book_hop(
   found.add_lap_if(delay > 0, at, coil)
 }
 
-// Does that for a packet that has no short route to its target.
+// Does that for a packet that has no short route to its goal.
 simd fn SlottedSwitch.book_detour(
   edit self,
   request: Request,
@@ -341,11 +341,11 @@ simd fn SlottedSwitch.book_detour(
   proved require @is_ready(packet, request.packet, now, found),
     request.is_for(way),
     output == packet.output < @outputs.size
-  proved require request.target() > 0, @lap_limit > 0, is_after_flow(request, found.ledger, packet)
+  proved require request.goal() > 0, @lap_limit > 0, is_after_flow(request, found.ledger, packet)
   claim @has_routed(packet, found, result)
 
-  proof request.target_is_first(way)
-  if request.target() <= @latest_near_stop
+  proof request.goal_is_first(way)
+  if request.goal() <= @latest_near_stop
       and @book_near(request, now, edit found, packet) is some(stop) {
     return stop
   }
@@ -365,7 +365,7 @@ inline fn SlottedSwitch.book_near(
 ) -> Delay? {
   spec way = maze_of(old found.ledger, packet)
   proved require @is_ready(packet, request.packet, now, found), request.is_for(way)
-  proved require 0 < request.target() <= @latest_near_stop, @lap_limit > 0
+  proved require 0 < request.goal() <= @latest_near_stop, @lap_limit > 0
   claim if result is none {
     @is_ready(packet, request.packet, now, found) and way.has_no_way_before(64)
   } else {
@@ -373,10 +373,10 @@ inline fn SlottedSwitch.book_near(
   }
 
   proof @coils.tells_maze(found.ledger, packet, @ring.start)
-  proof request.target_is_first(way)
+  proof request.goal_is_first(way)
 
-  // If no two coils are long enough, that's most likely why the target was missed.
-  var last = Delay(request.target()), laps = 0
+  // If no two coils are long enough, that's most likely why the goal was missed.
+  var last = Delay(request.goal()), laps = 0
   if last > 2 * @coils.longest { laps = @find_ways_to(now, last, proof_only(way)) }
   wanted = bitmaps.shifted_up(request.window, request.earliest & 63)
   prove every stop in 0..min(64, way.stop_count()) { has_bit(wanted, stop) == way.can_leave(stop) }
@@ -513,9 +513,9 @@ simd fn SlottedSwitch.book_far(
   way: ProofOnly<Maze> = proof_only(maze_of(found.ledger, packet))
   proof @coils.tells_maze(found.ledger, packet, @ring.start)
   first_lap = found.lap_count
-  var stop = request.target()
+  var stop = request.goal()
   if @router.short_route(request, way, here => @coils.free_at(now + here)) is some(route) {
-    // A target of 64 or more takes both laps, and a nearer one has no short route.
+    // A goal of 64 or more takes both laps, and a nearer one has no short route.
     prove stop >= 64 by { prove way.is_way_out(Rival { route: route.coils() }.route) }
     found.add_lap(request.packet, route.first)
     found.add_lap(request.packet, route.second)

@@ -166,19 +166,19 @@ pub spec fn Stops.laps_to(self, steps: Int) -> Int { @fewest_laps.get(steps) els
 pub proof fn Stops.takes_its_laps(
   self,
   way: Maze,
-  target: Int,
+  goal: Int,
   stop: Int,
   first_coil: Int,
   laps: Int,
 ) {
   require way.strides == @strides, 0 <= laps <= @lap_limit
   decreases laps
-  claim if can_reach(way, target, stop, first_coil, laps) { @laps_to(target - stop) <= laps }
+  claim if can_reach(way, goal, stop, first_coil, laps) { @laps_to(goal - stop) <= laps }
 
-  if can_reach(way, target, stop, first_coil, laps) and stop != target {
-    coil = reach.next_coil(way, target, stop, first_coil, laps)
+  if can_reach(way, goal, stop, first_coil, laps) and stop != goal {
+    coil = reach.next_coil(way, goal, stop, first_coil, laps)
     next = stop + way.strides[coil]
-    @takes_its_laps(way, target, next, first_after(way.strides, way.steps, coil), laps - 1)
+    @takes_its_laps(way, goal, next, first_after(way.strides, way.steps, coil), laps - 1)
   }
 }
 

@@ -30,11 +30,11 @@ pub spec fn covers(maze: Maze, trails: [Trail], stop: Int, laps: Int, first: Int
   every coil in first..maze.strides.size { is_tried(trails, stop, laps, coil) }
 }
 
-// From here, the laps that are left might reach the target, and beat the best so far.
-pub spec fn is_useful(maze: Maze, target: Int, best: Int, stop: Int, laps: Int) -> Bool {
+// From here, the laps that are left might reach the goal, and beat the best so far.
+pub spec fn is_useful(maze: Maze, goal: Int, best: Int, stop: Int, laps: Int) -> Bool {
   laps < maze.lap_limit
     and stop < best
-    and stop + (maze.lap_limit - laps) * longest(maze.strides) >= target
+    and stop + (maze.lap_limit - laps) * longest(maze.strides) >= goal
 }
 
 pub spec fn next_stop(maze: Maze, trail: Trail, coil: Int) -> Int {
@@ -45,60 +45,60 @@ pub spec fn next_stop(maze: Maze, trail: Trail, coil: Int) -> Int {
 pub spec fn is_followed(
   maze: Maze,
   trails: [Trail],
-  target: Int,
+  goal: Int,
   best: Int,
   trail: Trail,
   coil: Int,
 ) -> Bool {
   (next, laps) = (next_stop(maze, trail, coil), trail.route.size + 1)
   not maze.can_enter(trail.stop, coil)
-    or not is_useful(maze, target, best, next, laps)
+    or not is_useful(maze, goal, best, next, laps)
     or covers(maze, trails, next, laps, first_after(maze.strides, maze.steps, coil))
 }
 
 // The packet couldn't leave sooner than `best` after a lap by this coil.
-pub spec fn is_no_better(maze: Maze, target: Int, best: Int, trail: Trail, coil: Int) -> Bool {
+pub spec fn is_no_better(maze: Maze, goal: Int, best: Int, trail: Trail, coil: Int) -> Bool {
   next = next_stop(maze, trail, coil)
-  not (maze.can_enter(trail.stop, coil) and target <= next < best and maze.can_leave(next))
+  not (maze.can_enter(trail.stop, coil) and goal <= next < best and maze.can_leave(next))
 }
 
-pub spec fn is_finished(maze: Maze, trails: [Trail], target: Int, best: Int, trail: Trail) -> Bool {
+pub spec fn is_finished(maze: Maze, trails: [Trail], goal: Int, best: Int, trail: Trail) -> Bool {
   opaque
 
   trail.route.size >= maze.lap_limit or every coil in trail.first..trail.end {
-    is_followed(maze, trails, target, best, trail, coil)
-      and is_no_better(maze, target, best, trail, coil)
+    is_followed(maze, trails, goal, best, trail, coil)
+      and is_no_better(maze, goal, best, trail, coil)
   }
 }
 
-pub proof fn nothing_is_missed(maze: Maze, trails: [Trail], target: Int, best: Int) {
-  require in_order(maze.strides), target > 0, maze.has_no_way_before(target)
+pub proof fn nothing_is_missed(maze: Maze, trails: [Trail], goal: Int, best: Int) {
+  require in_order(maze.strides), goal > 0, maze.has_no_way_before(goal)
   require covers(maze, trails, 0, 0, 0)
-  require every trail in trails { is_finished(maze, trails, target, best, trail) }
+  require every trail in trails { is_finished(maze, trails, goal, best, trail) }
   claim maze.has_no_way_before(best)
 
   prove every rival: Rival {
     if maze.is_way_out(rival.route) { maze.stop_of(rival.route) >= best }
   } by {
-    route_is_seen(maze, trails, target, best, rival.route)
+    route_is_seen(maze, trails, goal, best, rival.route)
   }
 }
 
-proof fn route_is_seen(maze: Maze, trails: [Trail], target: Int, best: Int, route: [Int]) {
-  require in_order(maze.strides), target > 0, covers(maze, trails, 0, 0, 0)
-  require every trail in trails { is_finished(maze, trails, target, best, trail) }
+proof fn route_is_seen(maze: Maze, trails: [Trail], goal: Int, best: Int, route: [Int]) {
+  require in_order(maze.strides), goal > 0, covers(maze, trails, 0, 0, 0)
+  require every trail in trails { is_finished(maze, trails, goal, best, trail) }
   require maze.is_path(route), route.size <= maze.lap_limit
 
   spec stop = maze.stop_of(route)
-  claim if is_useful(maze, target, best, stop, route.size) {
+  claim if is_useful(maze, goal, best, stop, route.size) {
     covers(maze, trails, stop, route.size, first_next(maze.strides, maze.steps, route))
   }
 
-  claim not (target <= stop < best and maze.can_leave(stop))
+  claim not (goal <= stop < best and maze.can_leave(stop))
 
   if route.last() is some(coil) {
     before = route[..route.size - 1]
-    route_is_seen(maze, trails, target, best, before)
+    route_is_seen(maze, trails, goal, best, before)
     here = maze.stop_of(before)
     prove stop == here + maze.strides[coil] and maze.can_follow(before, coil)
   }
@@ -155,15 +155,15 @@ pub proof fn still_finished(
   maze: Maze,
   trails: [Trail],
   added: Trail,
-  target: Int,
+  goal: Int,
   best: Int,
   sooner: Int,
   trail: Trail,
 ) {
-  about is_finished(maze, trails, target, best, trail),
-    is_finished(maze, with_trail(trails, added), target, sooner, trail)
-  claim if is_finished(maze, trails, target, best, trail) and sooner <= best {
-    is_finished(maze, with_trail(trails, added), target, sooner, trail)
+  about is_finished(maze, trails, goal, best, trail),
+    is_finished(maze, with_trail(trails, added), goal, sooner, trail)
+  claim if is_finished(maze, trails, goal, best, trail) and sooner <= best {
+    is_finished(maze, with_trail(trails, added), goal, sooner, trail)
   }
 }
 

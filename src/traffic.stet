@@ -30,12 +30,12 @@ pub fn Traffic.measure(self, design: Design) -> Tally {
 
 // Chooses some of the stock's coils, to meet the target on these packets within the stock's limits.
 // The search begins with `start`, which is part of the stock and has its shortest coil first.
-pub fn Traffic.plan(self, stock: Design, start: [CoilDelay], goal: Target) -> Answer {
+pub fn Traffic.plan(self, stock: Design, start: [CoilDelay], allowed: Target) -> Answer {
   proved require planner.is_from(stock.coils, start), @packet_count() > 0
   claim planner.is_from(stock.coils, result.coils)
   claim result.is_miss
-    == not target.is_met(goal, @measure(stock.with_only(result.coils)).lost(), @packet_count())
+    == not target.is_met(allowed, @measure(stock.with_only(result.coils)).lost(), @packet_count())
 
-  most_lost = target.most_lost(goal, @packet_count())
+  most_lost = target.most_lost(allowed, @packet_count())
   planner.choose(stock.coils, start, most_lost, coils => @measure(stock.with_only(coils)).lost())
 }

@@ -41,11 +41,11 @@ spec fn Layers.are_sound(self, way: Maze, seen: Visits, first_stop: Int) -> Bool
 }
 
 // What holds all through a search, while its new visits have made this many laps.
-spec fn is_on_course(way: Maze, seen: Visits, target: Int, best: Best, laps: Int) -> Bool {
+spec fn is_on_course(way: Maze, seen: Visits, goal: Int, best: Best, laps: Int) -> Bool {
   are_traced(way, seen.queue, seen.trails)
     and seen.is_sound(way, laps)
     and covers(way, seen.trails, 0, 0, 0)
-    and has_seen_exits(way, seen, target, best.stop)
+    and has_seen_exits(way, seen, goal, best.stop)
     and if best.visit is some(at) {
       best.stop <= way.latest_stop
         and at < seen.trails.size
@@ -57,23 +57,17 @@ spec fn is_on_course(way: Maze, seen: Visits, target: Int, best: Best, laps: Int
     }
 }
 
-spec fn has_seen_exits(way: Maze, seen: Visits, target: Int, best: Int) -> Bool {
+spec fn has_seen_exits(way: Maze, seen: Visits, goal: Int, best: Int) -> Bool {
   opaque
 
-  every stop in target..best { not (seen.has_visit(stop) and way.can_leave(stop)) }
+  every stop in goal..best { not (seen.has_visit(stop) and way.can_leave(stop)) }
 }
 
 // The visits before `count` have tried all their coils.
-spec fn are_finished(
-  way: Maze,
-  trails: [survey.Trail],
-  target: Int,
-  best: Int,
-  count: Int,
-) -> Bool {
+spec fn are_finished(way: Maze, trails: [survey.Trail], goal: Int, best: Int, count: Int) -> Bool {
   opaque
 
-  every at, trail in trails { at >= count or is_finished(way, trails, target, best, trail) }
+  every at, trail in trails { at >= count or is_finished(way, trails, goal, best, trail) }
 }
 
 // The visits that were added have made this many laps.
@@ -87,7 +81,7 @@ spec fn extends(before: [survey.Trail], after: [survey.Trail], laps: Int) -> Boo
 spec fn has_tried(
   way: Maze,
   trails: [survey.Trail],
-  target: Int,
+  goal: Int,
   best: Int,
   trail: survey.Trail,
   end: Int,
@@ -95,8 +89,7 @@ spec fn has_tried(
   opaque
 
   every coil in trail.first..min(end, way.strides.size) {
-    is_followed(way, trails, target, best, trail, coil)
-      and is_no_better(way, target, best, trail, coil)
+    is_followed(way, trails, goal, best, trail, coil) and is_no_better(way, goal, best, trail, coil)
   }
 }
 

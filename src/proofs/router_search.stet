@@ -115,22 +115,22 @@ spec fn Progress.follows(self, before: Progress) -> Bool {
 }
 
 // Every useful lap from this visit is seen to.
-spec fn Progress.has_followed(self, target: Int, trail: Trail) -> Bool {
+spec fn Progress.has_followed(self, goal: Int, trail: Trail) -> Bool {
   opaque
 
   every coil in trail.first..trail.end {
     (stop, laps) = (survey.next_stop(@way, trail, coil), trail.route.size + 1)
     not @way.can_enter(trail.stop, coil)
-      or not survey.is_useful(@way, target, @best, stop, laps)
+      or not survey.is_useful(@way, goal, @best, stop, laps)
       or @meets(Need { stop, laps, first: first_after(@way.strides, @way.steps, coil) })
   }
 }
 
 // That's so for the first `count` visits, and each settled stop has a visit for all coils.
-spec fn Progress.is_thorough(self, target: Int, count: Int, settled: [u64], laps: Int) -> Bool {
+spec fn Progress.is_thorough(self, goal: Int, count: Int, settled: [u64], laps: Int) -> Bool {
   opaque
 
-  (every at, trail in @trails { at >= count or @has_followed(target, trail) })
+  (every at, trail in @trails { at >= count or @has_followed(goal, trail) })
     and every stop in 0..64 * settled.size {
       not is_set(settled, stop) or @meets(Need { stop, laps, first: 0 })
     }
@@ -144,17 +144,17 @@ proof fn meets_more(progress: Progress, need: Need, laps: Int, first: Int) {
 proof fn still_thorough(
   before: Progress,
   after: Progress,
-  target: Int,
+  goal: Int,
   count: Int,
   settled: [u64],
   laps: Int,
   more_laps: Int,
 ) {
-  require before.is_thorough(target, count, settled, laps), after.follows(before), more_laps >= laps
+  require before.is_thorough(goal, count, settled, laps), after.follows(before), more_laps >= laps
   require after.way == before.way, after.best <= before.best
   require 0 <= count <= min(before.trails.size, after.trails.size)
   require every at in 0..count { after.trails[at] == before.trails[at] }
-  claim after.is_thorough(target, count, settled, more_laps)
+  claim after.is_thorough(goal, count, settled, more_laps)
 }
 
 // Taking a coil from the first branch loses nothing, once its stop has a visit.
@@ -260,7 +260,7 @@ spec fn is_soonest(
 proof fn search_is_over(
   progress: Progress,
   visits: [Visit],
-  target: Int,
+  goal: Int,
   settled: [u64],
   laps: Int,
   wanted: [u64],
@@ -270,9 +270,9 @@ proof fn search_is_over(
 ) {
   spec (way, trails) = (progress.way, progress.trails)
 
-  require in_order(way.strides), way.strides.size <= 64, target > 0, way.has_no_way_before(target)
+  require in_order(way.strides), way.strides.size <= 64, goal > 0, way.has_no_way_before(goal)
   require progress.head >= progress.tail, best <= progress.best, covers(way, trails, 0, 0, 0)
-  require progress.is_thorough(target, trails.size, settled, laps),
+  require progress.is_thorough(goal, trails.size, settled, laps),
     are_traced(way, visits, trails, trails.size)
   require are_wanted(way, wanted, known),
     is_soonest(way, visits, trails.size, wanted, best, best_visit)
@@ -280,5 +280,5 @@ proof fn search_is_over(
 
   claim way.has_no_way_before(best)
 
-  survey.nothing_is_missed(way, trails, target, best)
+  survey.nothing_is_missed(way, trails, goal, best)
 }
