@@ -2,7 +2,7 @@
 // whole ticks.
 
 // These keep the bitmaps small. At a nanosecond a tick, the longest delay is 200 km of fiber.
-pub const max_delay = 1_000_000
+pub const delay_cap = 1_000_000
 pub const max_length = 1_000_000
 pub const max_ports = 1024
 pub const max_coils = 1024
@@ -12,11 +12,11 @@ pub const max_laps = 100
 pub const max_tick = 4_000_000_000_000_000_000
 
 pub type Tick = Int where 0 <= it <= max_tick
-pub type End = Int where 0 <= it <= max_tick + max_delay + max_length  // when a packet has left
+pub type End = Int where 0 <= it <= max_tick + delay_cap + max_length  // when a packet has left
 pub type Length = Int where 1 <= it <= max_length
-pub type CoilDelay = Int where 1 <= it <= max_delay
+pub type CoilDelay = Int where 1 <= it <= delay_cap
 pub type LapLimit = Int where 0 <= it <= max_laps
-pub type DelayLimit = Int where 0 <= it <= max_delay
+pub type DelayLimit = Int where 0 <= it <= delay_cap  // what the user asks for, by --max-delay
 
 // Outputs and flows are numbered from 0.
 pub data Packet { arrival: Tick, length: Length, output: u32, flow: u32 }
@@ -51,7 +51,7 @@ pub spec fn in_order(delays: [Int]) -> Bool {
   }
 }
 
-// Returns none if the laps could add up to more than `max_delay`, whatever the limit on delay.
+// Returns none if the laps could add up to more than `delay_cap`, whatever the limit on delay.
 pub fn Design.of(
   coils: [CoilDelay],
   lap_limit: LapLimit,
@@ -64,7 +64,7 @@ pub fn Design.of(
   }
 
   design = Design { coils: coils.sorted(), lap_limit, delay_limit }
-  if design.longest_delay() <= max_delay { design } else { none }
+  if design.longest_delay() <= delay_cap { design } else { none }
 }
 
 // Returns a design with the same limits, and just these of its coils.

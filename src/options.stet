@@ -15,19 +15,22 @@ import ./tick_list
 // Each SET is `none` or a list of coil delays, such as 1,2,4,8. In a list, 1..8 is a range,
 // 10..80:10 is a range in steps of 10, and 5x3 is three of 5.
 pub data Options {
-  laps: LapLimit = 3,      // how many times a packet may go through a coil
-  max_delay: DelayLimit?,  // lose a packet rather than delay it by more than this
-  target: Text?,           // choose coils from each SET, to lose at most this share, such as 0.1%
-  start: Text?,            // with --target, begin from these coils, which each SET must have
-  each_coil: Bool,         // also print the use of each coil
-  schedule: Bool,          // list what became of each packet instead, for one SET
+  laps: LapLimit = 3,        // how many times a packet may go through a coil
+  delay_limit: DelayLimit?,  // lose a packet rather than delay it by more than this
+  target: Text?,             // choose coils from each SET, to lose at most this share, such as 0.1%
+  start: Text?,              // with --target, begin from these coils, which each SET must have
+  each_coil: Bool,           // also print the use of each coil
+  schedule: Bool,            // list what became of each packet instead, for one SET
   command: Command,
 }
   where not (schedule and each_coil), "--schedule and --each-coil can't be used together",
     start is none or target is not none, "--start can't be used without --target"
 
 pub Options is cli.Cli {
-  target as "--target P%", start as "--start SET", command as "COMMAND"
+  delay_limit as "--max-delay",
+  target as "--target P%",
+  start as "--start SET",
+  command as "COMMAND"
 }
 
 pub type Command =
@@ -62,11 +65,11 @@ pub fn Options.parse_proposals(self) -> List<Proposal> {
 fn Options.parse_design(self, name: Str) -> Design {
   coils = set_name.parse(name) else fail Failure.bad_option(
     "`{name}` isn't a set of coils: expected `none`, or a list such as 1,2,4 or 1..8 of at most "
-      + "{model.max_coils} delays from 1 to {model.max_delay}"
+      + "{model.max_coils} delays from 1 to {model.delay_cap}"
   )
 
-  Design.of(coils, @laps, @max_delay) else fail Failure.bad_option(
-    "{@laps} laps of `{name}` could take more than {model.max_delay} ticks: use a longer tick"
+  Design.of(coils, @laps, @delay_limit) else fail Failure.bad_option(
+    "{@laps} laps of `{name}` could take more than {model.delay_cap} ticks: use a longer tick"
   )
 }
 

@@ -103,7 +103,7 @@ test "the longest delay works at the last tick" {
     (model.max_tick, model.max_length, 0, 0),
     (model.max_tick, model.max_length, 0, 0),
   ]
-  expect routes([model.max_delay], 1, rows) == ["direct", "1000000"]
+  expect routes([model.delay_cap], 1, rows) == ["direct", "1000000"]
 }
 
 test "a delay may equal the limit, and a packet that would pass it is lost" {
@@ -358,7 +358,7 @@ test "the gridded switch agrees with the general one" (seed: u32) {
   }
 
   longest = strides.max() else 1
-  laps = any_laps(edit rng, min(1023 / longest, model.max_delay / (longest * step)))
+  laps = any_laps(edit rng, min(1023 / longest, model.delay_cap / (longest * step)))
   design = new_design(strides.map(stride => CoilDelay(stride * step)), laps)
   packets = any_packets(edit rng, lengths)
   expect Scheduler.new(design, shape_of(packets)).kind is :gridded(_)

@@ -8,7 +8,7 @@ const no_coils = "none"
 pub fn parse(name: Str) -> List<CoilDelay>? {
   if name == no_coils { return List<CoilDelay>() }
 
-  delays = try tick_list.parse(name, model.max_delay, model.max_coils)
+  delays = try tick_list.parse(name, model.delay_cap, model.max_coils)
   delays.map(delay => CoilDelay(delay))
 }
 
