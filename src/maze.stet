@@ -116,6 +116,12 @@ pub spec fn strides_of(delays: [Int], step: Int) -> [Int] {
 pub spec fn longest(strides: [Int]) -> Int { strides.last() else 0 }
 pub spec fn count_stops(strides: [Int], lap_limit: Int) -> Int { longest(strides) * lap_limit + 1 }
 
+// Just the first `count` coils are shorter than `steps`.
+pub spec fn counts_shorter(strides: [Int], steps: Int, count: Int) -> Bool {
+  0 <= count <= strides.size
+    and every coil, stride in strides { (coil < count) == (stride < steps) }
+}
+
 // The longest delay that keeps to both of the ledger's limits.
 pub spec fn longest_permitted(ledger: Ledger) -> Int {
   by_laps = longest(ledger.delays) * ledger.lap_limit

@@ -1,4 +1,4 @@
-// What became of a few packets in a row. Counting or listing that afterward keeps the schedulers'
+// What became of a few packets in a row. Counting or listing that afterward keeps the switches'
 // loops short, and lets a tally run without a branch that's hard to predict.
 import ./model { CoilDelay, Design, Packet }
 import ./rules { Fate, Ledger, delay_of, is_lawful, ledger_of }
@@ -86,7 +86,7 @@ pub fn Outcomes.new(design: Design, step: CoilDelay) -> Outcomes {
   claim result.step == step and result.design == design and result.ledger == Ledger.empty(design)
   claim result.earlier.is_empty() and result.is_about([])
 
-  // A scheduler may write two laps that it doesn't count.
+  // A switch may write two laps that it doesn't count.
   room = max_packets * design.lap_limit + 2
   Outcomes {
     step,

@@ -7,11 +7,10 @@
 part router_search, proofs/router, proofs/router_search
 
 import ./bitmaps { add_window, bits_from, is_set, lowest, window, without_lowest }
-import ./maze { Maze, count_stops, longest, strides_of }
+import ./maze { Maze, count_stops, counts_shorter, longest, strides_of }
 import ./model { CoilDelay, Design, LapLimit, in_order }
 import ./outcomes { Outcomes }
 import ./rules { Rival, first_after }
-import ./stops { counts_shorter }
 import ./survey { Trail, covers, with_trail }
 
 pub const max_coils = 64

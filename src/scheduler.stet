@@ -1,13 +1,13 @@
 // Runs batches of packets through the fastest kind of switch that suits a design and its traffic.
 // All kinds give the same answers.
+import ./general { GeneralSwitch }
 import ./gridded { GriddedSwitch }
 import ./model { Design, Packet, TrafficShape }
 import ./outcomes { Outcomes }
 import ./rules { Ledger }
 import ./slotted { SlottedSwitch }
-import ./switch { Switch }
 
-type Kind = slotted(SlottedSwitch) | gridded(GriddedSwitch) | general(Switch)
+type Kind = slotted(SlottedSwitch) | gridded(GriddedSwitch) | general(GeneralSwitch)
 
 pub type Scheduler { kind: Kind, pub readonly outcomes: Outcomes }
   // The switch's bitmaps have just what the packets so far have booked.
@@ -33,7 +33,7 @@ pub fn Scheduler.new(design: Design, shape: TrafficShape) -> Scheduler {
 }
 
 fn Scheduler.general(design: Design, shape: TrafficShape) -> Scheduler {
-  Scheduler { kind: :general(Switch.new(design, shape)), outcomes: Outcomes.new(design, 1) }
+  Scheduler { kind: :general(GeneralSwitch.new(design, shape)), outcomes: Outcomes.new(design, 1) }
 }
 
 // Adds outputs and flows, for traffic whose shape has grown. Returns false if the switch can't take
@@ -77,7 +77,7 @@ fn Scheduler.schedule(edit self, packets: [Packet]) {
   }
 }
 
-fn schedule_each(edit switch: Switch, packets: [Packet], edit found: Outcomes) {
+fn schedule_each(edit switch: GeneralSwitch, packets: [Packet], edit found: Outcomes) {
   proved require switch.shows(found.ledger), found.is_about([]), found.step == 1
   claim switch.shows(found.ledger) and found.is_about(packets)
 

@@ -1,5 +1,5 @@
 // The delays that a set of coils can add up to, worked out once for each design.
-import ./maze { Maze, are_strides, count_stops, longest, strides_of }
+import ./maze { Maze, are_strides, count_stops, counts_shorter, longest, strides_of }
 import ./model { Design, in_order }
 import ./reach { can_reach }
 import ./rules { Rival, delay_of, first_after }
@@ -33,12 +33,6 @@ spec fn skips_no_route(next_stops: [u32], strides: [Int], lap_limit: Int) -> Boo
       rival.route.size > lap_limit or not stop <= delay_of(strides, rival.route) < next
     }
   }
-}
-
-// Just the first `count` coils are shorter than `steps`.
-pub spec fn counts_shorter(strides: [Int], steps: Int, count: Int) -> Bool {
-  0 <= count <= strides.size
-    and every coil, stride in strides { (coil < count) == (stride < steps) }
 }
 
 pub fn Stops.new(design: Design) -> Stops {

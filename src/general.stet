@@ -1,11 +1,12 @@
-// The scheduler, which gives each packet a departure as it arrives, or loses it.
+// A switch for any coils and any packets, whose bitmaps have a bit for each tick. It's the slowest
+// of the three.
 import ./bookings { Booking, last_end }
 import ./buffer { Buffer }
 import ./model { Design, Packet, TrafficShape }
 import ./rules { Fate, Ledger, delay_of }
 import ./timeline { Timeline }
 
-pub type Switch {
+pub type GeneralSwitch {
   longest_delay: Size,
   empty_output: Timeline,
   buffer: Buffer,
@@ -15,7 +16,7 @@ pub type Switch {
 }
 
 // The bitmaps and the flows' ends have just the ledger's bookings.
-pub spec fn Switch.shows(self, ledger: Ledger) -> Bool {
+pub spec fn GeneralSwitch.shows(self, ledger: Ledger) -> Bool {
   @buffer.shows(ledger)
     and (every tick: Int { not @empty_output.is_booked(tick) })
     and show_all(@outputs, ledger.outputs)
@@ -28,11 +29,11 @@ spec fn show_all(outputs: [Timeline], made: [Booking]) -> Bool {
   bookings.are_within(made, outputs.size) and every at, output in outputs { output.shows(made, at) }
 }
 
-pub fn Switch.new(design: Design, shape: TrafficShape) -> Switch {
+pub fn GeneralSwitch.new(design: Design, shape: TrafficShape) -> GeneralSwitch {
   claim result.shows(Ledger.empty(design))
 
   empty_output = Timeline.new(design.longest_delay() + shape.longest_packet)
-  Switch {
+  GeneralSwitch {
     longest_delay: design.longest_delay(),
     buffer: Buffer.new(design, shape.longest_packet),
     outputs: List.filled(shape.outputs, empty_output),
@@ -43,7 +44,7 @@ pub fn Switch.new(design: Design, shape: TrafficShape) -> Switch {
 
 // Adds outputs and flows, or returns false if the packets are too long for the bitmaps. A coil's is
 // the same size as an output's.
-pub fn Switch.make_room(edit self, shape: TrafficShape, ledger: ProofOnly<Ledger>) -> Bool {
+pub fn GeneralSwitch.make_room(edit self, shape: TrafficShape, ledger: ProofOnly<Ledger>) -> Bool {
   proved require @shows(ledger)
   claim @shows(ledger)
 
@@ -61,7 +62,7 @@ pub fn Switch.make_room(edit self, shape: TrafficShape, ledger: ProofOnly<Ledger
 
 // Books the packet's earliest free departure and returns its delay, or none if the packet is lost.
 // Packets must be given in order of arrival.
-pub fn Switch.schedule(edit self, packet: Packet, ledger: ProofOnly<Ledger>) -> Size? {
+pub fn GeneralSwitch.schedule(edit self, packet: Packet, ledger: ProofOnly<Ledger>) -> Size? {
   proved require @shows(ledger)
   claim ledger.is_right(@fate(packet, result)) and @shows(ledger.after(@fate(packet, result)))
   claim if result is some(delay) { delay == delay_of(ledger.delays, @route()) }
@@ -105,8 +106,8 @@ pub fn Switch.schedule(edit self, packet: Packet, ledger: ProofOnly<Ledger>) -> 
 }
 
 // The coils of the packet that was last scheduled.
-pub fn Switch.route(self) -> [Int] { @buffer.route }
+pub fn GeneralSwitch.route(self) -> [Int] { @buffer.route }
 
-pub spec fn Switch.fate(self, packet: Packet, delay: Size?) -> Fate {
+pub spec fn GeneralSwitch.fate(self, packet: Packet, delay: Size?) -> Fate {
   Fate { packet, is_delivered: delay is not none, route: @buffer.route }
 }
