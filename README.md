@@ -99,7 +99,7 @@ The largest sets are far slower still. `1..1024 --laps 100 --ports 64 --lengths 
 There may be up to 1,024 outputs, 1,024 coils in a set, 100 laps and a billion random packets. A packet, and the longest coil times `--laps`, may each last up to a million ticks.
 
 ## What's proved and what's tested
-**Proved of all three switches,** for every set of coils and all packets. src/rules.stet states the rules.
+**Proved of all three switches,** for every set of coils and all packets. src/switches/rules.stet states the rules.
 - Each packet is delivered or lost, once and in turn, and that never changes afterward.
 - A set's counts of packets and of lost packets are right.
 - No two packets overlap at a coil's entrance or at an output, and none overlaps itself.

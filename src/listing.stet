@@ -1,7 +1,7 @@
 // Lists what became of each packet. That goes in a comment, so the list can be read as a trace.
 import ./feed { Feed }
 import ./model { Design }
-import ./scheduler { Scheduler }
+import ./switches/scheduler { Scheduler }
 
 pub fn write<E>(edit feed: Feed, design: Design, add: fn([u8]) fails E) {
   (outputs, flows) = feed.names()

@@ -1,7 +1,7 @@
 // A design's switch, and the tally of what it has done so far.
 import ./model { Design, Packet, TrafficShape }
-import ./outcomes
-import ./scheduler { Scheduler }
+import ./switches/outcomes
+import ./switches/scheduler { Scheduler }
 import ./tally { Tally }
 
 pub type Run { scheduler: Scheduler, pub readonly tally: Tally }

@@ -1,6 +1,6 @@
 // Counts what became of the packets, and works out loss, delay and use from that.
 import ./model { CoilDelay, Design, Length, Packet, TrafficShape }
-import ./outcomes { Outcomes, count_lost }
+import ./switches/outcomes { Outcomes, count_lost }
 
 pub type Tally {
   pub readonly delivered: Int = 0,

@@ -1,6 +1,6 @@
 // What became of a few packets in a row. Counting or listing that afterward keeps the switches'
 // loops short, and lets a tally run without a branch that's hard to predict.
-import ./model { CoilDelay, Design, Packet }
+import ../model { CoilDelay, Design, Packet }
 import ./rules { Fate, Ledger, delay_of, is_lawful, ledger_of }
 
 pub const max_packets = 256

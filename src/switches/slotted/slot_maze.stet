@@ -1,9 +1,9 @@
 // The maze of a one-tick packet, which fits in any coil. So only the coils' delays matter, and the
 // maze has one coil of each delay up to the longest. Nothing here is compiled.
-import ./bookings { Booking, is_taken }
-import ./maze { Maze, count_stops, longest }
-import ./model { Packet, in_order }
-import ./rules { Fate, Ledger, Rival, delay_of }
+import ../../model { Packet, in_order }
+import ../bookings { Booking, is_taken }
+import ../maze { Maze, count_stops, longest }
+import ../rules { Fate, Ledger, Rival, delay_of }
 
 // A packet that comes to the coils at this tick could be held for this delay, by one lap or none.
 pub spec fn is_open(delays: [Int], made: [Booking], tick: Int, delay: Int) -> Bool {

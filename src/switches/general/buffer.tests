@@ -1,5 +1,5 @@
 import random
-import ./model { CoilDelay }
+import ../../model { CoilDelay }
 
 // Measured lengths, lengths that double, several of each length, or any.
 fn any_coils(edit rng: random.Rng) -> List<Int> {

@@ -1,15 +1,15 @@
 // The coils of a switch, and the search for a packet's earliest free route through them.
 part buffer_layers, buffer_probe, proofs/buffer
 
-import ./bookings { Booking, last_end }
+import ../../model { Design, Length, Packet }
+import ../bookings { Booking, last_end }
+import ../maze { Maze, are_strides, tick_at }
+import ../rules { Fate, Ledger, Rival, delay_of, first_after, first_next }
+import ../survey { covers, is_finished, is_followed, is_no_better }
 import ./costs { Costs }
 import ./dead_ends { DeadEnds, Position }
-import ./maze { Maze, are_strides, tick_at }
-import ./model { Design, Length, Packet }
 import ./reach { can_reach, can_reach_by }
-import ./rules { Fate, Ledger, Rival, delay_of, first_after, first_next }
 import ./stops { Stops }
-import ./survey { covers, is_finished, is_followed, is_no_better }
 import ./timeline { Timeline }
 import ./visits { Visits, are_traced }
 

@@ -1,5 +1,5 @@
 // Remembers where the probe has looked in vain for a route to one stop, its *goal*.
-import ./maze { Maze }
+import ../maze { Maze }
 import ./reach { can_reach }
 
 // A packet that's at `stop`, and may go on to `first_coil` or any later one.

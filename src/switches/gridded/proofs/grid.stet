@@ -1,4 +1,4 @@
-// What a footprint means, in the terms of src/cells.stet.
+// What a footprint means, in the terms of cells.stet.
 part of grid
 
 proof fn multiplying_divides(n: Int, step: Int, inverse: Int) {

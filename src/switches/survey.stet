@@ -1,8 +1,8 @@
 // Why a breadth-first search can end. Both the general switch's search and the router's keep a
 // list of the visits that they've made, and show that these leave no lap untried which could
 // matter. Nothing here is compiled.
+import ../model { in_order }
 import ./maze { Maze, longest }
-import ./model { in_order }
 import ./rules { Rival, first_after, first_next }
 
 // A visit to a stop, by some route. It's the one that tries the coils from `first` up to `end`.

@@ -1,14 +1,14 @@
 // A switch for packets of one tick, and coils of less than 64. A stop is one tick.
 part proofs/slotted
 
-import ./bitmaps { lowest }
-import ./bookings { are_last_ends, are_over_by }
-import ./maze { Maze, longest }
-import ./model { CoilDelay, Design, End, LapLimit, Packet, TrafficShape }
-import ./outcomes { Outcomes }
-import ./ring { Ring }
-import ./router { Request, Router }
-import ./rules { Fate, Ledger, Rival, are_out_by, delay_of }
+import ../../model { CoilDelay, Design, End, LapLimit, Packet, TrafficShape }
+import ../bitmaps { lowest }
+import ../bookings { are_last_ends, are_over_by }
+import ../fast/ring { Ring }
+import ../fast/router { Request, Router }
+import ../maze { Maze, longest }
+import ../outcomes { Outcomes }
+import ../rules { Fate, Ledger, Rival, are_out_by, delay_of }
 import ./slot_maze { are_reached, can_hop, can_reach, ladder, lead_to, maze_of, stop_limit, usable }
 import ./slots { Coils, Delay, Output, Position, ring_size }
 

@@ -2,8 +2,8 @@
 // bookings. Whatever solves a packet's maze keeps the rules. Nothing here is compiled.
 part proofs/maze
 
+import ../model { Packet, in_order }
 import ./bookings { is_free }
-import ./model { Packet, in_order }
 import ./rules { Fate, Ledger, Rival, delay_of, first_after, first_next }
 
 pub spec data Maze {

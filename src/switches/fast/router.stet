@@ -6,12 +6,12 @@
 // so that they need few guards.
 part router_search, proofs/router, proofs/router_search
 
-import ./bitmaps { add_window, bits_from, is_set, lowest, window, without_lowest }
-import ./maze { Maze, count_stops, counts_shorter, longest, strides_of }
-import ./model { CoilDelay, Design, LapLimit, in_order }
-import ./outcomes { Outcomes }
-import ./rules { Rival, first_after }
-import ./survey { Trail, covers, with_trail }
+import ../../model { CoilDelay, Design, LapLimit, in_order }
+import ../bitmaps { add_window, bits_from, is_set, lowest, window, without_lowest }
+import ../maze { Maze, count_stops, counts_shorter, longest, strides_of }
+import ../outcomes { Outcomes }
+import ../rules { Rival, first_after }
+import ../survey { Trail, covers, with_trail }
 
 pub const max_coils = 64
 pub const max_stops = 1024

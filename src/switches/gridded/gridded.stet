@@ -1,15 +1,15 @@
 // A switch for packets of many ticks, whose coils are all whole numbers of rows in a grid.
 part proofs/gridded
 
-import ./bitmaps
-import ./bookings { are_last_ends, last_end }
+import ../../model { Design, End, Packet, TrafficShape }
+import ../bitmaps
+import ../bookings { are_last_ends, last_end }
+import ../fast/ring { Ring }
+import ../fast/router { Request, Router, Stop }
+import ../maze { Maze, are_strides, strides_of }
+import ../outcomes { Outcomes }
+import ../rules { Ledger }
 import ./grid { Entrances, Footprint, Footprints, Grid, Outputs }
-import ./maze { Maze, are_strides, strides_of }
-import ./model { Design, End, Packet, TrafficShape }
-import ./outcomes { Outcomes }
-import ./ring { Ring }
-import ./router { Request, Router, Stop }
-import ./rules { Ledger }
 
 pub type GriddedSwitch {
   pub readonly grid: Grid,

@@ -1,5 +1,5 @@
 import random
-import ./model { CoilDelay, DelayLimit, LapLimit }
+import ../model { CoilDelay, DelayLimit, LapLimit }
 
 // What became of a delivered packet: its delay, and the coils that it went through, in order.
 data Fate { delay: Int, coils: List<Int> }

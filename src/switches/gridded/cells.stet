@@ -1,6 +1,6 @@
-// Why a grid's coarse marks are exact to the tick. src/grid.stet says what rows, cells and points
-// are. Nothing here is compiled.
-import ./bookings { Booking, added, is_free }
+// Why a grid's coarse marks are exact to the tick. grid.stet says what rows, cells and points are.
+// Nothing here is compiled.
+import ../bookings { Booking, added, is_free }
 
 // The ticks in a row, and in a cell.
 pub spec data Layout { step: Int, size: Int } where 1 <= size <= 255, 1 <= step <= 16 * size

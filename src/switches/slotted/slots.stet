@@ -7,12 +7,12 @@
 part proofs/slots
 
 import masks
-import ./bitmaps { is_set, lowest }
-import ./bookings { Booking, added, are_over_by, is_taken, last_end }
-import ./maze { Maze }
-import ./model { CoilDelay, Packet, in_order }
-import ./ring { Turn }
-import ./rules { Ledger, are_out_by, delay_of }
+import ../../model { CoilDelay, Packet, in_order }
+import ../bitmaps { is_set, lowest }
+import ../bookings { Booking, added, are_over_by, is_taken, last_end }
+import ../fast/ring { Turn }
+import ../maze { Maze }
+import ../rules { Ledger, are_out_by, delay_of }
 import ./slot_maze { can_hop, is_open, maze_of, stop_limit, usable }
 
 pub const ring_size = 1024

@@ -4,7 +4,7 @@
 // The table runs on past the end of its ring, by as far as a booking can reach. So the future is
 // always in one piece, and can be read with vector loads and no masks. When the present comes
 // round, what's in that overhang wraps to the front.
-import ./model { Tick }
+import ../../model { Tick }
 
 pub type Ring {
   pub readonly size: Size where it > 0,

@@ -15,12 +15,12 @@
 part grid_entrances, grid_outputs, proofs/grid, proofs/grid_entrances, proofs/grid_outputs
 
 import masks
-import ./bookings { Booking, added, is_free }
+import ../../model { CoilDelay, Design, Packet, TrafficShape }
+import ../bookings { Booking, added, is_free }
+import ../fast/ring { Turn, entry_at, table_start }
+import ../fast/router { Steps, Stop, Wait, max_steps, max_stops }
+import ../outcomes { max_packets }
 import ./cells { Layout, Spot, Stretch }
-import ./model { CoilDelay, Design, Packet, TrafficShape }
-import ./outcomes { max_packets }
-import ./ring { Turn, entry_at, table_start }
-import ./router { Steps, Stop, Wait, max_steps, max_stops }
 
 pub const max_coils = 32
 const max_cells = 16

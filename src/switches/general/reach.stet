@@ -1,7 +1,7 @@
 // Why the probe can give up on a stop. Nothing here is compiled.
-import ./maze { Maze, longest }
-import ./model { in_order }
-import ./rules { Rival, first_after, first_next }
+import ../../model { in_order }
+import ../maze { Maze, longest }
+import ../rules { Rival, first_after, first_next }
 
 // From `stop`, a packet that may go on to `first_coil` or any later one could get to the goal in
 // at most this many laps.

@@ -1,7 +1,7 @@
 // The queue of a route search, which also knows what's left to try from each stop.
-import ./bitmaps { first_bit_from, is_set }
-import ./maze { Maze }
-import ./survey { Trail, covers, is_real, with_trail }
+import ../bitmaps { first_bit_from, is_set }
+import ../maze { Maze }
+import ../survey { Trail, covers, is_real, with_trail }
 
 // One way to get to a stop, by `coil` from the visit at `previous`. It has to try the coils from
 // `first_coil` up to `end_coil`, since earlier visits to this stop try the rest.

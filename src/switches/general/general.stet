@@ -1,9 +1,9 @@
 // A switch for any coils and any packets, whose bitmaps have a bit for each tick. It's the slowest
 // of the three.
-import ./bookings { Booking, last_end }
+import ../../model { Design, Packet, TrafficShape }
+import ../bookings { Booking, last_end }
+import ../rules { Fate, Ledger, delay_of }
 import ./buffer { Buffer }
-import ./model { Design, Packet, TrafficShape }
-import ./rules { Fate, Ledger, delay_of }
 import ./timeline { Timeline }
 
 pub type GeneralSwitch {

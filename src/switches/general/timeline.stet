@@ -1,6 +1,6 @@
 // The future of one coil's entrance or one output, as a circular bitmap with a bit for each tick.
-import ./bitmaps { Bit, first_bit_from }
-import ./bookings { Booking, added, is_free, is_taken }
+import ../bitmaps { Bit, first_bit_from }
+import ../bookings { Booking, added, is_free, is_taken }
 
 // Ticks in which nothing happens cost nothing. A word is only wiped when a booking first reaches
 // it, so from `free_from` on the words may hold leftovers of an earlier turn, and are never read.

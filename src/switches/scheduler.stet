@@ -1,11 +1,11 @@
 // Runs batches of packets through the fastest kind of switch that suits a design and its traffic.
 // All kinds give the same answers.
-import ./general { GeneralSwitch }
-import ./gridded { GriddedSwitch }
-import ./model { Design, Packet, TrafficShape }
+import ../model { Design, Packet, TrafficShape }
+import ./general/general { GeneralSwitch }
+import ./gridded/gridded { GriddedSwitch }
 import ./outcomes { Outcomes }
 import ./rules { Ledger }
-import ./slotted { SlottedSwitch }
+import ./slotted/slotted { SlottedSwitch }
 
 type Kind = slotted(SlottedSwitch) | gridded(GriddedSwitch) | general(GeneralSwitch)
 

@@ -1,8 +1,8 @@
 // The delays that a set of coils can add up to, worked out once for each design.
-import ./maze { Maze, are_strides, count_stops, counts_shorter, longest, strides_of }
-import ./model { Design, in_order }
+import ../../model { Design, in_order }
+import ../maze { Maze, are_strides, count_stops, counts_shorter, longest, strides_of }
+import ../rules { Rival, delay_of, first_after }
 import ./reach { can_reach }
-import ./rules { Rival, delay_of, first_after }
 
 // Every delay is a multiple of `step`, so the tables count in steps, and stay small when the coils
 // are multiples of one length. A *stop* is a delay in steps, at which a packet is between coils.

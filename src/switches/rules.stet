@@ -2,8 +2,8 @@
 // A *route* is the numbers of the coils that a packet goes through, in order.
 part proofs/rules
 
+import ../model { DelayLimit, Design, Packet, in_order }
 import ./bookings { Booking, added, is_free, last_end }
-import ./model { DelayLimit, Design, Packet, in_order }
 
 // What became of a packet. A lost one has an empty route.
 pub spec data Fate { packet: Packet, is_delivered: Bool, route: List<Int> }
