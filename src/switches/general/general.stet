@@ -64,17 +64,21 @@ pub fn GeneralSwitch.make_room(edit self, shape: TrafficShape, ledger: ProofOnly
 // Packets must be given in order of arrival.
 pub fn GeneralSwitch.schedule(edit self, packet: Packet, ledger: ProofOnly<Ledger>) -> Size? {
   proved require @shows(ledger)
+
+  // The packet gets the fate that the rules give it, and just that is booked.
   claim ledger.is_right(@fate(packet, result)) and @shows(ledger.after(@fate(packet, result)))
   claim if result is some(delay) { delay == delay_of(ledger.delays, @route()) }
 
-  // The output was free for the whole packet, and is booked for it now.
+  // `shows` says nothing of the ticks before a timeline's `now`, and doesn't say where that is. So
+  // it would still hold if an output skipped ahead, and the next three claims rule that out. This
+  // one adds that the packet's own ticks weren't skipped: they were free, and are booked now.
   claim if result is some(delay) {
     every tick in packet.arrival + delay..packet.arrival + delay + packet.length {
       not (old @outputs)[packet.output].is_booked(tick) and @outputs[packet.output].is_booked(tick)
     }
   }
 
-  // No output forgets a booking that's still to come.
+  // This adds that no output has skipped an earlier packet's booking that's still to come.
   claim every output in 0..(old @outputs).size {
     every tick: Int {
       if tick >= packet.arrival and (old @outputs)[output].is_booked(tick) {
@@ -83,16 +87,11 @@ pub fn GeneralSwitch.schedule(edit self, packet: Packet, ledger: ProofOnly<Ledge
     }
   }
 
-  // It leaves after its flow's last packet, and the flow's next one will have to wait for it.
-  claim if result is some(delay) {
-    packet.arrival + delay >= (old @flow_ends)[packet.flow]
-      and @flow_ends[packet.flow] == packet.arrival + delay + packet.length
-  }
+  // This adds that a lost packet doesn't move any output's `now` at all.
+  claim if result is none { identical(@outputs, old @outputs) }
 
-  claim every flow, end in old @flow_ends { @flow_ends[flow] >= end }
-  claim if result is none {
-    identical(@outputs, old @outputs) and @flow_ends == old @flow_ends
-  }
+  // `shows` fixes each flow's end, but not that there's still room for a flow with no bookings.
+  claim @flow_ends.size == old @flow_ends.size
 
   delay = try @buffer.find_route(packet, @outputs[packet.output], @flow_ends[packet.flow], ledger)
 
