@@ -1,3 +1,5 @@
+import ./helpers { is_near }
+
 fn usual() -> Pattern {
   Pattern { packets: 20_000, ports: 4, load: 0.8, lengths: [1], burst: 1.0, hotspot: 0.0, seed: 1 }
 }
@@ -81,8 +83,6 @@ test "a pattern offers the same, however many of its batches were taken" {
   expect generator.finish() == expected
 }
 
-fn is_near(measured: F64, expected: F64) -> Bool { (measured / expected - 1.0).abs() < 0.04 }
-
 test "packets come in order, fit the shape, and don't overlap on an input" (drawn: Pattern) {
   pattern = Pattern { ..drawn, packets: 200 }
   shape = pattern.shape()
@@ -114,7 +114,11 @@ test "inputs are as busy as the load says" {
   lengths: List<Length> = each([1], [40, 40, 1500])
   packets = packets_of(Pattern { ..usual(), ports: 3, load, lengths, burst: each(1.0, 2.5) })
   busy_ticks = packets.sum(packet => Int(packet.length))
-  expect is_near(F64(busy_ticks) / F64(3 * packets[packets.size - 1].arrival), load)
+  expect is_near(
+    F64(busy_ticks) / F64(3 * packets[packets.size - 1].arrival),
+    load,
+    tolerance: 0.04,
+  )
 }
 
 test "bursts have the mean size that was asked for" {
@@ -124,12 +128,16 @@ test "bursts have the mean size that was asked for" {
     bursts += Int(packets[at].arrival > packets[at - 1].arrival + 1)
   }
 
-  expect is_near(F64(packets.size) / F64(bursts), 4.0)
+  expect is_near(F64(packets.size) / F64(bursts), 4.0, tolerance: 0.04)
 }
 
 test "a hotspot gets its share, and the rest is spread evenly" {
   packets = packets_of(Pattern { ..usual(), hotspot: 0.2 })
   for output, share in [0.4, 0.2, 0.2, 0.2] {
-    expect is_near(F64(packets.count(packet => packet.output == output)) / 20_000.0, share)
+    expect is_near(
+      F64(packets.count(packet => packet.output == output)) / 20_000.0,
+      share,
+      tolerance: 0.04,
+    )
   }
 }

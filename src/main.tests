@@ -1,8 +1,8 @@
 // These tests run the real main on a simulated machine.
 import server/scenarios { CommandResult, run_command }
 import ./generator { Pattern }
+import ./helpers { name_of, new_design }
 import ./listing
-import ./model { Design }
 import ./tick_list
 import ./traffic { Traffic }
 
@@ -114,7 +114,7 @@ test "each option for random traffic reaches the packets" with scenarios {
 
   traffic = Traffic.generated(pattern)
   var feed = traffic.feed(), expected = List<u8>()
-  design = Design.of([3, 5], 2) else panic("it's short enough")
+  design = new_design([3, 5], 2)
   listing.write(edit feed, design, piece => expected.extend(piece))
 
   options = "--packets 200 --ports 5 --load 0.3 --lengths 2,7 --burst 4 --hotspot 0.6 --seed 9"
@@ -521,10 +521,6 @@ test "a start is refused unless every stock has its coils, before a packet is re
           + "stock, or start without them",
       )
   })
-}
-
-fn name_of(coils: [Int]) -> Text {
-  if coils.is_empty() { "none" } else { coils.map(delay => "{delay}").join(",") }
 }
 
 fn lost_in(report: Str) -> Int {

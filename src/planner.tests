@@ -1,4 +1,5 @@
 import random
+import ./helpers { name_of }
 
 // Takes what some sets lose, by their names. Any other loses 9, and the target is to lose at
 // most 2.
@@ -6,10 +7,6 @@ fn chosen(stock: [CoilDelay], losses: [(Str, Int)], start: [CoilDelay] = []) -> 
   answer =
     choose(stock, start, 2, coils => losses.first_where(row => row.0 == name_of(coils))?.1 else 9)
   "{name_of(answer.coils)}{if answer.is_miss { " misses" } else { "" }}"
-}
-
-fn name_of(coils: [CoilDelay]) -> Text {
-  if coils.is_empty() { "none" } else { coils.map(delay => "{delay}").join(",") }
 }
 
 test "growing stops as soon as the target is met" {
@@ -70,8 +67,8 @@ test "a miss keeps its starting coils, even those that do harm" {
   expect chosen([1, 2], [("none", 0)], start: [1, 2]) == "1,2 misses"
 }
 
-// The plain version is written from the ticket's words. It moves coils between two lists, and tries
-// every coil, even if there's another like it.
+// The plain version is written from the rule in NOTES.md. It moves coils between two lists, and
+// tries every coil, even if there's another like it.
 
 data Shelf { used: List<CoilDelay>, left: List<CoilDelay> }
 

@@ -1,3 +1,4 @@
+import ./helpers { new_design }
 import ./model { CoilDelay, Length, Packet, TrafficShape }
 
 // Each batch has two packets that want one output.
@@ -28,7 +29,7 @@ fn relayed(designs: [Design], lengths: [Length]) -> List<Tally>? {
 
 fn three_designs() -> List<Design> {
   sets: List<List<CoilDelay>> = [[1], [1, 2, 3], [2, 5000]]
-  sets.map(coils => Design.of(coils, 2) else panic("it's short enough"))
+  sets.map(coils => new_design(coils, 2))
 }
 
 test "designs that run at the same time each get every batch, in order" {

@@ -1,6 +1,7 @@
 // These work out each figure again from the text of the schedule, a packet at a time.
 import random
 import ./generator { Pattern }
+import ./helpers { new_design }
 import ./listing
 import ./model { CoilDelay, Length }
 import ./traffic { Traffic }
@@ -79,7 +80,7 @@ fn any_case(seed: u32) -> (Design, Pattern) {
     seed,
   }
 
-  (Design.of(coils, laps) else panic("it's short enough"), pattern)
+  (new_design(coils, laps), pattern)
 }
 
 test "the report's figures are those of the schedule" (seed: u32) {

@@ -1,4 +1,6 @@
-fn two_coils() -> Design { Design.of([4, 2], 2) else panic("it's short enough") }
+import ./helpers { new_design }
+
+fn two_coils() -> Design { new_design([4, 2], 2) }
 fn empty_tally() -> Tally { Tally.new(two_coils(), step: 2) }
 
 fn Tally.add_one(edit self, sent: Packet, delay: Int?, coils: [Int]) {

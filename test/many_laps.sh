@@ -1,26 +1,16 @@
 #!/bin/sh
-# Checks that sets whose laps add up to very many delays are quick. The limits are on CPU time, so a
-# busy machine doesn't matter, and each run needs about a fifth of its limit.
+# Checks that sets whose laps add up to very many delays are quick. Each run needs about a fifth of
+# its limit.
 set -eu
+. "$(dirname "$0")/helpers.sh"
 
-code=0
 mix=40x7,576x4,1500
-
-# Takes a limit in seconds, and then the sets and options for random traffic.
-expect_quick() {
-  seconds=$1
-  shift
-  (ulimit -t "$seconds"; "$PROGRAM" random "$@" > out) || {
-    echo "$*: failed, or took over $seconds s"
-    code=1
-  }
-}
 
 # Every route has to be the same as the breadth-first search alone gives.
 expect_schedule() {
   sum=$1
   shift
-  expect_quick 40 "$@" --schedule
+  expect_quick 40 random "$@" --schedule
   [ "$(md5sum < out)" = "$sum  -" ] || { echo "$*: a wrong schedule"; code=1; }
 }
 
@@ -38,7 +28,7 @@ expect_schedule 509a1c362dcaac4200e1d8ce7ff60bc3 \
 expect_figures() {
   figures=$1
   shift
-  expect_quick 10 "$@"
+  expect_quick 10 random "$@"
   [ "$(awk 'NR == 3 { $1 = ""; print }' out)" = " $figures" ] || { echo "$*: $(cat out)"; code=1; }
 }
 
@@ -71,14 +61,15 @@ draw_sets() {
     }'
 }
 
-expect_quick 25 $(draw_sets measured 1) --packets 40000 \
+expect_quick 25 random $(draw_sets measured 1) --packets 40000 \
   --laps 8 --lengths $mix --ports 2 --burst 30 --load 0.6
-expect_quick 10 $(draw_sets measured 2) --packets 40000 \
+expect_quick 10 random $(draw_sets measured 2) --packets 40000 \
   --laps 6 --lengths $mix --ports 4 --burst 100 --load 0.5
-expect_quick 25 $(draw_sets doubling 3) --packets 60000 --laps 12 --ports 4 --burst 100
-expect_quick 10 $(draw_sets doubling 4) --packets 20000 --laps 12 --lengths $mix --ports 2 --burst 10
+expect_quick 25 random $(draw_sets doubling 3) --packets 60000 --laps 12 --ports 4 --burst 100
+expect_quick 10 random $(draw_sets doubling 4) --packets 20000 \
+  --laps 12 --lengths $mix --ports 2 --burst 10
 
 # The probe would make this over ten times slower.
-expect_quick 20 1..1024 --laps 100 --ports 64 --lengths 1..1000000 --load 1 --packets 60
+expect_quick 20 random 1..1024 --laps 100 --ports 64 --lengths 1..1000000 --load 1 --packets 60
 
 exit $code

@@ -1,18 +1,13 @@
 #!/bin/sh
 # Checks that a packet's cost doesn't depend on how long its output stays busy, if its coils add up
-# to only a few delays. The limit is on CPU time, so a busy machine doesn't matter, and each run
-# needs only a small part of it.
+# to only a few delays. Each run needs only a small part of its limit.
 set -eu
-
-code=0
+. "$(dirname "$0")/helpers.sh"
 
 # Takes a trace, and tries it on no coils, on short ones and on some that are far apart.
-expect_quick() {
+try_sets() {
   for set in none 1..8 1000..8000:1000 333333 1,333333; do
-    (ulimit -t 5; "$PROGRAM" replay "$1" $set > out) || {
-      echo "$1, $set: failed, or took over 5 s"
-      code=1
-    }
+    expect_quick 5 replay "$1" $set
   done
 }
 
@@ -27,12 +22,12 @@ busy_trace() {
 }
 
 busy_trace 1000000 > longest
-expect_quick longest
+try_sets longest
 "$PROGRAM" replay longest none > out
 [ "$(awk 'NR == 3 { print $4 }' out)" = 2000000 ] || { echo "wrong loss: $(cat out)"; exit 1; }
 
 busy_trace 1000 > back_to_back
-expect_quick back_to_back
+try_sets back_to_back
 
 # One flow is held up at the start, so it books far ahead, and leaves gaps that are too small.
 awk 'BEGIN {
@@ -42,6 +37,6 @@ awk 'BEGIN {
     print tick + 5, 6, "east", tick
   }
 }' > small_gaps
-expect_quick small_gaps
+try_sets small_gaps
 
 exit $code

@@ -1,12 +1,9 @@
 import random
+import ../helpers { new_design }
 import ../model { CoilDelay, DelayLimit, LapLimit }
 
 // What became of a delivered packet: its delay, and the coils that it went through, in order.
 data Fate { delay: Int, coils: List<Int> }
-
-fn new_design(coils: [CoilDelay], laps: LapLimit, delay_limit: DelayLimit? = none) -> Design {
-  Design.of(coils, laps, delay_limit) else panic("a test's coils are short")
-}
 
 fn shape_of(packets: [Packet]) -> TrafficShape {
   longest_packet = packets.map(packet => packet.length).max() else 1

@@ -1,4 +1,5 @@
 import random
+import ../../helpers { new_design }
 import ../../model { CoilDelay }
 
 // Measured lengths, lengths that double, several of each length, or any.
@@ -20,7 +21,7 @@ test "the probe changes no packet's route" (seed: u32) {
   var rng = random.new(seed)
   coils = any_coils(edit rng).map(delay => CoilDelay(delay))
   delay_limit = if rng.chance(0.3) { model.DelayLimit.of(rng.below(1000)) } else { none }
-  design = Design.of(coils, rng.between(1, 9), delay_limit) else panic("they're short enough")
+  design = new_design(coils, rng.between(1, 9), delay_limit)
   longest = [1, 5, 90][rng.below(3)]
 
   // Tests don't keep proof-only values, so the ledger can stay empty.

@@ -1,4 +1,5 @@
 import random
+import ../../helpers { new_design }
 
 test "a quotient is exact on both sides of a multiple" (value: u16, multiple: u32) {
   divisor = 1 + Int(value) % max_step
@@ -10,7 +11,7 @@ test "a quotient is exact on both sides of a multiple" (value: u16, multiple: u3
 }
 
 fn grid_for(step: Int, shortest_packet: Int) -> Grid {
-  design = Design.of([step], 100) else panic("it's short enough")
+  design = new_design([step], 100)
   shape = TrafficShape { outputs: 2, flows: 1, shortest_packet, longest_packet: shortest_packet }
   Grid.of(design, shape) else panic("it suits a grid")
 }
