@@ -92,18 +92,21 @@ pub fn Design.common_step(self) -> Size {
   common
 }
 
-const most_steps_apart = 4
-
-// Whether the coils are close together: on average, only a few steps of this many ticks apart. That
-// only decides which searches are tried, and changes no answer.
-pub fn Design.is_dense(self, step: Int) -> Bool {
-  (@coils.last() else 0) <= most_steps_apart * @coils.size * step
-}
-
 pub proof fn factor_divides(whole: Int, part: Int, factor: Int) {
   require whole >= 0, part > 0, factor > 0, whole % part == 0, part % factor == 0
   claim whole % factor == 0
 }
+
+const most_steps_apart = 4
+
+// Whether a set's coils are only a few steps apart, on average. `longest_stride` is its longest
+// coil's delay in steps. This decides which searches are tried, and changes no answer.
+pub inline fn is_dense(longest_stride: Int, coil_count: Size) -> Bool {
+  longest_stride <= most_steps_apart * coil_count
+}
+
+expect is_dense(8, coil_count: 2)
+expect not is_dense(9, coil_count: 2)
 
 // A coil is called by its delay. If several have one delay, they're 4/1, 4/2 and so on.
 pub fn Design.coil_name(self, coil: Size) -> Text {
@@ -118,5 +121,3 @@ expect [0, 1, 2].map(coil => Design.of([4, 2, 4], 1)?.coil_name(coil) else "")
 expect Design.of([1, 4, 2], 3)?.coils == [1, 2, 4]
 expect Design.of([1, 500_000], 2)?.longest_delay() == 1_000_000
 expect Design.of([1, 500_001], 2) is none
-expect Design.of([10, 80], 1)?.is_dense(10) == true
-expect Design.of([10, 90], 1)?.is_dense(10) == false

@@ -43,7 +43,6 @@ pub type Router {
   strides: [Stop; max_coils + 1],
   longest_stride: Stop,
   is_ladder: Bool,  // whether the strides are consecutive, and less than 64
-  is_dense: Bool,
   ways: [Ways; table_size],
   shorter: [u64; table_size],  // for each number of steps, the coils that are shorter
   // For each byte of a mask of coils, a bit for each of their strides that's less than 64.
@@ -103,7 +102,6 @@ pub fn Router.new(design: Design, step: CoilDelay) -> Router {
     strides,
     longest_stride: used.last() else 0,
     is_ladder: every coil, stride in used { stride == used[0] + coil and stride < 64 },
-    is_dense: design.is_dense(step),
     ways: find_ways(used, design.lap_limit, stop_count),
     shorter: find_shorter(used),
     stride_bits: find_stride_bits(used),
@@ -394,7 +392,8 @@ pub inline fn Router.detour(
   if goal > @latest_stop { return none }
 
   // In a set with few of the possible strides, the goal can seldom be reached.
-  if @is_dense and @ways[goal].pairs | (@ways[goal].alone & request.free_now) == 0 {
+  if model.is_dense(@longest_stride, @coil_count)
+      and @ways[goal].pairs | (@ways[goal].alone & request.free_now) == 0 {
     first_lap = found.lap_count
     if @head_for_goal(request, edit found, way, free_coils)
         and found.lap_count - first_lap <= @lap_limit {

@@ -61,6 +61,7 @@ pub fn Buffer.new(design: Design, longest_packet: Length) -> Buffer {
   claim result.shows(Ledger.empty(design))
 
   stops = Stops.new(design)
+  longest_stride = (design.coils.last() else 0) / stops.step
   entrance = Timeline.new(design.longest_delay() + longest_packet)
   Buffer {
     lap_limit: design.lap_limit,
@@ -68,7 +69,7 @@ pub fn Buffer.new(design: Design, longest_packet: Length) -> Buffer {
     coils: design.coils.map(delay => Coil { delay, stride: delay / stops.step, entrance }),
     visits: Visits.new(stops.count(), design.coils.size),
     // In a dense set a breadth-first search skips whole runs of stops, and the probe can't.
-    costs: Costs.new(may_probe: not design.is_dense(stops.step)),
+    costs: Costs.new(may_probe: not model.is_dense(longest_stride, design.coils.size)),
     stops,
   }
 }
