@@ -109,8 +109,8 @@ fn Options.parse_start(self, stocks: [Proposal]) -> List<CoilDelay> {
 
 pub fn Options.parse_source(self) -> Source {
   match @command {
-    :random(_, chosen) => :loaded(:generated(parse_pattern(chosen)))
-    :replay(file, _) => :unread(file.path())
+    :random(_, chosen) => :pattern(parse_pattern(chosen))
+    :replay(file, _) => :trace(file.path())
   }
 }
 

@@ -8,30 +8,34 @@ import ./tally { Tally }
 import ./trace_input { TraceInput }
 import ./traffic { Traffic }
 
-// A trace is left unread while it may not have to be held in memory. With no path, it comes from
-// standard input.
-pub type Source = loaded(Traffic) | unread(Path?)
+// Until it's loaded, a source can be streamed to the sets, and needn't be held in memory.
+pub type Source =
+  | pattern(Pattern)
+  | trace(Path?)  // With no path, it comes from standard input.
+  | loaded(Traffic)
 
 // A tally for each design, and what the packets offered if they were random.
 pub data Measurement { tallies: List<Tally>, offer: Offer? }
 
 pub fn Source.load(take self) -> Traffic {
   match take self {
+    :pattern(pattern) => :generated(pattern)
+    :trace(path) => :recorded(TraceInput.open(path).read_all())
     :loaded(traffic) => traffic
-    :unread(path) => :recorded(TraceInput.open(path).read_all())
   }
 }
 
-// A few designs share one stream of packets, unless those are already in memory.
+// A few designs share one stream of packets, unless the source is already loaded.
 pub fn Source.measure(take self, designs: [Design]) -> Measurement {
   require not designs.is_empty()
 
-  if designs.size <= relay.max_designs {
-    if self is :loaded(:generated(pattern)) { return relay_pattern(pattern, designs) }
-    if self is :unread(path) { return relay_trace(path, designs) }
-  }
+  if designs.size > relay.max_designs { return measure_apart(@load(), designs) }
 
-  measure_apart(@load(), designs)
+  match self {
+    :pattern(pattern) => relay_pattern(pattern, designs)
+    :trace(path) => relay_trace(path, designs)
+    :loaded(traffic) => measure_apart(traffic, designs)
+  }
 }
 
 fn relay_pattern(pattern: Pattern, designs: [Design]) -> Measurement {
