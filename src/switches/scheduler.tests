@@ -122,8 +122,8 @@ test "a packet that would pass the limit books no coil or output, and doesn't ho
   expect routes([2], 2, rows, delay_limit: 3) == ["direct", "lost", "direct", "2", "direct"]
 }
 
-// The plain version is written from the rules in NOTES.md. It has no bitmaps and no tables, and
-// tries every sequence of coils against a list of bookings.
+// The plain version is written from the rules in README.md and NOTES.md. It has no bitmaps and no
+// tables, and tries every sequence of coils against a list of bookings.
 
 type Place = coil(Int) | output(Int)
 data Booking { place: Place, start: Int, end: Int }
