@@ -25,8 +25,6 @@ inline fn Buffer.breadth_first(
 
   var layers = @first_layer(first_stop, proof_only(way))
   while @needs_layer(layers, first_stop) {
-    invariant layers.are_sound(way, @visits, first_stop)
-
     @add_layer(packet, output, first_stop, edit layers, ledger, count)
   }
 

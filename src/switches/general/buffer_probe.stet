@@ -26,6 +26,7 @@ inline fn Buffer.probe_between_layers(
   var layers = @first_layer(first_stop, proof_only(way)), goal = first_stop
   @dead_ends.restart(proof_only(way), proof_only(Int(goal)))
   while @needs_layer(layers, first_stop) {
+    // Each search keeps its own place, and neither disturbs the other's.
     invariant @route.is_empty() and layers.are_sound(way, @visits, first_stop)
     invariant is_first_exit(way, goal) and @dead_ends.are_true(way, goal)
 
