@@ -70,7 +70,7 @@ The runs below are slow. *Measured* is 32 coils that are each within 9 ticks of 
 
 The largest sets are far slower still. `1..1024 --laps 100 --ports 64 --lengths 1..2000 --load 1` took 66 s for 3,000 packets. With 100 laps and packets of up to a million ticks, 1,000 measured coils reached 4 GB, and hadn't finished 30 packets after four minutes. A packet that long takes at least 40 µs on the general switch.
 
-Each step of a `--target` search runs all the packets about once for each different length, so a stock of 1,000 lengths could take half a million runs. The search above took 4 s on four cores. At `--load 0.85` it took 3.5 s, or 0.4 s with the answer above as its `--start`.
+Each step of a `--target` search runs all the packets once or twice for each different length, so a stock of 1,000 lengths could take half a million runs or more. The search above took 4 s on four cores. At `--load 0.85` it took 3.5 s, or 0.4 s with the answer above as its `--start`.
 
 A usual run takes about 5 MB. A trace takes about 70 bytes more for each flow, and 24 for each packet if it has to be kept. It's kept for a pipe, `--schedule`, `--target` or more than 8 sets, and if later packets don't suit its switch. Each set takes up to 8 bytes for each tick of its longest delay, and on the general switch, up to 256 KB for each coil and output.
 
